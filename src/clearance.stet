@@ -1,0 +1,123 @@
+// When one performer is cleared for one role.
+import time
+
+pub type Day = time.DayNumber
+pub type LapseDays = Int where it >= 1
+
+// A change in staging, which is part of the show from `first_day` on.
+pub data Change { id: Text, first_day: Day, note: Text }
+
+// The changes that a rehearsal went through. `all_in_effect` is the staging as it stood that day.
+pub type Syllabus = all_in_effect | named(List<Text>)
+pub type Activity = performance | rehearsal(Syllabus)
+pub data Session { day: Day, activity: Activity, is_completed: Bool }
+
+pub fn Session.is_completed_rehearsal(self) -> Bool { @is_completed and @activity is :rehearsal(_) }
+
+pub fn Session.teaches(self, change: Change) -> Bool {
+  claim if result { @is_completed and @activity is not :performance }
+  claim if @is_completed and @activity is :rehearsal(:named(ids)) { result == ids.has(change.id) }
+  claim if @is_completed and @activity is :rehearsal(:all_in_effect) {
+    result == (change.first_day <= @day)
+  }
+
+  @is_completed and match @activity {
+    :performance => false
+    :rehearsal(:all_in_effect) => change.first_day <= @day
+    :rehearsal(:named(ids)) => ids.has(change.id)
+  }
+}
+
+pub type Clearance {
+  pub readonly lapse_days: LapseDays,
+  pub readonly unlearned: List<Change>,  // This includes changes that aren't in effect yet.
+  pub readonly renewed: Day? = none,
+  pub readonly last_played: Day? = none,  // Even a performance that didn't count is noted here.
+
+  // The day of the last session that left them cleared. It tells one lapse from the next.
+  pub readonly last_cleared: Day? = none,
+}
+
+// Whether they've played or rehearsed the role recently enough, whatever changes they've missed.
+pub fn Clearance.is_recent(self, day: Day) -> Bool {
+  @renewed is some(renewed) and 0 <= day - renewed <= @lapse_days
+}
+
+pub fn Clearance.is_cleared(self, day: Day) -> Bool {
+  claim result
+    == (@renewed is some(renewed)
+      and renewed <= day <= renewed + @lapse_days
+      and every change in @unlearned { day < change.first_day })
+
+  @is_recent(day) and @unlearned.all(change => day < change.first_day)
+}
+
+pub fn Clearance.missed_changes(self, day: Day) -> List<Change> {
+  claim every change: Change {
+    result.has(change) == (@unlearned.has(change) and change.first_day <= day)
+  }
+
+  claim if @is_cleared(day) { result.is_empty() }
+
+  @unlearned.filter(change => change.first_day <= day)
+}
+
+// Sessions have to be recorded in order of their days.
+pub fn Clearance.record(edit self, session: Session) {
+  claim @lapse_days == old @lapse_days
+  claim if not session.is_completed { identical(self, old self) }
+  claim @renewed
+    == if session.is_completed_rehearsal()
+        or (session.is_completed and (old self).is_cleared(session.day)) {
+          some(session.day)
+        } else {
+          old @renewed
+        }
+
+  claim every change: Change {
+    @unlearned.has(change) == ((old @unlearned).has(change) and not session.teaches(change))
+  }
+
+  // Going on without clearance never gains anyone a day of it.
+  claim if session.activity is :performance and not (old self).is_cleared(session.day) {
+    every day: Day { @is_cleared(day) == (old self).is_cleared(day) }
+  }
+
+  if not session.is_completed { return }
+  match session.activity {
+    :performance => {
+      if @is_cleared(session.day) { @renewed = session.day }
+      @last_played = session.day
+    }
+    :rehearsal(_) => {
+      @renewed = session.day
+      @unlearned.retain(change => not session.teaches(change))
+    }
+  }
+
+  if @is_cleared(session.day) { @last_cleared = session.day }
+}
+
+// Works out a clearance from all of a role's changes, and one performer's sessions in any order.
+pub fn replay(lapse_days: LapseDays, changes: [Change], sessions: [Session]) -> Clearance {
+  claim result.lapse_days == lapse_days
+
+  // A change stays listed until it's rehearsed, and no longer.
+  claim every change: Change {
+    result.unlearned.has(change)
+      == (changes.has(change) and not sessions.any(session => session.teaches(change)))
+  }
+
+  // Clearance dates from something that was completed, and never from performances alone.
+  claim if result.renewed is some(day) {
+    sessions.any(session => session.is_completed and session.day == day)
+      and sessions.any(session => session.is_completed_rehearsal())
+  }
+
+  var clearance = Clearance { lapse_days, unlearned: copy changes }
+
+  // A rehearsal is taken to come before that day's performances.
+  in_order = sessions.sorted_by(session => (session.day, session.activity is :performance))
+  for session in in_order { clearance.record(session) }
+  clearance
+}
