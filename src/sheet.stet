@@ -1,0 +1,48 @@
+// Reads the stage manager's CSV files, and says where one of them is wrong.
+import csv
+import time
+import unicode
+
+pub data Problem { file: Text, line: Int, message: Text }
+
+pub type Row { file: Str, reader: read csv.Reader }
+
+// Passes on each row that isn't blank. The file needs all of `columns`, and may have others.
+pub fn each_row(file: Str, text: Str, columns: [Str], handle: fn(Row) fails Problem) {
+  {
+    var reader = csv.named_reader(text, ',')
+    reader.rename_columns(name => unicode.name_key(name))
+    for column in columns {
+      if not reader.names.any(name => name == column) {
+        fail Problem { file, line: 1, message: "there's no column called {column}" }
+      }
+    }
+
+    while reader.next() {
+      if not reader.row.all(cell => cell.is_blank()) { handle(Row { file, reader }) }
+    }
+  } catch csv.ParseError(e) {
+    fail Problem { file, line: e.line, message: "{e.kind.message()}" }
+  }
+}
+
+pub fn Row.problem(self, message: Str) -> Problem {
+  Problem { file: @file, line: @reader.line, message }
+}
+
+// Returns a cell on one line, with single spaces between its words. It's empty if there's no such
+// column.
+pub fn Row.optional(self, column: Str) -> Text {
+  unicode.trim(@reader.get(column) else "").words().list().join(" ")
+}
+
+pub fn Row.text(self, column: Str) -> Text {
+  cell = @optional(column)
+  if cell.is_empty() { fail @problem("{column} is blank") }
+  cell
+}
+
+pub fn Row.date(self, column: Str) -> time.Date {
+  cell = @text(column)
+  time.Date.parse(cell) else fail @problem("{column} must be a date like 2027-01-31, not {cell}")
+}
