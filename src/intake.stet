@@ -1,0 +1,120 @@
+// Adds the rows of changes.csv and log.csv to the memory.
+//
+// A row that's remembered as it stands isn't checked against the company again, so the files may
+// still name people who have left and shows that have closed.
+import time
+import unicode
+import ./company { Company }
+import ./memory { Entry, Kind, Memory, Note, Outcome, Status }
+import ./sheet { Row }
+
+// Returns the ids of the notes that it amended.
+pub fn read_changes(
+  edit memory: Memory,
+  company: Company,
+  text: Str,
+  may_amend: Bool,
+) -> List<Text> {
+  var seen = Set<Text>(), amended = List<Text>()
+  sheet.each_row("changes.csv", text, ["id", "date", "show", "role", "note"], row => {
+    id = unique_id(row, edit seen)
+    note = parse_note(row)
+    if memory.notes.get(id) == note { return }
+    if id.has(' ') or id.has(',') or is_all(id) {
+      fail row.problem("a change's id can't be \"all\", or have a space or a comma in it")
+    }
+
+    _ = if note.role is none { company.show_in(row) } else { company.role_in(row) }
+    settle(memory.keep_note(id, note, may_amend), row, id, edit amended)
+  })
+
+  amended
+}
+
+// Returns the ids of the entries that it amended. The changes have to be read first.
+pub fn read_log(
+  edit memory: Memory,
+  company: Company,
+  text: Str,
+  today: time.Date,
+  may_amend: Bool,
+) -> List<Text> {
+  var seen = Set<Text>(), amended = List<Text>()
+  columns = ["id", "date", "kind", "status", "performer", "show", "role", "changes"]
+  sheet.each_row("log.csv", text, columns, row => {
+    id = unique_id(row, edit seen)
+    entry = parse_entry(row)
+    if memory.entries.get(id) == entry { return }
+    _ = company.part_in(row)
+    if entry.status == :completed and entry.date > today {
+      fail row.problem("it can't be completed on {entry.date}, since today is {today}")
+    }
+
+    for change in entry.changes {
+      note = memory.notes.get(change) else fail row.problem("there's no change called {change}")
+      if not note.applies_to(entry.show, entry.role) {
+        fail row.problem("change {change} isn't for this role")
+      }
+    }
+
+    settle(memory.keep_entry(id, entry, may_amend), row, id, edit amended)
+  })
+
+  amended
+}
+
+fn unique_id(row: Row, edit seen: Set<Text>) -> Text {
+  id = row.text("id")
+  if not seen.add(id) { fail row.problem("an earlier row has the id {id} too") }
+  id
+}
+
+fn settle(outcome: Outcome, row: Row, id: Str, edit amended: List<Text>) {
+  match outcome {
+    :kept => {}
+    :amended => amended.push(id)
+    :contradicts => fail row.problem(
+      "id {id} is remembered with other details. Give this row a new id, or to correct the old one, run update with --amend"
+    )
+  }
+}
+
+fn is_all(word: Str) -> Bool { word.equals_no_case_ascii("all") }
+
+fn parse_note(row: Row) -> Note {
+  role = unicode.name_key(row.optional("role"))
+  Note {
+    date: row.date("date"),
+    show: unicode.name_key(row.text("show")),
+    role: if role.is_empty() { none } else { role },
+    text: row.text("note"),
+    is_withdrawn: match row.optional("withdrawn").lower_ascii() {
+      "yes" => true
+      "no" | "" => false
+      else => fail row.problem("withdrawn must be yes, no or blank")
+    },
+  }
+}
+
+fn parse_entry(row: Row) -> Entry {
+  kind = Kind.from_name(row.text("kind").lower_ascii())
+    else fail row.problem("kind must be performance or rehearsal")
+  status = Status.from_name(row.text("status").lower_ascii().replace("cancelled", "canceled"))
+    else fail row.problem("status must be completed, planned, canceled or stopped")
+
+  changes: List<Text> = row.optional("changes").replace(",", " ").words().map(word => copy word)
+  if kind == :performance and not changes.is_empty() {
+    fail row.problem("only a rehearsal can teach a change")
+  }
+
+  Entry {
+    date: row.date("date"),
+    kind,
+    status,
+    performer: unicode.name_key(row.text("performer")),
+    show: unicode.name_key(row.text("show")),
+    role: unicode.name_key(row.text("role")),
+    changes: changes.filter(word => not is_all(word)),
+    has_all_changes: changes.any(word => is_all(word)),
+  }
+}

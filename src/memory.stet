@@ -1,0 +1,71 @@
+// What's kept from one run to the next. Names are kept as `unicode.name_key` gives them.
+import json { Json }
+import time
+
+pub type Kind = performance | rehearsal
+pub type Status = completed | planned | canceled | stopped
+
+// A row of log.csv.
+pub data Entry {
+  date: time.Date,
+  kind: Kind,
+  status: Status,
+  performer: Text,
+  show: Text,
+  role: Text,
+  changes: List<Text> = [],
+  has_all_changes: Bool = false,
+}
+
+// A row of changes.csv. Without a role, it's for everyone in the show.
+pub data Note { date: time.Date, show: Text, role: Text?, text: Text, is_withdrawn: Bool = false }
+
+pub type Memory {
+  pub readonly entries: Map<Text, Entry> = Map(),
+  pub readonly notes: Map<Text, Note> = Map(),
+}
+
+pub Memory is Json { is_saved = true }
+
+pub fn Memory.empty() -> Memory { Memory {} }
+
+pub fn Note.applies_to(self, show: Str, role: Str) -> Bool {
+  @show == show and (@role is none or @role == role)
+}
+
+// `contradicts` means that the row wasn't kept, since it would rewrite what has been recorded.
+pub type Outcome = kept | amended | contradicts
+
+// An entry that isn't completed yet may change freely, as from planned to completed.
+pub fn Memory.keep_entry(edit self, id: Str, entry: Entry, may_amend: Bool) -> Outcome {
+  claim every known, before in old @entries {
+    @entries.has(known)
+      and if before.status == :completed and not (may_amend and known == id) {
+        @entries.get(known) == before
+      }
+  }
+
+  claim if result != :contradicts { @entries.get(id) == entry }
+  claim if may_amend or not (old @entries).has(id) { result != :contradicts }
+  claim identical(@notes, old @notes)
+
+  is_rewrite = @entries.get(id) is some(before) and before.status == :completed and before != entry
+  if is_rewrite and not may_amend { return :contradicts }
+  @entries[id] = entry
+  if is_rewrite { :amended } else { :kept }
+}
+
+pub fn Memory.keep_note(edit self, id: Str, note: Note, may_amend: Bool) -> Outcome {
+  claim every known, before in old @notes {
+    @notes.has(known) and if not (may_amend and known == id) { @notes.get(known) == before }
+  }
+
+  claim if result != :contradicts { @notes.get(id) == note }
+  claim if may_amend or not (old @notes).has(id) { result != :contradicts }
+  claim identical(@entries, old @entries)
+
+  is_rewrite = @notes.get(id) is some(before) and before != note
+  if is_rewrite and not may_amend { return :contradicts }
+  @notes[id] = note
+  if is_rewrite { :amended } else { :kept }
+}
