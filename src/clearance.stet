@@ -52,6 +52,15 @@ pub fn Clearance.is_cleared(self, day: Day) -> Bool {
   @is_recent(day) and @unlearned.all(change => day < change.first_day)
 }
 
+// The day after which they aren't cleared unless they do more. It's none if they've never
+// rehearsed, or if it's outside the calendar.
+pub fn Clearance.last_day(self) -> Day? {
+  renewed = try @renewed
+  var last = i128(renewed) + @lapse_days
+  for change in @unlearned { last = min(last, i128(change.first_day - 1)) }
+  Day.of(try Int.of(last))
+}
+
 pub fn Clearance.missed_changes(self, day: Day) -> List<Change> {
   claim every change: Change {
     result.has(change) == (@unlearned.has(change) and change.first_day <= day)

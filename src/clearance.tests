@@ -74,6 +74,11 @@ test "agrees with a calendar that's walked a day at a time" (drawn: List<Drawn>,
     clearance = replay(3, [Change { ..new_exit, first_day: from }], sessions)
     expect clearance.is_cleared(today) == (days_left >= 0 and knows_staging)
     expect clearance.missed_changes(today).is_empty() == knows_staging
+    if clearance.is_cleared(today) {
+      last = clearance.last_day() else panic("a small day is in the calendar")
+      expect clearance.is_cleared(last) and not clearance.is_cleared(last + 1)
+    }
+
     days_left -= 1
   }
 }
