@@ -38,6 +38,9 @@ pub type Clearance {
   pub readonly last_cleared: Day? = none,
 }
 
+// Someone who has never played or rehearsed a role has nothing to lose, and has missed nothing.
+pub fn Clearance.has_started(self) -> Bool { @renewed is not none or @last_played is not none }
+
 // Whether they've played or rehearsed the role recently enough, whatever changes they've missed.
 pub fn Clearance.is_recent(self, day: Day) -> Bool {
   @renewed is some(renewed) and 0 <= day - renewed <= @lapse_days

@@ -1,5 +1,6 @@
-// Reads the stage manager's folder.
+// Reads the stage manager's folder, and saves the memory there.
 import io
+import json
 import time
 import ./clearance { Clearance }
 import ./company { Company }
@@ -13,18 +14,45 @@ pub data Books {
   company: Company,
   memory: Memory,
   clearances: List<Clearance>,  // by part
+  new_lapses: List<Size>,       // parts
+  amended_changes: List<Text>,
+  amended_entries: List<Text>,
 }
 
-pub fn read(folder: Path, today: time.Date) -> Books {
+pub data DamagedMemory { reason: Text }
+
+pub fn read(folder: Path, today: time.Date, may_amend: Bool = false) -> Books {
   roles = io.read_text("{folder}/roles.csv")
   performers = io.read_text("{folder}/performers.csv")
   troupe = company.read(roles, performers, read_if_there("{folder}/away.csv"))
 
-  var kept = Memory.empty()
-  _ = intake.read_changes(edit kept, troupe, io.read_text("{folder}/changes.csv"), false)
-  _ = intake.read_log(edit kept, troupe, io.read_text("{folder}/log.csv"), today, false)
+  var kept = read_memory(folder)
+  changes = io.read_text("{folder}/changes.csv")
+  amended_changes = intake.read_changes(edit kept, troupe, changes, may_amend)
+  log = io.read_text("{folder}/log.csv")
+  amended_entries = intake.read_log(edit kept, troupe, log, today, may_amend)
+
   clearances = readiness.clearances(troupe, kept, today)
-  Books { today, company: troupe, memory: kept, clearances }
+  new_lapses = readiness.note_lapses(edit kept, troupe, clearances, today)
+  Books {
+    today,
+    company: troupe,
+    memory: kept,
+    clearances,
+    new_lapses,
+    amended_changes,
+    amended_entries,
+  }
+}
+
+// The caller has to hold the folder's lock from before it read the books.
+pub fn save(folder: Path, books: Books) {
+  io.save("{folder}/memory.json", json.encode(books.memory))
+}
+
+fn read_memory(folder: Path) -> Memory {
+  saved = read_if_there("{folder}/memory.json") else return Memory.empty()
+  json.decode_saved<Memory>(saved) catch e { fail DamagedMemory { reason: "{e}" } }
 }
 
 fn read_if_there(path: Path) -> Text? {

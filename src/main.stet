@@ -15,15 +15,32 @@ data Options {
 }
 
 type Command =
-  | status(folder: cli.File)  // list who is ready for what
+  | update(folder: cli.File, Update)  // remember what's new, and report on it
+  | status(folder: cli.File)          // list who is ready for what
 
+data Update {
+  amend: Bool,  // let rows correct what's remembered under their ids
+}
+
+Update is cli.Cli
 Options is cli.Cli { today as "--today DATE", command as "COMMAND" }
 
 fn local_date() -> time.Date { zone.local(system.time_zone()).to_local(Clock.now()).date }
 
+fn update(place: Path, today: time.Date, options: Update) {
+  // A lapse is only remembered as reported once the report has been written.
+  claim before folder.save(_, _) { io.write_stdout returned _ }
+
+  _lock = io.lock("{place}/")
+  books = folder.read(place, today, options.amend)
+  io.write_stdout(report.update(books))
+  folder.save(place, books)
+}
+
 fn run(options: Options) {
   today = options.today else local_date()
   match options.command {
+    :update(place, choices) => update(place.path(), today, choices)
     :status(place) => io.write_stdout(report.status(folder.read(place.path(), today)))
   }
 }
@@ -37,6 +54,8 @@ fn main() -> u8 {
   run(options) catch failure {
     return match failure {
       sheet.Problem(e) => complain(1, "{e.file}, line {e.line}: {e.message}")
+      folder.DamagedMemory(e) =>
+        complain(2, "memory.json is damaged, so restore it from a backup: {e.reason}")
       io.Error(e) => complain(2, "{e}")
       zone.UnknownZone(e) => complain(2, "{e}")
     }

@@ -1,5 +1,5 @@
 // These tests run the real main on a simulated machine, whose folder `park` is a copy of example/.
-import server/scenarios { CommandResult, remove_file, run_command, write_file }
+import server/scenarios { CommandResult, read_file, remove_file, run_command, write_file }
 
 const example = embed "../example/"
 
@@ -11,7 +11,7 @@ fn with_park(scene: fn()) {
 }
 
 fn add_rows(file: Str, rows: Str) {
-  before = scenarios.read_file("park/{file}") else panic("the example has that file")
+  before = read_file("park/{file}") else panic("the example has that file")
   write_file("park/{file}", "{before}{rows}\n")
 }
 
@@ -66,4 +66,112 @@ test "a mistake in a file exits with 1, and a missing file with 2" with scenario
     expect run_command("--today 2027-01-07 status park")
       == refused(2, "\"park/changes.csv\": no such file or folder")
   })
+}
+
+// The lines below a heading of a report.
+fn section(text: Str, heading: Str) -> List<Text> {
+  (_, some(rest)) = text.cut_text("\n{heading}\n") else return []
+  rest.cut_text("\n\n").0.lines().map(line => copy line.trim())
+}
+
+const empty_log = "id,date,kind,status,performer,show,role,changes\n"
+
+test "a lapse is new on the day that it's first reported, and a missed change stays"
+    with scenarios {
+  with_park(() => {
+    first = printed("update park")
+    expect section(first, "New lapses") == [
+      "Cy as Mate in Pirate Cove: missed C1",
+      "Eli as Stowaway in Pirate Cove: last renewed 2026-12-01, over 30 days ago; went on uncleared 2027-01-04",
+    ]
+    expect printed("update park") == first
+
+    write_file("park/log.csv", empty_log)
+    write_file("park/changes.csv", "id,date,show,role,note\n")
+    second = printed("update park", "2027-01-08")
+    expect section(second, "New lapses") == ["None"]
+    expect section(second, "Missed changes")
+      == ["Cy as Mate in Pirate Cove: C1 of 2027-01-02, Enter by the rope ladder"]
+
+    add_rows("log.csv", "18,2027-01-09,rehearsal,completed,Cy,Pirate Cove,Mate,C1")
+    expect section(printed("update park", "2027-01-09"), "Missed changes") == ["None"]
+  })
+}
+
+test "someone who's cleared and lapses again between two runs is reported again" with scenarios {
+  with_park(() => {
+    _ = printed("update park")
+    add_rows("log.csv", "18,2027-01-08,rehearsal,completed,Eli,Pirate Cove,Stowaway,")
+    expect section(printed("update park", "2027-03-01"), "New lapses")
+        .filter(it => it.contains("Eli as Stow"))
+      == ["Eli as Stowaway in Pirate Cove: last renewed 2027-01-08, over 30 days ago"]
+  })
+}
+
+test "a rehearsal that's entered late makes the performances after it count" with scenarios {
+  with_park(() => {
+    _ = printed("update park")
+    write_file(
+      "park/log.csv",
+      empty_log + "18,2026-12-20,rehearsal,completed,Eli,Pirate Cove,Stowaway,",
+    )
+    expect printed("status park").contains("Eli        2027-01-04   cleared through 2027-02-03")
+  })
+}
+
+test "a correction needs --amend, and is listed" with scenarios {
+  with_park(() => {
+    _ = printed("update park")
+    saved = read_file("park/memory.json")
+    write_file(
+      "park/log.csv",
+      empty_log + "10,2027-01-02,rehearsal,stopped,Ben,Pirate Cove,Mate,C1",
+    )
+    expect run_command("--today 2027-01-08 update park").exit_code == 1
+    expect read_file("park/memory.json") == saved
+
+    amended = printed("update park --amend", "2027-01-08")
+    expect section(amended, "Corrections") == ["Entry 10 is now as log.csv has it"]
+    expect section(amended, "New lapses")
+      == ["Ben as Mate in Pirate Cove: never rehearsed; went on uncleared 2027-01-03"]
+  })
+}
+
+test "a damaged memory is left as it is" with scenarios {
+  with_park(() => {
+    write_file("park/memory.json", "")
+    result = run_command("--today 2027-01-07 update park")
+    expect result.exit_code == 2 and result.stderr.contains("memory.json is damaged")
+    expect read_file("park/memory.json") == ""
+  })
+}
+
+test "nothing is saved if the report can't be written" with scenarios {
+  with_park(() => {
+    process = scenarios.start_command("--today 2027-01-07 update park")
+    process.close_output()
+    expect process.wait_for_exit(1m) == 2
+    expect read_file("park/memory.json") is none
+  })
+}
+
+test "whatever fails, the memory is the old one or the new one" with scenarios {
+  with_park(() => {
+    _ = printed("update park")
+    add_rows("log.csv", "18,2027-01-08,rehearsal,completed,Cy,Pirate Cove,Mate,C1")
+    scenarios.check_all_or_nothing("--today 2027-01-12 update park")
+  })
+}
+
+table Concurrent | arguments: Str {
+  update         | "--today 2027-01-07 update park"
+  later_update   | "--today 2027-01-12 update park"
+  status         | "--today 2027-01-07 status park"
+}
+
+test "two commands at once act as if one ran after the other" (
+  first: Concurrent,
+  second: Concurrent,
+) with scenarios {
+  with_park(() => scenarios.check_concurrent(first.arguments, second.arguments))
 }

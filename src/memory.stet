@@ -20,9 +20,17 @@ pub data Entry {
 // A row of changes.csv. Without a role, it's for everyone in the show.
 pub data Note { date: time.Date, show: Text, role: Text?, text: Text, is_withdrawn: Bool = false }
 
+// A part, named in a way that doesn't depend on the order of any file.
+pub data PartKey { performer: Text, show: Text, role: Text }
+
+// Someone who's cleared again and then lapses again has a later `last_cleared`.
+pub data Lapse { part: PartKey, last_cleared: time.Date? }
+pub data ReportedLapse { lapse: Lapse, first_reported: time.Date }
+
 pub type Memory {
   pub readonly entries: Map<Text, Entry> = Map(),
   pub readonly notes: Map<Text, Note> = Map(),
+  pub reported: List<ReportedLapse> = [],  // the lapses that stood at the last update
 }
 
 pub Memory is Json { is_saved = true }

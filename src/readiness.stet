@@ -3,12 +3,9 @@ import time
 import unicode
 import ./clearance { Change, Clearance, Session }
 import ./company { Company }
-import ./memory { Entry, Memory }
+import ./memory { Entry, Lapse, Memory, PartKey, ReportedLapse }
 
-// A part as the memory knows it, which doesn't depend on the order of any file.
-pub data PartKey { performer: Text, show: Text, role: Text }
-
-pub fn part_key(company: Company, part: Size) -> PartKey {
+fn part_key(company: Company, part: Size) -> PartKey {
   role = company.roles[company.parts[part].role]
   PartKey {
     performer: unicode.name_key(company.performers[company.parts[part].performer].name),
@@ -61,4 +58,27 @@ fn changes_for(memory: Memory, key: PartKey) -> List<Change> {
   }
 
   changes.sorted_by(change => change.first_day)
+}
+
+// Notes in the memory which lapses stand today, and returns the parts whose lapses are new. A lapse
+// is new for the whole of the day on which it's first reported, so that a second run shows it too.
+pub fn note_lapses(
+  edit memory: Memory,
+  company: Company,
+  clearances: [Clearance],
+  today: time.Date,
+) -> List<Size> {
+  earlier = Map.of(memory.reported, it => (it.lapse, it.first_reported))
+  memory.reported.clear()
+  var new_lapses = List<Size>()
+  for part, clearance in clearances {
+    if not clearance.has_started() or clearance.is_cleared(today.day_number()) { continue }
+    last_cleared = clearance.last_cleared.map(day => time.Date.from_day_number(day))
+    lapse = Lapse { part: part_key(company, part), last_cleared }
+    first_reported = earlier.get(lapse) else today
+    if first_reported >= today { new_lapses.push(part) }
+    memory.reported.push(ReportedLapse { lapse, first_reported })
+  }
+
+  new_lapses
 }
