@@ -1,0 +1,217 @@
+// Gives each seat a performer, where a seat is one role in one showing. Seats and performers are
+// numbers, and `choices` lists who may take each seat.
+
+// When a seat is taken up, in minutes. One may start at the minute that another ends.
+pub data Span { start: Int, end: Int } where start < end
+
+pub fn Span.overlaps(self, other: Span) -> Bool { @start < other.end and other.start < @end }
+
+// A seat's rivals are the seats that its holder can't have as well.
+pub type Seats { pub readonly spans: List<Span>, rivals: List<List<Size>> }
+  claim @rivals.size == @spans.size
+  claim every seat, others in @rivals {
+    every other: Size {
+      others.has(other) == (other < @spans.size and @spans[seat].overlaps(@spans[other]))
+    }
+  }
+
+pub fn Seats.new(spans: [Span]) -> Seats {
+  claim result.spans == spans
+
+  Seats { spans: copy spans, rivals: spans.map(span => overlapping(spans, span)) }
+}
+
+fn overlapping(spans: [Span], span: Span) -> List<Size> {
+  claim every seat: Size {
+    result.has(seat) == (seat < spans.size and span.overlaps(spans[seat]))
+  }
+
+  var found = List<Size>()
+  for seat, other in spans {
+    invariant every it: Size { found.has(it) == (it < seat and span.overlaps(spans[it])) }
+
+    if span.overlaps(other) { found.push(seat) }
+  }
+
+  found
+}
+
+// Who has each seat, or none for one that's open.
+pub type Cast = List<Size?>
+
+// Everyone is allowed in their seat, and nobody is in two places at once.
+pub spec fn is_sound(seats: Seats, choices: [List<Size>], cast: [Size?]) -> Bool {
+  cast.size == seats.spans.size
+    and choices.size == seats.spans.size
+    and (every seat, holder in cast {
+      if holder is some(it) { choices[seat].has(it) }
+    })
+    and every a in 0..cast.size {
+      every b in 0..cast.size {
+        if a != b and cast[a] is not none and cast[a] == cast[b] {
+          seats.spans[a].end <= seats.spans[b].start or seats.spans[b].end <= seats.spans[a].start
+        }
+      }
+    }
+}
+
+fn is_free(seats: Seats, cast: [Size?], seat: Size, performer: Size) -> Bool {
+  seats.rivals[seat].all(rival => cast[rival] != performer)
+}
+
+// Seats a performer, and returns the seats that they had to leave for it.
+fn move_to(seats: Seats, edit cast: Cast, seat: Size, performer: Size) -> List<Size> {
+  proved require seat < cast.size and cast.size == seats.spans.size
+  claim cast.size == old cast.size and cast[seat] == performer
+  claim every at in result { at < cast.size }
+  claim every at, holder in old cast {
+    if at != seat {
+      if holder == performer and seats.spans[seat].overlaps(seats.spans[at]) {
+        cast[at] is none and result.has(at)
+      } else {
+        cast[at] == holder
+      }
+    }
+  }
+
+  vacated = seats.rivals[seat].filter(rival => cast[rival] == performer)
+  for done, other in vacated {
+    invariant cast.size == old cast.size
+    invariant every at, holder in old cast {
+      cast[at] == if vacated[..done].has(at) { none } else { holder }
+    }
+
+    cast[other] = none
+  }
+
+  cast[seat] = performer
+  vacated
+}
+
+// Tries to fill an open seat, and moves other people if it has to. Nobody is moved twice, so for
+// showings that are all on at one moment this is the usual search for an augmenting path, which
+// finds a way if there is one. For a longer chain of overlaps it can miss one.
+fn fill(
+  seats: Seats,
+  choices: [List<Size>],
+  edit cast: Cast,
+  seat: Size,
+  absent: Size?,
+  edit moved: List<Size>,
+) -> Bool {
+  proved require is_sound(seats, choices, cast) and seat < cast.size
+  claim is_sound(seats, choices, cast)
+  claim if result { cast[seat] is not none }
+  claim every at, holder in old cast {
+    if holder is not none { cast[at] is not none }
+  }
+
+  claim if absent is not none and not (old cast).has(absent) { not cast.has(absent) }
+
+  for performer in choices[seat] {
+    if absent != performer and is_free(seats, cast, seat, performer) {
+      cast[seat] = performer
+      return true
+    }
+  }
+
+  for performer in choices[seat] {
+    if absent == performer or moved.has(performer) { continue }
+    moved.push(performer)
+
+    var trial = copy cast
+    vacated = move_to(seats, edit trial, seat, performer)
+    if fill_all(seats, choices, edit trial, vacated, absent, edit moved) {
+      cast = trial
+      return true
+    }
+  }
+
+  false
+}
+
+fn fill_all(
+  seats: Seats,
+  choices: [List<Size>],
+  edit cast: Cast,
+  open: [Size],
+  absent: Size?,
+  edit moved: List<Size>,
+) -> Bool {
+  proved require is_sound(seats, choices, cast) and every seat in open { seat < cast.size }
+  claim is_sound(seats, choices, cast)
+  claim if result {
+    every seat in open { cast[seat] is not none }
+  }
+
+  claim every at, holder in old cast {
+    if holder is not none { cast[at] is not none }
+  }
+
+  claim if absent is not none and not (old cast).has(absent) { not cast.has(absent) }
+
+  for seat in open {
+    if not fill(seats, choices, edit cast, seat, absent, edit moved) { return false }
+  }
+
+  true
+}
+
+// Seats each wish, as (seat, performer), unless it's impossible or an earlier one rules it out.
+// Then it fills all the other seats that it can.
+pub fn cast_seats(seats: Seats, choices: [List<Size>], wishes: [(Size, Size)]) -> Cast {
+  require choices.size == seats.spans.size
+  claim is_sound(seats, choices, result)
+
+  var cast: Cast = List.filled(choices.size, none)
+  for (seat, performer) in wishes {
+    invariant is_sound(seats, choices, cast)
+
+    if cast[seat] is none
+        and choices[seat].has(performer)
+        and is_free(seats, cast, seat, performer) {
+      cast[seat] = performer
+    }
+  }
+
+  for seat in 0..choices.size {
+    invariant is_sound(seats, choices, cast)
+
+    var moved = List<Size>()
+    if cast[seat] is none { _ = fill(seats, choices, edit cast, seat, none, edit moved) }
+  }
+
+  cast
+}
+
+// The cast if one performer is absent. Only their own seats can be left open.
+pub fn without(seats: Seats, choices: [List<Size>], cast: [Size?], absent: Size) -> Cast {
+  proved require is_sound(seats, choices, cast)
+  claim is_sound(seats, choices, result) and not result.has(some(absent))
+  claim every at, holder in cast {
+    if holder is some(it) and it != absent { result[at] is not none }
+  }
+
+  var recast: Cast = cast.map(holder => if holder == absent { none } else { holder })
+  for seat, holder in cast {
+    var moved = List<Size>()
+    if holder == absent {
+      _ = fill(seats, choices, edit recast, seat, absent, edit moved)
+    }
+  }
+
+  recast
+}
+
+// Says for each seat whether it would stay open if its holder were absent.
+pub fn fragile_seats(seats: Seats, choices: [List<Size>], cast: [Size?]) -> List<Bool> {
+  proved require is_sound(seats, choices, cast)
+  claim result.size == cast.size
+  claim every seat, holder in cast {
+    result[seat] == (holder is some(it) and without(seats, choices, cast, it)[seat] is none)
+  }
+
+  List.filled_by(cast.size, seat => {
+    cast[seat] is some(holder) and without(seats, choices, cast, holder)[seat] is none
+  })
+}
