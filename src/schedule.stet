@@ -1,0 +1,132 @@
+// The upcoming showings, and who is planned for them.
+import time
+import ./casting { Seats, Span }
+import ./clearance { Day }
+import ./company { Company }
+import ./sheet { Row }
+
+const minutes_per_day = 24 * 60
+
+// One role in one showing.
+pub data Seat { role: Size, day: Day, span: Span, planned: Size? }
+
+// One performance of a show. Its seats are `first_seat..end_seat` of its block.
+pub data Showing { show: Size, day: Day, span: Span, first_seat: Size, end_seat: Size }
+
+// Showings that are linked by overlaps, in order of their starts. They have to be cast together.
+pub type Block {
+  pub readonly showings: List<Showing>,
+  pub readonly seats: List<Seat>,
+  pub readonly layout: Seats,
+}
+  claim @layout.spans == @seats.map(seat => seat.span)
+
+// A showing while its rows are being read. `planned` goes from a role to its performer.
+data Draft { show: Size, day: Day, span: Span, planned: Map<Size, Size> = Map() }
+
+// Reads the showings that start from `first` to `last`. Other rows only need a valid date.
+pub fn read(company: Company, text: Str, first: Day, last: Day) -> List<Block> {
+  var drafts = Map<(Int, Size), Draft>()
+  sheet.each_row(
+    "schedule.csv",
+    text,
+    ["date", "start", "end", "show", "role", "performer"],
+    row => {
+      day = row.date("date").day_number()
+      if not first <= day <= last { return }
+      show = company.show_in(row)
+      span = span_in(row, day)
+      edit draft = drafts.get_or_insert((span.start, show), Draft { show, day, span })
+      if draft.span != span {
+        fail row.problem("an earlier row gives this show another end")
+      }
+
+      if row.optional("performer").is_empty() {
+        if not row.optional("role").is_empty() { _ = company.role_in(row) }
+        return
+      }
+
+      part = company.parts[company.part_in(row)]
+      if draft.planned.has(part.role) { fail row.problem("an earlier row casts this role too") }
+      draft.planned[part.role] = part.performer
+    },
+  )
+
+  into_blocks(company, drafts.values().sorted_by(draft => (draft.span.start, draft.show)))
+}
+
+// An end that's earlier than the start is on the next day.
+fn span_in(row: Row, day: Day) -> Span {
+  start = minute_in(row, "start")
+  end = minute_in(row, "end")
+  if start == end { fail row.problem("the show ends as it starts") }
+  midnight = day * minutes_per_day
+  Span {
+    start: midnight + start,
+    end: midnight + end + if end < start { minutes_per_day } else { 0 },
+  }
+}
+
+fn minute_in(row: Row, column: Str) -> Int {
+  cell = row.text(column)
+  parse_minute(cell) else fail row.problem("{column} must be a time like 14:30, not {cell}")
+}
+
+// Spreadsheets may write 09:30 as 9:30 or 09:30:00.
+fn parse_minute(text: Str) -> Int? {
+  (hours, some(rest)) = text.cut(':') else return none
+  minutes = rest.strip_suffix(":00") else rest
+  hour = try hours.parse_digits(10)
+  minute = try minutes.parse_digits(10)
+  if hour < 24 and minute < 60 and minutes.size == 2 { Int(hour) * 60 + Int(minute) } else { none }
+}
+
+fn into_blocks(company: Company, in_order: [Draft]) -> List<Block> {
+  var blocks = List<Block>(), first = 0, latest_end = Int.min_value()
+  for at, draft in in_order {
+    latest_end = max(latest_end, draft.span.end)
+    if in_order.get(at + 1) is some(next) and next.span.start < latest_end { continue }
+    blocks.push(block_of(company, in_order[first..at + 1]))
+    first = at + 1
+  }
+
+  blocks
+}
+
+fn block_of(company: Company, drafts: [Draft]) -> Block {
+  var showings = List<Showing>(), seats = List<Seat>()
+  for draft in drafts {
+    first_seat = seats.size
+    for role in company.shows[draft.show].roles {
+      seats.push(Seat { role, day: draft.day, span: draft.span, planned: draft.planned.get(role) })
+    }
+
+    showings.push(Showing {
+      show: draft.show,
+      day: draft.day,
+      span: draft.span,
+      first_seat,
+      end_seat: seats.size,
+    })
+  }
+
+  layout = Seats.new(seats.map(seat => seat.span))
+  Block { showings, seats, layout }
+}
+
+// The planned cast, as (seat, performer).
+pub fn Block.wishes(self) -> List<(Size, Size)> {
+  var wishes = List<(Size, Size)>()
+  for at, seat in @seats {
+    if seat.planned is some(performer) { wishes.push((at, performer)) }
+  }
+
+  wishes
+}
+
+// Such as "2027-01-09 14:30".
+pub fn start_text(span: Span) -> Text {
+  date = time.Date.from_day_number(span.start.floor_div(minutes_per_day))
+  minute = span.start.floor_mod(minutes_per_day)
+  "{date} {(minute / 60).zero_pad(2)}:{(minute % 60).zero_pad(2)}"
+}

@@ -1,0 +1,59 @@
+fn blocks_of(rows: Str) -> List<Block> {
+  troupe = company.read(
+    "show,role,lapse_days\nPirates,Captain,30\nPirates,Mate,30\nParade,Drummer,30",
+    "performer,show,role\nAna,Pirates,Captain\nBen,Pirates,Mate",
+  )
+
+  first = time.Date { year: 2027, month: 1, day: 7 }.day_number()
+  read(troupe, "date,start,end,show,role,performer\n{rows}", first, first + 1)
+}
+
+fn starts(rows: Str) -> List<List<Text>> {
+  blocks_of(rows).map(block => block.showings.map(showing => start_text(showing.span)))
+}
+
+test "a showing has a seat for every role, whichever of them are planned" {
+  blocks = blocks_of("2027-01-07,9:30,10:00,Pirates,Mate,Ben\n2027-01-07,09:30:00,10:00,Pirates,,")
+  expect blocks.size == 1 and blocks[0].showings.size == 1
+  expect blocks[0].seats.map(seat => (seat.role, seat.planned)) == [(0, none), (1, some(1))]
+}
+
+test "showings are in one block if overlaps link them, even past midnight" {
+  rows = """
+    2027-01-08,00:15,00:45,Parade,,
+    2027-01-07,12:00,12:30,Pirates,,
+    2027-01-07,10:00,12:00,Parade,,
+    2027-01-07,10:15,10:45,Pirates,,
+    2027-01-07,11:15,11:45,Pirates,,
+    2027-01-07,23:30,00:30,Pirates,,
+    """
+
+  expect starts(rows) == [
+    ["2027-01-07 10:00", "2027-01-07 10:15", "2027-01-07 11:15"],
+    ["2027-01-07 12:00"],
+    ["2027-01-07 23:30", "2027-01-08 00:15"],
+  ]
+}
+
+test "rows outside the days asked for are skipped" {
+  expect starts("2027-01-06,10:00,11:00,Closed Show,,\n2027-01-09,10:00,11:00,Parade,,").is_empty()
+}
+
+fn complaint(row: Str) -> Text {
+  _ = blocks_of("2027-01-07,10:00,11:00,Pirates,Mate,Ben\n2027-01-07,{row}") catch e {
+    return e.message
+  }
+
+  "accepted"
+}
+
+test "a mistake in the schedule is refused" {
+  expect complaint("10:00,11:00,Pirates,Mate,Ben") == "an earlier row casts this role too"
+  expect complaint("10:00,11:30,Pirates,,") == "an earlier row gives this show another end"
+  expect complaint("10:00,10:00,Parade,,") == "the show ends as it starts"
+  expect complaint("10:00,11:00,Pirates,,Ana") == "role is blank"
+  expect complaint("10:00,11:00,Pirates,Cook,") == "roles.csv has no role called Cook in Pirates"
+
+  bad = each("24:00", "10:60", "10:5", "2:30 PM", "10", "-1:00", "10:00:30")
+  expect complaint("{bad},11:00,Parade,,") == "start must be a time like 14:30, not {bad}"
+}
