@@ -2,11 +2,12 @@
 import io
 import json
 import time
-import ./clearance { Clearance }
+import ./clearance { Clearance, Day }
 import ./company { Company }
 import ./intake
 import ./memory { Memory }
 import ./readiness
+import ./schedule { Block }
 
 // The memory with the files' rows added to it, and what follows from that.
 pub data Books {
@@ -43,6 +44,10 @@ pub fn read(folder: Path, today: time.Date, may_amend: Bool = false) -> Books {
     amended_changes,
     amended_entries,
   }
+}
+
+pub fn read_schedule(folder: Path, troupe: Company, first: Day, last: Day) -> List<Block> {
+  schedule.read(troupe, io.read_text("{folder}/schedule.csv"), first, last)
 }
 
 // The caller has to hold the folder's lock from before it read the books.

@@ -3,12 +3,14 @@ import io
 import system
 import time
 import zone
+import ./coverage
 import ./folder
 import ./report
 import ./sheet
 
 // Keeps track of who is cleared for which role, and picks the rehearsals that protect the most
-// shows. FOLDER has roles.csv, performers.csv, changes.csv and log.csv, and may have away.csv.
+// shows. FOLDER has roles.csv, performers.csv, changes.csv, log.csv and schedule.csv, and may have
+// away.csv.
 data Options {
   today: time.Date?,  // take this as today's date
   command: Command,
@@ -18,12 +20,17 @@ type Command =
   | update(folder: cli.File, Update)  // remember what's new, and report on it
   | status(folder: cli.File)          // list who is ready for what
 
+type DayCount = Int where it >= 1
+
 data Update {
-  amend: Bool,  // let rows correct what's remembered under their ids
+  days: DayCount = 14,  // how many days of shows to test, counting today
+  amend: Bool,          // let rows correct what's remembered under their ids
 }
 
 Update is cli.Cli
 Options is cli.Cli { today as "--today DATE", command as "COMMAND" }
+
+data PastTheCalendar {}
 
 fn local_date() -> time.Date { zone.local(system.time_zone()).to_local(Clock.now()).date }
 
@@ -33,7 +40,10 @@ fn update(place: Path, today: time.Date, options: Update) {
 
   _lock = io.lock("{place}/")
   books = folder.read(place, today, options.amend)
-  io.write_stdout(report.update(books))
+  last = today.plus_days(options.days - 1) else fail PastTheCalendar {}
+  blocks = folder.read_schedule(place, books.company, today.day_number(), last.day_number())
+  review = coverage.review(books.company, books.clearances, blocks)
+  io.write_stdout(report.update(books, last, blocks, review))
   folder.save(place, books)
 }
 
@@ -56,6 +66,7 @@ fn main() -> u8 {
       sheet.Problem(e) => complain(1, "{e.file}, line {e.line}: {e.message}")
       folder.DamagedMemory(e) =>
         complain(2, "memory.json is damaged, so restore it from a backup: {e.reason}")
+      PastTheCalendar(_) => complain(2, "--days goes past the year 9999")
       io.Error(e) => complain(2, "{e}")
       zone.UnknownZone(e) => complain(2, "{e}")
     }

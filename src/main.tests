@@ -175,3 +175,43 @@ test "two commands at once act as if one ran after the other" (
 ) with scenarios {
   with_park(() => scenarios.check_concurrent(first.arguments, second.arguments))
 }
+
+test "the report lists shows that can't be cast, and fragile roles" with scenarios {
+  with_park(() => {
+    text = printed("update park")
+    expect text.lines()[0]
+      == "Shows from 2027-01-07 to 2027-01-20, on today's clearances: 2 safe, 4 fragile, 2 not covered"
+    expect section(text, "Shows that can't be cast") == [
+      "2027-01-16 11:00 Stowaway in Pirate Cove: Dee is away, Eli isn't cleared",
+      "2027-01-17 11:00 Stowaway in Pirate Cove: Dee is away, Eli isn't cleared",
+    ]
+
+    // Ben is cleared for Captain at first, but nobody could take over from him as Mate.
+    expect section(text, "Fragile roles") == [
+      "Captain in Pirate Cove depends on Ana for 4 shows, from 2027-01-09 11:00",
+      "Mate in Pirate Cove depends on Ben for 4 shows, from 2027-01-09 11:00",
+      "Stowaway in Pirate Cove depends on Dee for 2 shows, from 2027-01-09 11:00",
+      "Queen in Ice Gala depends on Fay for 2 shows, from 2027-01-16 15:00",
+      "Jester in Ice Gala depends on Eli for 2 shows, from 2027-01-16 15:00",
+    ]
+  })
+}
+
+test "--days sets how far ahead it looks" with scenarios {
+  with_park(() => {
+    expect printed("update park --days 2").contains(": 0 safe, 0 fragile, 0 not covered\n")
+    expect printed("update park --days 3").contains(": 1 safe, 1 fragile, 0 not covered\n")
+    expect run_command("--today 2027-01-07 update park --days 9223372036854775807")
+      == refused(2, "--days goes past the year 9999")
+  })
+}
+
+test "someone can't cover two shows that overlap" with scenarios {
+  with_park(() => {
+    add_rows("log.csv", "18,2027-01-07,rehearsal,completed,Eli,Pirate Cove,Stowaway,")
+    add_rows("schedule.csv", "2027-01-16,15:30,16:00,Pirate Cove,,")
+    expect section(printed("update park"), "Shows that can't be cast") == [
+      "2027-01-16 15:30 Stowaway in Pirate Cove: Dee is away, Eli is needed as Jester in Ice Gala",
+    ]
+  })
+}

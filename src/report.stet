@@ -2,8 +2,11 @@
 import printf
 import time
 import unicode
+import ./casting { Span }
 import ./clearance { Change, Clearance, Day }
+import ./coverage { Assessment }
 import ./folder { Books }
+import ./schedule { Block, Seat }
 
 fn date(day: Day) -> time.Date { time.Date.from_day_number(day) }
 
@@ -15,11 +18,21 @@ fn section(heading: Str, lines: [Text]) -> Text {
   "\n{heading}\n" + lines.map(line => "  {printf.replace_control_chars(line)}\n").join("")
 }
 
-pub fn update(books: Books) -> Text {
-  "Report for {books.today}\n"
+pub fn update(books: Books, last: time.Date, blocks: [Block], review: [Assessment]) -> Text {
+  "Shows from {books.today} to {last}, on today's clearances: {tally(review)}\n"
     + section("Corrections", corrections(books))
     + section("New lapses", or_none(new_lapses(books)))
     + section("Missed changes", or_none(missed_changes(books)))
+    + section("Shows that can't be cast", open_roles(books, blocks, review))
+    + section("Fragile roles", or_none(fragile_roles(books, blocks, review)))
+}
+
+fn shows(count: Int) -> Text { count.with_noun("show", "shows") }
+
+fn tally(assessments: [Assessment]) -> Text {
+  safe = coverage.count(assessments, :safe)
+  fragile = coverage.count(assessments, :fragile)
+  "{safe} safe, {fragile} fragile, {coverage.count(assessments, :uncovered)} not covered"
 }
 
 fn or_none(take lines: List<Text>) -> List<Text> {
@@ -49,6 +62,57 @@ fn missed_changes(books: Books) -> List<Text> {
   }
 
   lines
+}
+
+fn open_roles(books: Books, blocks: [Block], review: [Assessment]) -> List<Text> {
+  var lines = List<Text>()
+  for index, block in blocks {
+    cast = review[index].cast
+    for at, seat in block.seats {
+      if cast[at] is not none { continue }
+      title = books.company.role_title(seat.role)
+      lines.push("{schedule.start_text(seat.span)} {title}: {why_open(books, block, cast, seat)}")
+    }
+  }
+
+  lines
+}
+
+// Says what keeps each of the role's performers out of an open seat.
+fn why_open(books: Books, block: Block, cast: [Size?], seat: Seat) -> Text {
+  company = books.company
+  parts = company.roles[seat.role].parts
+  if parts.is_empty() { return "nobody is listed for it" }
+  parts
+    .map(part => {
+      performer = company.parts[part].performer
+      name = company.performers[performer].name
+      if company.performers[performer].is_away(seat.day) { return "{name} is away" }
+      if not books.clearances[part].is_cleared(seat.day) { return "{name} isn't cleared" }
+      elsewhere = block.seat_during(seat.span, cast, performer)
+        else return "{name} could be moved here by hand"
+      "{name} is needed as {company.role_title(block.seats[elsewhere].role)}"
+    })
+    .join(", ")
+}
+
+// One line for each role and the person that it depends on, with the most showings first.
+fn fragile_roles(books: Books, blocks: [Block], review: [Assessment]) -> List<Text> {
+  var spans = Map<(Size, Size), List<Span>>()
+  for index, block in blocks {
+    for at, seat in block.seats {
+      if review[index].is_fragile[at] and review[index].cast[at] is some(holder) {
+        spans.get_or_insert((seat.role, holder), []).push(seat.span)
+      }
+    }
+  }
+
+  spans.entry_list().sorted_by(entry => -entry.value.size).map(entry => {
+    (role, holder) = entry.key
+    name = books.company.performers[holder].name
+    first = schedule.start_text(entry.value[0])
+    "{books.company.role_title(role)} depends on {name} for {shows(entry.value.size)}, from {first}"
+  })
 }
 
 // A table of every part, in the order of roles.csv.

@@ -124,6 +124,15 @@ pub fn Block.wishes(self) -> List<(Size, Size)> {
   wishes
 }
 
+// Finds a seat that a performer has at some time in `span`.
+pub fn Block.seat_during(self, span: Span, cast: [Size?], performer: Size) -> Size? {
+  for at, seat in @seats {
+    if cast[at] == performer and seat.span.overlaps(span) { return at }
+  }
+
+  none
+}
+
 // Such as "2027-01-09 14:30".
 pub fn start_text(span: Span) -> Text {
   date = time.Date.from_day_number(span.start.floor_div(minutes_per_day))

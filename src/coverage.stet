@@ -1,0 +1,113 @@
+// Whether each showing can be cast, and whether it still could be with any one person absent.
+import ./casting { Cast }
+import ./clearance { Clearance }
+import ./company { Company }
+import ./schedule { Block, Seat, Showing }
+
+// `fragile` can be cast, but not if one particular person is absent. `safe` can be in any case.
+pub type Cover = uncovered | fragile | safe
+
+// What was found for one block. `covers` goes by showing, and the other lists by seat.
+pub data Assessment {
+  choices: List<List<Size>>,
+  cast: Cast,
+  is_fragile: List<Bool>,
+  covers: List<Cover>,
+}
+
+spec fn may_take(company: Company, clearances: [Clearance], seat: Seat, performer: Size) -> Bool {
+  seat.role < company.roles.size
+    and performer < company.performers.size
+    and not company.performers[performer].is_away(seat.day)
+    and any part in company.roles[seat.role].parts {
+      part < company.parts.size
+        and part < clearances.size
+        and company.parts[part].performer == performer
+        and clearances[part].is_cleared(seat.day)
+    }
+}
+
+fn choices_for(company: Company, clearances: [Clearance], seat: Seat) -> List<Size> {
+  claim every performer in result { may_take(company, clearances, seat, performer) }
+
+  var choices = List<Size>()
+  for part in company.roles[seat.role].parts {
+    performer = company.parts[part].performer
+    if clearances[part].is_cleared(seat.day)
+        and not company.performers[performer].is_away(seat.day) {
+      choices.push(performer)
+    }
+  }
+
+  choices
+}
+
+// Casts a block, keeping to `wishes` where it can, and tries it with each person absent.
+pub fn assess(
+  company: Company,
+  clearances: [Clearance],
+  block: Block,
+  wishes: [(Size, Size)],
+) -> Assessment {
+  claim result.covers.size == block.showings.size
+  claim casting.is_sound(block.layout, result.choices, result.cast)
+  claim every at, showing in block.showings {
+    if result.covers[at] != :uncovered { goes_on(company, clearances, block, showing, result.cast) }
+  }
+
+  claim every at, showing in block.showings {
+    every absent: Size {
+      if casting.without(block.layout, result.choices, result.cast, absent) returns recast {
+        not recast.has(some(absent))
+          and if result.covers[at] == :safe { goes_on(company, clearances, block, showing, recast) }
+      }
+    }
+  }
+
+  choices = block.seats.map(seat => choices_for(company, clearances, seat))
+  cast = casting.cast_seats(block.layout, choices, wishes)
+  is_fragile = casting.fragile_seats(block.layout, choices, cast)
+  covers = block.showings.map(showing => cover_of(showing, cast, is_fragile))
+  Assessment { choices, cast, is_fragile, covers }
+}
+
+fn cover_of(showing: Showing, cast: [Size?], is_fragile: [Bool]) -> Cover {
+  claim showing.end_seat <= cast.size
+  claim (result != :uncovered)
+    == every at in showing.first_seat..showing.end_seat { cast[at] is not none }
+  claim if result == :safe {
+    every at in showing.first_seat..showing.end_seat { not is_fragile[at] }
+  }
+
+  if cast[showing.first_seat..showing.end_seat].has(none) { return :uncovered }
+  if is_fragile[showing.first_seat..showing.end_seat].has(true) { :fragile } else { :safe }
+}
+
+// Assesses each block on the clearances that people have now. Planned shows renew nothing.
+pub fn review(company: Company, clearances: [Clearance], blocks: [Block]) -> List<Assessment> {
+  blocks.map(block => assess(company, clearances, block, block.wishes()))
+}
+
+pub fn count(assessments: [Assessment], cover: Cover) -> Int {
+  assessments.sum(found => found.covers.count(it => it == cover))
+}
+
+// Every seat of the showing has someone who is cleared and not away, and who has no other seat at
+// that time, whether in this showing or another.
+spec fn goes_on(
+  company: Company,
+  clearances: [Clearance],
+  block: Block,
+  showing: Showing,
+  cast: [Size?],
+) -> Bool {
+  cast.size == block.seats.size
+    and showing.end_seat <= cast.size
+    and every at in showing.first_seat..showing.end_seat {
+      cast[at] is some(performer)
+        and may_take(company, clearances, block.seats[at], performer)
+        and every other, seat in block.seats {
+          if other != at and seat.span.overlaps(block.seats[at].span) { cast[other] != performer }
+        }
+    }
+}
