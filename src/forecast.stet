@@ -1,0 +1,102 @@
+// What would happen if a plan were followed. Nothing here is saved or counts as a clearance.
+import ./clearance { Clearance, Day, Session }
+import ./company { Company }
+import ./coverage { Assessment }
+import ./schedule { Block, Seat, Showing }
+
+// Where things stand today, and the showings up to the `last` day.
+pub data Outlook { company: read Company, clearances: [Clearance], blocks: [Block], last: Day }
+
+// A seat's position in the schedule.
+pub data Place { block: Size, seat: Size }
+
+// It's held in time for the seat at `before`, on the same day.
+pub data Rehearsal { part: Size, before: Place }
+
+pub data Plan { rehearsals: List<Rehearsal> = [] }
+
+pub fn Plan.less_rehearsal(self, rehearsal: Rehearsal) -> Plan {
+  Plan { ..self, rehearsals: @rehearsals.filter(it => it != rehearsal) }
+}
+
+// Less is better, and an earlier field counts for more than all the later ones. The last two give
+// credit for a step toward protecting a show that needs several.
+pub data Risk { uncovered: Int, not_safe: Int, open_seats: Int, fragile_seats: Int }
+pub Risk is Ordered
+
+pub data Forecast { plan: Plan, assessments: List<Assessment>, risk: Risk }
+
+pub fn Outlook.seat(self, place: Place) -> Seat { @blocks[place.block].seats[place.seat] }
+
+// The ids of the changes that a suggested rehearsal has to go through.
+pub fn Outlook.syllabus(self, part: Size) -> List<Text> {
+  @clearances[part].missed_changes(@last).map(change => change.id)
+}
+
+// Goes through the schedule in order, as if each rehearsal and each covered showing were completed.
+pub fn Outlook.follow(self, take plan: Plan) -> Forecast {
+  var clearances = copy @clearances, assessments = List<Assessment>()
+  for index, block in @blocks {
+    for rehearsal in plan.rehearsals {
+      if rehearsal.before.block != index { continue }
+      clearances[rehearsal.part].record(Session {
+        day: @seat(rehearsal.before).day,
+        activity: :rehearsal(:named(@syllabus(rehearsal.part))),
+        is_completed: true,
+      })
+    }
+
+    found = coverage.assess(@company, clearances, block, block.wishes())
+    @perform(edit clearances, block, found)
+    assessments.push(found)
+  }
+
+  Forecast { plan, risk: risk_of(assessments), assessments }
+}
+
+// A seat with nobody planned renews nobody, since there's no telling who will be given it.
+fn Outlook.perform(self, edit clearances: List<Clearance>, block: Block, found: Assessment) {
+  for index, showing in block.showings {
+    if found.covers[index] == :uncovered { continue }
+    for at in showing.first_seat..showing.end_seat {
+      if block.seats[at].planned is none { continue }
+      performer = found.cast[at] else panic("a covered showing has no open seat")
+      part = @company.find_part(performer, block.seats[at].role)
+        else panic("only a role's own performers are cast in it")
+      clearances[part].record(Session {
+        day: showing.day,
+        activity: :performance,
+        is_completed: true,
+      })
+    }
+  }
+}
+
+fn risk_of(assessments: [Assessment]) -> Risk {
+  uncovered = coverage.count(assessments, :uncovered)
+  Risk {
+    uncovered,
+    not_safe: uncovered + coverage.count(assessments, :fragile),
+    open_seats: assessments.sum(found => found.cast.count(holder => holder is none)),
+    fragile_seats: assessments.sum(found => found.is_fragile.count(it => it)),
+  }
+}
+
+// How many showings have fewer open roles, or else fewer fragile ones, with `better` than `worse`.
+pub fn Outlook.showings_helped(self, better: Forecast, worse: Forecast) -> Int {
+  var helped = 0
+  for index, block in @blocks {
+    helped += block.showings.count(showing => {
+      gaps(better.assessments[index], showing) < gaps(worse.assessments[index], showing)
+    })
+  }
+
+  helped
+}
+
+fn gaps(found: Assessment, showing: Showing) -> (Int, Int) {
+  (
+    found.cast[showing.first_seat..showing.end_seat].count(holder => holder is none),
+    found.is_fragile[showing.first_seat..showing.end_seat].count(it => it),
+  )
+}

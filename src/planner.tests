@@ -1,0 +1,115 @@
+import ./worlds { World, world }
+
+fn picks(park: World, limit: Size) -> List<Text> {
+  best_plan(park.outlook(), limit).plan.rehearsals
+    .map(it => park.company.part_title(it.part))
+    .sorted()
+}
+
+fn daily(show: Str, start: Int, days: Int) -> List<Text> {
+  List.filled_by(days, day => "{day},{start}:00,{start}:30,{show},,")
+}
+
+test "two rehearsals that only work together beat two that each protect a little" {
+  park = world(
+    [
+      "A,Big,X,9", "B,Big,X,-1", "C,Big,Y,9", "D,Big,Y,-1", "E,One,Z,9", "F,One,Z,-1", "G,Two,Z,9",
+      "H,Two,Z,-1",
+    ],
+    daily("Big", 10, 5) + daily("One", 11, 1) + daily("Two", 12, 2),
+  )
+
+  expect picks(park, 0).is_empty()
+  expect picks(park, 1) == ["H as Z in Two"]
+  expect picks(park, 2) == ["B as X in Big", "D as Y in Big"]
+  expect picks(park, 3) == ["B as X in Big", "D as Y in Big", "H as Z in Two"]
+  expect picks(park, 1_000_000).size == 4
+}
+
+test "a show that can't go on at all comes first" {
+  park =
+    world(["A,Big,X,9", "B,Big,X,-1", "C,Lost,X,-1"], daily("Big", 10, 5) + daily("Lost", 11, 1))
+  expect picks(park, 1) == ["C as X in Lost"]
+}
+
+test "a rehearsal can protect one role by freeing its understudy from another" {
+  park = world(["A,Show,X,9", "B,Show,X,9", "B,Show,Y,9", "C,Show,Y,-1"], daily("Show", 10, 1))
+  expect picks(park, 3) == ["C as Y in Show"]
+}
+
+test "nobody is rehearsed whom a planned show will keep cleared" {
+  parts: List<Text> = ["A,Show,X,2", "B,Show,X,9"]
+  expect picks(world(parts, ["1,10:00,11:00,Show,X,A", "5,10:00,11:00,Show,X,A"]), 3).is_empty()
+  expect picks(world(parts, ["3,10:00,11:00,Show,X,A"]), 3) == ["A as X in Show"]
+}
+
+test "a show that can't go on keeps nobody cleared" {
+  park = world(["A,Show,X,2", "B,Show,Y,-1"], ["1,10:00,11:00,Show,X,A", "5,10:00,11:00,Show,X,A"])
+  expect best_plan(park.outlook(), 0).assessments[1].cast == [none, none]
+}
+
+test "a long gap between shows can take two rehearsals of one part" {
+  park = world(["A,Show,X,-1"], ["0,10:00,11:00,Show,,", "20,10:00,11:00,Show,,"])
+  expect picks(park, 3) == ["A as X in Show", "A as X in Show"]
+}
+
+// The model has two shows of two roles each, and four people. Part 4 * role + person is numbered
+// so.
+type Standing = unlisted | lapsed | cleared
+type Few = Int where 1 <= it <= 4
+type Limit = Int where 0 <= it <= 3
+
+fn can_cast(is_cleared: [Bool], show: Int, absent: Int) -> Bool {
+  for a in 0..4 {
+    for b in 0..4 {
+      if a != b
+          and a != absent
+          and b != absent
+          and is_cleared[8 * show + a]
+          and is_cleared[8 * show + 4 + b] {
+        return true
+      }
+    }
+  }
+
+  false
+}
+
+// The least (uncovered, not safe) that any `limit` rehearsals of the parts from `first` on can
+// give.
+fn least_risk(standings: [Standing], showings: [Few], limit: Int, first: Int = 0) -> (Int, Int) {
+  is_cleared = standings.map(it => it == :cleared)
+  var least = (0, 0)
+  for show, count in showings {
+    if not can_cast(is_cleared, show, -1) { least.0 += count }
+    if [0, 1, 2, 3].any(absent => not can_cast(is_cleared, show, absent)) { least.1 += count }
+  }
+
+  for part in first..16 {
+    if limit == 0 or standings[part] != :lapsed { continue }
+    var after = copy standings
+    after[part] = :cleared
+    least = min(least, least_risk(after, showings, limit - 1, part + 1))
+  }
+
+  least
+}
+
+test "in a small park, no other choice of rehearsals protects more" (
+  drawn: [Standing; 16],
+  showings: [Few; 2],
+  limit: Limit,
+) {
+  var standings = drawn, parts = List<Text>()
+  for part in 0..16 {
+    // Every role needs a part.
+    if part % 5 == 0 and standings[part] == :unlisted { standings[part] = :lapsed }
+    last = if standings[part] == :cleared { 9 } else { -1 }
+    if standings[part] != :unlisted { parts.push("P{part % 4},S{part / 8},R{part / 4},{last}") }
+  }
+
+  park = world(parts, daily("S0", 10, showings[0]) + daily("S1", 11, showings[1]))
+  found = best_plan(park.outlook(), limit)
+  expect found.plan.rehearsals.size <= limit
+  expect (found.risk.uncovered, found.risk.not_safe) == least_risk(standings, showings, limit)
+}
