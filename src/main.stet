@@ -5,6 +5,8 @@ import time
 import zone
 import ./coverage
 import ./folder
+import ./forecast { Outlook }
+import ./planner
 import ./report
 import ./sheet
 
@@ -23,8 +25,9 @@ type Command =
 type DayCount = Int where it >= 1
 
 data Update {
-  days: DayCount = 14,  // how many days of shows to test, counting today
-  amend: Bool,          // let rows correct what's remembered under their ids
+  days: DayCount = 14,   // how many days of shows to test, counting today
+  rehearsals: Size = 3,  // how many rehearsals there's time for
+  amend: Bool,           // let rows correct what's remembered under their ids
 }
 
 Update is cli.Cli
@@ -43,7 +46,15 @@ fn update(place: Path, today: time.Date, options: Update) {
   last = today.plus_days(options.days - 1) else fail PastTheCalendar {}
   blocks = folder.read_schedule(place, books.company, today.day_number(), last.day_number())
   review = coverage.review(books.company, books.clearances, blocks)
-  io.write_stdout(report.update(books, last, blocks, review))
+  outlook = Outlook {
+    company: books.company,
+    clearances: books.clearances,
+    blocks,
+    last: last.day_number(),
+  }
+
+  best = planner.best_plan(outlook, options.rehearsals)
+  io.write_stdout(report.update(books, outlook, review, best))
   folder.save(place, books)
 }
 

@@ -215,3 +215,33 @@ test "someone can't cover two shows that overlap" with scenarios {
     ]
   })
 }
+
+const outcome = "If that's done, and the shows go on as cast"
+
+test "--rehearsals limits the suggestions, and what's left over is listed" with scenarios {
+  with_park(() => {
+    text = printed("update park --rehearsals 1")
+    expect section(text, "Suggested rehearsals")
+      == ["By 2027-01-09 11:00, Eli as Stowaway in Pirate Cove: helps 4 shows"]
+    expect section(text, outcome).has("Mate in Pirate Cove is still at risk in 4 shows")
+  })
+}
+
+test "suggestions clear nobody" with scenarios {
+  with_park(() => {
+    before = printed("status park")
+    expect printed("update park").contains("Cy as Mate in Pirate Cove, with C1: helps 4 shows")
+    expect printed("status park") == before
+  })
+}
+
+test "a role that no rehearsal can help is pointed out" with scenarios {
+  with_park(() => {
+    add_rows("roles.csv", "Ice Gala,Yeti,30")
+    text = printed("update park")
+    expect section(text, "Shows that can't be cast")
+      .has("2027-01-09 15:00 Yeti in Ice Gala: nobody is listed for it")
+    expect section(text, outcome)
+      .has("Yeti in Ice Gala is still at risk in 4 shows, and has no understudy")
+  })
+}

@@ -2,10 +2,12 @@
 import printf
 import time
 import unicode
+import ./advice
 import ./casting { Span }
 import ./clearance { Change, Clearance, Day }
 import ./coverage { Assessment }
 import ./folder { Books }
+import ./forecast { Forecast, Outlook }
 import ./schedule { Block, Seat }
 
 fn date(day: Day) -> time.Date { time.Date.from_day_number(day) }
@@ -18,13 +20,19 @@ fn section(heading: Str, lines: [Text]) -> Text {
   "\n{heading}\n" + lines.map(line => "  {printf.replace_control_chars(line)}\n").join("")
 }
 
-pub fn update(books: Books, last: time.Date, blocks: [Block], review: [Assessment]) -> Text {
-  "Shows from {books.today} to {last}, on today's clearances: {tally(review)}\n"
+pub fn update(books: Books, outlook: Outlook, review: [Assessment], best: Forecast) -> Text {
+  blocks = outlook.blocks
+  "Shows from {books.today} to {date(outlook.last)}, on today's clearances: {tally(review)}\n"
     + section("Corrections", corrections(books))
     + section("New lapses", or_none(new_lapses(books)))
     + section("Missed changes", or_none(missed_changes(books)))
     + section("Shows that can't be cast", open_roles(books, blocks, review))
     + section("Fragile roles", or_none(fragile_roles(books, blocks, review)))
+    + section("Suggested rehearsals", or_none(advice.rehearsals(outlook, best)))
+    + section(
+      "If that's done, and the shows go on as cast",
+      [tally(best.assessments)] + advice.remaining_risks(outlook, best),
+    )
 }
 
 fn shows(count: Int) -> Text { count.with_noun("show", "shows") }
