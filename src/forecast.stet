@@ -13,10 +13,17 @@ pub data Place { block: Size, seat: Size }
 // It's held in time for the seat at `before`, on the same day.
 pub data Rehearsal { part: Size, before: Place }
 
-pub data Plan { rehearsals: List<Rehearsal> = [] }
+// Puts someone on while they're still cleared, so that their clearance doesn't run out.
+pub data Swap { performer: Size, place: Place }
+
+pub data Plan { rehearsals: List<Rehearsal> = [], swaps: List<Swap> = [] }
 
 pub fn Plan.less_rehearsal(self, rehearsal: Rehearsal) -> Plan {
   Plan { ..self, rehearsals: @rehearsals.filter(it => it != rehearsal) }
+}
+
+pub fn Plan.less_swap(self, swap: Swap) -> Plan {
+  Plan { ..self, swaps: @swaps.filter(it => it != swap) }
 }
 
 // Less is better, and an earlier field counts for more than all the later ones. The last two give
@@ -46,21 +53,31 @@ pub fn Outlook.follow(self, take plan: Plan) -> Forecast {
       })
     }
 
-    found = coverage.assess(@company, clearances, block, block.wishes())
-    @perform(edit clearances, block, found)
+    swaps = plan.swaps.filter(swap => swap.place.block == index)
+    wishes = swaps.map(swap => (swap.place.seat, swap.performer)) + block.wishes()
+    found = coverage.assess(@company, clearances, block, wishes)
+    @perform(edit clearances, block, swaps, found)
     assessments.push(found)
   }
 
   Forecast { plan, risk: risk_of(assessments), assessments }
 }
 
-// A seat with nobody planned renews nobody, since there's no telling who will be given it.
-fn Outlook.perform(self, edit clearances: List<Clearance>, block: Block, found: Assessment) {
+// A seat that's neither planned nor swapped renews nobody, since there's no telling who will be
+// given it.
+fn Outlook.perform(
+  self,
+  edit clearances: List<Clearance>,
+  block: Block,
+  swaps: [Swap],
+  found: Assessment,
+) {
   for index, showing in block.showings {
     if found.covers[index] == :uncovered { continue }
     for at in showing.first_seat..showing.end_seat {
-      if block.seats[at].planned is none { continue }
       performer = found.cast[at] else panic("a covered showing has no open seat")
+      is_swapped_in = swaps.any(it => it.place.seat == at and it.performer == performer)
+      if block.seats[at].planned is none and not is_swapped_in { continue }
       part = @company.find_part(performer, block.seats[at].role)
         else panic("only a role's own performers are cast in it")
       clearances[part].record(Session {

@@ -245,3 +245,23 @@ test "a role that no rehearsal can help is pointed out" with scenarios {
       .has("Yeti in Ice Gala is still at risk in 4 shows, and has no understudy")
   })
 }
+
+test "the example's suggestions" with scenarios {
+  with_park(() => {
+    text = printed("update park")
+    expect section(text, "Suggested rehearsals") == [
+      "By 2027-01-09 11:00, Cy as Mate in Pirate Cove, with C1: helps 4 shows",
+      "By 2027-01-09 11:00, Eli as Stowaway in Pirate Cove: helps 4 shows",
+      "By 2027-01-16 15:00, Hal as Jester in Ice Gala, with C2: helps 2 shows",
+    ]
+    expect section(text, "Suggested swaps") == [
+      "2027-01-09 11:00 Ben as Captain in Pirate Cove instead of Ana, to keep Ben cleared",
+      "2027-01-09 11:00 Cy as Mate in Pirate Cove instead of Ben, who is needed elsewhere",
+      "2027-01-09 15:00 Gus as Queen in Ice Gala instead of Fay, to keep Gus cleared",
+      "2027-01-16 11:00 Eli as Stowaway in Pirate Cove instead of Dee, who is away",
+      "2027-01-17 11:00 Eli as Stowaway in Pirate Cove instead of Dee, who is away",
+    ]
+    expect section(text, outcome)
+      == ["6 safe, 2 fragile, 0 not covered", "Stowaway in Pirate Cove is still at risk in 2 shows"]
+  })
+}

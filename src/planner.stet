@@ -1,18 +1,85 @@
-// Picks the rehearsals that protect the most shows.
+// Picks the rehearsals and swaps that protect the most shows.
 //
 // Taking the best rehearsal one at a time would miss a show that needs two or three before it gains
 // anything. So this finds each show's best set of each size, and then shares the limit out among
 // the shows. Every plan is judged by following it through the whole schedule.
 import parallel
-import ./forecast { Forecast, Outlook, Place, Plan, Rehearsal, Risk }
+import ./forecast { Forecast, Outlook, Place, Plan, Rehearsal, Risk, Swap }
 
 // How many of a show's sets of one size are grown into larger ones.
 const beam_width = 8
 
 pub fn best_plan(outlook: Outlook, max_rehearsals: Size) -> Forecast {
-  without_needless(outlook, with_rehearsals(outlook, outlook.follow(Plan {}), max_rehearsals))
+  // Swaps come first, since they use up no rehearsal.
+  swapped = with_swaps(outlook, outlook.follow(Plan {}))
+  rehearsed = with_rehearsals(outlook, swapped, max_rehearsals)
+
+  // A rehearsal may make another swap possible, and that may free a rehearsal for someone else.
+  var best = with_swaps(outlook, rehearsed)
+  if best.plan != rehearsed.plan {
+    again =
+      with_rehearsals(outlook, outlook.follow(Plan { swaps: best.plan.swaps }), max_rehearsals)
+    if again.risk < best.risk { best = again }
+  }
+
+  without_needless(outlook, best)
 }
 
+// Wherever a rehearsal would help, this tries putting that person on beforehand instead.
+fn with_swaps(outlook: Outlook, take start: Forecast) -> Forecast {
+  var current = start
+  loop {
+    risk_before = current.risk
+    for show in 0..outlook.company.shows.size {
+      for rehearsal in worth_trying(outlook, current, show) {
+        if swap_instead(outlook, current, rehearsal) is some(better) { current = better }
+      }
+    }
+
+    if current.risk == risk_before { return current }
+  }
+}
+
+fn swap_instead(outlook: Outlook, current: Forecast, rehearsal: Rehearsal) -> Forecast? {
+  plan = current.plan
+  swaps = chances(outlook, current, rehearsal)
+  if swaps.is_empty() { return none }
+  rehearsed = outlook.follow(Plan { ..plan, rehearsals: plan.rehearsals + [rehearsal] })
+  if rehearsed.risk >= current.risk { return none }
+
+  tried = parallel.map(swaps, swap => outlook.follow(Plan { ..plan, swaps: plan.swaps + [swap] }))
+  best = try tried.min_by(it => it.risk)
+  if best.risk < current.risk { best } else { none }
+}
+
+// The seats in which a performance would keep someone cleared until a rehearsal's day. There's one
+// for each day. Those for which they're free come first, and then the earliest, since that leaves
+// time for another try.
+fn chances(outlook: Outlook, current: Forecast, rehearsal: Rehearsal) -> List<Swap> {
+  part = outlook.company.parts[rehearsal.part]
+  needed_on = outlook.seat(rehearsal.before).day
+  lapse_days = outlook.company.roles[part.role].lapse_days
+  var by_day = Map<Int, (Bool, Swap)>()
+  for index, block in outlook.blocks[..rehearsal.before.block] {
+    found = current.assessments[index]
+    for at, seat in block.seats {
+      if seat.role != part.role or needed_on - seat.day > lapse_days { continue }
+      place = Place { block: index, seat: at }
+      if not found.choices[at].has(part.performer)
+          or current.plan.swaps.any(it => it.place == place) {
+        continue
+      }
+
+      is_busy = block.seat_during(seat.span, found.cast, part.performer) is not none
+      if by_day.get(seat.day) is some((was_busy, _)) and (is_busy or not was_busy) { continue }
+      by_day[seat.day] = (is_busy, Swap { performer: part.performer, place })
+    }
+  }
+
+  by_day.values().sorted_by(it => it.0).map(it => it.1)
+}
+
+// `start` has no rehearsals yet.
 fn with_rehearsals(outlook: Outlook, start: Forecast, limit: Size) -> Forecast {
   var best: List<Forecast> = [start]  // the best plan of each size, for the shows so far
   for show in 0..outlook.company.shows.size {
@@ -43,7 +110,7 @@ fn best_sets(outlook: Outlook, start: Forecast, show: Size, limit: Size) -> List
     var to_beat = Map<List<Rehearsal>, Risk>()
     for parent in beam {
       for rehearsal in worth_trying(outlook, parent, show) {
-        rehearsals = (parent.plan.rehearsals + [rehearsal]).sorted_by(
+        rehearsals = (copy parent.plan.rehearsals + [rehearsal]).sorted_by(
           it => (it.before.block, it.before.seat, it.part)
         )
         _ = to_beat.get_or_insert(rehearsals, parent.risk)
@@ -94,6 +161,7 @@ fn without_needless(outlook: Outlook, take start: Forecast) -> Forecast {
   var current = start
   loop {
     plans = current.plan.rehearsals.map(it => current.plan.less_rehearsal(it))
+      + current.plan.swaps.map(it => current.plan.less_swap(it))
     shorter = parallel.map(plans, plan => outlook.follow(plan))
     current = shorter.first_where(it => it.risk <= current.risk) else return current
   }

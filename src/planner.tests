@@ -1,3 +1,4 @@
+import ./advice
 import ./worlds { World, world }
 
 fn picks(park: World, limit: Size) -> List<Text> {
@@ -112,4 +113,49 @@ test "in a small park, no other choice of rehearsals protects more" (
   found = best_plan(park.outlook(), limit)
   expect found.plan.rehearsals.size <= limit
   expect (found.risk.uncovered, found.risk.not_safe) == least_risk(standings, showings, limit)
+}
+
+fn swap_advice(park: World) -> List<Text> {
+  best = best_plan(park.outlook(), 3)
+  expect best.plan.rehearsals.is_empty()
+  advice.swaps(park.outlook(), best)
+}
+
+test "an understudy who's about to lapse is put on, and needs no rehearsal" {
+  park = world(["A,Show,X,9", "B,Show,X,2"], ["1,10:00,11:00,Show,X,A", "5,10:00,11:00,Show,X,A"])
+  expect swap_advice(park) == ["1970-01-02 10:00 B as X in Show instead of A, to keep B cleared"]
+}
+
+test "an understudy who has lapsed is rehearsed, and never put on" {
+  park = world(["A,Show,X,9", "B,Show,X,0"], ["1,10:00,11:00,Show,X,A", "5,10:00,11:00,Show,X,A"])
+  expect picks(park, 3) == ["B as X in Show"]
+  expect best_plan(park.outlook(), each(0, 3)).plan.swaps.is_empty()
+}
+
+test "a swap doesn't cost the regular their own clearance" {
+  park = world(["A,Show,X,2", "B,Show,X,2"], ["1,10:00,11:00,Show,X,A", "5,10:00,11:00,Show,X,A"])
+  expect picks(park, 3) == ["B as X in Show"]
+  expect best_plan(park.outlook(), 3).plan.swaps.is_empty()
+}
+
+test "two people can trade roles" {
+  park = world(
+    ["A,Show,X,9", "A,Show,Y,9", "B,Show,X,2", "B,Show,Y,9", "C,Show,Y,9"],
+    ["1,10:00,11:00,Show,X,A", "1,10:00,11:00,Show,Y,B", "5,10:00,11:00,Show,,"],
+  )
+
+  expect swap_advice(park) == [
+    "1970-01-02 10:00 B as X in Show instead of A, to keep B cleared",
+    "1970-01-02 10:00 A as Y in Show instead of B, who is needed elsewhere",
+  ]
+}
+
+test "someone who's planned for two shows at once is replaced in one" {
+  park = world(
+    ["A,One,X,9", "B,One,X,9", "A,Two,Y,9"],
+    ["1,10:00,11:00,One,X,A", "1,10:30,11:30,Two,Y,A"],
+  )
+
+  expect swap_advice(park)
+    == ["1970-01-02 10:00 B as X in One instead of A, who is needed elsewhere"]
 }

@@ -29,6 +29,7 @@ pub fn update(books: Books, outlook: Outlook, review: [Assessment], best: Foreca
     + section("Shows that can't be cast", open_roles(books, blocks, review))
     + section("Fragile roles", or_none(fragile_roles(books, blocks, review)))
     + section("Suggested rehearsals", or_none(advice.rehearsals(outlook, best)))
+    + section("Suggested swaps", or_none(advice.swaps(outlook, best)))
     + section(
       "If that's done, and the shows go on as cast",
       [tally(best.assessments)] + advice.remaining_risks(outlook, best),
