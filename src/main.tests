@@ -188,11 +188,11 @@ test "the report lists shows that can't be cast, and fragile roles" with scenari
 
     // Ben is cleared for Captain at first, but nobody could take over from him as Mate.
     expect section(text, "Fragile roles") == [
-      "Captain in Pirate Cove depends on Ana for 4 shows, from 2027-01-09 11:00",
-      "Mate in Pirate Cove depends on Ben for 4 shows, from 2027-01-09 11:00",
-      "Stowaway in Pirate Cove depends on Dee for 2 shows, from 2027-01-09 11:00",
-      "Queen in Ice Gala depends on Fay for 2 shows, from 2027-01-16 15:00",
-      "Jester in Ice Gala depends on Eli for 2 shows, from 2027-01-16 15:00",
+      "Captain in Pirate Cove depends on Ana for 4 shows from 2027-01-09 11:00",
+      "Mate in Pirate Cove depends on Ben for 4 shows from 2027-01-09 11:00",
+      "Stowaway in Pirate Cove depends on Dee for 2 shows from 2027-01-09 11:00",
+      "Queen in Ice Gala depends on Fay for 2 shows from 2027-01-16 15:00",
+      "Jester in Ice Gala depends on Eli for 2 shows from 2027-01-16 15:00",
     ]
   })
 }
@@ -263,5 +263,14 @@ test "the example's suggestions" with scenarios {
     ]
     expect section(text, outcome)
       == ["6 safe, 2 fragile, 0 not covered", "Stowaway in Pirate Cove is still at risk in 2 shows"]
+  })
+}
+
+test "someone who's planned without clearance is named, though the show is covered" with scenarios {
+  with_park(() => {
+    expect section(printed("update park"), "Planned, but not cleared for that day")
+      == ["Hal as Jester in Ice Gala, for 2 shows from 2027-01-16 15:00"]
+    expect section(printed("update park --rehearsals 0"), "Suggested swaps")
+      .has("2027-01-16 15:00 Eli as Jester in Ice Gala instead of Hal, who isn't cleared")
   })
 }

@@ -26,6 +26,7 @@ pub fn update(books: Books, outlook: Outlook, review: [Assessment], best: Foreca
     + section("Corrections", corrections(books))
     + section("New lapses", or_none(new_lapses(books)))
     + section("Missed changes", or_none(missed_changes(books)))
+    + section("Planned, but not cleared for that day", uncleared_plans(books, blocks))
     + section("Shows that can't be cast", open_roles(books, blocks, review))
     + section("Fragile roles", or_none(fragile_roles(books, blocks, review)))
     + section("Suggested rehearsals", or_none(advice.rehearsals(outlook, best)))
@@ -36,7 +37,9 @@ pub fn update(books: Books, outlook: Outlook, review: [Assessment], best: Foreca
     )
 }
 
-fn shows(count: Int) -> Text { count.with_noun("show", "shows") }
+fn shows_from(times: [Span]) -> Text {
+  "for {times.size.with_noun("show", "shows")} from {schedule.start_text(times[0])}"
+}
 
 fn tally(assessments: [Assessment]) -> Text {
   safe = coverage.count(assessments, :safe)
@@ -71,6 +74,23 @@ fn missed_changes(books: Books) -> List<Text> {
   }
 
   lines
+}
+
+// A show can be covered by an understudy while the schedule still names someone who mustn't go on.
+fn uncleared_plans(books: Books, blocks: [Block]) -> List<Text> {
+  var spans = Map<Size, List<Span>>()
+  for block in blocks {
+    for seat in block.seats {
+      performer = seat.planned else continue
+      part = books.company.find_part(performer, seat.role)
+        else panic("the schedule only names a role's own performers")
+      if not books.clearances[part].is_cleared(seat.day) {
+        spans.get_or_insert(part, []).push(seat.span)
+      }
+    }
+  }
+
+  spans.map((part, times) => "{books.company.part_title(part)}, {shows_from(times)}")
 }
 
 fn open_roles(books: Books, blocks: [Block], review: [Assessment]) -> List<Text> {
@@ -119,8 +139,7 @@ fn fragile_roles(books: Books, blocks: [Block], review: [Assessment]) -> List<Te
   spans.entry_list().sorted_by(entry => -entry.value.size).map(entry => {
     (role, holder) = entry.key
     name = books.company.performers[holder].name
-    first = schedule.start_text(entry.value[0])
-    "{books.company.role_title(role)} depends on {name} for {shows(entry.value.size)}, from {first}"
+    "{books.company.role_title(role)} depends on {name} {shows_from(entry.value)}"
   })
 }
 
