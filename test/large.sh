@@ -1,0 +1,56 @@
+#!/bin/sh
+# Runs $PROGRAM on a large park: 10 shows of 8 roles, 140 performers, a year's log, and two weeks of
+# 50 showings a day that overlap from morning to night. It runs in an empty folder.
+set -eu
+
+mkdir park
+python3 - <<'PY'
+import datetime, random
+
+random.seed(1)
+today = datetime.date(2027, 1, 7)
+day = lambda offset: today + datetime.timedelta(offset)
+roles, performers = ["show,role,lapse_days"], ["performer,show,role"]
+changes, schedule = ["id,date,show,role,note"], ["date,start,end,show,role,performer"]
+log = ["id,date,kind,status,performer,show,role,changes"]
+
+def completed(offset, kind, part):
+    taught = "all" if kind == "rehearsal" else ""
+    log.append(f"{len(log)},{day(offset)},{kind},completed,{part},{taught}")
+
+for show in range(10):
+    for role in range(8):
+        title = f"Show {show},Role {role}"
+        lead = f"Lead {show}-{role}"
+        roles.append(f"{title},30")
+        performers.append(f"{lead},{title}")
+        completed(-365, "rehearsal", f"{lead},{title}")
+        for offset in range(-365, 0):
+            for _ in range(5):
+                completed(offset, "performance", f"{lead},{title}")
+        if role == 0:
+            changes.append(f"C{show},{day(show - 5)},{title},New entrance")
+            completed(min(show - 5, 0), "rehearsal", f"{lead},{title}")
+        covers = [f"Swing {n}" for n in random.sample(range(60), 2)] + [f"Lead {show}-{(role + 1) % 8}"]
+        for cover in covers:
+            performers.append(f"{cover},{title}")
+            completed(-random.randrange(50), "rehearsal", f"{cover},{title}")
+        for offset in range(14):
+            for start in range(600 + 12 * show, 1200, 120):
+                times = ",".join(f"{m // 60}:{m % 60:02}" for m in (start, start + 40))
+                schedule.append(f"{day(offset)},{times},{title},{lead}")
+
+for name in ["roles", "performers", "changes", "log", "schedule"]:
+    with open(f"park/{name}.csv", "w") as file:
+        file.write("\n".join(globals()[name]) + "\n")
+PY
+
+"$PROGRAM" update park --today 2027-01-07 > first
+head -n 1 first | awk '{ exit $(NF-6) + $(NF-4) + $(NF-2) != 700 }'
+test "$(grep -c '^  By ' first)" = 3
+
+# With the log emptied, the memory alone gives the same report.
+echo 'id,date,kind,status,performer,show,role,changes' > park/log.csv
+"$PROGRAM" update park --today 2027-01-07 > second
+diff first second
+test "$("$PROGRAM" status park --today 2027-01-07 | wc -l)" -eq 321
