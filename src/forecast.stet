@@ -31,7 +31,11 @@ pub fn Plan.less_swap(self, swap: Swap) -> Plan {
 pub data Risk { uncovered: Int, not_safe: Int, open_seats: Int, fragile_seats: Int }
 pub Risk is Ordered
 
-pub data Forecast { plan: Plan, assessments: List<Assessment>, risk: Risk }
+// `recasts` counts the seats that don't go to the person who's planned.
+pub data Forecast { plan: Plan, assessments: List<Assessment>, risk: Risk, recasts: Int }
+
+// Of two plans that protect as much, the better one disturbs the planned cast less.
+pub fn Forecast.rank(self) -> (Risk, Int) { (@risk, @recasts) }
 
 pub fn Outlook.seat(self, place: Place) -> Seat { @blocks[place.block].seats[place.seat] }
 
@@ -42,7 +46,7 @@ pub fn Outlook.syllabus(self, part: Size) -> List<Text> {
 
 // Goes through the schedule in order, as if each rehearsal and each covered showing were completed.
 pub fn Outlook.follow(self, take plan: Plan) -> Forecast {
-  var clearances = copy @clearances, assessments = List<Assessment>()
+  var clearances = copy @clearances, assessments = List<Assessment>(), recasts = 0
   for index, block in @blocks {
     for rehearsal in plan.rehearsals {
       if rehearsal.before.block != index { continue }
@@ -57,10 +61,11 @@ pub fn Outlook.follow(self, take plan: Plan) -> Forecast {
     wishes = swaps.map(swap => (swap.place.seat, swap.performer)) + block.wishes()
     found = coverage.assess(@company, clearances, block, wishes)
     @perform(edit clearances, block, swaps, found)
+    recasts += block.wishes().count(((seat, performer)) => found.cast[seat] != performer)
     assessments.push(found)
   }
 
-  Forecast { plan, risk: risk_of(assessments), assessments }
+  Forecast { plan, risk: risk_of(assessments), assessments, recasts }
 }
 
 // A seat that's neither planned nor swapped renews nobody, since there's no telling who will be

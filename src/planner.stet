@@ -22,7 +22,7 @@ pub fn best_plan(outlook: Outlook, max_rehearsals: Size) -> Forecast {
     if again.risk < best.risk { best = again }
   }
 
-  without_needless(outlook, best)
+  with_late_deadlines(outlook, without_needless(outlook, best))
 }
 
 // Wherever a rehearsal would help, this tries putting that person on beforehand instead.
@@ -48,7 +48,7 @@ fn swap_instead(outlook: Outlook, current: Forecast, rehearsal: Rehearsal) -> Fo
   if rehearsed.risk >= current.risk { return none }
 
   tried = parallel.map(swaps, swap => outlook.follow(Plan { ..plan, swaps: plan.swaps + [swap] }))
-  best = try tried.min_by(it => it.risk)
+  best = try tried.min_by(it => it.rank())
   if best.risk < current.risk { best } else { none }
 }
 
@@ -94,13 +94,14 @@ fn with_rehearsals(outlook: Outlook, start: Forecast, limit: Size) -> Forecast {
 
     for found in parallel.map(plans, plan => outlook.follow(plan)) {
       match best.find_where(it => it.plan.rehearsals.size == found.plan.rehearsals.size) {
-        some(at) => if found.risk < best[at].risk { best[at] = found }
+        some(at) => if found.rank() < best[at].rank() { best[at] = found }
         none => best.push(found)
       }
     }
   }
 
-  best.min_by(it => (it.risk, it.plan.rehearsals.size)) else panic("it begins with one plan")
+  best.min_by(it => (it.risk, it.plan.rehearsals.size, it.recasts))
+    else panic("it begins with one plan")
 }
 
 // One show's best set of one rehearsal, of two, and so on, for as long as more of them help.
@@ -120,7 +121,7 @@ fn best_sets(outlook: Outlook, start: Forecast, show: Size, limit: Size) -> List
     tried =
       parallel.map(to_beat.keys(), rehearsals => outlook.follow(Plan { ..start.plan, rehearsals }))
     beam = tried.filter(it => to_beat.get(it.plan.rehearsals) is some(risk) and it.risk < risk)
-    beam.sort_by(it => it.risk)
+    beam.sort_by(it => it.rank())
     beam.truncate(beam_width)
     leader = beam.first() else break
     sets.push(leader.plan.rehearsals)
@@ -165,4 +166,25 @@ fn without_needless(outlook: Outlook, take start: Forecast) -> Forecast {
     shorter = parallel.map(plans, plan => outlook.follow(plan))
     current = shorter.first_where(it => it.risk <= current.risk) else return current
   }
+}
+
+// Puts off each rehearsal for as long as that costs nothing, so that its deadline is a real one.
+fn with_late_deadlines(outlook: Outlook, take start: Forecast) -> Forecast {
+  var current = start
+  for number, rehearsal in copy current.plan.rehearsals {
+    part = outlook.company.parts[rehearsal.part]
+    for index in rehearsal.before.block + 1..outlook.blocks.size {
+      seats = outlook.blocks[index].seats
+      at = seats.find_where(seat => seat.role == part.role) else continue
+      if outlook.company.performers[part.performer].is_away(seats[at].day) { continue }
+
+      var plan = current.plan
+      plan.rehearsals[number].before = Place { block: index, seat: at }
+      later = outlook.follow(plan)
+      if later.rank() > current.rank() { break }
+      current = later
+    }
+  }
+
+  current
 }

@@ -159,3 +159,25 @@ test "someone who's planned for two shows at once is replaced in one" {
   expect swap_advice(park)
     == ["1970-01-02 10:00 B as X in One instead of A, who is needed elsewhere"]
 }
+
+test "where it makes no other difference, the person who's planned is rehearsed" {
+  park = world(["A,Show,X,-1", "B,Show,X,-1"], ["1,10:00,11:00,Show,X,B"])
+  expect picks(park, 1) == ["B as X in Show"]
+}
+
+test "a rehearsal isn't due until the first show that needs it" {
+  // Y is at risk from the start, but X has two people until day 3.
+  park = world(
+    ["C,Show,X,-1", "A,Show,X,9", "B,Show,X,2", "D,Show,Y,9"],
+    ["0,10:00,11:00,Show,,", "3,10:00,11:00,Show,,"],
+  )
+
+  found = with_late_deadlines(
+    park.outlook(),
+    park.outlook()
+      .follow(Plan { rehearsals: [Rehearsal { part: 0, before: Place { block: 0, seat: 0 } }] }),
+  )
+
+  expect advice.rehearsals(park.outlook(), found)
+    == ["By 1970-01-04 10:00, C as X in Show: helps 1 show"]
+}
