@@ -211,7 +211,20 @@ pub fn fragile_seats(seats: Seats, choices: [List<Size>], cast: [Size?]) -> List
     result[seat] == (holder is some(it) and without(seats, choices, cast, it)[seat] is none)
   }
 
-  List.filled_by(cast.size, seat => {
-    cast[seat] is some(holder) and without(seats, choices, cast, holder)[seat] is none
-  })
+  // One person has many seats in a day, so their absence is only worked out once.
+  var recasts = Map<Size, Cast>(), is_fragile = List<Bool>()
+  for seat, holder in cast {
+    invariant is_fragile.size == seat
+    invariant every absent, recast in recasts { recast == without(seats, choices, cast, absent) }
+    invariant every at in 0..seat {
+      is_fragile[at] == (cast[at] is some(it) and without(seats, choices, cast, it)[at] is none)
+    }
+
+    is_fragile.push(
+      holder is some(it)
+        and recasts.get_or_insert_by(it, () => without(seats, choices, cast, it))[seat] is none
+    )
+  }
+
+  is_fragile
 }
