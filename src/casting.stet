@@ -174,11 +174,20 @@ pub fn cast_seats(seats: Seats, choices: [List<Size>], wishes: [(Size, Size)]) -
     }
   }
 
-  for seat in 0..choices.size {
+  // In a chain of overlaps, filling one seat can free someone for a seat that was already tried.
+  var has_filled = true
+  while has_filled {
     invariant is_sound(seats, choices, cast)
 
-    var moved = List<Size>()
-    if cast[seat] is none { _ = fill(seats, choices, edit cast, seat, none, edit moved) }
+    has_filled = false
+    for seat in 0..choices.size {
+      invariant is_sound(seats, choices, cast)
+
+      var moved = List<Size>()
+      if cast[seat] is none and fill(seats, choices, edit cast, seat, none, edit moved) {
+        has_filled = true
+      }
+    }
   }
 
   cast

@@ -60,3 +60,24 @@ test "for one showing, it agrees with trying every cast" (
     expect is_needed == not can_cast(choices, [person])
   }
 }
+
+data Drawn { start: Person, length: Role, people: [Person; 2] }
+
+test "however showings overlap, no seat is left open while someone is free for it" (
+  drawn: [Drawn; 9],
+) {
+  spans = drawn.map(it => Span { start: it.start, end: it.start + it.length + 1 })
+  choices = drawn.map(it => it.people.map(person => Size(person)))
+  cast = cast_seats(Seats.new(spans), choices, [])
+  for seat, holder in cast {
+    for person in choices[seat] {
+      var clashes = 0
+      for other, span in spans {
+        if cast[other] == person and span.overlaps(spans[seat]) { clashes += 1 }
+      }
+
+      if holder is none { expect clashes > 0 }
+      if holder == person { expect clashes == 1 }
+    }
+  }
+}

@@ -119,7 +119,7 @@ fn why_open(books: Books, block: Block, cast: [Size?], seat: Seat) -> Text {
       if company.performers[performer].is_away(seat.day) { return "{name} is away" }
       if not books.clearances[part].is_cleared(seat.day) { return "{name} isn't cleared" }
       elsewhere = block.seat_during(seat.span, cast, performer)
-        else return "{name} could be moved here by hand"
+        else panic("a seat is never left open while someone is free for it")
       "{name} is needed as {company.role_title(block.seats[elsewhere].role)}"
     })
     .join(", ")
