@@ -274,3 +274,11 @@ test "someone who's planned without clearance is named, though the show is cover
       .has("2027-01-16 15:00 Eli as Jester in Ice Gala instead of Hal, who isn't cleared")
   })
 }
+
+test "after a run with a date far ahead, lapses don't stay new for years" with scenarios {
+  with_park(() => {
+    _ = printed("update park", "2072-01-07")
+    expect section(printed("update park"), "New lapses").size == 2
+    expect section(printed("update park", "2027-01-08"), "New lapses") == ["None"]
+  })
+}

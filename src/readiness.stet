@@ -75,8 +75,8 @@ pub fn note_lapses(
     if not clearance.has_started() or clearance.is_cleared(today.day_number()) { continue }
     last_cleared = clearance.last_cleared.map(day => time.Date.from_day_number(day))
     lapse = Lapse { part: part_key(company, part), last_cleared }
-    first_reported = earlier.get(lapse) else today
-    if first_reported >= today { new_lapses.push(part) }
+    first_reported = min(earlier.get(lapse) else today, today)
+    if first_reported == today { new_lapses.push(part) }
     memory.reported.push(ReportedLapse { lapse, first_reported })
   }
 
