@@ -2,12 +2,12 @@
 import io
 import json
 import time
-import ./clearance { Clearance, Day }
+import ./clearance { Clearance }
 import ./company { Company }
 import ./intake
 import ./memory { Memory }
 import ./readiness
-import ./schedule { Block }
+import ./schedule { Block, Period }
 
 // The memory with the files' rows added to it, and what follows from that.
 pub data Books {
@@ -46,8 +46,8 @@ pub fn read(folder: Path, today: time.Date, may_amend: Bool = false) -> Books {
   }
 }
 
-pub fn read_schedule(folder: Path, troupe: Company, first: Day, last: Day) -> List<Block> {
-  schedule.read(troupe, io.read_text("{folder}/schedule.csv"), first, last)
+pub fn read_schedule(folder: Path, troupe: Company, period: Period) -> List<Block> {
+  schedule.read(troupe, io.read_text("{folder}/schedule.csv"), period)
 }
 
 // The caller has to hold the folder's lock from before it read the books.

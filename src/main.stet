@@ -8,13 +8,14 @@ import ./folder
 import ./forecast { Outlook }
 import ./planner
 import ./report
+import ./schedule { Period }
 import ./sheet
 
 // Keeps track of who is cleared for which role, and picks the rehearsals that protect the most
 // shows. FOLDER has roles.csv, performers.csv, changes.csv, log.csv and schedule.csv, and may have
 // away.csv.
 data Options {
-  today: time.Date?,  // take this as today's date
+  today: time.Date?,  // run as if at the start of this day
   command: Command,
 }
 
@@ -35,22 +36,33 @@ Options is cli.Cli { today as "--today DATE", command as "COMMAND" }
 
 data PastTheCalendar {}
 
-fn local_date() -> time.Date { zone.local(system.time_zone()).to_local(Clock.now()).date }
+data Now { date: time.Date, minutes_gone: Int = 0 }
 
-fn update(place: Path, today: time.Date, options: Update) {
+fn local_now() -> Now {
+  local = zone.local(system.time_zone()).to_local(Clock.now())
+  Now { date: local.date, minutes_gone: local.time.hour * 60 + local.time.minute }
+}
+
+fn update(place: Path, now: Now, options: Update) {
   // A lapse is only remembered as reported once the report has been written.
   claim before folder.save(_, _) { io.write_stdout returned _ }
 
   _lock = io.lock("{place}/")
-  books = folder.read(place, today, options.amend)
-  last = today.plus_days(options.days - 1) else fail PastTheCalendar {}
-  blocks = folder.read_schedule(place, books.company, today.day_number(), last.day_number())
+  books = folder.read(place, now.date, options.amend)
+  last = now.date.plus_days(options.days - 1) else fail PastTheCalendar {}
+  period = Period {
+    first: now.date.day_number(),
+    last: last.day_number(),
+    minutes_gone: now.minutes_gone,
+  }
+
+  blocks = folder.read_schedule(place, books.company, period)
   review = coverage.review(books.company, books.clearances, blocks)
   outlook = Outlook {
     company: books.company,
     clearances: books.clearances,
     blocks,
-    last: last.day_number(),
+    last: period.last,
   }
 
   best = planner.best_plan(outlook, options.rehearsals)
@@ -59,10 +71,10 @@ fn update(place: Path, today: time.Date, options: Update) {
 }
 
 fn run(options: Options) {
-  today = options.today else local_date()
+  now = if options.today is some(date) { Now { date } } else { local_now() }
   match options.command {
-    :update(place, choices) => update(place.path(), today, choices)
-    :status(place) => io.write_stdout(report.status(folder.read(place.path(), today)))
+    :update(place, choices) => update(place.path(), now, choices)
+    :status(place) => io.write_stdout(report.status(folder.read(place.path(), now.date)))
   }
 }
 

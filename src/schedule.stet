@@ -24,8 +24,11 @@ pub type Block {
 // A showing while its rows are being read. `planned` goes from a role to its performer.
 data Draft { show: Size, day: Day, span: Span, planned: Map<Size, Size> = Map() }
 
-// Reads the showings that start from `first` to `last`. Other rows only need a valid date.
-pub fn read(company: Company, text: Str, first: Day, last: Day) -> List<Block> {
+// The days to look at. Showings that ended by `minutes_gone` into the first day are over.
+pub data Period { first: Day, last: Day, minutes_gone: Int = 0 }
+
+// Reads the period's showings. The rows for other days only need a valid date.
+pub fn read(company: Company, text: Str, period: Period) -> List<Block> {
   var drafts = Map<(Int, Size), Draft>()
   sheet.each_row(
     "schedule.csv",
@@ -33,9 +36,10 @@ pub fn read(company: Company, text: Str, first: Day, last: Day) -> List<Block> {
     ["date", "start", "end", "show", "role", "performer"],
     row => {
       day = row.date("date").day_number()
-      if not first <= day <= last { return }
+      if not period.first <= day <= period.last { return }
       show = company.show_in(row)
       span = span_in(row, day)
+      if span.end <= period.first * minutes_per_day + period.minutes_gone { return }
       edit draft = drafts.get_or_insert((span.start, show), Draft { show, day, span })
       if draft.span != span {
         fail row.problem("an earlier row gives this show another end")

@@ -1,11 +1,15 @@
-fn blocks_of(rows: Str) -> List<Block> {
+fn blocks_of(rows: Str, minutes_gone: Int = 0) -> List<Block> {
   troupe = company.read(
     "show,role,lapse_days\nPirates,Captain,30\nPirates,Mate,30\nParade,Drummer,30",
     "performer,show,role\nAna,Pirates,Captain\nBen,Pirates,Mate",
   )
 
   first = time.Date { year: 2027, month: 1, day: 7 }.day_number()
-  read(troupe, "date,start,end,show,role,performer\n{rows}", first, first + 1)
+  read(troupe, "date,start,end,show,role,performer\n{rows}", Period {
+    first,
+    last: first + 1,
+    minutes_gone,
+  })
 }
 
 fn starts(rows: Str) -> List<List<Text>> {
@@ -37,6 +41,11 @@ test "showings are in one block if overlaps link them, even past midnight" {
 
 test "rows outside the days asked for are skipped" {
   expect starts("2027-01-06,10:00,11:00,Closed Show,,\n2027-01-09,10:00,11:00,Parade,,").is_empty()
+}
+
+test "a showing is left out once it has ended" {
+  expect blocks_of("2027-01-07,10:00,11:00,Parade,,", minutes_gone: 659).size == 1
+  expect blocks_of("2027-01-07,10:00,11:00,Parade,,", minutes_gone: 660).is_empty()
 }
 
 fn complaint(row: Str) -> Text {

@@ -3,7 +3,7 @@ import time
 import ./clearance { Clearance, Session }
 import ./company { Company }
 import ./forecast { Outlook }
-import ./schedule { Block }
+import ./schedule { Block, Period }
 
 pub data World { company: Company, clearances: List<Clearance>, blocks: List<Block> }
 
@@ -30,7 +30,11 @@ pub fn world(parts: [Text], showings: [Text]) -> World {
     "performer,show,role,last\n" + parts.join("\n"),
   )
 
-  blocks = schedule.read(troupe, "date,start,end,show,role,performer\n" + rows.join("\n"), 0, 30)
+  blocks = schedule.read(troupe, "date,start,end,show,role,performer\n" + rows.join("\n"), Period {
+    first: 0,
+    last: 30,
+  })
+
   World { company: troupe, clearances, blocks }
 }
 
