@@ -4,7 +4,12 @@
 // When a seat is taken up, in minutes. One may start at the minute that another ends.
 pub data Span { start: Int, end: Int } where start < end
 
-pub fn Span.overlaps(self, other: Span) -> Bool { @start < other.end and other.start < @end }
+pub fn Span.overlaps(self, other: Span) -> Bool {
+  // They overlap if there's a minute that belongs to both.
+  claim result == (max(@start, other.start) < min(@end, other.end))
+
+  @start < other.end and other.start < @end
+}
 
 // A seat's rivals are the seats that its holder can't have as well.
 pub type Seats { pub readonly spans: List<Span>, rivals: List<List<Size>> }

@@ -18,7 +18,9 @@ pub data Assessment {
 spec fn may_take(company: Company, clearances: [Clearance], seat: Seat, performer: Size) -> Bool {
   seat.role < company.roles.size
     and performer < company.performers.size
-    and not company.performers[performer].is_away(seat.day)
+    and (every absence in company.performers[performer].away {
+      seat.day < absence.first or absence.last < seat.day
+    })
     and any part in company.roles[seat.role].parts {
       part < company.parts.size
         and part < clearances.size
