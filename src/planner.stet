@@ -22,7 +22,8 @@ pub fn best_plan(outlook: Outlook, max_rehearsals: Size) -> Forecast {
     if again.risk < best.risk { best = again }
   }
 
-  with_late_deadlines(outlook, without_needless(outlook, best))
+  // A rehearsal that's put off lasts longer, which can make a later one needless.
+  without_needless(outlook, with_late_deadlines(outlook, without_needless(outlook, best)))
 }
 
 // Wherever a rehearsal would help, this tries putting that person on beforehand instead.
@@ -178,8 +179,10 @@ fn with_late_deadlines(outlook: Outlook, take start: Forecast) -> Forecast {
       at = seats.find_where(seat => seat.role == part.role) else continue
       if outlook.company.performers[part.performer].is_away(seats[at].day) { continue }
 
+      put_off = Rehearsal { ..rehearsal, before: Place { block: index, seat: at } }
+      if current.plan.rehearsals.has(put_off) { break }
       var plan = current.plan
-      plan.rehearsals[number].before = Place { block: index, seat: at }
+      plan.rehearsals[number] = put_off
       later = outlook.follow(plan)
       if later.rank() > current.rank() { break }
       current = later

@@ -181,3 +181,43 @@ test "a rehearsal isn't due until the first show that needs it" {
   expect advice.rehearsals(park.outlook(), found)
     == ["By 1970-01-04 10:00, C as X in Show: helps 1 show"]
 }
+
+type Person = Int where 0 <= it <= 3
+type Day = Int where 0 <= it <= 15
+data DrawnShowing { day: Day, start: Few, is_second_show: Bool, lead: Person }
+
+fn check_plan(last_days: [Day], drawn: [DrawnShowing], limit: Limit) {
+  parts = List.filled_by(16, part => "P{part % 4},S{part / 8},R{part / 4},{last_days[part] - 6}")
+  var rows = Map<(Int, Int, Int), Text>()
+  for it in drawn {
+    show = if it.is_second_show { 1 } else { 0 }
+    rows[(it.day, it.start, show)] =
+      "{it.day},{it.start}:00,{it.start + 1}:30,S{show},R{2 * show},P{it.lead}"
+  }
+
+  park = world(parts, rows.values())
+  outlook = park.outlook()
+  best = best_plan(outlook, limit)
+  expect best.plan.rehearsals.size <= limit and best.risk <= outlook.follow(Plan {}).risk
+  expect not advice.rehearsals(outlook, best).any(line => line.ends_with("helps 0 shows"))
+  expect advice.swaps(outlook, best).size >= best.plan.swaps.size
+}
+
+test "with overlaps and planned casts, a plan does no harm and each rehearsal helps" (
+  last_days: [Day; 16],
+  drawn: [DrawnShowing; 6],
+  limit: Limit,
+) {
+  check_plan(last_days, drawn, limit)
+}
+
+test "a rehearsal is dropped if putting off another makes it needless" {
+  drawn = [
+    DrawnShowing { day: 1, start: 1, is_second_show: true, lead: 2 },
+    DrawnShowing { day: 11, start: 1, is_second_show: true, lead: 0 },
+    DrawnShowing { day: 0, start: 1, is_second_show: false, lead: 0 },
+    DrawnShowing { day: 0, start: 1, is_second_show: true, lead: 0 },
+  ]
+
+  check_plan([6, 0, 0, 0, 0, 6, 0, 0, 0, 0, 6, 0, 0, 7, 0, 6], drawn, 2)
+}
