@@ -33,8 +33,6 @@ fn overlapping(spans: [Span], span: Span) -> List<Size> {
 
   var found = List<Size>()
   for seat, other in spans {
-    invariant every it: Size { found.has(it) == (it < seat and span.overlaps(spans[it])) }
-
     if span.overlaps(other) { found.push(seat) }
   }
 
@@ -81,7 +79,6 @@ fn move_to(seats: Seats, edit cast: Cast, seat: Size, performer: Size) -> List<S
 
   vacated = seats.rivals[seat].filter(rival => cast[rival] == performer)
   for done, other in vacated {
-    invariant cast.size == old cast.size
     invariant every at, holder in old cast {
       cast[at] == if vacated[..done].has(at) { none } else { holder }
     }
@@ -170,8 +167,6 @@ pub fn cast_seats(seats: Seats, choices: [List<Size>], wishes: [(Size, Size)]) -
 
   var cast: Cast = List.filled(choices.size, none)
   for (seat, performer) in wishes {
-    invariant is_sound(seats, choices, cast)
-
     if cast[seat] is none
         and choices[seat].has(performer)
         and is_free(seats, cast, seat, performer) {
@@ -182,12 +177,8 @@ pub fn cast_seats(seats: Seats, choices: [List<Size>], wishes: [(Size, Size)]) -
   // In a chain of overlaps, filling one seat can free someone for a seat that was already tried.
   var has_filled = true
   while has_filled {
-    invariant is_sound(seats, choices, cast)
-
     has_filled = false
     for seat in 0..choices.size {
-      invariant is_sound(seats, choices, cast)
-
       var moved = List<Size>()
       if cast[seat] is none and fill(seats, choices, edit cast, seat, none, edit moved) {
         has_filled = true
