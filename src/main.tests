@@ -282,3 +282,346 @@ test "after a run with a date far ahead, lapses don't stay new for years" with s
     expect section(printed("update park", "2027-01-08"), "New lapses") == ["None"]
   })
 }
+
+// Checks the report for a park whose shows are all today, 2027-01-09. `parts` has lines such as
+// "Ana,Pirate Cove,Captain,2027-01-04", which end with the day of the last rehearsal.
+fn expect_report(parts: [Text], showings: [Text], away: [Text], expected: Str) {
+  var roles = Set<Text>(), log = copy empty_log
+  for id, line in parts {
+    [name, show, role, date] = line.split(',').list() else panic("a part has four cells")
+    _ = roles.add("{show},{role},30")
+    log.add("{id},{date},rehearsal,completed,{name},{show},{role},\n")
+  }
+
+  rows = showings.map(line => "2027-01-09,{line}")
+  absences = away.map(name => "{name},2027-01-09,")
+  scenarios.run(main, autostart: false, () => {
+    write_file("park/roles.csv", "show,role,lapse_days\n" + roles.keys().join("\n"))
+    write_file("park/performers.csv", "performer,show,role,last\n" + parts.join("\n"))
+    write_file("park/changes.csv", "id,date,show,role,note\n")
+    write_file("park/log.csv", log)
+    write_file("park/schedule.csv", "date,start,end,show,role,performer\n" + rows.join("\n"))
+    write_file("park/away.csv", "performer,from,to\n" + absences.join("\n"))
+    expect printed("update park", "2027-01-09") == expected
+  })
+}
+
+test "a lost show's people can save a show that overlaps it" with scenarios {
+  parts: List<Text> = [
+    "Ana,Pirate Cove,Captain,2027-01-04",
+    "Ben,Pirate Cove,Mate,2027-01-04",
+    "Cy,Ice Gala,Jester,2027-01-04",
+    "Ben,Ice Gala,Jester,2027-01-04",
+  ]
+  showings: List<Text> = [
+    "11:00,11:30,Pirate Cove,Captain,Ana",
+    "11:00,11:30,Pirate Cove,Mate,Ben",
+    "11:15,12:00,Ice Gala,Jester,Cy",
+  ]
+  expected = """
+    Shows from 2027-01-09 to 2027-01-22, on today's clearances: 0 safe, 1 fragile, 1 not covered
+
+    New lapses
+      None
+
+    Missed changes
+      None
+
+    Shows that can't be cast
+      2027-01-09 11:00 Captain in Pirate Cove: Ana is away
+      2027-01-09 11:00 Mate in Pirate Cove: Ben is needed as Jester in Ice Gala
+
+    Fragile roles
+      Jester in Ice Gala depends on Ben for 1 show from 2027-01-09 11:15
+
+    Suggested rehearsals
+      None
+
+    Suggested swaps
+      2027-01-09 11:15 Ben as Jester in Ice Gala instead of Cy, who is away
+
+    If that's done, and the shows go on as cast
+      0 safe, 1 fragile, 1 not covered
+      Captain in Pirate Cove is still at risk in 1 show, and has no understudy
+      Mate in Pirate Cove is still at risk in 1 show, and has no understudy
+      Jester in Ice Gala is still at risk in 1 show
+
+    """
+
+  expect_report(parts, showings, ["Ana", "Cy"], expected)
+}
+
+test "a lost show doesn't make its neighbor fragile" with scenarios {
+  parts: List<Text> = [
+    "Ana,Pirate Cove,Captain,2027-01-04",
+    "Ben,Pirate Cove,Mate,2027-01-04",
+    "Cy,Ice Gala,Jester,2027-01-04",
+    "Ben,Ice Gala,Jester,2027-01-04",
+  ]
+  showings: List<Text> = [
+    "11:00,11:30,Pirate Cove,Captain,Ana",
+    "11:00,11:30,Pirate Cove,Mate,Ben",
+    "11:15,12:00,Ice Gala,Jester,Cy",
+  ]
+  expected = """
+    Shows from 2027-01-09 to 2027-01-22, on today's clearances: 1 safe, 0 fragile, 1 not covered
+
+    New lapses
+      None
+
+    Missed changes
+      None
+
+    Shows that can't be cast
+      2027-01-09 11:00 Captain in Pirate Cove: Ana is away
+
+    Fragile roles
+      Mate in Pirate Cove depends on Ben for 1 show from 2027-01-09 11:00
+
+    Suggested rehearsals
+      None
+
+    Suggested swaps
+      None
+
+    If that's done, and the shows go on as cast
+      1 safe, 0 fragile, 1 not covered
+      Captain in Pirate Cove is still at risk in 1 show, and has no understudy
+      Mate in Pirate Cove is still at risk in 1 show, and has no understudy
+
+    """
+
+  expect_report(parts, showings, ["Ana"], expected)
+}
+
+test "nobody leaves a planned role for a lost show" with scenarios {
+  parts: List<Text> = [
+    "Ana,Pirate Cove,Captain,2027-01-04",
+    "Ben,Pirate Cove,Mate,2027-01-04",
+    "Cy,Ice Gala,Jester,2027-01-04",
+    "Ben,Ice Gala,Jester,2027-01-04",
+  ]
+  showings: List<Text> = ["11:00,11:30,Pirate Cove,Captain,Ana", "11:15,12:00,Ice Gala,Jester,Ben"]
+  expected = """
+    Shows from 2027-01-09 to 2027-01-22, on today's clearances: 1 safe, 0 fragile, 1 not covered
+
+    New lapses
+      None
+
+    Missed changes
+      None
+
+    Shows that can't be cast
+      2027-01-09 11:00 Captain in Pirate Cove: Ana is away
+      2027-01-09 11:00 Mate in Pirate Cove: Ben is needed as Jester in Ice Gala
+
+    Fragile roles
+      None
+
+    Suggested rehearsals
+      None
+
+    Suggested swaps
+      None
+
+    If that's done, and the shows go on as cast
+      1 safe, 0 fragile, 1 not covered
+      Captain in Pirate Cove is still at risk in 1 show, and has no understudy
+      Mate in Pirate Cove is still at risk in 1 show, and has no understudy
+
+    """
+
+  expect_report(parts, showings, ["Ana"], expected)
+}
+
+test "of two shows that compete, the one that's covered as planned goes on" with scenarios {
+  parts: List<Text> = [
+    "Ana,Pirate Cove,Captain,2027-01-04",
+    "Ben,Pirate Cove,Mate,2027-01-04",
+    "Cy,Ice Gala,Jester,2027-01-04",
+    "Ben,Ice Gala,Jester,2027-01-04",
+  ]
+  showings: List<Text> = ["11:00,11:30,Pirate Cove,Captain,Ana", "11:15,12:00,Ice Gala,Jester,Ben"]
+  expected = """
+    Shows from 2027-01-09 to 2027-01-22, on today's clearances: 0 safe, 1 fragile, 1 not covered
+
+    New lapses
+      None
+
+    Missed changes
+      None
+
+    Shows that can't be cast
+      2027-01-09 11:00 Mate in Pirate Cove: Ben is needed as Jester in Ice Gala
+
+    Fragile roles
+      Captain in Pirate Cove depends on Ana for 1 show from 2027-01-09 11:00
+      Jester in Ice Gala depends on Ben for 1 show from 2027-01-09 11:15
+
+    Suggested rehearsals
+      None
+
+    Suggested swaps
+      None
+
+    If that's done, and the shows go on as cast
+      0 safe, 1 fragile, 1 not covered
+      Captain in Pirate Cove is still at risk in 1 show, and has no understudy
+      Mate in Pirate Cove is still at risk in 1 show, and has no understudy
+      Jester in Ice Gala is still at risk in 1 show
+
+    """
+
+  expect_report(parts, showings, ["Cy"], expected)
+}
+
+test "freed people save the show that starts first" with scenarios {
+  parts: List<Text> = [
+    "Ana,Pirate Cove,Captain,2027-01-04",
+    "Ben,Pirate Cove,Mate,2027-01-04",
+    "Cy,Ice Gala,Jester,2027-01-04",
+    "Ben,Ice Gala,Jester,2027-01-04",
+    "Dee,Parade,Drummer,2027-01-04",
+    "Ben,Parade,Drummer,2027-01-04",
+  ]
+  showings: List<Text> = [
+    "11:00,11:30,Pirate Cove,Captain,Ana",
+    "11:00,11:30,Pirate Cove,Mate,Ben",
+    "11:15,12:00,Ice Gala,Jester,Cy",
+    "11:10,11:40,Parade,Drummer,Dee",
+  ]
+  expected = """
+    Shows from 2027-01-09 to 2027-01-22, on today's clearances: 0 safe, 1 fragile, 2 not covered
+
+    New lapses
+      None
+
+    Missed changes
+      None
+
+    Shows that can't be cast
+      2027-01-09 11:00 Captain in Pirate Cove: Ana is away
+      2027-01-09 11:00 Mate in Pirate Cove: Ben is needed as Drummer in Parade
+      2027-01-09 11:15 Jester in Ice Gala: Cy is away, Ben is needed as Drummer in Parade
+
+    Fragile roles
+      Drummer in Parade depends on Ben for 1 show from 2027-01-09 11:10
+
+    Suggested rehearsals
+      None
+
+    Suggested swaps
+      2027-01-09 11:10 Ben as Drummer in Parade instead of Dee, who is away
+
+    If that's done, and the shows go on as cast
+      0 safe, 1 fragile, 2 not covered
+      Captain in Pirate Cove is still at risk in 1 show, and has no understudy
+      Mate in Pirate Cove is still at risk in 1 show, and has no understudy
+      Drummer in Parade is still at risk in 1 show
+      Jester in Ice Gala is still at risk in 1 show
+
+    """
+
+  expect_report(parts, showings, ["Ana", "Cy", "Dee"], expected)
+}
+
+test "of two shows that each hold what the other needs, the first goes on" with scenarios {
+  parts: List<Text> = [
+    "Ana,Pirate Cove,Captain,2027-01-04",
+    "Dee,Pirate Cove,Mate,2027-01-04",
+    "Ben,Pirate Cove,Mate,2027-01-04",
+    "Fay,Ice Gala,Queen,2027-01-04",
+    "Ana,Ice Gala,Queen,2027-01-04",
+    "Ben,Ice Gala,Jester,2027-01-04",
+  ]
+  showings: List<Text> = [
+    "11:00,11:30,Pirate Cove,Captain,Ana",
+    "11:00,11:30,Pirate Cove,Mate,Dee",
+    "11:15,12:00,Ice Gala,Queen,Fay",
+    "11:15,12:00,Ice Gala,Jester,Ben",
+  ]
+  expected = """
+    Shows from 2027-01-09 to 2027-01-22, on today's clearances: 0 safe, 1 fragile, 1 not covered
+
+    New lapses
+      None
+
+    Missed changes
+      None
+
+    Shows that can't be cast
+      2027-01-09 11:15 Queen in Ice Gala: Fay is away, Ana is needed as Captain in Pirate Cove
+      2027-01-09 11:15 Jester in Ice Gala: Ben is needed as Mate in Pirate Cove
+
+    Fragile roles
+      Captain in Pirate Cove depends on Ana for 1 show from 2027-01-09 11:00
+      Mate in Pirate Cove depends on Ben for 1 show from 2027-01-09 11:00
+
+    Suggested rehearsals
+      None
+
+    Suggested swaps
+      2027-01-09 11:00 Ben as Mate in Pirate Cove instead of Dee, who is away
+
+    If that's done, and the shows go on as cast
+      0 safe, 1 fragile, 1 not covered
+      Captain in Pirate Cove is still at risk in 1 show, and has no understudy
+      Mate in Pirate Cove is still at risk in 1 show
+      Queen in Ice Gala is still at risk in 1 show
+      Jester in Ice Gala is still at risk in 1 show, and has no understudy
+
+    """
+
+  expect_report(parts, showings, ["Dee", "Fay"], expected)
+}
+
+test "a show that a rehearsal saves needs its people again" with scenarios {
+  parts: List<Text> = [
+    "Ana,Pirate Cove,Captain,2026-12-01",
+    "Ben,Pirate Cove,Mate,2027-01-04",
+    "Cy,Ice Gala,Jester,2027-01-04",
+    "Ben,Ice Gala,Jester,2027-01-04",
+    "Dee,Ice Gala,Jester,2026-12-01",
+  ]
+  showings: List<Text> = [
+    "11:00,11:30,Pirate Cove,Captain,Ana",
+    "11:00,11:30,Pirate Cove,Mate,Ben",
+    "11:15,12:00,Ice Gala,Jester,Cy",
+  ]
+  expected = """
+    Shows from 2027-01-09 to 2027-01-22, on today's clearances: 0 safe, 1 fragile, 1 not covered
+
+    New lapses
+      Ana as Captain in Pirate Cove: last renewed 2026-12-01, over 30 days ago
+      Dee as Jester in Ice Gala: last renewed 2026-12-01, over 30 days ago
+
+    Missed changes
+      None
+
+    Planned, but not cleared for that day
+      Ana as Captain in Pirate Cove, for 1 show from 2027-01-09 11:00
+
+    Shows that can't be cast
+      2027-01-09 11:00 Captain in Pirate Cove: Ana isn't cleared
+      2027-01-09 11:00 Mate in Pirate Cove: Ben is needed as Jester in Ice Gala
+
+    Fragile roles
+      Jester in Ice Gala depends on Ben for 1 show from 2027-01-09 11:15
+
+    Suggested rehearsals
+      By 2027-01-09 11:00, Ana as Captain in Pirate Cove: helps 1 show
+      By 2027-01-09 11:15, Dee as Jester in Ice Gala: helps 1 show
+
+    Suggested swaps
+      2027-01-09 11:15 Dee as Jester in Ice Gala instead of Cy, who is away
+
+    If that's done, and the shows go on as cast
+      0 safe, 2 fragile, 0 not covered
+      Captain in Pirate Cove is still at risk in 1 show, and has no understudy
+      Mate in Pirate Cove is still at risk in 1 show, and has no understudy
+      Jester in Ice Gala is still at risk in 1 show
+
+    """
+
+  expect_report(parts, showings, ["Cy"], expected)
+}
