@@ -1,0 +1,137 @@
+import ./casting { Span }
+import ./worlds { World, world }
+
+type Person = Int where 0 <= it <= 6
+type Hour = Int where 1 <= it <= 5
+type Length = Int where 1 <= it <= 3
+
+// Three people are listed for a role, unless two of them are the same. The second may be planned.
+data DrawnRole { people: [Person; 3], has_lapsed: [Bool; 3], is_planned: Bool }
+data DrawnShow { start: Hour, length: Length, roles: [DrawnRole; 2] }
+
+// Each show that isn't `unscheduled` has one showing. With `all_at_once`, they end together.
+fn park_of(shows: [DrawnShow], all_at_once: Bool, unscheduled: [Size] = []) -> World {
+  var parts = Map<Text, Text>(), rows = List<Text>()
+  for number, show in shows {
+    end = if all_at_once { 9 } else { show.start + show.length }
+    for index, role in show.roles {
+      title = "S{number},R{index}"
+      for at, person in role.people {
+        part = "P{person},{title}"
+        parts[part] = "{part},{if role.has_lapsed[at] { -1 } else { 9 }}"
+      }
+
+      planned = if role.is_planned { "P{role.people[1]}" } else { "" }
+      if not unscheduled.has(number) { rows.push("0,{show.start}:00,{end}:00,{title},{planned}") }
+    }
+  }
+
+  world(parts.values(), rows)
+}
+
+fn reviewed(park: World) -> List<Assessment> { review(park.company, park.clearances, park.blocks) }
+
+// Tries every way to fill some seats, around the people who are `busy` at certain times.
+fn can_cast(park: World, seats: [Seat], busy: [(Size, Span)] = []) -> Bool {
+  seat = seats.first() else return true
+  park.company.roles[seat.role].parts.any(part => {
+    person = park.company.parts[part].performer
+    park.clearances[part].is_cleared(0)
+      and not busy.any(((other, span)) => other == person and span.overlaps(seat.span))
+      and can_cast(park, seats[1..], copy busy + [(person, seat.span)])
+  })
+}
+
+fn seats_of(block: Block, showings: [Showing]) -> List<Seat> {
+  showings.flat_map(it => copy block.seats[it.first_seat..it.end_seat])
+}
+
+// The showings that have a whole cast before any showing has given up its people.
+fn covered_at_first(block: Block, found: Assessment) -> List<Showing> {
+  cast = casting.cast_seats(block.layout, found.choices, block.wishes())
+  block.showings.filter(it => not cast[it.first_seat..it.end_seat].has(none))
+}
+
+test "for shows that are all on at once, it agrees with trying every cast" (shows: [DrawnShow; 4]) {
+  park = park_of(shows, all_at_once: true)
+  block = park.blocks[0]
+  found = reviewed(park)[0]
+  var going = covered_at_first(block, found)
+  for showing in block.showings.sorted_by(it => (it.span.start, it.show)) {
+    if not going.has(showing) and can_cast(park, seats_of(block, copy going + [showing])) {
+      going.push(showing)
+    }
+  }
+
+  for number, showing in block.showings {
+    expect (found.covers[number] != :uncovered) == going.has(showing)
+    if not going.has(showing) { continue }
+    has_spares = found.cast[showing.first_seat..showing.end_seat].all(holder => {
+      holder is some(absent) and can_cast(park, seats_of(block, going), [(absent, showing.span)])
+    })
+
+    expect (found.covers[number] == :safe) == has_spares
+  }
+}
+
+data Outcome { show: Size, cover: Cover, cast: Cast, is_fragile: List<Bool> }
+
+fn outcomes(park: World) -> List<Outcome> {
+  var all = List<Outcome>()
+  for index, found in reviewed(park) {
+    for number, it in park.blocks[index].showings {
+      all.push(Outcome {
+        show: it.show,
+        cover: found.covers[number],
+        cast: copy found.cast[it.first_seat..it.end_seat],
+        is_fragile: copy found.is_fragile[it.first_seat..it.end_seat],
+      })
+    }
+  }
+
+  all
+}
+
+test "taking the lost shows off the schedule changes nothing for the rest" (shows: [DrawnShow; 4]) {
+  before = outcomes(park_of(shows, all_at_once: true))
+  lost = before.filter(it => it.cover == :uncovered).map(it => it.show)
+  expect outcomes(park_of(shows, all_at_once: true, unscheduled: lost))
+    == before.filter(it => it.cover != :uncovered)
+}
+
+test "in a chain too, the rest get the cast that's found without the lost shows" (
+  shows: [DrawnShow; 6],
+) {
+  before = outcomes(park_of(shows, all_at_once: false))
+  lost = before.filter(it => it.cover == :uncovered).map(it => it.show)
+  rest = park_of(shows, all_at_once: false, unscheduled: lost)
+  for index, found in reviewed(rest) {
+    // In a chain the search can miss their cast, and then there's none to compare with.
+    if covered_at_first(rest.blocks[index], found) != rest.blocks[index].showings { return }
+  }
+
+  expect outcomes(rest) == before.filter(it => it.cover != :uncovered)
+}
+
+test "in a chain, no show is lost that had a cast, or that those left free could play" (
+  shows: [DrawnShow; 6],
+) {
+  park = park_of(shows, all_at_once: false)
+  for index, found in reviewed(park) {
+    block = park.blocks[index]
+    var busy = List<(Size, Span)>(), lost = List<Showing>()
+    for number, showing in block.showings {
+      if found.covers[number] == :uncovered {
+        lost.push(showing)
+      } else {
+        cast = found.cast[showing.first_seat..showing.end_seat]
+        busy.extend(cast.map(holder => (holder else panic("it's covered"), showing.span)))
+      }
+    }
+
+    for showing in lost {
+      expect not covered_at_first(block, found).has(showing)
+      expect not can_cast(park, seats_of(block, [showing]), busy)
+    }
+  }
+}
