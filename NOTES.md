@@ -1,26 +1,26 @@
 # Notes
 
 ## Open questions about the spec
-- **How long is "too long"?** The spec doesn't say, so each role has its own limit in days. Someone
-  is still cleared on the last day of it.
-- **Does any rehearsal teach a change?** Taken as no, which is the safer reading: a rehearsal
-  teaches only the changes that its record names.
-- **Can a performance give someone their first clearance?** Taken as no, as for a lapsed one.
-- **Which protects more, a rehearsal that lets one show go on or one that gives ten a spare?** Taken
-  as the first, since that show is otherwise certain to be lost.
-- **Can one person be in two shows at once?** The spec speaks of one show at a time. Taken as no, so
-  shows that overlap are cast together.
+- **May a suggested rehearsal save one show at another's cost?** Taken as yes, since the show that
+  it saves needs its people again. So a show that only goes on today by borrowing them may be lost
+  in the suggestions, if nobody else can be found for it.
 
 ## Rules that must always hold
 1. Only a performance or a rehearsal that was completed renews my clearance.
 2. Once my clearance has lapsed, no number of performances brings it back. It takes a rehearsal.
 3. A staging change that I missed stays listed, and I'm not cleared, until I've rehearsed it.
-4. A show is called covered only if every role has a different person who is cleared that day.
+4. A show is called covered only if every role has a different person who is cleared that day, and
+   who is in no other covered show at that time.
 5. A show is called safe only if it could still be cast with any one person absent.
 6. What has been recorded is never forgotten or changed unless the stage manager asks for that.
 7. The stage manager is told of every lapse, even if a run fails halfway.
+8. A show that can't go on never costs another show its cast or its spare.
 
 ## Other rules
+- Someone is still cleared on the last day of their role's limit.
+- A performance can't give someone their first clearance.
+- Lost shows that overlap share the people who are left free, and those who are planned come first.
+  So one's open role may be explained by a role in the other.
 - The report's first line, its open roles and its fragile roles count only on what's completed. The
   suggestions also suppose that each covered show goes on, and renews those who are planned for it.
   So a regular whose limit is shorter than `--days` shows as a risk, but isn't sent to rehearse.
@@ -38,8 +38,6 @@
 - Amending a change doesn't make anyone learn it again, so new staging needs a new id.
 - Today's shows are left out once they've ended. A show whose end is earlier than its start runs past
   midnight, and belongs to the day that it starts. No time is allowed for changing between shows.
-- Where shows overlap in a chain (A with B and B with C, but not A with C), a way to cast them can be
-  missed. That errs toward a warning. A show that can't be cast still keeps the people it has.
 - Only those whom performers.csv lists for a role are suggested for it. A suggested rehearsal is for
   one person in one role, and is taken to be held on its deadline's day.
 - Plans are ranked by fewest shows not covered, then most safe shows, then fewest open roles and

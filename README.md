@@ -63,6 +63,19 @@ times like 14:30.
   (for a change, `withdrawn` to `yes`), and run `update --amend`.
 - **If someone calls in sick,** add them to away.csv and run `update` to get the swaps.
 
+## Shows that overlap
+Nobody can be in two shows at once, so shows that overlap are cast together.
+- A show is *lost*, or not covered, only if it can't be cast along with the shows that are covered.
+- Covered shows are cast, and judged safe or fragile, as if the lost ones weren't scheduled. A lost
+  show gets whoever is left free, only so that its open and fragile roles can be listed.
+- Where shows compete, all are first cast together, starting from the planned cast, and those that
+  come out whole go on. The others give up their people, and are tried again one by one: the earlier
+  start first, and then the show that's first in roles.csv.
+
+**A cast can be missed where shows overlap in a chain** (A with B and B with C, but not A with C).
+That errs toward a warning: a show may be called fragile or not covered when it needn't be, so check
+by hand before you cancel one there.
+
 ## What's proved, and what's tested
 Proved, for any input on which the code returns:
 - Recording a session renews a clearance only if it's a completed rehearsal, or a completed
@@ -74,12 +87,16 @@ Proved, for any input on which the code returns:
   no other role at that time, in that show or another. If it's found to be safe, the same holds of
   the cast that's worked out with any one person absent. Turning the schedule into a list of roles
   to fill is only tested.
+- A lost show holds nobody in the cast by which shows are judged covered, safe or fragile. A show
+  that comes out whole when all are first cast together is in that cast.
 - Taking in a row never drops a remembered row, and without `--amend` never alters a completed
   session or a change.
 - The memory is only saved after the report has been written out.
 
 Only tested:
-- That a show which could be cast is found to be, against trying every cast of one show.
+- That a show which could be cast is found to be, against trying every cast of one show, and of
+  four that are on at once. So is which of them go on, and that they fare as they would with the lost
+  ones off the schedule.
 - That the suggested rehearsals protect the most shows, against trying every choice in small parks.
   The search isn't exhaustive, so in a large park there may be a better choice.
 - Reading the files, which lapses are new, the swaps, and all of the report's wording and counts.

@@ -189,6 +189,41 @@ pub fn cast_seats(seats: Seats, choices: [List<Size>], wishes: [(Size, Size)]) -
   cast
 }
 
+// Hands a filled seat to whoever is wished for it and is free, unless it meets an earlier wish.
+pub fn grant_wishes(
+  seats: Seats,
+  choices: [List<Size>],
+  cast: [Size?],
+  wishes: [(Size, Size)],
+) -> Cast {
+  proved require is_sound(seats, choices, cast)
+  claim is_sound(seats, choices, result)
+  claim every at, holder in cast { (result[at] is none) == (holder is none) }
+
+  var recast = copy cast, has_moved = true
+  while has_moved {
+    has_moved = false
+    for rank, (seat, performer) in wishes {
+      if recast[seat] is some(holder)
+          and choices[seat].has(performer)
+          and is_free(seats, recast, seat, performer)
+          and not wishes[..rank].has((seat, holder)) {
+        recast[seat] = performer
+        has_moved = true
+      }
+    }
+  }
+
+  recast
+}
+
+// Who could take each open seat without leaving another. A filled seat gets no choices.
+pub fn left_free(seats: Seats, choices: [List<Size>], cast: [Size?]) -> List<List<Size>> {
+  List.filled_by(choices.size, seat => {
+    if cast[seat] is none { choices[seat].filter(it => is_free(seats, cast, seat, it)) } else { [] }
+  })
+}
+
 // The cast if one performer is absent. Only their own seats can be left open.
 pub fn without(seats: Seats, choices: [List<Size>], cast: [Size?], absent: Size) -> Cast {
   proved require is_sound(seats, choices, cast)

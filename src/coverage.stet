@@ -2,6 +2,7 @@
 import ./casting { Cast }
 import ./clearance { Clearance }
 import ./company { Company }
+import ./lineup
 import ./schedule { Block, Seat, Showing }
 
 // `fragile` can be cast, but not if one particular person is absent. `safe` can be in any case.
@@ -44,12 +45,13 @@ fn choices_for(company: Company, clearances: [Clearance], seat: Seat) -> List<Si
   choices
 }
 
-// Casts a block, keeping to `wishes` where it can, and tries it with each person absent.
+// Casts the showings that can go on, keeping to `swaps` and then to the planned cast where it can,
+// and tries them with each person absent.
 pub fn assess(
   company: Company,
   clearances: [Clearance],
   block: Block,
-  wishes: [(Size, Size)],
+  swaps: [(Size, Size)],
 ) -> Assessment {
   claim result.covers.size == block.showings.size
   claim casting.is_sound(block.layout, result.choices, result.cast)
@@ -66,8 +68,15 @@ pub fn assess(
     }
   }
 
+  // A lost showing keeps nobody from another, whether as its cast or as its spare.
+  claim every at, showing in block.showings {
+    if result.covers[at] == :uncovered {
+      every seat in showing.first_seat..showing.end_seat { result.cast[seat] is none }
+    }
+  }
+
   choices = block.seats.map(seat => choices_for(company, clearances, seat))
-  cast = casting.cast_seats(block.layout, choices, wishes)
+  cast = lineup.choose(block, choices, swaps)
   is_fragile = casting.fragile_seats(block.layout, choices, cast)
   covers = block.showings.map(showing => cover_of(showing, cast, is_fragile))
   Assessment { choices, cast, is_fragile, covers }
@@ -85,9 +94,30 @@ fn cover_of(showing: Showing, cast: [Size?], is_fragile: [Bool]) -> Cover {
   if is_fragile[showing.first_seat..showing.end_seat].has(true) { :fragile } else { :safe }
 }
 
+// Gives the lost showings whoever is left free, to tell which of their roles are open or fragile.
+pub fn explain(block: Block, found: Assessment) -> Assessment {
+  claim result.covers == found.covers and result.cast.size == found.cast.size
+  claim every at, holder in found.cast {
+    if holder is not none { result.cast[at] == holder }
+  }
+
+  claim if casting.is_sound(block.layout, found.choices, found.cast) {
+    casting.is_sound(block.layout, result.choices, result.cast)
+  }
+
+  free = casting.left_free(block.layout, found.choices, found.cast)
+  cast = casting.cast_seats(block.layout, free, block.wishes())
+  is_fragile = casting.fragile_seats(block.layout, free, cast)
+  Assessment {
+    ..found,
+    cast: List.filled_by(found.cast.size, at => found.cast[at] else cast[at]),
+    is_fragile: List.filled_by(found.cast.size, at => found.is_fragile[at] or is_fragile[at]),
+  }
+}
+
 // Assesses each block on the clearances that people have now. Planned shows renew nothing.
 pub fn review(company: Company, clearances: [Clearance], blocks: [Block]) -> List<Assessment> {
-  blocks.map(block => assess(company, clearances, block, block.wishes()))
+  blocks.map(block => explain(block, assess(company, clearances, block, [])))
 }
 
 pub fn count(assessments: [Assessment], cover: Cover) -> Int {

@@ -58,8 +58,8 @@ pub fn Outlook.follow(self, take plan: Plan) -> Forecast {
     }
 
     swaps = plan.swaps.filter(swap => swap.place.block == index)
-    wishes = swaps.map(swap => (swap.place.seat, swap.performer)) + block.wishes()
-    found = coverage.assess(@company, clearances, block, wishes)
+    wishes = swaps.map(swap => (swap.place.seat, swap.performer))
+    found = coverage.explain(block, coverage.assess(@company, clearances, block, wishes))
     @perform(edit clearances, block, swaps, found)
     recasts += block.wishes().count(((seat, performer)) => found.cast[seat] != performer)
     assessments.push(found)

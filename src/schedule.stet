@@ -13,6 +13,8 @@ pub data Seat { role: Size, day: Day, span: Span, planned: Size? }
 // One performance of a show. Its seats are `first_seat..end_seat` of its block.
 pub data Showing { show: Size, day: Day, span: Span, first_seat: Size, end_seat: Size }
 
+pub fn Showing.has_seat(self, seat: Size) -> Bool { @first_seat <= seat < @end_seat }
+
 // Showings that are linked by overlaps, in order of their starts. They have to be cast together.
 pub type Block {
   pub readonly showings: List<Showing>,
@@ -20,6 +22,10 @@ pub type Block {
   pub readonly layout: Seats,
 }
   claim @layout.spans == @seats.map(seat => seat.span)
+  claim every at, showing in @showings {
+    showing.end_seat <= @seats.size
+      and every earlier in 0..at { @showings[earlier].end_seat <= showing.first_seat }
+  }
 
 // A showing while its rows are being read. `planned` goes from a role to its performer.
 data Draft { show: Size, day: Day, span: Span, planned: Map<Size, Size> = Map() }

@@ -1,0 +1,143 @@
+// Decides which of a block's showings go on, and casts them. The others are lost, and hold nobody.
+import ./casting { Cast, Seats, is_sound }
+import ./schedule { Block, Showing }
+
+spec fn is_filled(showing: Showing, cast: [Size?]) -> Bool {
+  showing.end_seat <= cast.size
+    and every at in showing.first_seat..showing.end_seat { cast[at] is not none }
+}
+
+spec fn loses_none(block: Block, before: [Size?], after: [Size?]) -> Bool {
+  every showing in block.showings {
+    if is_filled(showing, before) { is_filled(showing, after) }
+  }
+}
+
+// Each showing has either its whole cast or nobody.
+pub spec fn is_all_or_nothing(block: Block, cast: [Size?]) -> Bool {
+  every showing in block.showings {
+    showing.end_seat <= cast.size and every a in showing.first_seat..showing.end_seat {
+      every b in showing.first_seat..showing.end_seat { (cast[a] is none) == (cast[b] is none) }
+    }
+  }
+}
+
+// `swaps` are wishes that come before the planned cast. They have no say in which of two showings
+// goes on, so they're only applied once that's decided.
+pub fn choose(block: Block, choices: [List<Size>], swaps: [(Size, Size)]) -> Cast {
+  claim is_sound(block.layout, choices, result) and is_all_or_nothing(block, result)
+
+  // A showing that gets a whole cast while every showing is competing for people goes on.
+  claim if casting.cast_seats(block.layout, choices, block.wishes()) returns first {
+    loses_none(block, first, result)
+  }
+
+  planned = block.wishes()
+  var cast = casting.cast_seats(block.layout, choices, planned)
+  if cast.has(none) {
+    cast = settle(block, choices, without_lost(block, cast), planned)
+  }
+
+  if not swaps.is_empty() { cast = settle(block, choices, cast, copy swaps + planned) }
+  cast
+}
+
+fn has_open_seat(showing: Showing, cast: [Size?]) -> Bool {
+  claim result == not is_filled(showing, cast)
+
+  cast[showing.first_seat..showing.end_seat].has(none)
+}
+
+// Frees the people of each showing that has an open seat.
+fn without_lost(block: Block, cast: [Size?]) -> Cast {
+  claim result.size == cast.size and is_all_or_nothing(block, result)
+  claim every at, holder in result { holder is none or holder == cast[at] }
+  claim loses_none(block, cast, result)
+
+  lost = block.showings.filter(showing => has_open_seat(showing, cast))
+  List.filled_by(cast.size, at => if lost.any(it => it.has_seat(at)) { none } else { cast[at] })
+}
+
+// Casts the showings that go on afresh, and then adds each lost one that can join them. A block's
+// showings are in order of their starts, and then of roles.csv, so that's who gets first pick.
+fn settle(block: Block, choices: [List<Size>], start: [Size?], wishes: [(Size, Size)]) -> Cast {
+  proved require is_sound(block.layout, choices, start) and is_all_or_nothing(block, start)
+  claim is_sound(block.layout, choices, result) and is_all_or_nothing(block, result)
+  claim loses_none(block, start, result)
+
+  // In a chain a fresh search can miss, and that mustn't lose a showing that has a cast.
+  var cast = cast_only(block.layout, choices, start.map(holder => holder is not none), wishes)
+    else casting.grant_wishes(block.layout, choices, start, wishes)
+
+  var has_grown = true
+  while has_grown {
+    has_grown = false
+    for showing in block.showings {
+      if has_open_seat(showing, cast)
+          and with_showing(block.layout, choices, cast, showing, wishes) is some(larger) {
+        cast = larger
+        has_grown = true
+      }
+    }
+  }
+
+  cast
+}
+
+// Looks for a cast that has a lost showing as well as the seats that are already filled.
+fn with_showing(
+  seats: Seats,
+  choices: [List<Size>],
+  cast: [Size?],
+  showing: Showing,
+  wishes: [(Size, Size)],
+) -> Cast? {
+  claim if result is some(larger) {
+    is_sound(seats, choices, larger) and larger.size == cast.size and every at, holder in cast {
+      (larger[at] is not none) == (holder is not none or showing.has_seat(at))
+    }
+  }
+
+  // Most lost showings can't be cast even alone, which is much quicker to find out.
+  (first, end) = (showing.first_seat, showing.end_seat)
+  alone = casting.cast_seats(Seats.new(seats.spans[first..end]), choices[first..end], [])
+  if alone.has(none) { return none }
+
+  is_wanted = List.filled_by(cast.size, at => cast[at] is not none or showing.has_seat(at))
+  if cast_only(seats, choices, is_wanted, wishes) is some(fresh) { return fresh }
+
+  // In case that was a miss, this starts from the cast so far and those whom it leaves free.
+  free = casting.left_free(seats, only(choices, is_wanted), cast)
+  head_start = as_wishes(cast) + as_wishes(casting.cast_seats(seats, free, wishes))
+  cast_only(seats, choices, is_wanted, head_start)
+}
+
+// Fills all of the wanted seats, as if there were no others.
+fn cast_only(
+  seats: Seats,
+  choices: [List<Size>],
+  is_wanted: [Bool],
+  wishes: [(Size, Size)],
+) -> Cast? {
+  claim if result is some(cast) {
+    is_sound(seats, choices, cast)
+      and cast.size == is_wanted.size
+      and every at, holder in cast { (holder is not none) == is_wanted[at] }
+  }
+
+  cast = casting.cast_seats(seats, only(choices, is_wanted), wishes)
+  if cast.map(holder => holder is not none) == is_wanted { cast } else { none }
+}
+
+fn only(choices: [List<Size>], is_wanted: [Bool]) -> List<List<Size>> {
+  List.filled_by(choices.size, at => if is_wanted[at] { choices[at] } else { [] })
+}
+
+fn as_wishes(cast: [Size?]) -> List<(Size, Size)> {
+  var wishes = List<(Size, Size)>()
+  for at, holder in cast {
+    if holder is some(performer) { wishes.push((at, performer)) }
+  }
+
+  wishes
+}
