@@ -221,3 +221,50 @@ test "a rehearsal is dropped if putting off another makes it needless" {
 
   check_plan([6, 0, 0, 0, 0, 6, 0, 0, 0, 0, 6, 0, 0, 7, 0, 6], drawn, 2)
 }
+
+// Lost needs E twice. B and D have its other roles, and understudy Gala until day `last`.
+fn beside_a_lost_show(last: Int, days: [Int]) -> World {
+  world(
+    [
+      "B,Gala,X,{last}",
+      "A,Gala,X,9",
+      "D,Gala,Y,{last}",
+      "C,Gala,Y,9",
+      "B,Lost,V,9",
+      "D,Lost,W,9",
+      "E,Lost,Y,9",
+      "E,Lost,Z,9",
+    ],
+    days.map(day => "{day},10:00,11:00,Gala,,") + days.map(day => "{day},10:00,11:00,Lost,,"),
+  )
+}
+
+test "a lost show doesn't keep its people from rehearsing as another's spares" {
+  expect picks(beside_a_lost_show(-1, [1]), 3) == ["B as X in Gala", "D as Y in Gala"]
+}
+
+test "a lost show doesn't keep its people from being put on as another's spares" {
+  expect swap_advice(beside_a_lost_show(2, [1, 5])) == [
+    "1970-01-02 10:00 B as X in Gala, to keep B cleared",
+    "1970-01-02 10:00 D as Y in Gala, to keep D cleared",
+  ]
+}
+
+test "nobody is put on just to leave someone free for a lost show" {
+  park = world(
+    ["C,Gala,X,2", "B,Gala,X,9", "A,Gala,X,9", "B,Lost,Y,9", "B,Lost,Z,9"],
+    ["1,10:00,11:00,Gala,X,A", "5,10:00,11:00,Gala,,", "5,10:00,11:00,Lost,,"],
+  )
+
+  expect swap_advice(park).is_empty()
+}
+
+test "two rehearsals can save a show with people whom its neighbor can spare" {
+  park = world(
+    ["A,Gala,X,9", "B,Gala,X,9", "C,Gala,Y,9", "D,Gala,Y,9", "A,Lost,V,-1", "C,Lost,W,-1"],
+    ["1,10:00,11:00,Gala,,", "1,10:00,11:00,Lost,,"],
+  )
+
+  expect picks(park, 1).is_empty()
+  expect picks(park, 2) == ["A as V in Lost", "C as W in Lost"]
+}
