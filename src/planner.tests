@@ -268,3 +268,55 @@ test "two rehearsals can save a show with people whom its neighbor can spare" {
   expect picks(park, 1).is_empty()
   expect picks(park, 2) == ["A as V in Lost", "C as W in Lost"]
 }
+
+// The last day on which someone is cleared: before both days of shows, between them, or after both.
+table Clearing | last_day: Int {
+  lapsed       | -1
+  lapsing      | 2
+  lasting      | 9
+}
+
+data DrawnRole { clearings: [Clearing; 3], planned: Person, is_needed_in_lost: [Bool; 3] }
+
+// Gala's roles have three people each. Lost wants some of them too, but can never be cast.
+fn gala_park(roles: [DrawnRole], schedules_lost: Bool) -> World {
+  var parts: List<Text> = ["E,Lost,Y,9", "E,Lost,Z,9"], rows = List<Text>()
+  for number, role in roles {
+    for person, clearing in role.clearings {
+      parts.push("P{number}{person},Gala,R{number},{clearing.last_day}")
+      if role.is_needed_in_lost[person] { parts.push("P{number}{person},Lost,R{person},9") }
+    }
+
+    planned = if role.planned < 3 { "P{number}{role.planned}" } else { "" }
+    for day in [1, 5] {
+      rows.push("{day},10:00,11:00,Gala,R{number},{planned}")
+      if schedules_lost { rows.push("{day},10:30,11:00,Lost,,") }
+    }
+  }
+
+  world(parts, rows)
+}
+
+// How many of Gala's showings are lost or not safe, and how many fragile roles the others have.
+fn gala_risk(park: World, best: Forecast) -> (Int, Int, Int) {
+  roles = park.blocks[0].showings[0].end_seat
+  covered = best.assessments.filter(found => found.covers[0] != :uncovered)
+  (
+    best.assessments.size - covered.size,
+    best.assessments.count(found => found.covers[0] != :safe),
+    covered.sum(found => found.is_fragile[..roles].count(it => it)),
+  )
+}
+
+test "beside a show that can't be saved, another is as well protected, and each swap is for it" (
+  roles: [DrawnRole; 2],
+  limit: Limit,
+) {
+  alone = gala_park(roles, schedules_lost: false)
+  park = gala_park(roles, schedules_lost: true)
+  best = best_plan(park.outlook(), limit)
+  expect gala_risk(park, best) == gala_risk(alone, best_plan(alone.outlook(), limit))
+  for swap in best.plan.swaps {
+    expect gala_risk(park, park.outlook().follow(best.plan.less_swap(swap))) > gala_risk(park, best)
+  }
+}
