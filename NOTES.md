@@ -4,6 +4,9 @@
 - **May a suggested rehearsal save one show at another's cost?** Taken as yes, since the show that
   it saves needs its people again. So a show that only goes on today by borrowing them may be lost
   in the suggestions, if nobody else can be found for it.
+- **May a swap keep someone cleared for a later show that's lost anyway?** Nobody is to be swapped
+  for a lost show's sake, but parks without overlaps are to keep their answers. So it's suggested
+  only if the lost show overlaps no other.
 
 ## Rules that must always hold
 1. Only a performance or a rehearsal that was completed renews my clearance.
@@ -41,4 +44,5 @@
 - Only those whom performers.csv lists for a role are suggested for it. A suggested rehearsal is for
   one person in one role, and is taken to be held on its deadline's day.
 - Plans are ranked by fewest shows not covered, then most safe shows, then fewest open roles and
-  fewest fragile ones. Swaps are tried first, and don't count toward `--rehearsals`.
+  fewest fragile ones. Swaps are tried first, and don't count toward `--rehearsals`. The roles of a
+  show that overlaps others, and is lost under both of two plans, only break a tie between them.

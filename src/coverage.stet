@@ -1,5 +1,5 @@
 // Whether each showing can be cast, and whether it still could be with any one person absent.
-import ./casting { Cast }
+import ./casting { Cast, Span }
 import ./clearance { Clearance }
 import ./company { Company }
 import ./lineup
@@ -14,6 +14,7 @@ pub data Assessment {
   cast: Cast,
   is_fragile: List<Bool>,
   covers: List<Cover>,
+  shortfall: Int,  // how many seats stay open when all the showings are cast together
 }
 
 spec fn may_take(company: Company, clearances: [Clearance], seat: Seat, performer: Size) -> Bool {
@@ -75,11 +76,22 @@ pub fn assess(
     }
   }
 
+  claim if casting.cast_seats(block.layout, result.choices, block.wishes()) returns first {
+    lineup.loses_none(block, first, result.cast)
+  }
+
   choices = block.seats.map(seat => choices_for(company, clearances, seat))
-  cast = lineup.choose(block, choices, swaps)
+  together = casting.cast_seats(block.layout, choices, block.wishes())
+  cast = lineup.choose(block, choices, together, swaps)
   is_fragile = casting.fragile_seats(block.layout, choices, cast)
   covers = block.showings.map(showing => cover_of(showing, cast, is_fragile))
-  Assessment { choices, cast, is_fragile, covers }
+  Assessment {
+    choices,
+    cast,
+    is_fragile,
+    covers,
+    shortfall: together.count(holder => holder is none),
+  }
 }
 
 fn cover_of(showing: Showing, cast: [Size?], is_fragile: [Bool]) -> Cover {
@@ -95,7 +107,7 @@ fn cover_of(showing: Showing, cast: [Size?], is_fragile: [Bool]) -> Cover {
 }
 
 // Gives the lost showings whoever is left free, to tell which of their roles are open or fragile.
-pub fn explain(block: Block, found: Assessment) -> Assessment {
+pub fn explain(block: Block, take found: Assessment) -> Assessment {
   claim result.covers == found.covers and result.cast.size == found.cast.size
   claim every at, holder in found.cast {
     if holder is not none { result.cast[at] == holder }
@@ -105,6 +117,7 @@ pub fn explain(block: Block, found: Assessment) -> Assessment {
     casting.is_sound(block.layout, result.choices, result.cast)
   }
 
+  if not found.cast.has(none) { return found }
   free = casting.left_free(block.layout, found.choices, found.cast)
   cast = casting.cast_seats(block.layout, free, block.wishes())
   is_fragile = casting.fragile_seats(block.layout, free, cast)
@@ -118,6 +131,19 @@ pub fn explain(block: Block, found: Assessment) -> Assessment {
 // Assesses each block on the clearances that people have now. Planned shows renew nothing.
 pub fn review(company: Company, clearances: [Clearance], blocks: [Block]) -> List<Assessment> {
   blocks.map(block => explain(block, assess(company, clearances, block, [])))
+}
+
+// Whether a performer is in a covered showing at some time in `span`.
+pub fn Assessment.is_on_stage(self, block: Block, span: Span, performer: Size) -> Bool {
+  for number, showing in block.showings {
+    if @covers[number] != :uncovered
+        and showing.span.overlaps(span)
+        and @cast[showing.first_seat..showing.end_seat].has(some(performer)) {
+      return true
+    }
+  }
+
+  false
 }
 
 pub fn count(assessments: [Assessment], cover: Cover) -> Int {

@@ -31,8 +31,13 @@ pub fn Plan.less_swap(self, swap: Swap) -> Plan {
 pub data Risk { uncovered: Int, not_safe: Int, open_seats: Int, fragile_seats: Int }
 pub Risk is Ordered
 
-// `recasts` counts the seats that don't go to the person who's planned.
-pub data Forecast { plan: Plan, assessments: List<Assessment>, risk: Risk, recasts: Int }
+pub data Forecast {
+  plan: Plan,
+  assessments: List<Assessment>,
+  risk: Risk,
+  recasts: Int,    // the seats that don't go to the person who's planned
+  shortfall: Int,  // the total for the blocks in which showings overlap
+}
 
 // Of two plans that protect as much, the better one disturbs the planned cast less.
 pub fn Forecast.rank(self) -> (Risk, Int) { (@risk, @recasts) }
@@ -65,7 +70,8 @@ pub fn Outlook.follow(self, take plan: Plan) -> Forecast {
     assessments.push(found)
   }
 
-  Forecast { plan, risk: risk_of(assessments), assessments, recasts }
+  shortfall = assessments.sum(it => if it.covers.size > 1 { it.shortfall } else { 0 })
+  Forecast { plan, risk: risk_of(assessments), assessments, recasts, shortfall }
 }
 
 // A seat that's neither planned nor swapped renews nobody, since there's no telling who will be
@@ -102,6 +108,29 @@ fn risk_of(assessments: [Assessment]) -> Risk {
     open_seats: assessments.sum(found => found.cast.count(holder => holder is none)),
     fragile_seats: assessments.sum(found => found.is_fragile.count(it => it)),
   }
+}
+
+// Compares two forecasts' risks, apart from the showings that overlap others and are lost in both.
+// Those only get who is left free, so their gaps would count against a neighbor's spare.
+pub fn Outlook.protects_more(self, one: Forecast, other: Forecast) -> Bool {
+  @risk_at_stake(one, other) < @risk_at_stake(other, one)
+}
+
+fn Outlook.risk_at_stake(self, one: Forecast, other: Forecast) -> Risk {
+  var risk = one.risk
+  for index, block in @blocks {
+    if block.showings.size == 1 { continue }
+    for number, showing in block.showings {
+      if one.assessments[index].covers[number] == :uncovered
+          and other.assessments[index].covers[number] == :uncovered {
+        (open, fragile) = gaps(one.assessments[index], showing)
+        risk.open_seats -= open
+        risk.fragile_seats -= fragile
+      }
+    }
+  }
+
+  risk
 }
 
 // How many showings have fewer open roles, or else fewer fragile ones, with `better` than `worse`.

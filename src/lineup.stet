@@ -7,7 +7,8 @@ spec fn is_filled(showing: Showing, cast: [Size?]) -> Bool {
     and every at in showing.first_seat..showing.end_seat { cast[at] is not none }
 }
 
-spec fn loses_none(block: Block, before: [Size?], after: [Size?]) -> Bool {
+// Each showing that had its whole cast still has one.
+pub spec fn loses_none(block: Block, before: [Size?], after: [Size?]) -> Bool {
   every showing in block.showings {
     if is_filled(showing, before) { is_filled(showing, after) }
   }
@@ -22,20 +23,25 @@ pub spec fn is_all_or_nothing(block: Block, cast: [Size?]) -> Bool {
   }
 }
 
-// `swaps` are wishes that come before the planned cast. They have no say in which of two showings
-// goes on, so they're only applied once that's decided.
-pub fn choose(block: Block, choices: [List<Size>], swaps: [(Size, Size)]) -> Cast {
+// `together` is the cast that's found with every showing competing for people. `swaps` are wishes
+// that come before the planned cast. They have no say in which of two showings goes on, so they're
+// only applied once that's decided.
+pub fn choose(
+  block: Block,
+  choices: [List<Size>],
+  together: [Size?],
+  swaps: [(Size, Size)],
+) -> Cast {
+  proved require is_sound(block.layout, choices, together)
   claim is_sound(block.layout, choices, result) and is_all_or_nothing(block, result)
-
-  // A showing that gets a whole cast while every showing is competing for people goes on.
-  claim if casting.cast_seats(block.layout, choices, block.wishes()) returns first {
-    loses_none(block, first, result)
-  }
+  claim loses_none(block, together, result)
 
   planned = block.wishes()
-  var cast = casting.cast_seats(block.layout, choices, planned)
+  var cast = copy together
   if cast.has(none) {
-    cast = settle(block, choices, without_lost(block, cast), planned)
+    cast = without_lost(block, cast)
+    if block.showings.size == 1 { return cast }
+    cast = settle(block, choices, cast, planned)
   }
 
   if not swaps.is_empty() { cast = settle(block, choices, cast, copy swaps + planned) }

@@ -4,7 +4,7 @@
 // anything. So this finds each show's best set of each size, and then shares the limit out among
 // the shows. Every plan is judged by following it through the whole schedule.
 import parallel
-import ./forecast { Forecast, Outlook, Place, Plan, Rehearsal, Risk, Swap }
+import ./forecast { Forecast, Outlook, Place, Plan, Rehearsal, Swap }
 
 // How many of a show's sets of one size are grown into larger ones.
 const beam_width = 8
@@ -19,25 +19,54 @@ pub fn best_plan(outlook: Outlook, max_rehearsals: Size) -> Forecast {
   if best.plan != rehearsed.plan {
     again =
       with_rehearsals(outlook, outlook.follow(Plan { swaps: best.plan.swaps }), max_rehearsals)
-    if again.risk < best.risk { best = again }
+    if is_better(outlook, again, best) { best = again }
   }
 
   // A rehearsal that's put off lasts longer, which can make a later one needless.
   without_needless(outlook, with_late_deadlines(outlook, without_needless(outlook, best)))
 }
 
+// What a plan does for a showing that stays lost only counts if the others fare no worse.
+fn is_better(outlook: Outlook, one: Forecast, other: Forecast) -> Bool {
+  outlook.protects_more(one, other)
+    or (one.risk < other.risk and not outlook.protects_more(other, one))
+}
+
+// Between plans that are as good, it goes by fewer rehearsals, and then by rank.
+fn is_preferred(outlook: Outlook, one: Forecast, other: Forecast) -> Bool {
+  if is_better(outlook, other, one) { return false }
+  is_better(outlook, one, other)
+    or (one.plan.rehearsals.size, one.rank()) < (other.plan.rehearsals.size, other.rank())
+}
+
+fn best_of(outlook: Outlook, forecasts: [Forecast]) -> read Forecast? {
+  var best = 0
+  for at, found in forecasts {
+    if is_preferred(outlook, found, forecasts[best]) { best = at }
+  }
+
+  forecasts.get(best)
+}
+
+// Whether a step is worth building on. It may be of no use until another is taken.
+fn is_progress(outlook: Outlook, after: Forecast, before: Forecast) -> Bool {
+  after.risk < before.risk
+    or after.shortfall < before.shortfall
+    or outlook.protects_more(after, before)
+}
+
 // Wherever a rehearsal would help, this tries putting that person on beforehand instead.
 fn with_swaps(outlook: Outlook, take start: Forecast) -> Forecast {
   var current = start
   loop {
-    risk_before = current.risk
+    swaps_before = current.plan.swaps.size
     for show in 0..outlook.company.shows.size {
       for rehearsal in worth_trying(outlook, current, show) {
         if swap_instead(outlook, current, rehearsal) is some(better) { current = better }
       }
     }
 
-    if current.risk == risk_before { return current }
+    if current.plan.swaps.size == swaps_before { return current }
   }
 }
 
@@ -46,11 +75,11 @@ fn swap_instead(outlook: Outlook, current: Forecast, rehearsal: Rehearsal) -> Fo
   swaps = chances(outlook, current, rehearsal)
   if swaps.is_empty() { return none }
   rehearsed = outlook.follow(Plan { ..plan, rehearsals: plan.rehearsals + [rehearsal] })
-  if rehearsed.risk >= current.risk { return none }
+  if not is_progress(outlook, rehearsed, current) { return none }
 
   tried = parallel.map(swaps, swap => outlook.follow(Plan { ..plan, swaps: plan.swaps + [swap] }))
-  best = try tried.min_by(it => it.rank())
-  if best.risk < current.risk { best } else { none }
+  helpful = tried.filter(it => it.risk < current.risk or outlook.protects_more(it, current))
+  best_of(outlook, helpful)
 }
 
 // The seats in which a performance would keep someone cleared until a rehearsal's day. There's one
@@ -66,12 +95,14 @@ fn chances(outlook: Outlook, current: Forecast, rehearsal: Rehearsal) -> List<Sw
     for at, seat in block.seats {
       if seat.role != part.role or needed_on - seat.day > lapse_days { continue }
       place = Place { block: index, seat: at }
-      if not found.choices[at].has(part.performer)
+      number = block.showings.find_where(it => it.has_seat(at)) else panic("a seat has a showing")
+      if found.covers[number] == :uncovered
+          or not found.choices[at].has(part.performer)
           or current.plan.swaps.any(it => it.place == place) {
         continue
       }
 
-      is_busy = block.seat_during(seat.span, found.cast, part.performer) is not none
+      is_busy = found.is_on_stage(block, seat.span, part.performer)
       if by_day.get(seat.day) is some((was_busy, _)) and (is_busy or not was_busy) { continue }
       by_day[seat.day] = (is_busy, Swap { performer: part.performer, place })
     }
@@ -95,37 +126,39 @@ fn with_rehearsals(outlook: Outlook, start: Forecast, limit: Size) -> Forecast {
 
     for found in parallel.map(plans, plan => outlook.follow(plan)) {
       match best.find_where(it => it.plan.rehearsals.size == found.plan.rehearsals.size) {
-        some(at) => if found.rank() < best[at].rank() { best[at] = found }
+        some(at) => if is_preferred(outlook, found, best[at]) { best[at] = found }
         none => best.push(found)
       }
     }
   }
 
-  best.min_by(it => (it.risk, it.plan.rehearsals.size, it.recasts))
-    else panic("it begins with one plan")
+  best_of(outlook, best) else panic("it begins with one plan")
 }
 
 // One show's best set of one rehearsal, of two, and so on, for as long as more of them help.
 fn best_sets(outlook: Outlook, start: Forecast, show: Size, limit: Size) -> List<List<Rehearsal>> {
   var sets = List<List<Rehearsal>>(), beam: List<Forecast> = [start]
   while sets.size < limit {
-    var to_beat = Map<List<Rehearsal>, Risk>()
-    for parent in beam {
+    var parents = Map<List<Rehearsal>, Size>()
+    for at, parent in beam {
       for rehearsal in worth_trying(outlook, parent, show) {
         rehearsals = (copy parent.plan.rehearsals + [rehearsal]).sorted_by(
           it => (it.before.block, it.before.seat, it.part)
         )
-        _ = to_beat.get_or_insert(rehearsals, parent.risk)
+        _ = parents.get_or_insert(rehearsals, at)
       }
     }
 
     tried =
-      parallel.map(to_beat.keys(), rehearsals => outlook.follow(Plan { ..start.plan, rehearsals }))
-    beam = tried.filter(it => to_beat.get(it.plan.rehearsals) is some(risk) and it.risk < risk)
+      parallel.map(parents.keys(), rehearsals => outlook.follow(Plan { ..start.plan, rehearsals }))
+    beam = tried.filter(it => {
+      parents.get(it.plan.rehearsals) is some(at) and is_progress(outlook, it, beam[at])
+    })
+
+    leader = best_of(outlook, beam) else break
+    sets.push(leader.plan.rehearsals)
     beam.sort_by(it => it.rank())
     beam.truncate(beam_width)
-    leader = beam.first() else break
-    sets.push(leader.plan.rehearsals)
   }
 
   sets
@@ -158,14 +191,18 @@ fn worth_trying(outlook: Outlook, current: Forecast, show: Size) -> List<Rehears
   rehearsals
 }
 
-// Drops each step that the others have made unnecessary.
+// Drops each step that the others have made unnecessary, and each swap that's only for the sake of
+// a lost showing that overlaps others.
 fn without_needless(outlook: Outlook, take start: Forecast) -> Forecast {
   var current = start
   loop {
     plans = current.plan.rehearsals.map(it => current.plan.less_rehearsal(it))
       + current.plan.swaps.map(it => current.plan.less_swap(it))
     shorter = parallel.map(plans, plan => outlook.follow(plan))
-    current = shorter.first_where(it => it.risk <= current.risk) else return current
+    current = shorter.first_where(it => {
+      if it.plan.swaps != current.plan.swaps { return not outlook.protects_more(current, it) }
+      not is_better(outlook, current, it)
+    }) else return current
   }
 }
 
@@ -184,7 +221,7 @@ fn with_late_deadlines(outlook: Outlook, take start: Forecast) -> Forecast {
       var plan = current.plan
       plan.rehearsals[number] = put_off
       later = outlook.follow(plan)
-      if later.rank() > current.rank() { break }
+      if is_preferred(outlook, current, later) { break }
       current = later
     }
   }

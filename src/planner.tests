@@ -198,7 +198,12 @@ fn check_plan(last_days: [Day], drawn: [DrawnShowing], limit: Limit) {
   park = world(parts, rows.values())
   outlook = park.outlook()
   best = best_plan(outlook, limit)
-  expect best.plan.rehearsals.size <= limit and best.risk <= outlook.follow(Plan {}).risk
+  idle = outlook.follow(Plan {})
+  expect best.plan.rehearsals.size <= limit
+  expect (best.risk.uncovered, best.risk.not_safe) <= (idle.risk.uncovered, idle.risk.not_safe)
+
+  // A lost show may be left with more open roles, but only for the good of the others.
+  expect best.risk <= idle.risk or outlook.protects_more(best, idle)
   expect not advice.rehearsals(outlook, best).any(line => line.ends_with("helps 0 shows"))
   expect advice.swaps(outlook, best).size >= best.plan.swaps.size
 }
@@ -315,8 +320,56 @@ test "beside a show that can't be saved, another is as well protected, and each 
   alone = gala_park(roles, schedules_lost: false)
   park = gala_park(roles, schedules_lost: true)
   best = best_plan(park.outlook(), limit)
-  expect gala_risk(park, best) == gala_risk(alone, best_plan(alone.outlook(), limit))
+  outlook = alone.outlook()
+  rehearsed = with_rehearsals(outlook, with_swaps(outlook, outlook.follow(Plan {})), limit)
+  expect gala_risk(park, best) <= gala_risk(alone, rehearsed)
+
+  // Where sets of rehearsals tie, it's luck whether the chosen one makes a further swap possible.
+  if limit == 0 or not roles.any(role => role.clearings.has(:lapsing)) {
+    expect gala_risk(park, best) == gala_risk(alone, best_plan(outlook, limit))
+  }
+
   for swap in best.plan.swaps {
     expect gala_risk(park, park.outlook().follow(best.plan.less_swap(swap))) > gala_risk(park, best)
   }
+}
+
+test "a rehearsal isn't put off to leave someone free for a lost show" {
+  park = world(
+    ["B,Gala,X,-1", "A,Gala,X,9", "C,Gala,Y,9", "B,Lost,Y,9", "B,Lost,Z,9"],
+    daily("Gala", 10, 2) + daily("Lost", 10, 2),
+  )
+
+  expect advice.rehearsals(park.outlook(), best_plan(park.outlook(), 3))
+    == ["By 1970-01-01 10:00, B as X in Gala: helps 2 shows"]
+}
+
+test "someone is kept cleared in a showing that goes on, and not in a lost one that day" {
+  park = world(
+    ["A,Show,X,9", "B,Show,X,2", "C,Show,Y,9", "C,Other,Z,9"],
+    [
+      "1,10:00,11:00,Show,X,A", "1,10:00,11:00,Other,Z,C", "1,14:00,15:00,Show,X,A",
+      "5,10:00,11:00,Show,X,A",
+    ],
+  )
+
+  expect swap_advice(park) == ["1970-01-02 14:00 B as X in Show instead of A, to keep B cleared"]
+}
+
+test "a swap doesn't change which of two shows goes on" {
+  park = world(
+    ["B,One,X,2", "B,Two,Y,9"],
+    ["1,10:00,11:00,One,,", "1,10:00,11:00,Two,Y,B", "5,10:00,11:00,One,,"],
+  )
+
+  expect best_plan(park.outlook(), 0).assessments[0].covers == [:uncovered, :fragile]
+}
+
+test "a lost show gives up someone so that a role in a fragile one keeps its spare" {
+  park = world(
+    ["A,Gala,X,9", "B,Gala,X,2", "C,Gala,Y,9", "B,Lost,Y,9", "B,Lost,Z,9"],
+    ["1,10:00,11:00,Gala,X,A", "1,10:00,11:00,Lost,Y,B", "5,10:00,11:00,Gala,X,A"],
+  )
+
+  expect swap_advice(park) == ["1970-01-02 10:00 B as X in Gala instead of A, to keep B cleared"]
 }
