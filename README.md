@@ -71,6 +71,7 @@ Nobody can be in two shows at once, so shows that overlap are cast together.
 - Where shows compete, all are first cast together, starting from the planned cast, and those that
   come out whole go on. The others give up their people, and are tried again one by one: the earlier
   start first, and then the show that's first in roles.csv.
+- The suggestions follow the same rules, so a show that a rehearsal saves needs its people again.
 
 **A cast can be missed where shows overlap in a chain** (A with B and B with C, but not A with C).
 That errs toward a warning: a show may be called fragile or not covered when it needn't be, so check
@@ -98,7 +99,10 @@ Only tested:
   four that are on at once. So is which of them go on, and that they fare as they would with the lost
   ones off the schedule.
 - That the suggested rehearsals protect the most shows, against trying every choice in small parks.
-  The search isn't exhaustive, so in a large park there may be a better choice.
+  The search isn't exhaustive, so in a large park, or where shows compete for people, there may be a
+  better choice.
+- That a show which can't be saved doesn't cost its neighbor a rehearsal or a swap, in parks of two
+  shows.
 - Reading the files, which lapses are new, the swaps, and all of the report's wording and counts.
 - That a crash, a failing disk or two runs at once leave the memory whole.
 

@@ -81,3 +81,10 @@ test "however showings overlap, no seat is left open while someone is free for i
     }
   }
 }
+
+test "a seat goes back to whoever is wished for it, once they're free" {
+  choices: List<List<Size>> = [[0, 1], [1, 2], [3]]
+  cast: Cast = [some(1), some(2), none]
+  expect grant_wishes(one_showing(3), choices, cast, [(1, 1), (1, 2), (0, 0), (2, 3)])
+    == [some(0), some(1), none]
+}

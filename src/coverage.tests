@@ -135,3 +135,17 @@ test "in a chain, no show is lost that had a cast, or that those left free could
     }
   }
 }
+
+test "a chain whose cast a fresh search misses goes on, with or without a lost show" {
+  parts: List<Text> = [
+    "A,Early,X,9", "A,Early,Y,9", "D,Early,Y,9", "A,Late,X,9", "D,Late,X,9", "B,Late,Y,9",
+    "A,Late,Y,9", "B,Long,X,9", "A,Long,X,9", "A,Long,Y,9", "C,Long,Y,9", "A,Lost,X,9",
+    "A,Lost,Y,9",
+  ]
+
+  chain: List<Text> = ["0,1:00,2:00,Early,,", "0,2:00,3:00,Late,,", "0,1:00,3:00,Long,,"]
+  alone = reviewed(world(parts, chain))[0]
+  expect alone.shortfall > 0 and alone.covers == [:fragile, :fragile, :fragile]
+  expect reviewed(world(parts, chain + ["0,1:00,2:00,Lost,,"]))[0].covers
+    == [:fragile, :fragile, :uncovered, :fragile]
+}
