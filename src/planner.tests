@@ -373,3 +373,21 @@ test "a lost show gives up someone so that a role in a fragile one keeps its spa
 
   expect swap_advice(park) == ["1970-01-02 10:00 B as X in Gala instead of A, to keep B cleared"]
 }
+
+test "a lost show doesn't make a rehearsal come too early to help" {
+  // If D were rehearsed for day 0, C wouldn't go on then, and would have lapsed by day 4.
+  park = world(
+    [
+      "A,Gala,X,9", "B,Gala,X,9", "C,Gala,Y,3", "D,Gala,Y,-1", "E,Gala,Y,9", "F,Lost,Y,9",
+      "F,Lost,Z,9",
+    ],
+    [
+      "0,10:00,11:00,Gala,Y,D", "0,10:00,11:00,Lost,,", "4,10:00,11:00,Gala,Y,D",
+      "7,10:00,11:00,Gala,Y,D",
+    ],
+    away: "D,1970-01-05,\nC,1970-01-08,",
+  )
+
+  expect advice.rehearsals(park.outlook(), best_plan(park.outlook(), 3))
+    == ["By 1970-01-08 10:00, D as Y in Gala: helps 1 show"]
+}

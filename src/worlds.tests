@@ -9,8 +9,8 @@ pub data World { company: Company, clearances: List<Clearance>, blocks: List<Blo
 
 // `parts` has a line such as "Ana,Pirates,Captain,4" for each part, with the last day on which it's
 // cleared. `showings` has lines such as "2,10:00,11:00,Pirates,Captain,Ana", which start with a
-// day.
-pub fn world(parts: [Text], showings: [Text]) -> World {
+// day. `away` has the rows of away.csv.
+pub fn world(parts: [Text], showings: [Text], away: Str = "") -> World {
   var roles = Set<Text>(), clearances = List<Clearance>()
   for line in parts {
     [_, show, role, last] = line.split(',').list() else panic("a part has four cells")
@@ -28,6 +28,7 @@ pub fn world(parts: [Text], showings: [Text]) -> World {
   troupe = company.read(
     "show,role,lapse_days\n" + roles.keys().join("\n"),
     "performer,show,role,last\n" + parts.join("\n"),
+    "performer,from,to\n{away}",
   )
 
   blocks = schedule.read(troupe, "date,start,end,show,role,performer\n" + rows.join("\n"), Period {
