@@ -95,8 +95,7 @@ fn chances(outlook: Outlook, current: Forecast, rehearsal: Rehearsal) -> List<Sw
     for at, seat in block.seats {
       if seat.role != part.role or needed_on - seat.day > lapse_days { continue }
       place = Place { block: index, seat: at }
-      number = block.showings.find_where(it => it.has_seat(at)) else panic("a seat has a showing")
-      if found.covers[number] == :uncovered
+      if found.covers[block.showing_of(at)] == :uncovered
           or not found.choices[at].has(part.performer)
           or current.plan.swaps.any(it => it.place == place) {
         continue
@@ -166,23 +165,27 @@ fn best_sets(outlook: Outlook, start: Forecast, show: Size, limit: Size) -> List
 
 // A rehearsal for each of a show's parts, before the first block at risk that it isn't cleared for.
 // If that one's clearance would run out in turn, there's another before the next such block.
+// A block whose only risk is another's lost showing is counted apart, so that it hides no later
+// one.
 fn worth_trying(outlook: Outlook, current: Forecast, show: Size) -> List<Rehearsal> {
   company = outlook.company
-  var rehearsals = List<Rehearsal>(), last_tried = Map<Size, Int>()
+  var rehearsals = List<Rehearsal>(), last_tried = Map<(Size, Bool), Int>()
   for index, block in outlook.blocks {
     found = current.assessments[index]
     if found.covers.all(cover => cover == :safe) { continue }
     for at, seat in block.seats {
       role = company.roles[seat.role]
       if role.show != show { continue }
+      is_for_lost = found.covers[block.showing_of(at)] == :safe and not found.covers.has(:fragile)
       for part in role.parts {
         performer = company.parts[part].performer
         if found.choices[at].has(performer) or company.performers[performer].is_away(seat.day) {
           continue
         }
 
-        if last_tried.get(part) is some(day) and seat.day - day <= role.lapse_days { continue }
-        last_tried[part] = seat.day
+        key = (part, is_for_lost)
+        if last_tried.get(key) is some(day) and seat.day - day <= role.lapse_days { continue }
+        last_tried[key] = seat.day
         rehearsals.push(Rehearsal { part, before: Place { block: index, seat: at } })
       }
     }

@@ -134,6 +134,10 @@ pub fn Block.wishes(self) -> List<(Size, Size)> {
   wishes
 }
 
+pub fn Block.showing_of(self, seat: Size) -> Size {
+  @showings.find_where(it => it.has_seat(seat)) else panic("every seat is in a showing")
+}
+
 // Finds a seat that a performer has at some time in `span`.
 pub fn Block.seat_during(self, span: Span, cast: [Size?], performer: Size) -> Size? {
   for at, seat in @seats {
