@@ -285,7 +285,7 @@ test "after a run with a date far ahead, lapses don't stay new for years" with s
 
 // Checks the report for a park whose shows are all today, 2027-01-09. `parts` has lines such as
 // "Ana,Pirate Cove,Captain,2027-01-04", which end with the day of the last rehearsal.
-fn expect_report(parts: [Text], showings: [Text], away: [Text], expected: Str) {
+fn expect_report(parts: [Text], showings: [Text], away: [Text], expected: Str, options: Str = "") {
   var roles = Set<Text>(), log = copy empty_log
   for id, line in parts {
     [name, show, role, date] = line.split(',').list() else panic("a part has four cells")
@@ -302,7 +302,7 @@ fn expect_report(parts: [Text], showings: [Text], away: [Text], expected: Str) {
     write_file("park/log.csv", log)
     write_file("park/schedule.csv", "date,start,end,show,role,performer\n" + rows.join("\n"))
     write_file("park/away.csv", "performer,from,to\n" + absences.join("\n"))
-    expect printed("update park", "2027-01-09") == expected
+    expect printed("update park {options}", "2027-01-09") == expected
   })
 }
 
@@ -620,6 +620,423 @@ test "a show that a rehearsal saves needs its people again" with scenarios {
       Captain in Pirate Cove is still at risk in 1 show, and has no understudy
       Mate in Pirate Cove is still at risk in 1 show, and has no understudy
       Jester in Ice Gala is still at risk in 1 show
+
+    """
+
+  expect_report(parts, showings, ["Cy"], expected)
+}
+
+test "rehearsals in two shows that only help together are suggested together" with scenarios {
+  parts: List<Text> = [
+    "Cy,Pirate Cove,Captain,2027-01-04",
+    "Ana,Pirate Cove,Captain,2026-12-01",
+    "Ana,Ice Gala,Queen,2027-01-04",
+    "Ben,Ice Gala,Queen,2026-12-01",
+  ]
+  showings: List<Text> = ["11:00,11:30,Pirate Cove,Captain,Cy", "11:15,12:00,Ice Gala,Queen,Ana"]
+  expected = """
+    Shows from 2027-01-09 to 2027-01-22, on today's clearances: 0 safe, 1 fragile, 1 not covered
+
+    New lapses
+      Ana as Captain in Pirate Cove: last renewed 2026-12-01, over 30 days ago
+      Ben as Queen in Ice Gala: last renewed 2026-12-01, over 30 days ago
+
+    Missed changes
+      None
+
+    Shows that can't be cast
+      2027-01-09 11:00 Captain in Pirate Cove: Cy is away, Ana isn't cleared
+
+    Fragile roles
+      Queen in Ice Gala depends on Ana for 1 show from 2027-01-09 11:15
+
+    Suggested rehearsals
+      By 2027-01-09 11:00, Ana as Captain in Pirate Cove: helps 1 show
+      By 2027-01-09 11:15, Ben as Queen in Ice Gala: helps 1 show
+
+    Suggested swaps
+      2027-01-09 11:00 Ana as Captain in Pirate Cove instead of Cy, who is away
+      2027-01-09 11:15 Ben as Queen in Ice Gala instead of Ana, who is needed elsewhere
+
+    If that's done, and the shows go on as cast
+      0 safe, 2 fragile, 0 not covered
+      Captain in Pirate Cove is still at risk in 1 show
+      Queen in Ice Gala is still at risk in 1 show
+
+    """
+
+  expect_report(parts, showings, ["Cy"], expected)
+}
+
+test "with time for just one of two rehearsals, the show that can be is made safe" with scenarios {
+  parts: List<Text> = [
+    "Cy,Pirate Cove,Captain,2027-01-04",
+    "Ana,Pirate Cove,Captain,2026-12-01",
+    "Ana,Ice Gala,Queen,2027-01-04",
+    "Ben,Ice Gala,Queen,2026-12-01",
+  ]
+  showings: List<Text> = ["11:00,11:30,Pirate Cove,Captain,Cy", "11:15,12:00,Ice Gala,Queen,Ana"]
+  expected = """
+    Shows from 2027-01-09 to 2027-01-22, on today's clearances: 0 safe, 1 fragile, 1 not covered
+
+    New lapses
+      Ana as Captain in Pirate Cove: last renewed 2026-12-01, over 30 days ago
+      Ben as Queen in Ice Gala: last renewed 2026-12-01, over 30 days ago
+
+    Missed changes
+      None
+
+    Shows that can't be cast
+      2027-01-09 11:00 Captain in Pirate Cove: Cy is away, Ana isn't cleared
+
+    Fragile roles
+      Queen in Ice Gala depends on Ana for 1 show from 2027-01-09 11:15
+
+    Suggested rehearsals
+      By 2027-01-09 11:15, Ben as Queen in Ice Gala: helps 1 show
+
+    Suggested swaps
+      None
+
+    If that's done, and the shows go on as cast
+      1 safe, 0 fragile, 1 not covered
+      Captain in Pirate Cove is still at risk in 1 show
+
+    """
+
+  expect_report(parts, showings, ["Cy"], expected, "--rehearsals 1")
+}
+
+test "saving a show comes before making its neighbor safe" with scenarios {
+  parts: List<Text> = [
+    "Cy,Pirate Cove,Captain,2027-01-04",
+    "Ana,Pirate Cove,Captain,2026-12-01",
+    "Ana,Ice Gala,Queen,2027-01-04",
+    "Ben,Ice Gala,Queen,2026-12-01",
+    "Dee,Ice Gala,Jester,2027-01-04",
+    "Eli,Ice Gala,Jester,2026-12-01",
+  ]
+  showings: List<Text> = [
+    "11:00,11:30,Pirate Cove,Captain,Cy",
+    "11:15,12:00,Ice Gala,Queen,Ana",
+    "11:15,12:00,Ice Gala,Jester,Dee",
+  ]
+  expected = """
+    Shows from 2027-01-09 to 2027-01-22, on today's clearances: 0 safe, 1 fragile, 1 not covered
+
+    New lapses
+      Ana as Captain in Pirate Cove: last renewed 2026-12-01, over 30 days ago
+      Ben as Queen in Ice Gala: last renewed 2026-12-01, over 30 days ago
+      Eli as Jester in Ice Gala: last renewed 2026-12-01, over 30 days ago
+
+    Missed changes
+      None
+
+    Shows that can't be cast
+      2027-01-09 11:00 Captain in Pirate Cove: Cy is away, Ana isn't cleared
+
+    Fragile roles
+      Queen in Ice Gala depends on Ana for 1 show from 2027-01-09 11:15
+      Jester in Ice Gala depends on Dee for 1 show from 2027-01-09 11:15
+
+    Suggested rehearsals
+      By 2027-01-09 11:00, Ana as Captain in Pirate Cove: helps 1 show
+      By 2027-01-09 11:15, Ben as Queen in Ice Gala: helps 1 show
+
+    Suggested swaps
+      2027-01-09 11:00 Ana as Captain in Pirate Cove instead of Cy, who is away
+      2027-01-09 11:15 Ben as Queen in Ice Gala instead of Ana, who is needed elsewhere
+
+    If that's done, and the shows go on as cast
+      0 safe, 2 fragile, 0 not covered
+      Captain in Pirate Cove is still at risk in 1 show
+      Queen in Ice Gala is still at risk in 1 show
+      Jester in Ice Gala is still at risk in 1 show
+
+    """
+
+  expect_report(parts, showings, ["Cy"], expected, "--rehearsals 2")
+}
+
+test "three rehearsals in three shows can save one" with scenarios {
+  parts: List<Text> = [
+    "Cy,Pirate Cove,Captain,2027-01-04",
+    "Ana,Pirate Cove,Captain,2026-12-01",
+    "Ana,Ice Gala,Queen,2027-01-04",
+    "Ben,Ice Gala,Queen,2026-12-01",
+    "Ben,Parade,Drummer,2027-01-04",
+    "Dee,Parade,Drummer,2026-12-01",
+  ]
+  showings: List<Text> = [
+    "11:00,11:30,Pirate Cove,Captain,Cy",
+    "11:15,12:00,Ice Gala,Queen,Ana",
+    "11:20,11:50,Parade,Drummer,Ben",
+  ]
+  expected = """
+    Shows from 2027-01-09 to 2027-01-22, on today's clearances: 0 safe, 2 fragile, 1 not covered
+
+    New lapses
+      Ana as Captain in Pirate Cove: last renewed 2026-12-01, over 30 days ago
+      Ben as Queen in Ice Gala: last renewed 2026-12-01, over 30 days ago
+      Dee as Drummer in Parade: last renewed 2026-12-01, over 30 days ago
+
+    Missed changes
+      None
+
+    Shows that can't be cast
+      2027-01-09 11:00 Captain in Pirate Cove: Cy is away, Ana isn't cleared
+
+    Fragile roles
+      Queen in Ice Gala depends on Ana for 1 show from 2027-01-09 11:15
+      Drummer in Parade depends on Ben for 1 show from 2027-01-09 11:20
+
+    Suggested rehearsals
+      By 2027-01-09 11:00, Ana as Captain in Pirate Cove: helps 1 show
+      By 2027-01-09 11:15, Ben as Queen in Ice Gala: helps 1 show
+      By 2027-01-09 11:20, Dee as Drummer in Parade: helps 1 show
+
+    Suggested swaps
+      2027-01-09 11:00 Ana as Captain in Pirate Cove instead of Cy, who is away
+      2027-01-09 11:15 Ben as Queen in Ice Gala instead of Ana, who is needed elsewhere
+      2027-01-09 11:20 Dee as Drummer in Parade instead of Ben, who is needed elsewhere
+
+    If that's done, and the shows go on as cast
+      0 safe, 3 fragile, 0 not covered
+      Captain in Pirate Cove is still at risk in 1 show
+      Queen in Ice Gala is still at risk in 1 show
+      Drummer in Parade is still at risk in 1 show
+
+    """
+
+  expect_report(parts, showings, ["Cy"], expected)
+}
+
+test "with time for two of three rehearsals, the other shows are made safe" with scenarios {
+  parts: List<Text> = [
+    "Cy,Pirate Cove,Captain,2027-01-04",
+    "Ana,Pirate Cove,Captain,2026-12-01",
+    "Ana,Ice Gala,Queen,2027-01-04",
+    "Ben,Ice Gala,Queen,2026-12-01",
+    "Ben,Parade,Drummer,2027-01-04",
+    "Dee,Parade,Drummer,2026-12-01",
+  ]
+  showings: List<Text> = [
+    "11:00,11:30,Pirate Cove,Captain,Cy",
+    "11:15,12:00,Ice Gala,Queen,Ana",
+    "11:20,11:50,Parade,Drummer,Ben",
+  ]
+  expected = """
+    Shows from 2027-01-09 to 2027-01-22, on today's clearances: 0 safe, 2 fragile, 1 not covered
+
+    New lapses
+      Ana as Captain in Pirate Cove: last renewed 2026-12-01, over 30 days ago
+      Ben as Queen in Ice Gala: last renewed 2026-12-01, over 30 days ago
+      Dee as Drummer in Parade: last renewed 2026-12-01, over 30 days ago
+
+    Missed changes
+      None
+
+    Shows that can't be cast
+      2027-01-09 11:00 Captain in Pirate Cove: Cy is away, Ana isn't cleared
+
+    Fragile roles
+      Queen in Ice Gala depends on Ana for 1 show from 2027-01-09 11:15
+      Drummer in Parade depends on Ben for 1 show from 2027-01-09 11:20
+
+    Suggested rehearsals
+      By 2027-01-09 11:15, Ben as Queen in Ice Gala: helps 1 show
+      By 2027-01-09 11:20, Dee as Drummer in Parade: helps 2 shows
+
+    Suggested swaps
+      None
+
+    If that's done, and the shows go on as cast
+      2 safe, 0 fragile, 1 not covered
+      Captain in Pirate Cove is still at risk in 1 show
+
+    """
+
+  expect_report(parts, showings, ["Cy"], expected, "--rehearsals 2")
+}
+
+test "rehearsals that save a show tomorrow are due today if they help today too" with scenarios {
+  expected = """
+    Shows from 2027-01-09 to 2027-01-22, on today's clearances: 0 safe, 3 fragile, 1 not covered
+
+    New lapses
+      Ana as Captain in Pirate Cove: missed C1
+      Ben as Queen in Ice Gala: last renewed 2026-12-01, over 30 days ago
+
+    Missed changes
+      Ana as Captain in Pirate Cove: C1 of 2027-01-03, Enter by the rope ladder
+
+    Shows that can't be cast
+      2027-01-10 11:00 Captain in Pirate Cove: Cy is away, Ana isn't cleared
+
+    Fragile roles
+      Queen in Ice Gala depends on Ana for 2 shows from 2027-01-09 11:15
+      Captain in Pirate Cove depends on Cy for 1 show from 2027-01-09 11:00
+
+    Suggested rehearsals
+      By 2027-01-09 11:00, Ana as Captain in Pirate Cove, with C1: helps 2 shows
+      By 2027-01-09 11:15, Ben as Queen in Ice Gala: helps 3 shows
+
+    Suggested swaps
+      2027-01-10 11:00 Ana as Captain in Pirate Cove instead of Cy, who is away
+      2027-01-10 11:15 Ben as Queen in Ice Gala instead of Ana, who is needed elsewhere
+
+    If that's done, and the shows go on as cast
+      2 safe, 2 fragile, 0 not covered
+      Captain in Pirate Cove is still at risk in 1 show
+      Queen in Ice Gala is still at risk in 1 show
+
+    """
+
+  scenarios.run(main, autostart: false, () => {
+    write_file(
+      "park/roles.csv",
+      """
+        show,role,lapse_days
+        Pirate Cove,Captain,30
+        Ice Gala,Queen,30
+        """,
+    )
+
+    write_file(
+      "park/performers.csv",
+      """
+        performer,show,role
+        Cy,Pirate Cove,Captain
+        Ana,Pirate Cove,Captain
+        Ana,Ice Gala,Queen
+        Ben,Ice Gala,Queen
+        """,
+    )
+
+    write_file(
+      "park/changes.csv",
+      """
+        id,date,show,role,note,withdrawn
+        C1,2027-01-03,Pirate Cove,Captain,Enter by the rope ladder,
+        """,
+    )
+
+    write_file(
+      "park/log.csv",
+      """
+        id,date,kind,status,performer,show,role,changes
+        1,2027-01-04,rehearsal,completed,Cy,Pirate Cove,Captain,all
+        2,2027-01-01,rehearsal,completed,Ana,Pirate Cove,Captain,
+        3,2027-01-04,rehearsal,completed,Ana,Ice Gala,Queen,all
+        4,2026-12-01,rehearsal,completed,Ben,Ice Gala,Queen,
+        """,
+    )
+
+    write_file(
+      "park/schedule.csv",
+      """
+        date,start,end,show,role,performer
+        2027-01-09,11:00,11:30,Pirate Cove,Captain,Cy
+        2027-01-09,11:15,12:00,Ice Gala,Queen,Ana
+        2027-01-10,11:00,11:30,Pirate Cove,Captain,Cy
+        2027-01-10,11:15,12:00,Ice Gala,Queen,Ana
+        """,
+    )
+
+    write_file(
+      "park/away.csv",
+      """
+        performer,from,to
+        Cy,2027-01-10,2027-01-10
+        """,
+    )
+
+    expect printed("update park", "2027-01-09") == expected
+  })
+}
+
+test "two rehearsals can make two fragile shows safe" with scenarios {
+  parts: List<Text> = [
+    "Cy,Pirate Cove,Captain,2027-01-04",
+    "Ana,Pirate Cove,Captain,2026-12-01",
+    "Ana,Ice Gala,Queen,2027-01-04",
+    "Ben,Ice Gala,Queen,2026-12-01",
+  ]
+  showings: List<Text> = ["11:00,11:30,Pirate Cove,Captain,Cy", "11:15,12:00,Ice Gala,Queen,Ana"]
+  expected = """
+    Shows from 2027-01-09 to 2027-01-22, on today's clearances: 0 safe, 2 fragile, 0 not covered
+
+    New lapses
+      Ana as Captain in Pirate Cove: last renewed 2026-12-01, over 30 days ago
+      Ben as Queen in Ice Gala: last renewed 2026-12-01, over 30 days ago
+
+    Missed changes
+      None
+
+    Fragile roles
+      Captain in Pirate Cove depends on Cy for 1 show from 2027-01-09 11:00
+      Queen in Ice Gala depends on Ana for 1 show from 2027-01-09 11:15
+
+    Suggested rehearsals
+      By 2027-01-09 11:00, Ana as Captain in Pirate Cove: helps 1 show
+      By 2027-01-09 11:15, Ben as Queen in Ice Gala: helps 2 shows
+
+    Suggested swaps
+      None
+
+    If that's done, and the shows go on as cast
+      2 safe, 0 fragile, 0 not covered
+
+    """
+
+  expect_report(parts, showings, [], expected)
+}
+
+test "two rehearsals in one show can save it with a person whom its neighbor can spare"
+    with scenarios {
+  parts: List<Text> = [
+    "Cy,Pirate Cove,Captain,2027-01-04",
+    "Ana,Pirate Cove,Captain,2026-12-01",
+    "Ana,Pirate Cove,Mate,2027-01-04",
+    "Ben,Pirate Cove,Mate,2026-12-01",
+    "Ben,Ice Gala,Queen,2027-01-04",
+    "Dee,Ice Gala,Queen,2027-01-04",
+  ]
+  showings: List<Text> = [
+    "11:00,11:30,Pirate Cove,Captain,Cy",
+    "11:00,11:30,Pirate Cove,Mate,Ana",
+    "11:15,12:00,Ice Gala,Queen,Ben",
+  ]
+  expected = """
+    Shows from 2027-01-09 to 2027-01-22, on today's clearances: 1 safe, 0 fragile, 1 not covered
+
+    New lapses
+      Ana as Captain in Pirate Cove: last renewed 2026-12-01, over 30 days ago
+      Ben as Mate in Pirate Cove: last renewed 2026-12-01, over 30 days ago
+
+    Missed changes
+      None
+
+    Shows that can't be cast
+      2027-01-09 11:00 Captain in Pirate Cove: Cy is away, Ana isn't cleared
+
+    Fragile roles
+      Mate in Pirate Cove depends on Ana for 1 show from 2027-01-09 11:00
+
+    Suggested rehearsals
+      By 2027-01-09 11:00, Ana as Captain in Pirate Cove: helps 1 show
+      By 2027-01-09 11:00, Ben as Mate in Pirate Cove: helps 1 show
+
+    Suggested swaps
+      2027-01-09 11:00 Ana as Captain in Pirate Cove instead of Cy, who is away
+      2027-01-09 11:00 Ben as Mate in Pirate Cove instead of Ana, who is needed elsewhere
+      2027-01-09 11:15 Dee as Queen in Ice Gala instead of Ben, who is needed elsewhere
+
+    If that's done, and the shows go on as cast
+      0 safe, 2 fragile, 0 not covered
+      Captain in Pirate Cove is still at risk in 1 show
+      Mate in Pirate Cove is still at risk in 1 show
+      Queen in Ice Gala is still at risk in 1 show
 
     """
 
