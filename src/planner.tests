@@ -1,5 +1,7 @@
 import ./advice
-import ./worlds { World, world }
+import ./clearance { Session }
+import ./coverage
+import ./worlds { World, sick_call, world }
 
 fn picks(park: World, limit: Size) -> List<Text> {
   best_plan(park.outlook(), limit).plan.rehearsals
@@ -390,4 +392,86 @@ test "a lost show doesn't make a rehearsal come too early to help" {
 
   expect advice.rehearsals(park.outlook(), best_plan(park.outlook(), 3))
     == ["By 1970-01-08 10:00, D as Y in Gala: helps 1 show"]
+}
+
+// How many shows the next update would call not covered, and not safe, once some parts have been
+// rehearsed. It's for a park whose shows are all today.
+fn tally_after(park: World, parts: [Size]) -> (Int, Int) {
+  var clearances = copy park.clearances
+  for part in parts {
+    clearances[part].record(Session {
+      day: 0,
+      activity: :rehearsal(:all_in_effect),
+      is_completed: true,
+    })
+  }
+
+  review = coverage.review(park.company, clearances, park.blocks)
+  lost = coverage.count(review, :uncovered)
+  (lost, lost + coverage.count(review, :fragile))
+}
+
+// The least that any `limit` more rehearsals can leave, of the parts from `first` on.
+fn least_tally(park: World, limit: Int, parts: [Size] = [], first: Size = 0) -> (Int, Int) {
+  var least = tally_after(park, parts)
+  for part in first..park.clearances.size {
+    if limit == 0 or park.clearances[part].is_cleared(0) { continue }
+    least = min(least, least_tally(park, limit - 1, copy parts + [part], part + 1))
+  }
+
+  least
+}
+
+fn expect_all_needed(park: World, best: Forecast, limit: Limit) {
+  expect best.plan.rehearsals.size <= limit
+  for rehearsal in best.plan.rehearsals {
+    expect is_better(
+      park.outlook(),
+      best,
+      park.outlook().follow(best.plan.less_rehearsal(rehearsal)),
+    )
+  }
+}
+
+test "with three shows on at once, no other rehearsals leave fewer lost, or else more safe" (
+  seed: Int,
+  limit: Limit,
+) {
+  park = sick_call(seed, most_roles: each(2, 4))
+  best = best_plan(park.outlook(), limit)
+  promised = (best.risk.uncovered, best.risk.not_safe)
+  expect promised == least_tally(park, limit)
+  expect promised == tally_after(park, best.plan.rehearsals.map(it => it.part))
+  expect_all_needed(park, best, limit)
+}
+
+// The least that any `limit` more rehearsals can leave, of any part on any day that they're in.
+fn least_on_any_days(park: World, limit: Int, plan: Plan = Plan {}, first: Size = 0) -> (Int, Int) {
+  outlook = park.outlook()
+  risk = outlook.follow(plan).risk
+  var least = (risk.uncovered, risk.not_safe)
+  for number in first..park.clearances.size * park.blocks.size {
+    (part, day) = (number / park.blocks.size, number % park.blocks.size)
+    if limit == 0 or park.clearances[part].is_cleared(day) { continue }
+    seat = park.blocks[day].seats.find_where(it => it.role == park.company.parts[part].role)
+      else panic("every show is on each day")
+    rehearsals = copy plan.rehearsals + [Rehearsal { part, before: Place { block: day, seat } }]
+    least = min(least, least_on_any_days(park, limit - 1, Plan { rehearsals }, number + 1))
+  }
+
+  least
+}
+
+test "nor do they if those shows are on for several days, while clearances run out" (
+  seed: Int,
+  limit: Limit,
+) {
+  park = sick_call(seed, most_roles: 2, days: 3, last_days: [-1, -1, 0, 1, 9])
+  best = best_plan(park.outlook(), limit)
+  promised = (best.risk.uncovered, best.risk.not_safe)
+  least = least_on_any_days(park, limit)
+
+  // A swap may do what no rehearsal can.
+  expect if best.plan.swaps.is_empty() { promised == least } else { promised <= least }
+  expect_all_needed(park, best, limit)
 }

@@ -1,4 +1,5 @@
 // Small made-up parks for tests. Day 0 is today, and every role's limit is ten days.
+import random
 import time
 import ./clearance { Clearance, Session }
 import ./company { Company }
@@ -41,4 +42,33 @@ pub fn world(parts: [Text], showings: [Text], away: Str = "") -> World {
 
 pub fn World.outlook(self) -> Outlook {
   Outlook { company: @company, clearances: @clearances, blocks: @blocks, last: 30 }
+}
+
+// Two or three shows that overlap, at the same times on each of `days` days. Each has up to
+// `most_roles` roles, with a regular and understudies who may be needed elsewhere. Someone is sick
+// on one day. A part's last day is drawn from `last_days`.
+pub fn sick_call(seed: Int, most_roles: Int, days: Int = 1, last_days: [Int] = [-1, -1, 9]) -> World {
+  var rng = random.new(seed), parts = Map<Text, Text>(), rows = List<Text>(), regular = 0
+  sizes = List.filled_by(rng.between(2, 3), _ => rng.between(1, most_roles))
+  people = sizes.sum() + rng.below(4)
+  for show, size in sizes {
+    // The first show overlaps the others, which may or may not overlap each other.
+    start = if show == 0 { 10 } else { rng.between(9, 12) }
+    end = if show == 0 { 13 } else { start + 2 }
+    for role in 0..size {
+      title = "S{show},R{role}"
+      for _ in 0..rng.between(1, 3) {
+        part = "P{rng.below(people)},{title}"
+        parts[part] = "{part},{last_days[rng.below(last_days.size)]}"
+      }
+
+      parts["P{regular},{title}"] = "P{regular},{title},{if rng.chance(0.9) { 9 } else { -1 }}"
+      planned = if rng.chance(0.9) { "P{regular}" } else { "" }
+      for day in 0..days { rows.push("{day},{start}:00,{end}:00,{title},{planned}") }
+      regular += 1
+    }
+  }
+
+  away = "P{rng.below(regular)},{time.Date.from_day_number(rng.below(days))},"
+  world(parts.values(), rows, away)
 }
