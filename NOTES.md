@@ -1,12 +1,7 @@
 # Notes
 
 ## Open questions about the spec
-- **May a suggested rehearsal save one show at another's cost?** Taken as yes, since the show that
-  it saves needs its people again. So a show that only goes on today by borrowing them may be lost
-  in the suggestions, if nobody else can be found for it.
-- **May a swap keep someone cleared for a later show that's lost anyway?** Nobody is to be swapped
-  for a lost show's sake, but parks without overlaps are to keep their answers. So it's suggested
-  only if the lost show overlaps no other.
+None.
 
 ## Rules that must always hold
 1. Only a performance or a rehearsal that was completed renews my clearance.
@@ -18,6 +13,10 @@
 6. What has been recorded is never forgotten or changed unless the stage manager asks for that.
 7. The stage manager is told of every lapse, even if a run fails halfway.
 8. A show that can't go on never costs another show its cast or its spare.
+9. Within the limit that README.md gives for suggestions, no show is left lost where another choice
+   of rehearsals would leave fewer lost.
+10. Every suggested rehearsal is needed for what the report promises, and there are never more than
+    I have time for.
 
 ## Other rules
 - Someone is still cleared on the last day of their role's limit.
@@ -46,3 +45,7 @@
 - Plans are ranked by fewest shows not covered, then most safe shows, then fewest open roles and
   fewest fragile ones. Swaps are tried first, and don't count toward `--rehearsals`. The roles of a
   show that overlaps others, and is lost under both of two plans, only break a tie between them.
+- A suggested rehearsal may save one show at the cost of another that only goes on today by
+  borrowing its people.
+- A swap that only keeps someone cleared for a lost show is suggested just if that show overlaps no
+  other.

@@ -18,6 +18,12 @@ pub data Swap { performer: Size, place: Place }
 
 pub data Plan { rehearsals: List<Rehearsal> = [], swaps: List<Swap> = [] }
 
+// The rehearsals are kept in order, so that a set of them is one plan however it was put together.
+pub fn Plan.plus(self, more: [Rehearsal]) -> Plan {
+  rehearsals = (copy @rehearsals + more).sorted_by(it => (it.before.block, it.before.seat, it.part))
+  Plan { ..self, rehearsals }
+}
+
 pub fn Plan.less_rehearsal(self, rehearsal: Rehearsal) -> Plan {
   Plan { ..self, rehearsals: @rehearsals.filter(it => it != rehearsal) }
 }
@@ -43,6 +49,9 @@ pub data Forecast {
 pub fn Forecast.rank(self) -> (Risk, Int) { (@risk, @recasts) }
 
 pub fn Outlook.seat(self, place: Place) -> Seat { @blocks[place.block].seats[place.seat] }
+
+// How many seats there are, which is what it costs to follow a plan.
+pub fn Outlook.seat_count(self) -> Int { @blocks.sum(block => block.seats.size) }
 
 // The ids of the changes that a suggested rehearsal has to go through.
 pub fn Outlook.syllabus(self, part: Size) -> List<Text> {

@@ -2,14 +2,27 @@
 //
 // Taking the best rehearsal one at a time would miss a show that needs two or three before it gains
 // anything. So this finds each show's best set of each size, and then shares the limit out among
-// the shows. Every plan is judged by following it through the whole schedule.
+// the shows. Where shows overlap they compete for people, so it goes on to search them together.
+// Every plan is judged by following it through the whole schedule.
 import parallel
+import ./exhaustive
 import ./forecast { Forecast, Outlook, Place, Plan, Rehearsal, Swap }
+import ./ranking { best_of, is_better, is_preferred }
 
 // How many of a show's sets of one size are grown into larger ones.
 const beam_width = 8
 
 pub fn best_plan(outlook: Outlook, max_rehearsals: Size) -> Forecast {
+  by_show = tidied(outlook, show_by_show(outlook, max_rehearsals))
+  if outlook.blocks.all(block => block.showings.size == 1) { return by_show }
+
+  swaps = by_show.plan.swaps
+  var best = exhaustive.improve(outlook, by_show, swaps, max_rehearsals)
+  if not swaps.is_empty() { best = exhaustive.improve(outlook, best, [], max_rehearsals) }
+  if best.plan == by_show.plan { by_show } else { tidied(outlook, with_swaps(outlook, best)) }
+}
+
+fn show_by_show(outlook: Outlook, max_rehearsals: Size) -> Forecast {
   // Swaps come first, since they use up no rehearsal.
   swapped = with_swaps(outlook, outlook.follow(Plan {}))
   rehearsed = with_rehearsals(outlook, swapped, max_rehearsals)
@@ -22,30 +35,12 @@ pub fn best_plan(outlook: Outlook, max_rehearsals: Size) -> Forecast {
     if is_better(outlook, again, best) { best = again }
   }
 
+  best
+}
+
+fn tidied(outlook: Outlook, take start: Forecast) -> Forecast {
   // A rehearsal that's put off lasts longer, which can make a later one needless.
-  without_needless(outlook, with_late_deadlines(outlook, without_needless(outlook, best)))
-}
-
-// What a plan does for a showing that stays lost only counts if the others fare no worse.
-fn is_better(outlook: Outlook, one: Forecast, other: Forecast) -> Bool {
-  outlook.protects_more(one, other)
-    or (one.risk < other.risk and not outlook.protects_more(other, one))
-}
-
-// Between plans that are as good, it goes by fewer rehearsals, and then by rank.
-fn is_preferred(outlook: Outlook, one: Forecast, other: Forecast) -> Bool {
-  if is_better(outlook, other, one) { return false }
-  is_better(outlook, one, other)
-    or (one.plan.rehearsals.size, one.rank()) < (other.plan.rehearsals.size, other.rank())
-}
-
-fn best_of(outlook: Outlook, forecasts: [Forecast]) -> read Forecast? {
-  var best = 0
-  for at, found in forecasts {
-    if is_preferred(outlook, found, forecasts[best]) { best = at }
-  }
-
-  forecasts.get(best)
+  without_needless(outlook, with_late_deadlines(outlook, without_needless(outlook, start)))
 }
 
 // Whether a step is worth building on. It may be of no use until another is taken.
@@ -141,10 +136,7 @@ fn best_sets(outlook: Outlook, start: Forecast, show: Size, limit: Size) -> List
     var parents = Map<List<Rehearsal>, Size>()
     for at, parent in beam {
       for rehearsal in worth_trying(outlook, parent, show) {
-        rehearsals = (copy parent.plan.rehearsals + [rehearsal]).sorted_by(
-          it => (it.before.block, it.before.seat, it.part)
-        )
-        _ = parents.get_or_insert(rehearsals, at)
+        _ = parents.get_or_insert(parent.plan.plus([rehearsal]).rehearsals, at)
       }
     }
 

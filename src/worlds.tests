@@ -47,7 +47,12 @@ pub fn World.outlook(self) -> Outlook {
 // Two or three shows that overlap, at the same times on each of `days` days. Each has up to
 // `most_roles` roles, with a regular and understudies who may be needed elsewhere. Someone is sick
 // on one day. A part's last day is drawn from `last_days`.
-pub fn sick_call(seed: Int, most_roles: Int, days: Int = 1, last_days: [Int] = [-1, -1, 9]) -> World {
+pub fn sick_call(
+  seed: Int,
+  most_roles: Int,
+  days: Int = 1,
+  last_days: [Int] = [-1, -1, 9],
+) -> World {
   var rng = random.new(seed), parts = Map<Text, Text>(), rows = List<Text>(), regular = 0
   sizes = List.filled_by(rng.between(2, 3), _ => rng.between(1, most_roles))
   people = sizes.sum() + rng.below(4)
