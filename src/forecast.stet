@@ -50,8 +50,10 @@ pub fn Forecast.rank(self) -> (Risk, Int) { (@risk, @recasts) }
 
 pub fn Outlook.seat(self, place: Place) -> Seat { @blocks[place.block].seats[place.seat] }
 
-// How many seats there are, which is what it costs to follow a plan.
-pub fn Outlook.seat_count(self) -> Int { @blocks.sum(block => block.seats.size) }
+// Roughly what it costs to follow a plan, in seats to be cast. Copying the clearances counts too.
+pub fn Outlook.cost(self) -> Int {
+  @blocks.sum(block => block.seats.size) + @clearances.size / 8
+}
 
 // The ids of the changes that a suggested rehearsal has to go through.
 pub fn Outlook.syllabus(self, part: Size) -> List<Text> {

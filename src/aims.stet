@@ -1,0 +1,129 @@
+// Works out which rehearsals could bring a block's showings up to a wanted cover.
+//
+// Showings can only go on together if the seats that are in use at each moment can all have
+// different people. Some seats that have fewer people among them than that are a bottleneck. So are
+// seats that have just enough, if one of them has to be safe. Only a rehearsal that brings in
+// someone new can mend a bottleneck, so the search can leave out all the others.
+import ./casting { Seats, Span }
+import ./company { Company }
+import ./coverage { Cover }
+import ./schedule { Block, Seat }
+
+// How many showings are not covered, and how many aren't safe. Less is better.
+pub type Tally = (Int, Int)
+
+pub fn tally(covers: [Cover]) -> Tally {
+  (covers.count(it => it == :uncovered), covers.count(it => it != :safe))
+}
+
+// Every way for some showings to turn out.
+pub fn outcomes(showings: Size) -> List<List<Cover>> {
+  var found: List<List<Cover>> = [[]]
+  for _ in 0..showings {
+    found = found.flat_map(covers => Cover.all.map(cover => copy covers + [cover]))
+  }
+
+  found
+}
+
+// Someone whom a rehearsal would clear for a seat.
+data Learner { part: Size, performer: Size }
+
+// A seat that has to be filled.
+data Need { choices: List<Size>, learners: List<Learner>, must_be_safe: Bool }
+
+// The seats that are in use together, at each of the busiest moments.
+pub type Aim { moments: List<List<Need>> }
+
+// `covers` has the least that's wanted for each showing, and `choices` who can take each seat now.
+pub fn Aim.new(company: Company, block: Block, choices: [List<Size>], covers: [Cover]) -> Aim {
+  going = block.showings.filter(it => covers[block.showing_of(it.first_seat)] != :uncovered)
+  var moments = List<List<Need>>()
+  for at, last in going {
+    on = going[..=at].filter(it => it.span.overlaps(last.span))
+
+    // If they're all still on when the next one starts, that moment is busier.
+    if going.get(at + 1) is some(next) and on.all(it => it.span.overlaps(next.span)) { continue }
+    var needs = List<Need>()
+    for showing in on {
+      must_be_safe = covers[block.showing_of(showing.first_seat)] == :safe
+      for seat in showing.first_seat..showing.end_seat {
+        learners = learners_for(company, block.seats[seat], choices[seat])
+        needs.push(Need { choices: choices[seat], learners, must_be_safe })
+      }
+    }
+
+    moments.push(needs)
+  }
+
+  Aim { moments }
+}
+
+fn learners_for(company: Company, seat: Seat, choices: [Size]) -> List<Learner> {
+  company.roles[seat.role].parts
+    .map(part => Learner { part, performer: company.parts[part].performer })
+    .filter(
+      it => not choices.has(it.performer) and not company.performers[it.performer].is_away(seat.day)
+    )
+}
+
+// With no bottleneck an aim can still be missed, as other showings may get the people first.
+pub type Prospect = no_bottleneck | needs_one_of(parts: List<Size>) | out_of_reach
+
+// What it would take to meet the aim with up to `room` more rehearsals.
+pub fn Aim.prospect(self, room: Size) -> Prospect {
+  var mends = List<List<Size>>()  // for each bottleneck, the parts that could mend it
+  for needs in @moments {
+    choices = needs.map(need => need.choices)
+    at_once = Seats.new(List.filled(needs.size, Span { start: 0, end: 1 }))
+    cast = casting.cast_seats(at_once, choices, [])
+    if cast.count(holder => holder is none) > room { return :out_of_reach }
+    for seat, need in needs {
+      if (cast[seat] is none or need.must_be_safe)
+          and bottleneck(choices, cast, seat) is some(seats) {
+        mends.push(newcomers(needs, cast, seats))
+      }
+    }
+  }
+
+  mends.sort_by(parts => parts.size)
+  fewest = mends.first() else return :no_bottleneck
+  if fewest.is_empty() or count_apart(mends) > room { return :out_of_reach }
+  :needs_one_of(fewest)
+}
+
+// A seat, the seats of those who could take it, and so on. It's none if that leads to someone who
+// is free.
+fn bottleneck(choices: [List<Size>], cast: [Size?], seat: Size) -> List<Size>? {
+  var seats: List<Size> = [seat], done = 0
+  while done < seats.size {
+    for performer in choices[seats[done]] { _ = seats.push_unique(try cast.find(some(performer))) }
+    done += 1
+  }
+
+  seats
+}
+
+// The parts that would bring someone into `seats` who isn't in one of them already.
+fn newcomers(needs: [Need], cast: [Size?], seats: [Size]) -> List<Size> {
+  var parts = List<Size>()
+  for seat in seats {
+    for learner in needs[seat].learners {
+      if seats.all(it => cast[it] != learner.performer) { parts.push_unique(learner.part) }
+    }
+  }
+
+  parts
+}
+
+// Counts bottlenecks that have no mend in common, each of which takes a rehearsal of its own.
+fn count_apart(mends: [List<Size>]) -> Int {
+  var taken = Set<Size>(), count = 0
+  for parts in mends {
+    if parts.any(part => taken.has(part)) { continue }
+    taken.extend(parts)
+    count += 1
+  }
+
+  count
+}
