@@ -32,6 +32,10 @@ data Learner { part: Size, performer: Size }
 // A seat that has to be filled.
 data Need { choices: List<Size>, learners: List<Learner>, must_be_safe: Bool }
 
+fn Need.choices_after(self, parts: [Size]) -> List<Size> {
+  copy @choices + @learners.filter(it => parts.has(it.part)).map(it => it.performer)
+}
+
 // The seats that are in use together, at each of the busiest moments.
 pub type Aim { moments: List<List<Need>> }
 
@@ -70,11 +74,11 @@ fn learners_for(company: Company, seat: Seat, choices: [Size]) -> List<Learner> 
 // With no bottleneck an aim can still be missed, as other showings may get the people first.
 pub type Prospect = no_bottleneck | needs_one_of(parts: List<Size>) | out_of_reach
 
-// What it would take to meet the aim with up to `room` more rehearsals.
-pub fn Aim.prospect(self, room: Size) -> Prospect {
+// What it would take to meet the aim with up to `room` rehearsals, after those of some `parts`.
+pub fn Aim.prospect(self, room: Size, parts: [Size] = []) -> Prospect {
   var mends = List<List<Size>>()  // for each bottleneck, the parts that could mend it
   for needs in @moments {
-    choices = needs.map(need => need.choices)
+    choices = needs.map(need => need.choices_after(parts))
     at_once = Seats.new(List.filled(needs.size, Span { start: 0, end: 1 }))
     cast = casting.cast_seats(at_once, choices, [])
     if cast.count(holder => holder is none) > room { return :out_of_reach }
@@ -86,10 +90,33 @@ pub fn Aim.prospect(self, room: Size) -> Prospect {
     }
   }
 
-  mends.sort_by(parts => parts.size)
+  mends.sort_by(it => it.size)
   fewest = mends.first() else return :no_bottleneck
   if fewest.is_empty() or count_apart(mends) > room { return :out_of_reach }
   :needs_one_of(fewest)
+}
+
+// Sets of up to `room` parts whose rehearsals leave no bottleneck, with the smallest first. It
+// looks at no more than `width` sets of each size.
+pub fn Aim.remedies(self, room: Size, width: Size) -> List<List<Size>> {
+  var found = List<List<Size>>(), unfinished: List<List<Size>> = [[]]
+  while not unfinished.is_empty() {
+    var larger = Set<List<Size>>()
+    for parts in unfinished {
+      match @prospect(room - parts.size, parts) {
+        :no_bottleneck => found.push(parts)
+        :needs_one_of(mends) => if larger.size < width {
+          larger.extend(mends.map(part => (copy parts + [part]).sorted()))
+        }
+        :out_of_reach => {}
+      }
+    }
+
+    unfinished = larger.keys()
+    unfinished.truncate(width)
+  }
+
+  found
 }
 
 // A seat, the seats of those who could take it, and so on. It's none if that leads to someone who

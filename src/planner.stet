@@ -8,6 +8,7 @@ import parallel
 import ./exhaustive
 import ./forecast { Forecast, Outlook, Place, Plan, Rehearsal, Swap }
 import ./ranking { best_of, is_better, is_preferred }
+import ./remedies
 
 // How many of a show's sets of one size are grown into larger ones.
 const beam_width = 8
@@ -17,7 +18,10 @@ pub fn best_plan(outlook: Outlook, max_rehearsals: Size) -> Forecast {
   if outlook.blocks.all(block => block.showings.size == 1) { return by_show }
 
   swaps = by_show.plan.swaps
-  var best = exhaustive.improve(outlook, by_show, swaps, max_rehearsals)
+  var best = by_show
+  combined = remedies.combine(outlook, outlook.follow(Plan { swaps }), max_rehearsals)
+  if outlook.protects_more(combined, best) { best = combined }
+  best = exhaustive.improve(outlook, best, swaps, max_rehearsals)
   if not swaps.is_empty() { best = exhaustive.improve(outlook, best, [], max_rehearsals) }
   if best.plan == by_show.plan { by_show } else { tidied(outlook, with_swaps(outlook, best)) }
 }

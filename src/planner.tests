@@ -1,6 +1,7 @@
 import ./advice
 import ./clearance { Session }
 import ./coverage
+import ./remedies
 import ./worlds { World, sick_call, world }
 
 fn picks(park: World, limit: Size) -> List<Text> {
@@ -395,7 +396,7 @@ test "a lost show doesn't make a rehearsal come too early to help" {
 }
 
 // How many shows the next update would call not covered, and not safe, once some parts have been
-// rehearsed. It's for a park whose shows are all today.
+// rehearsed today.
 fn tally_after(park: World, parts: [Size]) -> (Int, Int) {
   var clearances = copy park.clearances
   for part in parts {
@@ -474,4 +475,57 @@ test "nor do they if those shows are on for several days, while clearances run o
   // A swap may do what no rehearsal can.
   expect if best.plan.swaps.is_empty() { promised == least } else { promised <= least }
   expect_all_needed(park, best, limit)
+}
+
+test "remedies alone do as well as every choice, if no clearance runs out" (
+  seed: Int,
+  limit: Limit,
+) {
+  park = sick_call(seed, most_roles: 4, days: each(1, 7))
+  found = remedies.combine(park.outlook(), park.outlook().follow(Plan {}), limit)
+  expect found.plan.rehearsals.size <= limit
+
+  // Over several days, it may do better still by holding a rehearsal later.
+  promised = (found.risk.uncovered, found.risk.not_safe)
+  least = least_tally(park, limit)
+  expect if park.blocks.size == 1 { promised == least } else { promised <= least }
+}
+
+// S0 has nobody. The lead of each other show has lapsed in the one before it, and Last in the last.
+// Behind them, a day of other shows overlap in a chain, and each has a lapsed understudy.
+fn relay(length: Int) -> World {
+  var parts: List<Text> = ["Last,S{length - 1},Lead,-1"], rows: List<Text> = ["1,9:00,10:00,S0,,"]
+  for show in 1..length {
+    parts.extend(["P{show},S{show - 1},Lead,-1", "P{show},S{show},Lead,9"])
+    rows.push("1,9:00,10:00,S{show},Lead,P{show}")
+  }
+
+  for hour in 9..20 {
+    parts.extend(["Lead {hour},Other {hour},Lead,9", "Spare {hour},Other {hour},Lead,-1"])
+    for day in 0..7 { rows.push("{day},{hour}:00,{hour + 1}:30,Other {hour},,") }
+  }
+
+  world(parts, rows)
+}
+
+test "in a busy park too, rehearsals in several shows save one, if there's time for them all" {
+  length = each(2, 3, 5)
+  park = relay(length)
+  expect best_plan(park.outlook(), length).risk.uncovered == 0
+  expect best_plan(park.outlook(), length - 1).risk.uncovered == 1
+
+  // One that's left over goes to the show that's on most.
+  best = best_plan(park.outlook(), length + 1)
+  expect best.risk.uncovered == 0 and coverage.count(best.assessments, :safe) == 7
+}
+
+test "a rehearsal waits a day if that lets the understudy go on and stay cleared" {
+  park = world(
+    ["A,One,X,9", "B,One,X,9", "C,Two,Y,-1", "D,Two,Y,0"],
+    daily("One", 10, 3) + List.filled_by(3, day => "{day},10:00,11:00,Two,Y,C"),
+  )
+
+  found = remedies.combine(park.outlook(), park.outlook().follow(Plan {}), 1)
+  expect advice.rehearsals(park.outlook(), found)
+    == ["By 1970-01-02 10:00, C as Y in Two: helps 2 shows"]
 }

@@ -54,3 +54,14 @@ echo 'id,date,kind,status,performer,show,role,changes' > park/log.csv
 "$PROGRAM" update park --today 2027-01-07 > second
 diff first second
 test "$("$PROGRAM" status park --today 2027-01-07 | wc -l)" -eq 321
+
+# Amid all that, a sick call that takes a rehearsal in each of two more shows.
+printf '%s\n' 'Cove,Captain,30' 'Gala,Queen,30' >> park/roles.csv
+printf '%s\n' 'Cy,Cove,Captain' 'Ana,Cove,Captain' 'Ana,Gala,Queen' 'Ben,Gala,Queen' >> park/performers.csv
+printf '%s\n' 'cy,2027-01-04,rehearsal,completed,Cy,Cove,Captain,' \
+  'ana,2027-01-04,rehearsal,completed,Ana,Gala,Queen,' >> park/log.csv
+printf '%s\n' '2027-01-09,11:00,11:30,Cove,Captain,Cy' '2027-01-09,11:15,12:00,Gala,Queen,Ana' >> park/schedule.csv
+printf '%s\n' 'performer,from,to' 'Cy,2027-01-09,' > park/away.csv
+"$PROGRAM" update park --today 2027-01-07 --rehearsals 6 > third
+grep -q 'Ana as Captain in Cove: helps 1 show' third
+grep -q '^  [0-9]* safe, [0-9]* fragile, 0 not covered' third
