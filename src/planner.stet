@@ -17,13 +17,20 @@ pub fn best_plan(outlook: Outlook, max_rehearsals: Size) -> Forecast {
   by_show = tidied(outlook, show_by_show(outlook, max_rehearsals))
   if outlook.blocks.all(block => block.showings.size == 1) { return by_show }
 
-  swaps = by_show.plan.swaps
-  var best = by_show
-  combined = remedies.combine(outlook, outlook.follow(Plan { swaps }), max_rehearsals)
-  if outlook.protects_more(combined, best) { best = combined }
-  best = exhaustive.improve(outlook, best, swaps, max_rehearsals)
-  if not swaps.is_empty() { best = exhaustive.improve(outlook, best, [], max_rehearsals) }
-  if best.plan == by_show.plan { by_show } else { tidied(outlook, with_swaps(outlook, best)) }
+  joint = together(outlook, by_show, max_rehearsals) else return by_show
+
+  // Rehearsals that are left over may still give some role a spare.
+  tidied(outlook, with_swaps(outlook, with_rehearsals(outlook, joint, max_rehearsals)))
+}
+
+// Looks across all the shows at once for a plan that protects more than `known`.
+fn together(outlook: Outlook, known: Forecast, limit: Size) -> Forecast? {
+  swaps = known.plan.swaps
+  var best = remedies.combine(outlook, outlook.follow(Plan { swaps }), limit)
+  if not outlook.protects_more(best, known) { best = known }
+  best = exhaustive.improve(outlook, best, swaps, limit)
+  if not swaps.is_empty() { best = exhaustive.improve(outlook, best, [], limit) }
+  if best.plan == known.plan { none } else { best }
 }
 
 fn show_by_show(outlook: Outlook, max_rehearsals: Size) -> Forecast {
@@ -109,7 +116,7 @@ fn chances(outlook: Outlook, current: Forecast, rehearsal: Rehearsal) -> List<Sw
   by_day.values().sorted_by(it => it.0).map(it => it.1)
 }
 
-// `start` has no rehearsals yet.
+// Adds to the rehearsals of `start`, up to `limit` in all.
 fn with_rehearsals(outlook: Outlook, start: Forecast, limit: Size) -> Forecast {
   var best: List<Forecast> = [start]  // the best plan of each size, for the shows so far
   for show in 0..outlook.company.shows.size {
@@ -133,10 +140,10 @@ fn with_rehearsals(outlook: Outlook, start: Forecast, limit: Size) -> Forecast {
   best_of(outlook, best) else panic("it begins with one plan")
 }
 
-// One show's best set of one rehearsal, of two, and so on, for as long as more of them help.
+// One show's best set of one more rehearsal, of two, and so on, for as long as more of them help.
 fn best_sets(outlook: Outlook, start: Forecast, show: Size, limit: Size) -> List<List<Rehearsal>> {
   var sets = List<List<Rehearsal>>(), beam: List<Forecast> = [start]
-  while sets.size < limit {
+  while start.plan.rehearsals.size + sets.size < limit {
     var parents = Map<List<Rehearsal>, Size>()
     for at, parent in beam {
       for rehearsal in worth_trying(outlook, parent, show) {
@@ -151,7 +158,7 @@ fn best_sets(outlook: Outlook, start: Forecast, show: Size, limit: Size) -> List
     })
 
     leader = best_of(outlook, beam) else break
-    sets.push(leader.plan.rehearsals)
+    sets.push(leader.plan.rehearsals.filter(it => not start.plan.rehearsals.has(it)))
     beam.sort_by(it => it.rank())
     beam.truncate(beam_width)
   }

@@ -529,3 +529,17 @@ test "a rehearsal waits a day if that lets the understudy go on and stay cleared
   expect advice.rehearsals(park.outlook(), found)
     == ["By 1970-01-02 10:00, C as Y in Two: helps 2 shows"]
 }
+
+test "a rehearsal that's left after saving a show gives a role a spare" {
+  var parts: List<Text> = [
+    "A,Cove,Captain,-1", "A,Gala,Queen,9", "B,Gala,Queen,-1", "C,Gala,Jester,9", "D,Gala,Jester,-1",
+  ]
+
+  // Gala's extras make too many choices to try.
+  for extra in 0..100 {
+    parts.push("E{extra},Gala,Extra,{if extra < 2 { 9 } else { -1 }}")
+  }
+
+  park = world(parts, ["1,10:00,11:00,Cove,,", "1,10:00,11:00,Gala,,"])
+  expect picks(park, 3) == ["A as Captain in Cove", "B as Queen in Gala", "D as Jester in Gala"]
+}
