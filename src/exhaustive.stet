@@ -15,6 +15,8 @@ const effort = 400_000
 
 // Returns `known` unless some choice of rehearsals protects more, along with `swaps`.
 pub fn improve(outlook: Outlook, take known: Forecast, swaps: [Swap], limit: Size) -> Forecast {
+  claim result.plan.rehearsals.size <= max(known.plan.rehearsals.size, limit)
+
   room = min(limit, most_rehearsals)
   candidates = possible_rehearsals(outlook)
   prunes = not is_affordable(outlook, candidates.size, room)
@@ -68,6 +70,9 @@ fn extend(
   prunes: Bool,
   edit best: Forecast,
 ) {
+  claim best.plan.rehearsals.size
+    <= max(old best.plan.rehearsals.size, current.plan.rehearsals.size + room)
+
   if is_preferred(outlook, current, best) { best = current }
   if room == 0 { return }
 

@@ -20,6 +20,8 @@ pub data Plan { rehearsals: List<Rehearsal> = [], swaps: List<Swap> = [] }
 
 // The rehearsals are kept in order, so that a set of them is one plan however it was put together.
 pub fn Plan.plus(self, more: [Rehearsal]) -> Plan {
+  claim result.rehearsals.size == @rehearsals.size + more.size
+
   rehearsals = (copy @rehearsals + more).sorted_by(it => (it.before.block, it.before.seat, it.part))
   Plan { ..self, rehearsals }
 }
@@ -62,6 +64,8 @@ pub fn Outlook.syllabus(self, part: Size) -> List<Text> {
 
 // Goes through the schedule in order, as if each rehearsal and each covered showing were completed.
 pub fn Outlook.follow(self, take plan: Plan) -> Forecast {
+  claim result.plan == plan
+
   var clearances = copy @clearances, assessments = List<Assessment>(), recasts = 0
   for index, block in @blocks {
     for rehearsal in plan.rehearsals {

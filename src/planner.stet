@@ -14,6 +14,11 @@ import ./remedies
 const beam_width = 8
 
 pub fn best_plan(outlook: Outlook, max_rehearsals: Size) -> Forecast {
+  claim result.plan.rehearsals.size <= max_rehearsals
+  claim every rehearsal in result.plan.rehearsals {
+    is_better(outlook, result, outlook.follow(result.plan.less_rehearsal(rehearsal)))
+  }
+
   by_show = tidied(outlook, show_by_show(outlook, max_rehearsals))
   if outlook.blocks.all(block => block.showings.size == 1) { return by_show }
 
@@ -25,6 +30,9 @@ pub fn best_plan(outlook: Outlook, max_rehearsals: Size) -> Forecast {
 
 // Looks across all the shows at once for a plan that protects more than `known`.
 fn together(outlook: Outlook, known: Forecast, limit: Size) -> Forecast? {
+  proved require known.plan.rehearsals.size <= limit
+  claim if result is some(found) { found.plan.rehearsals.size <= limit }
+
   swaps = known.plan.swaps
   var best = remedies.combine(outlook, outlook.follow(Plan { swaps }), limit)
   if not outlook.protects_more(best, known) { best = known }
@@ -34,6 +42,8 @@ fn together(outlook: Outlook, known: Forecast, limit: Size) -> Forecast? {
 }
 
 fn show_by_show(outlook: Outlook, max_rehearsals: Size) -> Forecast {
+  claim result.plan.rehearsals.size <= max_rehearsals
+
   // Swaps come first, since they use up no rehearsal.
   swapped = with_swaps(outlook, outlook.follow(Plan {}))
   rehearsed = with_rehearsals(outlook, swapped, max_rehearsals)
@@ -63,6 +73,8 @@ fn is_progress(outlook: Outlook, after: Forecast, before: Forecast) -> Bool {
 
 // Wherever a rehearsal would help, this tries putting that person on beforehand instead.
 fn with_swaps(outlook: Outlook, take start: Forecast) -> Forecast {
+  claim result.plan.rehearsals == start.plan.rehearsals
+
   var current = start
   loop {
     swaps_before = current.plan.swaps.size
@@ -77,6 +89,8 @@ fn with_swaps(outlook: Outlook, take start: Forecast) -> Forecast {
 }
 
 fn swap_instead(outlook: Outlook, current: Forecast, rehearsal: Rehearsal) -> Forecast? {
+  claim if result is some(found) { found.plan.rehearsals == current.plan.rehearsals }
+
   plan = current.plan
   swaps = chances(outlook, current, rehearsal)
   if swaps.is_empty() { return none }
@@ -118,18 +132,29 @@ fn chances(outlook: Outlook, current: Forecast, rehearsal: Rehearsal) -> List<Sw
 
 // Adds to the rehearsals of `start`, up to `limit` in all.
 fn with_rehearsals(outlook: Outlook, start: Forecast, limit: Size) -> Forecast {
+  proved require start.plan.rehearsals.size <= limit
+  claim result.plan.rehearsals.size <= limit
+
   var best: List<Forecast> = [start]  // the best plan of each size, for the shows so far
   for show in 0..outlook.company.shows.size {
+    invariant every found in best { found.plan.rehearsals.size <= limit }
+
     sets = best_sets(outlook, start, show, limit)
     var plans = List<Plan>()
     for earlier in best {
+      invariant every plan in plans { plan.rehearsals.size <= limit }
+
       for set in sets {
+        invariant every plan in plans { plan.rehearsals.size <= limit }
+
         rehearsals = earlier.plan.rehearsals + set
         if rehearsals.size <= limit { plans.push(Plan { ..start.plan, rehearsals }) }
       }
     }
 
     for found in parallel.map(plans, plan => outlook.follow(plan)) {
+      invariant every kept in best { kept.plan.rehearsals.size <= limit }
+
       match best.find_where(it => it.plan.rehearsals.size == found.plan.rehearsals.size) {
         some(at) => if is_preferred(outlook, found, best[at]) { best[at] = found }
         none => best.push(found)
@@ -200,6 +225,11 @@ fn worth_trying(outlook: Outlook, current: Forecast, show: Size) -> List<Rehears
 // Drops each step that the others have made unnecessary, and each swap that's only for the sake of
 // a lost showing that overlaps others.
 fn without_needless(outlook: Outlook, take start: Forecast) -> Forecast {
+  claim result.plan.rehearsals.size <= start.plan.rehearsals.size
+  claim every rehearsal in result.plan.rehearsals {
+    is_better(outlook, result, outlook.follow(result.plan.less_rehearsal(rehearsal)))
+  }
+
   var current = start
   loop {
     plans = current.plan.rehearsals.map(it => current.plan.less_rehearsal(it))
@@ -214,6 +244,8 @@ fn without_needless(outlook: Outlook, take start: Forecast) -> Forecast {
 
 // Puts off each rehearsal for as long as that costs nothing, so that its deadline is a real one.
 fn with_late_deadlines(outlook: Outlook, take start: Forecast) -> Forecast {
+  claim result.plan.rehearsals.size == start.plan.rehearsals.size
+
   var current = start
   for number, rehearsal in copy current.plan.rehearsals {
     part = outlook.company.parts[rehearsal.part]

@@ -15,6 +15,8 @@ pub fn is_preferred(outlook: Outlook, one: Forecast, other: Forecast) -> Bool {
 }
 
 pub fn best_of(outlook: Outlook, forecasts: [Forecast]) -> read Forecast? {
+  claim if result is some(chosen) { forecasts.has(chosen) }
+
   var best = 0
   for at, found in forecasts {
     if is_preferred(outlook, found, forecasts[best]) { best = at }

@@ -18,8 +18,10 @@ const effort = 1_000_000
 // How many plans of each size are tried, however large the park is.
 const least_width = 32
 
-// `start` has no rehearsals yet.
 pub fn combine(outlook: Outlook, start: Forecast, limit: Size) -> Forecast {
+  proved require start.plan.rehearsals.is_empty()
+  claim result.plan.rehearsals.size <= limit
+
   var best = copy start, parents: List<Forecast> = [start]
   var untried = Map<Plan, Tally>()  // with the tally that each promises
   for size in 1..=limit {
@@ -50,6 +52,8 @@ pub fn combine(outlook: Outlook, start: Forecast, limit: Size) -> Forecast {
 
 // The plans that turn out best. Forecasts are large, so only theirs are kept.
 fn leaders(outlook: Outlook, plans: [Plan], count: Size) -> List<Forecast> {
+  claim every found in result { plans.has(found.plan) }
+
   ranks = parallel.map(plans, plan => outlook.follow(plan).rank())
   in_order = List.filled_by(plans.size, at => at).sorted_by(at => ranks[at])
   parallel.map(in_order.first_items(count), at => outlook.follow(plans[at]))
