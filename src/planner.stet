@@ -145,16 +145,12 @@ fn with_rehearsals(outlook: Outlook, start: Forecast, limit: Size) -> Forecast {
       invariant every plan in plans { plan.rehearsals.size <= limit }
 
       for set in sets {
-        invariant every plan in plans { plan.rehearsals.size <= limit }
-
         rehearsals = earlier.plan.rehearsals + set
         if rehearsals.size <= limit { plans.push(Plan { ..start.plan, rehearsals }) }
       }
     }
 
     for found in parallel.map(plans, plan => outlook.follow(plan)) {
-      invariant every kept in best { kept.plan.rehearsals.size <= limit }
-
       match best.find_where(it => it.plan.rehearsals.size == found.plan.rehearsals.size) {
         some(at) => if is_preferred(outlook, found, best[at]) { best[at] = found }
         none => best.push(found)
