@@ -41,19 +41,24 @@ pub type Aim { moments: List<List<Need>> }
 
 // `covers` has the least that's wanted for each showing, and `choices` who can take each seat now.
 pub fn Aim.new(company: Company, block: Block, choices: [List<Size>], covers: [Cover]) -> Aim {
-  going = block.showings.filter(it => covers[block.showing_of(it.first_seat)] != :uncovered)
+  going = List
+    .filled_by(covers.size, at => (block.showings[at], covers[at]))
+    .filter(((_, cover)) => cover != :uncovered)
   var moments = List<List<Need>>()
-  for at, last in going {
-    on = going[..=at].filter(it => it.span.overlaps(last.span))
+  for at, (last, _) in going {
+    on = going[..=at].filter(((showing, _)) => showing.span.overlaps(last.span))
 
     // If they're all still on when the next one starts, that moment is busier.
-    if going.get(at + 1) is some(next) and on.all(it => it.span.overlaps(next.span)) { continue }
+    if going.get(at + 1) is some((next, _))
+        and on.all(((showing, _)) => showing.span.overlaps(next.span)) {
+      continue
+    }
+
     var needs = List<Need>()
-    for showing in on {
-      must_be_safe = covers[block.showing_of(showing.first_seat)] == :safe
+    for (showing, cover) in on {
       for seat in showing.first_seat..showing.end_seat {
         learners = learners_for(company, block.seats[seat], choices[seat])
-        needs.push(Need { choices: choices[seat], learners, must_be_safe })
+        needs.push(Need { choices: choices[seat], learners, must_be_safe: cover == :safe })
       }
     }
 

@@ -6,7 +6,7 @@ import ./forecast { Forecast, Outlook, Place, Plan, Rehearsal, Swap }
 import ./ranking { is_preferred }
 
 // The limits within which the stage manager is promised the best choice.
-const most_rehearsals = 3
+pub const most_rehearsals = 3
 pub const most_showings = 3
 const most_roles = 12
 

@@ -7,12 +7,13 @@ import parallel
 import ./aims { Aim, Tally }
 import ./company { Part }
 import ./coverage { Cover }
-import ./exhaustive { most_showings }
+import ./exhaustive { most_rehearsals, most_showings }
 import ./forecast { Forecast, Outlook, Place, Plan, Rehearsal }
 import ./ranking { best_of, is_preferred }
 import ./schedule { Block }
 
-// How many seats may be cast in all, for each of the first three sizes of plan.
+// How many seats may be cast in all, for each of the first three sizes of plan. Larger sizes get
+// less and less, so that a high limit doesn't make the search slow.
 const effort = 1_000_000
 
 // How many plans of each size are tried, however large the park is.
@@ -25,11 +26,20 @@ pub fn combine(outlook: Outlook, start: Forecast, limit: Size) -> Forecast {
   var best = copy start, parents: List<Forecast> = [start]
   var untried = Map<Plan, Tally>()  // with the tally that each promises
   for size in 1..=limit {
-    width = max(effort / outlook.cost() / max(size - 2, 1), least_width)
-    for proposals in parallel.map(
-      parents,
-      it => proposals_for(outlook, it, limit - size + 1, width),
-    ) {
+    width = max(effort / outlook.cost() / max(size + 1 - most_rehearsals, 1).pow(3), least_width)
+    room = limit - size + 1
+
+    // Long remedies are many, so they're only sought for the leading plan.
+    proposed = parallel.filled_by(parents.size, at => {
+      proposals_for(
+        outlook,
+        parents[at],
+        if at == 0 { room } else { min(room, most_rehearsals) },
+        width,
+      )
+    })
+
+    for proposals in proposed {
       for (plan, promised) in proposals {
         edit least = untried.get_or_insert(plan, promised)
         least = min(least, promised)
