@@ -1,7 +1,12 @@
 # Notes
 
 ## Open questions about the spec
-None.
+- **Does "one time of day" cover that time on several days?** Taken as yes, as far as can be done in
+  seconds. Each rehearsal's day is then a choice too, so the best plan is only certain for one day,
+  or for a few parts over several. README.md says what can be missed.
+- **Is a rehearsal "needed" if it only fills a role in a show that stays lost, or gives a spare to a
+  role in one that stays fragile?** Taken as yes, since plans rank as they did, and parks without
+  overlaps keep their answers. Saving a show, or making one safe, comes first.
 
 ## Rules that must always hold
 1. Only a performance or a rehearsal that was completed renews my clearance.

@@ -77,6 +77,21 @@ Nobody can be in two shows at once, so shows that overlap are cast together.
 That errs toward a warning: a show may be called fragile or not covered when it needn't be, so check
 by hand before you cancel one there.
 
+## How good the suggestions are
+Plans rank by fewest shows not covered, and then by most safe. Rehearsals that only help together
+are suggested together, whichever shows they're in, up to `--rehearsals`.
+
+**With up to three shows on at once, twelve roles among them and three rehearsals, no other choice
+ranks better on those two counts.** That's for a schedule with one time of day, and with no swap to
+keep anyone cleared.
+- On one day, it holds however many understudies there are.
+- Over several days, it's certain while there are few enough choices to try them all. For twelve
+  roles, that's about 20 missing clearances over two days, or 6 over five. With more, the search can
+  miss a rehearsal that only helps by changing who goes on, and so who stays cleared. If there are
+  very many choices, it also leaves out the least promising.
+
+Beyond that limit, the search may miss a better choice.
+
 ## What's proved, and what's tested
 Proved, for any input on which the code returns:
 - Recording a session renews a clearance only if it's a completed rehearsal, or a completed
@@ -90,6 +105,8 @@ Proved, for any input on which the code returns:
   to fill is only tested.
 - A lost show holds nobody in the cast by which shows are judged covered, safe or fragile. A show
   that comes out whole when all are first cast together is in that cast.
+- A plan never has more rehearsals than `--rehearsals`, and would rank worse without any one of
+  them. Forecasting and ranking the plans are only tested.
 - Taking in a row never drops a remembered row, and without `--amend` never alters a completed
   session or a change.
 - The memory is only saved after the report has been written out.
@@ -98,9 +115,8 @@ Only tested:
 - That a show which could be cast is found to be, against trying every cast of one show, and of
   four that are on at once. So is which of them go on, and that they fare as they would with the lost
   ones off the schedule.
-- That the suggested rehearsals protect the most shows, against trying every choice in small parks.
-  The search isn't exhaustive, so in a large park, or where shows compete for people, there may be a
-  better choice.
+- That the suggested rehearsals protect the most shows, against trying every choice in small parks,
+  including two or three shows at once with up to twelve roles, on one day and on several.
 - That a show which can't be saved doesn't cost its neighbor a rehearsal or a swap, in parks of two
   shows.
 - Reading the files, which lapses are new, the swaps, and all of the report's wording and counts.

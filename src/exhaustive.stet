@@ -1,5 +1,6 @@
-// Tries every choice of up to three rehearsals, where that's quick enough. For shows at one time
-// on one day it always is, as it can pass over those that can't beat the best so far.
+// Tries every choice of up to three rehearsals, if there are few enough. For a few shows at one
+// time on one day there may be any number, as it can pass over those that can't beat the best so
+// far.
 import parallel
 import ./aims { Aim }
 import ./forecast { Forecast, Outlook, Place, Plan, Rehearsal, Swap }
