@@ -36,7 +36,9 @@
 - Clearances are worked out afresh from the whole history on each run. So a late entry, a backdated
   change or a new `lapse_days` also decides which earlier performances counted.
 - A lapse is new in every run on the day that it's first reported. After that `status` shows it. One
-  that begins and is mended between two runs isn't reported.
+  that begins and is mended between two runs isn't reported. A lapse is new again if a correction or
+  a late entry shows that the person was cleared when it was reported or since, or changes which
+  session last cleared them.
 - Someone who has never played or rehearsed a role has no lapse and no missed changes in it.
 - A new row is refused if it names anyone or anything unknown, or is completed on a future date. A
   row that's already remembered may name people and shows that are gone.

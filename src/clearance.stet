@@ -36,6 +36,7 @@ pub type Clearance {
 
   // The day of the last session that left them cleared. It tells one lapse from the next.
   pub readonly last_cleared: Day? = none,
+  pub readonly cleared_until: Day? = none,  // the last day that that session cleared them for
 }
 
 // Someone who has never played or rehearsed a role has nothing to lose, and has missed nothing.
@@ -107,7 +108,10 @@ pub fn Clearance.record(edit self, session: Session) {
     }
   }
 
-  if @is_cleared(session.day) { @last_cleared = session.day }
+  if @is_cleared(session.day) {
+    @last_cleared = session.day
+    @cleared_until = @last_day()
+  }
 }
 
 // Works out a clearance from all of a role's changes, and one performer's sessions in any order.

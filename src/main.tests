@@ -1,5 +1,7 @@
 // These tests run the real main on a simulated machine, whose folder `park` is a copy of example/.
+import random
 import server/scenarios { CommandResult, read_file, remove_file, run_command, write_file }
+import ./diary { Diary, Logged, Noted, Who, section }
 
 const example = embed "../example/"
 
@@ -66,12 +68,6 @@ test "a mistake in a file exits with 1, and a missing file with 2" with scenario
     expect run_command("--today 2027-01-07 status park")
       == refused(2, "\"park/changes.csv\": no such file or folder")
   })
-}
-
-// The lines below a heading of a report.
-fn section(text: Str, heading: Str) -> List<Text> {
-  (_, some(rest)) = text.cut_text("\n{heading}\n") else return []
-  rest.cut_text("\n\n").0.lines().map(line => copy line.trim())
 }
 
 const empty_log = "id,date,kind,status,performer,show,role,changes\n"
@@ -280,6 +276,128 @@ test "after a run with a date far ahead, lapses don't stay new for years" with s
     _ = printed("update park", "2072-01-07")
     expect section(printed("update park"), "New lapses").size == 2
     expect section(printed("update park", "2027-01-08"), "New lapses") == ["None"]
+  })
+}
+
+test "a lapse is new if the one that was reported has turned out not to be one" with scenarios {
+  with_park(() => {
+    add_rows("changes.csv", "C3,2027-01-06,Ice Gala,Queen,Fog,no")
+    expect section(printed("update park"), "New lapses").has("Gus as Queen in Ice Gala: missed C3")
+
+    // Without C3, Gus was cleared through 2027-01-11.
+    write_file(
+      "park/changes.csv",
+      "id,date,show,role,note,withdrawn\nC3,2027-01-06,Ice Gala,Queen,Fog,yes",
+    )
+    expect section(printed("update park --amend", "2027-01-12"), "New lapses")
+      .has("Gus as Queen in Ice Gala: last renewed 2026-12-21, over 21 days ago")
+    expect section(printed("update park", "2027-01-13"), "New lapses") == ["None"]
+  })
+}
+
+// Each of the others differs from the first in just one way, so that a mix-up would show.
+const season_parts = [
+  Who { person: 0, show: 0, role: 0 },
+  Who { person: 1, show: 0, role: 0 },
+  Who { person: 0, show: 0, role: 1 },
+  Who { person: 0, show: 1, role: 0 },
+]
+
+// Adds or corrects a row, perhaps days late, or changes the roles' limit.
+fn write_up(edit book: Diary, edit rng: random.Rng, today: Int) {
+  who = season_parts[rng.below(season_parts.size)]
+  day = today - rng.below(4)
+  match rng.below(12) {
+    0 | 1 => {
+      role: Int? = if rng.chance(0.5) { who.role } else { none }
+      book.notes.push(Noted { day: day + rng.below(4), show: who.show, role })
+    }
+    2 => if not book.notes.is_empty() { book.notes[rng.below(book.notes.size)].is_withdrawn = true }
+    3 => if not book.log.is_empty() {
+      edit row = book.log[rng.below(book.log.size)]
+      row.is_completed = not row.is_completed
+    }
+    4 => book.lapse_days = rng.between(1, 6)
+    5..=7 => book.log.push(Logged { day, who, is_rehearsal: false, is_completed: rng.chance(0.8) })
+    else => {
+      var changes: List<Text> = if rng.chance(0.4) { ["all"] } else { [] }
+      for id, note in book.notes {
+        if note.show == who.show and (note.role else who.role) == who.role and rng.chance(0.4) {
+          changes.push("C{id}")
+        }
+      }
+
+      book.log.push(Logged { day, who, is_rehearsal: true, changes, is_completed: rng.chance(0.8) })
+    }
+  }
+}
+
+// What the stage manager has been told of a lapse that still stands.
+data Told { day: Int, last_session_cleared: Int? }
+
+// The parts whose lapses are news today.
+fn news(book: Diary, edit told: Map<Who, Told>, today: Int) -> List<Text> {
+  for who in season_parts {
+    now = book.standing(who, today)
+    if not now.has_started or now.cleared_days.has(today) {
+      _ = told.swap_remove(who)
+      continue
+    }
+
+    is_known = told.get(who) is some(before)
+      and before.last_session_cleared == now.last_session_cleared
+      and now.cleared_days.all(day => day < before.day)
+    if not is_known {
+      told[who] = Told { day: today, last_session_cleared: now.last_session_cleared }
+    }
+  }
+
+  season_parts.filter(who => told.get(who)?.day == today).map(who => who.title())
+}
+
+fn missed_lines(book: Diary, today: Int) -> List<Text> {
+  season_parts.flat_map(who => {
+    now = book.standing(who, today)
+    if now.has_started { now.missed.map(id => "{who.title()}: {id}") } else { [] }
+  })
+}
+
+// The lines of a section, each as far as `end`.
+fn listed(text: Str, heading: Str, end: Str) -> List<Text> {
+  section(text, heading).filter(line => line != "None").map(line => copy line.cut_text(end).0)
+}
+
+test "over a season of runs, some of which fail, each lapse is news on just one day" (seed: Int)
+    with scenarios {
+  scenarios.run(main, autostart: false, () => {
+    var rng = random.new(seed), book = Diary { lapse_days: 3 }, today = 0
+    var told = Map<Who, Told>(), remembered = Map<Text, Text>()
+    write_file("park/schedule.csv", "date,start,end,show,role,performer")
+    for _ in 0..20 {
+      today += [0, 1, 1, 2, 5][rng.below(5)]
+      for _ in 0..rng.below(5) { write_up(edit book, edit rng, today) }
+
+      // A row that has been taken in may be left in its file, or cleared out.
+      files = book.files(season_parts)
+      for (name, text) in files {
+        known = (remembered.get(name) else "").lines()
+        rows =
+          text.lines().filter(it => it.starts_with("id,") or not known.has(it) or rng.chance(0.3))
+        write_file("park/{name}", rows.join("\n"))
+      }
+
+      if rng.chance(0.2) {
+        process = scenarios.start_command("--today {diary.date(today)} update park --amend")
+        process.close_output()
+        expect process.wait_for_exit(1m) == 2
+        continue
+      }
+
+      text = printed("update park --amend", "{diary.date(today)}")
+      expect listed(text, "New lapses", ":") == news(book, edit told, today)
+      expect listed(text, "Missed changes", " of ").sorted() == missed_lines(book, today).sorted()
+      remembered = Map.of_pairs(files.filter(((_, rows)) => rows.starts_with("id,")))
+    }
   })
 }
 

@@ -75,7 +75,13 @@ pub fn note_lapses(
     if not clearance.has_started() or clearance.is_cleared(today.day_number()) { continue }
     last_cleared = clearance.last_cleared.map(day => time.Date.from_day_number(day))
     lapse = Lapse { part: part_key(company, part), last_cleared }
-    first_reported = min(earlier.get(lapse) else today, today)
+    var first_reported = min(earlier.get(lapse) else today, today)
+
+    // A correction can show that they were still cleared then, so that this is another lapse.
+    if clearance.cleared_until is some(day) and first_reported.day_number() <= day {
+      first_reported = today
+    }
+
     if first_reported == today { new_lapses.push(part) }
     memory.reported.push(ReportedLapse { lapse, first_reported })
   }
