@@ -4,8 +4,8 @@ import ./schedule
 
 // One line for each rehearsal, the most pressing first.
 pub fn rehearsals(outlook: Outlook, best: Forecast) -> List<Text> {
-  best.plan.rehearsals.sorted_by(it => outlook.seat(it.before).span.start).map(rehearsal => {
-    deadline = schedule.start_text(outlook.seat(rehearsal.before).span)
+  best.plan.rehearsals.sorted_by(it => outlook.deadline(it).start).map(rehearsal => {
+    deadline = schedule.start_text(outlook.deadline(rehearsal))
     ids = outlook.syllabus(rehearsal.part)
     changes = if ids.is_empty() { "" } else { ", with {ids.join(", ")}" }
     helped = outlook.showings_helped(best, outlook.follow(best.plan.less_rehearsal(rehearsal)))

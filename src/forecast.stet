@@ -1,4 +1,5 @@
 // What would happen if a plan were followed. Nothing here is saved or counts as a clearance.
+import ./casting { Span }
 import ./clearance { Clearance, Day, Session }
 import ./company { Company }
 import ./coverage { Assessment }
@@ -51,6 +52,26 @@ pub data Forecast {
 pub fn Forecast.rank(self) -> (Risk, Int) { (@risk, @recasts) }
 
 pub fn Outlook.seat(self, place: Place) -> Seat { @blocks[place.block].seats[place.seat] }
+
+// A forecast counts on a rehearsal throughout its block, so it's due before the role's first seat
+// there that day.
+pub fn Outlook.deadline(self, rehearsal: Rehearsal) -> Span {
+  claim every seat in @blocks[rehearsal.before.block].seats {
+    if seat.role == @seat(rehearsal.before).role and seat.day == @seat(rehearsal.before).day {
+      result.start <= seat.span.start
+    }
+  }
+
+  wanted = @seat(rehearsal.before)
+  var first = wanted.span
+  for seat in @blocks[rehearsal.before.block].seats {
+    if seat.role == wanted.role and seat.day == wanted.day and seat.span.start < first.start {
+      first = seat.span
+    }
+  }
+
+  first
+}
 
 // Roughly what it costs to follow a plan, in seats to be cast. Copying the clearances counts too.
 pub fn Outlook.cost(self) -> Int {

@@ -1,0 +1,269 @@
+// Does what a report says, a show at a time, and sees whether its last tally comes true.
+import io
+import random
+import system { FakeDisk }
+import ./coverage { Cover }
+import ./diary { Diary, Logged, Noted, Who, date, section }
+import ./folder
+import ./planner
+import ./report
+import ./schedule { Period }
+
+with Fs, Disk, FileInfo, FileControl = FakeDisk.new()
+
+const days = 7
+
+// A showing. Its times are hours since the start of day 0, and `cast` goes by role.
+data Slot { show: Int, start: Int, end: Int, cast: List<Int?> }
+
+fn Slot.day(self) -> Int { @start / 24 }
+
+fn Slot.when(self) -> Text { "{date(@day())} {(@start % 24).zero_pad(2)}:00" }
+
+fn Slot.overlaps(self, other: Slot) -> Bool { @start < other.end and other.start < @end }
+
+// The slots are in order of their starts. `away` has people and days.
+data Park { book: Diary, parts: List<Who>, slots: List<Slot>, away: List<(Int, Int)> }
+
+type Timetable = apart | at_once | chained | past_midnight
+
+// A day's showings of one show, as their hours.
+fn hours(timetable: Timetable, show: Int, edit rng: random.Rng) -> List<(Int, Int)> {
+  match timetable {
+    :apart => [(9 + show, 10 + show), (14 + show, 15 + show)]
+    :at_once => [(rng.between(9, 11), 12), (rng.between(14, 16), 17)]
+    :chained => [rng.between(9, 11), rng.between(12, 14)].map(start => (start, start + 2))
+    :past_midnight => [rng.between(0, 1), rng.between(22, 23)].map(start => (start, start + 2))
+  }
+}
+
+fn drawn_park(seed: Int, timetable: Timetable, has_blanks: Bool) -> Park {
+  var rng = random.new(seed), parts = List<Who>(), slots = List<Slot>(), regular = 0
+  var book = Diary { lapse_days: rng.between(1, 6) }
+  sizes = List.filled_by(rng.between(2, 3), _ => rng.between(1, 2))
+  people = sizes.sum() + rng.below(3)
+  for show, size in sizes {
+    for role in 0..size {
+      parts.push(Who { person: regular, show, role })
+      regular += 1
+      for _ in 0..2 {
+        _ = parts.push_unique(Who { person: rng.below(people), show, role })
+      }
+    }
+
+    for day in 0..days {
+      if rng.chance(0.1) {
+        book.notes.push(Noted { day: day - 1, show, role: rng.below(size) })
+      }
+
+      for (start, end) in hours(timetable, show, edit rng) {
+        if rng.chance(0.5) { continue }
+        var cast = List<Int?>()
+        for role in 0..size {
+          listed = parts.filter(it => it.show == show and it.role == role)
+          planned = listed[if rng.chance(0.8) { 0 } else { rng.below(listed.size) }].person
+          cast.push(if has_blanks and rng.chance(0.3) { none } else { planned })
+        }
+
+        slots.push(Slot { show, start: 24 * day + start, end: 24 * day + end, cast })
+      }
+    }
+  }
+
+  for who in parts {
+    book.log.push(Logged { day: -rng.below(book.lapse_days + 3), who, is_rehearsal: true })
+  }
+
+  away = List.filled_by(rng.below(4), _ => (parts[rng.below(parts.size)].person, rng.below(days)))
+  Park { book, parts, slots: slots.sorted_by(it => it.start), away }
+}
+
+fn Park.write_files(self) {
+  var rows = "date,start,end,show,role,performer\n"
+  for slot in @slots {
+    for role, planned in slot.cast {
+      name = if planned is some(person) { "P{person}" } else { "" }
+      times = "{date(slot.day())},{slot.start % 24}:00,{slot.end % 24}:00"
+      rows.add("{times},S{slot.show},R{role},{name}\n")
+    }
+  }
+
+  absences = @away.map(((person, day)) => "P{person},{date(day)},")
+  io.make_folders("park")
+  io.save("park/schedule.csv", rows)
+  io.save("park/away.csv", "performer,from,to\n" + absences.join("\n"))
+  for (name, text) in @book.files(@parts) { io.save("park/{name}", text) }
+}
+
+// The report, and what's foreseen for each slot, since the report doesn't name the lost shows.
+fn Park.advised(self, limit: Size) -> (Text, List<Cover>) {
+  @write_files()
+  books = folder.read("park", date(0))
+  period = Period { first: date(0).day_number(), last: date(days - 1).day_number() }
+  blocks = folder.read_schedule("park", books.company, period)
+  outlook = Outlook {
+    company: books.company,
+    clearances: books.clearances,
+    blocks,
+    last: period.last,
+  }
+
+  best = planner.best_plan(outlook, limit)
+  review = coverage.review(books.company, books.clearances, blocks)
+  (report.update(books, outlook, review, best), best.assessments.flat_map(it => it.covers))
+}
+
+// One role of a slot, with everyone who could play it when the curtain rose.
+data Opening { slot: Slot, named: Int?, able: List<Int> }
+
+// Holds each rehearsal at its deadline, makes the swaps, and puts on the shows that aren't lost.
+// Returns each slot's openings.
+fn Park.carry_out(self, text: Str, foreseen: [Cover]) -> List<List<Opening>> {
+  var book = copy @book, played = List<List<Opening>>()
+  var to_do = section(text, "Suggested rehearsals") + section(text, "Suggested swaps")
+  for number, slot in @slots {
+    for who in @parts {
+      line = tick_off(edit to_do, "By {slot.when()}, {who.title()}") else continue
+      ids = line.cut_last(':').0.cut_text(", with ").1 else ""
+      changes = ids.replace(",", "").words().map(id => copy id)
+      book.log.push(Logged { day: slot.day(), who, is_rehearsal: true, changes })
+    }
+
+    var openings = List<Opening>()
+    for role, planned in slot.cast {
+      var opening = Opening { slot, named: planned, able: [] }
+      for who in @parts.filter(it => it.show == slot.show and it.role == role) {
+        if tick_off(edit to_do, "{slot.when()} {who.title()}") is not none {
+          opening.named = who.person
+        }
+
+        if book.is_cleared(who, slot.day()) and not @away.has((who.person, slot.day())) {
+          opening.able.push(who.person)
+        }
+      }
+
+      if foreseen[number] != :uncovered and opening.named is some(person) {
+        who = Who { person, show: slot.show, role }
+        book.log.push(Logged { day: slot.day(), who, is_rehearsal: false })
+      }
+
+      openings.push(opening)
+    }
+
+    played.push(openings)
+  }
+
+  expect to_do.filter(line => line != "None") == []
+  played
+}
+
+fn tick_off(edit lines: List<Text>, start: Str) -> Text? {
+  lines.remove(try lines.find_where(line => line.starts_with(start)))
+}
+
+// Tries every way to fill some openings, around the people who are `busy` in other slots.
+fn find_cast(openings: [Opening], busy: [(Int, Slot)] = []) -> List<(Int, Slot)>? {
+  first = openings.first() else return copy busy
+  for person in first.able {
+    if busy.any(((other, slot)) => other == person and slot.overlaps(first.slot)) { continue }
+    if find_cast(openings[1..], copy busy + [(person, first.slot)]) is some(cast) { return cast }
+  }
+
+  none
+}
+
+// A slot's own openings, and then those of the `others` that are linked to it by overlaps.
+fn linked(own: [Opening], others: [List<Opening>]) -> List<Opening> {
+  next = others.first_where(
+    it => own.any(mine => mine.slot.overlaps(it[0].slot)) and not own.has(it[0])
+  ) else return copy own
+  linked(copy own + next, others)
+}
+
+// How a slot turned out, beside those that went on.
+fn cover_in_fact(own: [Opening], went_on: [List<Opening>]) -> Cover {
+  slot = own[0].slot
+  openings = linked(own, went_on)
+  if not went_on.any(it => it == own) {
+    return if find_cast(openings) is none { :uncovered } else { :fragile }
+  }
+
+  as_named = openings.map(it => Opening {
+    ..it,
+    able: it.able.filter(person => (it.named else person) == person),
+  })
+
+  cast = find_cast(as_named) else return :uncovered
+  has_spares = cast.all(absent => absent.1 != slot or find_cast(openings, [absent]) is not none)
+  if has_spares { :safe } else { :fragile }
+}
+
+// Unless the forecast `is_exact`, a show may turn out better than it says.
+fn expect_to_come_true(park: Park, limit: Size, is_exact: Bool) {
+  (text, foreseen) = park.advised(limit)
+  played = park.carry_out(text, foreseen)
+  var went_on = List<List<Opening>>()
+  for number, openings in played {
+    if foreseen[number] != :uncovered { went_on.push(openings) }
+  }
+
+  for number, openings in played {
+    in_fact = cover_in_fact(openings, went_on)
+    if is_exact { expect in_fact == foreseen[number] }
+    expect Int(in_fact) >= Int(foreseen[number])
+  }
+
+  [lost, fragile, safe] =
+    Cover.all.map(cover => foreseen.count(it => it == cover)) else panic("there are three covers")
+  expect lost + fragile + safe == park.slots.size
+  expect section(text, "If that's done, and the shows go on as cast")[0]
+    == "{safe} safe, {fragile} fragile, {lost} not covered"
+}
+
+type Limit = Int where 0 <= it <= 4
+
+test "if the printed rehearsals and swaps are carried out, the last tally comes true" (
+  seed: Int,
+  timetable: Timetable,
+  has_blanks: Bool,
+  limit: Limit,
+) {
+  // The forecast errs toward a warning in a chain, across midnight, and where a role is left blank.
+  is_exact = timetable is :apart | :at_once and not has_blanks
+  expect_to_come_true(drawn_park(seed, timetable, has_blanks), limit, is_exact)
+}
+
+test "a rehearsal for the day's second show is due before the first, if that counts on it" {
+  // P5 has to go on today to be cleared on day 3. A rehearsal today would put P3 on instead.
+  var parts: List<Who> = [Who { person: 5, show: 0, role: 0 }]
+
+  // Three people share S0 and S1, so on day 2 both can only go on at once if P3 learns a role.
+  for role in 0..4 {
+    for person in 0..3 { parts.push(Who { person, show: role / 2, role: role % 2 }) }
+  }
+
+  // S2 is always lost, and links the others.
+  parts.extend([Who { person: 4, show: 2, role: 0 }, Who { person: 4, show: 2, role: 1 }])
+  log = parts.map(who => Logged {
+    day: if who.person == 5 { -3 } else { 0 },
+    who,
+    is_rehearsal: true,
+  })
+
+  parts.push(Who { person: 3, show: 0, role: 0 })
+  slots: List<Slot> = [
+    Slot { show: 2, start: 9, end: 15, cast: [none, none] },
+    Slot { show: 0, start: 10, end: 11, cast: [3, 1] },
+    Slot { show: 2, start: 48 + 9, end: 48 + 15, cast: [none, none] },
+    Slot { show: 0, start: 48 + 10, end: 48 + 11, cast: [3, 1] },
+    Slot { show: 1, start: 48 + 12, end: 48 + 14, cast: [0, 1] },
+    Slot { show: 0, start: 48 + 13, end: 48 + 14, cast: [3, 1] },
+    Slot { show: 0, start: 72 + 10, end: 72 + 11, cast: [5, 0] },
+  ]
+
+  away: List<(Int, Int)> = [(5, 2), (1, 3), (2, 3), (3, 3)]
+  park = Park { book: Diary { lapse_days: 3, log }, parts, slots, away }
+  expect section(park.advised(1).0, "Suggested rehearsals")
+    == ["By 2027-01-09 10:00, P3 as R0 in S0: helps 1 show"]
+  expect_to_come_true(park, 1, is_exact: true)
+}
