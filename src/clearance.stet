@@ -114,6 +114,47 @@ pub fn Clearance.record(edit self, session: Session) {
   }
 }
 
+// A session's place in time. A rehearsal is taken to come before that day's performances.
+spec fn turn(session: Session) -> Int {
+  2 * session.day + if session.activity is :performance { 1 } else { 0 }
+}
+
+// Each change that's in effect on a day had been rehearsed by then.
+spec fn knows_staging(changes: [Change], sessions: [Session], day: Day) -> Bool {
+  every change in changes {
+    day < change.first_day or any it in sessions { it.day <= day and it.teaches(change) }
+  }
+}
+
+// Whether a session renews the clearance. This goes by dates alone, and not by the lists' order.
+spec fn renews(lapse_days: Int, changes: [Change], sessions: [Session], session: Session) -> Bool {
+  decreases turn(session) - 2 * Int.min_value()
+
+  if not session.is_completed { return false }
+  if session.activity is :rehearsal(_) { return true }
+  knows_staging(changes, sessions, session.day) and any earlier in sessions {
+    turn(earlier) < turn(session)
+      and session.day - earlier.day <= lapse_days
+      and renews(lapse_days, changes, sessions, earlier)
+  }
+}
+
+// `renewed` is the day of the last of the `done` sessions that renews, or none if none does.
+spec fn is_last_renewal(
+  renewed: Day?,
+  lapse_days: Int,
+  changes: [Change],
+  sessions: [Session],
+  done: [Session],
+) -> Bool {
+  (renewed is none or any it in done {
+    renewed == it.day and renews(lapse_days, changes, sessions, it)
+  })
+    and every it in done {
+      if renews(lapse_days, changes, sessions, it) { renewed is some(day) and it.day <= day }
+    }
+}
+
 // Works out a clearance from all of a role's changes, and one performer's sessions in any order.
 pub fn replay(lapse_days: LapseDays, changes: [Change], sessions: [Session]) -> Clearance {
   claim result.lapse_days == lapse_days
@@ -130,10 +171,66 @@ pub fn replay(lapse_days: LapseDays, changes: [Change], sessions: [Session]) -> 
       and sessions.any(session => session.is_completed_rehearsal())
   }
 
+  // Each performance is judged by what was done up to its own date, however the log is ordered.
+  claim is_last_renewal(result.renewed, lapse_days, changes, sessions, sessions)
+
   var clearance = Clearance { lapse_days, unlearned: copy changes }
 
   // A rehearsal is taken to come before that day's performances.
   in_order = sessions.sorted_by(session => (session.day, session.activity is :performance))
-  for session in in_order { clearance.record(session) }
+  prove every a in 0..in_order.size {
+    every b in 0..a { turn(in_order[b]) <= turn(in_order[a]) }
+  }
+
+  for at, session in in_order {
+    invariant clearance.lapse_days == lapse_days
+    invariant every change: Change {
+      clearance.unlearned.has(change)
+        == (changes.has(change) and not in_order[..at].any(it => it.teaches(change)))
+    }
+
+    invariant is_last_renewal(clearance.renewed, lapse_days, changes, sessions, in_order[..at])
+
+    prove every it in sessions {
+      if turn(it) < turn(session) { in_order[..at].has(it) }
+    }
+
+    prove every it in in_order[..at] { sessions.has(it) and turn(it) <= turn(session) }
+    proof renews_if_cleared(clearance, changes, sessions, in_order[..at], session)
+    clearance.record(session)
+  }
+
   clearance
+}
+
+// Once all that came before a performance is recorded, it renews just if they're cleared for it.
+proof fn renews_if_cleared(
+  clearance: Clearance,
+  changes: [Change],
+  sessions: [Session],
+  done: [Session],
+  next: Session,
+) {
+  require every it in sessions {
+    if turn(it) < turn(next) { done.has(it) }
+  }
+
+  require every it in done { sessions.has(it) and turn(it) <= turn(next) }
+  require is_last_renewal(clearance.renewed, clearance.lapse_days, changes, sessions, done)
+  require every change: Change {
+    clearance.unlearned.has(change)
+      == (changes.has(change) and not done.any(it => it.teaches(change)))
+  }
+
+  claim if next.is_completed and next.activity is :performance {
+    renews(clearance.lapse_days, changes, sessions, next) == clearance.is_cleared(next.day)
+  }
+
+  if next.is_completed and next.activity is :performance {
+    prove if knows_staging(changes, sessions, next.day) {
+      every change in clearance.unlearned { next.day < change.first_day }
+    }
+
+    prove if clearance.is_cleared(next.day) { knows_staging(changes, sessions, next.day) }
+  }
 }
