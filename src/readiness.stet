@@ -1,11 +1,16 @@
 // Who is ready for what, going by everything that's remembered.
 import time
 import unicode
-import ./clearance { Change, Clearance, Session }
+import ./clearance { Change, Clearance, Day, Session }
 import ./company { Company }
 import ./memory { Entry, Lapse, Memory, PartKey, ReportedLapse }
 
 fn part_key(company: Company, part: Size) -> PartKey {
+  claim result.performer == unicode.name_key(company.performers[company.parts[part].performer].name)
+  claim result.role == unicode.name_key(company.roles[company.parts[part].role].name)
+  claim result.show
+    == unicode.name_key(company.shows[company.roles[company.parts[part].role].show].name)
+
   role = company.roles[company.parts[part].role]
   PartKey {
     performer: unicode.name_key(company.performers[company.parts[part].performer].name),
@@ -14,15 +19,53 @@ fn part_key(company: Company, part: Size) -> PartKey {
   }
 }
 
+spec fn is_own(entry: Entry, key: PartKey, today: time.Date) -> Bool {
+  entry.performer == key.performer
+    and entry.show == key.show
+    and entry.role == key.role
+    and not entry.date > today
+}
+
+// Whether an entry is a record of a session.
+spec fn tells_of(entry: Entry, session: Session) -> Bool {
+  session.day == entry.date.day_number()
+    and session.is_completed == (entry.status == :completed)
+    and match session.activity {
+      :performance => entry.kind == :performance
+      :rehearsal(:named(ids)) => entry.kind == :rehearsal and ids == entry.changes
+      :rehearsal(:all_in_effect) => entry.kind == :rehearsal and entry.has_all_changes
+    }
+}
+
+// The part has an entry that was completed on that day, and a completed rehearsal.
+spec fn has_earned(memory: Memory, key: PartKey, day: Day, today: time.Date) -> Bool {
+  (any _, entry in memory.entries {
+    is_own(entry, key, today) and entry.status == :completed and entry.date.day_number() == day
+  })
+    and any _, entry in memory.entries {
+      is_own(entry, key, today) and entry.status == :completed and entry.kind == :rehearsal
+    }
+}
+
 // Returns a clearance for each of the company's parts.
 pub fn clearances(company: Company, memory: Memory, today: time.Date) -> List<Clearance> {
-  var sessions = Map<PartKey, List<Session>>()
-  for _, entry in memory.entries {
-    if entry.date > today { continue }
-    key = PartKey { performer: entry.performer, show: entry.show, role: entry.role }
-    sessions.get_or_insert(key, []).extend(sessions_of(entry))
+  claim result.size == company.parts.size
+
+  // Each part gets its own limit, changes and sessions.
+  claim every part, found in result {
+    found == clearance.replay(
+      company.roles[company.parts[part].role].lapse_days,
+      changes_for(memory, part_key(company, part)),
+      sessions_by_part(memory, today).get(part_key(company, part)) else [],
+    )
   }
 
+  // Nobody is cleared by another's work, by work in another role, or by what wasn't completed.
+  claim every part, found in result {
+    if found.renewed is some(day) { has_earned(memory, part_key(company, part), day, today) }
+  }
+
+  sessions = sessions_by_part(memory, today)
   List.filled_by(company.parts.size, part => {
     key = part_key(company, part)
     lapse_days = company.roles[company.parts[part].role].lapse_days
@@ -30,13 +73,35 @@ pub fn clearances(company: Company, memory: Memory, today: time.Date) -> List<Cl
   })
 }
 
+fn sessions_by_part(memory: Memory, today: time.Date) -> Map<PartKey, List<Session>> {
+  claim every key: PartKey {
+    every session: Session {
+      (result.get(key) else []).has(session)
+        == any _, entry in memory.entries { is_own(entry, key, today) and tells_of(entry, session) }
+    }
+  }
+
+  var sessions = Map<PartKey, List<Session>>()
+  for _, entry in memory.entries {
+    invariant every owner: PartKey {
+      every session: Session {
+        (sessions.get(owner) else []).has(session) == any id, it in memory.entries {
+          not _rest.has(id) and is_own(it, owner, today) and tells_of(it, session)
+        }
+      }
+    }
+
+    if entry.date > today { continue }
+    key = PartKey { performer: entry.performer, show: entry.show, role: entry.role }
+    sessions.get_or_insert(key, []).extend(sessions_of(entry))
+  }
+
+  sessions
+}
+
 // A rehearsal of "all" that also names changes is taken as two on one day.
 fn sessions_of(entry: Entry) -> List<Session> {
-  claim every session in result {
-    session.day == entry.date.day_number()
-      and session.is_completed == (entry.status == :completed)
-      and (session.activity is :performance) == (entry.kind == :performance)
-  }
+  claim every session: Session { result.has(session) == tells_of(entry, session) }
 
   day = entry.date.day_number()
   is_completed = entry.status == :completed
@@ -49,9 +114,25 @@ fn sessions_of(entry: Entry) -> List<Session> {
   [named, Session { day, is_completed, activity: :rehearsal(:all_in_effect) }]
 }
 
+// Whether a change is noted for a part's role or for its whole show, and hasn't been withdrawn.
+spec fn is_own_change(memory: Memory, key: PartKey, change: Change) -> Bool {
+  memory.notes.get(change.id) is some(note)
+    and not note.is_withdrawn
+    and note.show == key.show
+    and (note.role else key.role) == key.role
+    and change.first_day == note.date.day_number()
+    and change.note == note.text
+}
+
 fn changes_for(memory: Memory, key: PartKey) -> List<Change> {
+  claim every change: Change { result.has(change) == is_own_change(memory, key, change) }
+
   var changes = List<Change>()
   for id, note in memory.notes {
+    invariant every change: Change {
+      changes.has(change) == (not _rest.has(change.id) and is_own_change(memory, key, change))
+    }
+
     if note.applies_to(key.show, key.role) and not note.is_withdrawn {
       changes.push(Change { id, first_day: note.date.day_number(), note: note.text })
     }
