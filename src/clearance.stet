@@ -59,9 +59,19 @@ pub fn Clearance.is_cleared(self, day: Day) -> Bool {
 // The day after which they aren't cleared unless they do more. It's none if they've never
 // rehearsed, or if it's outside the calendar.
 pub fn Clearance.last_day(self) -> Day? {
+  claim if result is some(last) and @renewed is some(first) {
+    every day: Day { @is_cleared(day) == (first <= day <= last) }
+  }
+
   renewed = try @renewed
   var last = i128(renewed) + @lapse_days
-  for change in @unlearned { last = min(last, i128(change.first_day - 1)) }
+  for at, change in @unlearned {
+    invariant last == renewed + @lapse_days or @unlearned[..at].any(it => it.first_day == last + 1)
+    invariant last <= renewed + @lapse_days and every it in @unlearned[..at] { last < it.first_day }
+
+    last = min(last, i128(change.first_day - 1))
+  }
+
   Day.of(try Int.of(last))
 }
 
@@ -90,6 +100,13 @@ pub fn Clearance.record(edit self, session: Session) {
   claim every change: Change {
     @unlearned.has(change) == ((old @unlearned).has(change) and not session.teaches(change))
   }
+
+  claim (@last_cleared, @cleared_until)
+    == if session.is_completed and @is_cleared(session.day) {
+      (some(session.day), @last_day())
+    } else {
+      (old @last_cleared, old @cleared_until)
+    }
 
   // Going on without clearance never gains anyone a day of it.
   claim if session.activity is :performance and not (old self).is_cleared(session.day) {

@@ -141,6 +141,19 @@ fn changes_for(memory: Memory, key: PartKey) -> List<Change> {
   changes.sorted_by(change => change.first_day)
 }
 
+spec fn has_lapsed(clearance: Clearance, today: time.Date) -> Bool {
+  (clearance.renewed is not none or clearance.last_played is not none)
+    and not clearance.is_cleared(today.day_number())
+}
+
+// Whether a report was of the lapse that a part has now, and not of an earlier one.
+spec fn is_about(report: ReportedLapse, key: PartKey, clearance: Clearance) -> Bool {
+  report.lapse.part == key
+    and report.lapse.last_cleared
+      == clearance.last_cleared.map(day => time.Date.from_day_number(day))
+    and if clearance.cleared_until is some(day) { day < report.first_reported.day_number() }
+}
+
 // Notes in the memory which lapses stand today, and returns the parts whose lapses are new. A lapse
 // is new for the whole of the day on which it's first reported, so that a second run shows it too.
 pub fn note_lapses(
@@ -149,6 +162,28 @@ pub fn note_lapses(
   clearances: [Clearance],
   today: time.Date,
 ) -> List<Size> {
+  claim every part in result {
+    part < clearances.size and has_lapsed(clearances[part], today)
+  }
+
+  // A lapse is only left out if it's remembered as reported on an earlier day.
+  claim every part, clearance in clearances {
+    if has_lapsed(clearance, today) and not result.has(part) {
+      any it in old memory.reported {
+        is_about(it, part_key(company, part), clearance) and it.first_reported < today
+      }
+    }
+  }
+
+  // A lapse is only remembered while it stands, and only if it's reported now or was before.
+  claim every it in memory.reported {
+    any part, clearance in clearances {
+      has_lapsed(clearance, today)
+        and it.lapse.part == part_key(company, part)
+        and (result.has(part) or (old memory.reported).has(it))
+    }
+  }
+
   earlier = Map.of(memory.reported, it => (it.lapse, it.first_reported))
   memory.reported.clear()
   var new_lapses = List<Size>()
