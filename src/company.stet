@@ -21,6 +21,19 @@ pub type Company {
   role_by_key: Map<(Size, Text), Size> = Map(),
   performer_by_key: Map<Text, Size> = Map(),
 }
+  // A show lists each of its own roles once, and a role lists just its own parts.
+  claim every role in @roles { role.show < @shows.size }
+  claim every number, show in @shows {
+    show.roles.all_distinct(role => role) and every role: Size {
+      show.roles.has(role) == (role < @roles.size and @roles[role].show == number)
+    }
+  }
+  claim every part in @parts { part.role < @roles.size }
+  claim every number, role in @roles {
+    every part: Size {
+      role.parts.has(part) == (part < @parts.size and @parts[part].role == number)
+    }
+  }
 
 pub fn Performer.is_away(self, day: Day) -> Bool {
   @away.any(absence => absence.first <= day <= absence.last)

@@ -130,6 +130,21 @@ pub fn explain(block: Block, take found: Assessment) -> Assessment {
 
 // Assesses each block on the clearances that people have now. Planned shows renew nothing.
 pub fn review(company: Company, clearances: [Clearance], blocks: [Block]) -> List<Assessment> {
+  // With these, what's claimed of one block's seats holds of every role, across the whole schedule.
+  proved require schedule.are_fully_seated(company, blocks) and schedule.are_apart(blocks)
+  claim result.size == blocks.size
+  claim every index, block in blocks {
+    result[index].covers == assess(company, clearances, block, []).covers
+  }
+
+  claim every index, block in blocks {
+    result[index].covers.size == block.showings.size and every at, showing in block.showings {
+      if result[index].covers[at] != :uncovered {
+        goes_on(company, clearances, block, showing, result[index].cast)
+      }
+    }
+  }
+
   blocks.map(block => explain(block, assess(company, clearances, block, [])))
 }
 

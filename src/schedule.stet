@@ -33,8 +33,39 @@ data Draft { show: Size, day: Day, span: Span, planned: Map<Size, Size> = Map() 
 // The days to look at. Showings that ended by `minutes_gone` into the first day are over.
 pub data Period { first: Day, last: Day, minutes_gone: Int = 0 }
 
+// A showing has one seat for each of its show's roles, on its own day and at its own time.
+spec fn seats_every_role(company: Company, seats: [Seat], showing: Showing) -> Bool {
+  company.shows.get(showing.show) is some(show)
+    and showing.end_seat == showing.first_seat + show.roles.size
+    and showing.end_seat <= seats.size
+    and every at in showing.first_seat..showing.end_seat {
+      seats[at].role == show.roles[at - showing.first_seat]
+        and seats[at].day == showing.day
+        and seats[at].span == showing.span
+    }
+}
+
+pub spec fn are_fully_seated(company: Company, blocks: [Block]) -> Bool {
+  every block in blocks {
+    every showing in block.showings { seats_every_role(company, block.seats, showing) }
+  }
+}
+
+// No showing overlaps one in another block, so each block can be cast by itself.
+pub spec fn are_apart(blocks: [Block]) -> Bool {
+  every index, block in blocks {
+    every earlier in 0..index {
+      every one in blocks[earlier].showings {
+        every other in block.showings { one.span.end <= other.span.start }
+      }
+    }
+  }
+}
+
 // Reads the period's showings. The rows for other days only need a valid date.
 pub fn read(company: Company, text: Str, period: Period) -> List<Block> {
+  claim if succeeds { are_fully_seated(company, result) and are_apart(result) }
+
   var drafts = Map<(Int, Size), Draft>()
   sheet.each_row(
     "schedule.csv",
@@ -92,8 +123,25 @@ fn parse_minute(text: Str) -> Int? {
 }
 
 fn into_blocks(company: Company, in_order: [Draft]) -> List<Block> {
+  proved require every at, draft in in_order {
+    every earlier in 0..at { in_order[earlier].span.start <= draft.span.start }
+  }
+
+  claim are_fully_seated(company, result) and are_apart(result)
+  claim result.sum(block => block.showings.size) == in_order.size
+
   var blocks = List<Block>(), first = 0, latest_end = Int.min_value()
   for at, draft in in_order {
+    invariant first <= at and (at < in_order.size or first == at)
+    invariant blocks.sum(block => block.showings.size) == first
+    invariant are_fully_seated(company, blocks) and are_apart(blocks)
+    invariant every done in 0..at { in_order[done].span.end <= latest_end }
+    invariant every block in blocks {
+      every showing in block.showings {
+        every later in first..in_order.size { showing.span.end <= in_order[later].span.start }
+      }
+    }
+
     latest_end = max(latest_end, draft.span.end)
     if in_order.get(at + 1) is some(next) and next.span.start < latest_end { continue }
     blocks.push(block_of(company, in_order[first..at + 1]))
@@ -104,6 +152,12 @@ fn into_blocks(company: Company, in_order: [Draft]) -> List<Block> {
 }
 
 fn block_of(company: Company, drafts: [Draft]) -> Block {
+  claim result.showings.size == drafts.size
+  claim every at, showing in result.showings {
+    (showing.show, showing.day, showing.span) == (drafts[at].show, drafts[at].day, drafts[at].span)
+      and seats_every_role(company, result.seats, showing)
+  }
+
   var showings = List<Showing>(), seats = List<Seat>()
   for draft in drafts {
     first_seat = seats.size
