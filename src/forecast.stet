@@ -27,8 +27,16 @@ pub fn Plan.plus(self, more: [Rehearsal]) -> Plan {
   Plan { ..self, rehearsals }
 }
 
+// Takes out just one, so that a rehearsal that's in a plan twice is seen to be needless.
 pub fn Plan.less_rehearsal(self, rehearsal: Rehearsal) -> Plan {
-  Plan { ..self, rehearsals: @rehearsals.filter(it => it != rehearsal) }
+  claim result.swaps == @swaps and result.rehearsals.size <= @rehearsals.size
+  claim if @rehearsals.has(rehearsal) {
+    is_permutation(result.rehearsals + [rehearsal], @rehearsals)
+  }
+
+  var shorter = copy self
+  if @rehearsals.find(rehearsal) is some(at) { _ = shorter.rehearsals.remove(at) }
+  shorter
 }
 
 pub fn Plan.less_swap(self, swap: Swap) -> Plan {
@@ -40,12 +48,21 @@ pub fn Plan.less_swap(self, swap: Swap) -> Plan {
 pub data Risk { uncovered: Int, not_safe: Int, open_seats: Int, fragile_seats: Int }
 pub Risk is Ordered
 
-pub data Forecast {
-  plan: Plan,
-  assessments: List<Assessment>,
-  risk: Risk,
-  recasts: Int,    // the seats that don't go to the person who's planned
-  shortfall: Int,  // the total for the blocks in which showings overlap
+// Only `follow` makes one, so no other module can pair a plan with another's outcome.
+pub type Forecast {
+  pub readonly plan: Plan,
+  pub readonly assessments: List<Assessment>,
+  pub readonly risk: Risk,
+  pub readonly recasts: Int,    // the seats that don't go to the person who's planned
+  pub readonly shortfall: Int,  // the total for the blocks in which showings overlap
+}
+
+spec fn is_risk_of(assessments: [Assessment], risk: Risk) -> Bool {
+  risk.uncovered == assessments.sum(found => found.covers.count(it => it == :uncovered))
+    and risk.not_safe
+      == risk.uncovered + assessments.sum(found => found.covers.count(it => it == :fragile))
+    and risk.open_seats == assessments.sum(found => found.cast.count(it => it is none))
+    and risk.fragile_seats == assessments.sum(found => found.is_fragile.count(it => it))
 }
 
 // Of two plans that protect as much, the better one disturbs the planned cast less.
@@ -86,6 +103,7 @@ pub fn Outlook.syllabus(self, part: Size) -> List<Text> {
 // Goes through the schedule in order, as if each rehearsal and each covered showing were completed.
 pub fn Outlook.follow(self, take plan: Plan) -> Forecast {
   claim result.plan == plan
+  claim is_risk_of(result.assessments, result.risk)
 
   var clearances = copy @clearances, assessments = List<Assessment>(), recasts = 0
   for index, block in @blocks {
@@ -146,17 +164,102 @@ fn risk_of(assessments: [Assessment]) -> Risk {
   }
 }
 
+spec fn Forecast.loses(self, block: Int, showing: Int) -> Bool {
+  0 <= block < @assessments.size
+    and 0 <= showing < @assessments[block].covers.size
+    and @assessments[block].covers[showing] == :uncovered
+}
+
+// A showing's open and fragile seats, if it overlaps others and both forecasts lose it.
+spec fn Outlook.moot_gaps(
+  self,
+  one: Forecast,
+  other: Forecast,
+  index: Int,
+  number: Int,
+) -> (Int, Int) {
+  if not (0 <= index < @blocks.size and 0 <= number < @blocks[index].showings.size) {
+    return (0, 0)
+  }
+
+  if @blocks[index].showings.size == 1
+      or not one.loses(index, number)
+      or not other.loses(index, number) {
+    return (0, 0)
+  }
+
+  (showing, found) = (@blocks[index].showings[number], one.assessments[index])
+  if not showing.first_seat <= showing.end_seat <= min(found.cast.size, found.is_fragile.size) {
+    return (0, 0)
+  }
+
+  (
+    found.cast[showing.first_seat..showing.end_seat].count(it => it is none),
+    found.is_fragile[showing.first_seat..showing.end_seat].count(it => it),
+  )
+}
+
+// The total of those gaps in a block's first few showings.
+spec fn Outlook.moot_in_block(
+  self,
+  one: Forecast,
+  other: Forecast,
+  index: Int,
+  showings: Int,
+) -> (Int, Int) {
+  (
+    range_list(0, showings).sum(number => @moot_gaps(one, other, index, number).0),
+    range_list(0, showings).sum(number => @moot_gaps(one, other, index, number).1),
+  )
+}
+
+// Their total in the first few blocks.
+spec fn Outlook.moot_in_all(self, one: Forecast, other: Forecast, blocks: Int) -> (Int, Int) {
+  if not 0 < blocks <= @blocks.size { return (0, 0) }
+  earlier = @moot_in_all(one, other, blocks - 1)
+  last = @moot_in_block(one, other, blocks - 1, @blocks[blocks - 1].showings.size)
+  (earlier.0 + last.0, earlier.1 + last.1)
+}
+
+// What counts against one forecast beside another: its lost showings, those that aren't safe, and
+// then the open and the fragile seats that aren't moot.
+pub spec fn Outlook.score(self, one: Forecast, other: Forecast) -> (Int, Int, Int, Int) {
+  moot = @moot_in_all(one, other, @blocks.size)
+  (
+    one.risk.uncovered,
+    one.risk.not_safe,
+    one.risk.open_seats - moot.0,
+    one.risk.fragile_seats - moot.1,
+  )
+}
+
+pub spec fn Risk.counts(self) -> (Int, Int, Int, Int) {
+  (@uncovered, @not_safe, @open_seats, @fragile_seats)
+}
+
 // Compares two forecasts' risks, apart from the showings that overlap others and are lost in both.
 // Those only get who is left free, so their gaps would count against a neighbor's spare.
 pub fn Outlook.protects_more(self, one: Forecast, other: Forecast) -> Bool {
+  claim result == (@score(one, other) < @score(other, one))
+
   @risk_at_stake(one, other) < @risk_at_stake(other, one)
 }
 
 fn Outlook.risk_at_stake(self, one: Forecast, other: Forecast) -> Risk {
+  claim result.counts() == @score(one, other)
+
   var risk = one.risk
   for index, block in @blocks {
+    invariant risk.open_seats == one.risk.open_seats - @moot_in_all(one, other, index).0
+    invariant risk.fragile_seats == one.risk.fragile_seats - @moot_in_all(one, other, index).1
+
     if block.showings.size == 1 { continue }
+    spec earlier = risk
     for number, showing in block.showings {
+      invariant risk.open_seats == earlier.open_seats - @moot_in_block(one, other, index, number).0
+      invariant risk.fragile_seats
+        == earlier.fragile_seats - @moot_in_block(one, other, index, number).1
+
       if one.assessments[index].covers[number] == :uncovered
           and other.assessments[index].covers[number] == :uncovered {
         (open, fragile) = gaps(one.assessments[index], showing)
@@ -186,4 +289,12 @@ fn gaps(found: Assessment, showing: Showing) -> (Int, Int) {
     found.cast[showing.first_seat..showing.end_seat].count(holder => holder is none),
     found.is_fragile[showing.first_seat..showing.end_seat].count(it => it),
   )
+}
+
+pub proof fn same_outcome_ties(outlook: Outlook, one: Forecast, other: Forecast, blocks: Int) {
+  claim if one.assessments == other.assessments {
+    outlook.moot_in_all(one, other, blocks) == outlook.moot_in_all(other, one, blocks)
+  }
+
+  if blocks > 0 { same_outcome_ties(outlook, one, other, blocks - 1) }
 }

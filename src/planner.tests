@@ -230,6 +230,13 @@ test "a rehearsal is dropped if putting off another makes it needless" {
   check_plan([6, 0, 0, 0, 0, 6, 0, 0, 0, 0, 6, 0, 0, 7, 0, 6], drawn, 2)
 }
 
+test "a rehearsal that's in a plan twice is only kept once" {
+  park = world(["A,Show,X,-1"], daily("Show", 10, 1))
+  rehearsal = Rehearsal { part: 0, before: Place { block: 0, seat: 0 } }
+  twice = park.outlook().follow(Plan { rehearsals: [rehearsal, rehearsal] })
+  expect without_needless(park.outlook(), twice).plan.rehearsals == [rehearsal]
+}
+
 // Lost needs E twice. B and D have its other roles, and understudy Gala until day `last`.
 fn beside_a_lost_show(last: Int, days: [Int]) -> World {
   world(

@@ -3,6 +3,22 @@ import ./forecast { Forecast, Outlook }
 
 // What a plan does for a showing that stays lost only counts if the others fare no worse.
 pub fn is_better(outlook: Outlook, one: Forecast, other: Forecast) -> Bool {
+  claim result
+    == if outlook.score(one, other) == outlook.score(other, one) {
+      one.risk.counts() < other.risk.counts()
+    } else {
+      outlook.score(one, other) < outlook.score(other, one)
+    }
+
+  // Nothing makes up for a lost show, and no plan is better than one that turns out the same.
+  claim if one.risk.uncovered != other.risk.uncovered {
+    result == (one.risk.uncovered < other.risk.uncovered)
+  }
+
+  claim if one.assessments == other.assessments and one.risk == other.risk { not result } by {
+    forecast.same_outcome_ties(outlook, one, other, outlook.blocks.size)
+  }
+
   outlook.protects_more(one, other)
     or (one.risk < other.risk and not outlook.protects_more(other, one))
 }
