@@ -55,6 +55,10 @@ pub fn assess(
   swaps: [(Size, Size)],
 ) -> Assessment {
   claim result.covers.size == block.showings.size
+  claim result.choices.size == block.seats.size and every at, seat in block.seats {
+    every performer in result.choices[at] { may_take(company, clearances, seat, performer) }
+  }
+
   claim casting.is_sound(block.layout, result.choices, result.cast)
   claim every at, showing in block.showings {
     if result.covers[at] != :uncovered { goes_on(company, clearances, block, showing, result.cast) }
@@ -109,6 +113,7 @@ fn cover_of(showing: Showing, cast: [Size?], is_fragile: [Bool]) -> Cover {
 // Gives the lost showings whoever is left free, to tell which of their roles are open or fragile.
 pub fn explain(block: Block, take found: Assessment) -> Assessment {
   claim result.covers == found.covers and result.cast.size == found.cast.size
+  claim result.choices == found.choices
   claim every at, holder in found.cast {
     if holder is not none { result.cast[at] == holder }
   }

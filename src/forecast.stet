@@ -1,7 +1,7 @@
 // What would happen if a plan were followed. Nothing here is saved or counts as a clearance.
 import ./casting { Span }
 import ./clearance { Clearance, Day, Session }
-import ./company { Company }
+import ./company { Company, Part }
 import ./coverage { Assessment }
 import ./schedule { Block, Seat, Showing }
 
@@ -100,25 +100,119 @@ pub fn Outlook.syllabus(self, part: Size) -> List<Text> {
   @clearances[part].missed_changes(@last).map(change => change.id)
 }
 
+// The plan rehearses a part on some day, for one of the blocks before `end`.
+spec fn Outlook.rehearses(self, plan: Plan, part: Int, day: Day, end: Int) -> Bool {
+  any it in plan.rehearsals {
+    it.part == part
+      and it.before.block < end
+      and @blocks.get(it.before.block) is some(block)
+      and block.seats.get(it.before.seat) is some(seat)
+      and seat.day == day
+  }
+}
+
+// A part is played on some day, in one of a block's covered showings.
+spec fn Outlook.plays(self, block: Block, found: Assessment, part: Int, day: Day) -> Bool {
+  @company.parts.get(part) is some(own) and any number, showing in block.showings {
+    showing.day == day
+      and found.covers.get(number) is some(:fragile | :safe)
+      and any at in showing.first_seat..showing.end_seat {
+        at < found.cast.size
+          and found.cast[at] == own.performer
+          and block.seats[at].role == own.role
+      }
+  }
+}
+
+// A part is renewed on some day in fact, or by a rehearsal for a block before `end`, or by one of
+// the `played` blocks.
+spec fn Outlook.is_renewal(
+  self,
+  plan: Plan,
+  played: [Assessment],
+  end: Int,
+  part: Int,
+  day: Day,
+) -> Bool {
+  (@clearances.get(part) is some(now) and now.renewed == day)
+    or @rehearses(plan, part, day, end)
+    or any index, found in played {
+      index < @blocks.size and @plays(@blocks[index], found, part, day)
+    }
+}
+
+// A part has had nothing but those renewals, and has only learned changes by rehearsing.
+spec fn Outlook.is_earned(
+  self,
+  plan: Plan,
+  played: [Assessment],
+  end: Int,
+  part: Int,
+  later: Clearance,
+) -> Bool {
+  @clearances.get(part) is some(now)
+    and later.lapse_days == now.lapse_days
+    and (if later.renewed is some(day) { @is_renewal(plan, played, end, part, day) })
+    and (later.unlearned == now.unlearned or any day: Day { @rehearses(plan, part, day, end) })
+}
+
+// Someone would be cleared for a seat in the block that comes after those `played`.
+spec fn Outlook.would_be_cleared(
+  self,
+  plan: Plan,
+  played: [Assessment],
+  seat: Seat,
+  performer: Size,
+) -> Bool {
+  any part, now in @clearances {
+    @company.parts.get(part) == Part { performer, role: seat.role }
+      and (any day: Day {
+        0 <= seat.day - day <= now.lapse_days
+          and @is_renewal(plan, played, played.size + 1, part, day)
+      })
+      and ((every change in now.unlearned { seat.day < change.first_day })
+        or any day: Day { @rehearses(plan, part, day, played.size + 1) })
+  }
+}
+
+// The next block's cast and spares are all people who would be cleared by then.
+spec fn Outlook.is_attainable(self, plan: Plan, played: [Assessment], found: Assessment) -> Bool {
+  @blocks.get(played.size) is some(block)
+    and casting.is_sound(block.layout, found.choices, found.cast)
+    and found.covers.size == block.showings.size
+    and (every number, showing in block.showings {
+      found.covers[number] == :uncovered
+        or every at in showing.first_seat..showing.end_seat { found.cast[at] is not none }
+    })
+    and every at, seat in block.seats {
+      every performer in found.choices[at] { @would_be_cleared(plan, played, seat, performer) }
+    }
+}
+
 // Goes through the schedule in order, as if each rehearsal and each covered showing were completed.
 pub fn Outlook.follow(self, take plan: Plan) -> Forecast {
-  claim result.plan == plan
+  claim result.plan == plan and result.assessments.size == @blocks.size
   claim is_risk_of(result.assessments, result.risk)
+  claim every index, found in result.assessments {
+    @is_attainable(plan, result.assessments[..index], found)
+  }
 
   var clearances = copy @clearances, assessments = List<Assessment>(), recasts = 0
   for index, block in @blocks {
-    for rehearsal in plan.rehearsals {
-      if rehearsal.before.block != index { continue }
-      clearances[rehearsal.part].record(Session {
-        day: @seat(rehearsal.before).day,
-        activity: :rehearsal(:named(@syllabus(rehearsal.part))),
-        is_completed: true,
-      })
-    }
+    invariant assessments.size == index
+    invariant every part, it in clearances { @is_earned(plan, assessments, index, part, it) }
+    invariant every at, it in assessments { @is_attainable(plan, assessments[..at], it) }
 
+    @rehearse(edit clearances, plan, index)
+    prove every part, it in clearances { @is_earned(plan, assessments, index + 1, part, it) }
     swaps = plan.swaps.filter(swap => swap.place.block == index)
     wishes = swaps.map(swap => (swap.place.seat, swap.performer))
     found = coverage.explain(block, coverage.assess(@company, clearances, block, wishes))
+    prove every at, seat in block.seats {
+      every performer in found.choices[at] { @would_be_cleared(plan, assessments, seat, performer) }
+    }
+
+    prove @is_attainable(plan, assessments, found)
     @perform(edit clearances, block, swaps, found)
     recasts += block.wishes().count(((seat, performer)) => found.cast[seat] != performer)
     assessments.push(found)
@@ -126,6 +220,26 @@ pub fn Outlook.follow(self, take plan: Plan) -> Forecast {
 
   shortfall = assessments.sum(it => if it.covers.size > 1 { it.shortfall } else { 0 })
   Forecast { plan, risk: risk_of(assessments), assessments, recasts, shortfall }
+}
+
+// Holds the rehearsals that a plan has for one block.
+fn Outlook.rehearse(self, edit clearances: List<Clearance>, plan: Plan, block: Size) {
+  claim clearances.size == old clearances.size
+  claim every part, was in old clearances {
+    clearances[part] == was
+      or (clearances[part].lapse_days == was.lapse_days
+        and clearances[part].renewed is some(day)
+        and @rehearses(plan, part, day, block + 1))
+  }
+
+  for rehearsal in plan.rehearsals {
+    if rehearsal.before.block != block { continue }
+    clearances[rehearsal.part].record(Session {
+      day: @seat(rehearsal.before).day,
+      activity: :rehearsal(:named(@syllabus(rehearsal.part))),
+      is_completed: true,
+    })
+  }
 }
 
 // A seat that's neither planned nor swapped renews nobody, since there's no telling who will be
@@ -137,6 +251,14 @@ fn Outlook.perform(
   swaps: [Swap],
   found: Assessment,
 ) {
+  claim clearances.size == old clearances.size
+  claim every part, was in old clearances {
+    clearances[part].lapse_days == was.lapse_days
+      and clearances[part].unlearned == was.unlearned
+      and (clearances[part].renewed == was.renewed
+        or (clearances[part].renewed is some(day) and @plays(block, found, part, day)))
+  }
+
   for index, showing in block.showings {
     if found.covers[index] == :uncovered { continue }
     for at in showing.first_seat..showing.end_seat {
