@@ -23,6 +23,10 @@ pub data Books {
 pub data DamagedMemory { reason: Text }
 
 pub fn read(folder: Path, today: time.Date, may_amend: Bool = false) -> Books {
+  claim if succeeds {
+    last read_memory returned was and memory.keeps_rows(was, result.memory, may_amend)
+  }
+
   roles = io.read_text("{folder}/roles.csv")
   performers = io.read_text("{folder}/performers.csv")
   troupe = company.read(roles, performers, read_if_there("{folder}/away.csv"))

@@ -5,7 +5,7 @@
 import time
 import unicode
 import ./company { Company }
-import ./memory { Entry, Kind, Memory, Note, Outcome, Status }
+import ./memory { Entry, Kind, Memory, Note, Outcome, Status, keeps_rows }
 import ./sheet { Row }
 
 // Returns the ids of the notes that it amended.
@@ -15,6 +15,8 @@ pub fn read_changes(
   text: Str,
   may_amend: Bool,
 ) -> List<Text> {
+  claim keeps_rows(old memory, memory, may_amend)
+
   var seen = Set<Text>(), amended = List<Text>()
   sheet.each_row("changes.csv", text, ["id", "date", "show", "role", "note"], row => {
     id = unique_id(row, edit seen)
@@ -39,6 +41,8 @@ pub fn read_log(
   today: time.Date,
   may_amend: Bool,
 ) -> List<Text> {
+  claim keeps_rows(old memory, memory, may_amend)
+
   var seen = Set<Text>(), amended = List<Text>()
   columns = ["id", "date", "kind", "status", "performer", "show", "role", "changes"]
   sheet.each_row("log.csv", text, columns, row => {

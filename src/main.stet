@@ -6,6 +6,7 @@ import zone
 import ./coverage
 import ./folder
 import ./forecast { Outlook }
+import ./memory
 import ./planner
 import ./report
 import ./schedule { Period }
@@ -43,9 +44,18 @@ fn local_now() -> Now {
   Now { date: local.date, minutes_gone: local.time.hour * 60 + local.time.minute }
 }
 
+// No other command saves the memory, and nothing else writes a file.
+claim never uses folder.save except [update]
+claim never uses files except [files.read, io.lock, folder.save]
+
 fn update(place: Path, now: Now, options: Update) {
   // A lapse is only remembered as reported once the report has been written.
   claim before folder.save(_, _) { io.write_stdout returned _ }
+
+  // What's saved has all that was remembered, and only --amend can alter that.
+  claim before folder.save(_, saved) {
+    last folder.read_memory returned was and memory.keeps_rows(was, saved.memory, options.amend)
+  }
 
   _lock = io.lock("{place}/")
   books = folder.read(place, now.date, options.amend)

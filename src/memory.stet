@@ -41,6 +41,18 @@ pub fn Note.applies_to(self, show: Str, role: Str) -> Bool {
   @show == show and (@role is none or @role == role)
 }
 
+// Every row is still there, and unless it `may_amend`, each completed entry and each note is as it
+// was.
+pub spec fn keeps_rows(was: Memory, now: Memory, may_amend: Bool) -> Bool {
+  (every id, entry in was.entries {
+    now.entries.has(id)
+      and (may_amend or entry.status != :completed or now.entries.get(id) == entry)
+  })
+    and every id, note in was.notes {
+      now.notes.has(id) and (may_amend or now.notes.get(id) == note)
+    }
+}
+
 // `contradicts` means that the row wasn't kept, since it would rewrite what has been recorded.
 pub type Outcome = kept | amended | contradicts
 
