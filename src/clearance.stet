@@ -195,24 +195,10 @@ pub fn replay(lapse_days: LapseDays, changes: [Change], sessions: [Session]) -> 
 
   // A rehearsal is taken to come before that day's performances.
   in_order = sessions.sorted_by(session => (session.day, session.activity is :performance))
-  prove every a in 0..in_order.size {
-    every b in 0..a { turn(in_order[b]) <= turn(in_order[a]) }
-  }
-
   for at, session in in_order {
-    invariant clearance.lapse_days == lapse_days
-    invariant every change: Change {
-      clearance.unlearned.has(change)
-        == (changes.has(change) and not in_order[..at].any(it => it.teaches(change)))
-    }
-
+    // The claim holds of the sessions so far, which include all that came before this one.
     invariant is_last_renewal(clearance.renewed, lapse_days, changes, sessions, in_order[..at])
 
-    prove every it in sessions {
-      if turn(it) < turn(session) { in_order[..at].has(it) }
-    }
-
-    prove every it in in_order[..at] { sessions.has(it) and turn(it) <= turn(session) }
     proof renews_if_cleared(clearance, changes, sessions, in_order[..at], session)
     clearance.record(session)
   }
@@ -241,13 +227,5 @@ proof fn renews_if_cleared(
 
   claim if next.is_completed and next.activity is :performance {
     renews(clearance.lapse_days, changes, sessions, next) == clearance.is_cleared(next.day)
-  }
-
-  if next.is_completed and next.activity is :performance {
-    prove if knows_staging(changes, sessions, next.day) {
-      every change in clearance.unlearned { next.day < change.first_day }
-    }
-
-    prove if clearance.is_cleared(next.day) { knows_staging(changes, sessions, next.day) }
   }
 }

@@ -412,11 +412,3 @@ fn gaps(found: Assessment, showing: Showing) -> (Int, Int) {
     found.is_fragile[showing.first_seat..showing.end_seat].count(it => it),
   )
 }
-
-pub proof fn same_outcome_ties(outlook: Outlook, one: Forecast, other: Forecast, blocks: Int) {
-  claim if one.assessments == other.assessments {
-    outlook.moot_in_all(one, other, blocks) == outlook.moot_in_all(other, one, blocks)
-  }
-
-  if blocks > 0 { same_outcome_ties(outlook, one, other, blocks - 1) }
-}

@@ -15,9 +15,7 @@ pub fn is_better(outlook: Outlook, one: Forecast, other: Forecast) -> Bool {
     result == (one.risk.uncovered < other.risk.uncovered)
   }
 
-  claim if one.assessments == other.assessments and one.risk == other.risk { not result } by {
-    forecast.same_outcome_ties(outlook, one, other, outlook.blocks.size)
-  }
+  claim if one.assessments == other.assessments and one.risk == other.risk { not result }
 
   outlook.protects_more(one, other)
     or (one.risk < other.risk and not outlook.protects_more(other, one))

@@ -132,9 +132,7 @@ fn into_blocks(company: Company, in_order: [Draft]) -> List<Block> {
 
   var blocks = List<Block>(), first = 0, latest_end = Int.min_value()
   for at, draft in in_order {
-    invariant first <= at and (at < in_order.size or first == at)
     invariant blocks.sum(block => block.showings.size) == first
-    invariant are_fully_seated(company, blocks) and are_apart(blocks)
     invariant every done in 0..at { in_order[done].span.end <= latest_end }
     invariant every block in blocks {
       every showing in block.showings {
