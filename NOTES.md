@@ -49,6 +49,9 @@
   midnight, and belongs to the day that it starts. No time is allowed for changing between shows.
 - Only those whom performers.csv lists for a role are suggested for it. A suggested rehearsal is for
   one person in one role, and is taken to be held on its deadline's day.
+- A suggested rehearsal is due before the first show that counts on it.
+- Where shows overlap across midnight, the suggestions don't count on one before midnight to keep
+  someone cleared for one after it. That errs toward a warning.
 - Plans are ranked by fewest shows not covered, then most safe shows, then fewest open roles and
   fewest fragile ones. Swaps are tried first, and don't count toward `--rehearsals`. The roles of a
   show that overlaps others, and is lost under both of two plans, only break a tie between them.

@@ -93,23 +93,33 @@ keep anyone cleared.
 Beyond that limit, the search may miss a better choice.
 
 ## What's proved, and what's tested
-Proved, for any input on which the code returns:
-- Recording a session renews a clearance only if it's a completed rehearsal, or a completed
-  performance by someone who was cleared that day. A performance without clearance gains nobody a
-  day of it. Putting the sessions in date order is only tested.
+Proved, for any input on which the code returns. The proofs start from rows that have been read, and
+stop before anything is put into words.
+- A clearance dates from the latest completed rehearsal, or completed performance by someone who was
+  cleared that day, in whatever order the sessions were logged. A performance without clearance
+  gains nobody a day of it.
 - A change stays on someone's list until a completed rehearsal teaches it, and they aren't cleared
-  while it's in effect. Finding the sessions and changes that belong to them is only tested.
-- If a show is found to be covered, each of its roles has someone who is cleared, isn't away, and has
-  no other role at that time, in that show or another. If it's found to be safe, the same holds of
-  the cast that's worked out with any one person absent. Turning the schedule into a list of roles
-  to fill is only tested.
+  while it's in effect.
+- Someone's clearance in a role comes from that role's limit, all of their own sessions in it up to
+  today, and the changes for that role or its whole show that aren't withdrawn. Nothing else counts.
+- Everyone who has lapsed is among the new lapses, unless that lapse is remembered as reported on an
+  earlier day, after their clearance ran out. Nobody who is cleared is among them. That a lapse stops
+  being new on the next day is only tested.
+- If a show is found to be covered, each of its roles has someone who is cleared for it, isn't away,
+  and has no other role at that time, in that show or another that's covered. If it's found to be
+  safe, the same holds of the cast that's worked out with any one person absent. Finding the shows,
+  their times and their planned casts in schedule.csv is only tested.
 - A lost show holds nobody in the cast by which shows are judged covered, safe or fragile. A show
   that comes out whole when all are first cast together is in that cast.
-- A plan never has more rehearsals than `--rehearsals`, and would rank worse without any one of
-  them. Forecasting and ranking the plans are only tested.
-- Taking in a row never drops a remembered row, and without `--amend` never alters a completed
-  session or a change.
-- The memory is only saved after the report has been written out.
+- A plan never has more rehearsals than `--rehearsals`, and its forecast would rank worse without
+  any one of them. Forecasts rank as NOTES.md says, by counts that match their shows and roles.
+- A forecast only casts someone within their role's limit of a real renewal, of one of the plan's
+  rehearsals, or of an earlier covered show that it cast them in. If they've missed a change, the
+  plan has rehearsed them first. That it credits every rehearsal and performance that it should,
+  that a rehearsal names the right changes, and which shows it calls safe, are only tested.
+- What an update saves has every row that was remembered, and without `--amend` no completed session
+  or change is altered. That memory.json reads back as it was saved is only tested.
+- Only `update` saves the memory, and only after the report has been written out.
 
 Only tested:
 - That a show which could be cast is found to be, against trying every cast of one show, and of
@@ -117,10 +127,18 @@ Only tested:
   ones off the schedule.
 - That the suggested rehearsals protect the most shows, against trying every choice in small parks,
   including two or three shows at once with up to twelve roles, on one day and on several.
+- That the report's last tally comes true, by carrying out its rehearsals and swaps over a week in
+  small drawn parks, with the lost shows called off. Shows may fare better than it says where they
+  overlap in a chain or across midnight, or a role isn't cast in the schedule.
+- That each run prints just the new lapses and missed changes that a plain calendar gives, over
+  drawn seasons of 20 runs, with late entries, corrections, cleared-out files and runs that fail.
 - That a show which can't be saved doesn't cost its neighbor a rehearsal or a swap, in parks of two
   shows.
-- Reading the files, which lapses are new, the swaps, and all of the report's wording and counts.
+- Reading the files, choosing the swaps, and all of the report's wording and counts.
 - That a crash, a failing disk or two runs at once leave the memory whole.
+
+Indexes and arithmetic that aren't proved safe are checked as the program runs. If such a check
+fails, the run stops, and saves nothing.
 
 test/large.sh runs a park with 700 upcoming shows and 146,000 log rows. An update takes about three
 seconds on four cores.
