@@ -94,7 +94,8 @@ Beyond that limit, the search may miss a better choice.
 
 ## What's proved, and what's tested
 Proved, for any input on which the code returns. The proofs start from rows that have been read, and
-stop before anything is put into words.
+stop before anything is put into words. That each step is handed the results of the one before is
+mostly only tested.
 - A clearance dates from the latest completed rehearsal, or completed performance by someone who was
   cleared that day, in whatever order the sessions were logged. A performance without clearance
   gains nobody a day of it.
