@@ -550,3 +550,15 @@ test "a rehearsal that's left after saving a show gives a role a spare" {
   park = world(parts, ["1,10:00,11:00,Cove,,", "1,10:00,11:00,Gala,,"])
   expect picks(park, 3) == ["A as Captain in Cove", "B as Queen in Gala", "D as Jester in Gala"]
 }
+
+test "a show that overlaps no other is saved too, however many rehearsals would only give a spare" {
+  // Only A can take over as Captain, only B can free A, and only C can free B.
+  var parts: List<Text> = ["Regular,Cove,Extra,9"]
+  for swing in 0..8 { parts.push("Swing {swing},Cove,Extra,-1") }
+  parts.extend([
+    "A,Cove,Captain,-1", "A,Cove,Mate,9", "B,Cove,Mate,-1", "B,Cove,Cook,9", "C,Cove,Cook,-1",
+  ])
+
+  expect picks(world(parts, daily("Cove", 10, each(1, 7))), 3)
+    == ["A as Captain in Cove", "B as Mate in Cove", "C as Cook in Cove"]
+}
