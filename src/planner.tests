@@ -2,7 +2,7 @@ import ./advice
 import ./clearance { Session }
 import ./coverage
 import ./remedies
-import ./worlds { World, sick_call, world }
+import ./worlds { World, crowded_call, sick_call, world }
 
 fn picks(park: World, limit: Size) -> List<Text> {
   best_plan(park.outlook(), limit).plan.rehearsals
@@ -450,6 +450,14 @@ test "with three shows on at once, no other rehearsals leave fewer lost, or else
   promised = (best.risk.uncovered, best.risk.not_safe)
   expect promised == least_tally(park, limit)
   expect promised == tally_after(park, best.plan.rehearsals.map(it => it.part))
+  expect_all_needed(park, best, limit)
+}
+
+test "nor do they with one, two or three shows, amid a crowd of lapsed understudies" (seed: Int) {
+  park = crowded_call(seed, shows: each(1, 2, 3))
+  limit = each(2, 3)
+  best = best_plan(park.outlook(), limit)
+  expect (best.risk.uncovered, best.risk.not_safe) == least_tally(park, limit)
   expect_all_needed(park, best, limit)
 }
 

@@ -77,3 +77,26 @@ pub fn sick_call(
   away = "P{rng.below(regular)},{time.Date.from_day_number(rng.below(days))},"
   world(parts.values(), rows, away)
 }
+
+// Three to five roles today, shared out among one to three shows that are on at once. The first
+// role's regular is sick. Most roles have the next one's regular as a lapsed understudy, and one has
+// a crowd of lapsed swings as well. The roles are listed in any order.
+pub fn crowded_call(seed: Int, shows: Int) -> World {
+  var rng = random.new(seed), roles = List<List<Text>>(), rows = List<Text>()
+  size = rng.between(3, 5)
+  crowded = rng.below(size)
+  for role in 0..size {
+    title = "S{role % shows},R{role}"
+    var parts: List<Text> = ["P{role},{title},9"]
+    if rng.chance(0.8) { parts.push("P{role + 1},{title},-1") }
+    if role == crowded {
+      for swing in 0..rng.between(6, 12) { parts.push("Swing {swing},{title},-1") }
+    }
+
+    roles.push(parts)
+    rows.push("0,10:00,11:00,{title},P{role}")
+  }
+
+  rng.shuffle(edit roles)
+  world(roles.flatten(), rows, "P0,{time.Date.from_day_number(0)},")
+}
