@@ -127,7 +127,8 @@ Only tested:
   four that are on at once. So is which of them go on, and that they fare as they would with the lost
   ones off the schedule.
 - That the suggested rehearsals protect the most shows, against trying every choice in small parks,
-  including two or three shows at once with up to twelve roles, on one day and on several.
+  including two or three shows at once with up to twelve roles, on one day and on several, and one
+  show by itself with many understudies.
 - That the report's last tally comes true, by carrying out its rehearsals and swaps over a week in
   small drawn parks, with the lost shows called off. Shows may fare better than it says where they
   overlap in a chain or across midnight, or a role isn't cast in the schedule.

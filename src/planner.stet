@@ -2,7 +2,8 @@
 //
 // Taking the best rehearsal one at a time would miss a show that needs two or three before it gains
 // anything. So this finds each show's best set of each size, and then shares the limit out among
-// the shows. Where shows overlap they compete for people, so it goes on to search them together.
+// the shows. That can miss a set whose first steps look no better than others, or one that spans
+// shows which compete for people, so it goes on to search all the shows together.
 // Every plan is judged by following it through the whole schedule.
 import parallel
 import ./exhaustive
@@ -20,9 +21,15 @@ pub fn best_plan(outlook: Outlook, max_rehearsals: Size) -> Forecast {
   }
 
   by_show = tidied(outlook, show_by_show(outlook, max_rehearsals))
-  if outlook.blocks.all(block => block.showings.size == 1) { return by_show }
-
+  if by_show.risk.not_safe == 0 { return by_show }
   joint = together(outlook, by_show, max_rehearsals) else return by_show
+
+  // Where no shows overlap, the first plan stands unless another saves a show or makes one safe.
+  if outlook.blocks.all(block => block.showings.size == 1)
+      and (joint.risk.uncovered, joint.risk.not_safe)
+        >= (by_show.risk.uncovered, by_show.risk.not_safe) {
+    return by_show
+  }
 
   // Rehearsals that are left over may still give some role a spare.
   tidied(outlook, with_swaps(outlook, with_rehearsals(outlook, joint, max_rehearsals)))

@@ -79,8 +79,8 @@ pub fn sick_call(
 }
 
 // Three to five roles today, shared out among one to three shows that are on at once. The first
-// role's regular is sick. Most roles have the next one's regular as a lapsed understudy, and one has
-// a crowd of lapsed swings as well. The roles are listed in any order.
+// role's regular is sick. Most roles have the next one's regular as a lapsed understudy, and one
+// has a crowd of lapsed swings as well. The roles are listed in any order.
 pub fn crowded_call(seed: Int, shows: Int) -> World {
   var rng = random.new(seed), roles = List<List<Text>>(), rows = List<Text>()
   size = rng.between(3, 5)
