@@ -133,6 +133,23 @@ test "a correction needs --amend, and is listed" with scenarios {
   })
 }
 
+test "an old copy of the log doesn't bring back a rehearsal that was canceled" with scenarios {
+  with_park(() => {
+    row = "10,2027-01-02,rehearsal,completed,Ben,Pirate Cove,Mate,C1"
+    _ = printed("update park")
+    write_file("park/log.csv", empty_log + row.replace("completed", each("canceled", "stopped")))
+    _ = printed("update park --amend")
+    saved = read_file("park/memory.json")
+
+    write_file("park/log.csv", empty_log + row)
+    result = run_command("--today 2027-01-07 update park")
+    expect result.exit_code == 1 and result.stderr.contains("id 10 is remembered with other")
+    expect read_file("park/memory.json") == saved
+    expect section(printed("update park --amend"), "Corrections")
+      == ["Entry 10 is now as log.csv has it"]
+  })
+}
+
 test "a damaged memory is left as it is" with scenarios {
   with_park(() => {
     write_file("park/memory.json", "")
