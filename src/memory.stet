@@ -41,12 +41,11 @@ pub fn Note.applies_to(self, show: Str, role: Str) -> Bool {
   @show == show and (@role is none or @role == role)
 }
 
-// Every row is still there, and unless it `may_amend`, each completed entry and each note is as it
-// was.
+// Every row is still there, and unless it `may_amend`, only an entry that was just planned has
+// changed.
 pub spec fn keeps_rows(was: Memory, now: Memory, may_amend: Bool) -> Bool {
   (every id, entry in was.entries {
-    now.entries.has(id)
-      and (may_amend or entry.status != :completed or now.entries.get(id) == entry)
+    now.entries.has(id) and (may_amend or entry.status == :planned or now.entries.get(id) == entry)
   })
     and every id, note in was.notes {
       now.notes.has(id) and (may_amend or now.notes.get(id) == note)
@@ -60,13 +59,19 @@ pub type Outcome = kept | amended | contradicts
 pub fn Memory.keep_entry(edit self, id: Str, entry: Entry, may_amend: Bool) -> Outcome {
   claim every known, before in old @entries {
     @entries.has(known)
-      and if before.status == :completed and not (may_amend and known == id) {
+      and if before.status != :planned and not (may_amend and known == id) {
         @entries.get(known) == before
       }
   }
 
   claim if result != :contradicts { @entries.get(id) == entry }
   claim if may_amend or not (old @entries).has(id) { result != :contradicts }
+
+  // Whatever is put in the place of something that happened is owned up to.
+  claim if (old @entries).get(id) is some(before) {
+    (result == :kept) == (before.status == :planned or before == entry)
+  }
+
   claim identical(@notes, old @notes)
 
   is_rewrite = @entries.get(id) is some(before) and before.status == :completed and before != entry
