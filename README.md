@@ -58,7 +58,8 @@ times like 14:30.
 - **A rehearsal teaches only the changes in its `changes` cell:** their ids, with spaces between
   them, or `all` for every change that was in effect that day.
 - **Rows of log.csv and changes.csv are remembered by their ids,** so you may keep them or clear
-  them out after an update. Back up memory.json if you clear them out.
+  them out after an update. Back up memory.json if you clear them out. Only a `planned` row can be
+  changed without `--amend`.
 - **Deleting a row doesn't undo it.** Correct it under the same id, or set its status to `canceled`
   (for a change, `withdrawn` to `yes`), and run `update --amend`.
 - **If someone calls in sick,** add them to away.csv and run `update` to get the swaps.
@@ -118,8 +119,8 @@ mostly only tested.
   rehearsals, or of an earlier covered show that it cast them in. If they've missed a change, the
   plan has rehearsed them first. That it credits every rehearsal and performance that it should,
   that a rehearsal names the right changes, and which shows it calls safe, are only tested.
-- What an update saves has every row that was remembered, and without `--amend` no completed session
-  or change is altered. That memory.json reads back as it was saved is only tested.
+- What an update saves has every row that was remembered, and without `--amend` only a planned
+  session is altered. That memory.json reads back as it was saved is only tested.
 - Only `update` saves the memory, and only after the report has been written out.
 
 Only tested:

@@ -55,7 +55,7 @@ pub spec fn keeps_rows(was: Memory, now: Memory, may_amend: Bool) -> Bool {
 // `contradicts` means that the row wasn't kept, since it would rewrite what has been recorded.
 pub type Outcome = kept | amended | contradicts
 
-// An entry that isn't completed yet may change freely, as from planned to completed.
+// An entry that's only planned may change freely, as to completed or to another day.
 pub fn Memory.keep_entry(edit self, id: Str, entry: Entry, may_amend: Bool) -> Outcome {
   claim every known, before in old @entries {
     @entries.has(known)
@@ -74,7 +74,7 @@ pub fn Memory.keep_entry(edit self, id: Str, entry: Entry, may_amend: Bool) -> O
 
   claim identical(@notes, old @notes)
 
-  is_rewrite = @entries.get(id) is some(before) and before.status == :completed and before != entry
+  is_rewrite = @entries.get(id) is some(before) and before.status != :planned and before != entry
   if is_rewrite and not may_amend { return :contradicts }
   @entries[id] = entry
   if is_rewrite { :amended } else { :kept }
