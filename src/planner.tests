@@ -570,3 +570,16 @@ test "a show that overlaps no other is saved too, however many rehearsals would 
   expect picks(world(parts, daily("Cove", 10, each(1, 7))), 3)
     == ["A as Captain in Cove", "B as Mate in Cove", "C as Cook in Cove"]
 }
+
+test "a rehearsal after midnight doesn't cost anyone the show before it" {
+  // A's last day is day 0, and Parade links that night's show to the next.
+  park = world(
+    ["A,Cove,Captain,0", "B,Parade,Drummer,9"],
+    ["0,23:00,23:45,Cove,,", "0,23:30,00:30,Parade,,", "1,00:15,01:00,Cove,,"],
+  )
+
+  best = best_plan(park.outlook(), 3)
+  expect advice.rehearsals(park.outlook(), best)
+    == ["By 1970-01-02 00:15, A as Captain in Cove: helps 1 show"]
+  expect best.risk.uncovered == 0
+}
