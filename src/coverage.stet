@@ -31,7 +31,7 @@ spec fn may_take(company: Company, clearances: [Clearance], seat: Seat, performe
     }
 }
 
-fn choices_for(company: Company, clearances: [Clearance], seat: Seat) -> List<Size> {
+pub fn choices_for(company: Company, clearances: [Clearance], seat: Seat) -> List<Size> {
   claim every performer in result { may_take(company, clearances, seat, performer) }
 
   var choices = List<Size>()
@@ -46,14 +46,8 @@ fn choices_for(company: Company, clearances: [Clearance], seat: Seat) -> List<Si
   choices
 }
 
-// Casts the showings that can go on, keeping to `swaps` and then to the planned cast where it can,
-// and tries them with each person absent.
-pub fn assess(
-  company: Company,
-  clearances: [Clearance],
-  block: Block,
-  swaps: [(Size, Size)],
-) -> Assessment {
+// Judges a block by one set of clearances.
+fn assess(company: Company, clearances: [Clearance], block: Block) -> Assessment {
   claim result.covers.size == block.showings.size
   claim result.choices.size == block.seats.size and every at, seat in block.seats {
     every performer in result.choices[at] { may_take(company, clearances, seat, performer) }
@@ -73,10 +67,29 @@ pub fn assess(
     }
   }
 
+  judge(block, block.seats.map(seat => choices_for(company, clearances, seat)), [])
+}
+
+// Casts the showings that can go on, keeping to `swaps` and then to the planned cast where it can,
+// and tries them with each person absent. `choices` lists who may take each seat.
+pub fn judge(block: Block, take choices: List<List<Size>>, swaps: [(Size, Size)]) -> Assessment {
+  claim result.covers.size == block.showings.size and result.choices == choices
+  claim casting.is_sound(block.layout, result.choices, result.cast)
+
   // A lost showing keeps nobody from another, whether as its cast or as its spare.
   claim every at, showing in block.showings {
-    if result.covers[at] == :uncovered {
-      every seat in showing.first_seat..showing.end_seat { result.cast[seat] is none }
+    every seat in showing.first_seat..showing.end_seat {
+      (result.cast[seat] is none) == (result.covers[at] == :uncovered)
+    }
+  }
+
+  claim every at, showing in block.showings {
+    every absent: Size {
+      if casting.without(block.layout, result.choices, result.cast, absent) returns recast {
+        if result.covers[at] == :safe {
+          every seat in showing.first_seat..showing.end_seat { recast[seat] is not none }
+        }
+      }
     }
   }
 
@@ -84,7 +97,6 @@ pub fn assess(
     lineup.loses_none(block, first, result.cast)
   }
 
-  choices = block.seats.map(seat => choices_for(company, clearances, seat))
   together = casting.cast_seats(block.layout, choices, block.wishes())
   cast = lineup.choose(block, choices, together, swaps)
   is_fragile = casting.fragile_seats(block.layout, choices, cast)
@@ -139,7 +151,7 @@ pub fn review(company: Company, clearances: [Clearance], blocks: [Block]) -> Lis
   proved require schedule.are_fully_seated(company, blocks) and schedule.are_apart(blocks)
   claim result.size == blocks.size
   claim every index, block in blocks {
-    result[index].covers == assess(company, clearances, block, []).covers
+    result[index].covers == assess(company, clearances, block).covers
   }
 
   claim every index, block in blocks {
@@ -150,7 +162,7 @@ pub fn review(company: Company, clearances: [Clearance], blocks: [Block]) -> Lis
     }
   }
 
-  blocks.map(block => explain(block, assess(company, clearances, block, [])))
+  blocks.map(block => explain(block, assess(company, clearances, block)))
 }
 
 // Whether a performer is in a covered showing at some time in `span`.

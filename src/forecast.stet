@@ -203,11 +203,29 @@ pub fn Outlook.follow(self, take plan: Plan) -> Forecast {
     invariant every part, it in clearances { @is_earned(plan, assessments, index, part, it) }
     invariant every at, it in assessments { @is_attainable(plan, assessments[..at], it) }
 
-    @rehearse(edit clearances, plan, index)
-    prove every part, it in clearances { @is_earned(plan, assessments, index + 1, part, it) }
+    // A block may run past midnight, so each day's rehearsals wait for that day's seats.
+    var choices = List<List<Size>>(), rehearsed_on: Day? = none
+    for at, seat in block.seats {
+      invariant choices.size == at
+      invariant every part, it in clearances { @is_earned(plan, assessments, index + 1, part, it) }
+      invariant every done in 0..at {
+        every performer in choices[done] {
+          @would_be_cleared(plan, assessments, block.seats[done], performer)
+        }
+      }
+
+      if rehearsed_on != seat.day {
+        @rehearse(edit clearances, plan, index, seat.day)
+        rehearsed_on = seat.day
+      }
+
+      prove every part, it in clearances { @is_earned(plan, assessments, index + 1, part, it) }
+      choices.push(coverage.choices_for(@company, clearances, seat))
+    }
+
     swaps = plan.swaps.filter(swap => swap.place.block == index)
     wishes = swaps.map(swap => (swap.place.seat, swap.performer))
-    found = coverage.explain(block, coverage.assess(@company, clearances, block, wishes))
+    found = coverage.explain(block, coverage.judge(block, choices, wishes))
     prove every at, seat in block.seats {
       every performer in found.choices[at] { @would_be_cleared(plan, assessments, seat, performer) }
     }
@@ -222,20 +240,20 @@ pub fn Outlook.follow(self, take plan: Plan) -> Forecast {
   Forecast { plan, risk: risk_of(assessments), assessments, recasts, shortfall }
 }
 
-// Holds the rehearsals that a plan has for one block.
-fn Outlook.rehearse(self, edit clearances: List<Clearance>, plan: Plan, block: Size) {
+// Holds the rehearsals that a plan has for one block on one day.
+fn Outlook.rehearse(self, edit clearances: List<Clearance>, plan: Plan, block: Size, day: Day) {
   claim clearances.size == old clearances.size
   claim every part, was in old clearances {
     clearances[part] == was
       or (clearances[part].lapse_days == was.lapse_days
-        and clearances[part].renewed is some(day)
+        and clearances[part].renewed == day
         and @rehearses(plan, part, day, block + 1))
   }
 
   for rehearsal in plan.rehearsals {
-    if rehearsal.before.block != block { continue }
+    if rehearsal.before.block != block or @seat(rehearsal.before).day != day { continue }
     clearances[rehearsal.part].record(Session {
-      day: @seat(rehearsal.before).day,
+      day,
       activity: :rehearsal(:named(@syllabus(rehearsal.part))),
       is_completed: true,
     })
