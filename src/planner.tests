@@ -583,3 +583,31 @@ test "a rehearsal after midnight doesn't cost anyone the show before it" {
     == ["By 1970-01-02 00:15, A as Captain in Cove: helps 1 show"]
   expect best.risk.uncovered == 0
 }
+
+test "no rehearsal is spent on a show that has already begun" {
+  parts: List<Text> = ["A,Cove,Captain,-1", "B,Gala,Queen,-1"]
+  rows: List<Text> = ["0,10:00,14:00,Cove,Captain,A", "0,18:00,19:00,Gala,Queen,B"]
+  expect picks(world(parts, rows, hour: 10), 1) == ["A as Captain in Cove"]
+  expect picks(world(parts, rows, hour: 12), each(1, 3)) == ["B as Queen in Gala"]
+}
+
+test "a rehearsal is due before the next show, though one that's linked to it has begun" {
+  park = world(
+    ["A,Cove,Captain,-1", "B,Parade,Drummer,9"],
+    ["0,10:00,13:00,Cove,,", "0,12:00,16:00,Parade,,", "0,15:00,16:00,Cove,,"],
+    hour: 11,
+  )
+
+  expect advice.rehearsals(park.outlook(), best_plan(park.outlook(), 3))
+    == ["By 1970-01-01 15:00, A as Captain in Cove: helps 1 show"]
+}
+
+test "nobody is kept cleared by a show that has already begun" {
+  park = world(
+    ["A,Show,X,9", "B,Show,X,2"],
+    ["0,10:00,13:00,Show,X,A", "0,15:00,16:00,Show,X,A", "5,10:00,11:00,Show,X,A"],
+    hour: 11,
+  )
+
+  expect swap_advice(park) == ["1970-01-01 15:00 B as X in Show instead of A, to keep B cleared"]
+}

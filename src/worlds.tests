@@ -10,8 +10,8 @@ pub data World { company: Company, clearances: List<Clearance>, blocks: List<Blo
 
 // `parts` has a line such as "Ana,Pirates,Captain,4" for each part, with the last day on which it's
 // cleared. `showings` has lines such as "2,10:00,11:00,Pirates,Captain,Ana", which start with a
-// day. `away` has the rows of away.csv.
-pub fn world(parts: [Text], showings: [Text], away: Str = "") -> World {
+// day. `away` has the rows of away.csv, and `hour` is the time today.
+pub fn world(parts: [Text], showings: [Text], away: Str = "", hour: Int = 0) -> World {
   var roles = Set<Text>(), clearances = List<Clearance>()
   for line in parts {
     [_, show, role, last] = line.split(',').list() else panic("a part has four cells")
@@ -35,6 +35,7 @@ pub fn world(parts: [Text], showings: [Text], away: Str = "") -> World {
   blocks = schedule.read(troupe, "date,start,end,show,role,performer\n" + rows.join("\n"), Period {
     first: 0,
     last: 30,
+    minutes_gone: 60 * hour,
   })
 
   World { company: troupe, clearances, blocks }
