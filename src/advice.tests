@@ -22,8 +22,9 @@ fn Slot.when(self) -> Text { "{date(@day())} {(@start % 24).zero_pad(2)}:00" }
 
 fn Slot.overlaps(self, other: Slot) -> Bool { @start < other.end and other.start < @end }
 
-// The slots are in order of their starts. `away` has people and days.
-data Park { book: Diary, parts: List<Who>, slots: List<Slot>, away: List<(Int, Int)> }
+// The slots are in order of their starts, and none has ended by the hour `now`. `away` has people
+// and days.
+data Park { book: Diary, parts: List<Who>, slots: List<Slot>, away: List<(Int, Int)>, now: Int = 0 }
 
 type Timetable = apart | at_once | chained | past_midnight
 
@@ -75,7 +76,12 @@ fn drawn_park(seed: Int, timetable: Timetable, has_blanks: Bool) -> Park {
   }
 
   away = List.filled_by(rng.below(4), _ => (parts[rng.below(parts.size)].person, rng.below(days)))
-  Park { book, parts, slots: slots.sorted_by(it => it.start), away }
+
+  // Half of the runs are in the last hour of one of today's shows, by when most have begun.
+  today = slots.filter(it => it.end <= 24)
+  now = if rng.chance(0.5) and rng.choice(today) is some(slot) { slot.end - 1 } else { 0 }
+  slots.retain(it => it.end > now)
+  Park { book, parts, slots: slots.sorted_by(it => it.start), away, now }
 }
 
 fn Park.write_files(self) {
@@ -99,7 +105,12 @@ fn Park.write_files(self) {
 fn Park.advised(self, limit: Size) -> (Text, List<Cover>) {
   @write_files()
   books = folder.read("park", date(0))
-  period = Period { first: date(0).day_number(), last: date(days - 1).day_number() }
+  period = Period {
+    first: date(0).day_number(),
+    last: date(days - 1).day_number(),
+    minutes_gone: 60 * @now,
+  }
+
   blocks = folder.read_schedule("park", books.company, period)
   outlook = Outlook {
     company: books.company,
@@ -124,6 +135,7 @@ fn Park.carry_out(self, text: Str, foreseen: [Cover]) -> List<List<Opening>> {
   for number, slot in @slots {
     for who in @parts {
       line = tick_off(edit to_do, "By {slot.when()}, {who.title()}") else continue
+      expect slot.start >= @now
       ids = line.cut_last(':').0.cut_text(", with ").1 else ""
       changes = ids.replace(",", "").words().map(id => copy id)
       book.log.push(Logged { day: slot.day(), who, is_rehearsal: true, changes })
@@ -133,7 +145,8 @@ fn Park.carry_out(self, text: Str, foreseen: [Cover]) -> List<List<Opening>> {
     for role, planned in slot.cast {
       var opening = Opening { slot, named: planned, able: [] }
       for who in @parts.filter(it => it.show == slot.show and it.role == role) {
-        if tick_off(edit to_do, "{slot.when()} {who.title()}") is not none {
+        if tick_off(edit to_do, "{slot.when()} {who.title()}") is some(line) {
+          expect slot.start >= @now or not line.contains("to keep")
           opening.named = who.person
         }
 
