@@ -49,7 +49,8 @@
   midnight, and belongs to the day that it starts. No time is allowed for changing between shows.
 - Only those whom performers.csv lists for a role are suggested for it. A suggested rehearsal is for
   one person in one role, and is taken to be held on its deadline's day.
-- A suggested rehearsal is due before the first show that counts on it.
+- A suggested rehearsal is due before the first show that counts on it. A show that has begun counts
+  on none, and nobody is put on in it just to keep them cleared.
 - Where shows overlap across midnight, the suggestions don't count on one before midnight to keep
   someone cleared for one after it. That errs toward a warning.
 - Plans are ranked by fewest shows not covered, then most safe shows, then fewest open roles and

@@ -71,9 +71,7 @@ pub fn Aim.new(company: Company, block: Block, choices: [List<Size>], covers: [C
 fn learners_for(company: Company, seat: Seat, choices: [Size]) -> List<Learner> {
   company.roles[seat.role].parts
     .map(part => Learner { part, performer: company.parts[part].performer })
-    .filter(
-      it => not choices.has(it.performer) and not company.performers[it.performer].is_away(seat.day)
-    )
+    .filter(it => not choices.has(it.performer) and seat.allows_rehearsal(company, it.performer))
 }
 
 // With no bottleneck an aim can still be missed, as other showings may get the people first.

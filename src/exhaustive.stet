@@ -36,7 +36,7 @@ fn possible_rehearsals(outlook: Outlook) -> List<Rehearsal> {
     for at, seat in block.seats {
       for part in company.roles[seat.role].parts {
         if not outlook.clearances[part].is_cleared(seat.day)
-            and not company.performers[company.parts[part].performer].is_away(seat.day) {
+            and seat.allows_rehearsal(company, company.parts[part].performer) {
           rehearsal = Rehearsal { part, before: Place { block: index, seat: at } }
           _ = first_seats.get_or_insert((index, part), rehearsal)
         }

@@ -70,11 +70,13 @@ pub fn Forecast.rank(self) -> (Risk, Int) { (@risk, @recasts) }
 
 pub fn Outlook.seat(self, place: Place) -> Seat { @blocks[place.block].seats[place.seat] }
 
-// A forecast counts on a rehearsal throughout its block, so it's due before the role's first seat
-// there that day.
+// A forecast counts on a rehearsal for all of that day's seats in its block that haven't begun, so
+// it's due before the role's first.
 pub fn Outlook.deadline(self, rehearsal: Rehearsal) -> Span {
   claim every seat in @blocks[rehearsal.before.block].seats {
-    if seat.role == @seat(rehearsal.before).role and seat.day == @seat(rehearsal.before).day {
+    if seat.role == @seat(rehearsal.before).role
+        and seat.day == @seat(rehearsal.before).day
+        and not seat.has_begun {
       result.start <= seat.span.start
     }
   }
@@ -82,6 +84,7 @@ pub fn Outlook.deadline(self, rehearsal: Rehearsal) -> Span {
   wanted = @seat(rehearsal.before)
   var first = wanted.span
   for seat in @blocks[rehearsal.before.block].seats {
+    if seat.has_begun { continue }
     if seat.role == wanted.role and seat.day == wanted.day and seat.span.start < first.start {
       first = seat.span
     }
@@ -203,7 +206,8 @@ pub fn Outlook.follow(self, take plan: Plan) -> Forecast {
     invariant every part, it in clearances { @is_earned(plan, assessments, index, part, it) }
     invariant every at, it in assessments { @is_attainable(plan, assessments[..at], it) }
 
-    // A block may run past midnight, so each day's rehearsals wait for that day's seats.
+    // Each day's rehearsals wait for that day's first seat that hasn't begun, since a block may
+    // be under way or run past midnight.
     var choices = List<List<Size>>(), rehearsed_on: Day? = none
     for at, seat in block.seats {
       invariant choices.size == at
@@ -214,7 +218,7 @@ pub fn Outlook.follow(self, take plan: Plan) -> Forecast {
         }
       }
 
-      if rehearsed_on != seat.day {
+      if rehearsed_on != seat.day and not seat.has_begun {
         @rehearse(edit clearances, plan, index, seat.day)
         rehearsed_on = seat.day
       }

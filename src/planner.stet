@@ -120,7 +120,7 @@ fn chances(outlook: Outlook, current: Forecast, rehearsal: Rehearsal) -> List<Sw
   for index, block in outlook.blocks[..rehearsal.before.block] {
     found = current.assessments[index]
     for at, seat in block.seats {
-      if seat.role != part.role or needed_on - seat.day > lapse_days { continue }
+      if seat.role != part.role or seat.has_begun or needed_on - seat.day > lapse_days { continue }
       place = Place { block: index, seat: at }
       if found.covers[block.showing_of(at)] == :uncovered
           or not found.choices[at].has(part.performer)
@@ -210,7 +210,7 @@ fn worth_trying(outlook: Outlook, current: Forecast, show: Size) -> List<Rehears
       is_for_lost = found.covers[block.showing_of(at)] == :safe and not found.covers.has(:fragile)
       for part in role.parts {
         performer = company.parts[part].performer
-        if found.choices[at].has(performer) or company.performers[performer].is_away(seat.day) {
+        if found.choices[at].has(performer) or not seat.allows_rehearsal(company, performer) {
           continue
         }
 
@@ -255,7 +255,7 @@ fn with_late_deadlines(outlook: Outlook, take start: Forecast) -> Forecast {
     for index in rehearsal.before.block + 1..outlook.blocks.size {
       seats = outlook.blocks[index].seats
       at = seats.find_where(seat => seat.role == part.role) else continue
-      if outlook.company.performers[part.performer].is_away(seats[at].day) { continue }
+      if not seats[at].allows_rehearsal(outlook.company, part.performer) { continue }
 
       put_off = Rehearsal { ..rehearsal, before: Place { block: index, seat: at } }
       if current.plan.rehearsals.has(put_off) { break }

@@ -140,7 +140,7 @@ fn first_needed(outlook: Outlook, current: Forecast, part: Size, block: Size) ->
   for at, seat in outlook.blocks[block].seats {
     if seat.role == role
         and not current.assessments[block].choices[at].has(performer)
-        and not outlook.company.performers[performer].is_away(seat.day) {
+        and seat.allows_rehearsal(outlook.company, performer) {
       return Rehearsal { part, before: Place { block, seat: at } }
     }
   }

@@ -8,7 +8,12 @@ import ./sheet { Row }
 const minutes_per_day = 24 * 60
 
 // One role in one showing.
-pub data Seat { role: Size, day: Day, span: Span, planned: Size? }
+pub data Seat { role: Size, day: Day, span: Span, planned: Size?, has_begun: Bool }
+
+// Whether someone could be got ready for a seat, if they aren't cleared for it.
+pub fn Seat.allows_rehearsal(self, company: Company, performer: Size) -> Bool {
+  not @has_begun and not company.performers[performer].is_away(@day)
+}
 
 // One performance of a show. Its seats are `first_seat..end_seat` of its block.
 pub data Showing { show: Size, day: Day, span: Span, first_seat: Size, end_seat: Size }
@@ -28,7 +33,7 @@ pub type Block {
   }
 
 // A showing while its rows are being read. `planned` goes from a role to its performer.
-data Draft { show: Size, day: Day, span: Span, planned: Map<Size, Size> = Map() }
+data Draft { show: Size, day: Day, span: Span, has_begun: Bool, planned: Map<Size, Size> = Map() }
 
 // The days to look at. Showings that ended by `minutes_gone` into the first day are over.
 pub data Period { first: Day, last: Day, minutes_gone: Int = 0 }
@@ -66,6 +71,7 @@ pub spec fn are_apart(blocks: [Block]) -> Bool {
 pub fn read(company: Company, text: Str, period: Period) -> List<Block> {
   claim if succeeds { are_fully_seated(company, result) and are_apart(result) }
 
+  now = period.first * minutes_per_day + period.minutes_gone
   var drafts = Map<(Int, Size), Draft>()
   sheet.each_row(
     "schedule.csv",
@@ -76,8 +82,9 @@ pub fn read(company: Company, text: Str, period: Period) -> List<Block> {
       if not period.first <= day <= period.last { return }
       show = company.show_in(row)
       span = span_in(row, day)
-      if span.end <= period.first * minutes_per_day + period.minutes_gone { return }
-      edit draft = drafts.get_or_insert((span.start, show), Draft { show, day, span })
+      if span.end <= now { return }
+      has_begun = span.start < now
+      edit draft = drafts.get_or_insert((span.start, show), Draft { show, day, span, has_begun })
       if draft.span != span {
         fail row.problem("an earlier row gives this show another end")
       }
@@ -160,7 +167,13 @@ fn block_of(company: Company, drafts: [Draft]) -> Block {
   for draft in drafts {
     first_seat = seats.size
     for role in company.shows[draft.show].roles {
-      seats.push(Seat { role, day: draft.day, span: draft.span, planned: draft.planned.get(role) })
+      seats.push(Seat {
+        role,
+        day: draft.day,
+        span: draft.span,
+        planned: draft.planned.get(role),
+        has_begun: draft.has_begun,
+      })
     }
 
     showings.push(Showing {

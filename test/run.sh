@@ -19,13 +19,15 @@ for zone in EAST-14 WEST+12; do
 done
 grep -q 'not cleared: last renewed 2001-01-01' out
 
-# In a zone where it's now about noon, the morning's show is over and the evening's is to come.
+# In a zone where it's now about noon, the morning's show is over, the next is too far along
+# to rehearse for, and the evening's is to come.
 zone="NOON$(date -u +%H | awk '{ print $1 - 12 }')"
 today=$(TZ=$zone date +%F)
 echo "date,start,end,show,role,performer
 $today,09:00,10:00,Parade,Drummer,Ana
+$today,11:00,15:00,Parade,Drummer,Ana
 $today,18:00,19:00,Parade,Drummer,Ana" > park/schedule.csv
 TZ=$zone "$PROGRAM" update park > out
-grep -q '0 safe, 0 fragile, 1 not covered' out
+grep -q '0 safe, 0 fragile, 2 not covered' out
 grep -q "By $today 18:00, Ana as Drummer in Parade: helps 1 show" out
 test -s park/memory.json
