@@ -229,6 +229,29 @@ test "someone can't cover two shows that overlap" with scenarios {
   })
 }
 
+// Eli is the only Stowaway and the only Jester who can go on around the midnight before 2027-01-17.
+fn add_midnight_shows(gala_starts: Str) {
+  add_rows("log.csv", "18,2027-01-07,rehearsal,completed,Eli,Pirate Cove,Stowaway,")
+  write_file(
+    "park/schedule.csv",
+    """
+      date,start,end,show,role,performer
+      2027-01-16,23:30,00:30,Pirate Cove,Stowaway,Eli
+      2027-01-17,{gala_starts},01:00,Ice Gala,Queen,Fay
+      """,
+  )
+}
+
+test "someone who's still on in last night's show can't cover one after midnight" with scenarios {
+  with_park(() => {
+    add_midnight_shows(gala_starts: "00:15")
+    text = printed("update park", each("2027-01-16", "2027-01-17"))
+    expect section(text, "Shows that can't be cast") == [
+      "2027-01-17 00:15 Jester in Ice Gala: Hal isn't cleared, Eli is needed as Stowaway in Pirate Cove",
+    ]
+  })
+}
+
 const outcome = "If that's done, and the shows go on as cast"
 
 test "--rehearsals limits the suggestions, and what's left over is listed" with scenarios {
