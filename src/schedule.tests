@@ -48,6 +48,37 @@ test "a showing is left out once it has ended" {
   expect blocks_of("2027-01-07,10:00,11:00,Parade,,", minutes_gone: 660).is_empty()
 }
 
+type Hour = Int where 0 <= it <= 23
+type Length = Int where 1 <= it <= 23
+data Drawn { is_yesterday: Bool, start: Hour, length: Length }
+
+// In hours since the start of today.
+fn Drawn.hours(self) -> (Int, Int) {
+  start = if @is_yesterday { @start - 24 } else { @start }
+  (start, start + @length)
+}
+
+test "each show of today that hasn't ended is cast with every other that's on with it from now on" (
+  drawn: [Drawn; 2],
+  now: Hour,
+) {
+  rows = List.filled_by(2, show => {
+    it = drawn[show]
+    date = if it.is_yesterday { "2027-01-06" } else { "2027-01-07" }
+    "{date},{it.start}:00,{(it.start + it.length) % 24}:00,{["Pirates", "Parade"][show]},,"
+  })
+
+  blocks = blocks_of(rows.join("\n"), 60 * now)
+  for show, it in drawn {
+    (start, end) = it.hours()
+    if it.is_yesterday or end <= now { continue }
+    block = blocks.first_where(found => found.showings.any(showing => showing.show == show))
+    (other_start, other_end) = drawn[1 - show].hours()
+    is_shared = max(max(start, other_start), now) < min(end, other_end)
+    expect block?.showings.size == if is_shared { 2 } else { 1 }
+  }
+}
+
 fn complaint(row: Str) -> Text {
   _ = blocks_of("2027-01-07,10:00,11:00,Pirates,Mate,Ben\n2027-01-07,{row}") catch e {
     return e.message
