@@ -47,6 +47,8 @@
 - Amending a change doesn't make anyone learn it again, so new staging needs a new id.
 - Today's shows are left out once they've ended. A show whose end is earlier than its start runs past
   midnight, and belongs to the day that it starts. No time is allowed for changing between shows.
+- Last night's shows that are still on are cast and counted too, if one of them overlaps one of
+  today's. One is taken to be over once someone has been renewed in that show today.
 - Only those whom performers.csv lists for a role are suggested for it. A suggested rehearsal is for
   one person in one role, and is taken to be held on its deadline's day.
 - A suggested rehearsal is due before the first show that counts on it. A show that has begun counts

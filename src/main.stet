@@ -8,6 +8,7 @@ import ./folder
 import ./forecast { Outlook }
 import ./memory
 import ./planner
+import ./readiness
 import ./report
 import ./schedule { Period }
 import ./sheet
@@ -64,6 +65,7 @@ fn update(place: Path, now: Now, options: Update) {
     first: now.date.day_number(),
     last: last.day_number(),
     minutes_gone: now.minutes_gone,
+    renewed_shows: readiness.shows_renewed(books.company, books.clearances, now.date.day_number()),
   }
 
   blocks = folder.read_schedule(place, books.company, period)

@@ -252,6 +252,20 @@ test "someone who's still on in last night's show can't cover one after midnight
   })
 }
 
+test "last night's show is left out if it overlaps none, or has been put on again" with scenarios {
+  with_park(() => {
+    is_played_since = each(false, true)
+    add_midnight_shows(gala_starts: if is_played_since { "00:15" } else { "00:30" })
+    if is_played_since {
+      add_rows("log.csv", "19,2027-01-17,performance,completed,Eli,Pirate Cove,Stowaway,")
+    }
+
+    text = printed("update park", "2027-01-17")
+    expect text.lines()[0].ends_with(": 0 safe, 1 fragile, 0 not covered")
+    expect not text.contains("23:30")
+  })
+}
+
 const outcome = "If that's done, and the shows go on as cast"
 
 test "--rehearsals limits the suggestions, and what's left over is listed" with scenarios {

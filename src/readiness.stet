@@ -141,6 +141,13 @@ fn changes_for(memory: Memory, key: PartKey) -> List<Change> {
   changes.sorted_by(change => change.first_day)
 }
 
+// The shows in which someone was renewed today. Their clearance no longer tells of yesterday.
+pub fn shows_renewed(company: Company, clearances: [Clearance], today: Day) -> List<Size> {
+  company.roles
+    .filter(role => role.parts.any(part => clearances[part].renewed == today))
+    .map(role => role.show)
+}
+
 spec fn has_lapsed(clearance: Clearance, today: time.Date) -> Bool {
   (clearance.renewed is not none or clearance.last_played is not none)
     and not clearance.is_cleared(today.day_number())

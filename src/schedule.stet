@@ -35,8 +35,9 @@ pub type Block {
 // A showing while its rows are being read. `planned` goes from a role to its performer.
 data Draft { show: Size, day: Day, span: Span, has_begun: Bool, planned: Map<Size, Size> = Map() }
 
-// The days to look at. Showings that ended by `minutes_gone` into the first day are over.
-pub data Period { first: Day, last: Day, minutes_gone: Int = 0 }
+// The days to look at. Showings that ended by `minutes_gone` into the first day are over. So are
+// the night before's of the `renewed_shows`, which have been played or rehearsed since.
+pub data Period { first: Day, last: Day, minutes_gone: Int = 0, renewed_shows: List<Size> = [] }
 
 // A showing has one seat for each of its show's roles, on its own day and at its own time.
 spec fn seats_every_role(company: Company, seats: [Seat], showing: Showing) -> Bool {
@@ -67,7 +68,8 @@ pub spec fn are_apart(blocks: [Block]) -> Bool {
   }
 }
 
-// Reads the period's showings. The rows for other days only need a valid date.
+// Reads the period's showings, and the night before's if they're still on with one of those. The
+// other rows only need a valid date.
 pub fn read(company: Company, text: Str, period: Period) -> List<Block> {
   claim if succeeds { are_fully_seated(company, result) and are_apart(result) }
 
@@ -79,8 +81,10 @@ pub fn read(company: Company, text: Str, period: Period) -> List<Block> {
     ["date", "start", "end", "show", "role", "performer"],
     row => {
       day = row.date("date").day_number()
-      if not period.first <= day <= period.last { return }
+      is_from_last_night = day == period.first - 1 and ends_after(row, day, now)
+      if not is_from_last_night and not period.first <= day <= period.last { return }
       show = company.show_in(row)
+      if is_from_last_night and period.renewed_shows.has(show) { return }
       span = span_in(row, day)
       if span.end <= now { return }
       has_begun = span.start < now
@@ -100,7 +104,19 @@ pub fn read(company: Company, text: Str, period: Period) -> List<Block> {
     },
   )
 
-  into_blocks(company, drafts.values().sorted_by(draft => (draft.span.start, draft.show)))
+  last_night = drafts.values().filter(draft => draft.day < period.first)
+  var wanted = drafts.values().filter(draft => draft.day >= period.first)
+  if last_night.any(late => wanted.any(it => it.span.overlaps(late.span))) {
+    wanted.extend(last_night)
+  }
+
+  into_blocks(company, wanted.sorted_by(draft => (draft.span.start, draft.show)))
+}
+
+// Past rows needn't have valid times. No run can have put on a show without them.
+fn ends_after(row: Row, day: Day, minute: Int) -> Bool {
+  span = span_in(row, day) catch _ { return false }
+  span.end > minute
 }
 
 // An end that's earlier than the start is on the next day.

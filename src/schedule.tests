@@ -41,6 +41,7 @@ test "showings are in one block if overlaps link them, even past midnight" {
 
 test "rows outside the days asked for are skipped" {
   expect starts("2027-01-06,10:00,11:00,Closed Show,,\n2027-01-09,10:00,11:00,Parade,,").is_empty()
+  expect starts("2027-01-06,late,,Closed Show,,").is_empty()
 }
 
 test "a showing is left out once it has ended" {
