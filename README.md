@@ -115,10 +115,11 @@ mostly only tested.
   that comes out whole when all are first cast together is in that cast.
 - A plan never has more rehearsals than `--rehearsals`, and its forecast would rank worse without
   any one of them. Forecasts rank as NOTES.md says, by counts that match their shows and roles.
-- A forecast only casts someone within their role's limit of a real renewal, of one of the plan's
-  rehearsals, or of an earlier covered show that it cast them in. If they've missed a change, the
-  plan has rehearsed them first. That it credits every rehearsal and performance that it should,
-  that a rehearsal names the right changes, and which shows it calls safe, are only tested.
+- A forecast only casts someone who isn't away, and is within their role's limit of a real renewal,
+  of one of the plan's rehearsals, or of an earlier covered show that it cast them in. If they've
+  missed a change, the plan rehearses them. That it credits every rehearsal and performance that it
+  should, that a rehearsal names the right changes and comes in time, and which shows it calls safe,
+  are only tested.
 - What an update saves has every row that was remembered, and without `--amend` only a planned
   session is altered. That memory.json reads back as it was saved is only tested.
 - Only `update` saves the memory, and only after the report has been written out.

@@ -159,7 +159,7 @@ spec fn Outlook.is_earned(
     and (later.unlearned == now.unlearned or any day: Day { @rehearses(plan, part, day, end) })
 }
 
-// Someone would be cleared for a seat in the block that comes after those `played`.
+// Someone would be cleared for a seat in the block that comes after those `played`, and isn't away.
 spec fn Outlook.would_be_cleared(
   self,
   plan: Plan,
@@ -169,6 +169,8 @@ spec fn Outlook.would_be_cleared(
 ) -> Bool {
   any part, now in @clearances {
     @company.parts.get(part) == Part { performer, role: seat.role }
+      and @company.performers.get(performer) is some(person)
+      and (every absence in person.away { seat.day < absence.first or absence.last < seat.day })
       and (any day: Day {
         0 <= seat.day - day <= now.lapse_days
           and @is_renewal(plan, played, played.size + 1, part, day)
