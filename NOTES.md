@@ -1,12 +1,23 @@
 # Notes
 
 ## Open questions about the spec
+- **May a lost show decide which of two others goes on?** It can today, which strains rule 8. Say
+  that Ben is planned for a lost show at 10:50 and for Gala at 11:15, and is all that Parade has at
+  11:00. Parade goes on, as the earlier start, but with the lost show off the schedule Gala would.
+  That follows the rule for shows that compete, and can even leave one show on in place of two. The
+  alternative is to set aside, before the first cast, each show that can't be cast even alone.
+- **Does rule 7 cover a lapse that's mended before the next run?** Taken as no. So if someone goes on
+  uncleared and then rehearses, both between two runs, no report says so. The alternative is to list
+  each newly logged performance that didn't count.
+- **Should a park without overlaps get a better plan beyond the promised limit too?** Taken as yes,
+  if fewer shows are lost, or as few and more are safe. The alternative is to do so only for one time
+  of day, which is all that rule 9 needs, and leave the others' answers as they were.
 - **Does "one time of day" cover that time on several days?** Taken as yes, as far as can be done in
   seconds. Each rehearsal's day is then a choice too, so the best plan is only certain for one day,
   or for a few parts over several. README.md says what can be missed.
 - **Is a rehearsal "needed" if it only fills a role in a show that stays lost, or gives a spare to a
-  role in one that stays fragile?** Taken as yes, since plans rank as they did, and parks without
-  overlaps keep their answers. Saving a show, or making one safe, comes first.
+  role in one that stays fragile?** Taken as yes, since plans rank by those too. Saving a show, or
+  making one safe, comes first.
 
 ## Rules that must always hold
 1. Only a performance or a rehearsal that was completed renews my clearance.
@@ -42,9 +53,11 @@
 - Someone who has never played or rehearsed a role has no lapse and no missed changes in it.
 - A new row is refused if it names anyone or anything unknown, or is completed on a future date. A
   row that's already remembered may name people and shows that are gone.
-- Names ignore case and extra spaces, but ids don't ignore case. To rename someone, change their log
-  rows too and use `--amend`, or they start with no history.
-- Amending a change doesn't make anyone learn it again, so new staging needs a new id.
+- Names ignore case and extra spaces, but ids don't ignore case. A no-break space inside a name makes
+  it another name. To rename someone, change their log rows too and use `--amend`, or they start with
+  no history.
+- Amending a change's note doesn't make anyone learn it again, so new staging needs a new id. If its
+  date is moved past a rehearsal of `all`, that rehearsal no longer taught it.
 - Today's shows are left out once they've ended. A show whose end is earlier than its start runs past
   midnight, and belongs to the day that it starts. No time is allowed for changing between shows.
 - Last night's shows that are still on are cast and counted too, if one of them overlaps one of
@@ -52,7 +65,7 @@
 - Only those whom performers.csv lists for a role are suggested for it. A suggested rehearsal is for
   one person in one role, and is taken to be held on its deadline's day.
 - A suggested rehearsal is due before the first show that counts on it. A show that has begun counts
-  on none, and nobody is put on in it just to keep them cleared.
+  on none, and nobody is put on in it just to keep them cleared. Its other swaps are still listed.
 - Where shows overlap across midnight, the suggestions don't count on one before midnight to keep
   someone cleared for one after it. That errs toward a warning.
 - Plans are ranked by fewest shows not covered, then most safe shows, then fewest open roles and

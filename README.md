@@ -133,7 +133,9 @@ Only tested:
   show by itself with many understudies.
 - That the report's last tally comes true, by carrying out its rehearsals and swaps over a week in
   small drawn parks, with the lost shows called off. Shows may fare better than it says where they
-  overlap in a chain or across midnight, or a role isn't cast in the schedule.
+  overlap in a chain or across midnight, or a role isn't cast in the schedule. Some of those runs
+  are in the middle of a show, and ask for no rehearsal in the past.
+- That a show which is still on from last night is cast along with those that it overlaps.
 - That each run prints just the new lapses and missed changes that a plain calendar gives, over
   drawn seasons of 20 runs, with late entries, corrections, cleared-out files and runs that fail.
 - That a show which can't be saved doesn't cost its neighbor a rehearsal or a swap, in parks of two
