@@ -1,23 +1,11 @@
 # Notes
 
 ## Open questions about the spec
-- **May a lost show decide which of two others goes on?** It can today, which strains rule 8. Say
-  that Ben is planned for a lost show at 10:50 and for Gala at 11:15, and is all that Parade has at
-  11:00. Parade goes on, as the earlier start, but with the lost show off the schedule Gala would.
-  That follows the rule for shows that compete, and can even leave one show on in place of two. The
-  alternative is to set aside, before the first cast, each show that can't be cast even alone.
-- **Does rule 7 cover a lapse that's mended before the next run?** Taken as no. So if someone goes on
-  uncleared and then rehearses, both between two runs, no report says so. The alternative is to list
-  each newly logged performance that didn't count.
-- **Should a park without overlaps get a better plan beyond the promised limit too?** Taken as yes,
-  if fewer shows are lost, or as few and more are safe. The alternative is to do so only for one time
-  of day, which is all that rule 9 needs, and leave the others' answers as they were.
-- **Does "one time of day" cover that time on several days?** Taken as yes, as far as can be done in
-  seconds. Each rehearsal's day is then a choice too, so the best plan is only certain for one day,
-  or for a few parts over several. README.md says what can be missed.
-- **Is a rehearsal "needed" if it only fills a role in a show that stays lost, or gives a spare to a
-  role in one that stays fragile?** Taken as yes, since plans rank by those too. Saving a show, or
-  making one safe, comes first.
+- **Is an uncleared performance reported if its performer or role is no longer listed?** Taken as
+  yes, by rule 13. Its line comes last, and a name that's gone is in lower case, as it's remembered.
+  A role that's gone has no limit, so only a missed change or no rehearsal at all counts there.
+- **Is a reported performance news again if `--amend` changes its date, performer or role?** Taken as
+  yes, since the stage manager was told something else.
 
 ## Rules that must always hold
 1. Only a performance or a rehearsal that was completed renews my clearance.
@@ -27,12 +15,19 @@
    who is in no other covered show at that time.
 5. A show is called safe only if it could still be cast with any one person absent.
 6. What has been recorded is never forgotten or changed unless the stage manager asks for that.
-7. The stage manager is told of every lapse, even if a run fails halfway.
+7. The stage manager is told of every lapse, even if a run fails halfway. One that begins and is
+   mended between two runs, with no performance during it, needn't be reported.
 8. A show that can't go on never costs another show its cast or its spare.
 9. Within the limit that README.md gives for suggestions, no show is left lost where another choice
    of rehearsals would leave fewer lost.
 10. Every suggested rehearsal is needed for what the report promises, and there are never more than
     I have time for.
+11. Within the limit that README.md gives for chains, a show is not covered only if it can't be cast
+    along with the shows that are covered.
+12. Taking a show that can't be cast even alone off the schedule never changes which others are
+    covered or safe on today's clearances.
+13. The stage manager is told of every performance given without clearance, even if a run fails
+    halfway.
 
 ## Other rules
 - Someone is still cleared on the last day of their role's limit.
@@ -46,10 +41,11 @@
 - On one day, a rehearsal is taken to come before the performances.
 - Clearances are worked out afresh from the whole history on each run. So a late entry, a backdated
   change or a new `lapse_days` also decides which earlier performances counted.
-- A lapse is new in every run on the day that it's first reported. After that `status` shows it. One
-  that begins and is mended between two runs isn't reported. A lapse is new again if a correction or
-  a late entry shows that the person was cleared when it was reported or since, or changes which
-  session last cleared them.
+- A lapse is new in every run on the day that it's first reported. After that `status` shows it. A
+  lapse is new again if a correction or a late entry shows that the person was cleared when it was
+  reported or since, or changes which session last cleared them.
+- An uncleared performance is listed in every run on the day that it's first reported, and on no
+  later day, even if one correction excuses it and another takes that back.
 - Someone who has never played or rehearsed a role has no lapse and no missed changes in it.
 - A new row is refused if it names anyone or anything unknown, or is completed on a future date. A
   row that's already remembered may name people and shows that are gone.
@@ -71,6 +67,8 @@
 - Plans are ranked by fewest shows not covered, then most safe shows, then fewest open roles and
   fewest fragile ones. Swaps are tried first, and don't count toward `--rehearsals`. The roles of a
   show that overlaps others, and is lost under both of two plans, only break a tie between them.
+- A rehearsal counts as needed even if it only fills a role in a show that stays lost, or gives a
+  spare to a role in one that stays fragile.
 - A suggested rehearsal may save one show at the cost of another that only goes on today by
   borrowing its people.
 - A swap that only keeps someone cleared for a lost show is suggested just if that show overlaps no
