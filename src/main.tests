@@ -1214,3 +1214,162 @@ test "two rehearsals in one show can save it with a person whom its neighbor can
 
   expect_report(parts, showings, ["Cy"], expected)
 }
+
+test "staggered shows all go on if there's a cast for them" with scenarios {
+  parts: List<Text> = [
+    "Ana,Pirate Cove,Captain,2027-01-02",
+    "Ben,Pirate Cove,Captain,2027-01-02",
+    "Dee,Ice Gala,Queen,2027-01-02",
+    "Ana,Ice Gala,Queen,2027-01-02",
+    "Ben,Ice Gala,Queen,2027-01-02",
+    "Ben,Ice Gala,Jester,2027-01-02",
+    "Cy,Ice Gala,Jester,2027-01-02",
+    "Cy,Parade,Drummer,2027-01-02",
+    "Ana,Parade,Drummer,2027-01-02",
+  ]
+  showings: List<Text> = [
+    "10:00,10:30,Pirate Cove,Captain,Ana",
+    "10:20,10:50,Ice Gala,Queen,Dee",
+    "10:20,10:50,Ice Gala,Jester,Ben",
+    "10:40,11:10,Parade,Drummer,Cy",
+  ]
+  expected = """
+    Shows from 2027-01-09 to 2027-01-22, on today's clearances: 0 safe, 3 fragile, 0 not covered
+
+    New lapses
+      None
+
+    Missed changes
+      None
+
+    Fragile roles
+      Captain in Pirate Cove depends on Ana for 1 show from 2027-01-09 10:00
+      Queen in Ice Gala depends on Ben for 1 show from 2027-01-09 10:20
+      Jester in Ice Gala depends on Cy for 1 show from 2027-01-09 10:20
+      Drummer in Parade depends on Ana for 1 show from 2027-01-09 10:40
+
+    Suggested rehearsals
+      None
+
+    Suggested swaps
+      2027-01-09 10:20 Ben as Queen in Ice Gala instead of Dee, who is away
+      2027-01-09 10:20 Cy as Jester in Ice Gala instead of Ben, who is needed elsewhere
+      2027-01-09 10:40 Ana as Drummer in Parade instead of Cy, who is needed elsewhere
+
+    If that's done, and the shows go on as cast
+      0 safe, 3 fragile, 0 not covered
+      Captain in Pirate Cove is still at risk in 1 show
+      Queen in Ice Gala is still at risk in 1 show
+      Jester in Ice Gala is still at risk in 1 show
+      Drummer in Parade is still at risk in 1 show
+
+    """
+
+  expect_report(parts, showings, ["Dee"], expected)
+}
+
+test "staggered shows are safe if they can be cast without anyone, whatever else is on"
+    with scenarios {
+  parts: List<Text> = [
+    "Ana,Pirate Cove,Captain,2027-01-02",
+    "Ben,Pirate Cove,Captain,2027-01-02",
+    "Ben,Ice Gala,Queen,2027-01-02",
+    "Ana,Ice Gala,Queen,2027-01-02",
+    "Cy,Ice Gala,Queen,2027-01-02",
+    "Cy,Parade,Drummer,2027-01-02",
+    "Ben,Parade,Drummer,2027-01-02",
+    "Ana,Parade,Drummer,2027-01-02",
+    "Ben,Magic Hour,Wizard,2027-01-02",
+    "Cy,Magic Hour,Wizard,2027-01-02",
+    "Hal,Puppet Tales,Narrator,2027-01-02",
+    "Ivy,Puppet Tales,Narrator,2027-01-02",
+    "Fay,Stunt Show,Rider,2027-01-02",
+    "Gus,Stunt Show,Rider,2027-01-02",
+  ]
+  showings: List<Text> = [
+    "10:00,10:30,Pirate Cove,Captain,Ana",
+    "10:20,10:50,Ice Gala,Queen,Ben",
+    "10:40,11:10,Parade,Drummer,Cy",
+    "10:50,11:20,Magic Hour,Wizard,Ben",
+    "11:15,11:45,Puppet Tales,Narrator,Hal",
+    "11:40,12:10,Stunt Show,Rider,Fay",
+    "12:00,12:30,Puppet Tales,Narrator,Hal",
+  ]
+  expected = """
+    Shows from 2027-01-09 to 2027-01-22, on today's clearances: 7 safe, 0 fragile, 0 not covered
+
+    New lapses
+      None
+
+    Missed changes
+      None
+
+    Fragile roles
+      None
+
+    Suggested rehearsals
+      None
+
+    Suggested swaps
+      None
+
+    If that's done, and the shows go on as cast
+      7 safe, 0 fragile, 0 not covered
+
+    """
+
+  expect_report(parts, showings, [], expected)
+}
+
+test "a rehearsal is suggested if it lets staggered shows all be cast" with scenarios {
+  parts: List<Text> = [
+    "Ana,Pirate Cove,Captain,2027-01-02",
+    "Ben,Pirate Cove,Captain,2027-01-02",
+    "Dee,Ice Gala,Queen,2027-01-02",
+    "Ana,Ice Gala,Queen,2027-01-02",
+    "Ben,Ice Gala,Queen,2026-12-01",
+    "Ben,Ice Gala,Jester,2027-01-02",
+    "Cy,Ice Gala,Jester,2027-01-02",
+    "Cy,Parade,Drummer,2027-01-02",
+    "Ana,Parade,Drummer,2027-01-02",
+  ]
+  showings: List<Text> = [
+    "10:00,10:30,Pirate Cove,Captain,Ana",
+    "10:20,10:50,Ice Gala,Queen,Dee",
+    "10:20,10:50,Ice Gala,Jester,Ben",
+    "10:40,11:10,Parade,Drummer,Cy",
+  ]
+  expected = """
+    Shows from 2027-01-09 to 2027-01-22, on today's clearances: 2 safe, 0 fragile, 1 not covered
+
+    New lapses
+      Ben as Queen in Ice Gala: last renewed 2026-12-01, over 30 days ago
+
+    Missed changes
+      None
+
+    Shows that can't be cast
+      2027-01-09 10:20 Queen in Ice Gala: Dee is away, Ana is needed as Captain in Pirate Cove, Ben isn't cleared
+
+    Fragile roles
+      Jester in Ice Gala depends on Ben for 1 show from 2027-01-09 10:20
+
+    Suggested rehearsals
+      By 2027-01-09 10:20, Ben as Queen in Ice Gala: helps 1 show
+
+    Suggested swaps
+      2027-01-09 10:20 Ben as Queen in Ice Gala instead of Dee, who is away
+      2027-01-09 10:20 Cy as Jester in Ice Gala instead of Ben, who is needed elsewhere
+      2027-01-09 10:40 Ana as Drummer in Parade instead of Cy, who is needed elsewhere
+
+    If that's done, and the shows go on as cast
+      0 safe, 3 fragile, 0 not covered
+      Captain in Pirate Cove is still at risk in 1 show
+      Queen in Ice Gala is still at risk in 1 show
+      Jester in Ice Gala is still at risk in 1 show
+      Drummer in Parade is still at risk in 1 show
+
+    """
+
+  expect_report(parts, showings, ["Dee"], expected)
+}
