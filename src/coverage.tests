@@ -1,5 +1,8 @@
+import random
 import ./casting { Span }
-import ./worlds { World, world }
+import ./clearance { Session }
+import ./planner
+import ./worlds { World, staggered, world }
 
 type Person = Int where 0 <= it <= 6
 type Hour = Int where 1 <= it <= 5
@@ -148,4 +151,58 @@ test "a chain whose cast a fresh search misses goes on, with or without a lost s
   expect alone.shortfall > 0 and alone.covers == [:fragile, :fragile, :fragile]
   expect reviewed(world(parts, chain + ["0,1:00,2:00,Lost,,"]))[0].covers
     == [:fragile, :fragile, :uncovered, :fragile]
+}
+
+// Checks what was found for a park's only block against trying every cast.
+fn expect_no_cast_missed(park: World, found: Assessment) {
+  block = park.blocks[0]
+  going = block.showings.filter(it => found.covers[block.showing_of(it.first_seat)] != :uncovered)
+  for showing in block.showings {
+    with_it = block.showings.filter(it => it == showing or going.has(it))
+    expect can_cast(park, seats_of(block, with_it)) == going.has(showing)
+  }
+
+  all_day = Span { start: 0, end: 24 * 60 }
+  for person in 0..park.company.performers.size {
+    var needs_them = List<Seat>(), others = List<Seat>()
+    for at, seat in block.seats {
+      if not going.any(it => it.has_seat(at)) { continue }
+      if found.cast[at] == person and found.is_fragile[at] {
+        needs_them.push(seat)
+      } else {
+        others.push(seat)
+      }
+    }
+
+    expect can_cast(park, others, [(person, all_day)])
+    for seat in needs_them {
+      with_it = (copy others + [seat]).sorted_by(it => it.span.start)
+      expect not can_cast(park, with_it, [(person, all_day)])
+    }
+  }
+}
+
+test "in a chain of up to six shows, none is lost and no role is fragile if a cast exists" (
+  seed: Int,
+) {
+  var rng = random.new(seed)
+  for most_roles in [1, 2, 2, 3, 4] {
+    park = staggered(edit rng, most_roles)
+    expect_no_cast_missed(park, reviewed(park)[0])
+  }
+}
+
+test "nor is a cast missed in such a chain once the suggested rehearsals are held" (seed: Int) {
+  var rng = random.new(seed)
+  var park = staggered(edit rng, most_roles: each(2, 3), last_days: [-1, 9, 9, 9, 9, 9, 9, 9])
+  best = planner.best_plan(park.outlook(), 2)
+  for rehearsal in best.plan.rehearsals {
+    park.clearances[rehearsal.part].record(Session {
+      day: 0,
+      activity: :rehearsal(:all_in_effect),
+      is_completed: true,
+    })
+  }
+
+  expect_no_cast_missed(park, best.assessments[0])
 }

@@ -101,3 +101,24 @@ pub fn crowded_call(seed: Int, shows: Int) -> World {
   rng.shuffle(edit roles)
   world(roles.flatten(), rows, "P0,{time.Date.from_day_number(0)},")
 }
+
+// Three to six shows of up to `most_roles` roles today, each of which overlaps the next. There are
+// barely enough people for the busiest moment. A part's last day is drawn from `last_days`.
+pub fn staggered(edit rng: random.Rng, most_roles: Int, last_days: [Int] = [9]) -> World {
+  var parts = Map<Text, Text>(), rows = List<Text>()
+  people = 2 * most_roles + rng.below(2)
+  for show in 0..rng.between(3, 6) {
+    end = show + if rng.chance(0.8) { 2 } else { 3 }
+    for role in 0..rng.between(max(most_roles - 1, 1), most_roles) {
+      title = "S{show},R{role}"
+      listed = List.filled_by(rng.between(2, 4), _ => "P{rng.below(people)}")
+      for name in listed {
+        parts["{name},{title}"] = "{name},{title},{last_days[rng.below(last_days.size)]}"
+      }
+
+      rows.push("0,{show}:00,{end}:00,{title},{if rng.chance(0.8) { listed[0] } else { "" }}")
+    }
+  }
+
+  world(parts.values(), rows)
+}
