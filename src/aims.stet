@@ -4,7 +4,8 @@
 // different people. Some seats that have fewer people among them than that are a bottleneck. So are
 // seats that have just enough, if one of them has to be safe. Only a rehearsal that brings in
 // someone new can mend a bottleneck, so the search can leave out all the others.
-import ./casting { Seats, Span }
+import ./casting { Seats }
+import ./chains
 import ./company { Company }
 import ./coverage { Cover }
 import ./schedule { Block, Seat }
@@ -82,12 +83,11 @@ pub fn Aim.prospect(self, room: Size, parts: [Size] = []) -> Prospect {
   var mends = List<List<Size>>()  // for each bottleneck, the parts that could mend it
   for needs in @moments {
     choices = needs.map(need => need.choices_after(parts))
-    at_once = Seats.new(List.filled(needs.size, Span { start: 0, end: 1 }))
-    cast = casting.cast_seats(at_once, choices, [])
+    cast = casting.cast_seats(Seats.at_once(needs.size), choices, [])
     if cast.count(holder => holder is none) > room { return :out_of_reach }
     for seat, need in needs {
       if (cast[seat] is none or need.must_be_safe)
-          and bottleneck(choices, cast, seat) is some(seats) {
+          and chains.bottleneck(choices, seat, it => cast.find(some(it))) is some(seats) {
         mends.push(newcomers(needs, cast, seats))
       }
     }
@@ -120,18 +120,6 @@ pub fn Aim.remedies(self, room: Size, width: Size) -> List<List<Size>> {
   }
 
   found
-}
-
-// A seat, the seats of those who could take it, and so on. It's none if that leads to someone who
-// is free.
-fn bottleneck(choices: [List<Size>], cast: [Size?], seat: Size) -> List<Size>? {
-  var seats: List<Size> = [seat], done = 0
-  while done < seats.size {
-    for performer in choices[seats[done]] { _ = seats.push_unique(try cast.find(some(performer))) }
-    done += 1
-  }
-
-  seats
 }
 
 // The parts that would bring someone into `seats` who isn't in one of them already.

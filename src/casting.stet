@@ -11,8 +11,10 @@ pub fn Span.overlaps(self, other: Span) -> Bool {
   @start < other.end and other.start < @end
 }
 
+pub fn Span.has(self, minute: Int) -> Bool { @start <= minute < @end }
+
 // A seat's rivals are the seats that its holder can't have as well.
-pub type Seats { pub readonly spans: List<Span>, rivals: List<List<Size>> }
+pub type Seats { pub readonly spans: List<Span>, pub readonly rivals: List<List<Size>> }
   claim @rivals.size == @spans.size
   claim every seat, others in @rivals {
     every other: Size {
@@ -24,6 +26,10 @@ pub fn Seats.new(spans: [Span]) -> Seats {
   claim result.spans == spans
 
   Seats { spans: copy spans, rivals: spans.map(span => overlapping(spans, span)) }
+}
+
+pub fn Seats.at_once(count: Size) -> Seats {
+  Seats.new(List.filled(count, Span { start: 0, end: 1 }))
 }
 
 fn overlapping(spans: [Span], span: Span) -> List<Size> {
