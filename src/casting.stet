@@ -1,5 +1,6 @@
 // Gives each seat a performer, where a seat is one role in one showing. Seats and performers are
 // numbers, and `choices` lists who may take each seat.
+import ./chains
 
 // When a seat is taken up, in minutes. One may start at the minute that another ends.
 pub data Span { start: Int, end: Int } where start < end
@@ -246,7 +247,36 @@ pub fn without(seats: Seats, choices: [List<Size>], cast: [Size?], absent: Size)
     }
   }
 
+  for seat, holder in cast {
+    if holder == absent and recast[seat] is none {
+      fill_by_search(seats, choices, edit recast, seat, absent)
+    }
+  }
+
   recast
+}
+
+// Fills a seat that `fill` has missed, if it's in a short chain and there's any way to.
+fn fill_by_search(seats: Seats, choices: [List<Size>], edit cast: Cast, seat: Size, absent: Size) {
+  proved require is_sound(seats, choices, cast) and not cast.has(some(absent))
+  claim is_sound(seats, choices, cast) and not cast.has(some(absent))
+  claim every at, holder in old cast {
+    if holder is not none { cast[at] is not none }
+  }
+
+  if chains.is_short_handed(seats, choices, cast, seat, absent) { return }
+  chain = chains.linked(seats, choices, seat, chains.most_showings, it => cast[it] is not none)
+    else return
+  proposed = chains.recast(seats, choices, chain, [], absent) else return
+
+  for at in chain { cast[at] = none }
+  for (at, performer) in proposed {
+    if performer != absent and choices[at].has(performer) and is_free(seats, cast, at, performer) {
+      cast[at] = performer
+    }
+  }
+
+  if chain.any(at => cast[at] is none) { panic("the search only proposes a whole, sound cast") }
 }
 
 // Says for each seat whether it would stay open if its holder were absent.

@@ -1,5 +1,6 @@
 // Decides which of a block's showings go on, and casts them. The others are lost, and hold nobody.
 import ./casting { Cast, Seats, is_sound }
+import ./chains
 import ./schedule { Block, Showing }
 
 spec fn is_filled(showing: Showing, cast: [Size?]) -> Bool {
@@ -71,7 +72,7 @@ fn settle(block: Block, choices: [List<Size>], start: [Size?], wishes: [(Size, S
   claim is_sound(block.layout, choices, result) and is_all_or_nothing(block, result)
   claim loses_none(block, start, result)
 
-  // In a chain a fresh search can miss, and that mustn't lose a showing that has a cast.
+  // In a long chain a fresh search can miss, and that mustn't lose a showing that has a cast.
   var cast = cast_only(block.layout, choices, start.map(holder => holder is not none), wishes)
     else casting.grant_wishes(block.layout, choices, start, wishes)
 
@@ -131,7 +132,22 @@ fn cast_only(
       and every at, holder in cast { (holder is not none) == is_wanted[at] }
   }
 
-  cast = casting.cast_seats(seats, only(choices, is_wanted), wishes)
+  wanted = only(choices, is_wanted)
+  var cast = casting.cast_seats(seats, wanted, wishes), missed = List<Size>()
+  for seat, holder in cast {
+    if holder is not none or not is_wanted[seat] { continue }
+    if chains.is_short_handed(seats, wanted, cast, seat) { return none }
+    missed.push(seat)
+  }
+
+  var proposed = List<(Size, Size)>()
+  while missed.pop() is some(seat) {
+    chain = try chains.linked(seats, wanted, seat, chains.most_showings, it => is_wanted[it])
+    proposed.extend(try chains.recast(seats, wanted, chain, wishes))
+    missed.retain(it => not chain.has(it))
+  }
+
+  if not proposed.is_empty() { cast = casting.cast_seats(seats, wanted, proposed + wishes) }
   if cast.map(holder => holder is not none) == is_wanted { cast } else { none }
 }
 
