@@ -267,7 +267,7 @@ fn fill_by_search(seats: Seats, choices: [List<Size>], edit cast: Cast, seat: Si
   if chains.is_short_handed(seats, choices, cast, seat, absent) { return }
   chain = chains.linked(seats, choices, seat, chains.most_showings, it => cast[it] is not none)
     else return
-  proposed = chains.recast(seats, choices, chain, [], absent) else return
+  proposed = chains.recast(seats, choices, cast, chain, [], absent) else return
 
   for at in chain { cast[at] = none }
   for (at, performer) in proposed {

@@ -4,14 +4,14 @@
 // to a few moments, and only keeps them from having two at the same one. If even that fails,
 // there's no cast. If it puts someone in two showings at once, it bars them from one and then the
 // other.
-import ./casting { Cast, Seats, Span }
+import ./casting { Seats, Span }
 
 // The limits within which the stage manager is promised that no cast is missed.
 pub const most_showings = 6
 const most_seats = 24
 
-// How many seats may be cast in all for a chain that has more, before the search gives up.
-const effort = 50_000
+// For a chain with more seats than that, the search gives up after this many steps.
+const most_steps = 500
 
 // A seat and the wanted ones that it's linked to, by overlapping and having a choice in common.
 // It's none if they're at more than `most_times` different times.
@@ -23,11 +23,15 @@ pub fn linked(
   is_wanted: fn(Size) -> Bool,
 ) -> List<Size>? {
   var chain: List<Size> = [seat], times: List<Span> = [seats.spans[seat]], done = 0
+  var is_linked = List.filled(choices.size, false)
+  is_linked[seat] = true
   while done < chain.size {
     own = chain[done]
     for rival in seats.rivals[own] {
-      if is_wanted(rival) and choices[rival].any(it => choices[own].has(it)) {
-        chain.push_unique(rival)
+      if is_linked[rival] or not is_wanted(rival) { continue }
+      if choices[rival].any(it => choices[own].has(it)) {
+        is_linked[rival] = true
+        chain.push(rival)
         times.push_unique(seats.spans[rival])
       }
     }
@@ -77,133 +81,211 @@ pub fn is_short_handed(
   false
 }
 
-// Fills all of a chain's seats, as (seat, performer). Each wish is granted unless it can't be along
-// with the earlier ones.
+// Fills all of a chain's seats, as (seat, performer), starting from `cast`. Each wish is granted
+// unless it can't be along with the earlier ones.
 pub fn recast(
   seats: Seats,
   choices: [List<Size>],
+  cast: [Size?],
   chain: [Size],
   wishes: [(Size, Size)],
   absent: Size? = none,
 ) -> List<(Size, Size)>? {
-  spans = chain.map(seat => seats.spans[seat])
-  if Set.of(spans).size > most_showings { return none }
+  var search = Search {}, people = List<Size>()
+  for seat in chain {
+    var slot = Slot { time: number_of(edit search.times, seats.spans[seat]) }
+    for performer in choices[seat] {
+      if absent == performer { continue }
+      person = number_of(edit people, performer)
+      slot.choices.push(person)
+      if cast[seat] == performer { slot.holder = person }
+    }
 
-  var allowed = chain.map(seat => choices[seat].filter(it => absent != it))
-  var holders = try find(spans, allowed)
+    search.slots.push(slot)
+  }
+
+  if search.times.size > most_showings { return none }
+  search.people.grow_to(people.size, Person {})
+
+  var holders = try search.find()
   for (seat, performer) in wishes {
     at = chain.find(seat) else continue
-    if not allowed[at].has(performer) { continue }
-    others = replace(edit allowed[at], [performer])
-    if holders[at] == performer { continue }
-    if find(spans, allowed) is some(granted) { holders = granted } else { allowed[at] = others }
+    person = search.slots[at].choices.first_where(it => people[it] == performer) else continue
+    others = replace(edit search.slots[at].choices, [person])
+    search.slots[at].holder = person
+    if holders[at] == person { continue }
+    match search.find() {
+      some(granted) => holders = granted
+      none => search.slots[at].choices = others
+    }
   }
 
-  List.filled_by(chain.size, at => (chain[at], holders[at]))
+  List.filled_by(chain.size, at => (chain[at], people[holders[at]]))
 }
 
-// Who has each seat, or else some seats that can't all be filled, whatever is done with the rest.
-type Outcome = found(holders: List<Size>) | stuck(seats: List<Size>) | gave_up
+// An item's position in a list, to which it's added if it's new.
+fn number_of<T: Equal + Copy>(edit known: List<T>, take item: T) -> Size {
+  if known.find(item) is some(at) { return at }
+  known.push(item)
+  known.size - 1
+}
 
+// A search numbers its own seats, people and times. Moment n is the start of time n.
 data Search {
-  spans: [Span],
-  moments: List<Int>,  // the times at which the seats start, in order
-  at_once: Seats,
-  times_stuck: List<Int>,  // by seat, so that the hardest can be settled first
-  seats_cast: Int = 0,
+  slots: List<Slot> = [],
+  people: List<Person> = [],
+  times: List<Span> = [],
+  steps: Int = 0,
 }
 
-fn find(spans: [Span], choices: [List<Size>]) -> List<Size>? {
-  var search = Search {
-    spans,
-    moments: Set.of(spans.map(span => span.start)).keys().sorted(),
-    at_once: Seats.at_once(spans.size),
-    times_stuck: List.filled(spans.size, 0),
+// `times_stuck` lets the hardest seats be settled first.
+data Slot { time: Size, choices: List<Size> = [], holder: Size? = none, times_stuck: Int = 0 }
+
+data Person {
+  may_play: [Bool; most_showings] = [false; most_showings],  // by time
+  moments: [Size; most_showings] = [0; most_showings],       // the one that each time is tied to
+  slots: [Size?; most_showings] = [none; most_showings],     // by moment
+}
+
+// `stuck` has some seats that can't all be filled, whatever is done with the rest.
+type Outcome = found | stuck(slots: List<Size>) | gave_up
+
+fn Search.find(edit self) -> List<Size>? {
+  for edit person in @people { person.may_play = [false; most_showings] }
+  for slot in @slots {
+    for person in slot.choices { @people[person].may_play[slot.time] = true }
   }
 
-  if search.run(choices) is :found(holders) { holders } else { none }
+  if @run(0) is not :found { return none }
+  @slots.map(slot => slot.holder else panic("a cast that's found has no open seat"))
 }
 
-fn Search.run(edit self, choices: [List<Size>]) -> Outcome {
-  if @spans.size > most_seats and @seats_cast > effort { return :gave_up }
-  @seats_cast += @spans.size * @moments.size
+fn Search.run(edit self, focus: Size) -> Outcome {
+  if @slots.size > most_seats and @steps >= most_steps { return :gave_up }
+  @steps += 1
 
-  var clashes = List<(Size, Size)>()
-  for focus in 0..@moments.size {
-    outcome = @cast_loosely(choices, focus)
-    :found(holders) = outcome else return outcome
-    found = @double_bookings(holders)
-    if found.is_empty() { return outcome }
-    clashes.extend(found)
+  if @cast_loosely(focus) is some(stuck) {
+    for at in stuck { @slots[at].times_stuck += 1 }
+    return :stuck(stuck)
   }
 
   // Either they're on at no other time that overlaps this one, or they aren't on at this one.
-  (hardest, performer) =
-    clashes.max_by(((seat, _)) => @times_stuck[seat]) else panic("there's a clash")
-  span = @spans[hardest]
+  Clash { person, time, moment } = @hardest_clash() else return :found
+  could_play = @people[person].may_play
   var stuck = List<Size>()
   for bars_this_time in [false, true] {
-    fewer = List.filled_by(choices.size, seat => {
-      is_barred = @spans[seat].overlaps(span) and (@spans[seat] == span) == bars_this_time
-      choices[seat].filter(it => not (is_barred and it == performer))
-    })
+    var may_play = could_play
+    for other, span in @times {
+      if span.overlaps(@times[time]) and (other == time) == bars_this_time {
+        may_play[other] = false
+      }
+    }
 
-    outcome = @run(fewer)
-    :stuck(seats) = outcome else return outcome
+    @people[person].may_play = may_play
+    outcome = @run(moment)
+    @people[person].may_play = could_play
+    :stuck(slots) = outcome else return outcome
 
     // If the bar wasn't to blame, the other way would get stuck on the same seats.
-    if seats.all(seat => fewer[seat] == choices[seat]) { return outcome }
-    for seat in seats { stuck.push_unique(seat) }
+    is_to_blame = slots.any(at => {
+      slot = @slots[at]
+      may_play[slot.time] != could_play[slot.time] and slot.choices.has(person)
+    })
+
+    if not is_to_blame { return outcome }
+    for at in slots { stuck.push_unique(at) }
   }
 
   :stuck(stuck)
 }
 
-// Casts the seats as if each person were a different one at each moment. Nobody is in two places at
-// the `focus` moment, but they may be at another.
-fn Search.cast_loosely(edit self, choices: [List<Size>], focus: Size) -> Outcome {
-  // Going from the last start to the first ties a person's seats to the fewest moments.
-  var copies = List<(Size, Size)>()  // as (performer, moment)
-  var loose: List<List<Size>> = List.filled(choices.size, [])
-  for seat, span in reverse @spans {
-    own = if span.has(@moments[focus]) {
-      focus
-    } else {
-      @moments.find(span.start) else panic("each start is a moment")
-    }
-
-    for performer in choices[seat] {
-      known = copies.find_where(((person, moment)) => {
-        person == performer
-          and if own == focus { moment == focus } else { span.has(@moments[moment]) }
-      })
-
-      loose[seat].push(known else copies.size)
-      if known is none { copies.push((performer, own)) }
-    }
+// Fills every seat, so that nobody has two that are tied to one moment. If it can't, it returns the
+// seats that have too few people among them.
+fn Search.cast_loosely(edit self, focus: Size) -> List<Size>? {
+  for edit person in @people { person.tie(@times, focus) }
+  for at in 0..@slots.size {
+    if @slots[at].holder.take() is some(person) and @is_free(person, at) { @seat(person, at) }
   }
 
-  cast = casting.cast_seats(@at_once, loose, [])
-  if cast.find(none) is some(open) {
-    seats = bottleneck(loose, open, it => cast.find(some(it)))
-      else panic("a seat stays open only if nobody can be freed for it")
-    for seat in seats { @times_stuck[seat] += 1 }
-    return :stuck(seats)
+  var tried = List<Size>()
+  for at in 0..@slots.size {
+    tried.clear()
+    if @slots[at].holder is none and not @fill(at, edit tried) { return tried }
   }
 
-  :found(cast.map(holder => copies[holder else panic("no seat is open")].0))
+  none
 }
 
-// The seats whose holders have another at the same time, as (seat, performer).
-fn Search.double_bookings(self, holders: [Size]) -> List<(Size, Size)> {
-  var found = List<(Size, Size)>()
-  for seat, holder in holders {
-    for other, span in @spans {
-      if other != seat and holders[other] == holder and span.overlaps(@spans[seat]) {
-        found.push((seat, holder))
+// Frees a person, and ties each of their times to a moment in it, which is `focus` if it can be.
+// Going from the last start to the first takes the fewest moments.
+fn Person.tie(edit self, times: [Span], focus: Size) {
+  @slots = [none; most_showings]
+  var latest = focus
+  for time, span in reverse times {
+    if not @may_play[time] { continue }
+    if span.has(times[focus].start) {
+      @moments[time] = focus
+    } else {
+      if not span.has(times[latest].start) { latest = time }
+      @moments[time] = latest
+    }
+  }
+}
+
+// The seat that they have at the moment that a time is tied to.
+fn Person.slot_at(self, time: Size) -> Size? { @slots[@moments[time]] }
+
+fn Search.is_free(self, person: Size, at: Size) -> Bool {
+  time = @slots[at].time
+  @people[person].may_play[time] and @people[person].slot_at(time) is none
+}
+
+fn Search.seat(edit self, person: Size, at: Size) {
+  moment = @people[person].moments[@slots[at].time]
+  @people[person].slots[moment] = at
+  @slots[at].holder = person
+}
+
+// The usual search for an augmenting path, which finds a way to fill a seat if there is one.
+fn Search.fill(edit self, at: Size, edit tried: List<Size>) -> Bool {
+  if @slots[at].choices.first_where(it => @is_free(it, at)) is some(free) {
+    @seat(free, at)
+    return true
+  }
+
+  tried.push(at)
+  time = @slots[at].time
+  for choice in 0..@slots[at].choices.size {
+    person = @slots[at].choices[choice]
+    if @people[person].may_play[time]
+        and @people[person].slot_at(time) is some(left)
+        and not tried.has(left)
+        and @fill(left, edit tried) {
+      @seat(person, at)
+      return true
+    }
+  }
+
+  false
+}
+
+// Someone is on at a time and at another that overlaps it, from that moment on.
+data Clash { person: Size, time: Size, moment: Size }
+
+fn Search.hardest_clash(self) -> Clash? {
+  var hardest: Clash? = none, most_stuck = -1
+  for at, slot in @slots {
+    if slot.times_stuck <= most_stuck { continue }
+    person = slot.holder else panic("a loose cast has no open seat")
+    for held in @people[person].slots {
+      other = held else continue
+      time = @slots[other].time
+      if other != at and @times[time].overlaps(@times[slot.time]) {
+        hardest = Clash { person, time: slot.time, moment: max(time, slot.time) }
+        most_stuck = slot.times_stuck
       }
     }
   }
 
-  found
+  hardest
 }

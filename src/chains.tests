@@ -14,7 +14,8 @@ fn can_cast(spans: [Span], choices: [List<Size>], holders: [Size] = []) -> Bool 
 
 fn recast_all(spans: [Span], choices: [List<Size>], wishes: [(Size, Size)] = []) -> List<Size>? {
   chain: List<Size> = List.filled_by(spans.size, seat => seat)
-  found = try recast(Seats.new(spans), choices, chain, wishes)
+  seats = Seats.new(spans)
+  found = try recast(seats, choices, casting.cast_seats(seats, choices, wishes), chain, wishes)
   found.map(((_, performer)) => performer)
 }
 

@@ -143,7 +143,7 @@ fn cast_only(
   var proposed = List<(Size, Size)>()
   while missed.pop() is some(seat) {
     chain = try chains.linked(seats, wanted, seat, chains.most_showings, it => is_wanted[it])
-    proposed.extend(try chains.recast(seats, wanted, chain, wishes))
+    proposed.extend(try chains.recast(seats, wanted, cast, chain, wishes))
     missed.retain(it => not chain.has(it))
   }
 
