@@ -43,6 +43,11 @@ pub fn Plan.less_swap(self, swap: Swap) -> Plan {
   Plan { ..self, swaps: @swaps.filter(it => it != swap) }
 }
 
+// A block's swaps, as (seat, performer).
+fn Plan.swaps_in(self, block: Size) -> List<(Size, Size)> {
+  @swaps.filter(it => it.place.block == block).map(it => (it.place.seat, it.performer))
+}
+
 // Less is better, and an earlier field counts for more than all the later ones. The last two give
 // credit for a step toward protecting a show that needs several.
 pub data Risk { uncovered: Int, not_safe: Int, open_seats: Int, fragile_seats: Int }
@@ -180,15 +185,20 @@ spec fn Outlook.would_be_cleared(
   }
 }
 
+// The cast is sound, and fills each covered showing.
+spec fn is_playable(block: Block, found: Assessment) -> Bool {
+  casting.is_sound(block.layout, found.choices, found.cast)
+    and found.covers.size == block.showings.size
+    and every number, showing in block.showings {
+      found.covers[number] == :uncovered
+        or every at in showing.first_seat..showing.end_seat { found.cast[at] is not none }
+    }
+}
+
 // The next block's cast and spares are all people who would be cleared by then.
 spec fn Outlook.is_attainable(self, plan: Plan, played: [Assessment], found: Assessment) -> Bool {
   @blocks.get(played.size) is some(block)
-    and casting.is_sound(block.layout, found.choices, found.cast)
-    and found.covers.size == block.showings.size
-    and (every number, showing in block.showings {
-      found.covers[number] == :uncovered
-        or every at in showing.first_seat..showing.end_seat { found.cast[at] is not none }
-    })
+    and is_playable(block, found)
     and every at, seat in block.seats {
       every performer in found.choices[at] { @would_be_cleared(plan, played, seat, performer) }
     }
@@ -230,8 +240,7 @@ pub fn Outlook.follow(self, take plan: Plan) -> Forecast {
     }
 
     swaps = plan.swaps.filter(swap => swap.place.block == index)
-    wishes = swaps.map(swap => (swap.place.seat, swap.performer))
-    found = coverage.explain(block, coverage.judge(block, choices, wishes))
+    found = @judge_next(plan, assessments, choices)
     prove every at, seat in block.seats {
       every performer in found.choices[at] { @would_be_cleared(plan, assessments, seat, performer) }
     }
@@ -244,6 +253,33 @@ pub fn Outlook.follow(self, take plan: Plan) -> Forecast {
 
   shortfall = assessments.sum(it => if it.covers.size > 1 { it.shortfall } else { 0 })
   Forecast { plan, risk: risk_of(assessments), assessments, recasts, shortfall }
+}
+
+// Judges the block that comes after those `played`. A chain can be slow to cast, and most come
+// round again with the same people, so an earlier one's verdict is used where it can be.
+fn Outlook.judge_next(
+  self,
+  plan: Plan,
+  played: [Assessment],
+  take choices: List<List<Size>>,
+) -> Assessment {
+  proved require played.size < @blocks.size
+  proved require every index, found in played { is_playable(@blocks[index], found) }
+  claim result.choices == choices and is_playable(@blocks[played.size], result)
+
+  block = @blocks[played.size]
+  swaps = plan.swaps_in(played.size)
+  if block.showings.size > 1 {
+    for index, found in reverse played {
+      if found.choices == choices
+          and block.repeats(@blocks[index])
+          and plan.swaps_in(index) == swaps {
+        return found
+      }
+    }
+  }
+
+  coverage.explain(block, coverage.judge(block, choices, swaps))
 }
 
 // Holds the rehearsals that a plan has for one block on one day.

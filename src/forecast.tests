@@ -42,3 +42,27 @@ test "a forecast counts on just those who are cleared already, or have been rehe
     }
   }
 }
+
+test "a day that's like an earlier one, or nearly, is judged as it would be afresh" (seed: Int) {
+  var rng = random.new(seed), rows = List<Text>(), plan = Plan {}
+  parts = List.filled_by(6, part => "P{part % 2},S{part / 2},Lead,{rng.between(3, 9)}")
+  for day in 0..8 {
+    for show in 0..3 {
+      start = if rng.chance(0.1) { 1 } else { show + 1 }
+      end = if rng.chance(0.1) { 5 } else { show + 3 }
+      planned = if rng.chance(0.1) { 1 } else { 0 }
+      rows.push("{day},{start}:00,{end}:00,S{show},Lead,P{planned}")
+    }
+
+    if rng.chance(0.2) {
+      plan.swaps.push(Swap { performer: 1, place: Place { block: day, seat: 0 } })
+    }
+  }
+
+  park = world(parts, rows)
+  for day, found in park.outlook().follow(plan).assessments {
+    block = park.blocks[day]
+    expect found
+      == coverage.explain(block, coverage.judge(block, found.choices, plan.swaps_in(day)))
+  }
+}

@@ -215,6 +215,27 @@ pub fn Block.wishes(self) -> List<(Size, Size)> {
   wishes
 }
 
+// Whether it's another block over again at a different time, as far as casting goes.
+pub fn Block.repeats(self, other: Block) -> Bool {
+  if @seats.size != other.seats.size or @showings.size != other.showings.size { return false }
+  for at, showing in @showings {
+    was = other.showings[at]
+    if showing.first_seat != was.first_seat or showing.end_seat != was.end_seat { return false }
+  }
+
+  delay = @showings[0].span.start - other.showings[0].span.start
+  for at, seat in @seats {
+    was = other.seats[at]
+    if seat.planned != was.planned
+        or seat.span.start != was.span.start + delay
+        or seat.span.end != was.span.end + delay {
+      return false
+    }
+  }
+
+  true
+}
+
 pub fn Block.showing_of(self, seat: Size) -> Size {
   @showings.find_where(it => it.has_seat(seat)) else panic("every seat is in a showing")
 }
