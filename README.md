@@ -28,8 +28,9 @@ Build it with `stet build -o understudy`, and try it on a copy of the example:
       2027-01-09 15:00 Gus as Queen in Ice Gala instead of Fay, to keep Gus cleared
 
 A show is *covered* if every role has a different cleared person. It's *safe* if it would stay
-covered with any one person absent, and otherwise *fragile*. `status` lists who is ready for what,
-and saves nothing.
+covered with any one person absent, and otherwise *fragile*. The report ends with how the shows would
+fare if its suggestions were followed, and names each one that would still not be covered. `status`
+lists who is ready for what, and saves nothing.
 
 | Option | Meaning |
 |-|-|

@@ -65,6 +65,20 @@ fn swap_line(outlook: Outlook, best: Forecast, place: Place) -> Text? {
   "{move} instead of {company.performers[planned].name}{reason}"
 }
 
+// One line for each showing that would still be lost, by its start and then as in roles.csv.
+pub fn lost_showings(outlook: Outlook, best: Forecast) -> List<Text> {
+  var lines = List<Text>()
+  for index, block in outlook.blocks {
+    for number, showing in block.showings {
+      if best.assessments[index].covers[number] != :uncovered { continue }
+      name = outlook.company.shows[showing.show].name
+      lines.push("{schedule.start_text(showing.span)} {name} is still not covered")
+    }
+  }
+
+  lines
+}
+
 // One line for each role that would still be open or fragile in some showing.
 pub fn remaining_risks(outlook: Outlook, best: Forecast) -> List<Text> {
   var counts = Map<Size, Int>()

@@ -101,7 +101,7 @@ fn Park.write_files(self) {
   for (name, text) in @book.files(@parts) { io.save("park/{name}", text) }
 }
 
-// The report, and what's foreseen for each slot, since the report doesn't name the lost shows.
+// The report, and what's foreseen for each slot, since the report doesn't name the safe shows.
 fn Park.advised(self, limit: Size) -> (Text, List<Cover>) {
   @write_files()
   books = folder.read("park", date(0))
@@ -229,8 +229,15 @@ fn expect_to_come_true(park: Park, limit: Size, is_exact: Bool) {
   [lost, fragile, safe] =
     Cover.all.map(cover => foreseen.count(it => it == cover)) else panic("there are three covers")
   expect lost + fragile + safe == park.slots.size
-  expect section(text, "If that's done, and the shows go on as cast")[0]
-    == "{safe} safe, {fragile} fragile, {lost} not covered"
+  var expected: List<Text> = ["{safe} safe, {fragile} fragile, {lost} not covered"]
+  for number, slot in park.slots {
+    if foreseen[number] == :uncovered {
+      expected.push("{slot.when()} S{slot.show} is still not covered")
+    }
+  }
+
+  outcome = section(text, "If that's done, and the shows go on as cast")
+  expect outcome == expected + outcome.filter(line => line.contains("still at risk"))
 }
 
 type Limit = Int where 0 <= it <= 4

@@ -514,6 +514,7 @@ test "a lost show's people can save a show that overlaps it" with scenarios {
 
     If that's done, and the shows go on as cast
       0 safe, 1 fragile, 1 not covered
+      2027-01-09 11:00 Pirate Cove is still not covered
       Captain in Pirate Cove is still at risk in 1 show, and has no understudy
       Mate in Pirate Cove is still at risk in 1 show, and has no understudy
       Jester in Ice Gala is still at risk in 1 show
@@ -558,6 +559,7 @@ test "a lost show doesn't make its neighbor fragile" with scenarios {
 
     If that's done, and the shows go on as cast
       1 safe, 0 fragile, 1 not covered
+      2027-01-09 11:00 Pirate Cove is still not covered
       Captain in Pirate Cove is still at risk in 1 show, and has no understudy
       Mate in Pirate Cove is still at risk in 1 show, and has no understudy
 
@@ -598,6 +600,7 @@ test "nobody leaves a planned role for a lost show" with scenarios {
 
     If that's done, and the shows go on as cast
       1 safe, 0 fragile, 1 not covered
+      2027-01-09 11:00 Pirate Cove is still not covered
       Captain in Pirate Cove is still at risk in 1 show, and has no understudy
       Mate in Pirate Cove is still at risk in 1 show, and has no understudy
 
@@ -638,6 +641,7 @@ test "of two shows that compete, the one that's covered as planned goes on" with
 
     If that's done, and the shows go on as cast
       0 safe, 1 fragile, 1 not covered
+      2027-01-09 11:00 Pirate Cove is still not covered
       Captain in Pirate Cove is still at risk in 1 show, and has no understudy
       Mate in Pirate Cove is still at risk in 1 show, and has no understudy
       Jester in Ice Gala is still at risk in 1 show
@@ -687,6 +691,8 @@ test "freed people save the show that starts first" with scenarios {
 
     If that's done, and the shows go on as cast
       0 safe, 1 fragile, 2 not covered
+      2027-01-09 11:00 Pirate Cove is still not covered
+      2027-01-09 11:15 Ice Gala is still not covered
       Captain in Pirate Cove is still at risk in 1 show, and has no understudy
       Mate in Pirate Cove is still at risk in 1 show, and has no understudy
       Drummer in Parade is still at risk in 1 show
@@ -737,6 +743,7 @@ test "of two shows that each hold what the other needs, the first goes on" with 
 
     If that's done, and the shows go on as cast
       0 safe, 1 fragile, 1 not covered
+      2027-01-09 11:15 Ice Gala is still not covered
       Captain in Pirate Cove is still at risk in 1 show, and has no understudy
       Mate in Pirate Cove is still at risk in 1 show
       Queen in Ice Gala is still at risk in 1 show
@@ -872,6 +879,7 @@ test "with time for just one of two rehearsals, the show that can be is made saf
 
     If that's done, and the shows go on as cast
       1 safe, 0 fragile, 1 not covered
+      2027-01-09 11:00 Pirate Cove is still not covered
       Captain in Pirate Cove is still at risk in 1 show
 
     """
@@ -1024,6 +1032,7 @@ test "with time for two of three rehearsals, the other shows are made safe" with
 
     If that's done, and the shows go on as cast
       2 safe, 0 fragile, 1 not covered
+      2027-01-09 11:00 Pirate Cove is still not covered
       Captain in Pirate Cove is still at risk in 1 show
 
     """

@@ -33,7 +33,9 @@ pub fn update(books: Books, outlook: Outlook, review: [Assessment], best: Foreca
     + section("Suggested swaps", or_none(advice.swaps(outlook, best)))
     + section(
       "If that's done, and the shows go on as cast",
-      [tally(best.assessments)] + advice.remaining_risks(outlook, best),
+      [tally(best.assessments)]
+        + advice.lost_showings(outlook, best)
+        + advice.remaining_risks(outlook, best),
     )
 }
 
