@@ -2,7 +2,7 @@ import random
 import ./casting { Span }
 import ./clearance { Session }
 import ./planner
-import ./worlds { World, staggered, world }
+import ./worlds { World, staggered, staggered_lines, world }
 
 type Person = Int where 0 <= it <= 6
 type Hour = Int where 1 <= it <= 5
@@ -206,3 +206,30 @@ test "nor is a cast missed in such a chain once the suggested rehearsals are hel
 
   expect_no_cast_missed(park, best.assessments[0])
 }
+
+fn covered(park: World) -> List<Outcome> { outcomes(park).filter(it => it.cover != :uncovered) }
+
+test "in a chain of any length, the rest fare just as they would without a hopeless show" (
+  seed: Int,
+) {
+  var rng = random.new(seed)
+  for shows in [4, 7, 12, 20, 20] {
+    (parts, rows) = staggered_lines(edit rng, shows, most_roles: 3)
+    hopeless = rng.below(shows)
+    all_parts = parts + ["P0,S{hopeless},Twin,9", "P0,S{hopeless},Other twin,9"]
+    expect covered(world(all_parts, rows))
+      == covered(world(all_parts, rows.filter(row => not row.contains(",S{hopeless},"))))
+  }
+}
+
+test "a short chain fares the same beside a long one that has nobody in common with it" (
+  seed: Int,
+) {
+  var rng = random.new(seed)
+  (parts, rows) = staggered_lines(edit rng, shows: 6, most_roles: 3)
+  (other_parts, other_rows) = staggered_lines(edit rng, shows: 20, most_roles: 3)
+  both = world(copy parts + renamed(other_parts), copy rows + renamed(other_rows))
+  expect covered(both).filter(it => it.show < 6) == covered(world(parts, rows))
+}
+
+fn renamed(lines: [Text]) -> List<Text> { lines.map(it => it.replace("P", "Q").replace("S", "T")) }

@@ -102,12 +102,18 @@ pub fn crowded_call(seed: Int, shows: Int) -> World {
   world(roles.flatten(), rows, "P0,{time.Date.from_day_number(0)},")
 }
 
-// Three to six shows of up to `most_roles` roles today, each of which overlaps the next. There are
-// barely enough people for the busiest moment. A part's last day is drawn from `last_days`.
-pub fn staggered(edit rng: random.Rng, most_roles: Int, last_days: [Int] = [9]) -> World {
+// Some shows of up to `most_roles` roles today, each of which overlaps the next, as the lines that
+// `world` takes. There are barely enough people for the busiest moment. A part's last day is drawn
+// from `last_days`.
+pub fn staggered_lines(
+  edit rng: random.Rng,
+  shows: Int,
+  most_roles: Int,
+  last_days: [Int] = [9],
+) -> (List<Text>, List<Text>) {
   var parts = Map<Text, Text>(), rows = List<Text>()
   people = 2 * most_roles + rng.below(2)
-  for show in 0..rng.between(3, 6) {
+  for show in 0..shows {
     end = show + if rng.chance(0.8) { 2 } else { 3 }
     for role in 0..rng.between(max(most_roles - 1, 1), most_roles) {
       title = "S{show},R{role}"
@@ -120,5 +126,12 @@ pub fn staggered(edit rng: random.Rng, most_roles: Int, last_days: [Int] = [9]) 
     }
   }
 
-  world(parts.values(), rows)
+  (parts.values(), rows)
+}
+
+// Three to six such shows.
+pub fn staggered(edit rng: random.Rng, most_roles: Int, last_days: [Int] = [9]) -> World {
+  shows = rng.between(3, 6)
+  (parts, rows) = staggered_lines(edit rng, shows, most_roles, last_days)
+  world(parts, rows)
 }
