@@ -93,12 +93,14 @@ pub fn judge(block: Block, take choices: List<List<Size>>, swaps: [(Size, Size)]
     }
   }
 
-  claim if casting.cast_seats(block.layout, result.choices, block.wishes()) returns first {
-    lineup.loses_none(block, first, result.cast)
+  claim if casting.cast_seats(block.layout, result.choices, block.wishes()) returns all {
+    if lineup.first_cast(block, result.choices, all) returns first {
+      lineup.loses_none(block, first, result.cast)
+    }
   }
 
   together = casting.cast_seats(block.layout, choices, block.wishes())
-  cast = lineup.choose(block, choices, together, swaps)
+  cast = lineup.choose(block, choices, lineup.first_cast(block, choices, together), swaps)
   is_fragile = casting.fragile_seats(block.layout, choices, cast)
   covers = block.showings.map(showing => cover_of(showing, cast, is_fragile))
   Assessment {

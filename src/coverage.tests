@@ -49,9 +49,14 @@ fn seats_of(block: Block, showings: [Showing]) -> List<Seat> {
   showings.flat_map(it => copy block.seats[it.first_seat..it.end_seat])
 }
 
-// The showings that have a whole cast before any showing has given up its people.
-fn covered_at_first(block: Block, found: Assessment) -> List<Showing> {
-  cast = casting.cast_seats(block.layout, found.choices, block.wishes())
+// The showings that have a whole cast when all that could be cast alone first compete for people.
+fn covered_at_first(park: World, block: Block, found: Assessment) -> List<Showing> {
+  choices: List<List<Size>> = List.filled_by(block.seats.size, at => {
+    own = seats_of(block, [block.showings[block.showing_of(at)]])
+    if can_cast(park, own) { found.choices[at] } else { [] }
+  })
+
+  cast = casting.cast_seats(block.layout, choices, block.wishes())
   block.showings.filter(it => not cast[it.first_seat..it.end_seat].has(none))
 }
 
@@ -59,7 +64,7 @@ test "for shows that are all on at once, it agrees with trying every cast" (show
   park = park_of(shows, all_at_once: true)
   block = park.blocks[0]
   found = reviewed(park)[0]
-  var going = covered_at_first(block, found)
+  var going = covered_at_first(park, block, found)
   for showing in block.showings.sorted_by(it => (it.span.start, it.show)) {
     if not going.has(showing) and can_cast(park, seats_of(block, copy going + [showing])) {
       going.push(showing)
@@ -108,11 +113,6 @@ test "in a chain too, the rest get the cast that's found without the lost shows"
   before = outcomes(park_of(shows, all_at_once: false))
   lost = before.filter(it => it.cover == :uncovered).map(it => it.show)
   rest = park_of(shows, all_at_once: false, unscheduled: lost)
-  for index, found in reviewed(rest) {
-    // In a chain the search can miss their cast, and then there's none to compare with.
-    if covered_at_first(rest.blocks[index], found) != rest.blocks[index].showings { return }
-  }
-
   expect outcomes(rest) == before.filter(it => it.cover != :uncovered)
 }
 
@@ -133,7 +133,7 @@ test "in a chain, no show is lost that had a cast, or that those left free could
     }
 
     for showing in lost {
-      expect not covered_at_first(block, found).has(showing)
+      expect not covered_at_first(park, block, found).has(showing)
       expect not can_cast(park, seats_of(block, [showing]), busy)
     }
   }

@@ -24,21 +24,37 @@ pub spec fn is_all_or_nothing(block: Block, cast: [Size?]) -> Bool {
   }
 }
 
-// `together` is the cast that's found with every showing competing for people. `swaps` are wishes
-// that come before the planned cast. They have no say in which of two showings goes on, so they're
-// only applied once that's decided.
-pub fn choose(
-  block: Block,
-  choices: [List<Size>],
-  together: [Size?],
-  swaps: [(Size, Size)],
-) -> Cast {
+// The cast that's found with the showings competing for people, leaving out those that can't be
+// cast even alone. `together` is the one that's found with them all.
+pub fn first_cast(block: Block, choices: [List<Size>], together: [Size?]) -> Cast {
   proved require is_sound(block.layout, choices, together)
+  claim is_sound(block.layout, choices, result)
+
+  hopeless = block.showings.filter(it => {
+    has_open_seat(it, together) and not can_cast_alone(block.layout, choices, it)
+  })
+
+  if hopeless.is_empty() { return copy together }
+  competes = List.filled_by(choices.size, at => not hopeless.any(it => it.has_seat(at)))
+  casting.cast_seats(block.layout, only(choices, competes), block.wishes())
+}
+
+fn can_cast_alone(seats: Seats, choices: [List<Size>], showing: Showing) -> Bool {
+  (first, end) = (showing.first_seat, showing.end_seat)
+  if choices[first..end].any(it => it.is_empty()) { return false }
+  not casting.cast_seats(Seats.new(seats.spans[first..end]), choices[first..end], []).has(none)
+}
+
+// The showings that are whole in the `first` cast go on, and others join them if they can. `swaps`
+// are wishes that come before the planned cast. They have no say in which of two showings goes on,
+// so they're only applied once that's decided.
+pub fn choose(block: Block, choices: [List<Size>], first: [Size?], swaps: [(Size, Size)]) -> Cast {
+  proved require is_sound(block.layout, choices, first)
   claim is_sound(block.layout, choices, result) and is_all_or_nothing(block, result)
-  claim loses_none(block, together, result)
+  claim loses_none(block, first, result)
 
   planned = block.wishes()
-  var cast = copy together
+  var cast = copy first
   if cast.has(none) {
     cast = without_lost(block, cast)
     if block.showings.size == 1 { return cast }
@@ -72,9 +88,14 @@ fn settle(block: Block, choices: [List<Size>], start: [Size?], wishes: [(Size, S
   claim is_sound(block.layout, choices, result) and is_all_or_nothing(block, result)
   claim loses_none(block, start, result)
 
-  // In a long chain a fresh search can miss, and that mustn't lose a showing that has a cast.
-  var cast = cast_only(block.layout, choices, start.map(holder => holder is not none), wishes)
-    else casting.grant_wishes(block.layout, choices, start, wishes)
+  so_far = casting.grant_wishes(block.layout, choices, start, wishes)
+  var cast = cast_only(
+    block.layout,
+    choices,
+    start.map(holder => holder is not none),
+    wishes,
+    so_far,
+  ) else panic("the showings that go on already have a cast")
 
   var has_grown = true
   while has_grown {
@@ -106,25 +127,21 @@ fn with_showing(
   }
 
   // Most lost showings can't be cast even alone, which is much quicker to find out.
-  (first, end) = (showing.first_seat, showing.end_seat)
-  alone = casting.cast_seats(Seats.new(seats.spans[first..end]), choices[first..end], [])
-  if alone.has(none) { return none }
+  if not can_cast_alone(seats, choices, showing) { return none }
 
   is_wanted = List.filled_by(cast.size, at => cast[at] is not none or showing.has_seat(at))
-  if cast_only(seats, choices, is_wanted, wishes) is some(fresh) { return fresh }
-
-  // In case that was a miss, this starts from the cast so far and those whom it leaves free.
-  free = casting.left_free(seats, only(choices, is_wanted), cast)
-  head_start = as_wishes(cast) + as_wishes(casting.cast_seats(seats, free, wishes))
-  cast_only(seats, choices, is_wanted, head_start)
+  cast_only(seats, choices, is_wanted, wishes, cast)
 }
 
-// Fills all of the wanted seats, as if there were no others.
+// Fills all of the wanted seats, as if there were no others. Where that's missed in a chain that's
+// too long to search, it builds on the cast `so_far`. Each chain is mended by itself, or a lost
+// showing could make one matter to another just by overlapping both.
 fn cast_only(
   seats: Seats,
   choices: [List<Size>],
   is_wanted: [Bool],
   wishes: [(Size, Size)],
+  so_far: [Size?],
 ) -> Cast? {
   claim if result is some(cast) {
     is_sound(seats, choices, cast)
@@ -142,13 +159,28 @@ fn cast_only(
 
   var proposed = List<(Size, Size)>()
   while missed.pop() is some(seat) {
-    chain = try chains.linked(seats, wanted, seat, chains.most_showings, it => is_wanted[it])
-    proposed.extend(try chains.recast(seats, wanted, cast, chain, wishes))
+    chain = chains.linked(seats, wanted, seat, wanted.size, it => is_wanted[it])
+      else panic("there are no more times than seats")
+    proposed.extend(
+      chains.recast(seats, wanted, cast, chain, wishes)
+        else head_start(seats, wanted, so_far, wishes).filter(((at, _)) => chain.has(at))
+    )
     missed.retain(it => not chain.has(it))
   }
 
   if not proposed.is_empty() { cast = casting.cast_seats(seats, wanted, proposed + wishes) }
   if cast.map(holder => holder is not none) == is_wanted { cast } else { none }
+}
+
+// Wishes for a cast, and for those whom it leaves free to take its open seats.
+fn head_start(
+  seats: Seats,
+  choices: [List<Size>],
+  cast: [Size?],
+  wishes: [(Size, Size)],
+) -> List<(Size, Size)> {
+  free = casting.left_free(seats, choices, cast)
+  as_wishes(cast) + as_wishes(casting.cast_seats(seats, free, wishes))
 }
 
 fn only(choices: [List<Size>], is_wanted: [Bool]) -> List<List<Size>> {
