@@ -180,6 +180,16 @@ pub fn Assessment.is_on_stage(self, block: Block, span: Span, performer: Size) -
   false
 }
 
+// Finds a seat that a performer has at some time in `span`, in a covered showing if there is one.
+pub fn Assessment.seat_during(self, block: Block, span: Span, performer: Size) -> Size? {
+  var held = List<Size>()
+  for at, seat in block.seats {
+    if @cast[at] == performer and seat.span.overlaps(span) { held.push(at) }
+  }
+
+  held.first_where(at => @covers[block.showing_of(at)] != :uncovered) else held.first()
+}
+
 pub fn count(assessments: [Assessment], cover: Cover) -> Int {
   assessments.sum(found => found.covers.count(it => it == cover))
 }

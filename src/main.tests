@@ -1434,3 +1434,55 @@ test "a show that can't be cast even alone has no say in which others go on" wit
 
   expect_report(parts, showings, ["Ana", "Dee"], expected)
 }
+
+test "someone is said to be needed in a covered show, sooner than in a lost one" with scenarios {
+  parts: List<Text> = [
+    "Ana,Pirate Cove,Captain,2027-01-02",
+    "Ben,Pirate Cove,Mate,2027-01-02",
+    "Ben,Ice Gala,Jester,2027-01-02",
+    "Dee,Parade,Drummer,2027-01-02",
+    "Ben,Parade,Drummer,2027-01-02",
+  ]
+  showings: List<Text> = [
+    "10:50,11:10,Pirate Cove,Captain,Ana",
+    "10:50,11:10,Pirate Cove,Mate,Ben",
+    "11:00,12:00,Parade,Drummer,Dee",
+    "11:15,11:35,Ice Gala,Jester,Ben",
+    "11:45,12:05,Ice Gala,Jester,Ben",
+  ]
+  expected = """
+    Shows from 2027-01-09 to 2027-01-22, on today's clearances: 0 safe, 2 fragile, 2 not covered
+
+    New lapses
+      None
+
+    Missed changes
+      None
+
+    Shows that can't be cast
+      2027-01-09 10:50 Captain in Pirate Cove: Ana is away
+      2027-01-09 11:00 Drummer in Parade: Dee is away, Ben is needed as Jester in Ice Gala
+
+    Fragile roles
+      Jester in Ice Gala depends on Ben for 2 shows from 2027-01-09 11:15
+      Mate in Pirate Cove depends on Ben for 1 show from 2027-01-09 10:50
+
+    Suggested rehearsals
+      None
+
+    Suggested swaps
+      None
+
+    If that's done, and the shows go on as cast
+      0 safe, 2 fragile, 2 not covered
+      2027-01-09 10:50 Pirate Cove is still not covered
+      2027-01-09 11:00 Parade is still not covered
+      Captain in Pirate Cove is still at risk in 1 show, and has no understudy
+      Mate in Pirate Cove is still at risk in 1 show, and has no understudy
+      Drummer in Parade is still at risk in 1 show
+      Jester in Ice Gala is still at risk in 2 shows, and has no understudy
+
+    """
+
+  expect_report(parts, showings, ["Ana", "Dee"], expected)
+}

@@ -98,11 +98,11 @@ fn uncleared_plans(books: Books, blocks: [Block]) -> List<Text> {
 fn open_roles(books: Books, blocks: [Block], review: [Assessment]) -> List<Text> {
   var lines = List<Text>()
   for index, block in blocks {
-    cast = review[index].cast
+    found = review[index]
     for at, seat in block.seats {
-      if cast[at] is not none { continue }
+      if found.cast[at] is not none { continue }
       title = books.company.role_title(seat.role)
-      lines.push("{schedule.start_text(seat.span)} {title}: {why_open(books, block, cast, seat)}")
+      lines.push("{schedule.start_text(seat.span)} {title}: {why_open(books, block, found, seat)}")
     }
   }
 
@@ -110,7 +110,7 @@ fn open_roles(books: Books, blocks: [Block], review: [Assessment]) -> List<Text>
 }
 
 // Says what keeps each of the role's performers out of an open seat.
-fn why_open(books: Books, block: Block, cast: [Size?], seat: Seat) -> Text {
+fn why_open(books: Books, block: Block, found: Assessment, seat: Seat) -> Text {
   company = books.company
   parts = company.roles[seat.role].parts
   if parts.is_empty() { return "nobody is listed for it" }
@@ -120,7 +120,7 @@ fn why_open(books: Books, block: Block, cast: [Size?], seat: Seat) -> Text {
       name = company.performers[performer].name
       if company.performers[performer].is_away(seat.day) { return "{name} is away" }
       if not books.clearances[part].is_cleared(seat.day) { return "{name} isn't cleared" }
-      elsewhere = block.seat_during(seat.span, cast, performer)
+      elsewhere = found.seat_during(block, seat.span, performer)
         else panic("a seat is never left open while someone is free for it")
       "{name} is needed as {company.role_title(block.seats[elsewhere].role)}"
     })

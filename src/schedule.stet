@@ -240,15 +240,6 @@ pub fn Block.showing_of(self, seat: Size) -> Size {
   @showings.find_where(it => it.has_seat(seat)) else panic("every seat is in a showing")
 }
 
-// Finds a seat that a performer has at some time in `span`.
-pub fn Block.seat_during(self, span: Span, cast: [Size?], performer: Size) -> Size? {
-  for at, seat in @seats {
-    if cast[at] == performer and seat.span.overlaps(span) { return at }
-  }
-
-  none
-}
-
 // Such as "2027-01-09 14:30".
 pub fn start_text(span: Span) -> Text {
   date = time.Date.from_day_number(span.start.floor_div(minutes_per_day))
