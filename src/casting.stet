@@ -269,8 +269,17 @@ fn fill_by_search(seats: Seats, choices: [List<Size>], edit cast: Cast, seat: Si
     else return
   proposed = chains.recast(seats, choices, cast, chain, [], absent) else return
 
-  for at in chain { cast[at] = none }
+  for at in chain {
+    invariant every other, holder in old cast { chain.has(other) or cast[other] == holder }
+
+    cast[at] = none
+  }
+
   for (at, performer) in proposed {
+    invariant every other, holder in old cast {
+      chain.has(other) or holder is none or cast[other] is not none
+    }
+
     if performer != absent and choices[at].has(performer) and is_free(seats, cast, at, performer) {
       cast[at] = performer
     }
