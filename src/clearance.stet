@@ -206,6 +206,37 @@ pub fn replay(lapse_days: LapseDays, changes: [Change], sessions: [Session]) -> 
   clearance
 }
 
+// The days on which they completed a performance without clearance.
+pub fn uncleared_days(lapse_days: LapseDays, changes: [Change], sessions: [Session]) -> Set<Day> {
+  claim every day: Day {
+    result.has(day) == any it in sessions {
+      it.day == day and it.is_completed and not renews(lapse_days, changes, sessions, it)
+    }
+  }
+
+  var clearance = Clearance { lapse_days, unlearned: copy changes }, days = Set<Day>()
+  in_order = sessions.sorted_by(session => (session.day, session.activity is :performance))
+  for at, session in in_order {
+    invariant is_last_renewal(clearance.renewed, lapse_days, changes, sessions, in_order[..at])
+    invariant every day: Day {
+      days.has(day) == any it in in_order[..at] {
+        it.day == day and it.is_completed and not renews(lapse_days, changes, sessions, it)
+      }
+    }
+
+    proof renews_if_cleared(clearance, changes, sessions, in_order[..at], session)
+    if session.is_completed
+        and session.activity is :performance
+        and not clearance.is_cleared(session.day) {
+      _ = days.add(session.day)
+    }
+
+    clearance.record(session)
+  }
+
+  days
+}
+
 // Once all that came before a performance is recorded, it renews just if they're cleared for it.
 proof fn renews_if_cleared(
   clearance: Clearance,

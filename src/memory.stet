@@ -23,6 +23,8 @@ pub data Note { date: time.Date, show: Text, role: Text?, text: Text, is_withdra
 // A part, named in a way that doesn't depend on the order of any file.
 pub data PartKey { performer: Text, show: Text, role: Text }
 
+pub fn Entry.part(self) -> PartKey { PartKey { performer: @performer, show: @show, role: @role } }
+
 // Someone who's cleared again and then lapses again has a later `last_cleared`.
 pub data Lapse { part: PartKey, last_cleared: time.Date? }
 pub data ReportedLapse { lapse: Lapse, first_reported: time.Date }

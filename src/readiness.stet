@@ -73,7 +73,7 @@ pub fn clearances(company: Company, memory: Memory, today: time.Date) -> List<Cl
   })
 }
 
-fn sessions_by_part(memory: Memory, today: time.Date) -> Map<PartKey, List<Session>> {
+pub fn sessions_by_part(memory: Memory, today: time.Date) -> Map<PartKey, List<Session>> {
   claim every key: PartKey {
     every session: Session {
       (result.get(key) else []).has(session)
@@ -92,8 +92,7 @@ fn sessions_by_part(memory: Memory, today: time.Date) -> Map<PartKey, List<Sessi
     }
 
     if entry.date > today { continue }
-    key = PartKey { performer: entry.performer, show: entry.show, role: entry.role }
-    sessions.get_or_insert(key, []).extend(sessions_of(entry))
+    sessions.get_or_insert(entry.part(), []).extend(sessions_of(entry))
   }
 
   sessions
@@ -124,7 +123,7 @@ spec fn is_own_change(memory: Memory, key: PartKey, change: Change) -> Bool {
     and change.note == note.text
 }
 
-fn changes_for(memory: Memory, key: PartKey) -> List<Change> {
+pub fn changes_for(memory: Memory, key: PartKey) -> List<Change> {
   claim every change: Change { result.has(change) == is_own_change(memory, key, change) }
 
   var changes = List<Change>()
