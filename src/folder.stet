@@ -8,14 +8,16 @@ import ./intake
 import ./memory { Memory }
 import ./readiness
 import ./schedule { Block, Period }
+import ./uncleared
 
 // The memory with the files' rows added to it, and what follows from that.
 pub data Books {
   today: time.Date,
   company: Company,
   memory: Memory,
-  clearances: List<Clearance>,  // by part
-  new_lapses: List<Size>,       // parts
+  clearances: List<Clearance>,    // by part
+  new_lapses: List<Size>,         // parts
+  went_on_uncleared: List<Text>,  // the ids of the entries that are news
   amended_changes: List<Text>,
   amended_entries: List<Text>,
 }
@@ -39,12 +41,14 @@ pub fn read(folder: Path, today: time.Date, may_amend: Bool = false) -> Books {
 
   clearances = readiness.clearances(troupe, kept, today)
   new_lapses = readiness.note_lapses(edit kept, troupe, clearances, today)
+  went_on_uncleared = kept.note_uncleared(uncleared.performances(troupe, kept, today), today)
   Books {
     today,
     company: troupe,
     memory: kept,
     clearances,
     new_lapses,
+    went_on_uncleared,
     amended_changes,
     amended_entries,
   }

@@ -50,7 +50,7 @@ claim never uses folder.save except [update]
 claim never uses files except [files.read, io.lock, folder.save]
 
 fn update(place: Path, now: Now, options: Update) {
-  // A lapse is only remembered as reported once the report has been written.
+  // Nothing is remembered as reported until the report has been written.
   claim before folder.save(_, _) { io.write_stdout returned _ }
 
   // What's saved has all that was remembered, and only --amend can alter that.

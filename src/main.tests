@@ -416,16 +416,36 @@ fn missed_lines(book: Diary, today: Int) -> List<Text> {
   })
 }
 
+// The lines for the uncleared performances that are news today. `told` has the day on which each
+// row of the log first was.
+fn uncleared_lines(book: Diary, edit told: Map<Int, Int>, today: Int) -> List<Text> {
+  var lines = List<Text>()
+  for who in season_parts {
+    var days = List<Int>()
+    for id, row in book.log {
+      if row.who != who or row.is_rehearsal or not row.is_completed { continue }
+      if not book.is_cleared(who, row.day) and told.get_or_insert(id, today) == today {
+        days.push(row.day)
+      }
+    }
+
+    first = days.min() else continue
+    lines.push("{who.title()}, for {days.size.with_noun("show", "shows")} from {diary.date(first)}")
+  }
+
+  lines
+}
+
 // The lines of a section, each as far as `end`.
 fn listed(text: Str, heading: Str, end: Str) -> List<Text> {
   section(text, heading).filter(line => line != "None").map(line => copy line.cut_text(end).0)
 }
 
-test "over a season of runs, some of which fail, each lapse is news on just one day" (seed: Int)
+test "over a season of runs, some of which fail, each warning is news on just one day" (seed: Int)
     with scenarios {
   scenarios.run(main, autostart: false, () => {
     var rng = random.new(seed), book = Diary { lapse_days: 3 }, today = 0
-    var told = Map<Who, Told>(), remembered = Map<Text, Text>()
+    var told = Map<Who, Told>(), told_uncleared = Map<Int, Int>(), remembered = Map<Text, Text>()
     write_file("park/schedule.csv", "date,start,end,show,role,performer")
     for _ in 0..20 {
       today += [0, 1, 1, 2, 5][rng.below(5)]
@@ -449,6 +469,7 @@ test "over a season of runs, some of which fail, each lapse is news on just one 
 
       text = printed("update park --amend", "{diary.date(today)}")
       expect listed(text, "New lapses", ":") == news(book, edit told, today)
+      expect section(text, "Went on uncleared") == uncleared_lines(book, edit told_uncleared, today)
       expect listed(text, "Missed changes", " of ").sorted() == missed_lines(book, today).sorted()
       remembered = Map.of_pairs(files.filter(((_, rows)) => rows.starts_with("id,")))
     }
@@ -1485,4 +1506,176 @@ test "someone is said to be needed in a covered show, sooner than in a lost one"
     """
 
   expect_report(parts, showings, ["Ana", "Dee"], expected)
+}
+
+test "a performance without clearance is reported on one day, though it's been mended since"
+    with scenarios {
+  first = """
+    Shows from 2027-01-09 to 2027-01-22, on today's clearances: 1 safe, 0 fragile, 0 not covered
+
+    New lapses
+      Eli as Jester in Ice Gala: last renewed 2026-12-01, over 30 days ago
+
+    Went on uncleared
+      Cy as Mate in Pirate Cove, for 3 shows from 2027-01-07
+
+    Missed changes
+      None
+
+    Fragile roles
+      None
+
+    Suggested rehearsals
+      None
+
+    Suggested swaps
+      None
+
+    If that's done, and the shows go on as cast
+      1 safe, 0 fragile, 0 not covered
+
+    """
+
+  second = """
+    Shows from 2027-01-10 to 2027-01-23, on today's clearances: 1 safe, 0 fragile, 0 not covered
+
+    New lapses
+      None
+
+    Went on uncleared
+      Cy as Mate in Pirate Cove, for 1 show from 2027-01-08
+      Eli as Jester in Ice Gala, for 1 show from 2027-01-09
+
+    Missed changes
+      None
+
+    Fragile roles
+      None
+
+    Suggested rehearsals
+      None
+
+    Suggested swaps
+      None
+
+    If that's done, and the shows go on as cast
+      1 safe, 0 fragile, 0 not covered
+
+    """
+
+  scenarios.run(main, autostart: false, () => {
+    write_file(
+      "park/roles.csv",
+      """
+        show,role,lapse_days
+        Pirate Cove,Mate,30
+        Ice Gala,Jester,30
+        """,
+    )
+
+    write_file(
+      "park/performers.csv",
+      """
+        performer,show,role
+        Ben,Pirate Cove,Mate
+        Cy,Pirate Cove,Mate
+        Eli,Ice Gala,Jester
+        """,
+    )
+
+    write_file(
+      "park/changes.csv",
+      """
+        id,date,show,role,note
+        C1,2027-01-06,Pirate Cove,Mate,Enter by the rope ladder
+        """,
+    )
+
+    write_file(
+      "park/log.csv",
+      """
+        id,date,kind,status,performer,show,role,changes
+        1,2027-01-02,rehearsal,completed,Ben,Pirate Cove,Mate,
+        2,2027-01-02,rehearsal,completed,Cy,Pirate Cove,Mate,
+        3,2026-12-01,rehearsal,completed,Eli,Ice Gala,Jester,
+        4,2027-01-05,performance,completed,Cy,Pirate Cove,Mate,
+        5,2027-01-06,performance,canceled,Cy,Pirate Cove,Mate,
+        6,2027-01-07,performance,completed,Cy,Pirate Cove,Mate,
+        7,2027-01-07,performance,completed,Cy,Pirate Cove,Mate,
+        8,2027-01-08,performance,completed,Cy,Pirate Cove,Mate,
+        9,2027-01-09,performance,completed,Cy,Pirate Cove,Mate,
+        10,2027-01-09,rehearsal,completed,Cy,Pirate Cove,Mate,C1
+        11,2027-01-06,rehearsal,completed,Ben,Pirate Cove,Mate,C1
+        """,
+    )
+
+    write_file(
+      "park/schedule.csv",
+      """
+        date,start,end,show,role,performer
+        2027-01-12,11:00,11:30,Pirate Cove,Mate,Ben
+        """,
+    )
+
+    expect printed("update park", "2027-01-09") == first
+
+    write_file("park/log.csv", empty_log)
+    expect printed("update park", "2027-01-09") == first
+
+    add_rows("log.csv", "12,2027-01-09,performance,completed,Eli,Ice Gala,Jester,")
+    add_rows("log.csv", "13,2027-01-08,performance,completed,Cy,Pirate Cove,Mate,")
+    expect printed("update park", "2027-01-10") == second
+  })
+}
+
+fn went_on_uncleared(today: Str) -> List<Text> {
+  section(printed("update park --amend", today), "Went on uncleared")
+}
+
+test "an older memory's uncleared performances are reported, even of people and shows that are gone"
+    with scenarios {
+  with_park(() => {
+    played = `{"date":"2026-11-30","kind":"performance","status":"completed",`
+    entries: List<Text> = [
+      `"a":` + played + `"performer":"zed","show":"ice gala","role":"queen"}`,
+      `"b":` + played + `"performer":"ana","show":"old revue","role":"host"}`,
+      `"c":` + played + `"performer":"cy","show":"pirate cove","role":"mate"}`,
+    ]
+
+    write_file(
+      "park/memory.json",
+      `{"entries":{` + entries.join(",") + `},"notes":{},"reported":[]}`,
+    )
+    expect went_on_uncleared("2027-01-07") == [
+      "Cy as Mate in Pirate Cove, for 1 show from 2026-11-30",
+      "Eli as Stowaway in Pirate Cove, for 1 show from 2027-01-04",
+      "zed as Queen in Ice Gala, for 1 show from 2026-11-30",
+      "Ana as host in old revue, for 1 show from 2026-11-30",
+    ]
+    expect not printed("update park", "2027-01-08").contains("Went on uncleared")
+  })
+}
+
+test "a reported performance is news again if it was someone else's, or on another day"
+    with scenarios {
+  with_park(() => {
+    row = "18,2027-01-05,performance,completed,Eli,Pirate Cove,Stowaway,"
+    add_rows("log.csv", row)
+    _ = printed("update park")
+
+    write_file(
+      "park/log.csv",
+      empty_log + row.replace("Eli,Pirate Cove,Stowaway", "Cy,Pirate Cove,Mate"),
+    )
+    expect went_on_uncleared("2027-01-08")
+      == ["Cy as Mate in Pirate Cove, for 1 show from 2027-01-05"]
+
+    write_file(
+      "park/log.csv",
+      empty_log + "18,2027-01-06,performance,completed,Cy,Pirate Cove,Mate,",
+    )
+    expect went_on_uncleared("2027-01-09")
+      == ["Cy as Mate in Pirate Cove, for 1 show from 2027-01-06"]
+    expect went_on_uncleared("2027-01-10").is_empty()
+  })
 }

@@ -29,10 +29,14 @@ pub fn Entry.part(self) -> PartKey { PartKey { performer: @performer, show: @sho
 pub data Lapse { part: PartKey, last_cleared: time.Date? }
 pub data ReportedLapse { lapse: Lapse, first_reported: time.Date }
 
+// A performance without clearance, as the stage manager was told of it.
+pub data ReportedPerformance { part: PartKey, date: time.Date, first_reported: time.Date }
+
 pub type Memory {
   pub readonly entries: Map<Text, Entry> = Map(),
   pub readonly notes: Map<Text, Note> = Map(),
   pub reported: List<ReportedLapse> = [],  // the lapses that stood at the last update
+  pub readonly reported_uncleared: Map<Text, ReportedPerformance> = Map(),  // by their entries' ids
 }
 
 pub Memory is Json { is_saved = true }
@@ -95,4 +99,40 @@ pub fn Memory.keep_note(edit self, id: Str, note: Note, may_amend: Bool) -> Outc
   if is_rewrite and not may_amend { return :contradicts }
   @notes[id] = note
   if is_rewrite { :amended } else { :kept }
+}
+
+// Whether an entry was reported as uncleared before today, with the part and date that it has now.
+fn Memory.was_reported(self, id: Str, today: time.Date) -> Bool {
+  @entries.get(id) is some(entry)
+    and @reported_uncleared.get(id) is some(report)
+    and report.part == entry.part()
+    and report.date == entry.date
+    and report.first_reported < today
+}
+
+// Takes the ids of the uncleared performances, and returns those that are news. Like a lapse, one
+// is news for the whole of the day on which it's first reported.
+pub fn Memory.note_uncleared(edit self, ids: [Text], today: time.Date) -> List<Text> {
+  claim every id: Text {
+    result.has(id) == (ids.has(id) and not (old self).was_reported(id, today))
+  }
+
+  // Nothing is remembered as reported unless it's reported now or was before.
+  claim every id: Text {
+    result.has(id) or @reported_uncleared.get(id) == (old @reported_uncleared).get(id)
+  }
+
+  claim identical(@entries, old @entries) and identical(@notes, old @notes)
+
+  news = ids.filter(id => not @was_reported(id, today))
+  for id in news {
+    entry = @entries.get(id) else panic("an uncleared performance is one of the entries")
+    @reported_uncleared[id] = ReportedPerformance {
+      part: entry.part(),
+      date: entry.date,
+      first_reported: today,
+    }
+  }
+
+  news
 }

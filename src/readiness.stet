@@ -5,7 +5,7 @@ import ./clearance { Change, Clearance, Day, Session }
 import ./company { Company }
 import ./memory { Entry, Lapse, Memory, PartKey, ReportedLapse }
 
-fn part_key(company: Company, part: Size) -> PartKey {
+pub fn part_key(company: Company, part: Size) -> PartKey {
   claim result.performer == unicode.name_key(company.performers[company.parts[part].performer].name)
   claim result.role == unicode.name_key(company.roles[company.parts[part].role].name)
   claim result.show

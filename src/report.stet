@@ -5,9 +5,12 @@ import unicode
 import ./advice
 import ./casting { Span }
 import ./clearance { Change, Clearance, Day }
+import ./company { Company }
 import ./coverage { Assessment }
 import ./folder { Books }
 import ./forecast { Forecast, Outlook }
+import ./memory { PartKey }
+import ./readiness
 import ./schedule { Block, Seat }
 
 fn date(day: Day) -> time.Date { time.Date.from_day_number(day) }
@@ -25,6 +28,7 @@ pub fn update(books: Books, outlook: Outlook, review: [Assessment], best: Foreca
   "Shows from {books.today} to {date(outlook.last)}, on today's clearances: {tally(review)}\n"
     + section("Corrections", corrections(books))
     + section("New lapses", or_none(new_lapses(books)))
+    + section("Went on uncleared", went_on_uncleared(books))
     + section("Missed changes", or_none(missed_changes(books)))
     + section("Planned, but not cleared for that day", uncleared_plans(books, blocks))
     + section("Shows that can't be cast", open_roles(books, blocks, review))
@@ -63,6 +67,37 @@ fn new_lapses(books: Books) -> List<Text> {
     reason = why_not_cleared(books.clearances[part], books.today.day_number())
     "{books.company.part_title(part)}: {reason}"
   })
+}
+
+// One line for each part, in the order of performers.csv, and then those that it no longer lists.
+fn went_on_uncleared(books: Books) -> List<Text> {
+  var dates = Map<PartKey, List<time.Date>>()
+  for part in 0..books.company.parts.size { dates[readiness.part_key(books.company, part)] = [] }
+  for id in books.went_on_uncleared {
+    entry =
+      books.memory.entries.get(id) else panic("an uncleared performance is one of the entries")
+    dates.get_or_insert(entry.part(), []).push(entry.date)
+  }
+
+  dates.filter_map((part, played) => {
+    first = try played.min()
+    "{remembered_title(books.company, part)}, for {played.size.with_noun("show", "shows")} from {first}"
+  })
+}
+
+// A name that the company no longer has is given as the memory keeps it.
+fn remembered_title(company: Company, part: PartKey) -> Text {
+  var names = copy part
+  if company.find_performer(part.performer) is some(at) {
+    names.performer = company.performers[at].name
+  }
+
+  if company.find_show(part.show) is some(show) {
+    names.show = company.shows[show].name
+    if company.find_role(show, part.role) is some(at) { names.role = company.roles[at].name }
+  }
+
+  "{names.performer} as {names.role} in {names.show}"
 }
 
 fn missed_changes(books: Books) -> List<Text> {
