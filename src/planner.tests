@@ -611,3 +611,9 @@ test "nobody is kept cleared by a show that has already begun" {
 
   expect swap_advice(park) == ["1970-01-01 15:00 B as X in Show instead of A, to keep B cleared"]
 }
+
+test "a show that no rehearsal could save has no say in which of two others is saved" {
+  parts: List<Text> = ["A,Gala,X,-1", "B,Parade,X,-1", "A,Lost,Y,9", "A,Lost,Z,9"]
+  rows = daily("Gala", 10, 1) + daily("Parade", 10, 1) + daily("Lost", 10, each(0, 1))
+  expect picks(world(parts, rows), 1) == ["A as X in Gala"]
+}
