@@ -1,8 +1,9 @@
+import random
 import ./advice
 import ./clearance { Session }
 import ./coverage
 import ./remedies
-import ./worlds { World, crowded_call, sick_call, world }
+import ./worlds { World, crowded_call, sick_call, staggered_lines, world }
 
 fn picks(park: World, limit: Size) -> List<Text> {
   best_plan(park.outlook(), limit).plan.rehearsals
@@ -616,4 +617,20 @@ test "a show that no rehearsal could save has no say in which of two others is s
   parts: List<Text> = ["A,Gala,X,-1", "B,Parade,X,-1", "A,Lost,Y,9", "A,Lost,Z,9"]
   rows = daily("Gala", 10, 1) + daily("Parade", 10, 1) + daily("Lost", 10, each(0, 1))
   expect picks(world(parts, rows), 1) == ["A as X in Gala"]
+}
+
+fn shows_left_lost(park: World, limit: Size) -> List<Text> {
+  advice.lost_showings(park.outlook(), best_plan(park.outlook(), limit))
+}
+
+test "a plan loses the same shows with or without one that's beyond saving" (
+  seed: Int,
+  limit: Limit,
+) {
+  var rng = random.new(seed)
+  (drawn, rows) = staggered_lines(edit rng, shows: 4, most_roles: 2, last_days: [-1, 9])
+  parts = drawn + ["P0,Lost,X,9", "P1,Lost,Y,9", "P1,Lost,Z,9"]
+  with_it = shows_left_lost(world(parts, copy rows + ["0,1:00,5:00,Lost,X,P0"]), limit)
+  expect with_it.filter(line => not line.contains("Lost"))
+    == shows_left_lost(world(parts, rows), limit)
 }
