@@ -73,6 +73,13 @@ spec fn is_risk_of(assessments: [Assessment], risk: Risk) -> Bool {
 // Of two plans that protect as much, the better one disturbs the planned cast less.
 pub fn Forecast.rank(self) -> (Risk, Int) { (@risk, @recasts) }
 
+pub fn Forecast.tally(self) -> (Int, Int) { (@risk.uncovered, @risk.not_safe) }
+
+// Whether each showing is lost.
+pub fn Forecast.losses(self) -> List<Bool> {
+  @assessments.flat_map(found => found.covers.map(it => it == :uncovered))
+}
+
 pub fn Outlook.seat(self, place: Place) -> Seat { @blocks[place.block].seats[place.seat] }
 
 // A forecast counts on a rehearsal for all of that day's seats in its block that haven't begun, so

@@ -6,10 +6,13 @@
 // shows which compete for people, so it goes on to search all the shows together.
 // Every plan is judged by following it through the whole schedule.
 import parallel
+import ./aims { Aim }
+import ./coverage { Cover }
 import ./exhaustive
 import ./forecast { Forecast, Outlook, Place, Plan, Rehearsal, Swap }
 import ./ranking { best_of, is_better, is_preferred }
 import ./remedies
+import ./schedule { Block }
 
 // How many of a show's sets of one size are grown into larger ones.
 const beam_width = 8
@@ -20,14 +23,76 @@ pub fn best_plan(outlook: Outlook, max_rehearsals: Size) -> Forecast {
     is_better(outlook, result, outlook.follow(result.plan.less_rehearsal(rehearsal)))
   }
 
+  best = search(outlook, max_rehearsals)
+  hopeless = beyond_saving(outlook, best, max_rehearsals)
+  if hopeless.is_empty() or hopeless.size == best.risk.uncovered { return best }
+
+  // A lost showing's roles break ties between plans, but mustn't decide which others go on.
+  fair = without_needless(outlook, outlook.follow(plan_without(outlook, hopeless, max_rehearsals)))
+  if fair.losses() == best.losses() or fair.tally() > best.tally() { best } else { fair }
+}
+
+// The lost showings that overlap others, and that `limit` more rehearsals wouldn't cast even alone.
+fn beyond_saving(outlook: Outlook, best: Forecast, limit: Size) -> Set<(Size, Size)> {
+  var hopeless = Set<(Size, Size)>()
+  for index, block in outlook.blocks {
+    if block.showings.size == 1 { continue }
+    found = best.assessments[index]
+    for number, cover in found.covers {
+      if cover != :uncovered { continue }
+      var alone = List.filled(found.covers.size, Cover.uncovered)
+      alone[number] = :fragile
+      if Aim(outlook.company, block, found.choices, alone).remedies(limit, beam_width).is_empty() {
+        _ = hopeless.add((index, number))
+      }
+    }
+  }
+
+  hopeless
+}
+
+// The plan that would be picked if some showings, as (block, showing), weren't scheduled.
+fn plan_without(outlook: Outlook, dropped: Set<(Size, Size)>, limit: Size) -> Plan {
+  claim result.rehearsals.size <= limit
+
+  blocks = schedule.without(outlook.company, outlook.blocks, dropped)
+  plan = search(Outlook { ..outlook, blocks }, limit).plan
+
+  // The seats that are left are in the same order in both schedules.
+  var kept = List<Place>()
+  for index, block in outlook.blocks {
+    for seat in 0..block.seats.size {
+      if not dropped.has((index, block.showing_of(seat))) {
+        kept.push(Place { block: index, seat })
+      }
+    }
+  }
+
+  Plan {
+    rehearsals: plan.rehearsals.map(it => Rehearsal {
+      ..it,
+      before: kept[seats_before(blocks, it.before)],
+    }),
+    swaps: plan.swaps.map(it => Swap { ..it, place: kept[seats_before(blocks, it.place)] }),
+  }
+}
+
+fn seats_before(blocks: [Block], place: Place) -> Int {
+  blocks[..place.block].sum(block => block.seats.size) + place.seat
+}
+
+fn search(outlook: Outlook, max_rehearsals: Size) -> Forecast {
+  claim result.plan.rehearsals.size <= max_rehearsals
+  claim every rehearsal in result.plan.rehearsals {
+    is_better(outlook, result, outlook.follow(result.plan.less_rehearsal(rehearsal)))
+  }
+
   by_show = tidied(outlook, show_by_show(outlook, max_rehearsals))
   if by_show.risk.not_safe == 0 { return by_show }
   joint = together(outlook, by_show, max_rehearsals) else return by_show
 
   // Where no shows overlap, the first plan stands unless another saves a show or makes one safe.
-  if outlook.blocks.all(block => block.showings.size == 1)
-      and (joint.risk.uncovered, joint.risk.not_safe)
-        >= (by_show.risk.uncovered, by_show.risk.not_safe) {
+  if outlook.blocks.all(block => block.showings.size == 1) and joint.tally() >= by_show.tally() {
     return by_show
   }
 

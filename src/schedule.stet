@@ -145,6 +145,25 @@ fn parse_minute(text: Str) -> Int? {
   if hour < 24 and minute < 60 and minutes.size == 2 { Int(hour) * 60 + Int(minute) } else { none }
 }
 
+// The blocks that there would be if some showings, as (block, showing), weren't scheduled.
+pub fn without(company: Company, blocks: [Block], dropped: Set<(Size, Size)>) -> List<Block> {
+  var drafts = List<Draft>()
+  for index, block in blocks {
+    for number, it in block.showings {
+      if dropped.has((index, number)) { continue }
+      seats = block.seats[it.first_seat..it.end_seat]
+      var draft = Draft { show: it.show, day: it.day, span: it.span, has_begun: seats[0].has_begun }
+      for seat in seats {
+        if seat.planned is some(performer) { draft.planned[seat.role] = performer }
+      }
+
+      drafts.push(draft)
+    }
+  }
+
+  into_blocks(company, drafts.sorted_by(draft => (draft.span.start, draft.show)))
+}
+
 fn into_blocks(company: Company, in_order: [Draft]) -> List<Block> {
   proved require every at, draft in in_order {
     every earlier in 0..at { in_order[earlier].span.start <= draft.span.start }
