@@ -65,3 +65,34 @@ printf '%s\n' 'performer,from,to' 'Cy,2027-01-09,' > park/away.csv
 "$PROGRAM" update park --today 2027-01-07 --rehearsals 6 > third
 grep -q 'Ana as Captain in Cove: helps 1 show' third
 grep -q '^  [0-9]* safe, [0-9]* fragile, 0 not covered' third
+
+# Another park, with 756 shows in chains of six. Each chain has 24 roles and only nine people.
+mkdir tight
+python3 - <<'PY'
+import random
+
+random.seed(3)
+roles, performers = ["show,role,lapse_days"], ["performer,show,role"]
+changes, schedule = ["id,date,show,role,note"], ["date,start,end,show,role,performer"]
+log = ["id,date,kind,status,performer,show,role,changes"]
+for show in range(6):
+    for role in range(4):
+        title = f"Show {show},Role {role}"
+        roles.append(f"{title},30")
+        people = random.sample(range(9), 3)
+        for person in people:
+            date = "2026-12-01" if random.random() < 0.1 else "2027-01-05"
+            performers.append(f"P{person},{title}")
+            log.append(f"{len(log)},{date},rehearsal,completed,P{person},{title},")
+        for day in range(7, 21):
+            for start in range(20 * show, 9 * 150, 150):
+                times = ",".join(f"{m // 60}:{m % 60:02}" for m in (start, start + 30))
+                schedule.append(f"2027-01-{day:02},{times},{title},P{random.choice(people)}")
+
+for name in ["roles", "performers", "changes", "log", "schedule"]:
+    with open(f"tight/{name}.csv", "w") as file:
+        file.write("\n".join(globals()[name]) + "\n")
+PY
+
+"$PROGRAM" update tight --today 2027-01-07 > fourth
+grep -q '^  [0-9]* safe, [0-9]* fragile, 0 not covered' fourth
