@@ -240,19 +240,14 @@ pub fn without(seats: Seats, choices: [List<Size>], cast: [Size?], absent: Size)
   }
 
   var recast: Cast = cast.map(holder => if holder == absent { none } else { holder })
+  var missed = List<Size>()
   for seat, holder in cast {
+    if holder != absent { continue }
     var moved = List<Size>()
-    if holder == absent {
-      _ = fill(seats, choices, edit recast, seat, absent, edit moved)
-    }
+    if not fill(seats, choices, edit recast, seat, absent, edit moved) { missed.push(seat) }
   }
 
-  for seat, holder in cast {
-    if holder == absent and recast[seat] is none {
-      fill_by_search(seats, choices, edit recast, seat, absent)
-    }
-  }
-
+  for seat in missed { fill_by_search(seats, choices, edit recast, seat, absent) }
   recast
 }
 

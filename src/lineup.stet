@@ -58,7 +58,11 @@ pub fn choose(block: Block, choices: [List<Size>], first: [Size?], swaps: [(Size
   if cast.has(none) {
     cast = without_lost(block, cast)
     if block.showings.size == 1 { return cast }
-    cast = settle(block, choices, cast, planned)
+    if block.showings.any(
+      it => has_open_seat(it, cast) and can_cast_alone(block.layout, choices, it)
+    ) {
+      cast = settle(block, choices, cast, planned)
+    }
   }
 
   if not swaps.is_empty() { cast = settle(block, choices, cast, copy swaps + planned) }
