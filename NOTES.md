@@ -6,6 +6,11 @@
   A role that's gone has no limit, so only a missed change or no rehearsal at all counts there.
 - **Is a reported performance news again if `--amend` changes its date, performer or role?** Taken as
   yes, since the stage manager was told something else.
+- **Do a chain's 24 roles count a show twice if it's on twice?** Taken as yes. Six shows with more
+  roles are still searched, but a hard search may be given up.
+- **Does "no say in the suggestions" cover the choice between plans that are as good?** Taken as yes
+  for a show that overlaps others and that the rehearsals couldn't save: the same others go on as
+  under the plan for a schedule without it. Rules 9 and 10 come first where they clash with that.
 
 ## Rules that must always hold
 1. Only a performance or a rehearsal that was completed renews my clearance.
@@ -57,7 +62,8 @@
 - Today's shows are left out once they've ended. A show whose end is earlier than its start runs past
   midnight, and belongs to the day that it starts. No time is allowed for changing between shows.
 - Last night's shows that are still on are cast and counted too, if one of them overlaps one of
-  today's. One is taken to be over once someone has been renewed in that show today.
+  today's. One is taken to be over once someone has been renewed in that show today. So taking one of
+  today's off the schedule, even a hopeless one, can leave last night's uncounted.
 - Only those whom performers.csv lists for a role are suggested for it. A suggested rehearsal is for
   one person in one role, and is taken to be held on its deadline's day.
 - A suggested rehearsal is due before the first show that counts on it. A show that has begun counts

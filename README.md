@@ -2,8 +2,8 @@
 
 Remembers when each theme park performer last played each role and which staging changes they've
 learned. It tests whether the upcoming shows could still be cast with any one person absent, and
-tells the stage manager of new lapses, fragile roles, and the rehearsals and swaps that would help
-most.
+tells the stage manager of new lapses, performances without clearance, fragile roles, and the
+rehearsals and swaps that would help most.
 
 Build it with `stet build -o understudy`, and try it on a copy of the example:
 
@@ -18,6 +18,9 @@ Build it with `stet build -o understudy`, and try it on a copy of the example:
     New lapses
       Cy as Mate in Pirate Cove: missed C1
 
+    Went on uncleared
+      Eli as Stowaway in Pirate Cove, for 1 show from 2027-01-04
+
     Fragile roles
       Queen in Ice Gala depends on Fay for 2 shows from 2027-01-16 15:00
 
@@ -31,6 +34,10 @@ A show is *covered* if every role has a different cleared person. It's *safe* if
 covered with any one person absent, and otherwise *fragile*. The report ends with how the shows would
 fare if its suggestions were followed, and names each one that would still not be covered. `status`
 lists who is ready for what, and saves nothing.
+
+"Went on uncleared" counts each completed performance by someone who wasn't cleared that day, unless
+it was reported on an earlier day. That includes those in an older memory.json, and those that a
+correction or a backdated change reveals. The section is left out when there are none.
 
 | Option | Meaning |
 |-|-|
@@ -69,15 +76,21 @@ times like 14:30.
 Nobody can be in two shows at once, so shows that overlap are cast together.
 - A show is *lost*, or not covered, only if it can't be cast along with the shows that are covered.
 - Covered shows are cast, and judged safe or fragile, as if the lost ones weren't scheduled. A lost
-  show gets whoever is left free, only so that its open and fragile roles can be listed.
-- Where shows compete, all are first cast together, starting from the planned cast, and those that
+  show gets whoever is left free, only so that its open and fragile roles can be listed. If
+  someone is in both a covered show and a lost one meanwhile, "is needed as" names the covered one.
+- A show that can't be cast even alone has no say in which others go on.
+- Where the rest compete, all are first cast together, starting from the planned cast, and those that
   come out whole go on. The others give up their people, and are tried again one by one: the earlier
   start first, and then the show that's first in roles.csv.
 - The suggestions follow the same rules, so a show that a rehearsal saves needs its people again.
 
-**A cast can be missed where shows overlap in a chain** (A with B and B with C, but not A with C).
-That errs toward a warning: a show may be called fragile or not covered when it needn't be, so check
-by hand before you cancel one there.
+**In a chain of up to six shows and 24 roles, no cast is missed,** on today's clearances or in the
+suggestions. If the covered shows could all be cast without someone, none of their roles depends on
+that person. Two shows are linked in a chain only if they overlap and someone is listed for both. A
+show that's on twice in a chain counts twice, and so do its roles.
+
+A longer chain may err toward a warning: a show may be called fragile or not covered when it needn't
+be, so check by hand before you cancel one there.
 
 ## How good the suggestions are
 Plans rank by fewest shows not covered, and then by most safe. Rehearsals that only help together
@@ -108,12 +121,18 @@ mostly only tested.
 - Everyone who has lapsed is among the new lapses, unless that lapse is remembered as reported on an
   earlier day, after their clearance ran out. Nobody who is cleared is among them. That a lapse stops
   being new on the next day is only tested.
+- The performances that are found to be uncleared are just the completed ones by someone who wasn't
+  cleared that day. Each is news unless it's remembered as reported on an earlier day, and none is
+  remembered so unless it has been news. Looking up the role's limit for this, and that a
+  performance stops being news on the next day, are only tested.
 - If a show is found to be covered, each of its roles has someone who is cleared for it, isn't away,
   and has no other role at that time, in that show or another that's covered. If it's found to be
-  safe, the same holds of the cast that's worked out with any one person absent. Finding the shows,
-  their times and their planned casts in schedule.csv is only tested.
+  safe, the same holds of the cast that's worked out with any one person absent. For a cast that
+  the search of a chain proposes, that's checked on every call. Finding the shows, their times and
+  their planned casts in schedule.csv is only tested.
 - A lost show holds nobody in the cast by which shows are judged covered, safe or fragile. A show
-  that comes out whole when all are first cast together is in that cast.
+  that comes out whole in the first cast is in that one. Which shows are left out of the first cast
+  is only tested.
 - A plan never has more rehearsals than `--rehearsals`, and its forecast would rank worse without
   any one of them. Forecasts rank as NOTES.md says, by counts that match their shows and roles.
 - A forecast only casts someone who isn't away, and is within their role's limit of a real renewal,
@@ -126,9 +145,12 @@ mostly only tested.
 - Only `update` saves the memory, and only after the report has been written out.
 
 Only tested:
-- That a show which could be cast is found to be, against trying every cast of one show, and of
-  four that are on at once. So is which of them go on, and that they fare as they would with the lost
-  ones off the schedule.
+- That a show which could be cast is found to be, and that no role is called fragile needlessly,
+  against trying every cast of one show, of four that are on at once, and of chains of up to six shows
+  and 24 roles, with and without the suggested rehearsals. So is which shows go on of four at once,
+  and that those in a short chain fare as they would with the lost ones off the schedule.
+- That a show which can't be cast even alone changes nothing for the others, in chains of up to 20
+  shows, and that one which is beyond saving doesn't change which of four others a plan loses.
 - That the suggested rehearsals protect the most shows, against trying every choice in small parks,
   including two or three shows at once with up to twelve roles, on one day and on several, and one
   show by itself with many understudies.
@@ -137,8 +159,9 @@ Only tested:
   overlap in a chain or across midnight, or a role isn't cast in the schedule. Some of those runs
   are in the middle of a show, and ask for no rehearsal in the past.
 - That a show which is still on from last night is cast along with those that it overlaps.
-- That each run prints just the new lapses and missed changes that a plain calendar gives, over
-  drawn seasons of 20 runs, with late entries, corrections, cleared-out files and runs that fail.
+- That each run prints just the new lapses, uncleared performances and missed changes that a plain
+  calendar gives, over drawn seasons of 20 runs, with late entries, corrections, cleared-out files and
+  runs that fail.
 - That a show which can't be saved doesn't cost its neighbor a rehearsal or a swap, in parks of two
   shows.
 - Reading the files, choosing the swaps, and all of the report's wording and counts.
@@ -147,5 +170,7 @@ Only tested:
 Indexes and arithmetic that aren't proved safe are checked as the program runs. If such a check
 fails, the run stops, and saves nothing.
 
-test/large.sh runs a park with 700 upcoming shows and 146,000 log rows. An update takes about three
-seconds on four cores.
+test/large.sh runs a park with 700 upcoming shows and 146,000 log rows, and one with 756 shows in
+tightly cast chains. An update takes about five seconds and two on four cores. Tight chains whose
+planned casts never repeat have taken up to 25. A park takes about twice as long if one show is
+beyond saving and another is lost too.
