@@ -264,11 +264,7 @@ fn fill_by_search(seats: Seats, choices: [List<Size>], edit cast: Cast, seat: Si
     else return
   proposed = chains.recast(seats, choices, cast, chain, [], absent) else return
 
-  for at in chain {
-    invariant every other, holder in old cast { chain.has(other) or cast[other] == holder }
-
-    cast[at] = none
-  }
+  for at in chain { cast[at] = none }
 
   for (at, performer) in proposed {
     invariant every other, holder in old cast {

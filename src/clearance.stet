@@ -217,7 +217,6 @@ pub fn uncleared_days(lapse_days: LapseDays, changes: [Change], sessions: [Sessi
   var clearance = Clearance { lapse_days, unlearned: copy changes }, days = Set<Day>()
   in_order = sessions.sorted_by(session => (session.day, session.activity is :performance))
   for at, session in in_order {
-    invariant is_last_renewal(clearance.renewed, lapse_days, changes, sessions, in_order[..at])
     invariant every day: Day {
       days.has(day) == any it in in_order[..at] {
         it.day == day and it.is_completed and not renews(lapse_days, changes, sessions, it)
