@@ -1,16 +1,16 @@
 # Notes
 
 ## Open questions about the spec
-- **Is an uncleared performance reported if its performer or role is no longer listed?** Taken as
-  yes, by rule 13. Its line comes last, and a name that's gone is in lower case, as it's remembered.
-  A role that's gone has no limit, so only a missed change or no rehearsal at all counts there.
-- **Is a reported performance news again if `--amend` changes its date, performer or role?** Taken as
-  yes, since the stage manager was told something else.
-- **Do a chain's 24 roles count a show twice if it's on twice?** Taken as yes. Six shows with more
-  roles are still searched, but a hard search may be given up.
-- **Does "no say in the suggestions" cover the choice between plans that are as good?** Taken as yes
-  for a show that overlaps others and that the rehearsals couldn't save: the same others go on as
-  under the plan for a schedule without it. Rules 9 and 10 come first where they clash with that.
+- **May a call for a show that stays lost take a covered show's spare?** Taken as no, by rule 8,
+  though the ranking alone would put the lost show's open role first. A booking is still held.
+- **May a call take someone out of a show that has begun?** Taken as no, by rule 14: they aren't added
+  to a slot that overlaps it. Last night's show may be on without being counted, and then it can't be
+  recast, so a booking that overlaps it is dropped for anyone who's planned in it.
+- **May someone be called only to keep them out of a show, so that others get its people?** Taken as
+  yes if that loses fewer shows or makes more safe, since no plan may rank better. It's only looked
+  for where there are few enough plans to try them all.
+- **Is a slot that runs past midnight on one day or two?** Taken as one, like a show. Someone who's
+  away only on the second day may be called to it.
 
 ## Rules that must always hold
 1. Only a performance or a rehearsal that was completed renews my clearance.
@@ -25,14 +25,17 @@
 8. A show that can't go on never costs another show its cast or its spare.
 9. Within the limit that README.md gives for suggestions, no show is left lost where another choice
    of rehearsals would leave fewer lost.
-10. Every suggested rehearsal is needed for what the report promises, and there are never more than
-    I have time for.
+10. Every suggested rehearsal, and everyone who's added to a call, is needed for what the report
+    promises. There are never more rehearsals, or calls in slots with no booking, than I have time for.
 11. Within the limit that README.md gives for chains, a show is not covered only if it can't be cast
     along with the shows that are covered.
 12. Taking a show that can't be cast even alone off the schedule never changes which others are
     covered or safe on today's clearances.
 13. The stage manager is told of every performance given without clearance, even if a run fails
     halfway.
+14. The plan never has anyone in two places at once, or in a call on a day away.
+15. A call clears nobody until I log it as completed.
+16. If I hold the calls and make the swaps, the shows fare at least as well as the last tally says.
 
 ## Other rules
 - Someone is still cleared on the last day of their role's limit.
@@ -50,7 +53,11 @@
   lapse is new again if a correction or a late entry shows that the person was cleared when it was
   reported or since, or changes which session last cleared them.
 - An uncleared performance is listed in every run on the day that it's first reported, and on no
-  later day, even if one correction excuses it and another takes that back.
+  later day, even if one correction excuses it and another takes that back. It's news again if
+  `--amend` changes its date, performer or role.
+- An uncleared performance is reported even if its performer or role is no longer listed. Its line
+  comes last, and a name that's gone is in lower case. A role that's gone has no limit, so only a
+  missed change or no rehearsal at all counts there.
 - Someone who has never played or rehearsed a role has no lapse and no missed changes in it.
 - A new row is refused if it names anyone or anything unknown, or is completed on a future date. A
   row that's already remembered may name people and shows that are gone.
@@ -64,8 +71,8 @@
 - Last night's shows that are still on are cast and counted too, if one of them overlaps one of
   today's. One is taken to be over once someone has been renewed in that show today. So taking one of
   today's off the schedule, even a hopeless one, can leave last night's uncounted.
-- Only those whom performers.csv lists for a role are suggested for it. A suggested rehearsal is for
-  one person in one role, and is taken to be held on its deadline's day.
+- Only those whom performers.csv lists for a role are suggested for it. Without rehearsals.csv, a
+  suggested rehearsal is for one person in one role, and is taken to be held on its deadline's day.
 - A suggested rehearsal is due before the first show that counts on it. A show that has begun counts
   on none, and nobody is put on in it just to keep them cleared. Its other swaps are still listed.
 - Where shows overlap across midnight, the suggestions don't count on one before midnight to keep
@@ -79,3 +86,12 @@
   borrowing its people.
 - A swap that only keeps someone cleared for a lost show is suggested just if that show overlaps no
   other.
+- A show that overlaps others and that no rehearsals could save doesn't choose between plans that
+  are as good: the same others go on as under the plan for a schedule without it. Rules 9 and 10 come
+  first where they clash with that.
+- rehearsals.csv needs its header, even with no rows. Last night's slot counts until it ends.
+- A slot counts as booked even if all of its bookings are away or dropped. A booking may be dropped
+  after its slot has begun, and being booked twice at one time is refused even on a day away.
+- Of plans that tie, "fewer swaps" goes by the lines under "Suggested swaps". After earlier slots
+  come fewer people, those who are planned, and the order of performers.csv.
+- Someone who's in a call, and is also away or not cleared, is swapped out for that other reason.
