@@ -32,8 +32,14 @@ pub type Block {
       and every earlier in 0..at { @showings[earlier].end_seat <= showing.first_seat }
   }
 
-// A showing while its rows are being read. `planned` goes from a role to its performer.
-data Draft { show: Size, day: Day, span: Span, has_begun: Bool, planned: Map<Size, Size> = Map() }
+// A showing or a slot, as its rows give it. `planned` goes from a role to its performer.
+pub data Draft {
+  show: Size,
+  day: Day,
+  span: Span,
+  has_begun: Bool,
+  planned: Map<Size, Size> = Map(),
+}
 
 // The days to look at. Showings that ended by `minutes_gone` into the first day are over. So are
 // the night before's of the `renewed_shows`, which have been played or rehearsed since.
@@ -68,49 +74,57 @@ pub spec fn are_apart(blocks: [Block]) -> Bool {
   }
 }
 
-// Reads the period's showings, and the night before's if they're still on with one of those. The
-// other rows only need a valid date.
+// Reads the period's showings, and the night before's if they're still on with one of those.
 pub fn read(company: Company, text: Str, period: Period) -> List<Block> {
   claim if succeeds { are_fully_seated(company, result) and are_apart(result) }
 
-  now = period.first * minutes_per_day + period.minutes_gone
-  var drafts = Map<(Int, Size), Draft>()
-  sheet.each_row(
-    "schedule.csv",
-    text,
-    ["date", "start", "end", "show", "role", "performer"],
-    row => {
-      day = row.date("date").day_number()
-      is_from_last_night = day == period.first - 1 and ends_after(row, day, now)
-      if not is_from_last_night and not period.first <= day <= period.last { return }
-      show = company.show_in(row)
-      if is_from_last_night and period.renewed_shows.has(show) { return }
-      span = span_in(row, day)
-      if span.end <= now { return }
-      has_begun = span.start < now
-      edit draft = drafts.get_or_insert((span.start, show), Draft { show, day, span, has_begun })
-      if draft.span != span {
-        fail row.problem("an earlier row gives this show another end")
-      }
-
-      if row.optional("performer").is_empty() {
-        if not row.optional("role").is_empty() { _ = company.role_in(row) }
-        return
-      }
-
-      part = company.parts[company.part_in(row)]
-      if draft.planned.has(part.role) { fail row.problem("an earlier row casts this role too") }
-      draft.planned[part.role] = part.performer
-    },
-  )
-
-  last_night = drafts.values().filter(draft => draft.day < period.first)
-  var wanted = drafts.values().filter(draft => draft.day >= period.first)
+  drafts = read_drafts(company, "schedule.csv", text, period, (_, _, _) => {})
+  last_night = drafts.filter(draft => draft.day < period.first)
+  var wanted = drafts.filter(draft => draft.day >= period.first)
   if last_night.any(late => wanted.any(it => it.span.overlaps(late.span))) {
     wanted.extend(last_night)
   }
 
   into_blocks(company, wanted.sorted_by(draft => (draft.span.start, draft.show)))
+}
+
+// Reads what hasn't ended from a file with the schedule's columns, up to the period's last day. The
+// other rows only need a valid date. `check` gets each row that names a performer.
+pub fn read_drafts(
+  company: Company,
+  file: Str,
+  text: Str,
+  period: Period,
+  check: fn(Row, Span, Size) fails sheet.Problem,
+) -> List<Draft> {
+  now = period.first * minutes_per_day + period.minutes_gone
+  var drafts = Map<(Int, Size), Draft>()
+  sheet.each_row(file, text, ["date", "start", "end", "show", "role", "performer"], row => {
+    day = row.date("date").day_number()
+    is_from_last_night = day == period.first - 1 and ends_after(row, day, now)
+    if not is_from_last_night and not period.first <= day <= period.last { return }
+    show = company.show_in(row)
+    if is_from_last_night and period.renewed_shows.has(show) { return }
+    span = span_in(row, day)
+    if span.end <= now { return }
+    has_begun = span.start < now
+    edit draft = drafts.get_or_insert((span.start, show), Draft { show, day, span, has_begun })
+    if draft.span != span {
+      fail row.problem("an earlier row gives this show another end")
+    }
+
+    if row.optional("performer").is_empty() {
+      if not row.optional("role").is_empty() { _ = company.role_in(row) }
+      return
+    }
+
+    part = company.parts[company.part_in(row)]
+    if draft.planned.has(part.role) { fail row.problem("an earlier row casts this role too") }
+    check(row, span, part.performer)
+    draft.planned[part.role] = part.performer
+  })
+
+  drafts.values()
 }
 
 // Past rows needn't have valid times. No run can have put on a show without them.
