@@ -4,9 +4,17 @@ import ./clearance { Clearance, Day, Session }
 import ./company { Company, Part }
 import ./coverage { Assessment }
 import ./schedule { Block, Seat, Showing }
+import ./slots { Slot }
 
-// Where things stand today, and the showings up to the `last` day.
-pub data Outlook { company: read Company, clearances: [Clearance], blocks: [Block], last: Day }
+// Where things stand today, and the showings and slots up to the `last` day.
+pub data Outlook {
+  company: read Company,
+  clearances: [Clearance],
+  blocks: [Block],
+  last: Day,
+  slots: [Slot] = [],
+  keeps_to_slots: Bool = false,  // People rehearse only in the slots, even if there are none.
+}
 
 // A seat's position in the schedule.
 pub data Place { block: Size, seat: Size }
@@ -17,7 +25,18 @@ pub data Rehearsal { part: Size, before: Place }
 // Puts someone on while they're still cleared, so that their clearance doesn't run out.
 pub data Swap { performer: Size, place: Place }
 
-pub data Plan { rehearsals: List<Rehearsal> = [], swaps: List<Swap> = [] }
+// One person's place in a call, which is a slot with people.
+pub data Attendance { slot: Size, part: Size }
+pub Attendance is Ordered
+
+// A plan has `rehearsals` at no set time, or else it has calls. Those are the bookings that aren't
+// `dropped`, and the people who are `added`.
+pub data Plan {
+  rehearsals: List<Rehearsal> = [],
+  swaps: List<Swap> = [],
+  added: List<Attendance> = [],
+  dropped: List<Attendance> = [],
+}
 
 // The rehearsals are kept in order, so that a set of them is one plan however it was put together.
 pub fn Plan.plus(self, more: [Rehearsal]) -> Plan {
@@ -60,6 +79,9 @@ pub type Forecast {
   pub readonly risk: Risk,
   pub readonly recasts: Int,    // the seats that don't go to the person who's planned
   pub readonly shortfall: Int,  // the total for the blocks in which showings overlap
+
+  // Who could take a seat if they weren't in a call, as (place, performer).
+  pub readonly called_away: List<(Place, Size)>,
 }
 
 spec fn is_risk_of(assessments: [Assessment], risk: Risk) -> Bool {
@@ -81,6 +103,57 @@ pub fn Forecast.losses(self) -> List<Bool> {
 }
 
 pub fn Outlook.seat(self, place: Place) -> Seat { @blocks[place.block].seats[place.seat] }
+
+pub fn Outlook.performer(self, attendance: Attendance) -> Size {
+  @company.parts[attendance.part].performer
+}
+
+pub fn Outlook.is_away(self, attendance: Attendance) -> Bool {
+  claim result == @is_absent(attendance)
+
+  @company.performers[@performer(attendance)].is_away(@slots[attendance.slot].day)
+}
+
+pub spec fn Outlook.attends(self, plan: Plan, it: Attendance) -> Bool {
+  plan.added.has(it) or @is_held(plan, it)
+}
+
+spec fn Outlook.is_held(self, plan: Plan, it: Attendance) -> Bool {
+  @slots.get(it.slot) is some(slot)
+    and slot.booked.has(it.part)
+    and not plan.dropped.has(it)
+    and not @is_absent(it)
+}
+
+pub spec fn Outlook.is_absent(self, it: Attendance) -> Bool {
+  @slots.get(it.slot) is some(slot)
+    and @company.parts.get(it.part) is some(part)
+    and @company.performers.get(part.performer) is some(person)
+    and any absence in person.away { absence.first <= slot.day <= absence.last }
+}
+
+// Everyone who's in one of a plan's calls.
+pub fn Outlook.attendances(self, plan: Plan) -> List<Attendance> {
+  claim every it: Attendance { result.has(it) == @attends(plan, it) }
+
+  var held = List<Attendance>()
+  for number, slot in @slots {
+    invariant every it: Attendance { held.has(it) == (it.slot < number and @is_held(plan, it)) }
+
+    for at, part in slot.booked {
+      invariant every it: Attendance {
+        held.has(it)
+          == (@is_held(plan, it)
+            and (it.slot < number or (it.slot == number and slot.booked[..at].has(it.part))))
+      }
+
+      booking = Attendance { slot: number, part }
+      if not @is_away(booking) and not plan.dropped.has(booking) { held.push(booking) }
+    }
+  }
+
+  held + plan.added
+}
 
 // A forecast counts on a rehearsal for all of that day's seats in its block that haven't begun, so
 // it's due before the role's first.
@@ -126,6 +199,28 @@ spec fn Outlook.rehearses(self, plan: Plan, part: Int, day: Day, end: Int) -> Bo
   }
 }
 
+// The plan has a part in a call on some day, which has ended by the minute `now`.
+spec fn Outlook.calls(self, plan: Plan, part: Int, day: Day, now: Int) -> Bool {
+  any it: Attendance {
+    @attends(plan, it)
+      and it.part == part
+      and @slots.get(it.slot) is some(slot)
+      and slot.day == day
+      and slot.span.end <= now
+  }
+}
+
+// The plan has someone in a call at some time in `span`.
+spec fn Outlook.is_in_call(self, plan: Plan, performer: Int, span: Span) -> Bool {
+  any it: Attendance {
+    @attends(plan, it)
+      and @company.parts.get(it.part) is some(part)
+      and part.performer == performer
+      and @slots.get(it.slot) is some(slot)
+      and max(slot.span.start, span.start) < min(slot.span.end, span.end)
+  }
+}
+
 // A part is played on some day, in one of a block's covered showings.
 spec fn Outlook.plays(self, block: Block, found: Assessment, part: Int, day: Day) -> Bool {
   @company.parts.get(part) is some(own) and any number, showing in block.showings {
@@ -139,18 +234,20 @@ spec fn Outlook.plays(self, block: Block, found: Assessment, part: Int, day: Day
   }
 }
 
-// A part is renewed on some day in fact, or by a rehearsal for a block before `end`, or by one of
-// the `played` blocks.
+// A part is renewed on some day in fact, or by a rehearsal for a block before `end`, or by a call
+// that has ended by the `minute`, or by one of the `played` blocks.
 spec fn Outlook.is_renewal(
   self,
   plan: Plan,
   played: [Assessment],
   end: Int,
+  minute: Int,
   part: Int,
   day: Day,
 ) -> Bool {
   (@clearances.get(part) is some(now) and now.renewed == day)
     or @rehearses(plan, part, day, end)
+    or @calls(plan, part, day, minute)
     or any index, found in played {
       index < @blocks.size and @plays(@blocks[index], found, part, day)
     }
@@ -162,13 +259,16 @@ spec fn Outlook.is_earned(
   plan: Plan,
   played: [Assessment],
   end: Int,
+  minute: Int,
   part: Int,
   later: Clearance,
 ) -> Bool {
   @clearances.get(part) is some(now)
     and later.lapse_days == now.lapse_days
-    and (if later.renewed is some(day) { @is_renewal(plan, played, end, part, day) })
-    and (later.unlearned == now.unlearned or any day: Day { @rehearses(plan, part, day, end) })
+    and (if later.renewed is some(day) { @is_renewal(plan, played, end, minute, part, day) })
+    and (later.unlearned == now.unlearned or any day: Day {
+      @rehearses(plan, part, day, end) or @calls(plan, part, day, minute)
+    })
 }
 
 // Someone would be cleared for a seat in the block that comes after those `played`, and isn't away.
@@ -185,11 +285,22 @@ spec fn Outlook.would_be_cleared(
       and (every absence in person.away { seat.day < absence.first or absence.last < seat.day })
       and (any day: Day {
         0 <= seat.day - day <= now.lapse_days
-          and @is_renewal(plan, played, played.size + 1, part, day)
+          and @is_renewal(plan, played, played.size + 1, seat.span.start, part, day)
       })
-      and ((every change in now.unlearned { seat.day < change.first_day })
-        or any day: Day { @rehearses(plan, part, day, played.size + 1) })
+      and ((every change in now.unlearned { seat.day < change.first_day }) or any day: Day {
+        @rehearses(plan, part, day, played.size + 1) or @calls(plan, part, day, seat.span.start)
+      })
   }
+}
+
+spec fn Outlook.is_available(
+  self,
+  plan: Plan,
+  played: [Assessment],
+  seat: Seat,
+  performer: Size,
+) -> Bool {
+  @would_be_cleared(plan, played, seat, performer) and not @is_in_call(plan, performer, seat.span)
 }
 
 // The cast is sound, and fills each covered showing.
@@ -202,16 +313,17 @@ spec fn is_playable(block: Block, found: Assessment) -> Bool {
     }
 }
 
-// The next block's cast and spares are all people who would be cleared by then.
+// The next block's cast and spares are all people who would be cleared by then, and are in no call.
 spec fn Outlook.is_attainable(self, plan: Plan, played: [Assessment], found: Assessment) -> Bool {
   @blocks.get(played.size) is some(block)
     and is_playable(block, found)
     and every at, seat in block.seats {
-      every performer in found.choices[at] { @would_be_cleared(plan, played, seat, performer) }
+      every performer in found.choices[at] { @is_available(plan, played, seat, performer) }
     }
 }
 
-// Goes through the schedule in order, as if each rehearsal and each covered showing were completed.
+// Goes through the schedule in order, as if each rehearsal, call and covered showing were
+// completed.
 pub fn Outlook.follow(self, take plan: Plan) -> Forecast {
   claim result.plan == plan and result.assessments.size == @blocks.size
   claim is_risk_of(result.assessments, result.risk)
@@ -220,21 +332,41 @@ pub fn Outlook.follow(self, take plan: Plan) -> Forecast {
   }
 
   var clearances = copy @clearances, assessments = List<Assessment>(), recasts = 0
+  var called_away = List<(Place, Size)>(), now = Int.min_value()
+  attendances = @attendances(plan)
   for index, block in @blocks {
     invariant assessments.size == index
-    invariant every part, it in clearances { @is_earned(plan, assessments, index, part, it) }
+    invariant every part, it in clearances { @is_earned(plan, assessments, index, now, part, it) }
     invariant every at, it in assessments { @is_attainable(plan, assessments[..at], it) }
 
     // Each day's rehearsals wait for that day's first seat that hasn't begun, since a block may
     // be under way or run past midnight.
-    var choices = List<List<Size>>(), rehearsed_on: Day? = none
+    var choices = List<List<Size>>(), rehearsed_on: Day? = none, in_calls = List<Size>()
     for at, seat in block.seats {
       invariant choices.size == at
-      invariant every part, it in clearances { @is_earned(plan, assessments, index + 1, part, it) }
+      invariant every part, it in clearances {
+        @is_earned(plan, assessments, index + 1, now, part, it)
+      }
+
       invariant every done in 0..at {
         every performer in choices[done] {
-          @would_be_cleared(plan, assessments, block.seats[done], performer)
+          @is_available(plan, assessments, block.seats[done], performer)
         }
+      }
+
+      invariant if at > 0 {
+        now == block.seats[at - 1].span.start and every performer: Size {
+          if @is_in_call(plan, performer, block.seats[at - 1].span) { in_calls.has(performer) }
+        }
+      }
+
+      if at == 0 or seat.span != block.seats[at - 1].span {
+        if seat.span.start < now { panic("seats are in order of their starts") }
+        @hold_calls(edit clearances, attendances, now, seat.span.start)
+        now = seat.span.start
+        in_calls = attendances
+          .filter(it => @slots[it.slot].span.overlaps(seat.span))
+          .map(it => @performer(it))
       }
 
       if rehearsed_on != seat.day and not seat.has_begun {
@@ -242,14 +374,22 @@ pub fn Outlook.follow(self, take plan: Plan) -> Forecast {
         rehearsed_on = seat.day
       }
 
-      prove every part, it in clearances { @is_earned(plan, assessments, index + 1, part, it) }
-      choices.push(coverage.choices_for(@company, clearances, seat))
+      prove every part, it in clearances { @is_earned(plan, assessments, index + 1, now, part, it) }
+      var able = coverage.choices_for(@company, clearances, seat)
+      for performer in in_calls {
+        if able.has(performer) {
+          called_away.push((Place { block: index, seat: at }, performer))
+        }
+      }
+
+      able.retain(it => not in_calls.has(it))
+      choices.push(able)
     }
 
     swaps = plan.swaps.filter(swap => swap.place.block == index)
     found = @judge_next(plan, assessments, choices)
     prove every at, seat in block.seats {
-      every performer in found.choices[at] { @would_be_cleared(plan, assessments, seat, performer) }
+      every performer in found.choices[at] { @is_available(plan, assessments, seat, performer) }
     }
 
     prove @is_attainable(plan, assessments, found)
@@ -259,7 +399,7 @@ pub fn Outlook.follow(self, take plan: Plan) -> Forecast {
   }
 
   shortfall = assessments.sum(it => if it.covers.size > 1 { it.shortfall } else { 0 })
-  Forecast { plan, risk: risk_of(assessments), assessments, recasts, shortfall }
+  Forecast { plan, risk: risk_of(assessments), assessments, recasts, shortfall, called_away }
 }
 
 // Judges the block that comes after those `played`. A chain can be slow to cast, and most come
@@ -301,12 +441,41 @@ fn Outlook.rehearse(self, edit clearances: List<Clearance>, plan: Plan, block: S
 
   for rehearsal in plan.rehearsals {
     if rehearsal.before.block != block or @seat(rehearsal.before).day != day { continue }
-    clearances[rehearsal.part].record(Session {
-      day,
-      activity: :rehearsal(:named(@syllabus(rehearsal.part))),
-      is_completed: true,
-    })
+    clearances[rehearsal.part].record(@lesson(rehearsal.part, day))
   }
+}
+
+// Holds the calls that end after one minute, and by another.
+fn Outlook.hold_calls(
+  self,
+  edit clearances: List<Clearance>,
+  attendances: [Attendance],
+  after: Int,
+  until: Int,
+) {
+  claim clearances.size == old clearances.size
+  claim every part, was in old clearances {
+    clearances[part] == was
+      or (clearances[part].lapse_days == was.lapse_days and any it in attendances {
+        it.part == part
+          and @slots.get(it.slot) is some(slot)
+          and slot.span.end <= until
+          and (clearances[part].renewed == slot.day or clearances[part].renewed == was.renewed)
+      })
+  }
+
+  for it in attendances {
+    slot = @slots[it.slot]
+    if not after < slot.span.end <= until { continue }
+
+    // They aren't in order, and last night's call may end after someone was renewed today.
+    day = max(slot.day, clearances[it.part].renewed else slot.day)
+    clearances[it.part].record(@lesson(it.part, day))
+  }
+}
+
+fn Outlook.lesson(self, part: Size, day: Day) -> Session {
+  Session { day, activity: :rehearsal(:named(@syllabus(part))), is_completed: true }
 }
 
 // A seat that's neither planned nor swapped renews nobody, since there's no telling who will be

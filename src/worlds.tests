@@ -5,8 +5,15 @@ import ./clearance { Clearance, Session }
 import ./company { Company }
 import ./forecast { Outlook }
 import ./schedule { Block, Period }
+import ./slots { Slot }
 
-pub data World { company: Company, clearances: List<Clearance>, blocks: List<Block> }
+pub data World {
+  company: Company,
+  clearances: List<Clearance>,
+  blocks: List<Block>,
+  slots: List<Slot> = [],
+  keeps_to_slots: Bool = false,
+}
 
 // `parts` has a line such as "Ana,Pirates,Captain,4" for each part, with the last day on which it's
 // cleared. `showings` has lines such as "2,10:00,11:00,Pirates,Captain,Ana", which start with a
@@ -21,28 +28,45 @@ pub fn world(parts: [Text], showings: [Text], away: Str = "", hour: Int = 0) -> 
     clearances.push(clearance.replay(10, [], [rehearsal]))
   }
 
-  rows = showings.map(line => {
-    (day, some(rest)) = line.cut(',') else panic("a showing has several cells")
-    "{time.Date.from_day_number(day.to_int() else panic("that's a day"))},{rest}"
-  })
-
   troupe = company.read(
     "show,role,lapse_days\n" + roles.keys().join("\n"),
     "performer,show,role,last\n" + parts.join("\n"),
     "performer,from,to\n{away}",
   )
 
-  blocks = schedule.read(troupe, "date,start,end,show,role,performer\n" + rows.join("\n"), Period {
-    first: 0,
-    last: 30,
-    minutes_gone: 60 * hour,
-  })
-
+  blocks = schedule.read(troupe, timetable(showings), period(hour))
   World { company: troupe, clearances, blocks }
 }
 
+// Adds rehearsals.csv, with lines like those for showings.
+pub fn World.with_slots(self, lines: [Text], hour: Int = 0) -> World {
+  World {
+    ..self,
+    slots: slots.read(@company, timetable(lines), period(hour)),
+    keeps_to_slots: true,
+  }
+}
+
+fn timetable(lines: [Text]) -> Text {
+  rows = lines.map(line => {
+    (day, some(rest)) = line.cut(',') else panic("a line has several cells")
+    "{time.Date.from_day_number(day.to_int() else panic("that's a day"))},{rest}"
+  })
+
+  "date,start,end,show,role,performer\n" + rows.join("\n")
+}
+
+fn period(hour: Int) -> Period { Period { first: 0, last: 30, minutes_gone: 60 * hour } }
+
 pub fn World.outlook(self) -> Outlook {
-  Outlook { company: @company, clearances: @clearances, blocks: @blocks, last: 30 }
+  Outlook {
+    company: @company,
+    clearances: @clearances,
+    blocks: @blocks,
+    last: 30,
+    slots: @slots,
+    keeps_to_slots: @keeps_to_slots,
+  }
 }
 
 // Two or three shows that overlap, at the same times on each of `days` days. Each has up to
