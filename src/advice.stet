@@ -1,17 +1,55 @@
 // Puts a plan into words for the stage manager.
-import ./forecast { Forecast, Outlook, Place, Swap }
+import parallel
+import ./calls
+import ./forecast { Attendance, Forecast, Outlook, Place, Swap }
 import ./schedule
 
 // One line for each rehearsal, the most pressing first.
 pub fn rehearsals(outlook: Outlook, best: Forecast) -> List<Text> {
   best.plan.rehearsals.sorted_by(it => outlook.deadline(it).start).map(rehearsal => {
     deadline = schedule.start_text(outlook.deadline(rehearsal))
-    ids = outlook.syllabus(rehearsal.part)
-    changes = if ids.is_empty() { "" } else { ", with {ids.join(", ")}" }
+    changes = with_changes(outlook, rehearsal.part)
     helped = outlook.showings_helped(best, outlook.follow(best.plan.less_rehearsal(rehearsal)))
     title = outlook.company.part_title(rehearsal.part)
     "By {deadline}, {title}{changes}: helps {helped.with_noun("show", "shows")}"
   })
+}
+
+fn with_changes(outlook: Outlook, part: Size) -> Text {
+  ids = outlook.syllabus(part)
+  if ids.is_empty() { "" } else { ", with {ids.join(", ")}" }
+}
+
+// The lines for each slot that has a booking or a new call.
+pub fn call_sheet(outlook: Outlook, best: Forecast) -> List<Text> {
+  parallel.filled_by(outlook.slots.size, slot => call_lines(outlook, best, slot)).flatten()
+}
+
+fn call_lines(outlook: Outlook, best: Forecast, number: Size) -> List<Text> {
+  company = outlook.company
+  slot = outlook.slots[number]
+  people = calls.bookings(outlook, number) + best.plan.added.filter(it => it.slot == number)
+  if people.is_empty() { return [] }
+
+  times = "{schedule.start_text(slot.span)} to {schedule.clock_text(slot.span.end)}"
+  helped =
+    outlook.showings_helped(best, outlook.follow(calls.called_off(outlook, best.plan, number)))
+  var lines: List<Text> = [
+    "{times} {company.shows[slot.show].name}: helps {helped.with_noun("show", "shows")}",
+  ]
+  for it in people.sorted_by(it => company.parts[it.part].role) {
+    name = company.performers[outlook.performer(it)].name
+    role = company.roles[company.parts[it.part].role].name
+    lines.push("  {name} as {role}{with_changes(outlook, it.part)}{mark(outlook, best, it)}")
+  }
+
+  lines
+}
+
+fn mark(outlook: Outlook, best: Forecast, attendance: Attendance) -> Str {
+  if best.plan.added.has(attendance) { return "" }
+  if outlook.is_away(attendance) { return " (booked, but away)" }
+  if best.plan.dropped.has(attendance) { " (drop this booking)" } else { " (booked)" }
 }
 
 // One line for each seat of a covered showing that wouldn't go as planned.
@@ -56,6 +94,8 @@ fn swap_line(outlook: Outlook, best: Forecast, place: Place) -> Text? {
     purpose
   } else if company.performers[planned].is_away(seat.day) {
     ", who is away"
+  } else if best.called_away.has((place, planned)) {
+    ", who is in rehearsal"
   } else if not found.choices[place.seat].has(planned) {
     ", who isn't cleared"
   } else {
@@ -72,7 +112,10 @@ pub fn lost_showings(outlook: Outlook, best: Forecast) -> List<Text> {
     for number, showing in block.showings {
       if best.assessments[index].covers[number] != :uncovered { continue }
       name = outlook.company.shows[showing.show].name
-      lines.push("{schedule.start_text(showing.span)} {name} is still not covered")
+      has_slot =
+        outlook.slots.any(it => it.show == showing.show and it.span.end <= showing.span.start)
+      hint = if outlook.keeps_to_slots and not has_slot { ", and has no slot in time" } else { "" }
+      lines.push("{schedule.start_text(showing.span)} {name} is still not covered{hint}")
     }
   }
 

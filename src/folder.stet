@@ -8,6 +8,7 @@ import ./intake
 import ./memory { Memory }
 import ./readiness
 import ./schedule { Block, Period }
+import ./slots { Slot }
 import ./uncleared
 
 // The memory with the files' rows added to it, and what follows from that.
@@ -56,6 +57,11 @@ pub fn read(folder: Path, today: time.Date, may_amend: Bool = false) -> Books {
 
 pub fn read_schedule(folder: Path, troupe: Company, period: Period) -> List<Block> {
   schedule.read(troupe, io.read_text("{folder}/schedule.csv"), period)
+}
+
+// It's none if there's no rehearsals.csv.
+pub fn read_slots(folder: Path, troupe: Company, period: Period) -> List<Slot>? {
+  slots.read(troupe, try read_if_there("{folder}/rehearsals.csv"), period)
 }
 
 // The caller has to hold the folder's lock from before it read the books.

@@ -15,7 +15,7 @@ import ./sheet
 
 // Keeps track of who is cleared for which role, and picks the rehearsals that protect the most
 // shows. FOLDER has roles.csv, performers.csv, changes.csv, log.csv and schedule.csv, and may have
-// away.csv.
+// away.csv and rehearsals.csv.
 data Options {
   today: time.Date?,  // run as if at the start of this day
   command: Command,
@@ -29,7 +29,7 @@ type DayCount = Int where it >= 1
 
 data Update {
   days: DayCount = 14,   // how many days of shows to test, counting today
-  rehearsals: Size = 3,  // how many rehearsals there's time for
+  rehearsals: Size = 3,  // how many rehearsals, or new calls, there's time for
   amend: Bool,           // let rows correct what's remembered under their ids
 }
 
@@ -69,12 +69,15 @@ fn update(place: Path, now: Now, options: Update) {
   }
 
   blocks = folder.read_schedule(place, books.company, period)
+  slots = folder.read_slots(place, books.company, period)
   review = coverage.review(books.company, books.clearances, blocks)
   outlook = Outlook {
     company: books.company,
     clearances: books.clearances,
     blocks,
     last: period.last,
+    slots: slots else [],
+    keeps_to_slots: slots is not none,
   }
 
   best = planner.best_plan(outlook, options.rehearsals)

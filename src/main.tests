@@ -1679,3 +1679,98 @@ test "a reported performance is news again if it was someone else's, or on anoth
     expect went_on_uncleared("2027-01-10").is_empty()
   })
 }
+
+// The example with rehearsals.csv.
+fn with_slots(rows: Str, scene: fn()) {
+  with_park(() => {
+    write_file("park/rehearsals.csv", "date,start,end,show,role,performer\n{rows}")
+    scene()
+  })
+}
+
+test "with no slots, nobody is rehearsed, and people are still put on to stay cleared"
+    with scenarios {
+  with_slots("", () => {
+    text = printed("update park")
+    expect section(text, "Rehearsal calls") == ["None"]
+      and not text.contains("Suggested rehearsals")
+    expect section(text, "Suggested swaps")
+      .has("2027-01-09 15:00 Gus as Queen in Ice Gala instead of Fay, to keep Gus cleared")
+    lost = section(text, outcome).filter(it => it.contains("still not covered"))
+    expect not lost.is_empty() and lost.all(it => it.ends_with(", and has no slot in time"))
+  })
+}
+
+test "a swap is put down to a rehearsal only if there's no other reason" with scenarios {
+  rows =
+    "2027-01-09,10:30,11:10,Pirate Cove,Captain,Ana\n2027-01-09,14:30,15:10,Ice Gala,Jester,Hal"
+  with_slots(rows, () => {
+    add_rows("changes.csv", "C3,2027-01-08,Ice Gala,Jester,New hat,")
+    add_rows("log.csv", "18,2027-01-07,rehearsal,completed,Eli,Ice Gala,Jester,C3")
+    add_rows("log.csv", "19,2027-01-07,rehearsal,completed,Cy,Pirate Cove,Mate,C1")
+    expect section(printed("update park --days 3"), "Suggested swaps") == [
+      "2027-01-09 11:00 Ben as Captain in Pirate Cove instead of Ana, who is in rehearsal",
+      "2027-01-09 11:00 Cy as Mate in Pirate Cove instead of Ben, who is needed elsewhere",
+      "2027-01-09 15:00 Eli as Jester in Ice Gala instead of Hal, who isn't cleared",
+    ]
+  })
+}
+
+// All that rehearsals.csv mustn't change, over two days' runs.
+fn above_the_calls(heading: Str) -> List<Text> {
+  ["2027-01-07", "2027-01-09"].flat_map(today => [
+    copy printed("update park", today).cut_text("\n{heading}\n").0,
+    printed("status park", today),
+    read_file("park/memory.json") else panic("an update saves it"),
+  ])
+}
+
+test "a call clears nobody, even once its time has passed" with scenarios {
+  with_park(() => {
+    without = above_the_calls("Suggested rehearsals")
+    remove_file("park/memory.json")
+    write_file(
+      "park/rehearsals.csv",
+      """
+        date,start,end,show,role,performer
+        2027-01-07,08:00,09:00,Pirate Cove,Mate,Cy
+        2027-01-08,08:00,09:00,Ice Gala,,
+        2027-01-09,10:30,11:30,Pirate Cove,Captain,Ana
+        """,
+    )
+    expect above_the_calls("Rehearsal calls") == without
+  })
+}
+
+test "someone who's booked twice at one time is refused, and nothing is saved" with scenarios {
+  rows =
+    "2027-01-09,09:00,10:00,Pirate Cove,Stowaway,Eli\n2027-01-09,08:30,09:30,Ice Gala,Jester,Eli"
+  with_slots(rows, () => {
+    expect run_command("--today 2027-01-09 update park")
+      == refused(1, "rehearsals.csv, line 3: an earlier row books Eli at this time too")
+    expect read_file("park/memory.json") is none
+    _ = printed("status park", "2027-01-09")
+  })
+}
+
+test "each booked slot is listed, with its people as in roles.csv" with scenarios {
+  rows = """
+    2027-01-10,23:30,00:30,Ice Gala,Jester,Hal
+    2027-01-08,08:00,09:00,Pirate Cove,Stowaway,Eli
+    2027-01-08,08:00,09:00,Pirate Cove,Mate,Cy
+    2027-01-08,08:00,09:00,Pirate Cove,Captain,Ana
+    2027-01-08,12:00,13:00,Ice Gala,,
+    """
+
+  with_slots(rows, () => {
+    add_rows("away.csv", "Ana,2027-01-08,")
+    expect section(printed("update park --days 4 --rehearsals 0"), "Rehearsal calls") == [
+      "2027-01-08 08:00 to 09:00 Pirate Cove: helps 2 shows",
+      "Ana as Captain (booked, but away)",
+      "Cy as Mate, with C1 (booked)",
+      "Eli as Stowaway (booked)",
+      "2027-01-10 23:30 to 00:30 Ice Gala: helps 0 shows",
+      "Hal as Jester (booked)",
+    ]
+  })
+}

@@ -87,6 +87,10 @@ fn search(outlook: Outlook, max_rehearsals: Size) -> Forecast {
     is_better(outlook, result, outlook.follow(result.plan.less_rehearsal(rehearsal)))
   }
 
+  if outlook.keeps_to_slots {
+    return without_needless(outlook, with_swaps(outlook, outlook.follow(Plan {})))
+  }
+
   by_show = tidied(outlook, show_by_show(outlook, max_rehearsals))
   if by_show.risk.not_safe == 0 { return by_show }
   joint = together(outlook, by_show, max_rehearsals) else return by_show

@@ -33,7 +33,7 @@ pub fn update(books: Books, outlook: Outlook, review: [Assessment], best: Foreca
     + section("Planned, but not cleared for that day", uncleared_plans(books, blocks))
     + section("Shows that can't be cast", open_roles(books, blocks, review))
     + section("Fragile roles", or_none(fragile_roles(books, blocks, review)))
-    + section("Suggested rehearsals", or_none(advice.rehearsals(outlook, best)))
+    + rehearsals(outlook, best)
     + section("Suggested swaps", or_none(advice.swaps(outlook, best)))
     + section(
       "If that's done, and the shows go on as cast",
@@ -41,6 +41,14 @@ pub fn update(books: Books, outlook: Outlook, review: [Assessment], best: Foreca
         + advice.lost_showings(outlook, best)
         + advice.remaining_risks(outlook, best),
     )
+}
+
+fn rehearsals(outlook: Outlook, best: Forecast) -> Text {
+  if outlook.keeps_to_slots {
+    section("Rehearsal calls", or_none(advice.call_sheet(outlook, best)))
+  } else {
+    section("Suggested rehearsals", or_none(advice.rehearsals(outlook, best)))
+  }
 }
 
 fn shows_from(times: [Span]) -> Text {

@@ -276,6 +276,11 @@ pub fn Block.showing_of(self, seat: Size) -> Size {
 // Such as "2027-01-09 14:30".
 pub fn start_text(span: Span) -> Text {
   date = time.Date.from_day_number(span.start.floor_div(minutes_per_day))
-  minute = span.start.floor_mod(minutes_per_day)
-  "{date} {(minute / 60).zero_pad(2)}:{(minute % 60).zero_pad(2)}"
+  "{date} {clock_text(span.start)}"
+}
+
+// Such as "14:30".
+pub fn clock_text(minutes: Int) -> Text {
+  minute = minutes.floor_mod(minutes_per_day)
+  "{(minute / 60).zero_pad(2)}:{(minute % 60).zero_pad(2)}"
 }
