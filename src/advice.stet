@@ -54,42 +54,19 @@ fn mark(outlook: Outlook, best: Forecast, attendance: Attendance) -> Str {
 
 // One line for each seat of a covered showing that wouldn't go as planned.
 pub fn swaps(outlook: Outlook, best: Forecast) -> List<Text> {
-  var lines = List<Text>()
-  for index, block in outlook.blocks {
-    found = best.assessments[index]
-    for number, showing in block.showings {
-      if found.covers[number] == :uncovered { continue }
-      for at in showing.first_seat..showing.end_seat {
-        if swap_line(outlook, best, Place { block: index, seat: at }) is some(line) {
-          lines.push(line)
-        }
-      }
-    }
-  }
-
-  lines
+  outlook.swapped_seats(best).map(place => swap_line(outlook, best, place))
 }
 
-fn swap_line(outlook: Outlook, best: Forecast, place: Place) -> Text? {
+fn swap_line(outlook: Outlook, best: Forecast, place: Place) -> Text {
   company = outlook.company
   found = best.assessments[place.block]
   seat = outlook.seat(place)
-  holder = try found.cast[place.seat]
-  if seat.planned == holder { return none }
-
+  holder = found.cast[place.seat] else panic("someone takes a seat that's swapped")
   name = company.performers[holder].name
   move = "{schedule.start_text(seat.span)} {name} as {company.role_title(seat.role)}"
   is_refresher = best.plan.swaps.has(Swap { performer: holder, place })
   purpose = if is_refresher { ", to keep {name} cleared" } else { "" }
-
-  // Filling an unplanned seat is only news if it takes someone out of a planned one.
-  planned = seat.planned else {
-    is_moved = outlook.blocks[place.block].seats.any(
-      it => it.planned == holder and it.span.overlaps(seat.span)
-    )
-    return if is_refresher or is_moved { move + purpose } else { none }
-  }
-
+  planned = seat.planned else return move + purpose
   reason = if is_refresher {
     purpose
   } else if company.performers[planned].is_away(seat.day) {

@@ -5,6 +5,11 @@ pub fn bookings(outlook: Outlook, slot: Size) -> List<Attendance> {
   outlook.slots[slot].booked.map(part => Attendance { slot, part })
 }
 
+// The slots with no booking that a plan has calls in.
+pub fn new_calls(outlook: Outlook, plan: Plan) -> Set<Size> {
+  Set.of(plan.added.map(it => it.slot).filter(slot => outlook.slots[slot].booked.is_empty()))
+}
+
 // The same plan with nobody in a slot's call.
 pub fn called_off(outlook: Outlook, plan: Plan, slot: Size) -> Plan {
   less(plan, outlook.attendances(plan).filter(it => it.slot == slot))

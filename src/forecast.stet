@@ -95,7 +95,10 @@ spec fn is_risk_of(assessments: [Assessment], risk: Risk) -> Bool {
 // Of two plans that protect as much, the better one disturbs the planned cast less.
 pub fn Forecast.rank(self) -> (Risk, Int) { (@risk, @recasts) }
 
-pub fn Forecast.tally(self) -> (Int, Int) { (@risk.uncovered, @risk.not_safe) }
+// The counts that matter most: lost showings, dropped bookings, and showings that aren't safe.
+pub fn Forecast.tally(self) -> (Int, Int, Int) {
+  (@risk.uncovered, @plan.dropped.size, @risk.not_safe)
+}
 
 // Whether each showing is lost.
 pub fn Forecast.losses(self) -> List<Bool> {
@@ -640,6 +643,65 @@ pub fn Outlook.showings_helped(self, better: Forecast, worse: Forecast) -> Int {
   }
 
   helped
+}
+
+// Whether one plan's calls take a showing's cast or spare, and only those that stay lost gain by
+// it.
+pub fn Outlook.robs_for_lost(self, one: Forecast, other: Forecast) -> Bool {
+  claim if one.called_away.is_empty() or one.assessments == other.assessments { not result }
+
+  takes_someone = one.called_away.any(((place, performer)) => {
+    (own, others) = (one.assessments[place.block], other.assessments[place.block])
+    number = @blocks[place.block].showing_of(place.seat)
+    showing = @blocks[place.block].showings[number]
+    others.covers[number] != :uncovered
+      and gaps(own, showing) > gaps(others, showing)
+      and not other.called_away.has((place, performer))
+  })
+
+  takes_someone
+    and @total_gaps(one, other, stays_lost: true) < @total_gaps(other, one, stays_lost: true)
+    and @total_gaps(one, other, stays_lost: false) >= @total_gaps(other, one, stays_lost: false)
+}
+
+// One forecast's open and fragile seats in the showings that both lose, or else in the rest.
+fn Outlook.total_gaps(self, one: Forecast, other: Forecast, stays_lost: Bool) -> (Int, Int) {
+  var total = (0, 0)
+  for index, block in @blocks {
+    (own, others) = (one.assessments[index], other.assessments[index])
+    for number, showing in block.showings {
+      if (own.covers[number] == :uncovered and others.covers[number] == :uncovered) == stays_lost {
+        (open, fragile) = gaps(own, showing)
+        total = (total.0 + open, total.1 + fragile)
+      }
+    }
+  }
+
+  total
+}
+
+// The seats of covered showings that wouldn't go as planned. Filling an unplanned seat only counts
+// if it keeps someone cleared, or takes them out of a planned one.
+pub fn Outlook.swapped_seats(self, found: Forecast) -> List<Place> {
+  var places = List<Place>()
+  for index, block in @blocks {
+    for number, showing in block.showings {
+      if found.assessments[index].covers[number] == :uncovered { continue }
+      for at in showing.first_seat..showing.end_seat {
+        (seat, place) = (block.seats[at], Place { block: index, seat: at })
+        performer =
+          found.assessments[index].cast[at] else panic("a covered showing has no open seat")
+        if seat.planned == performer { continue }
+        if seat.planned is not none
+            or found.plan.swaps.has(Swap { performer, place })
+            or block.seats.any(it => it.planned == performer and it.span.overlaps(seat.span)) {
+          places.push(place)
+        }
+      }
+    }
+  }
+
+  places
 }
 
 fn gaps(found: Assessment, showing: Showing) -> (Int, Int) {
