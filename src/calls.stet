@@ -24,3 +24,37 @@ pub fn less(plan: Plan, leaving: [Attendance]) -> Plan {
     dropped: (copy plan.dropped + leaving.filter(it => not plan.added.has(it))).sorted(),
   }
 }
+
+// Puts someone in a call, and takes out whoever is in the way.
+pub fn plus(outlook: Outlook, plan: Plan, joining: Attendance) -> Plan {
+  var next = less(plan, outlook.attendances(plan).filter(it => clashes(outlook, it, joining)))
+  if next.dropped.find(joining) is some(at) {
+    _ = next.dropped.remove(at)
+  } else {
+    next.added.push(joining)
+    next.added.sort()
+  }
+
+  next
+}
+
+// Whether they're for one role in one call, or would have someone in two places at once.
+pub fn clashes(outlook: Outlook, one: Attendance, other: Attendance) -> Bool {
+  (own, others) = (outlook.company.parts[one.part], outlook.company.parts[other.part])
+  (one.slot == other.slot and own.role == others.role)
+    or (own.performer == others.performer
+      and outlook.slots[one.slot].span.overlaps(outlook.slots[other.slot].span))
+}
+
+// For each slot, who may be added to it.
+pub fn joinable(outlook: Outlook) -> List<List<Attendance>> {
+  company = outlook.company
+  List.filled_by(outlook.slots.size, number => {
+    slot = outlook.slots[number]
+    if slot.has_begun { return [] }
+    company.shows[slot.show].roles
+      .flat_map(role => company.roles[role].parts)
+      .map(part => Attendance { slot: number, part })
+      .filter(it => not slot.booked.has(it.part) and not outlook.is_away(it))
+  })
+}

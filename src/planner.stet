@@ -7,6 +7,8 @@
 // Every plan is judged by following it through the whole schedule.
 import parallel
 import ./aims { Aim }
+import ./all_calls
+import ./calls
 import ./coverage { Cover }
 import ./exhaustive
 import ./forecast { Forecast, Outlook, Place, Plan, Rehearsal, Swap }
@@ -87,9 +89,7 @@ fn search(outlook: Outlook, max_rehearsals: Size) -> Forecast {
     is_better(outlook, result, outlook.follow(result.plan.less_rehearsal(rehearsal)))
   }
 
-  if outlook.keeps_to_slots {
-    return without_needless(outlook, with_swaps(outlook, outlook.follow(Plan {})))
-  }
+  if outlook.keeps_to_slots { return search_slots(outlook, max_rehearsals) }
 
   by_show = tidied(outlook, show_by_show(outlook, max_rehearsals))
   if by_show.risk.not_safe == 0 { return by_show }
@@ -102,6 +102,15 @@ fn search(outlook: Outlook, max_rehearsals: Size) -> Forecast {
 
   // Rehearsals that are left over may still give some role a spare.
   tidied(outlook, with_swaps(outlook, with_rehearsals(outlook, joint, max_rehearsals)))
+}
+
+// `limit` is for the calls in slots that have no booking.
+fn search_slots(outlook: Outlook, limit: Size) -> Forecast {
+  var best = without_needless(outlook, with_swaps(outlook, outlook.follow(Plan {})))
+  swaps = copy best.plan.swaps
+  best = all_calls.improve(outlook, best, swaps, limit)
+  if not swaps.is_empty() { best = all_calls.improve(outlook, best, [], limit) }
+  without_needless(outlook, with_swaps(outlook, best))
 }
 
 // Looks across all the shows at once for a plan that protects more than `known`.
@@ -305,6 +314,8 @@ fn without_needless(outlook: Outlook, take start: Forecast) -> Forecast {
   var current = start
   loop {
     plans = current.plan.rehearsals.map(it => current.plan.less_rehearsal(it))
+      + current.plan.added.map(it => calls.less(current.plan, [it]))
+      + current.plan.dropped.map(it => calls.plus(outlook, current.plan, it))
       + current.plan.swaps.map(it => current.plan.less_swap(it))
     shorter = parallel.map(plans, plan => outlook.follow(plan))
     current = shorter.first_where(it => {

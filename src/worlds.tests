@@ -159,3 +159,60 @@ pub fn staggered(edit rng: random.Rng, most_roles: Int, last_days: [Int] = [9]) 
   (parts, rows) = staggered_lines(edit rng, shows, most_roles, last_days)
   world(parts, rows)
 }
+
+// Two or three shows of up to `most_roles` roles, which share people and may overlap, on each of
+// `days` days. Among them are `slot_count` slots, some with bookings. Someone is away on one day. A
+// part's last day is drawn from `last_days`.
+pub fn slotted_park(
+  edit rng: random.Rng,
+  most_roles: Int,
+  slot_count: Int = 3,
+  days: Int = 1,
+  last_days: [Int] = [-1, 9, 9],
+) -> World {
+  var parts = Map<Text, Text>(), listed = List<List<Text>>(), showings = List<Text>(), regular = 0
+  sizes = List.filled_by(rng.between(2, 3), _ => rng.between(1, most_roles))
+  people = sizes.sum() + rng.between(1, 3)
+  for show, size in sizes {
+    starts = Set.of([rng.between(10, 13), rng.between(12, 17)]).keys()
+    listed.push([])
+    for role in 0..size {
+      for person in [regular, rng.below(people), rng.below(people)] {
+        part = "P{person},S{show},R{role}"
+        parts[part] = "{part},{last_days[rng.below(last_days.size)]}"
+        listed[show].push("R{role},P{person}")
+      }
+
+      for day in 0..days {
+        for start in starts {
+          showings.push("{day},{start}:00,{start + 1}:30,S{show},R{role},P{regular}")
+        }
+      }
+
+      regular += 1
+    }
+  }
+
+  park = world(
+    parts.values(),
+    showings,
+    "P{rng.below(regular)},{time.Date.from_day_number(rng.below(2 * days))},",
+  )
+  var rows = List<Text>()
+  for _ in 0..slot_count {
+    (show, start) = (rng.below(sizes.size), rng.between(8, 14))
+    slot = "{rng.below(days)},{start}:00,{start + 1}:00,S{show}"
+    rows.push("{slot},,")
+    for _ in 0..max(rng.between(-1, 2), 0) {
+      rows.push("{slot},{listed[show][rng.below(listed[show].size)]}")
+
+      // The booking is taken back if that role or that person has one already.
+      _ = park.with_slots(rows) catch _ {
+        _ = rows.pop()
+        continue
+      }
+    }
+  }
+
+  park.with_slots(rows)
+}
