@@ -476,23 +476,28 @@ test "over a season of runs, some of which fail, each warning is news on just on
   })
 }
 
-// Checks the report for a park whose shows are all today, 2027-01-09. `parts` has lines such as
+// Writes roles.csv, performers.csv and log.csv. `parts` has lines such as
 // "Ana,Pirate Cove,Captain,2027-01-04", which end with the day of the last rehearsal.
-fn expect_report(parts: [Text], showings: [Text], away: [Text], expected: Str, options: Str = "") {
+fn write_company(parts: [Text], lapse_days: Int = 30) {
   var roles = Set<Text>(), log = copy empty_log
   for id, line in parts {
     [name, show, role, date] = line.split(',').list() else panic("a part has four cells")
-    _ = roles.add("{show},{role},30")
+    _ = roles.add("{show},{role},{lapse_days}")
     log.add("{id},{date},rehearsal,completed,{name},{show},{role},\n")
   }
 
+  write_file("park/roles.csv", "show,role,lapse_days\n" + roles.keys().join("\n"))
+  write_file("park/performers.csv", "performer,show,role,last\n" + parts.join("\n"))
+  write_file("park/log.csv", log)
+}
+
+// Checks the report for a park whose shows are all today, 2027-01-09.
+fn expect_report(parts: [Text], showings: [Text], away: [Text], expected: Str, options: Str = "") {
   rows = showings.map(line => "2027-01-09,{line}")
   absences = away.map(name => "{name},2027-01-09,")
   scenarios.run(main, autostart: false, () => {
-    write_file("park/roles.csv", "show,role,lapse_days\n" + roles.keys().join("\n"))
-    write_file("park/performers.csv", "performer,show,role,last\n" + parts.join("\n"))
+    write_company(parts)
     write_file("park/changes.csv", "id,date,show,role,note\n")
-    write_file("park/log.csv", log)
     write_file("park/schedule.csv", "date,start,end,show,role,performer\n" + rows.join("\n"))
     write_file("park/away.csv", "performer,from,to\n" + absences.join("\n"))
     expect printed("update park {options}", "2027-01-09") == expected
@@ -1773,4 +1778,428 @@ test "each booked slot is listed, with its people as in roles.csv" with scenario
       "Hal as Jester (booked)",
     ]
   })
+}
+
+// Checks the report on 2027-01-09. `parts` are as `write_company` takes them, and the other lists
+// are the rows of their files.
+fn expect_calls(
+  parts: [Text],
+  showings: [Text],
+  slots: [Text],
+  expected: Str,
+  away: Str = "",
+  changes: Str = "",
+  lapse_days: Int = 30,
+  options: Str = "",
+) {
+  columns = "date,start,end,show,role,performer\n"
+  scenarios.run(main, autostart: false, () => {
+    write_company(parts, lapse_days)
+    write_file("park/changes.csv", "id,date,show,role,note\n{changes}")
+    write_file("park/schedule.csv", columns + showings.join("\n"))
+    write_file("park/rehearsals.csv", columns + slots.join("\n"))
+    write_file("park/away.csv", "performer,from,to\n{away}")
+    expect printed("update park {options}", "2027-01-09") == expected
+  })
+}
+
+test "one call covers a restaged show, and a second makes it safe" with scenarios {
+  parts: List<Text> = [
+    "Ana,Pirate Cove,Captain,2027-01-02",
+    "Ben,Pirate Cove,Captain,2027-01-02",
+    "Cy,Pirate Cove,Mate,2027-01-02",
+    "Dee,Pirate Cove,Mate,2027-01-02",
+    "Eli,Pirate Cove,Cook,2027-01-02",
+    "Fay,Pirate Cove,Cook,2027-01-02",
+    "Gus,Pirate Cove,Stowaway,2027-01-02",
+    "Hal,Pirate Cove,Stowaway,2027-01-02",
+  ]
+  showings: List<Text> = [
+    "2027-01-10,11:00,11:30,Pirate Cove,Captain,Ana",
+    "2027-01-10,11:00,11:30,Pirate Cove,Mate,Cy",
+    "2027-01-10,11:00,11:30,Pirate Cove,Cook,Fay",
+    "2027-01-10,11:00,11:30,Pirate Cove,Stowaway,Gus",
+    "2027-01-10,15:00,15:30,Pirate Cove,Captain,Ana",
+    "2027-01-10,15:00,15:30,Pirate Cove,Mate,Cy",
+    "2027-01-10,15:00,15:30,Pirate Cove,Cook,Fay",
+    "2027-01-10,15:00,15:30,Pirate Cove,Stowaway,Gus",
+  ]
+  slots: List<Text> = [
+    "2027-01-10,08:00,09:00,Pirate Cove,,",
+    "2027-01-10,13:00,14:00,Pirate Cove,,",
+  ]
+  expected = """
+    Shows from 2027-01-09 to 2027-01-22, on today's clearances: 0 safe, 0 fragile, 2 not covered
+
+    New lapses
+      None
+
+    Missed changes
+      None
+
+    Planned, but not cleared for that day
+      Ana as Captain in Pirate Cove, for 2 shows from 2027-01-10 11:00
+      Cy as Mate in Pirate Cove, for 2 shows from 2027-01-10 11:00
+      Fay as Cook in Pirate Cove, for 2 shows from 2027-01-10 11:00
+      Gus as Stowaway in Pirate Cove, for 2 shows from 2027-01-10 11:00
+
+    Shows that can't be cast
+      2027-01-10 11:00 Captain in Pirate Cove: Ana isn't cleared, Ben isn't cleared
+      2027-01-10 11:00 Mate in Pirate Cove: Cy isn't cleared, Dee isn't cleared
+      2027-01-10 11:00 Cook in Pirate Cove: Eli isn't cleared, Fay isn't cleared
+      2027-01-10 11:00 Stowaway in Pirate Cove: Gus isn't cleared, Hal isn't cleared
+      2027-01-10 15:00 Captain in Pirate Cove: Ana isn't cleared, Ben isn't cleared
+      2027-01-10 15:00 Mate in Pirate Cove: Cy isn't cleared, Dee isn't cleared
+      2027-01-10 15:00 Cook in Pirate Cove: Eli isn't cleared, Fay isn't cleared
+      2027-01-10 15:00 Stowaway in Pirate Cove: Gus isn't cleared, Hal isn't cleared
+
+    Fragile roles
+      None
+
+    Rehearsal calls
+      2027-01-10 08:00 to 09:00 Pirate Cove: helps 2 shows
+        Ana as Captain, with C1
+        Cy as Mate, with C1
+        Fay as Cook, with C1
+        Gus as Stowaway, with C1
+      2027-01-10 13:00 to 14:00 Pirate Cove: helps 1 show
+        Ben as Captain, with C1
+        Dee as Mate, with C1
+        Eli as Cook, with C1
+        Hal as Stowaway, with C1
+
+    Suggested swaps
+      None
+
+    If that's done, and the shows go on as cast
+      1 safe, 1 fragile, 0 not covered
+      Captain in Pirate Cove is still at risk in 1 show
+      Mate in Pirate Cove is still at risk in 1 show
+      Cook in Pirate Cove is still at risk in 1 show
+      Stowaway in Pirate Cove is still at risk in 1 show
+
+    """
+
+  expect_calls(
+    parts,
+    showings,
+    slots,
+    expected,
+    changes: "C1,2027-01-10,Pirate Cove,,New sword fight",
+  )
+}
+
+test "adding people to a booked slot is free, and someone who's away frees their role"
+    with scenarios {
+  parts: List<Text> = [
+    "Ana,Pirate Cove,Captain,2027-01-02",
+    "Ben,Pirate Cove,Captain,2027-01-02",
+    "Cy,Pirate Cove,Mate,2027-01-02",
+    "Dee,Pirate Cove,Mate,2027-01-02",
+    "Eli,Pirate Cove,Cook,2027-01-02",
+    "Fay,Pirate Cove,Cook,2027-01-02",
+    "Gus,Pirate Cove,Stowaway,2027-01-02",
+    "Hal,Pirate Cove,Stowaway,2027-01-02",
+  ]
+  showings: List<Text> = [
+    "2027-01-10,11:00,11:30,Pirate Cove,Captain,Ana",
+    "2027-01-10,11:00,11:30,Pirate Cove,Mate,Cy",
+    "2027-01-10,11:00,11:30,Pirate Cove,Cook,Fay",
+    "2027-01-10,11:00,11:30,Pirate Cove,Stowaway,Gus",
+    "2027-01-10,15:00,15:30,Pirate Cove,Captain,Ana",
+    "2027-01-10,15:00,15:30,Pirate Cove,Mate,Cy",
+    "2027-01-10,15:00,15:30,Pirate Cove,Cook,Fay",
+    "2027-01-10,15:00,15:30,Pirate Cove,Stowaway,Gus",
+  ]
+  slots: List<Text> = [
+    "2027-01-09,18:00,19:00,Pirate Cove,Captain,Ana",
+    "2027-01-09,18:00,19:00,Pirate Cove,Mate,Cy",
+    "2027-01-10,13:00,14:00,Pirate Cove,,",
+  ]
+  expected = """
+    Shows from 2027-01-09 to 2027-01-22, on today's clearances: 0 safe, 0 fragile, 2 not covered
+
+    New lapses
+      None
+
+    Missed changes
+      None
+
+    Planned, but not cleared for that day
+      Ana as Captain in Pirate Cove, for 2 shows from 2027-01-10 11:00
+      Cy as Mate in Pirate Cove, for 2 shows from 2027-01-10 11:00
+      Fay as Cook in Pirate Cove, for 2 shows from 2027-01-10 11:00
+      Gus as Stowaway in Pirate Cove, for 2 shows from 2027-01-10 11:00
+
+    Shows that can't be cast
+      2027-01-10 11:00 Captain in Pirate Cove: Ana isn't cleared, Ben isn't cleared
+      2027-01-10 11:00 Mate in Pirate Cove: Cy isn't cleared, Dee isn't cleared
+      2027-01-10 11:00 Cook in Pirate Cove: Eli isn't cleared, Fay isn't cleared
+      2027-01-10 11:00 Stowaway in Pirate Cove: Gus isn't cleared, Hal isn't cleared
+      2027-01-10 15:00 Captain in Pirate Cove: Ana isn't cleared, Ben isn't cleared
+      2027-01-10 15:00 Mate in Pirate Cove: Cy isn't cleared, Dee isn't cleared
+      2027-01-10 15:00 Cook in Pirate Cove: Eli isn't cleared, Fay isn't cleared
+      2027-01-10 15:00 Stowaway in Pirate Cove: Gus isn't cleared, Hal isn't cleared
+
+    Fragile roles
+      None
+
+    Rehearsal calls
+      2027-01-09 18:00 to 19:00 Pirate Cove: helps 2 shows
+        Ana as Captain, with C1 (booked)
+        Cy as Mate, with C1 (booked, but away)
+        Dee as Mate, with C1
+        Fay as Cook, with C1
+        Gus as Stowaway, with C1
+
+    Suggested swaps
+      2027-01-10 11:00 Dee as Mate in Pirate Cove instead of Cy, who isn't cleared
+      2027-01-10 15:00 Dee as Mate in Pirate Cove instead of Cy, who isn't cleared
+
+    If that's done, and the shows go on as cast
+      0 safe, 2 fragile, 0 not covered
+      Captain in Pirate Cove is still at risk in 2 shows
+      Mate in Pirate Cove is still at risk in 2 shows
+      Cook in Pirate Cove is still at risk in 2 shows
+      Stowaway in Pirate Cove is still at risk in 2 shows
+
+    """
+
+  expect_calls(
+    parts,
+    showings,
+    slots,
+    expected,
+    away: "Cy,2027-01-09,2027-01-09",
+    changes: "C1,2027-01-10,Pirate Cove,,New sword fight",
+    options: "--rehearsals 0",
+  )
+}
+
+test "a call only counts for shows that start at or after its end" with scenarios {
+  parts: List<Text> = ["Ana,Pirate Cove,Captain,2026-11-22", "Fay,Ice Gala,Queen,2026-11-22"]
+  showings: List<Text> = [
+    "2027-01-09,11:00,11:30,Pirate Cove,Captain,Ana",
+    "2027-01-09,15:00,15:45,Ice Gala,Queen,Fay",
+  ]
+  slots: List<Text> = ["2027-01-09,10:00,11:00,Pirate Cove,,", "2027-01-09,14:00,15:01,Ice Gala,,"]
+  expected = """
+    Shows from 2027-01-09 to 2027-01-22, on today's clearances: 0 safe, 0 fragile, 2 not covered
+
+    New lapses
+      Ana as Captain in Pirate Cove: last renewed 2026-11-22, over 30 days ago
+      Fay as Queen in Ice Gala: last renewed 2026-11-22, over 30 days ago
+
+    Missed changes
+      None
+
+    Planned, but not cleared for that day
+      Ana as Captain in Pirate Cove, for 1 show from 2027-01-09 11:00
+      Fay as Queen in Ice Gala, for 1 show from 2027-01-09 15:00
+
+    Shows that can't be cast
+      2027-01-09 11:00 Captain in Pirate Cove: Ana isn't cleared
+      2027-01-09 15:00 Queen in Ice Gala: Fay isn't cleared
+
+    Fragile roles
+      None
+
+    Rehearsal calls
+      2027-01-09 10:00 to 11:00 Pirate Cove: helps 1 show
+        Ana as Captain
+
+    Suggested swaps
+      None
+
+    If that's done, and the shows go on as cast
+      0 safe, 1 fragile, 1 not covered
+      2027-01-09 15:00 Ice Gala is still not covered, and has no slot in time
+      Captain in Pirate Cove is still at risk in 1 show, and has no understudy
+      Queen in Ice Gala is still at risk in 1 show, and has no understudy
+
+    """
+
+  expect_calls(parts, showings, slots, expected)
+}
+
+test "someone is swapped out of a show to rehearse for another" with scenarios {
+  parts: List<Text> = [
+    "Ana,Pirate Cove,Captain,2027-01-02",
+    "Ben,Pirate Cove,Captain,2027-01-02",
+    "Fay,Ice Gala,Queen,2027-01-02",
+    "Ben,Ice Gala,Queen,2026-11-22",
+  ]
+  showings: List<Text> = [
+    "2027-01-09,11:00,11:30,Pirate Cove,Captain,Ben",
+    "2027-01-09,15:00,15:45,Ice Gala,Queen,Fay",
+  ]
+  slots: List<Text> = ["2027-01-09,11:15,12:15,Ice Gala,,"]
+  expected = """
+    Shows from 2027-01-09 to 2027-01-22, on today's clearances: 1 safe, 0 fragile, 1 not covered
+
+    New lapses
+      Ben as Queen in Ice Gala: last renewed 2026-11-22, over 30 days ago
+
+    Missed changes
+      None
+
+    Shows that can't be cast
+      2027-01-09 15:00 Queen in Ice Gala: Fay is away, Ben isn't cleared
+
+    Fragile roles
+      None
+
+    Rehearsal calls
+      2027-01-09 11:15 to 12:15 Ice Gala: helps 1 show
+        Ben as Queen
+
+    Suggested swaps
+      2027-01-09 11:00 Ana as Captain in Pirate Cove instead of Ben, who is in rehearsal
+      2027-01-09 15:00 Ben as Queen in Ice Gala instead of Fay, who is away
+
+    If that's done, and the shows go on as cast
+      0 safe, 2 fragile, 0 not covered
+      Captain in Pirate Cove is still at risk in 1 show
+      Queen in Ice Gala is still at risk in 1 show
+
+    """
+
+  expect_calls(parts, showings, slots, expected, away: "Fay,2027-01-09,2027-01-09")
+}
+
+test "a booking is dropped to save a show" with scenarios {
+  parts: List<Text> = [
+    "Ana,Pirate Cove,Captain,2027-01-02",
+    "Ben,Pirate Cove,Captain,2027-01-02",
+    "Fay,Ice Gala,Queen,2027-01-02",
+    "Ben,Ice Gala,Queen,2026-11-22",
+  ]
+  showings: List<Text> = [
+    "2027-01-09,11:00,11:30,Pirate Cove,Captain,Ben",
+    "2027-01-09,15:00,15:45,Ice Gala,Queen,Fay",
+  ]
+  slots: List<Text> = [
+    "2027-01-09,11:15,12:15,Ice Gala,Queen,Ben",
+    "2027-01-09,13:00,14:00,Ice Gala,,",
+  ]
+  expected = """
+    Shows from 2027-01-09 to 2027-01-22, on today's clearances: 0 safe, 2 fragile, 0 not covered
+
+    New lapses
+      Ben as Queen in Ice Gala: last renewed 2026-11-22, over 30 days ago
+
+    Missed changes
+      None
+
+    Fragile roles
+      Captain in Pirate Cove depends on Ben for 1 show from 2027-01-09 11:00
+      Queen in Ice Gala depends on Fay for 1 show from 2027-01-09 15:00
+
+    Rehearsal calls
+      2027-01-09 11:15 to 12:15 Ice Gala: helps 0 shows
+        Ben as Queen (drop this booking)
+      2027-01-09 13:00 to 14:00 Ice Gala: helps 1 show
+        Ben as Queen
+
+    Suggested swaps
+      None
+
+    If that's done, and the shows go on as cast
+      1 safe, 1 fragile, 0 not covered
+      Captain in Pirate Cove is still at risk in 1 show
+
+    """
+
+  expect_calls(parts, showings, slots, expected, away: "Ana,2027-01-09,2027-01-09")
+}
+
+test "a call is late enough to last, and not on a day away" with scenarios {
+  parts: List<Text> = ["Fay,Ice Gala,Queen,2026-11-22"]
+  showings: List<Text> = ["2027-01-16,15:00,15:45,Ice Gala,Queen,Fay"]
+  slots: List<Text> = [
+    "2027-01-08,08:00,09:00,Ice Gala,Queen,Fay",
+    "2027-01-10,08:00,09:00,Ice Gala,,",
+    "2027-01-11,08:00,09:00,Ice Gala,,",
+    "2027-01-12,08:00,09:00,Ice Gala,,",
+    "2027-01-13,08:00,09:00,Ice Gala,,",
+  ]
+  expected = """
+    Shows from 2027-01-09 to 2027-01-22, on today's clearances: 0 safe, 0 fragile, 1 not covered
+
+    New lapses
+      Fay as Queen in Ice Gala: last renewed 2026-11-22, over 5 days ago
+
+    Missed changes
+      None
+
+    Planned, but not cleared for that day
+      Fay as Queen in Ice Gala, for 1 show from 2027-01-16 15:00
+
+    Shows that can't be cast
+      2027-01-16 15:00 Queen in Ice Gala: Fay isn't cleared
+
+    Fragile roles
+      None
+
+    Rehearsal calls
+      2027-01-12 08:00 to 09:00 Ice Gala: helps 1 show
+        Fay as Queen
+
+    Suggested swaps
+      None
+
+    If that's done, and the shows go on as cast
+      0 safe, 1 fragile, 0 not covered
+      Queen in Ice Gala is still at risk in 1 show, and has no understudy
+
+    """
+
+  expect_calls(parts, showings, slots, expected, away: "Fay,2027-01-11,2027-01-11", lapse_days: 5)
+}
+
+test "nobody is in two calls at once" with scenarios {
+  parts: List<Text> = [
+    "Ana,Pirate Cove,Captain,2027-01-02",
+    "Ben,Pirate Cove,Captain,2026-11-22",
+    "Fay,Ice Gala,Queen,2027-01-02",
+    "Ben,Ice Gala,Queen,2026-11-22",
+  ]
+  showings: List<Text> = [
+    "2027-01-09,11:00,11:30,Pirate Cove,Captain,Ana",
+    "2027-01-09,15:00,15:45,Ice Gala,Queen,Fay",
+  ]
+  slots: List<Text> = [
+    "2027-01-09,09:00,10:00,Pirate Cove,,",
+    "2027-01-09,08:30,09:30,Ice Gala,,",
+    "2027-01-09,10:00,11:00,Ice Gala,,",
+  ]
+  expected = """
+    Shows from 2027-01-09 to 2027-01-22, on today's clearances: 0 safe, 2 fragile, 0 not covered
+
+    New lapses
+      Ben as Captain in Pirate Cove: last renewed 2026-11-22, over 30 days ago
+      Ben as Queen in Ice Gala: last renewed 2026-11-22, over 30 days ago
+
+    Missed changes
+      None
+
+    Fragile roles
+      Captain in Pirate Cove depends on Ana for 1 show from 2027-01-09 11:00
+      Queen in Ice Gala depends on Fay for 1 show from 2027-01-09 15:00
+
+    Rehearsal calls
+      2027-01-09 09:00 to 10:00 Pirate Cove: helps 1 show
+        Ben as Captain
+      2027-01-09 10:00 to 11:00 Ice Gala: helps 1 show
+        Ben as Queen
+
+    Suggested swaps
+      None
+
+    If that's done, and the shows go on as cast
+      2 safe, 0 fragile, 0 not covered
+
+    """
+
+  expect_calls(parts, showings, slots, expected)
 }
