@@ -88,7 +88,7 @@ fn with_drops(outlook: Outlook, start: Plan, most: Int) -> List<Plan>? {
   var plans: List<Plan> = [start]
   for booking in outlook.attendances(start) {
     if 2 * plans.size > most { return none }
-    plans += plans.map(plan => calls.less(plan, [booking]))
+    plans += plans.map(plan => calls.less(outlook, plan, [booking]))
   }
 
   plans
@@ -111,7 +111,7 @@ fn with_people(
       })
 
       if is_ruled_out { return none }
-      larger = calls.plus(outlook, plan, joining)
+      larger = calls.plus(outlook, plan, [joining])
       if calls.new_calls(outlook, larger).size <= limit { larger } else { none }
     })
 
@@ -147,7 +147,7 @@ fn best_among(outlook: Outlook, plans: [Plan]) -> Forecast {
 
   // Someone who isn't needed could otherwise win a tie by saving a swap.
   lean = ties.entry_list().filter(tie => {
-    tie.key.added.all(it => not ties.has(calls.less(tie.key, [it])))
+    tie.key.added.all(it => not ties.has(calls.less(outlook, tie.key, [it])))
   })
 
   chosen = lean.min_by(tie => tie.value) else panic("the tie with the fewest people is lean")

@@ -12,30 +12,36 @@ pub fn new_calls(outlook: Outlook, plan: Plan) -> Set<Size> {
 
 // The same plan with nobody in a slot's call.
 pub fn called_off(outlook: Outlook, plan: Plan, slot: Size) -> Plan {
-  less(plan, outlook.attendances(plan).filter(it => it.slot == slot))
+  less(outlook, plan, outlook.attendances(plan).filter(it => it.slot == slot))
 }
 
 // Takes some people out of their calls, whether they were added or booked. The lists are kept in
 // order, so that a set of calls is one plan however it was put together.
-pub fn less(plan: Plan, leaving: [Attendance]) -> Plan {
+pub fn less(outlook: Outlook, plan: Plan, leaving: [Attendance]) -> Plan {
+  claim result.rehearsals == plan.rehearsals and result.swaps == plan.swaps
+
+  booked = leaving.filter(it => is_booked(outlook, it) and not plan.dropped.has(it))
   Plan {
     ..plan,
     added: plan.added.filter(it => not leaving.has(it)),
-    dropped: (copy plan.dropped + leaving.filter(it => not plan.added.has(it))).sorted(),
+    dropped: (copy plan.dropped + booked).sorted(),
   }
 }
 
-// Puts someone in a call, and takes out whoever is in the way.
-pub fn plus(outlook: Outlook, plan: Plan, joining: Attendance) -> Plan {
-  var next = less(plan, outlook.attendances(plan).filter(it => clashes(outlook, it, joining)))
-  if next.dropped.find(joining) is some(at) {
-    _ = next.dropped.remove(at)
-  } else {
-    next.added.push(joining)
-    next.added.sort()
-  }
+// Puts in people who don't clash with each other, and takes out whoever is in their way.
+pub fn plus(outlook: Outlook, plan: Plan, joining: [Attendance]) -> Plan {
+  claim result.rehearsals == plan.rehearsals and result.swaps == plan.swaps
 
+  in_the_way = outlook.attendances(plan).filter(it => joining.any(new => clashes(outlook, it, new)))
+  var next = less(outlook, plan, in_the_way)
+  next.dropped.retain(it => not joining.has(it))
+  next.added.extend(joining.filter(it => not is_booked(outlook, it)))
+  next.added.sort()
   next
+}
+
+fn is_booked(outlook: Outlook, it: Attendance) -> Bool {
+  outlook.slots[it.slot].booked.has(it.part)
 }
 
 // Whether they're for one role in one call, or would have someone in two places at once.

@@ -8,6 +8,7 @@
 import parallel
 import ./aims { Aim }
 import ./all_calls
+import ./call_search { Search }
 import ./calls
 import ./coverage { Cover }
 import ./exhaustive
@@ -106,7 +107,10 @@ fn search(outlook: Outlook, max_rehearsals: Size) -> Forecast {
 
 // `limit` is for the calls in slots that have no booking.
 fn search_slots(outlook: Outlook, limit: Size) -> Forecast {
-  var best = without_needless(outlook, with_swaps(outlook, outlook.follow(Plan {})))
+  // Booked slots and swaps come first, since they use up no call.
+  moves = Search(outlook)
+  swapped = with_swaps(outlook, moves.grown(outlook.follow(Plan {}), 0))
+  var best = moves.grown(swapped, limit)
   swaps = copy best.plan.swaps
   best = all_calls.improve(outlook, best, swaps, limit)
   if not swaps.is_empty() { best = all_calls.improve(outlook, best, [], limit) }
@@ -314,8 +318,8 @@ fn without_needless(outlook: Outlook, take start: Forecast) -> Forecast {
   var current = start
   loop {
     plans = current.plan.rehearsals.map(it => current.plan.less_rehearsal(it))
-      + current.plan.added.map(it => calls.less(current.plan, [it]))
-      + current.plan.dropped.map(it => calls.plus(outlook, current.plan, it))
+      + current.plan.added.map(it => calls.less(outlook, current.plan, [it]))
+      + current.plan.dropped.map(it => calls.plus(outlook, current.plan, [it]))
       + current.plan.swaps.map(it => current.plan.less_swap(it))
     shorter = parallel.map(plans, plan => outlook.follow(plan))
     current = shorter.first_where(it => {

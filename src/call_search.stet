@@ -1,0 +1,203 @@
+// Builds a plan of calls in a park of any size, by making the move that helps most, over and over.
+// This can miss a better plan.
+import parallel
+import ./calls
+import ./casting { Span }
+import ./crews { Candidate }
+import ./forecast { Attendance, Forecast, Outlook, Plan, Swap }
+import ./ranking { best_of, is_better }
+
+// How many times every move is tried afresh. One move can make another worthwhile.
+const most_rounds = 4
+
+// How many of the most promising moves are compared before one is made.
+const batch_size = 4
+
+// Who may be picked for a call: those whom no show could use meanwhile, those who have a spare
+// there too, all who are in no other call, or even those who are in another's way.
+type Reach = idle | spared | uncalled | anyone
+
+type Move = fill(slot: Size, Reach) | release(bookings: List<Attendance>)
+
+// What a move adds to each of the counts that plans rank by, so less is better.
+type Gain = ((Int, Int, Int), Int, Int)
+
+fn gain(after: Forecast, before: Forecast) -> Gain {
+  (now, was) = (after.tally(), before.tally())
+  (
+    (now.0 - was.0, now.1 - was.1, now.2 - was.2),
+    after.risk.open_seats - before.risk.open_seats,
+    after.risk.fragile_seats - before.risk.fragile_seats,
+  )
+}
+
+pub type Search { outlook: Outlook, joinable: List<List<Attendance>> }
+
+pub fn Search.new(outlook: Outlook) -> Search {
+  Search { outlook, joinable: calls.joinable(outlook) }
+}
+
+// Adds people and drops bookings for as long as that helps, with up to `limit` new calls.
+pub fn Search.grown(self, take start: Forecast, limit: Size) -> Forecast {
+  var current = start
+  for _ in 0..most_rounds {
+    slots = List.filled_by(@outlook.slots.size, slot => slot)
+    fills = slots.flat_map(slot => Reach.all.map(reach => Move.fill(slot, reach)))
+    next = @moved(current, @releases(current).map(it => Move.release(it)) + fills, limit)
+    if next.plan == current.plan { break }
+    current = @trimmed(next, steps_of(next.plan))
+  }
+
+  current
+}
+
+// The sets of bookings that are worth dropping: those that keep people from a lost showing or its
+// neighbors, each of those alone, and all that keep people from its block.
+fn Search.releases(self, current: Forecast) -> List<List<Attendance>> {
+  outlook = @outlook
+  held = outlook.attendances(Plan { dropped: current.plan.dropped })
+  var sets = Set<List<Attendance>>()
+  for index, block in outlook.blocks {
+    covers = current.assessments[index].covers
+    if not covers.has(:uncovered) { continue }
+    var in_the_way = List<(Span, Attendance)>()
+    for (place, performer) in current.called_away.filter(it => it.0.block == index) {
+      span = outlook.seat(place).span
+      for it in held {
+        if outlook.performer(it) == performer and outlook.slots[it.slot].span.overlaps(span) {
+          in_the_way.push((span, it))
+        }
+      }
+    }
+
+    for number, showing in block.showings {
+      if covers[number] != :uncovered { continue }
+      near = Set.of(in_the_way.filter(it => it.0.overlaps(showing.span)).map(it => it.1)).keys()
+      sets.extend(near.map(it => List.filled(1, it)) + [near])
+    }
+
+    _ = sets.add(Set.of(in_the_way.map(it => it.1)).keys())
+  }
+
+  sets.keys().filter(it => not it.is_empty())
+}
+
+// Makes each of the moves that helps, the best first. After each, it only looks again at those that
+// promised most, since the rest seldom gain by it.
+fn Search.moved(self, start: Forecast, moves: [Move], limit: Size) -> Forecast {
+  outlook = @outlook
+  var by_plan = Map<Plan, Move>()
+  for at, plan in parallel.map(moves, move => @plan_after(start, move, limit)) {
+    if plan != start.plan { _ = by_plan.get_or_insert(plan, moves[at]) }
+  }
+
+  var current = copy start
+  var queue = parallel
+    .map(by_plan.entry_list(), it => {
+      found = outlook.follow(it.key)
+      if is_better(outlook, found, start) { some((gain(found, start), it.value)) } else { none }
+    })
+    .filter_map(it => it)
+
+  while not queue.is_empty() {
+    queue.sort_by(it => it.0)
+    rest = queue.split_off(min(batch_size, queue.size))
+    var tried =
+      parallel.map(queue, ((_, move)) => (move, outlook.follow(@plan_after(current, move, limit))))
+    tried.retain(((_, found)) => is_better(outlook, found, current))
+    forecasts = tried.map(it => it.1)
+    queue = tried.map(((move, found)) => (gain(found, current), move)) + rest
+
+    leader = best_of(outlook, forecasts) else continue
+    if rest.first() is some((promised, _)) and queue[..tried.size].all(it => promised < it.0) {
+      continue
+    }
+
+    _ = queue.remove(
+      forecasts.find_where(it => it.plan == leader.plan) else panic("it's one of them")
+    )
+    known = steps_of(current.plan)
+    current = @trimmed(leader, steps_of(leader.plan).filter(it => not known.has(it)))
+  }
+
+  current
+}
+
+// It's the same plan if the move can't be made.
+fn Search.plan_after(self, current: Forecast, move: Move, limit: Size) -> Plan {
+  outlook = @outlook
+  match move {
+    :release(bookings) => calls.less(outlook, current.plan, bookings)
+    :fill(slot, reach) => {
+      open = calls.new_calls(outlook, current.plan)
+      if outlook.slots[slot].booked.is_empty() and not open.has(slot) and open.size >= limit {
+        return current.plan
+      }
+
+      crew = crews.pick(outlook, current, @candidates(current, slot, reach))
+      calls.plus(outlook, current.plan, crew)
+    }
+  }
+}
+
+fn Search.candidates(self, current: Forecast, slot: Size, reach: Reach) -> List<Candidate> {
+  outlook = @outlook
+  span = outlook.slots[slot].span
+  var wanted = Set<Size>()
+  for index, block in outlook.blocks {
+    found = current.assessments[index]
+    for number, showing in block.showings {
+      if found.covers[number] == :uncovered or not showing.span.overlaps(span) { continue }
+      for at in showing.first_seat..showing.end_seat {
+        match reach {
+          :idle => wanted.extend(found.choices[at])
+          :spared => if found.is_fragile[at] and found.cast[at] is some(holder) {
+            _ = wanted.add(holder)
+          }
+          :uncalled | :anyone => {}
+        }
+      }
+    }
+  }
+
+  meanwhile =
+    outlook.attendances(current.plan).filter(it => outlook.slots[it.slot].span.overlaps(span))
+  @joinable[slot]
+    .filter(it => not wanted.has(outlook.performer(it)))
+    .map(attendance => Candidate {
+      attendance,
+      displaces: meanwhile.any(it => calls.clashes(outlook, it, attendance)),
+    })
+    .filter(it => reach == :anyone or not it.displaces)
+}
+
+// One thing that a plan asks for.
+type Step = drop(Attendance) | add(Attendance) | swap(Swap)
+
+// They're in the order in which they're best done without.
+fn steps_of(plan: Plan) -> List<Step> {
+  plan.dropped.map(it => Step.drop(it))
+    + plan.added.reversed().map(it => Step.add(it))
+    + plan.swaps.map(it => Step.swap(it))
+}
+
+// Takes back each of some steps that isn't needed.
+fn Search.trimmed(self, take start: Forecast, steps: [Step]) -> Forecast {
+  var current = start
+  for at, is_needless in parallel.map(steps, step => @without(current, step) is not none) {
+    if is_needless and @without(current, steps[at]) is some(shorter) { current = shorter }
+  }
+
+  current
+}
+
+// It's none if the step is needed.
+fn Search.without(self, current: Forecast, step: Step) -> Forecast? {
+  shorter = @outlook.follow(match step {
+    :drop(booking) => calls.plus(@outlook, current.plan, [booking])
+    :add(it) => calls.less(@outlook, current.plan, [it])
+    :swap(swap) => current.plan.less_swap(swap)
+  })
+
+  if is_better(@outlook, current, shorter) { none } else { shorter }
+}
