@@ -31,21 +31,27 @@ fn gain(after: Forecast, before: Forecast) -> Gain {
   )
 }
 
-pub type Search { outlook: Outlook, joinable: List<List<Attendance>> }
+pub type Search { outlook: Outlook, pub readonly joinable: List<List<Attendance>> }
 
 pub fn Search.new(outlook: Outlook) -> Search {
   Search { outlook, joinable: calls.joinable(outlook) }
 }
 
+// A search that only adds some of those whom this one may.
+pub fn Search.only(self, may_join: fn(Attendance) -> Bool) -> Search {
+  Search { outlook: @outlook, joinable: @joinable.map(all => all.filter(it => may_join(it))) }
+}
+
 // Adds people and drops bookings for as long as that helps, with up to `limit` new calls.
 pub fn Search.grown(self, take start: Forecast, limit: Size) -> Forecast {
   var current = start
-  for _ in 0..most_rounds {
+  for round in 0..most_rounds {
     slots = List.filled_by(@outlook.slots.size, slot => slot)
     fills = slots.flat_map(slot => Reach.all.map(reach => Move.fill(slot, reach)))
     next = @moved(current, @releases(current).map(it => Move.release(it)) + fills, limit)
-    if next.plan == current.plan { break }
-    current = @trimmed(next, steps_of(next.plan))
+    if round > 0 and next.plan == current.plan { break }
+    before = replace(edit current, @trimmed(next, steps_of(next.plan)))
+    if current.plan == before.plan { break }
   }
 
   current
@@ -53,7 +59,7 @@ pub fn Search.grown(self, take start: Forecast, limit: Size) -> Forecast {
 
 // The sets of bookings that are worth dropping: those that keep people from a lost showing or its
 // neighbors, each of those alone, and all that keep people from its block.
-fn Search.releases(self, current: Forecast) -> List<List<Attendance>> {
+pub fn Search.releases(self, current: Forecast) -> List<List<Attendance>> {
   outlook = @outlook
   held = outlook.attendances(Plan { dropped: current.plan.dropped })
   var sets = Set<List<Attendance>>()

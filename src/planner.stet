@@ -9,6 +9,7 @@ import parallel
 import ./aims { Aim }
 import ./all_calls
 import ./call_search { Search }
+import ./call_trials
 import ./calls
 import ./coverage { Cover }
 import ./exhaustive
@@ -110,7 +111,7 @@ fn search_slots(outlook: Outlook, limit: Size) -> Forecast {
   // Booked slots and swaps come first, since they use up no call.
   moves = Search(outlook)
   swapped = with_swaps(outlook, moves.grown(outlook.follow(Plan {}), 0))
-  var best = moves.grown(swapped, limit)
+  var best = call_trials.improve(outlook, with_swaps(outlook, moves.grown(swapped, limit)), limit)
   swaps = copy best.plan.swaps
   best = all_calls.improve(outlook, best, swaps, limit)
   if not swaps.is_empty() { best = all_calls.improve(outlook, best, [], limit) }

@@ -1,0 +1,82 @@
+// Looks for a better plan of calls than `call_search` ends at, by upsetting that plan in some way
+// and letting it grow again.
+import parallel
+import ./call_search { Search }
+import ./calls
+import ./forecast { Attendance, Forecast, Outlook, Plan }
+import ./ranking { best_of, is_preferred }
+
+// How many trials there are: this, over the seats to be cast in trying every slot once.
+const effort = 400_000
+
+// However large the park is, there's time for this many.
+const fewest_trials = 2
+
+type Trial =
+  | overbook(show: Size?)  // more calls than the limit, for any show or for one
+  | no_swaps
+  | bar(attendances: List<Attendance>)  // These are left out, whether they were booked or added.
+  | insist(Attendance)
+
+pub fn improve(outlook: Outlook, take start: Forecast, limit: Size) -> Forecast {
+  search = Search(outlook)
+  var best = start, left = max(effort / max(outlook.cost() * outlook.slots.size, 1), fewest_trials)
+  loop {
+    before = copy best.plan
+    for trial in trials(outlook, search, best, limit).first_items(left) {
+      left -= 1
+      found = outcome(outlook, search, best.plan, trial, limit)
+      if is_preferred(outlook, found, best) { best = found }
+    }
+
+    if best.plan == before { return best }
+  }
+}
+
+// The likeliest to help come first.
+fn trials(outlook: Outlook, search: Search, current: Forecast, limit: Size) -> List<Trial> {
+  plan = current.plan
+  new_calls = calls.new_calls(outlook, plan).keys()
+  is_short_of_calls = limit > 0 and new_calls.size == limit and current.risk.not_safe > 0
+  var found = List<Trial>()
+  if is_short_of_calls { found.push(:overbook(none)) }
+  if not plan.swaps.is_empty() { found.push(:no_swaps) }
+  found.extend(search.releases(current).map(it => Trial.bar(it)))
+  if is_short_of_calls {
+    found.extend(Set.of(outlook.slots.map(it => it.show)).keys().map(it => Trial.overbook(it)))
+  }
+
+  found
+    + new_calls.map(slot => Trial.bar(search.joinable[slot]))
+    + plan.added.map(it => Trial.bar([it]))
+    + plan.dropped.map(it => Trial.insist(it))
+    + search.joinable.flatten().filter(it => not plan.added.has(it)).map(it => Trial.insist(it))
+}
+
+fn outcome(outlook: Outlook, search: Search, plan: Plan, trial: Trial, limit: Size) -> Forecast {
+  // Calls that only help together are found when there's room for them all, and then they outlast
+  // those that help less.
+  room = if trial is :overbook(_) { outlook.slots.size } else { limit }
+  (upset, narrowed) = match trial {
+    :overbook(show) => (
+      copy plan,
+      search.only(it => (show else outlook.slots[it.slot].show) == outlook.slots[it.slot].show),
+    )
+    :no_swaps => (Plan { ..plan, swaps: [] }, copy search)
+    :bar(barred) => (calls.less(outlook, plan, barred), search.only(it => not barred.has(it)))
+    :insist(it) => (calls.plus(outlook, plan, [it]), copy search)
+  }
+
+  var current =
+    narrowed.grown(outlook.follow(upset), max(room, calls.new_calls(outlook, upset).size))
+  if calls.new_calls(outlook, current.plan).size <= limit { return current }
+  while calls.new_calls(outlook, current.plan).size > limit {
+    fewer = parallel.map(calls.new_calls(outlook, current.plan).keys(), slot => {
+      outlook.follow(calls.called_off(outlook, current.plan, slot))
+    })
+
+    current = best_of(outlook, fewer) else panic("there's a call to do without")
+  }
+
+  search.grown(current, limit)
+}
