@@ -8,7 +8,7 @@ import ./forecast { Attendance, Forecast, Outlook, Plan, Swap }
 import ./ranking { best_of, is_better }
 
 // How many times every move is tried afresh. One move can make another worthwhile.
-const most_rounds = 4
+const most_rounds = 3
 
 // How many of the most promising moves are compared before one is made.
 const batch_size = 4
@@ -44,14 +44,23 @@ pub fn Search.only(self, may_join: fn(Attendance) -> Bool) -> Search {
 
 // Adds people and drops bookings for as long as that helps, with up to `limit` new calls.
 pub fn Search.grown(self, take start: Forecast, limit: Size) -> Forecast {
+  // Trimming is slow in a large park, so it waits for the moves to run out. It may make room for
+  // more.
+  first = @settled(start, limit)
+  lean = @trimmed(first, steps_of(first.plan))
+  if lean.plan == first.plan { return lean }
+  second = @settled(lean, limit)
+  if second.plan == lean.plan { lean } else { @trimmed(second, steps_of(second.plan)) }
+}
+
+fn Search.settled(self, take start: Forecast, limit: Size) -> Forecast {
+  slots = List.filled_by(@outlook.slots.size, slot => slot)
+  fills = slots.flat_map(slot => Reach.all.map(reach => Move.fill(slot, reach)))
   var current = start
-  for round in 0..most_rounds {
-    slots = List.filled_by(@outlook.slots.size, slot => slot)
-    fills = slots.flat_map(slot => Reach.all.map(reach => Move.fill(slot, reach)))
+  for _ in 0..most_rounds {
     next = @moved(current, @releases(current).map(it => Move.release(it)) + fills, limit)
-    if round > 0 and next.plan == current.plan { break }
-    before = replace(edit current, @trimmed(next, steps_of(next.plan)))
-    if current.plan == before.plan { break }
+    if next.plan == current.plan { break }
+    current = next
   }
 
   current
