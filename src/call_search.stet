@@ -55,10 +55,11 @@ pub fn Search.grown(self, take start: Forecast, limit: Size) -> Forecast {
 
 fn Search.settled(self, take start: Forecast, limit: Size) -> Forecast {
   slots = List.filled_by(@outlook.slots.size, slot => slot)
-  fills = slots.flat_map(slot => Reach.all.map(reach => Move.fill(slot, reach)))
   var current = start
   for _ in 0..most_rounds {
-    next = @moved(current, @releases(current).map(it => Move.release(it)) + fills, limit)
+    moves = @releases(current).map(it => Move.release(it))
+      + slots.flat_map(slot => Reach.all.map(reach => Move.fill(slot, reach)))
+    next = @moved(current, moves, limit)
     if next.plan == current.plan { break }
     current = next
   }

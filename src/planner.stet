@@ -11,12 +11,13 @@ import ./all_calls
 import ./call_search { Search }
 import ./call_trials
 import ./calls
+import ./casting { Seats }
 import ./coverage { Cover }
 import ./exhaustive
 import ./forecast { Forecast, Outlook, Place, Plan, Rehearsal, Swap }
 import ./ranking { best_of, is_better, is_preferred }
 import ./remedies
-import ./schedule { Block }
+import ./schedule { Block, Showing }
 
 // How many of a show's sets of one size are grown into larger ones.
 const beam_width = 8
@@ -44,15 +45,54 @@ fn beyond_saving(outlook: Outlook, best: Forecast, limit: Size) -> Set<(Size, Si
     found = best.assessments[index]
     for number, cover in found.covers {
       if cover != :uncovered { continue }
-      var alone = List.filled(found.covers.size, Cover.uncovered)
-      alone[number] = :fragile
-      if Aim(outlook.company, block, found.choices, alone).remedies(limit, beam_width).is_empty() {
-        _ = hopeless.add((index, number))
+      is_hopeless = if outlook.keeps_to_slots {
+        not could_call_a_cast(outlook, best, index, block.showings[number], limit)
+      } else {
+        var alone = List.filled(found.covers.size, Cover.uncovered)
+        alone[number] = :fragile
+        Aim(outlook.company, block, found.choices, alone).remedies(limit, beam_width).is_empty()
       }
+
+      if is_hopeless { _ = hopeless.add((index, number)) }
     }
   }
 
   hopeless
+}
+
+// Whether a showing could be cast alone, with everyone who's in a call let go, and everyone cleared
+// whom some slot could clear in time.
+fn could_call_a_cast(
+  outlook: Outlook,
+  best: Forecast,
+  block: Size,
+  showing: Showing,
+  limit: Size,
+) -> Bool {
+  company = outlook.company
+  slots = outlook.slots.filter(it => {
+    it.show == showing.show
+      and it.span.end <= showing.span.start
+      and (limit > 0 or not it.booked.is_empty())
+  })
+
+  choices = List.filled_by(showing.end_seat - showing.first_seat, at => {
+    place = Place { block, seat: showing.first_seat + at }
+    role = company.roles[outlook.seat(place).role]
+    role.parts.map(part => company.parts[part].performer).filter(performer => {
+      person = company.performers[performer]
+      best.assessments[block].choices[place.seat].has(performer)
+        or best.called_away.has((place, performer))
+        or (not person.is_away(showing.day)
+          and slots.any(
+            it => not it.has_begun
+              and not person.is_away(it.day)
+              and showing.day - it.day <= role.lapse_days
+          ))
+    })
+  })
+
+  not casting.cast_seats(Seats.at_once(choices.size), choices, []).has(none)
 }
 
 // The plan that would be picked if some showings, as (block, showing), weren't scheduled.
@@ -73,6 +113,7 @@ fn plan_without(outlook: Outlook, dropped: Set<(Size, Size)>, limit: Size) -> Pl
   }
 
   Plan {
+    ..plan,
     rehearsals: plan.rehearsals.map(it => Rehearsal {
       ..it,
       before: kept[seats_before(blocks, it.before)],

@@ -634,3 +634,24 @@ test "a plan loses the same shows with or without one that's beyond saving" (
   expect with_it.filter(line => not line.contains("Lost"))
     == shows_left_lost(world(parts, rows), limit)
 }
+
+test "a plan of calls loses the same shows with or without one that's beyond saving" (
+  seed: Int,
+  limit: Limit,
+) {
+  var rng = random.new(seed)
+  (drawn, today) = staggered_lines(edit rng, shows: 4, most_roles: 2, last_days: [-1, 9])
+  parts = drawn + ["P0,Lost,X,9", "P1,Lost,Y,9", "P1,Lost,Z,9"]
+  rows = today.map(row => "1{row[1..]}")
+  slots = List.filled_by(3, at => "0,{at + 8}:00,{at + 10}:00,S{rng.below(4)},,")
+  with_it = world(parts, copy rows + ["1,1:00,5:00,Lost,X,P0"]).with_slots(slots)
+  without = world(parts, rows).with_slots(slots)
+  others_lost = shows_left_lost(with_it, limit).filter(line => not line.contains("Lost"))
+  expect others_lost.size == shows_left_lost(without, limit).size
+
+  // That everyone who's called is needed comes first, and may change which shows those are.
+  fair = with_it.outlook().follow(best_plan(without.outlook(), limit).plan)
+  if without_needless(with_it.outlook(), fair).plan == fair.plan {
+    expect others_lost == shows_left_lost(without, limit)
+  }
+}
