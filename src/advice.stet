@@ -49,7 +49,7 @@ fn call_lines(outlook: Outlook, best: Forecast, number: Size) -> List<Text> {
 fn mark(outlook: Outlook, best: Forecast, attendance: Attendance) -> Str {
   if best.plan.added.has(attendance) { return "" }
   if outlook.is_away(attendance) { return " (booked, but away)" }
-  if best.plan.dropped.has(attendance) { " (drop this booking)" } else { " (booked)" }
+  if outlook.attendances(best.plan).has(attendance) { " (booked)" } else { " (drop this booking)" }
 }
 
 // One line for each seat of a covered showing that wouldn't go as planned.

@@ -1,4 +1,5 @@
 // The ways in which a plan's calls can be changed.
+import ./casting { Span }
 import ./forecast { Attendance, Outlook, Plan }
 
 pub fn bookings(outlook: Outlook, slot: Size) -> List<Attendance> {
@@ -55,12 +56,35 @@ pub fn clashes(outlook: Outlook, one: Attendance, other: Attendance) -> Bool {
 // For each slot, who may be added to it.
 pub fn joinable(outlook: Outlook) -> List<List<Attendance>> {
   company = outlook.company
+  playing = now_playing(outlook)
   List.filled_by(outlook.slots.size, number => {
     slot = outlook.slots[number]
     if slot.has_begun { return [] }
     company.shows[slot.show].roles
       .flat_map(role => company.roles[role].parts)
       .map(part => Attendance { slot: number, part })
-      .filter(it => not slot.booked.has(it.part) and not outlook.is_away(it))
+      .filter(it => not slot.booked.has(it.part) and outlook.can_attend(it))
+      .filter(it => {
+        not playing.any(
+          ((span, performer)) => performer == outlook.performer(it) and span.overlaps(slot.span)
+        )
+      })
   })
+}
+
+// Who is in the covered showings that have begun, and for how long.
+fn now_playing(outlook: Outlook) -> List<(Span, Size)> {
+  var playing = List<(Span, Size)>()
+  for index, found in outlook.follow(Plan {}).assessments {
+    block = outlook.blocks[index]
+    for at, seat in block.seats {
+      if seat.has_begun
+          and found.covers[block.showing_of(at)] != :uncovered
+          and found.cast[at] is some(performer) {
+        playing.push((seat.span, performer))
+      }
+    }
+  }
+
+  playing
 }

@@ -61,7 +61,9 @@ pub fn read_schedule(folder: Path, troupe: Company, period: Period) -> List<Bloc
 
 // It's none if there's no rehearsals.csv.
 pub fn read_slots(folder: Path, troupe: Company, period: Period) -> List<Slot>? {
-  slots.read(troupe, try read_if_there("{folder}/rehearsals.csv"), period)
+  text = try read_if_there("{folder}/rehearsals.csv")
+  uncounted = schedule.read_uncounted(troupe, io.read_text("{folder}/schedule.csv"), period)
+  slots.read(troupe, text, period, uncounted)
 }
 
 // The caller has to hold the folder's lock from before it read the books.

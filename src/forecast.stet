@@ -112,9 +112,22 @@ pub fn Outlook.performer(self, attendance: Attendance) -> Size {
 }
 
 pub fn Outlook.is_away(self, attendance: Attendance) -> Bool {
-  claim result == @is_absent(attendance)
-
   @company.performers[@performer(attendance)].is_away(@slots[attendance.slot].day)
+}
+
+// Whether they could be in the slot, going by all that no plan can change.
+pub fn Outlook.can_attend(self, attendance: Attendance) -> Bool {
+  claim result == @is_able(attendance)
+
+  not @is_away(attendance) and not @slots[attendance.slot].on_stage.has(@performer(attendance))
+}
+
+pub spec fn Outlook.is_able(self, it: Attendance) -> Bool {
+  @slots.get(it.slot) is some(slot)
+    and @company.parts.get(it.part) is some(part)
+    and @company.performers.get(part.performer) is some(person)
+    and (every absence in person.away { slot.day < absence.first or absence.last < slot.day })
+    and not slot.on_stage.has(part.performer)
 }
 
 pub spec fn Outlook.attends(self, plan: Plan, it: Attendance) -> Bool {
@@ -125,14 +138,7 @@ spec fn Outlook.is_held(self, plan: Plan, it: Attendance) -> Bool {
   @slots.get(it.slot) is some(slot)
     and slot.booked.has(it.part)
     and not plan.dropped.has(it)
-    and not @is_absent(it)
-}
-
-pub spec fn Outlook.is_absent(self, it: Attendance) -> Bool {
-  @slots.get(it.slot) is some(slot)
-    and @company.parts.get(it.part) is some(part)
-    and @company.performers.get(part.performer) is some(person)
-    and any absence in person.away { absence.first <= slot.day <= absence.last }
+    and @is_able(it)
 }
 
 // Everyone who's in one of a plan's calls.
@@ -151,7 +157,7 @@ pub fn Outlook.attendances(self, plan: Plan) -> List<Attendance> {
       }
 
       booking = Attendance { slot: number, part }
-      if not @is_away(booking) and not plan.dropped.has(booking) { held.push(booking) }
+      if @can_attend(booking) and not plan.dropped.has(booking) { held.push(booking) }
     }
   }
 

@@ -2203,3 +2203,28 @@ test "nobody is in two calls at once" with scenarios {
 
   expect_calls(parts, showings, slots, expected)
 }
+
+test "nobody is in a call while they're in last night's show, even if it isn't counted"
+    with scenarios {
+  rows = "2027-01-09,00:15,01:00,Ice Gala,Queen,Gus\n2027-01-09,00:30,01:30,Ice Gala,,"
+  with_slots(rows, () => {
+    write_company(["Gus,Pirate Cove,Mate,2027-01-04", "Gus,Ice Gala,Queen,2026-11-22"])
+    write_file("park/changes.csv", "id,date,show,role,note\n")
+    remove_file("park/away.csv")
+    write_file(
+      "park/schedule.csv",
+      """
+        date,start,end,show,role,performer
+        2027-01-08,23:30,00:30,Pirate Cove,Mate,Gus
+        2027-01-09,15:00,15:45,Ice Gala,Queen,Gus
+        """,
+    )
+
+    expect section(printed("update park", "2027-01-09"), "Rehearsal calls") == [
+      "2027-01-09 00:15 to 01:00 Ice Gala: helps 0 shows",
+      "Gus as Queen (drop this booking)",
+      "2027-01-09 00:30 to 01:30 Ice Gala: helps 1 show",
+      "Gus as Queen",
+    ]
+  })
+}

@@ -79,13 +79,22 @@ pub fn read(company: Company, text: Str, period: Period) -> List<Block> {
   claim if succeeds { are_fully_seated(company, result) and are_apart(result) }
 
   drafts = read_drafts(company, "schedule.csv", text, period, (_, _, _) => {})
-  last_night = drafts.filter(draft => draft.day < period.first)
-  var wanted = drafts.filter(draft => draft.day >= period.first)
-  if last_night.any(late => wanted.any(it => it.span.overlaps(late.span))) {
-    wanted.extend(last_night)
-  }
-
+  wanted = drafts.filter(draft => draft.day >= period.first or meets_today(drafts, period))
   into_blocks(company, wanted.sorted_by(draft => (draft.span.start, draft.show)))
+}
+
+// The night before's showings that are still on, but that `read` leaves out.
+pub fn read_uncounted(company: Company, text: Str, period: Period) -> List<Draft> {
+  drafts = read_drafts(company, "schedule.csv", text, period, (_, _, _) => {})
+  drafts.filter(draft => draft.day < period.first and not meets_today(drafts, period))
+}
+
+// Whether one of the night before's showings overlaps one of the period's.
+fn meets_today(drafts: [Draft], period: Period) -> Bool {
+  drafts.any(late => {
+    late.day < period.first
+      and drafts.any(it => it.day >= period.first and it.span.overlaps(late.span))
+  })
 }
 
 // Reads what hasn't ended from a file with the schedule's columns, up to the period's last day. The

@@ -2,13 +2,20 @@
 import ./casting { Span }
 import ./clearance { Day }
 import ./company { Company }
-import ./schedule { Period }
+import ./schedule { Draft, Period }
 
-// `booked` has parts, with at most one for each role.
-pub data Slot { show: Size, day: Day, span: Span, has_begun: Bool, booked: List<Size> }
+pub data Slot {
+  show: Size,
+  day: Day,
+  span: Span,
+  has_begun: Bool,
+  booked: List<Size>,    // parts, with at most one for each role
+  on_stage: List<Size>,  // performers who are in a showing meanwhile that no plan can recast
+}
 
 // Reads the period's slots that haven't ended, by their starts and then as in roles.csv.
-pub fn read(company: Company, text: Str, period: Period) -> List<Slot> {
+// `uncounted` has the showings that are on, but that no forecast will see.
+pub fn read(company: Company, text: Str, period: Period, uncounted: [Draft] = []) -> List<Slot> {
   // Last night's slot is on until it ends, whoever has been renewed since.
   by_the_clock = Period { ..period, renewed_shows: [] }
   var booked_times = Map<Size, List<Span>>()
@@ -37,5 +44,8 @@ pub fn read(company: Company, text: Str, period: Period) -> List<Slot> {
     booked: draft.planned.map((role, performer) => {
       company.find_part(performer, role) else panic("a row only names a role's own performers")
     }),
+    on_stage: uncounted
+      .filter(it => it.span.overlaps(draft.span))
+      .flat_map(it => it.planned.values()),
   })
 }
