@@ -23,8 +23,15 @@ fn Slot.when(self) -> Text { "{date(@day())} {(@start % 24).zero_pad(2)}:00" }
 fn Slot.overlaps(self, other: Slot) -> Bool { @start < other.end and other.start < @end }
 
 // The slots are in order of their starts, and none has ended by the hour `now`. `away` has people
-// and days.
-data Park { book: Diary, parts: List<Who>, slots: List<Slot>, away: List<(Int, Int)>, now: Int = 0 }
+// and days. `rehearsals` has the slots of rehearsals.csv, whose casts are the bookings.
+data Park {
+  book: Diary,
+  parts: List<Who>,
+  slots: List<Slot>,
+  away: List<(Int, Int)>,
+  now: Int = 0,
+  rehearsals: List<Slot>? = none,
+}
 
 type Timetable = apart | at_once | chained | past_midnight
 
@@ -84,9 +91,30 @@ fn drawn_park(seed: Int, timetable: Timetable, has_blanks: Bool) -> Park {
   Park { book, parts, slots: slots.sorted_by(it => it.start), away, now }
 }
 
-fn Park.write_files(self) {
+// Adds rehearsal slots at any of the hours that shows are on, some of them with bookings.
+fn Park.with_rehearsals(self, seed: Int) -> Park {
+  var rng = random.new(seed), drawn = List<Slot>()
+  for _ in 0..rng.below(8) {
+    show = @parts[rng.below(@parts.size)].show
+    start = 24 * rng.below(days) + [0, 8, 9, 10, 11, 13, 15, 22, 23][rng.below(9)]
+    var slot = Slot { show, start, end: start + rng.between(1, 2), cast: [] }
+    if slot.end <= @now or drawn.any(it => it.show == show and it.start == start) { continue }
+    for role in 0..Set.of(@parts.filter(it => it.show == show).map(it => it.role)).size {
+      listed = @parts.filter(it => it.show == show and it.role == role)
+      person = listed[rng.below(listed.size)].person
+      is_taken = (copy drawn + [slot]).any(it => it.overlaps(slot) and it.cast.has(some(person)))
+      slot.cast.push(if rng.chance(0.3) and not is_taken { person } else { none })
+    }
+
+    drawn.push(slot)
+  }
+
+  Park { ..self, rehearsals: drawn }
+}
+
+fn rows_of(slots: [Slot]) -> Text {
   var rows = "date,start,end,show,role,performer\n"
-  for slot in @slots {
+  for slot in slots {
     for role, planned in slot.cast {
       name = if planned is some(person) { "P{person}" } else { "" }
       times = "{date(slot.day())},{slot.start % 24}:00,{slot.end % 24}:00"
@@ -94,9 +122,14 @@ fn Park.write_files(self) {
     }
   }
 
+  rows
+}
+
+fn Park.write_files(self) {
   absences = @away.map(((person, day)) => "P{person},{date(day)},")
   io.make_folders("park")
-  io.save("park/schedule.csv", rows)
+  io.save("park/schedule.csv", rows_of(@slots))
+  if @rehearsals is some(slots) { io.save("park/rehearsals.csv", rows_of(slots)) }
   io.save("park/away.csv", "performer,from,to\n" + absences.join("\n"))
   for (name, text) in @book.files(@parts) { io.save("park/{name}", text) }
 }
@@ -112,11 +145,14 @@ fn Park.advised(self, limit: Size) -> (Text, List<Cover>) {
   }
 
   blocks = folder.read_schedule("park", books.company, period)
+  rehearsals = folder.read_slots("park", books.company, period)
   outlook = Outlook {
     company: books.company,
     clearances: books.clearances,
     blocks,
     last: period.last,
+    slots: rehearsals else [],
+    keeps_to_slots: rehearsals is not none,
   }
 
   best = planner.best_plan(outlook, limit)
@@ -124,20 +160,78 @@ fn Park.advised(self, limit: Size) -> (Text, List<Cover>) {
   (report.update(books, outlook, review, best), best.assessments.flat_map(it => it.covers))
 }
 
+// Someone whom the report has in a call.
+data Called { slot: Slot, who: Who, changes: List<Text> }
+
+// Reads the calls that are to be held, and checks them against the ticket's rules.
+fn Park.calls_in(self, text: Str, limit: Size) -> List<Called> {
+  var lines = section(text, "Rehearsal calls").filter(it => it != "None"), held = List<Called>()
+  var new_calls = 0
+  for slot in (@rehearsals else []).sorted_by(it => (it.start, it.show)) {
+    is_booked = slot.cast.any(it => it is not none)
+    heading = "{slot.when()} to {(slot.end % 24).zero_pad(2)}:00 S{slot.show}: helps "
+    if not (lines.first() else "").starts_with(heading) {
+      expect not is_booked
+      continue
+    }
+
+    _ = lines.remove(0)
+    if not is_booked { new_calls += 1 }
+    var bookings = 0
+    while lines.first() is some(line) and line.starts_with("P") {
+      who = @parts.first_where(
+        it => it.show == slot.show and line.starts_with("P{it.person} as R{it.role}")
+      ) else panic("only those who are listed for a role are called")
+      (listing, mark) = line.cut_text(" (")
+      is_away = @away.has((who.person, slot.day()))
+      expect (mark is not none) == (slot.cast[who.role] == who.person)
+      expect (mark == "booked, but away)") == is_away
+      if mark is none { expect slot.start >= @now } else { bookings += 1 }
+      if (mark else "booked)") == "booked)" {
+        expect held.all(it => it.who.person != who.person or not it.slot.overlaps(slot))
+        expect held.all(it => it.slot != slot or it.who.role != who.role)
+        held.push(Called { slot, who, changes: ids_in(listing) })
+      }
+
+      _ = lines.remove(0)
+    }
+
+    expect bookings == slot.cast.count(it => it is not none)
+  }
+
+  expect lines.is_empty() and new_calls <= limit
+  held
+}
+
+fn ids_in(line: Str) -> List<Text> {
+  (line.cut_text(", with ").1 else "").replace(",", "").words().map(id => copy id)
+}
+
 // One role of a slot, with everyone who could play it when the curtain rose.
 data Opening { slot: Slot, named: Int?, able: List<Int> }
 
-// Holds each rehearsal at its deadline, makes the swaps, and puts on the shows that aren't lost.
-// Returns each slot's openings.
-fn Park.carry_out(self, text: Str, foreseen: [Cover]) -> List<List<Opening>> {
+// Holds each call, and each rehearsal at its deadline, makes the swaps, and puts on the shows that
+// aren't lost. Returns each slot's openings.
+fn Park.carry_out(self, text: Str, foreseen: [Cover], called: [Called]) -> List<List<Opening>> {
   var book = copy @book, played = List<List<Opening>>()
   var to_do = section(text, "Suggested rehearsals") + section(text, "Suggested swaps")
+  var to_hold = copy called
   for number, slot in @slots {
+    for it in to_hold.filter(it => it.slot.end <= slot.start) {
+      book.log.push(Logged {
+        day: it.slot.day(),
+        who: it.who,
+        is_rehearsal: true,
+        changes: it.changes,
+      })
+    }
+
+    to_hold.retain(it => it.slot.end > slot.start)
+    in_calls = called.filter(it => it.slot.overlaps(slot)).map(it => it.who.person)
     for who in @parts {
       line = tick_off(edit to_do, "By {slot.when()}, {who.title()}") else continue
       expect slot.start >= @now
-      ids = line.cut_last(':').0.cut_text(", with ").1 else ""
-      changes = ids.replace(",", "").words().map(id => copy id)
+      changes = ids_in(line.cut_last(':').0)
       book.log.push(Logged { day: slot.day(), who, is_rehearsal: true, changes })
     }
 
@@ -147,10 +241,13 @@ fn Park.carry_out(self, text: Str, foreseen: [Cover]) -> List<List<Opening>> {
       for who in @parts.filter(it => it.show == slot.show and it.role == role) {
         if tick_off(edit to_do, "{slot.when()} {who.title()}") is some(line) {
           expect slot.start >= @now or not line.contains("to keep")
+          if line.ends_with("who is in rehearsal") { expect in_calls.any(it => planned == it) }
           opening.named = who.person
         }
 
-        if book.is_cleared(who, slot.day()) and not @away.has((who.person, slot.day())) {
+        if book.is_cleared(who, slot.day())
+            and not @away.has((who.person, slot.day()))
+            and not in_calls.has(who.person) {
           opening.able.push(who.person)
         }
       }
@@ -214,7 +311,7 @@ fn cover_in_fact(own: [Opening], went_on: [List<Opening>]) -> Cover {
 // Unless the forecast `is_exact`, a show may turn out better than it says.
 fn expect_to_come_true(park: Park, limit: Size, is_exact: Bool) {
   (text, foreseen) = park.advised(limit)
-  played = park.carry_out(text, foreseen)
+  played = park.carry_out(text, foreseen, park.calls_in(text, limit))
   var went_on = List<List<Opening>>()
   for number, openings in played {
     if foreseen[number] != :uncovered { went_on.push(openings) }
@@ -232,7 +329,10 @@ fn expect_to_come_true(park: Park, limit: Size, is_exact: Bool) {
   var expected: List<Text> = ["{safe} safe, {fragile} fragile, {lost} not covered"]
   for number, slot in park.slots {
     if foreseen[number] == :uncovered {
-      expected.push("{slot.when()} S{slot.show} is still not covered")
+      is_too_late =
+        park.rehearsals is some(all) and all.all(it => it.show != slot.show or it.end > slot.start)
+      hint = if is_too_late { ", and has no slot in time" } else { "" }
+      expected.push("{slot.when()} S{slot.show} is still not covered{hint}")
     }
   }
 
@@ -251,6 +351,21 @@ test "if the printed rehearsals and swaps are carried out, the last tally comes 
   // The forecast errs toward a warning in a chain, across midnight, and where a role is left blank.
   is_exact = timetable is :apart | :at_once and not has_blanks
   expect_to_come_true(drawn_park(seed, timetable, has_blanks), limit, is_exact)
+}
+
+test "if the printed calls and swaps are carried out, the last tally comes true" (
+  seed: Int,
+  timetable: Timetable,
+  has_blanks: Bool,
+  limit: Limit,
+) {
+  set_time_limit(120s)
+  is_exact = timetable is :apart | :at_once and not has_blanks
+  expect_to_come_true(
+    drawn_park(seed, timetable, has_blanks).with_rehearsals(seed),
+    limit,
+    is_exact,
+  )
 }
 
 test "a rehearsal for the day's second show is due before the first, if that counts on it" {
