@@ -20,6 +20,9 @@ pub fn called_off(outlook: Outlook, plan: Plan, slot: Size) -> Plan {
 // order, so that a set of calls is one plan however it was put together.
 pub fn less(outlook: Outlook, plan: Plan, leaving: [Attendance]) -> Plan {
   claim result.rehearsals == plan.rehearsals and result.swaps == plan.swaps
+  claim every it: Attendance {
+    outlook.attends(result, it) == (outlook.attends(plan, it) and not leaving.has(it))
+  }
 
   booked = leaving.filter(it => is_booked(outlook, it) and not plan.dropped.has(it))
   Plan {

@@ -58,6 +58,9 @@ fn update(place: Path, now: Now, options: Update) {
     last folder.read_memory returned was and memory.keeps_rows(was, saved.memory, options.amend)
   }
 
+  // It's just what was read from the log and the changes, so no call or booking is in it.
+  claim before folder.save(_, saved) { last folder.read returned was and identical(saved, was) }
+
   _lock = io.lock("{place}/")
   books = folder.read(place, now.date, options.amend)
   last = now.date.plus_days(options.days - 1) else fail PastTheCalendar {}

@@ -8,6 +8,7 @@
 import parallel
 import ./aims { Aim }
 import ./all_calls
+import ./call_rules
 import ./call_search { Search }
 import ./call_trials
 import ./calls
@@ -28,12 +29,19 @@ pub fn best_plan(outlook: Outlook, max_rehearsals: Size) -> Forecast {
     is_better(outlook, result, outlook.follow(result.plan.less_rehearsal(rehearsal)))
   }
 
+  claim every it in result.plan.added {
+    is_better(outlook, result, outlook.follow(calls.less(outlook, result.plan, [it])))
+  }
+
+  claim if outlook.keeps_to_slots { call_rules.can_be_held(outlook, result.plan, max_rehearsals) }
+
   best = search(outlook, max_rehearsals)
   hopeless = beyond_saving(outlook, best, max_rehearsals)
   if hopeless.is_empty() or hopeless.size == best.risk.uncovered { return best }
 
   // A lost showing's roles break ties between plans, but mustn't decide which others go on.
   fair = without_needless(outlook, outlook.follow(plan_without(outlook, hopeless, max_rehearsals)))
+  if outlook.keeps_to_slots { call_rules.check(outlook, fair.plan, max_rehearsals) }
   if fair.losses() == best.losses() or fair.tally() > best.tally() { best } else { fair }
 }
 
@@ -132,6 +140,12 @@ fn search(outlook: Outlook, max_rehearsals: Size) -> Forecast {
     is_better(outlook, result, outlook.follow(result.plan.less_rehearsal(rehearsal)))
   }
 
+  claim every it in result.plan.added {
+    is_better(outlook, result, outlook.follow(calls.less(outlook, result.plan, [it])))
+  }
+
+  claim if outlook.keeps_to_slots { call_rules.can_be_held(outlook, result.plan, max_rehearsals) }
+
   if outlook.keeps_to_slots { return search_slots(outlook, max_rehearsals) }
 
   by_show = tidied(outlook, show_by_show(outlook, max_rehearsals))
@@ -163,7 +177,9 @@ fn search_slots(outlook: Outlook, limit: Size) -> Forecast {
     if again.plan != best.plan { best = moves.grown(again, limit) }
   }
 
-  without_needless(outlook, best)
+  lean = without_needless(outlook, best)
+  call_rules.check(outlook, lean.plan, limit)
+  lean
 }
 
 // Looks across all the shows at once for a plan that protects more than `known`.
@@ -362,6 +378,10 @@ fn without_needless(outlook: Outlook, take start: Forecast) -> Forecast {
   claim result.plan.rehearsals.size <= start.plan.rehearsals.size
   claim every rehearsal in result.plan.rehearsals {
     is_better(outlook, result, outlook.follow(result.plan.less_rehearsal(rehearsal)))
+  }
+
+  claim every it in result.plan.added {
+    is_better(outlook, result, outlook.follow(calls.less(outlook, result.plan, [it])))
   }
 
   var current = start
