@@ -17,7 +17,10 @@ const batch_size = 4
 // there too, all who are in no other call, or even those who are in another's way.
 type Reach = idle | spared | uncalled | anyone
 
-type Move = fill(slot: Size, Reach) | release(bookings: List<Attendance>)
+type Move =
+  | fill(slot: Size, Reach)
+  | squeeze(slot: Size, other: Size)  // fills a call by trading people with another of its show's
+  | release(bookings: List<Attendance>)
 
 // What a move adds to each of the counts that plans rank by, so less is better.
 type Gain = ((Int, Int, Int), Int, Int)
@@ -59,12 +62,28 @@ fn Search.settled(self, take start: Forecast, limit: Size) -> Forecast {
   for _ in 0..most_rounds {
     moves = @releases(current).map(it => Move.release(it))
       + slots.flat_map(slot => Reach.all.map(reach => Move.fill(slot, reach)))
+      + @squeezes(current.plan)
     next = @moved(current, moves, limit)
     if next.plan == current.plan { break }
     current = next
   }
 
   current
+}
+
+// One for each call that people are added to and its show's next, and one the other way round.
+fn Search.squeezes(self, plan: Plan) -> List<Move> {
+  var moves = List<Move>(), latest = Map<Size, Size>()
+  for slot in Set.of(plan.added.map(it => it.slot)) {
+    show = @outlook.slots[slot].show
+    if latest.get(show) is some(earlier) {
+      moves.extend([Move.squeeze(earlier, slot), Move.squeeze(slot, earlier)])
+    }
+
+    latest[show] = slot
+  }
+
+  moves
 }
 
 // The sets of bookings that are worth dropping: those that keep people from a lost showing or its
@@ -144,6 +163,18 @@ fn Search.plan_after(self, current: Forecast, move: Move, limit: Size) -> Plan {
   outlook = @outlook
   match move {
     :release(bookings) => calls.less(outlook, current.plan, bookings)
+    :squeeze(slot, other) => {
+      fitting = @joinable[slot].filter(it => @squeezed(current.plan, it, other) is not none)
+      var plan = copy current.plan
+      for it in crews.pick(outlook, current, fitting.map(attendance => Candidate {
+        attendance,
+        displaces: false,
+      })) {
+        if @squeezed(plan, it, other) is some(fuller) { plan = fuller }
+      }
+
+      plan
+    }
     :fill(slot, reach) => {
       open = calls.new_calls(outlook, current.plan)
       if outlook.slots[slot].booked.is_empty() and not open.has(slot) and open.size >= limit {
@@ -154,6 +185,30 @@ fn Search.plan_after(self, current: Forecast, move: Move, limit: Size) -> Plan {
       calls.plus(outlook, current.plan, crew)
     }
   }
+}
+
+// Adds someone to a call. Whoever is in their way moves to the `other` slot, whoever is in the way
+// there moves back, and so on. It's none if one of them can't.
+fn Search.squeezed(self, start: Plan, joining: Attendance, other: Size) -> Plan? {
+  pair = [joining.slot, other]
+  var staying = @outlook.attendances(start)
+  var placed = List<Attendance>()
+  var waiting: List<Attendance> = [joining]
+  while waiting.pop() is some(next) {
+    if not @joinable[next.slot].has(next) or placed.any(it => calls.clashes(@outlook, it, next)) {
+      return none
+    }
+
+    for it in staying.filter(it => calls.clashes(@outlook, it, next)) {
+      if not pair.has(it.slot) or not start.added.has(it) { return none }
+      staying.retain(kept => kept != it)
+      waiting.push(Attendance { ..it, slot: if it.slot == other { joining.slot } else { other } })
+    }
+
+    placed.push(next)
+  }
+
+  calls.plus(@outlook, start, placed)
 }
 
 fn Search.candidates(self, current: Forecast, slot: Size, reach: Reach) -> List<Candidate> {

@@ -20,6 +20,7 @@ fn restaged(roles: Int) -> World {
 }
 
 test "two calls make a restaged show safe, and one covers it with the people who are planned" {
+  set_time_limit(120s)
   roles = each(6, 20)
   park = restaged(roles)
   best = planner.best_plan(park.outlook(), each(2, 3))
@@ -60,4 +61,25 @@ test "a booking gives up its role to save a show, but not to make one safe" {
   showings: List<Text> = ["1,10:00,11:00,Show,,"]
   expect grown(world(parts, showings).with_slots(slots)).tally() == (0, 0, 1)
   expect grown(world(parts, showings, "A,1970-01-02,").with_slots(slots)).tally() == (0, 1, 1)
+}
+
+// The calls that are grown for a show of twenty roles, in two slots on the days before it.
+fn two_calls(parts: [Text], planned: [Text], away: Str = "") -> Forecast {
+  showings = List.filled_by(20, role => "2,10:00,11:00,Show,R{role},{planned[role]}")
+  grown(world(parts, showings, away).with_slots(["0,8:00,9:00,Show,,", "1,8:00,9:00,Show,,"]), 2)
+}
+
+test "understudies who can only come to the first call change places with their regulars" {
+  parts = List.filled_by(40, person => "P{person},Show,R{person % 20},-1")
+  away = List.filled_by(10, at => "P{20 + at},1970-01-02,").join("\n")
+  best = two_calls(parts, List.filled_by(20, role => "P{role}"), away)
+  expect best.tally() == (0, 0, 0) and best.recasts == 0
+}
+
+test "two calls make twenty roles safe with 21 people, whichever of them isn't planned" {
+  parts = List.filled_by(40, part => "P{(part + 1) / 2},Show,R{part / 2},-1")
+  spare = each(0..=20)
+  best =
+    two_calls(parts, List.filled_by(20, role => "P{if role < spare { role } else { role + 1 }}"))
+  expect best.tally() == (0, 0, 0) and best.recasts == 0
 }

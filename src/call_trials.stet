@@ -6,8 +6,8 @@ import ./calls
 import ./forecast { Attendance, Forecast, Outlook, Plan }
 import ./ranking { best_of, is_preferred }
 
-// How many trials there are: this, over the seats to be cast in trying every slot once.
-const effort = 400_000
+// How many trials there are: this, over the seats to be cast in trying each slot and person once.
+const effort = 2_000_000
 
 // However large the park is, there's time for this many.
 const fewest_trials = 2
@@ -20,7 +20,8 @@ type Trial =
 
 pub fn improve(outlook: Outlook, take start: Forecast, limit: Size) -> Forecast {
   search = Search(outlook)
-  var best = start, left = max(effort / max(outlook.cost() * outlook.slots.size, 1), fewest_trials)
+  cost = outlook.cost() * (outlook.slots.size + start.plan.added.size)
+  var best = start, left = max(effort / max(cost, 1), fewest_trials)
   loop {
     before = copy best.plan
     for trial in trials(outlook, search, best, limit).first_items(left) {
@@ -46,11 +47,15 @@ fn trials(outlook: Outlook, search: Search, current: Forecast, limit: Size) -> L
     found.extend(Set.of(outlook.slots.map(it => it.show)).keys().map(it => Trial.overbook(it)))
   }
 
+  found.extend(new_calls.map(slot => Trial.bar(search.joinable[slot])))
+  found.extend(plan.added.map(it => Trial.bar([it])) + plan.dropped.map(it => Trial.insist(it)))
+  if current.risk.not_safe > 0 or current.recasts > 0 {
+    found.extend(
+      search.joinable.flatten().filter(it => not plan.added.has(it)).map(it => Trial.insist(it))
+    )
+  }
+
   found
-    + new_calls.map(slot => Trial.bar(search.joinable[slot]))
-    + plan.added.map(it => Trial.bar([it]))
-    + plan.dropped.map(it => Trial.insist(it))
-    + search.joinable.flatten().filter(it => not plan.added.has(it)).map(it => Trial.insist(it))
 }
 
 fn outcome(outlook: Outlook, search: Search, plan: Plan, trial: Trial, limit: Size) -> Forecast {
