@@ -1,7 +1,7 @@
 // Puts a plan into words for the stage manager.
 import parallel
 import ./calls
-import ./forecast { Attendance, Forecast, Outlook, Place, Swap }
+import ./forecast { Attendance, Baseline, Forecast, Outlook, Place, Swap }
 import ./schedule
 
 // One line for each rehearsal, the most pressing first.
@@ -22,10 +22,12 @@ fn with_changes(outlook: Outlook, part: Size) -> Text {
 
 // The lines for each slot that has a booking or a new call.
 pub fn call_sheet(outlook: Outlook, best: Forecast) -> List<Text> {
-  parallel.filled_by(outlook.slots.size, slot => call_lines(outlook, best, slot)).flatten()
+  baseline = Baseline(outlook, best.plan)
+  parallel.filled_by(outlook.slots.size, slot => call_lines(outlook, baseline, slot)).flatten()
 }
 
-fn call_lines(outlook: Outlook, best: Forecast, number: Size) -> List<Text> {
+fn call_lines(outlook: Outlook, baseline: Baseline, number: Size) -> List<Text> {
+  best = baseline.forecast
   company = outlook.company
   slot = outlook.slots[number]
   people = calls.bookings(outlook, number) + best.plan.added.filter(it => it.slot == number)
@@ -33,7 +35,7 @@ fn call_lines(outlook: Outlook, best: Forecast, number: Size) -> List<Text> {
 
   times = "{schedule.start_text(slot.span)} to {schedule.clock_text(slot.span.end)}"
   helped =
-    outlook.showings_helped(best, outlook.follow(calls.called_off(outlook, best.plan, number)))
+    outlook.showings_helped(best, baseline.follow(calls.called_off(outlook, best.plan, number)))
   var lines: List<Text> = [
     "{times} {company.shows[slot.show].name}: helps {helped.with_noun("show", "shows")}",
   ]

@@ -4,8 +4,8 @@ import parallel
 import ./calls
 import ./casting { Span }
 import ./crews { Candidate }
-import ./forecast { Attendance, Forecast, Outlook, Plan, Swap }
-import ./ranking { best_of, is_better }
+import ./forecast { Attendance, Baseline, Forecast, Outlook, Plan, Swap }
+import ./ranking { is_better, is_preferred }
 
 // How many times every move is tried afresh. One move can make another worthwhile.
 const most_rounds = 3
@@ -46,29 +46,31 @@ pub fn Search.only(self, may_join: fn(Attendance) -> Bool) -> Search {
 }
 
 // Adds people and drops bookings for as long as that helps, with up to `limit` new calls.
-pub fn Search.grown(self, take start: Forecast, limit: Size) -> Forecast {
+pub fn Search.grown(self, take start: Plan, limit: Size) -> Forecast {
   // Trimming is slow in a large park, so it waits for the moves to run out. It may make room for
   // more.
-  first = @settled(start, limit)
-  lean = @trimmed(first, steps_of(first.plan))
-  if lean.plan == first.plan { return lean }
-  second = @settled(lean, limit)
-  if second.plan == lean.plan { lean } else { @trimmed(second, steps_of(second.plan)) }
-}
-
-fn Search.settled(self, take start: Forecast, limit: Size) -> Forecast {
-  slots = List.filled_by(@outlook.slots.size, slot => slot)
-  var current = start
-  for _ in 0..most_rounds {
-    moves = @releases(current).map(it => Move.release(it))
-      + slots.flat_map(slot => Reach.all.map(reach => Move.fill(slot, reach)))
-      + @squeezes(current.plan)
-    next = @moved(current, moves, limit)
-    if next.plan == current.plan { break }
-    current = next
+  var current = Baseline(@outlook, start)
+  _ = @settle(edit current, limit)
+  if @trim(edit current, steps_of(current.forecast.plan)) and @settle(edit current, limit) {
+    _ = @trim(edit current, steps_of(current.forecast.plan))
   }
 
-  current
+  current.forecast
+}
+
+// Returns whether any move was made.
+fn Search.settle(self, edit current: Baseline, limit: Size) -> Bool {
+  slots = List.filled_by(@outlook.slots.size, slot => slot)
+  for round in 0..most_rounds {
+    moves = @releases(current.forecast).map(it => Move.release(it))
+      + slots.flat_map(slot => Reach.all.map(reach => Move.fill(slot, reach)))
+      + @squeezes(current.forecast.plan)
+    helpful = @helpful(current, moves, limit)
+    if helpful.is_empty() { return round > 0 }
+    @make_moves(edit current, helpful, limit)
+  }
+
+  true
 }
 
 // One for each call that people are added to and its show's next, and one the other way round.
@@ -117,45 +119,48 @@ pub fn Search.releases(self, current: Forecast) -> List<List<Attendance>> {
   sets.keys().filter(it => not it.is_empty())
 }
 
-// Makes each of the moves that helps, the best first. After each, it only looks again at those that
-// promised most, since the rest seldom gain by it.
-fn Search.moved(self, start: Forecast, moves: [Move], limit: Size) -> Forecast {
-  outlook = @outlook
+// The moves that would make the plan better, with just one for each plan that they lead to.
+fn Search.helpful(self, current: Baseline, moves: [Move], limit: Size) -> List<(Gain, Move)> {
+  before = current.forecast
   var by_plan = Map<Plan, Move>()
-  for at, plan in parallel.map(moves, move => @plan_after(start, move, limit)) {
-    if plan != start.plan { _ = by_plan.get_or_insert(plan, moves[at]) }
+  for at, plan in parallel.map(moves, move => @plan_after(before, move, limit)) {
+    if plan != before.plan { _ = by_plan.get_or_insert(plan, moves[at]) }
   }
 
-  var current = copy start
-  var queue = parallel
-    .map(by_plan.entry_list(), it => {
-      found = outlook.follow(it.key)
-      if is_better(outlook, found, start) { some((gain(found, start), it.value)) } else { none }
-    })
-    .filter_map(it => it)
+  gains = parallel.map(by_plan.entry_list(), it => {
+    found = current.follow(it.key)
+    if is_better(@outlook, found, before) { some((gain(found, before), it.value)) } else { none }
+  })
 
+  gains.filter_map(it => it)
+}
+
+// Makes each of the moves that still helps, the best first. After each, it only looks again at
+// those that promised most, since the rest seldom gain by it.
+fn Search.make_moves(self, edit current: Baseline, take moves: List<(Gain, Move)>, limit: Size) {
+  var queue = moves
   while not queue.is_empty() {
     queue.sort_by(it => it.0)
     rest = queue.split_off(min(batch_size, queue.size))
+    before = current.forecast
     var tried =
-      parallel.map(queue, ((_, move)) => (move, outlook.follow(@plan_after(current, move, limit))))
-    tried.retain(((_, found)) => is_better(outlook, found, current))
-    forecasts = tried.map(it => it.1)
-    queue = tried.map(((move, found)) => (gain(found, current), move)) + rest
-
-    leader = best_of(outlook, forecasts) else continue
-    if rest.first() is some((promised, _)) and queue[..tried.size].all(it => promised < it.0) {
+      parallel.map(queue, ((_, move)) => (move, current.follow(@plan_after(before, move, limit))))
+    tried.retain(((_, found)) => is_better(@outlook, found, before))
+    queue = tried.map(((move, found)) => (gain(found, before), move)) + rest
+    if queue[..tried.size].all(it => rest.first() is some((promised, _)) and promised < it.0) {
       continue
     }
 
-    _ = queue.remove(
-      forecasts.find_where(it => it.plan == leader.plan) else panic("it's one of them")
-    )
-    known = steps_of(current.plan)
-    current = @trimmed(leader, steps_of(leader.plan).filter(it => not known.has(it)))
-  }
+    var leader = 0
+    for at, (_, found) in tried {
+      if is_preferred(@outlook, found, tried[leader].1) { leader = at }
+    }
 
-  current
+    _ = queue.remove(leader)
+    known = steps_of(before.plan)
+    current.adopt(tried[leader].1.plan)
+    _ = @trim(edit current, steps_of(current.forecast.plan).filter(it => not known.has(it)))
+  }
 }
 
 // It's the same plan if the move can't be made.
@@ -252,23 +257,25 @@ fn steps_of(plan: Plan) -> List<Step> {
     + plan.swaps.map(it => Step.swap(it))
 }
 
-// Takes back each of some steps that isn't needed.
-fn Search.trimmed(self, take start: Forecast, steps: [Step]) -> Forecast {
-  var current = start
-  for at, is_needless in parallel.map(steps, step => @without(current, step) is not none) {
-    if is_needless and @without(current, steps[at]) is some(shorter) { current = shorter }
+// Takes back each of some steps that isn't needed, and returns whether there were any.
+fn Search.trim(self, edit current: Baseline, steps: [Step]) -> Bool {
+  needless =
+    parallel.map(steps, step => @without(current, step).map(_ => step)).filter_map(it => it)
+  for step in needless {
+    if @without(current, step) is some(shorter) { current.adopt(shorter) }
   }
 
-  current
+  not needless.is_empty()
 }
 
 // It's none if the step is needed.
-fn Search.without(self, current: Forecast, step: Step) -> Forecast? {
-  shorter = @outlook.follow(match step {
-    :drop(booking) => calls.plus(@outlook, current.plan, [booking])
-    :add(it) => calls.less(@outlook, current.plan, [it])
-    :swap(swap) => current.plan.less_swap(swap)
-  })
+fn Search.without(self, current: Baseline, step: Step) -> Plan? {
+  plan = current.forecast.plan
+  shorter = match step {
+    :drop(booking) => calls.plus(@outlook, plan, [booking])
+    :add(it) => calls.less(@outlook, plan, [it])
+    :swap(swap) => plan.less_swap(swap)
+  }
 
-  if is_better(@outlook, current, shorter) { none } else { shorter }
+  if is_better(@outlook, current.forecast, current.follow(shorter)) { none } else { shorter }
 }

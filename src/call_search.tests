@@ -31,9 +31,7 @@ test "two calls make a restaged show safe, and one covers it with the people who
   expect one_call.tally() == (0, 0, 30) and one_call.recasts == 0
 }
 
-fn grown(park: World, limit: Size = 3) -> Forecast {
-  Search(park.outlook()).grown(park.outlook().follow(Plan {}), limit)
-}
+fn grown(park: World, limit: Size = 3) -> Forecast { Search(park.outlook()).grown(Plan {}, limit) }
 
 test "a call leaves out someone whom a show needs meanwhile" {
   park = world(

@@ -72,8 +72,7 @@ fn outcome(outlook: Outlook, search: Search, plan: Plan, trial: Trial, limit: Si
     :insist(it) => (calls.plus(outlook, plan, [it]), copy search)
   }
 
-  var current =
-    narrowed.grown(outlook.follow(upset), max(room, calls.new_calls(outlook, upset).size))
+  var current = narrowed.grown(upset, max(room, calls.new_calls(outlook, upset).size))
   if calls.new_calls(outlook, current.plan).size <= limit { return current }
   while calls.new_calls(outlook, current.plan).size > limit {
     fewer = parallel.map(calls.new_calls(outlook, current.plan).keys(), slot => {
@@ -83,5 +82,5 @@ fn outcome(outlook: Outlook, search: Search, plan: Plan, trial: Trial, limit: Si
     current = best_of(outlook, fewer) else panic("there's a call to do without")
   }
 
-  search.grown(current, limit)
+  search.grown(current.plan, limit)
 }

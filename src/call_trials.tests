@@ -4,7 +4,7 @@ import ./worlds { World, world }
 // How the plan that's grown would fare, and then how it would after the trials.
 fn tallies(park: World, limit: Size) -> List<(Int, Int, Int)> {
   outlook = park.outlook()
-  grown = Search(outlook).grown(outlook.follow(Plan {}), limit)
+  grown = Search(outlook).grown(Plan {}, limit)
   [grown.tally(), improve(outlook, grown, limit).tally()]
 }
 
@@ -49,8 +49,7 @@ test "a place in a call that's held anyway is better than a swap" {
   ).with_slots(["0,8:00,9:00,Show,,"])
 
   outlook = park.outlook()
-  swapped =
-    outlook.follow(Plan { swaps: [Swap { performer: 1, place: Place { block: 0, seat: 0 } }] })
+  swapped = Plan { swaps: [Swap { performer: 1, place: Place { block: 0, seat: 0 } }] }
   grown = Search(outlook).grown(swapped, 1)
   best = improve(outlook, grown, 1)
   expect grown.plan.swaps.size == 1 and best.plan.swaps.is_empty() and best.tally() == (0, 0, 0)

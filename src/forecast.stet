@@ -340,6 +340,34 @@ pub fn Outlook.follow(self, take plan: Plan) -> Forecast {
     @is_attainable(plan, result.assessments[..index], found)
   }
 
+  @follow_after(plan, Plan {}, [])
+}
+
+// A forecast that's kept with its outlook, so that plans like it are quick to follow.
+pub type Baseline { outlook: Outlook, pub readonly forecast: Forecast }
+  claim @forecast.assessments.size == @outlook.blocks.size
+  claim every index, found in @forecast.assessments { is_playable(@outlook.blocks[index], found) }
+
+pub fn Baseline.new(outlook: Outlook, take plan: Plan) -> Baseline {
+  Baseline { outlook, forecast: outlook.follow(plan) }
+}
+
+pub fn Baseline.follow(self, take plan: Plan) -> Forecast {
+  @outlook.follow_after(plan, @forecast.plan, @forecast.assessments)
+}
+
+pub fn Baseline.adopt(edit self, take plan: Plan) { @forecast = @follow(plan) }
+
+// Keeps each of the `verdicts` of an `earlier` plan whose block has the same people and swaps.
+fn Outlook.follow_after(self, take plan: Plan, earlier: Plan, verdicts: [Assessment]) -> Forecast {
+  proved require verdicts.size <= @blocks.size
+  proved require every index, found in verdicts { is_playable(@blocks[index], found) }
+  claim result.plan == plan and result.assessments.size == @blocks.size
+  claim is_risk_of(result.assessments, result.risk)
+  claim every index, found in result.assessments {
+    @is_attainable(plan, result.assessments[..index], found)
+  }
+
   var clearances = copy @clearances, assessments = List<Assessment>(), recasts = 0
   var called_away = List<(Place, Size)>(), now = Int.min_value()
   attendances = @attendances(plan)
@@ -396,7 +424,14 @@ pub fn Outlook.follow(self, take plan: Plan) -> Forecast {
     }
 
     swaps = plan.swaps.filter(swap => swap.place.block == index)
-    found = @judge_next(plan, assessments, choices)
+    found = if verdicts.get(index) is some(was)
+        and was.choices == choices
+        and earlier.swaps_in(index) == plan.swaps_in(index) {
+      copy was
+    } else {
+      @judge_next(plan, assessments, choices)
+    }
+
     prove every at, seat in block.seats {
       every performer in found.choices[at] { @is_available(plan, assessments, seat, performer) }
     }

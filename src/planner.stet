@@ -165,8 +165,8 @@ fn search(outlook: Outlook, max_rehearsals: Size) -> Forecast {
 fn search_slots(outlook: Outlook, limit: Size) -> Forecast {
   // Booked slots and swaps come first, since they use up no call.
   moves = Search(outlook)
-  swapped = with_swaps(outlook, moves.grown(outlook.follow(Plan {}), 0))
-  var best = call_trials.improve(outlook, moves.grown(swapped, limit), limit)
+  swapped = with_swaps(outlook, moves.grown(Plan {}, 0))
+  var best = call_trials.improve(outlook, moves.grown(swapped.plan, limit), limit)
   swaps = copy best.plan.swaps
   best = all_calls.improve(outlook, best, swaps, limit)
   if not swaps.is_empty() { best = all_calls.improve(outlook, best, [], limit) }
@@ -174,7 +174,7 @@ fn search_slots(outlook: Outlook, limit: Size) -> Forecast {
   // A call may make another swap possible, and that may free a place in a call for someone else.
   if best.plan != swapped.plan {
     again = with_swaps(outlook, best)
-    if again.plan != best.plan { best = moves.grown(again, limit) }
+    if again.plan != best.plan { best = moves.grown(again.plan, limit) }
   }
 
   lean = without_needless(outlook, best)
