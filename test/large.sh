@@ -66,6 +66,22 @@ printf '%s\n' 'performer,from,to' 'Cy,2027-01-09,' > park/away.csv
 grep -q 'Ana as Captain in Cove: helps 1 show' third
 grep -q '^  [0-9]* safe, [0-9]* fragile, 0 not covered' third
 
+# The same park with 140 slots among its shows, a quarter of them booked, and one show restaged.
+python3 - <<'PY' > park/rehearsals.csv
+print("date,start,end,show,role,performer")
+for day in range(7, 21):
+    for show in range(10):
+        hour = 8 + (day + show) % 10
+        booking = f"Role 1,Lead {show}-1" if (day + show) % 4 == 0 else ","
+        print(f"2027-01-{day:02},{hour}:00,{hour + 1}:00,Show {show},{booking}")
+PY
+printf '%s\n' '2027-01-09,8:00,9:00,Cove,,' '2027-01-09,8:00,9:00,Gala,,' >> park/rehearsals.csv
+echo 'New,2027-01-10,Show 3,,Restaged' >> park/changes.csv
+"$PROGRAM" update park --today 2027-01-07 --rehearsals 6 > calls
+grep -q '^  2027-01-09 08:00 to 09:00 Cove: helps 1 show' calls
+grep -q '^  [0-9]* safe, [0-9]* fragile, 0 not covered' calls
+test "$(grep -c -e '(booked)$' -e '(drop this booking)$' calls)" = "$(grep -c Lead park/rehearsals.csv)"
+
 # Another park, with 756 shows in chains of six. Each chain has 24 roles and only nine people.
 mkdir tight
 python3 - <<'PY'
@@ -96,3 +112,17 @@ PY
 
 "$PROGRAM" update tight --today 2027-01-07 > fourth
 grep -q '^  [0-9]* safe, [0-9]* fragile, 0 not covered' fourth
+
+# With 140 slots, each of which has booked one of the nine. Some of the first day's shows come too
+# soon for a call.
+python3 - <<'PY' > tight/rehearsals.csv
+parts = [line.strip().split(",") for line in open("tight/performers.csv")][1:]
+print("date,start,end,show,role,performer")
+for number in range(140):
+    person, show, role = parts[13 * number % len(parts)]
+    hour = 2 * (number % 10)
+    print(f"2027-01-{7 + number // 10:02},{hour}:00,{hour + 1}:00,{show},{role},{person}")
+PY
+"$PROGRAM" update tight --today 2027-01-07 > fifth
+test "$(grep 'is still not covered' fifth | grep -c -v 2027-01-07)" = 0
+test "$(grep -c ' to ..:00 Show .: helps' fifth)" = 140
