@@ -39,10 +39,14 @@ fn trials(outlook: Outlook, search: Search, current: Forecast, limit: Size) -> L
   plan = current.plan
   new_calls = calls.new_calls(outlook, plan).keys()
   is_short_of_calls = limit > 0 and new_calls.size == limit and current.risk.not_safe > 0
+  releases = search.releases(current)
   var found = List<Trial>()
+
+  // A call may only save showings once the bookings that are in their way have been dropped too.
+  if not releases.is_empty() { found.push(:bar(Set.of(releases.flatten()).keys())) }
   if is_short_of_calls { found.push(:overbook(none)) }
   if not plan.swaps.is_empty() { found.push(:no_swaps) }
-  found.extend(search.releases(current).map(it => Trial.bar(it)))
+  found.extend(releases.map(it => Trial.bar(it)))
   if is_short_of_calls {
     found.extend(Set.of(outlook.slots.map(it => it.show)).keys().map(it => Trial.overbook(it)))
   }
