@@ -3,7 +3,7 @@
 Remembers when each theme park performer last played each role and which staging changes they've
 learned. It tests whether the upcoming shows could still be cast with any one person absent, and
 tells the stage manager of new lapses, performances without clearance, fragile roles, and the
-rehearsals and swaps that would help most.
+rehearsals and swaps that would help most. Given rehearsal slots, it lists calls that can be posted.
 
 Build it with `stet build -o understudy`, and try it on a copy of the example:
 
@@ -43,7 +43,7 @@ correction or a backdated change reveals. The section is left out when there are
 |-|-|
 | `--today DATE` | Run as if at the start of that day. Otherwise it goes by the local time. |
 | `--days N` | How many days of shows `update` tests, counting today. The default is 14. |
-| `--rehearsals N` | How many rehearsals there's time for. The default is 3. |
+| `--rehearsals N` | How many rehearsals there's time for, or with rehearsals.csv, how many calls in slots with no booking. The default is 3. |
 | `--amend` | Let rows correct what's remembered under their ids. |
 
 It exits with 0 whatever the report says, with 1 for a mistake in a row, and with 2 for a wrong
@@ -61,6 +61,7 @@ times like 14:30.
 | log.csv | id, date, kind, status, performer, show, role, changes | one person's `performance` or `rehearsal`, which is `completed`, `planned`, `canceled` or `stopped` |
 | schedule.csv | date, start, end, show, role, performer | who is planned for a role. Leave out a role that isn't cast yet, or leave the last two cells blank if none is. |
 | away.csv (optional) | performer, from, to | days that someone can't work. A blank `to` means one day. |
+| rehearsals.csv (optional) | the same as schedule.csv | a slot in which that show can rehearse. If it names a performer, it's a booking too. |
 
 - **To start,** log a completed rehearsal for each person's last sign-off in each role.
 - **A rehearsal teaches only the changes in its `changes` cell:** their ids, with spaces between
@@ -71,6 +72,41 @@ times like 14:30.
 - **Deleting a row doesn't undo it.** Correct it under the same id, or set its status to `canceled`
   (for a change, `withdrawn` to `yes`), and run `update --amend`.
 - **If someone calls in sick,** add them to away.csv and run `update` to get the swaps.
+
+## Rehearsal calls
+With rehearsals.csv, even if it has only its header, `update` rehearses people only in its slots, and
+"Rehearsal calls" takes the place of "Suggested rehearsals". It lists each new call and each booked
+slot:
+
+    2027-01-09 18:00 to 19:00 Pirate Cove: helps 2 shows
+      Ana as Captain, with C1 (booked)
+      Cy as Mate, with C1 (booked, but away)
+      Dee as Mate, with C1
+
+- A *call* is a slot with people: at most one for each role, and each in one role. Nobody is called
+  on a day away, or to two calls at once, and a file that books someone twice at one time is refused.
+- A call counts for the shows that start at or after its end, and renews from its own date. **It
+  clears nobody until you log it as completed.**
+- Nobody in a call can play in, or be a spare for, a show that overlaps it. A swap for that reason
+  ends ", who is in rehearsal".
+- A booking is taken to be held, unless that person is away or it's marked `(drop this booking)`.
+  Adding people to a booked slot doesn't count toward `--rehearsals`.
+- Slots that have ended or are past `--days` are ignored. One that has begun takes nobody new.
+- A show that's still not covered "has no slot in time" if none of its slots ends by its start.
+
+Plans rank by fewest shows not covered, then fewest dropped bookings, then most safe shows, and then
+fewest open roles and fragile ones. Everyone who's added is needed for those counts. Ties go to fewer
+new calls, then fewer swaps, then earlier slots.
+
+**For one day's shows, with up to three slots, and eight bookings and missing clearances in all, no
+plan ranks better on the first three counts.** There's one exception. Where shows compete for people,
+calling someone who has nothing to gain by it can keep them out of one show and so let others go on.
+That's only looked for in a very small park.
+
+Beyond that limit, every plan is still tried if there are few enough. Otherwise the plan is built a
+call at a time and then reworked, which may miss a better one. It finds the two calls that make a
+restaged show of twenty roles safe, though it may take a third if only a few more people than roles
+are listed, each for several.
 
 ## Shows that overlap
 Nobody can be in two shows at once, so shows that overlap are cast together.
@@ -93,8 +129,9 @@ A longer chain may err toward a warning: a show may be called fragile or not cov
 be, so check by hand before you cancel one there.
 
 ## How good the suggestions are
-Plans rank by fewest shows not covered, and then by most safe. Rehearsals that only help together
-are suggested together, whichever shows they're in, up to `--rehearsals`.
+This is without rehearsals.csv. Plans rank by fewest shows not covered, and then by most safe.
+Rehearsals that only help together are suggested together, whichever shows they're in, up to
+`--rehearsals`.
 
 **With up to three shows on at once, twelve roles among them and three rehearsals, no other choice
 ranks better on those two counts.** That's for a schedule with one time of day, and with no swap to
@@ -134,15 +171,22 @@ mostly only tested.
   that comes out whole in the first cast is in that one. Which shows are left out of the first cast
   is only tested.
 - A plan never has more rehearsals than `--rehearsals`, and its forecast would rank worse without
-  any one of them. Forecasts rank as NOTES.md says, by counts that match their shows and roles.
-- A forecast only casts someone who isn't away, and is within their role's limit of a real renewal,
-  of one of the plan's rehearsals, or of an earlier covered show that it cast them in. If they've
-  missed a change, the plan rehearses them. That it credits every rehearsal and performance that it
-  should, that a rehearsal names the right changes and comes in time, and which shows it calls safe,
-  are only tested.
+  any one of them, or without anyone whom it adds to a call. Forecasts rank as NOTES.md and this page
+  say, by counts that match their shows and roles. Breaking ties, and telling whether a call takes a
+  spare just for a lost show, are only tested.
+- Nobody is in two of a plan's calls at once, or in one on a day away, and a call has at most one
+  person for each of its show's roles. Nobody is added to a slot that has begun, and there are no more
+  new calls than `--rehearsals`. These are checked on every run.
+- A forecast only casts someone, or counts them as a spare, if they aren't away or in a call at that
+  time, and are within their role's limit of a real renewal, of one of the plan's rehearsals, of a call
+  that has ended by then, or of an earlier covered show that it cast them in. If they've missed a
+  change, the plan rehearses them, or has them in a call that has ended by then. That it credits every
+  rehearsal, call and performance that it should, that they name the right changes, that a rehearsal
+  comes in time, and which shows it calls safe, are only tested.
 - What an update saves has every row that was remembered, and without `--amend` only a planned
   session is altered. That memory.json reads back as it was saved is only tested.
-- Only `update` saves the memory, and only after the report has been written out.
+- Only `update` saves the memory, and only after the report has been written out. It saves it just as
+  it stood before any slot was read or any plan was made.
 
 Only tested:
 - That a show which could be cast is found to be, and that no role is called fragile needlessly,
@@ -154,11 +198,14 @@ Only tested:
 - That the suggested rehearsals protect the most shows, against trying every choice in small parks,
   including two or three shows at once with up to twelve roles, on one day and on several, and one
   show by itself with many understudies.
-- That the report's last tally comes true, by carrying out its rehearsals and swaps over a week in
-  small drawn parks, with the lost shows called off. Shows may fare better than it says where they
-  overlap in a chain or across midnight, or a role isn't cast in the schedule. Some of those runs
-  are in the middle of a show, and ask for no rehearsal in the past.
-- That a show which is still on from last night is cast along with those that it overlaps.
+- That no plan of calls ranks better on the first three counts, against trying every one in small
+  parks with one day's shows and three slots.
+- That the report's last tally comes true, by carrying out its rehearsals or calls and its swaps over
+  a week in small drawn parks, with the lost shows called off. Shows may fare better than it says
+  where they overlap in a chain or across midnight, or a role isn't cast in the schedule. Some of
+  those runs are in the middle of a show, and ask for no rehearsal in the past.
+- That a show which is still on from last night is cast along with those that it overlaps, and that
+  nobody is called out of a show that has begun.
 - That each run prints just the new lapses, uncleared performances and missed changes that a plain
   calendar gives, over drawn seasons of 20 runs, with late entries, corrections, cleared-out files and
   runs that fail.
@@ -173,4 +220,6 @@ fails, the run stops, and saves nothing.
 test/large.sh runs a park with 700 upcoming shows and 146,000 log rows, and one with 756 shows in
 tightly cast chains. An update takes about five seconds and two on four cores. Tight chains whose
 planned casts never repeat have taken up to 25. A park takes about twice as long if one show is
-beyond saving and another is lost too.
+beyond saving and another is lost too. With 140 slots, each of those parks takes two to seven seconds.
+The first has taken 16 with all ten of its shows restaged at once. A park of 700 shows with twenty roles
+each takes about a minute, with slots or without.
