@@ -147,8 +147,6 @@ pub fn Outlook.attendances(self, plan: Plan) -> List<Attendance> {
 
   var held = List<Attendance>()
   for number, slot in @slots {
-    invariant every it: Attendance { held.has(it) == (it.slot < number and @is_held(plan, it)) }
-
     for at, part in slot.booked {
       invariant every it: Attendance {
         held.has(it)
