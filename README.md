@@ -105,8 +105,8 @@ That's only looked for in a very small park.
 
 Beyond that limit, every plan is still tried if there are few enough. Otherwise the plan is built a
 call at a time and then reworked, which may miss a better one. It finds the two calls that make a
-restaged show of twenty roles safe, though it may take a third if only a few more people than roles
-are listed, each for several.
+restaged show of twenty roles safe, though it may miss them, or take a third, if only a few more people
+than roles are listed and each is listed for several.
 
 ## Shows that overlap
 Nobody can be in two shows at once, so shows that overlap are cast together.
