@@ -1,16 +1,12 @@
 # Notes
 
 ## Open questions about the spec
-- **May a call for a show that stays lost take a covered show's spare?** Taken as no, by rule 8,
-  though the ranking alone would put the lost show's open role first. A booking is still held.
-- **May a call take someone out of a show that has begun?** Taken as no, by rule 14: they aren't added
-  to a slot that overlaps it. Last night's show may be on without being counted, and then it can't be
-  recast, so a booking that overlaps it is dropped for anyone who's planned in it.
-- **May someone be called only to keep them out of a show, so that others get its people?** Taken as
-  yes if that loses fewer shows or makes more safe, since no plan may rank better. It's only looked
-  for where there are few enough plans to try them all.
-- **Is a slot that runs past midnight on one day or two?** Taken as one, like a show. Someone who's
-  away only on the second day may be called to it.
+- **Does `--show` use up the other shows' news?** Taken as no, by rules 7 and 13. Their new rows are
+  remembered, but a lapse or an uncleared performance only counts as reported once a report has listed
+  it. So it's still new in the next report for its own show, or for the whole park.
+- **For rule 7, is one show's report a "run" for the other shows?** Taken as no. So a lapse that begins
+  and is mended between two reports that take in its show, with no performance during it, isn't
+  listed, even if another show's report was printed meanwhile.
 
 ## Rules that must always hold
 1. Only a performance or a rehearsal that was completed renews my clearance.
@@ -36,6 +32,8 @@
 14. The plan never has anyone in two places at once, or in a call on a day away.
 15. A call clears nobody until I log it as completed.
 16. If I hold the calls and make the swaps, the shows fare at least as well as the last tally says.
+17. The sheets that I pin up agree with each other: `--show` never changes how a show is judged, or
+    which rehearsals, calls and swaps are chosen.
 
 ## Other rules
 - Someone is still cleared on the last day of their role's limit.
@@ -49,15 +47,16 @@
 - On one day, a rehearsal is taken to come before the performances.
 - Clearances are worked out afresh from the whole history on each run. So a late entry, a backdated
   change or a new `lapse_days` also decides which earlier performances counted.
-- A lapse is new in every run on the day that it's first reported. After that `status` shows it. A
-  lapse is new again if a correction or a late entry shows that the person was cleared when it was
-  reported or since, or changes which session last cleared them.
-- An uncleared performance is listed in every run on the day that it's first reported, and on no
+- A lapse is new in every report that takes in its show, on the day that it's first reported. After
+  that `status` shows it. A lapse is new again if a correction or a late entry shows that the person
+  was cleared when it was reported or since, or changes which session last cleared them.
+- An uncleared performance is listed in the same way on the day that it's first reported, and on no
   later day, even if one correction excuses it and another takes that back. It's news again if
   `--amend` changes its date, performer or role.
 - An uncleared performance is reported even if its performer or role is no longer listed. Its line
   comes last, and a name that's gone is in lower case. A role that's gone has no limit, so only a
-  missed change or no rehearsal at all counts there.
+  missed change or no rehearsal at all counts there. It's in its show's own report too, but if the
+  show is gone, it waits for a report on the whole park.
 - Someone who has never played or rehearsed a role has no lapse and no missed changes in it.
 - A new row is refused if it names anyone or anything unknown, or is completed on a future date. A
   row that's already remembered may name people and shows that are gone.
@@ -95,3 +94,9 @@
 - Of plans that tie, "fewer swaps" goes by the lines under "Suggested swaps". After earlier slots
   come fewer people, those who are planned, and the order of performers.csv.
 - Someone who's in a call, and is also away or not cleared, is swapped out for that other reason.
+- A call for a show that stays lost never takes a covered show's spare, though a booking is still held.
+- Nobody is added to a slot that overlaps a show that they're in and that has begun. Last night's show
+  may be on without being counted, and then a booking that overlaps it is dropped for anyone who's
+  planned in it.
+- A slot that runs past midnight is on the day that it starts, like a show. Someone who's away only on
+  the second day may be called to it.
