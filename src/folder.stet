@@ -8,13 +8,16 @@ import ./intake
 import ./memory { Memory }
 import ./readiness
 import ./schedule { Block, Period }
+import ./scope { Scope }
 import ./slots { Slot }
 import ./uncleared
 
-// The memory with the files' rows added to it, and what follows from that.
+// The memory with the files' rows added to it, and what follows from that. The news is only that
+// in `scope`, and the memory has no other news as reported.
 pub data Books {
   today: time.Date,
   company: Company,
+  scope: Scope,
   memory: Memory,
   clearances: List<Clearance>,    // by part
   new_lapses: List<Size>,         // parts
@@ -25,7 +28,7 @@ pub data Books {
 
 pub data DamagedMemory { reason: Text }
 
-pub fn read(folder: Path, today: time.Date, may_amend: Bool = false) -> Books {
+pub fn read(folder: Path, today: time.Date, may_amend: Bool = false, show: Str? = none) -> Books {
   claim if succeeds {
     last read_memory returned was and memory.keeps_rows(was, result.memory, may_amend)
   }
@@ -33,6 +36,7 @@ pub fn read(folder: Path, today: time.Date, may_amend: Bool = false) -> Books {
   roles = io.read_text("{folder}/roles.csv")
   performers = io.read_text("{folder}/performers.csv")
   troupe = company.read(roles, performers, read_if_there("{folder}/away.csv"))
+  shown = scope.named(troupe, show)
 
   var kept = read_memory(folder)
   changes = io.read_text("{folder}/changes.csv")
@@ -41,11 +45,12 @@ pub fn read(folder: Path, today: time.Date, may_amend: Bool = false) -> Books {
   amended_entries = intake.read_log(edit kept, troupe, log, today, may_amend)
 
   clearances = readiness.clearances(troupe, kept, today)
-  new_lapses = readiness.note_lapses(edit kept, troupe, clearances, today)
-  went_on_uncleared = kept.note_uncleared(uncleared.performances(troupe, kept, today), today)
+  new_lapses = readiness.note_lapses(edit kept, troupe, clearances, today, shown)
+  went_on_uncleared = kept.note_uncleared(uncleared.performances(troupe, kept, today, shown), today)
   Books {
     today,
     company: troupe,
+    scope: shown,
     memory: kept,
     clearances,
     new_lapses,

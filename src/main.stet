@@ -11,6 +11,7 @@ import ./planner
 import ./readiness
 import ./report
 import ./schedule { Period }
+import ./scope
 import ./sheet
 
 // Keeps track of who is cleared for which role, and picks the rehearsals that protect the most
@@ -107,6 +108,7 @@ fn main() -> u8 {
       sheet.Problem(e) => complain(1, "{e.file}, line {e.line}: {e.message}")
       folder.DamagedMemory(e) =>
         complain(2, "memory.json is damaged, so restore it from a backup: {e.reason}")
+      scope.UnknownShow(e) => complain(2, "--show: roles.csv has no show called {e.name}")
       PastTheCalendar(_) => complain(2, "--days goes past the year 9999")
       io.Error(e) => complain(2, "{e}")
       zone.UnknownZone(e) => complain(2, "{e}")

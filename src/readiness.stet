@@ -4,6 +4,7 @@ import unicode
 import ./clearance { Change, Clearance, Day, Session }
 import ./company { Company }
 import ./memory { Entry, Lapse, Memory, PartKey, ReportedLapse }
+import ./scope { Scope }
 
 pub fn part_key(company: Company, part: Size) -> PartKey {
   claim result.performer == unicode.name_key(company.performers[company.parts[part].performer].name)
@@ -160,21 +161,23 @@ spec fn is_about(report: ReportedLapse, key: PartKey, clearance: Clearance) -> B
     and if clearance.cleared_until is some(day) { day < report.first_reported.day_number() }
 }
 
-// Notes in the memory which lapses stand today, and returns the parts whose lapses are new. A lapse
-// is new for the whole of the day on which it's first reported, so that a second run shows it too.
+// Notes in the memory which lapses stand today, and returns the parts in `scope` whose lapses are
+// new. A lapse is new for the whole of the day on which it's first reported, so that a second run
+// shows it too.
 pub fn note_lapses(
   edit memory: Memory,
   company: Company,
   clearances: [Clearance],
   today: time.Date,
+  scope: Scope,
 ) -> List<Size> {
   claim every part in result {
-    part < clearances.size and has_lapsed(clearances[part], today)
+    part < clearances.size and has_lapsed(clearances[part], today) and scope.has_part(company, part)
   }
 
-  // A lapse is only left out if it's remembered as reported on an earlier day.
+  // A lapse in scope is only left out if it's remembered as reported on an earlier day.
   claim every part, clearance in clearances {
-    if has_lapsed(clearance, today) and not result.has(part) {
+    if has_lapsed(clearance, today) and scope.has_part(company, part) and not result.has(part) {
       any it in old memory.reported {
         is_about(it, part_key(company, part), clearance) and it.first_reported < today
       }
@@ -204,7 +207,13 @@ pub fn note_lapses(
       first_reported = today
     }
 
-    if first_reported == today { new_lapses.push(part) }
+    if not scope.has_part(company, part) {
+      // This report won't tell of it, so it's only remembered as reported if it was already.
+      first_reported = earlier.get(lapse) else continue
+    } else if first_reported == today {
+      new_lapses.push(part)
+    }
+
     memory.reported.push(ReportedLapse { lapse, first_reported })
   }
 

@@ -30,11 +30,11 @@ pub fn Row.problem(self, message: Str) -> Problem {
   Problem { file: @file, line: @reader.line, message }
 }
 
-// Returns a cell on one line, with single spaces between its words. It's empty if there's no such
-// column.
-pub fn Row.optional(self, column: Str) -> Text {
-  unicode.trim(@reader.get(column) else "").words().list().join(" ")
-}
+// Puts text on one line, with single spaces between its words.
+pub fn single_spaced(text: Str) -> Text { unicode.trim(text).words().list().join(" ") }
+
+// Returns a cell, single-spaced. It's empty if there's no such column.
+pub fn Row.optional(self, column: Str) -> Text { single_spaced(@reader.get(column) else "") }
 
 pub fn Row.text(self, column: Str) -> Text {
   cell = @optional(column)

@@ -5,9 +5,15 @@ import ./clearance { Day, LapseDays, Session }
 import ./company { Company }
 import ./memory { Memory, PartKey }
 import ./readiness { changes_for, sessions_by_part }
+import ./scope { Scope }
 
-// Returns the ids of their entries.
-pub fn performances(company: Company, memory: Memory, today: time.Date) -> List<Text> {
+// Returns the ids of their entries, for the shows in `scope`.
+pub fn performances(
+  company: Company,
+  memory: Memory,
+  today: time.Date,
+  scope: Scope,
+) -> List<Text> {
   claim every id in result { memory.entries.has(id) }
   claim if sessions_by_part(memory, today) returns all {
     every id, entry in memory.entries {
@@ -15,6 +21,7 @@ pub fn performances(company: Company, memory: Memory, today: time.Date) -> List<
         result.has(id)
           == (entry.kind == :performance
             and entry.status == :completed
+            and scope.has_remembered(company, entry.show)
             and days.has(entry.date.day_number()))
       }
     }
@@ -31,11 +38,13 @@ pub fn performances(company: Company, memory: Memory, today: time.Date) -> List<
           == (not _rest.has(done)
             and it.kind == :performance
             and it.status == :completed
+            and scope.has_remembered(company, it.show)
             and days.has(it.date.day_number()))
       }
     }
 
     if entry.kind != :performance or entry.status != :completed { continue }
+    if not scope.has_remembered(company, entry.show) { continue }
     part = entry.part()
     days = by_part.get_or_insert_by(part, () => days_of(company, memory, sessions, part))
     if days.has(entry.date.day_number()) { ids.push(id) }

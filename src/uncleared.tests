@@ -16,7 +16,7 @@ fn found_in(rows: Str) -> List<Text> {
   )
   log = "id,date,kind,status,performer,show,role,changes\n{rows}"
   _ = intake.read_log(edit kept, troupe, log, today, false)
-  performances(troupe, kept, today)
+  performances(troupe, kept, today, :whole_park)
 }
 
 test "a completed performance is uncleared before any rehearsal, and after its own role's limit" {
