@@ -3,10 +3,12 @@ import parallel
 import ./calls
 import ./forecast { Attendance, Baseline, Forecast, Outlook, Place, Swap }
 import ./schedule
+import ./scope { Scope }
 
 // One line for each rehearsal, the most pressing first.
-pub fn rehearsals(outlook: Outlook, best: Forecast) -> List<Text> {
-  best.plan.rehearsals.sorted_by(it => outlook.deadline(it).start).map(rehearsal => {
+pub fn rehearsals(outlook: Outlook, best: Forecast, scope: Scope = :whole_park) -> List<Text> {
+  shown = best.plan.rehearsals.filter(it => scope.has_part(outlook.company, it.part))
+  shown.sorted_by(it => outlook.deadline(it).start).map(rehearsal => {
     deadline = schedule.start_text(outlook.deadline(rehearsal))
     changes = with_changes(outlook, rehearsal.part)
     helped = outlook.showings_helped(best, outlook.follow(best.plan.less_rehearsal(rehearsal)))
@@ -21,9 +23,13 @@ fn with_changes(outlook: Outlook, part: Size) -> Text {
 }
 
 // The lines for each slot that has a booking or a new call.
-pub fn call_sheet(outlook: Outlook, best: Forecast) -> List<Text> {
+pub fn call_sheet(outlook: Outlook, best: Forecast, scope: Scope) -> List<Text> {
   baseline = Baseline(outlook, best.plan)
-  parallel.filled_by(outlook.slots.size, slot => call_lines(outlook, baseline, slot)).flatten()
+  lines = parallel.filled_by(outlook.slots.size, slot => {
+    if scope.has_show(outlook.slots[slot].show) { call_lines(outlook, baseline, slot) } else { [] }
+  })
+
+  lines.flatten()
 }
 
 fn call_lines(outlook: Outlook, baseline: Baseline, number: Size) -> List<Text> {
@@ -55,8 +61,10 @@ fn mark(outlook: Outlook, best: Forecast, attendance: Attendance) -> Str {
 }
 
 // One line for each seat of a covered showing that wouldn't go as planned.
-pub fn swaps(outlook: Outlook, best: Forecast) -> List<Text> {
-  outlook.swapped_seats(best).map(place => swap_line(outlook, best, place))
+pub fn swaps(outlook: Outlook, best: Forecast, scope: Scope = :whole_park) -> List<Text> {
+  outlook.swapped_seats(best)
+    .filter(place => scope.has_role(outlook.company, outlook.seat(place).role))
+    .map(place => swap_line(outlook, best, place))
 }
 
 fn swap_line(outlook: Outlook, best: Forecast, place: Place) -> Text {

@@ -135,9 +135,9 @@ fn Park.write_files(self) {
 }
 
 // The report, and what's foreseen for each slot, since the report doesn't name the safe shows.
-fn Park.advised(self, limit: Size) -> (Text, List<Cover>) {
+fn Park.advised(self, limit: Size, show: Str? = none) -> (Text, List<Cover>) {
   @write_files()
-  books = folder.read("park", date(0))
+  books = folder.read("park", date(0), show: show)
   period = Period {
     first: date(0).day_number(),
     last: date(days - 1).day_number(),
@@ -401,4 +401,62 @@ test "a rehearsal for the day's second show is due before the first, if that cou
   expect section(park.advised(1).0, "Suggested rehearsals")
     == ["By 2027-01-09 10:00, P3 as R0 in S0: helps 1 show"]
   expect_to_come_true(park, 1, is_exact: true)
+}
+
+// Cuts the whole park's report down to one show as one would by hand, from below its first line.
+fn cut_down(text: Str, show: Str) -> Text {
+  may_be_left_out = [
+    "Went on uncleared",
+    "Planned, but not cleared for that day",
+    "Shows that can't be cast",
+  ]
+  sections = text.split_text("\n\n").list()
+  var sheet = ""
+  for whole in sections[1..sections.size - 1] {
+    lines = whole.lines()
+    var kept = "", is_own = false
+    for line in lines[1..] {
+      // A call's people go with it. Any other line is about the first show that it names.
+      if not line.starts_with("    ") {
+        is_own = (line.words().first_where(it => it.starts_with("S")) else "").starts_with(show)
+      }
+
+      if is_own { kept.add("{line}\n") }
+    }
+
+    if kept.is_empty() and may_be_left_out.has(lines[0]) { continue }
+    sheet.add("\n{lines[0]}\n{if kept.is_empty() { "  None\n" } else { kept }}")
+  }
+
+  sheet
+}
+
+// The numbers of safe, fragile and lost shows in a report's first line.
+fn counts_in(first_line: Str) -> List<Int> { first_line.words().filter_map(it => it.to_int()) }
+
+test "each show's report is the whole park's, cut down, and their counts add up" (
+  seed: Int,
+  timetable: Timetable,
+  has_calls: Bool,
+  limit: Limit,
+) {
+  set_time_limit(120s)
+  var park = drawn_park(seed, timetable, has_blanks: true)
+  if has_calls { park = park.with_rehearsals(seed) }
+  for who in park.parts {
+    park.book.log.push(Logged { day: -4, who, is_rehearsal: false })
+  }
+
+  (whole, foreseen) = park.advised(limit)
+  var totals: List<Int> = [0, 0, 0]
+  for show in Set.of(park.parts.map(it => it.show)) {
+    (sheet, covers) = park.advised(limit, "S{show}")
+    (first_line, rest) = sheet.cut('\n')
+    expect first_line.starts_with("S{show} from 2027-01-07 to 2027-01-13, on today's clearances: ")
+    expect rest == cut_down(whole, "S{show}") and covers == foreseen
+    expect counts_in(first_line).sum() == park.slots.count(it => it.show == show)
+    for at, count in counts_in(first_line) { totals[at] += count }
+  }
+
+  expect totals == counts_in(whole.lines()[0])
 }

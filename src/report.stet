@@ -6,12 +6,13 @@ import ./advice
 import ./casting { Span }
 import ./clearance { Change, Clearance, Day }
 import ./company { Company }
-import ./coverage { Assessment }
+import ./coverage { Assessment, Cover }
 import ./folder { Books }
 import ./forecast { Forecast, Outlook }
 import ./memory { PartKey }
 import ./readiness
 import ./schedule { Block, Seat }
+import ./scope { Scope }
 
 fn date(day: Day) -> time.Date { time.Date.from_day_number(day) }
 
@@ -23,9 +24,11 @@ fn section(heading: Str, lines: [Text]) -> Text {
   "\n{heading}\n" + lines.map(line => "  {printf.replace_control_chars(line)}\n").join("")
 }
 
+// `review` and `best` are the whole park's, and the report has their lines for the books' scope.
 pub fn update(books: Books, outlook: Outlook, review: [Assessment], best: Forecast) -> Text {
   blocks = outlook.blocks
-  "Shows from {books.today} to {date(outlook.last)}, on today's clearances: {tally(review)}\n"
+  counts = tally(books.scope, blocks, review)
+  "{subject(books)} from {books.today} to {date(outlook.last)}, on today's clearances: {counts}\n"
     + section("Corrections", corrections(books))
     + section("New lapses", or_none(new_lapses(books)))
     + section("Went on uncleared", went_on_uncleared(books))
@@ -33,21 +36,32 @@ pub fn update(books: Books, outlook: Outlook, review: [Assessment], best: Foreca
     + section("Planned, but not cleared for that day", uncleared_plans(books, blocks))
     + section("Shows that can't be cast", open_roles(books, blocks, review))
     + section("Fragile roles", or_none(fragile_roles(books, blocks, review)))
-    + rehearsals(outlook, best)
-    + section("Suggested swaps", or_none(advice.swaps(outlook, best)))
-    + section(
-      "If that's done, and the shows go on as cast",
-      [tally(best.assessments)]
-        + advice.lost_showings(outlook, best)
-        + advice.remaining_risks(outlook, best),
-    )
+    + rehearsals(outlook, best, books.scope)
+    + section("Suggested swaps", or_none(advice.swaps(outlook, best, books.scope)))
+    + if books.scope == :whole_park { outcome(outlook, best) } else { "" }
 }
 
-fn rehearsals(outlook: Outlook, best: Forecast) -> Text {
+fn subject(books: Books) -> Text {
+  match books.scope {
+    :whole_park => "Shows"
+    :one_show(show) => printf.replace_control_chars(books.company.shows[show].name)
+  }
+}
+
+fn outcome(outlook: Outlook, best: Forecast) -> Text {
+  section(
+    "If that's done, and the shows go on as cast",
+    [tally(:whole_park, outlook.blocks, best.assessments)]
+      + advice.lost_showings(outlook, best)
+      + advice.remaining_risks(outlook, best),
+  )
+}
+
+fn rehearsals(outlook: Outlook, best: Forecast, scope: Scope) -> Text {
   if outlook.keeps_to_slots {
-    section("Rehearsal calls", or_none(advice.call_sheet(outlook, best)))
+    section("Rehearsal calls", or_none(advice.call_sheet(outlook, best, scope)))
   } else {
-    section("Suggested rehearsals", or_none(advice.rehearsals(outlook, best)))
+    section("Suggested rehearsals", or_none(advice.rehearsals(outlook, best, scope)))
   }
 }
 
@@ -55,10 +69,17 @@ fn shows_from(times: [Span]) -> Text {
   "for {times.size.with_noun("show", "shows")} from {schedule.start_text(times[0])}"
 }
 
-fn tally(assessments: [Assessment]) -> Text {
-  safe = coverage.count(assessments, :safe)
-  fragile = coverage.count(assessments, :fragile)
-  "{safe} safe, {fragile} fragile, {coverage.count(assessments, :uncovered)} not covered"
+fn tally(scope: Scope, blocks: [Block], assessments: [Assessment]) -> Text {
+  var covers = List<Cover>()
+  for index, block in blocks {
+    for number, showing in block.showings {
+      if scope.has_show(showing.show) { covers.push(assessments[index].covers[number]) }
+    }
+  }
+
+  safe = covers.count(it => it == :safe)
+  fragile = covers.count(it => it == :fragile)
+  "{safe} safe, {fragile} fragile, {covers.count(it => it == :uncovered)} not covered"
 }
 
 fn or_none(take lines: List<Text>) -> List<Text> {
@@ -111,7 +132,7 @@ fn remembered_title(company: Company, part: PartKey) -> Text {
 fn missed_changes(books: Books) -> List<Text> {
   var lines = List<Text>()
   for part, clearance in books.clearances {
-    if not clearance.has_started() { continue }
+    if not clearance.has_started() or not books.scope.has_part(books.company, part) { continue }
     for change in clearance.missed_changes(books.today.day_number()) {
       title = books.company.part_title(part)
       lines.push("{title}: {change.id} of {date(change.first_day)}, {change.note}")
@@ -126,6 +147,7 @@ fn uncleared_plans(books: Books, blocks: [Block]) -> List<Text> {
   var spans = Map<Size, List<Span>>()
   for block in blocks {
     for seat in block.seats {
+      if not books.scope.has_role(books.company, seat.role) { continue }
       performer = seat.planned else continue
       part = books.company.find_part(performer, seat.role)
         else panic("the schedule only names a role's own performers")
@@ -143,7 +165,10 @@ fn open_roles(books: Books, blocks: [Block], review: [Assessment]) -> List<Text>
   for index, block in blocks {
     found = review[index]
     for at, seat in block.seats {
-      if found.cast[at] is not none { continue }
+      if found.cast[at] is not none or not books.scope.has_role(books.company, seat.role) {
+        continue
+      }
+
       title = books.company.role_title(seat.role)
       lines.push("{schedule.start_text(seat.span)} {title}: {why_open(books, block, found, seat)}")
     }
@@ -175,6 +200,7 @@ fn fragile_roles(books: Books, blocks: [Block], review: [Assessment]) -> List<Te
   var spans = Map<(Size, Size), List<Span>>()
   for index, block in blocks {
     for at, seat in block.seats {
+      if not books.scope.has_role(books.company, seat.role) { continue }
       if review[index].is_fragile[at] and review[index].cast[at] is some(holder) {
         spans.get_or_insert((seat.role, holder), []).push(seat.span)
       }
