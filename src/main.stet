@@ -16,7 +16,7 @@ import ./sheet
 
 // Keeps track of who is cleared for which role, and picks the rehearsals that protect the most
 // shows. FOLDER has roles.csv, performers.csv, changes.csv, log.csv and schedule.csv, and may have
-// away.csv and rehearsals.csv.
+// away.csv and rehearsals.csv. For one show's report, use `update --show NAME`.
 data Options {
   today: time.Date?,  // run as if at the start of this day
   command: Command,
@@ -32,9 +32,10 @@ data Update {
   days: DayCount = 14,   // how many days of shows to test, counting today
   rehearsals: Size = 3,  // how many rehearsals, or new calls, there's time for
   amend: Bool,           // let rows correct what's remembered under their ids
+  show: Text?,           // cut the report down to this show
 }
 
-Update is cli.Cli
+Update is cli.Cli { show as "--show NAME" }
 Options is cli.Cli { today as "--today DATE", command as "COMMAND" }
 
 data PastTheCalendar {}
@@ -63,7 +64,7 @@ fn update(place: Path, now: Now, options: Update) {
   claim before folder.save(_, saved) { last folder.read returned was and identical(saved, was) }
 
   _lock = io.lock("{place}/")
-  books = folder.read(place, now.date, options.amend)
+  books = folder.read(place, now.date, options.amend, options.show)
   last = now.date.plus_days(options.days - 1) else fail PastTheCalendar {}
   period = Period {
     first: now.date.day_number(),
