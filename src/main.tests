@@ -179,6 +179,7 @@ test "whatever fails, the memory is the old one or the new one" with scenarios {
 table Concurrent | arguments: Str {
   update         | "--today 2027-01-07 update park"
   later_update   | "--today 2027-01-12 update park"
+  one_show       | "--today 2027-01-12 update park --show 'Ice Gala'"
   status         | "--today 2027-01-07 status park"
 }
 
@@ -389,8 +390,8 @@ fn write_up(edit book: Diary, edit rng: random.Rng, today: Int) {
 // What the stage manager has been told of a lapse that still stands.
 data Told { day: Int, last_session_cleared: Int? }
 
-// The parts whose lapses are news today.
-fn news(book: Diary, edit told: Map<Who, Told>, today: Int) -> List<Text> {
+// Which of the `shown` parts have lapses that are news today.
+fn news(book: Diary, edit told: Map<Who, Told>, today: Int, shown: [Who]) -> List<Text> {
   for who in season_parts {
     now = book.standing(who, today)
     if not now.has_started or now.cleared_days.has(today) {
@@ -401,16 +402,19 @@ fn news(book: Diary, edit told: Map<Who, Told>, today: Int) -> List<Text> {
     is_known = told.get(who) is some(before)
       and before.last_session_cleared == now.last_session_cleared
       and now.cleared_days.all(day => day < before.day)
-    if not is_known {
+    if is_known { continue }
+    if shown.has(who) {
       told[who] = Told { day: today, last_session_cleared: now.last_session_cleared }
+    } else {
+      _ = told.swap_remove(who)
     }
   }
 
-  season_parts.filter(who => told.get(who)?.day == today).map(who => who.title())
+  shown.filter(who => told.get(who)?.day == today).map(who => who.title())
 }
 
-fn missed_lines(book: Diary, today: Int) -> List<Text> {
-  season_parts.flat_map(who => {
+fn missed_lines(book: Diary, today: Int, shown: [Who]) -> List<Text> {
+  shown.flat_map(who => {
     now = book.standing(who, today)
     if now.has_started { now.missed.map(id => "{who.title()}: {id}") } else { [] }
   })
@@ -418,9 +422,9 @@ fn missed_lines(book: Diary, today: Int) -> List<Text> {
 
 // The lines for the uncleared performances that are news today. `told` has the day on which each
 // row of the log first was.
-fn uncleared_lines(book: Diary, edit told: Map<Int, Int>, today: Int) -> List<Text> {
+fn uncleared_lines(book: Diary, edit told: Map<Int, Int>, today: Int, shown: [Who]) -> List<Text> {
   var lines = List<Text>()
-  for who in season_parts {
+  for who in shown {
     var days = List<Int>()
     for id, row in book.log {
       if row.who != who or row.is_rehearsal or not row.is_completed { continue }
@@ -441,8 +445,8 @@ fn listed(text: Str, heading: Str, end: Str) -> List<Text> {
   section(text, heading).filter(line => line != "None").map(line => copy line.cut_text(end).0)
 }
 
-test "over a season of runs, some of which fail, each warning is news on just one day" (seed: Int)
-    with scenarios {
+// If it `has_sheets`, most of the runs are for just one show.
+fn expect_season(seed: Int, has_sheets: Bool) {
   scenarios.run(main, autostart: false, () => {
     var rng = random.new(seed), book = Diary { lapse_days: 3 }, today = 0
     var told = Map<Who, Told>(), told_uncleared = Map<Int, Int>(), remembered = Map<Text, Text>()
@@ -467,13 +471,29 @@ test "over a season of runs, some of which fail, each warning is news on just on
         continue
       }
 
-      text = printed("update park --amend", "{diary.date(today)}")
-      expect listed(text, "New lapses", ":") == news(book, edit told, today)
-      expect section(text, "Went on uncleared") == uncleared_lines(book, edit told_uncleared, today)
-      expect listed(text, "Missed changes", " of ").sorted() == missed_lines(book, today).sorted()
+      show: Int? = if has_sheets and rng.chance(0.8) { rng.below(2) } else { none }
+      shown = season_parts.filter(who => (show else who.show) == who.show)
+      option = if show is some(number) { "--show S{number}" } else { "" }
+      text = printed("update park --amend {option}", "{diary.date(today)}")
+      expect listed(text, "New lapses", ":") == news(book, edit told, today, shown)
+      expect section(text, "Went on uncleared")
+        == uncleared_lines(book, edit told_uncleared, today, shown)
+      expect listed(text, "Missed changes", " of ").sorted()
+        == missed_lines(book, today, shown).sorted()
       remembered = Map.of_pairs(files.filter(((_, rows)) => rows.starts_with("id,")))
     }
   })
+}
+
+test "over a season of runs, some of which fail, each warning is news on just one day" (seed: Int)
+    with scenarios {
+  expect_season(seed, has_sheets: false)
+}
+
+test "with --show too, each warning is news on the first day that a report takes in its show" (
+  seed: Int,
+) with scenarios {
+  expect_season(seed, has_sheets: true)
 }
 
 // Writes roles.csv, performers.csv and log.csv. `parts` has lines such as
@@ -1633,8 +1653,8 @@ test "a performance without clearance is reported on one day, though it's been m
   })
 }
 
-fn went_on_uncleared(today: Str) -> List<Text> {
-  section(printed("update park --amend", today), "Went on uncleared")
+fn went_on_uncleared(today: Str, options: Str = "") -> List<Text> {
+  section(printed("update park --amend {options}", today), "Went on uncleared")
 }
 
 test "an older memory's uncleared performances are reported, even of people and shows that are gone"
@@ -2466,5 +2486,40 @@ test "with --show, every show's corrections are listed, and its mistakes refused
     expect run_command("--today 2027-01-09 update park --show 'Pirate Cove'")
       == refused(1, "log.csv, line 2: performers.csv has nobody called Zed")
     expect read_file("park/memory.json") == saved
+  })
+}
+
+test "a show's report has its people and roles that are gone, and a show that's gone has to wait"
+    with scenarios {
+  with_park(() => {
+    played = `{"date":"2026-11-30","kind":"performance","status":"completed",`
+    entries: List<Text> = [
+      `"a":` + played + `"performer":"zed","show":"ice gala","role":"yeti"}`,
+      `"b":` + played + `"performer":"ana","show":"old revue","role":"host"}`,
+    ]
+
+    write_file("park/memory.json", `{"entries":{` + entries.join(",") + `}}`)
+    expect went_on_uncleared("2027-01-07", "--show 'Ice Gala'")
+      == ["zed as yeti in Ice Gala, for 1 show from 2026-11-30"]
+    expect went_on_uncleared("2027-01-08") == [
+      "Eli as Stowaway in Pirate Cove, for 1 show from 2027-01-04",
+      "Ana as host in old revue, for 1 show from 2026-11-30",
+    ]
+  })
+}
+
+test "a correction makes a lapse new again, even if only another show's report saw it"
+    with scenarios {
+  with_park(() => {
+    fog = "id,date,show,role,note,withdrawn\nC3,2027-01-06,Ice Gala,Queen,Fog"
+    add_rows("changes.csv", "C3,2027-01-06,Ice Gala,Queen,Fog,no")
+    _ = printed("update park")
+
+    // Without C3, Fay is still cleared, and Gus was through 2027-01-11.
+    write_file("park/changes.csv", "{fog},yes")
+    _ = printed("update park --amend --show 'Pirate Cove'", "2027-01-12")
+    write_file("park/changes.csv", "{fog},no")
+    expect listed(printed("update park --amend", "2027-01-13"), "New lapses", ":")
+      == ["Fay as Queen in Ice Gala", "Gus as Queen in Ice Gala"]
   })
 }

@@ -207,11 +207,12 @@ pub fn note_lapses(
       first_reported = today
     }
 
-    if not scope.has_part(company, part) {
-      // This report won't tell of it, so it's only remembered as reported if it was already.
-      first_reported = earlier.get(lapse) else continue
-    } else if first_reported == today {
-      new_lapses.push(part)
+    if first_reported == today {
+      if scope.has_part(company, part) {
+        new_lapses.push(part)
+      } else if earlier.get(lapse) != today {
+        continue  // No report has told of it yet, so it has to stay new.
+      }
     }
 
     memory.reported.push(ReportedLapse { lapse, first_reported })
