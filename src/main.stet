@@ -63,6 +63,19 @@ fn update(place: Path, now: Now, options: Update) {
   // It's just what was read from the log and the changes, so no call or booking is in it.
   claim before folder.save(_, saved) { last folder.read returned was and identical(saved, was) }
 
+  // Whichever show it's about, the report is of the whole schedule's review and plan.
+  claim before report.update(_, shown, shown_review, shown_best) {
+    last folder.read_schedule returned all
+      and identical(shown.blocks, all)
+      and last coverage.review(_, _, reviewed) returned found
+      and identical(reviewed, all)
+      and identical(shown_review, found)
+      and last planner.best_plan(planned, limit) returned chosen
+      and identical(planned, shown)
+      and limit == options.rehearsals
+      and identical(shown_best, chosen)
+  }
+
   _lock = io.lock("{place}/")
   books = folder.read(place, now.date, options.amend, options.show)
   last = now.date.plus_days(options.days - 1) else fail PastTheCalendar {}

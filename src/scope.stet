@@ -25,8 +25,16 @@ pub fn Scope.has_part(self, company: Company, part: Size) -> Bool {
   @has_role(company, company.parts[part].role)
 }
 
+pub spec fn Scope.takes_in(self, company: Company, show_key: Str) -> Bool {
+  self == :whole_park or any number, show in company.shows {
+    self == :one_show(number) and unicode.name_key(show.name) == show_key
+  }
+}
+
 // Takes a show's name as the memory keeps it. Only the whole park has those gone from roles.csv.
 pub fn Scope.has_remembered(self, company: Company, show_key: Str) -> Bool {
+  claim result == @takes_in(company, show_key)
+
   match self {
     :whole_park => true
     :one_show(show) => unicode.name_key(company.shows[show].name) == show_key

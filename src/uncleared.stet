@@ -21,7 +21,7 @@ pub fn performances(
         result.has(id)
           == (entry.kind == :performance
             and entry.status == :completed
-            and scope.has_remembered(company, entry.show)
+            and scope.takes_in(company, entry.show)
             and days.has(entry.date.day_number()))
       }
     }
@@ -38,7 +38,7 @@ pub fn performances(
           == (not _rest.has(done)
             and it.kind == :performance
             and it.status == :completed
-            and scope.has_remembered(company, it.show)
+            and scope.takes_in(company, it.show)
             and days.has(it.date.day_number()))
       }
     }
