@@ -82,6 +82,14 @@ grep -q '^  2027-01-09 08:00 to 09:00 Cove: helps 1 show' calls
 grep -q '^  [0-9]* safe, [0-9]* fragile, 0 not covered' calls
 test "$(grep -c -e '(booked)$' -e '(drop this booking)$' calls)" = "$(grep -c Lead park/rehearsals.csv)"
 
+# The restaged show's own report counts its 70 shows, and has just the lines that it had above.
+"$PROGRAM" update park --today 2027-01-07 --rehearsals 6 --show 'show 3' > sheet
+head -n 1 sheet | awk '{ exit $1 $2 != "Show3" || $(NF-6) + $(NF-4) + $(NF-2) != 70 }'
+sed "/^If that's done/,\$d" calls |
+  awk '/^  [^ ]/ { own = match($0, /Show [0-9]|Cove|Gala/) && substr($0, RSTART, RLENGTH) == "Show 3" }
+       /^  / && own' > by_hand
+grep '^  ' sheet | grep -v '^  None$' | diff by_hand -
+
 # Another park, with 756 shows in chains of six. Each chain has 24 roles and only nine people.
 mkdir tight
 python3 - <<'PY'
