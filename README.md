@@ -45,9 +45,24 @@ correction or a backdated change reveals. The section is left out when there are
 | `--days N` | How many days of shows `update` tests, counting today. The default is 14. |
 | `--rehearsals N` | How many rehearsals there's time for, or with rehearsals.csv, how many calls in slots with no booking. The default is 3. |
 | `--amend` | Let rows correct what's remembered under their ids. |
+| `--show NAME` | Cut `update`'s report down to that show. |
 
 It exits with 0 whatever the report says, with 1 for a mistake in a row, and with 2 for a wrong
 option or a file that can't be read or written. A run that's refused saves nothing.
+
+## A report for one show
+`update park --show "Ice Gala"` prints the usual report, cut down to pin up backstage:
+
+    Ice Gala from 2027-01-08 to 2027-01-21, on today's clearances: 2 safe, 2 fragile, 0 not covered
+
+- The name is one in roles.csv, ignoring case and extra spaces. Any other is a wrong option.
+- The first line counts only that show. Each section keeps the lines for its roles, and its calls with
+  their people. "Corrections" stays whole, and the report ends after "Suggested swaps".
+- The plan is still the whole park's, so `--rehearsals` and "helps" count across all shows. For sheets
+  that agree, print them from the same files, with the same `--today`, `--days` and `--rehearsals`.
+- It's still an update, which checks every file and remembers every show's new rows.
+- **The other shows' new lapses and uncleared performances stay new** until a report lists them. Those
+  that it does list count as reported, so the next day's report on the whole park won't repeat them.
 
 ## The folder
 The files are comma-separated UTF-8, as a spreadsheet exports them. Dates are like 2027-01-31, and
@@ -155,13 +170,14 @@ mostly only tested.
   while it's in effect.
 - Someone's clearance in a role comes from that role's limit, all of their own sessions in it up to
   today, and the changes for that role or its whole show that aren't withdrawn. Nothing else counts.
-- Everyone who has lapsed is among the new lapses, unless that lapse is remembered as reported on an
-  earlier day, after their clearance ran out. Nobody who is cleared is among them. That a lapse stops
-  being new on the next day is only tested.
-- The performances that are found to be uncleared are just the completed ones by someone who wasn't
-  cleared that day. Each is news unless it's remembered as reported on an earlier day, and none is
-  remembered so unless it has been news. Looking up the role's limit for this, and that a
-  performance stops being news on the next day, are only tested.
+- Everyone who has lapsed in the report's shows is among the new lapses, unless that lapse is
+  remembered as reported on an earlier day, after their clearance ran out. Nobody who is cleared is
+  among them, and no lapse is remembered as reported unless it has been among them. Telling which show
+  a lapse is in, and that it stops being new on the next day, are only tested.
+- The performances that are found to be uncleared are just the completed ones in the report's shows by
+  someone who wasn't cleared that day. Each is news unless it's remembered as reported on an earlier
+  day, and none is remembered so unless it has been news. Looking up the role's limit for this, and
+  that a performance stops being news on the next day, are only tested.
 - If a show is found to be covered, each of its roles has someone who is cleared for it, isn't away,
   and has no other role at that time, in that show or another that's covered. If it's found to be
   safe, the same holds of the cast that's worked out with any one person absent. For a cast that
@@ -187,6 +203,9 @@ mostly only tested.
   session is altered. That memory.json reads back as it was saved is only tested.
 - Only `update` saves the memory, and only after the report has been written out. It saves it just as
   it stood before any slot was read or any plan was made.
+- With `--show` or without, the report is made from a review and a plan of all the shows that were read
+  from schedule.csv, with the whole of `--rehearsals`. That `--show` changes nothing else that goes into
+  them is only tested.
 
 Only tested:
 - That a show which could be cast is found to be, and that no role is called fragile needlessly,
@@ -207,8 +226,10 @@ Only tested:
 - That a show which is still on from last night is cast along with those that it overlaps, and that
   nobody is called out of a show that has begun.
 - That each run prints just the new lapses, uncleared performances and missed changes that a plain
-  calendar gives, over drawn seasons of 20 runs, with late entries, corrections, cleared-out files and
-  runs that fail.
+  calendar gives, over drawn seasons of 20 runs, with late entries, corrections, cleared-out files,
+  runs that fail and runs for one show.
+- That each show's report is the whole park's cut down, and that their counts add up, in small drawn
+  parks with slots and without.
 - That a show which can't be saved doesn't cost its neighbor a rehearsal or a swap, in parks of two
   shows.
 - Reading the files, choosing the swaps, and all of the report's wording and counts.
