@@ -160,9 +160,11 @@ keep anyone cleared.
 Beyond that limit, the search may miss a better choice.
 
 ## What's proved, and what's tested
-Proved, for any input on which the code returns. The proofs start from rows that have been read, and
+These rules are proved, for any run that finishes. The proofs start from rows that have been read, and
 stop before anything is put into words. That each step is handed the results of the one before is
 mostly only tested.
+
+Clearances:
 - A clearance dates from the latest completed rehearsal, or completed performance by someone who was
   cleared that day, in whatever order the sessions were logged. A performance without clearance
   gains nobody a day of it.
@@ -170,42 +172,52 @@ mostly only tested.
   while it's in effect.
 - Someone's clearance in a role comes from that role's limit, all of their own sessions in it up to
   today, and the changes for that role or its whole show that aren't withdrawn. Nothing else counts.
-- Everyone who has lapsed in the report's shows is among the new lapses, unless that lapse is
-  remembered as reported on an earlier day, after their clearance ran out. Nobody who is cleared is
-  among them, and no lapse is remembered as reported unless it has been among them. Telling which show
-  a lapse is in, and that it stops being new on the next day, are only tested.
-- The performances that are found to be uncleared are just the completed ones in the report's shows by
-  someone who wasn't cleared that day. Each is news unless it's remembered as reported on an earlier
-  day, and none is remembered so unless it has been news. Looking up the role's limit for this, and
-  that a performance stops being news on the next day, are only tested.
-- If a show is found to be covered, each of its roles has someone who is cleared for it, isn't away,
-  and has no other role at that time, in that show or another that's covered. If it's found to be
-  safe, the same holds of the cast that's worked out with any one person absent. For a cast that
-  the search of a chain proposes, that's checked on every call. Finding the shows, their times and
-  their planned casts in schedule.csv is only tested.
-- A lost show holds nobody in the cast by which shows are judged covered, safe or fragile. A show
-  that comes out whole in the first cast is in that one. Which shows are left out of the first cast
+
+News, which is what's listed under "New lapses" and "Went on uncleared":
+- Each lapse that stands today in the report's shows is news, unless it was reported on an earlier day.
+  Nobody who is cleared is listed as lapsed. Telling which show a lapse is in is only tested.
+- Given someone's sessions, changes and limit in a role, their uncleared performances are all found,
+  and no others. Each one in the report's shows is news, unless it was reported on an earlier day.
+  Looking up those sessions, changes and limit is only tested. A role that's gone from roles.csv has no
+  limit, so going on after too long a gap isn't found there.
+- Nothing is remembered as reported unless it has been news. That it stops being news on the next day
   is only tested.
+
+Shows, on today's clearances:
+- A covered show has a cast in which everyone is cleared for their role, isn't away, and has no other
+  role at that time, in that show or another that's covered. A safe show has such a cast with any one
+  person absent. For a cast that the search of a chain proposes, that's checked on every run. The cast
+  may not be the planned one, even in a show that has begun.
+- While the covered shows are judged safe or fragile, nobody is cast in a lost one.
+- A show that gets its whole cast when the competing shows are first cast together is covered. Which
+  shows get to compete is only tested.
+
+The suggested plan, and its *forecast* of how the shows would fare:
 - A plan never has more rehearsals than `--rehearsals`, and its forecast would rank worse without
-  any one of them, or without anyone whom it adds to a call. Forecasts rank as NOTES.md and this page
-  say, by counts that match their shows and roles. Breaking ties, and telling whether a call takes a
-  spare just for a lost show, are only tested.
-- Nobody is in two of a plan's calls at once, or in one on a day away, and a call has at most one
-  person for each of its show's roles. Nobody is added to a slot that has begun, and there are no more
-  new calls than `--rehearsals`. These are checked on every run.
-- A forecast only casts someone, or counts them as a spare, if they aren't away or in a call at that
-  time, and are within their role's limit of a real renewal, of one of the plan's rehearsals, of a call
-  that has ended by then, or of an earlier covered show that it cast them in. If they've missed a
-  change, the plan rehearses them, or has them in a call that has ended by then. That it credits every
-  rehearsal, call and performance that it should, that they name the right changes, that a rehearsal
-  comes in time, and which shows it calls safe, are only tested.
-- What an update saves has every row that was remembered, and without `--amend` only a planned
-  session is altered. That memory.json reads back as it was saved is only tested.
-- Only `update` saves the memory, and only after the report has been written out. It saves it just as
-  it stood before any slot was read or any plan was made.
-- With `--show` or without, the report is made from a review and a plan of all the shows that were read
-  from schedule.csv, with the whole of `--rehearsals`. That `--show` changes nothing else that goes into
-  them is only tested.
+  any one of them, or without anyone whom it adds to a call. That it finds the rehearsals and calls
+  that would help is only tested.
+- Forecasts rank as NOTES.md and this page say, by counts that match their shows and roles. Breaking
+  ties, and telling whether a call takes a spare just for a lost show, are only tested.
+- Nobody is in two of a plan's calls at once, or in one that starts on a day away, and a call has at
+  most one person for each of its show's roles. Nobody is added to a slot that has begun, and there are
+  no more new calls than `--rehearsals`. These are checked on every run.
+- A forecast only casts someone, or counts them as a spare, if all of these hold:
+  - They aren't away or in a call at that time.
+  - They were renewed within their role's limit: in fact, by one of the plan's rehearsals, by a call that
+    has ended, or by an earlier covered show that it cast them in.
+  - If they've missed a change, the plan rehearses them, or has them in a call that has ended.
+
+  The rest of a forecast is only tested: that it credits every rehearsal, call and performance that it
+  should, that they teach the right changes, that a rehearsal comes in time, and which shows are safe.
+- With `--show` or without, all the shows that were read from schedule.csv are judged and planned
+  together, with the whole of `--rehearsals`. That the sheets agree with each other is only tested.
+
+The memory:
+- What an update saves has every row that was remembered before, and without `--amend` only a planned
+  session is altered. That it has each new row too, and that memory.json reads back as it was saved, are
+  only tested.
+- Only `update` saves the memory, and only after the report has been written out. It's saved as it stood
+  before any plan was made, so a suggestion clears nobody.
 
 Only tested:
 - That a show which could be cast is found to be, and that no role is called fragile needlessly,
@@ -224,7 +236,7 @@ Only tested:
   where they overlap in a chain or across midnight, or a role isn't cast in the schedule. Some of
   those runs are in the middle of a show, and ask for no rehearsal in the past.
 - That a show which is still on from last night is cast along with those that it overlaps, and that
-  nobody is called out of a show that has begun.
+  nobody is added to a call during a covered show of theirs that has begun.
 - That each run prints just the new lapses, uncleared performances and missed changes that a plain
   calendar gives, over drawn seasons of 20 runs, with late entries, corrections, cleared-out files,
   runs that fail and runs for one show.
