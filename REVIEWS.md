@@ -115,3 +115,111 @@ Each of these was seen, and could hurt, though the ticket, README.md or NOTES.md
 10. **A slot from 23:30 to 01:00** calls someone who's away on the second day.
 11. **A remembered row can't be canceled once its performer has left.** Even with `--amend`, the run is
     refused until they're put back in performers.csv.
+
+## 2027-01-08, a second look, at 31a4bd2
+Two more bugs were seen in the built program. The code is the same as above, and the numbers go on from there.
+
+**Tried:**
+- Whether a plan is the best one, against a separate search of every choice: 8,000 drawn parks on one day,
+  8,700 over several, and 15,900 with slots. On one day, with slots or without, it found no better plan.
+  Over several days it flagged ten. The seven that I read turn on which of two competing shows goes on,
+  which that search only approximates, so I don't count them.
+- 11,600 larger parks, each with two values of `--rehearsals`. There was no panic, no swaps that put someone
+  in two covered shows at once, and no suggestion that "helps 0 shows".
+- 1,740 restaged shows of twenty roles, each built from two calls that make it safe. One took a third call.
+- Eight years of log rows, a million in all, which update in under two seconds. Over 36,000 characters in
+  names, the years 0 and 9999, huge numbers in options and `lapse_days`, and time zones. All were right.
+- Runs in the middle of a show, and long seasons of corrections, weren't tried.
+
+### Bug 4. On the last day tested, a swap can put someone in two shows at once
+    roles.csv       Cove,Mate,30 / Gala,Queen,30
+    performers.csv  Ana,Cove,Mate / Ben,Cove,Mate / Cy,Cove,Mate / Ana,Gala,Queen
+    away.csv        Cy,2027-01-08,
+    log.csv         1,2027-01-07,rehearsal,completed,Ana,Cove,Mate,
+                    2,2027-01-07,rehearsal,completed,Ben,Cove,Mate,
+                    3,2027-01-07,rehearsal,completed,Cy,Cove,Mate,
+                    4,2027-01-07,rehearsal,completed,Ana,Gala,Queen,
+    schedule.csv    2027-01-08,23:30,00:30,Cove,Mate,Cy / 2027-01-09,00:00,01:00,Gala,Queen,Ana
+
+Run `update park --today 2027-01-08 --days 1`.
+
+- **Right answer:** Ben goes on for Cy, and Cove is fragile, as the default `--days` says. Ana is Gala's only
+  Queen, and is planned for it from midnight. By rule 14, the plan never has anyone in two places at once.
+- **What it did:** "1 safe", and `2027-01-08 23:30 Ana as Mate in Cove instead of Cy, who is away`. It does
+  the same with the default `--days` if Cove is on the fourteenth day.
+
+### Bug 5. Small parks, and `--days 1`, can take a minute or more
+Bug 2 needed 700 shows. These runs test 3 to 252, and each is within a limit that README.md gives for finding the
+best plan or every cast. Run this in an empty folder:
+
+```python
+import os, random
+clock = lambda m: f"{m // 60}:{m % 60:02}"
+
+# A seat is (show, role, listed, cleared, planned, times).
+def write(park, seats, days):
+    roles, performers = ["show,role,lapse_days"], ["performer,show,role"]
+    changes, schedule = ["id,date,show,role,note"], ["date,start,end,show,role,performer"]
+    log = ["id,date,kind,status,performer,show,role,changes"]
+    for s, r, listed, cleared, planned, times in seats:
+        roles.append(f"S{s},R{r},30")
+        performers += [f"P{p},S{s},R{r}" for p in listed]
+        log += [f"{s}-{r}-{p},2027-01-07,rehearsal,completed,P{p},S{s},R{r}," for p in cleared]
+        schedule += [f"2027-01-{8 + d:02},{clock(a)},{clock(b)},S{s},R{r},P{planned}"
+                     for d in range(days) for a, b in times]
+    os.mkdir(park)
+    for name in ["roles", "performers", "changes", "log", "schedule"]:
+        open(f"{park}/{name}.csv", "w").write("\n".join(locals()[name]) + "\n")
+
+R, seats = random.Random(1), []
+for n in range(80):
+    s, who = n // 8, [n % 40] + R.sample([p for p in range(40) if p != n % 40], 2)
+    times = [(t + 12 * s, t + 12 * s + 40) for t in range(600, 1200, 120)]
+    seats.append((s, n % 8, who, who if s else who[::2], who[0], times))
+write("slots", seats, 14)
+open("slots/rehearsals.csv", "w").write("date,start,end,show,role,performer\n"
+    + "".join(f"2027-01-08,{h}:00,{h + 1}:00,S0,,\n" for h in [7, 8, 9]))
+
+ALL = "ABCDEFGHIJKLMN"
+shows = [(600, 650, "BCDFGHJKLN", "BCDH"), (620, 670, ALL, "FGJK"), (640, 710, ALL, "ILMN"),
+         (660, 690, "ADEHILM", "ADEH"), (680, 710, ALL, "FGJK"), (700, 770, "ABCEFGIJKMN", "ABCE")]
+write("chain", [(s, r, who + "A" * (s == 0), who, cast[r], [(a + t, b + t) for t in [0, 240, 480]])
+                for s, (a, b, who, cast) in enumerate(shows) for r in range(4)], 14)
+
+write("three", [(n // 4, n % 4, range(30), who, who[0], [(660 + n // 4 * 10, 690 + n // 4 * 10)])
+                for n, who in enumerate("378 785 631 743 704 2 219 598 396 70 205 54".split())], 1)
+```
+
+- **Right answer:** a report in seconds, as the tickets ask of 700 shows and 140 slots. Testing one day
+  shouldn't take 70 times as long as testing fourteen.
+- **What it did,** on four cores, with `--today 2027-01-08`:
+
+| Park | What's in it | Options | Time |
+|-|-|-|-|
+| slots | 50 shows a day, three slots and eight missing clearances | `--days 1` | 142 s and 158 s |
+| | | `--days 2`, or none | 2 s |
+| three | three shows in all, with 30 people listed for each of their twelve roles | | 74 s |
+| chain | 252 shows in chains of six, with 14 people and a sound planned cast that never varies | | 63 s |
+
+### More for the owner to decide
+Each of these was seen, and could hurt, though no ticket or rule forbids it.
+
+12. **A missing memory.json isn't noticed.** Clear out changes.csv, as README.md allows, and lose the memory.
+    The next update starts afresh without a word, and Cy, who missed C1, is cleared.
+13. **A file called Away.csv is ignored** where case counts in file names, and so is an away.csv that's a broken
+    link. The sick person's show is then called covered.
+14. **Going on uncleared isn't reported if the show was `stopped`,** even for someone who never rehearsed.
+15. **Two stray quotes can swallow a change.** With the note `"Ahoy is cut` for C1 and `Plank moves 6"` for C2,
+    C2's row is read as part of C1's note, and someone who never learned it is cleared.
+16. **One show can cancel three.** Ana is the only one left for a long Cove and for three short Galas during it.
+    Cove starts first, so it goes on. The report doesn't say that canceling it would save all three.
+17. **More time to rehearse can give a worse plan,** as it did in 9 of the 11,600 parks, all of several days. In
+    one, `--rehearsals 2` put a call during a show and lost it, though `--rehearsals 1` kept it.
+18. **A swap to keep an understudy cleared can make the regular lapse.** It takes the show that would have renewed
+    Cy, and its line doesn't say so. Later lines just say that he "isn't cleared", or send him to rehearse.
+19. **Roles that aren't cast yet can cause needless swaps.** Only Dee is planned, as Cook. She's moved to Mate and
+    called "needed elsewhere", though Ana could play Mate and Ben Captain, with no swap at all.
+20. **A booking just past `--days` is ignored,** so Ana is swapped into a show from 23:30 to 00:30 though she's
+    booked to rehearse at midnight.
+21. **Looking ahead with `--today` uses up news.** After an update for the 12th that's run on the 8th, a lapse on
+    the 11th isn't in the real report on the 15th.
