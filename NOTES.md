@@ -1,12 +1,7 @@
 # Notes
 
 ## Open questions about the spec
-- **Does `--show` use up the other shows' news?** Taken as no, by rules 7 and 13. Their new rows are
-  remembered, but a lapse or an uncleared performance only counts as reported once a report has listed
-  it. So it's still new in the next report for its own show, or for the whole park.
-- **For rule 7, is one show's report a "run" for the other shows?** Taken as no. So a lapse that begins
-  and is mended between two reports that take in its show, with no performance during it, isn't
-  listed, even if another show's report was printed meanwhile.
+None.
 
 ## Rules that must always hold
 1. Only a performance or a rehearsal that was completed renews my clearance.
@@ -50,6 +45,8 @@
 - A lapse is new in every report that takes in its show, on the day that it's first reported. After
   that `status` shows it. A lapse is new again if a correction or a late entry shows that the person
   was cleared when it was reported or since, or changes which session last cleared them.
+- One show's report isn't a run for the other shows, as far as rule 7 goes. So a lapse that begins and
+  is mended between two reports that take in its show, with no performance during it, isn't listed.
 - An uncleared performance is listed in the same way on the day that it's first reported, and on no
   later day, even if one correction excuses it and another takes that back. It's news again if
   `--amend` changes its date, performer or role.
