@@ -105,6 +105,11 @@ pub fn Company.find_role(self, show: Size, name: Str) -> Size? {
   @role_by_key.get((show, unicode.name_key(name)))
 }
 
+// Finds a role by its show's name and its own.
+pub fn Company.find_titled(self, show: Str, name: Str) -> Size? {
+  @find_role(try @find_show(show), name)
+}
+
 pub fn Company.find_performer(self, name: Str) -> Size? {
   @performer_by_key.get(unicode.name_key(name))
 }

@@ -33,6 +33,22 @@ pub fn read_changes(
   amended
 }
 
+// Whatever was completed in a role that's gone is still under each of that role's changes, by any
+// name.
+spec fn keeps_changes(company: Company, was: Memory, now: Memory) -> Bool {
+  every id, entry in now.entries {
+    if entry.status == :completed
+        and was.entries.get(id) is some(before)
+        and company.find_titled(before.show, before.role) is none {
+      every _, note in now.notes {
+        if not note.is_withdrawn and note.applies_to(before.show, before.role) {
+          note.applies_to(entry.show, entry.role)
+        }
+      }
+    }
+  }
+}
+
 // Returns the ids of the entries that it amended. The changes have to be read first.
 pub fn read_log(
   edit memory: Memory,
@@ -42,6 +58,9 @@ pub fn read_log(
   may_amend: Bool,
 ) -> List<Text> {
   claim keeps_rows(old memory, memory, may_amend)
+
+  // No renaming lets anyone off a change.
+  claim keeps_changes(company, old memory, memory)
 
   var seen = Set<Text>(), amended = List<Text>()
   columns = ["id", "date", "kind", "status", "performer", "show", "role", "changes"]

@@ -65,8 +65,7 @@ fn days_of(
 
 // A role that's gone from roles.csv has no limit left to go by.
 fn limit_of(company: Company, part: PartKey) -> LapseDays {
-  if company.find_show(part.show) is some(show)
-      and company.find_role(show, part.role) is some(role) {
+  if company.find_titled(part.show, part.role) is some(role) {
     company.roles[role].lapse_days
   } else {
     Int.max_value()
