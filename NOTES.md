@@ -1,7 +1,10 @@
 # Notes
 
 ## Open questions about the spec
-None.
+- **What if a renaming can't be told from something else?** By rule 18, a move out of a role is only
+  refused if roles.csv no longer has that role. So it isn't noticed if the old name is still there or
+  has gone to another role, or if the rows are entered again under new ids. Those look just like
+  correcting a wrong role, or cutting one and adding another.
 
 ## Rules that must always hold
 1. Only a performance or a rehearsal that was completed renews my clearance.
@@ -29,6 +32,7 @@ None.
 16. If I hold the calls and make the swaps, the shows fare at least as well as the last tally says.
 17. The sheets that I pin up agree with each other: `--show` never changes how a show is judged, or
     which rehearsals, calls and swaps are chosen.
+18. No renaming clears someone who missed a change.
 
 ## Other rules
 - Someone is still cleared on the last day of their role's limit.
@@ -60,6 +64,10 @@ None.
 - Names ignore case and extra spaces, but ids don't ignore case. A no-break space inside a name makes
   it another name. To rename someone, change their log rows too and use `--amend`, or they start with
   no history.
+- A `planned` row may be moved out of a role that's gone, whatever changes that role had. If it's
+  completed in the same move, it's refused as a correction would be.
+- A change can be withdrawn though its role or show is gone. A row that taught it may still name it
+  when it's moved out of that role.
 - Amending a change's note doesn't make anyone learn it again, so new staging needs a new id. If its
   date is moved past a rehearsal of `all`, that rehearsal no longer taught it.
 - Today's shows are left out once they've ended. A show whose end is earlier than its start runs past

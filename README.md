@@ -86,6 +86,9 @@ times like 14:30.
   changed without `--amend`.
 - **Deleting a row doesn't undo it.** Correct it under the same id, or set its status to `canceled`
   (for a change, `withdrawn` to `yes`), and run `update --amend`.
+- **To rename a role or a show,** rename it in every file, including its rows of log.csv and
+  changes.csv, and run `update --amend`. If that would leave a change behind under the old name, the run
+  is refused until you correct or withdraw it. Put its row back if you've cleared it out.
 - **If someone calls in sick,** add them to away.csv and run `update` to get the swaps.
 
 ## Rehearsal calls
@@ -216,6 +219,8 @@ The memory:
 - What an update saves has every row that was remembered before, and without `--amend` only a planned
   session is altered. That it has each new row too, and that memory.json reads back as it was saved, are
   only tested.
+- If a row is moved out of a role that roles.csv no longer has, and is completed, each change that
+  applies to the old role and isn't withdrawn applies to the new one too.
 - Only `update` saves the memory, and only after the report has been written out. It's saved as it stood
   before any plan was made, so a suggestion clears nobody.
 

@@ -26,25 +26,36 @@ pub fn read_changes(
       fail row.problem("a change's id can't be \"all\", or have a space or a comma in it")
     }
 
-    _ = if note.role is none { company.show_in(row) } else { company.role_in(row) }
+    // A change can be withdrawn as it was noted, though its role is gone.
+    is_withdrawal = note.is_withdrawn
+      and memory.notes.get(id) is some(before)
+      and (before.show, before.role) == (note.show, note.role)
+    if not is_withdrawal {
+      _ = if note.role is none { company.show_in(row) } else { company.role_in(row) }
+    }
+
     settle(memory.keep_note(id, note, may_amend), row, id, edit amended)
   })
 
   amended
 }
 
-// Whatever was completed in a role that's gone is still under each of that role's changes, by any
-// name.
+// An entry is under each change that it was under `before`, and that isn't withdrawn.
+spec fn is_under_same_changes(notes: Map<Text, Note>, before: Entry, entry: Entry) -> Bool {
+  every _, note in notes {
+    if not note.is_withdrawn and note.applies_to(before.show, before.role) {
+      note.applies_to(entry.show, entry.role)
+    }
+  }
+}
+
+// Whatever was completed in a role that's gone is still under that role's changes, by any name.
 spec fn keeps_changes(company: Company, was: Memory, now: Memory) -> Bool {
-  every id, entry in now.entries {
+  identical(now.notes, was.notes) and every id, entry in now.entries {
     if entry.status == :completed
         and was.entries.get(id) is some(before)
         and company.find_titled(before.show, before.role) is none {
-      every _, note in now.notes {
-        if not note.is_withdrawn and note.applies_to(before.show, before.role) {
-          note.applies_to(entry.show, entry.role)
-        }
-      }
+      is_under_same_changes(was.notes, before, entry)
     }
   }
 }
@@ -65,6 +76,11 @@ pub fn read_log(
   var seen = Set<Text>(), amended = List<Text>()
   columns = ["id", "date", "kind", "status", "performer", "show", "role", "changes"]
   sheet.each_row("log.csv", text, columns, row => {
+    invariant keeps_changes(company, old memory, memory)
+    invariant every id: Text {
+      seen.has(id) or memory.entries.get(id) == (old memory).entries.get(id)
+    }
+
     id = unique_id(row, edit seen)
     entry = parse_entry(row)
     if memory.entries.get(id) == entry { return }
@@ -73,17 +89,47 @@ pub fn read_log(
       fail row.problem("it can't be completed on {entry.date}, since today is {today}")
     }
 
-    for change in entry.changes {
-      note = memory.notes.get(change) else fail row.problem("there's no change called {change}")
-      if not note.applies_to(entry.show, entry.role) {
-        fail row.problem("change {change} isn't for this role")
-      }
-    }
-
+    check_changes(memory.notes, moved_from(memory, company, id, entry, may_amend), entry, row)
     settle(memory.keep_entry(id, entry, may_amend), row, id, edit amended)
   })
 
   amended
+}
+
+// The entry that a row would replace, if its role is gone, as it is after a renaming. One that was
+// only planned may move freely, so long as it still counts for nothing.
+fn moved_from(memory: Memory, company: Company, id: Str, entry: Entry, may_amend: Bool) -> Entry? {
+  before = try memory.entries.get(id)
+  counts = if before.status == :planned { entry.status == :completed } else { may_amend }
+  if counts and company.find_titled(before.show, before.role) is none { before } else { none }
+}
+
+// Refuses a row that would leave a change behind in the role that it's `moved` from, or that names
+// another role's.
+fn check_changes(notes: Map<Text, Note>, moved: Entry?, entry: Entry, row: Row) {
+  claim if succeeds and moved is some(before) { is_under_same_changes(notes, before, entry) }
+
+  if moved is some(before) {
+    for id, note in notes {
+      if not note.is_withdrawn
+          and note.applies_to(before.show, before.role)
+          and not note.applies_to(entry.show, entry.role) {
+        fail row.problem(
+          "this row is moved out of a role that's gone, and change {id} would be left behind. Correct or withdraw {id} in changes.csv, and run update with --amend"
+        )
+      }
+    }
+  }
+
+  for change in entry.changes {
+    note = notes.get(change) else fail row.problem("there's no change called {change}")
+
+    // A moved row may go on naming a change that was withdrawn under the role's old name.
+    was_taught = moved is some(before) and before.changes.has(change)
+    if not note.applies_to(entry.show, entry.role) and not (note.is_withdrawn and was_taught) {
+      fail row.problem("change {change} isn't for this role")
+    }
+  }
 }
 
 fn unique_id(row: Row, edit seen: Set<Text>) -> Text {

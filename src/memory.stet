@@ -71,6 +71,10 @@ pub fn Memory.keep_entry(edit self, id: Str, entry: Entry, may_amend: Bool) -> O
   }
 
   claim if result != :contradicts { @entries.get(id) == entry }
+  claim every other: Text {
+    if other != id or result == :contradicts { @entries.get(other) == (old @entries).get(other) }
+  }
+
   claim if may_amend or not (old @entries).has(id) { result != :contradicts }
 
   // Whatever is put in the place of something that happened is owned up to.
