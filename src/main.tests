@@ -2663,3 +2663,118 @@ test "a role with a missed change can be cut, and a row can leave a role that's 
     expect section(printed("update park --amend", "2027-01-08"), "Missed changes") == ["None"]
   })
 }
+
+// Ana is on in last night's Cove until 00:30, and could also play Queen.
+const on_in_cove: List<Text> = [
+  "Ana,Cove,Mate,2027-01-07", "Ben,Cove,Mate,2027-01-07", "Fay,Gala,Queen,2027-01-07",
+  "Ana,Gala,Queen,2027-01-07",
+]
+
+// Writes a park with no changes. The lists are as for `expect_calls`.
+fn write_park(parts: [Text], showings: [Text], away: Str = "") {
+  write_company(parts)
+  write_file("park/changes.csv", "id,date,show,role,note\n")
+  write_file("park/schedule.csv", "date,start,end,show,role,performer\n" + showings.join("\n"))
+  write_file("park/away.csv", "performer,from,to\n{away}")
+}
+
+test "someone who's on stage isn't taken off it to save another show" with scenarios {
+  scenarios.run(main, autostart: false, () => {
+    write_park(
+      on_in_cove,
+      ["2027-01-08,23:30,00:30,Cove,Mate,Ana", "2027-01-09,00:10,01:00,Gala,Queen,Fay"],
+      away: "Fay,2027-01-09,",
+    )
+
+    expect printed("update park", "2027-01-09") == """
+      Shows from 2027-01-09 to 2027-01-22, on today's clearances: 1 safe, 0 fragile, 1 not covered
+
+      New lapses
+        None
+
+      Missed changes
+        None
+
+      Shows that can't be cast
+        2027-01-09 00:10 Queen in Gala: Fay is away, Ana is needed as Mate in Cove
+
+      Fragile roles
+        None
+
+      Suggested rehearsals
+        None
+
+      Suggested swaps
+        None
+
+      If that's done, and the shows go on as cast
+        1 safe, 0 fragile, 1 not covered
+        2027-01-09 00:10 Gala is still not covered
+        Queen in Gala is still at risk in 1 show
+
+      """
+  })
+}
+
+test "a booking is dropped for someone who's on stage" with scenarios {
+  expect_calls(
+    copy on_in_cove + ["Hal,Parade,Drummer,2027-01-07"],
+    ["2027-01-08,23:30,00:30,Cove,Mate,Ana", "2027-01-09,00:05,00:20,Parade,Drummer,Hal"],
+    ["2027-01-09,00:10,01:00,Gala,Queen,Ana"],
+    """
+      Shows from 2027-01-09 to 2027-01-22, on today's clearances: 1 safe, 1 fragile, 0 not covered
+
+      New lapses
+        None
+
+      Missed changes
+        None
+
+      Fragile roles
+        Drummer in Parade depends on Hal for 1 show from 2027-01-09 00:05
+
+      Rehearsal calls
+        2027-01-09 00:10 to 01:00 Gala: helps 0 shows
+          Ana as Queen (drop this booking)
+
+      Suggested swaps
+        None
+
+      If that's done, and the shows go on as cast
+        1 safe, 1 fragile, 0 not covered
+        Drummer in Parade is still at risk in 1 show, and has no understudy
+
+      """,
+  )
+}
+
+test "someone who's on stage is swapped out of another show, as needed elsewhere" with scenarios {
+  scenarios.run(main, autostart: false, () => {
+    write_park(on_in_cove, [
+      "2027-01-08,23:30,00:30,Cove,Mate,Ana",
+      "2027-01-09,00:10,01:00,Gala,Queen,Ana",
+    ])
+
+    text = printed("update park", "2027-01-09")
+    expect section(text, "Fragile roles")
+      == ["Queen in Gala depends on Fay for 1 show from 2027-01-09 00:10"]
+    expect section(text, "Suggested swaps")
+      == ["2027-01-09 00:10 Fay as Queen in Gala instead of Ana, who is needed elsewhere"]
+  })
+}
+
+test "someone who's on stage isn't due to rehearse before they come off" with scenarios {
+  scenarios.run(main, autostart: false, () => {
+    write_park(
+      ["Ana,Cove,Mate,2027-01-07", "Fay,Gala,Queen,2027-01-07", "Ana,Gala,Queen,2026-01-07"],
+      [
+        "2027-01-08,23:30,00:30,Cove,Mate,Ana",
+        "2027-01-09,00:10,01:00,Gala,Queen,Fay",
+        "2027-01-09,00:50,01:40,Gala,Queen,Fay",
+      ],
+    )
+
+    expect section(printed("update park", "2027-01-09"), "Suggested rehearsals")
+      == ["By 2027-01-09 00:50, Ana as Queen in Gala: helps 1 show"]
+  })
+}
