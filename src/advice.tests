@@ -12,6 +12,7 @@ import ./schedule { Period }
 with Fs, Disk, FileInfo, FileControl = FakeDisk.new()
 
 const days = 7
+const outcome_heading = "If that's done, and the shows go on as cast"
 
 // A showing. Its times are hours since the start of day 0, and `cast` goes by role.
 data Slot { show: Int, start: Int, end: Int, cast: List<Int?> }
@@ -92,11 +93,11 @@ fn drawn_park(seed: Int, timetable: Timetable, has_blanks: Bool) -> Park {
 }
 
 // Adds rehearsal slots at any of the hours that shows are on, some of them with bookings.
-fn Park.with_rehearsals(self, seed: Int) -> Park {
+fn Park.with_rehearsals(self, seed: Int, within_days: Int = days) -> Park {
   var rng = random.new(seed), drawn = List<Slot>()
   for _ in 0..rng.below(8) {
     show = @parts[rng.below(@parts.size)].show
-    start = 24 * rng.below(days) + [0, 8, 9, 10, 11, 13, 15, 22, 23][rng.below(9)]
+    start = 24 * rng.below(within_days) + [0, 8, 9, 10, 11, 13, 15, 22, 23][rng.below(9)]
     var slot = Slot { show, start, end: start + rng.between(1, 2), cast: [] }
     if slot.end <= @now or drawn.any(it => it.show == show and it.start == start) { continue }
     for role in 0..Set.of(@parts.filter(it => it.show == show).map(it => it.role)).size {
@@ -110,6 +111,33 @@ fn Park.with_rehearsals(self, seed: Int) -> Park {
   }
 
   Park { ..self, rehearsals: drawn }
+}
+
+// The slots whose planned casts are on stage.
+fn Park.staged(self) -> List<Slot> {
+  var staged = List<Slot>()
+  for slot in @slots.filter(it => it.start < @now) {
+    var people = Set<Int>()
+    for role, planned in slot.cast {
+      if planned is some(person)
+          and @book.is_cleared(Who { person, show: slot.show, role }, slot.day())
+          and not @away.has((person, slot.day()))
+          and not staged.any(it => it.overlaps(slot) and it.cast.has(planned)) {
+        _ = people.add(person)
+      }
+    }
+
+    if people.size == slot.cast.size { staged.push(slot) }
+  }
+
+  staged
+}
+
+// Whether someone is on stage during a slot, other than in its own showing.
+fn Park.is_on_stage(self, person: Int, during: Slot, is_showing: Bool) -> Bool {
+  @staged().any(it => {
+    it.overlaps(during) and it.cast.has(some(person)) and not (is_showing and it == during)
+  })
 }
 
 fn rows_of(slots: [Slot]) -> Text {
@@ -188,6 +216,7 @@ fn Park.calls_in(self, text: Str, limit: Size) -> List<Called> {
       expect (mark == "booked, but away)") == is_away
       if mark is none { expect slot.start >= @now } else { bookings += 1 }
       if (mark else "booked)") == "booked)" {
+        expect not @is_on_stage(who.person, slot, is_showing: false)
         expect held.all(it => it.who.person != who.person or not it.slot.overlaps(slot))
         expect held.all(it => it.slot != slot or it.who.role != who.role)
         held.push(Called { slot, who, changes: ids_in(listing) })
@@ -230,24 +259,28 @@ fn Park.carry_out(self, text: Str, foreseen: [Cover], called: [Called]) -> List<
     in_calls = called.filter(it => it.slot.overlaps(slot)).map(it => it.who.person)
     for who in @parts {
       line = tick_off(edit to_do, "By {slot.when()}, {who.title()}") else continue
-      expect slot.start >= @now
+      expect slot.start >= @now and not @is_on_stage(who.person, slot, is_showing: true)
       changes = ids_in(line.cut_last(':').0)
       book.log.push(Logged { day: slot.day(), who, is_rehearsal: true, changes })
     }
+
+    is_staged = @staged().has(slot)
+    expect not is_staged or foreseen[number] != :uncovered
 
     var openings = List<Opening>()
     for role, planned in slot.cast {
       var opening = Opening { slot, named: planned, able: [] }
       for who in @parts.filter(it => it.show == slot.show and it.role == role) {
         if tick_off(edit to_do, "{slot.when()} {who.title()}") is some(line) {
-          expect slot.start >= @now or not line.contains("to keep")
+          expect not is_staged and (slot.start >= @now or not line.contains("to keep"))
           if line.ends_with("who is in rehearsal") { expect in_calls.any(it => planned == it) }
           opening.named = who.person
         }
 
         if book.is_cleared(who, slot.day())
             and not @away.has((who.person, slot.day()))
-            and not in_calls.has(who.person) {
+            and not in_calls.has(who.person)
+            and not @is_on_stage(who.person, slot, is_showing: true) {
           opening.able.push(who.person)
         }
       }
@@ -336,7 +369,7 @@ fn expect_to_come_true(park: Park, limit: Size, is_exact: Bool) {
     }
   }
 
-  outcome = section(text, "If that's done, and the shows go on as cast")
+  outcome = section(text, outcome_heading)
   expect outcome == expected + outcome.filter(line => line.contains("still at risk"))
 }
 
@@ -366,6 +399,46 @@ test "if the printed calls and swaps are carried out, the last tally comes true"
     limit,
     is_exact,
   )
+}
+
+// The park on one busy morning, at eleven, with nearly everyone cleared.
+fn Park.at_eleven(self, seed: Int) -> Park {
+  var rng = random.new(seed), park = Park { ..self, now: 11, slots: [] }
+  for show in Set.of(@parts.map(it => it.show)) {
+    like = @slots.filter(it => it.show == show)
+    for start in [rng.between(9, 11), rng.between(12, 13)] {
+      if rng.choice(like) is some(slot) {
+        park.slots.push(Slot { ..slot, start, end: max(start + 1, rng.between(12, 14)) })
+      }
+    }
+  }
+
+  park.slots.sort_by(it => it.start)
+  for who in @parts {
+    if rng.chance(0.7) {
+      park.book.log.push(Logged { day: 0, who, is_rehearsal: true })
+    }
+  }
+
+  park
+}
+
+test "in the middle of a show, nobody who's on stage is counted on for anything else" (
+  seed: Int,
+  has_blanks: Bool,
+  has_calls: Bool,
+  limit: Limit,
+) {
+  set_time_limit(120s)
+  var park = drawn_park(seed, :at_once, has_blanks).at_eleven(seed)
+  if has_calls { park = park.with_rehearsals(seed, within_days: 1) }
+  expect_to_come_true(park, limit, is_exact: false)
+
+  // With nothing to suggest, today's clearances give the tally that has just come true.
+  if not has_calls {
+    text = park.advised(0).0
+    expect text.lines()[0].ends_with(": {section(text, outcome_heading)[0]}")
+  }
 }
 
 test "a rehearsal for the day's second show is due before the first, if that counts on it" {
