@@ -5,6 +5,9 @@
   refused if roles.csv no longer has that role. So it isn't noticed if the old name is still there or
   has gone to another role, or if the rows are entered again under new ids. Those look just like
   correcting a wrong role, or cutting one and adding another.
+- **Is last night's show still on stage once someone has been renewed in it today?** Taken as no, as
+  before: that's how a run with `--today` can tell that it's over. So a rehearsal that's logged for today
+  while it's still on frees its cast too soon.
 
 ## Rules that must always hold
 1. Only a performance or a rehearsal that was completed renews my clearance.
@@ -33,6 +36,7 @@
 17. The sheets that I pin up agree with each other: `--show` never changes how a show is judged, or
     which rehearsals, calls and swaps are chosen.
 18. No renaming clears someone who missed a change.
+19. Nobody who's on stage is counted on for anything else. That comes before rules 9 and 11.
 
 ## Other rules
 - Someone is still cleared on the last day of their role's limit.
@@ -78,7 +82,12 @@
 - Only those whom performers.csv lists for a role are suggested for it. Without rehearsals.csv, a
   suggested rehearsal is for one person in one role, and is taken to be held on its deadline's day.
 - A suggested rehearsal is due before the first show that counts on it. A show that has begun counts
-  on none, and nobody is put on in it just to keep them cleared. Its other swaps are still listed.
+  on none, and nobody is put on in it just to keep them cleared. If it isn't on stage, its other swaps
+  are still listed.
+- A show that yields the stage to an earlier one with the same person doesn't keep a third off it.
+- Someone who's on stage, and is planned in another show meanwhile, is swapped out of that one as
+  "needed elsewhere". A rehearsal for them is never due before a show that they're kept out of.
+- A booking that's dropped because that person is on stage counts against no plan.
 - Where shows overlap across midnight, the suggestions don't count on one before midnight to keep
   someone cleared for one after it. That errs toward a warning.
 - Plans are ranked by fewest shows not covered, then most safe shows, then fewest open roles and

@@ -90,6 +90,7 @@ times like 14:30.
   changes.csv, and run `update --amend`. If that would leave a change behind under the old name, the run
   is refused until you correct or withdraw it. Put its row back if you've cleared it out.
 - **If someone calls in sick,** add them to away.csv and run `update` to get the swaps.
+- **Put each swap that you make in schedule.csv.** That's how a later run knows who is on stage.
 
 ## Rehearsal calls
 With rehearsals.csv, even if it has only its header, `update` rehearses people only in its slots, and
@@ -125,6 +126,17 @@ Beyond that limit, every plan is still tried if there are few enough. Otherwise 
 call at a time and then reworked, which may miss a better one. It finds the two calls that make a
 restaged show of twenty roles safe, though it may miss them, or take a third, if only a few more people
 than roles are listed and each is listed for several.
+
+## Shows that have begun
+A show that has begun is *on stage* if the schedule gives each of its roles a different person who's
+cleared and not away. It's covered by that cast, and is safe or fragile by its spares, like any other.
+
+**Until it ends, none of them is swapped in, called, cast or counted as a spare in anything that overlaps
+it,** even if that loses another show. Such a booking is marked `(drop this booking)`. What this page
+promises of casts and plans is among those that keep to that.
+
+If two such shows name the same person, only the earlier start is on stage, or else the first in
+roles.csv. Any other show that has begun is cast like one that hasn't.
 
 ## Shows that overlap
 Nobody can be in two shows at once, so shows that overlap are cast together.
@@ -190,7 +202,10 @@ Shows, on today's clearances:
 - A covered show has a cast in which everyone is cleared for their role, isn't away, and has no other
   role at that time, in that show or another that's covered. A safe show has such a cast with any one
   person absent. For a cast that the search of a chain proposes, that's checked on every run. The cast
-  may not be the planned one, even in a show that has begun.
+  may not be the planned one, unless the show is on stage.
+- Nobody who's on stage is cast, or counted as a spare, in another show that overlaps theirs, today or in a
+  forecast. That their own show keeps its cast, and that they're in no call meanwhile, is checked on every
+  run. Telling which shows are on stage is only tested.
 - While the covered shows are judged safe or fragile, nobody is cast in a lost one.
 - A show that gets its whole cast when the competing shows are first cast together is covered. Which
   shows get to compete is only tested.

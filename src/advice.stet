@@ -2,7 +2,7 @@
 import parallel
 import ./calls
 import ./forecast { Attendance, Baseline, Forecast, Outlook, Place, Swap }
-import ./schedule
+import ./schedule { Seat }
 import ./scope { Scope }
 
 // One line for each rehearsal, the most pressing first.
@@ -83,13 +83,21 @@ fn swap_line(outlook: Outlook, best: Forecast, place: Place) -> Text {
     ", who is away"
   } else if best.called_away.has((place, planned)) {
     ", who is in rehearsal"
-  } else if not found.choices[place.seat].has(planned) {
+  } else if not found.choices[place.seat].has(planned)
+      and not is_only_barred(outlook, seat, planned) {
     ", who isn't cleared"
   } else {
     ", who is needed elsewhere"
   }
 
   "{move} instead of {company.performers[planned].name}{reason}"
+}
+
+// Whether they're cleared for a seat, but on stage in another. No plan can clear them before that.
+fn is_only_barred(outlook: Outlook, seat: Seat, performer: Size) -> Bool {
+  seat.barred.has(performer)
+    and outlook.company.find_part(performer, seat.role) is some(part)
+    and outlook.clearances[part].is_cleared(seat.day)
 }
 
 // One line for each showing that would still be lost, by its start and then as in roles.csv.

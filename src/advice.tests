@@ -172,8 +172,8 @@ fn Park.advised(self, limit: Size, show: Str? = none) -> (Text, List<Cover>) {
     minutes_gone: 60 * @now,
   }
 
-  blocks = folder.read_schedule("park", books.company, period)
-  rehearsals = folder.read_slots("park", books.company, period)
+  blocks = folder.read_schedule("park", books, period)
+  rehearsals = folder.read_slots("park", books.company, period, blocks)
   outlook = Outlook {
     company: books.company,
     clearances: books.clearances,

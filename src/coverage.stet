@@ -20,6 +20,7 @@ pub data Assessment {
 spec fn may_take(company: Company, clearances: [Clearance], seat: Seat, performer: Size) -> Bool {
   seat.role < company.roles.size
     and performer < company.performers.size
+    and not seat.barred.has(performer)
     and (every absence in company.performers[performer].away {
       seat.day < absence.first or absence.last < seat.day
     })
@@ -38,6 +39,7 @@ pub fn choices_for(company: Company, clearances: [Clearance], seat: Seat) -> Lis
   for part in company.roles[seat.role].parts {
     performer = company.parts[part].performer
     if clearances[part].is_cleared(seat.day)
+        and not seat.barred.has(performer)
         and not company.performers[performer].is_away(seat.day) {
       choices.push(performer)
     }
@@ -93,6 +95,8 @@ pub fn judge(block: Block, take choices: List<List<Size>>, swaps: [(Size, Size)]
     }
   }
 
+  claim every at, seat in block.seats { not seat.is_on_stage or result.cast[at] == seat.planned }
+
   claim if casting.cast_seats(block.layout, result.choices, block.wishes()) returns all {
     if lineup.first_cast(block, result.choices, all) returns first {
       lineup.loses_none(block, first, result.cast)
@@ -101,6 +105,15 @@ pub fn judge(block: Block, take choices: List<List<Size>>, swaps: [(Size, Size)]
 
   together = casting.cast_seats(block.layout, choices, block.wishes())
   cast = lineup.choose(block, choices, lineup.first_cast(block, choices, together), swaps)
+
+  // Those who are on stage are seated first, and no other showing can use them, so nothing moves
+  // them.
+  for at, seat in block.seats {
+    if seat.is_on_stage and cast[at] != seat.planned {
+      panic("a showing that's on stage keeps its cast")
+    }
+  }
+
   is_fragile = casting.fragile_seats(block.layout, choices, cast)
   covers = block.showings.map(showing => cover_of(showing, cast, is_fragile))
   Assessment {
@@ -194,8 +207,8 @@ pub fn count(assessments: [Assessment], cover: Cover) -> Int {
   assessments.sum(found => found.covers.count(it => it == cover))
 }
 
-// Every seat of the showing has someone who is cleared and not away, and who has no other seat at
-// that time, whether in this showing or another.
+// Every seat of the showing has someone who is cleared, not away and not barred, and who has no
+// other seat at that time, whether in this showing or another.
 spec fn goes_on(
   company: Company,
   clearances: [Clearance],

@@ -60,15 +60,15 @@ pub fn read(folder: Path, today: time.Date, may_amend: Bool = false, show: Str? 
   }
 }
 
-pub fn read_schedule(folder: Path, troupe: Company, period: Period) -> List<Block> {
-  schedule.read(troupe, io.read_text("{folder}/schedule.csv"), period)
+pub fn read_schedule(folder: Path, books: Books, period: Period) -> List<Block> {
+  schedule.read(books.company, books.clearances, io.read_text("{folder}/schedule.csv"), period)
 }
 
 // It's none if there's no rehearsals.csv.
-pub fn read_slots(folder: Path, troupe: Company, period: Period) -> List<Slot>? {
+pub fn read_slots(folder: Path, troupe: Company, period: Period, blocks: [Block]) -> List<Slot>? {
   text = try read_if_there("{folder}/rehearsals.csv")
   uncounted = schedule.read_uncounted(troupe, io.read_text("{folder}/schedule.csv"), period)
-  slots.read(troupe, text, period, uncounted)
+  slots.read(troupe, text, period, blocks, uncounted)
 }
 
 // The caller has to hold the folder's lock from before it read the books.

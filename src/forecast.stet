@@ -105,7 +105,7 @@ pub fn Forecast.losses(self) -> List<Bool> {
   @assessments.flat_map(found => found.covers.map(it => it == :uncovered))
 }
 
-pub fn Outlook.seat(self, place: Place) -> Seat { @blocks[place.block].seats[place.seat] }
+pub fn Outlook.seat(self, place: Place) -> read Seat { @blocks[place.block].seats[place.seat] }
 
 pub fn Outlook.performer(self, attendance: Attendance) -> Size {
   @company.parts[attendance.part].performer
@@ -163,12 +163,13 @@ pub fn Outlook.attendances(self, plan: Plan) -> List<Attendance> {
 }
 
 // A forecast counts on a rehearsal for all of that day's seats in its block that haven't begun, so
-// it's due before the role's first.
+// it's due before the role's first that they aren't barred from.
 pub fn Outlook.deadline(self, rehearsal: Rehearsal) -> Span {
   claim every seat in @blocks[rehearsal.before.block].seats {
     if seat.role == @seat(rehearsal.before).role
         and seat.day == @seat(rehearsal.before).day
-        and not seat.has_begun {
+        and not seat.has_begun
+        and not seat.barred.has(@company.parts[rehearsal.part].performer) {
       result.start <= seat.span.start
     }
   }
@@ -176,7 +177,7 @@ pub fn Outlook.deadline(self, rehearsal: Rehearsal) -> Span {
   wanted = @seat(rehearsal.before)
   var first = wanted.span
   for seat in @blocks[rehearsal.before.block].seats {
-    if seat.has_begun { continue }
+    if seat.has_begun or seat.barred.has(@company.parts[rehearsal.part].performer) { continue }
     if seat.role == wanted.role and seat.day == wanted.day and seat.span.start < first.start {
       first = seat.span
     }
@@ -307,7 +308,9 @@ spec fn Outlook.is_available(
   seat: Seat,
   performer: Size,
 ) -> Bool {
-  @would_be_cleared(plan, played, seat, performer) and not @is_in_call(plan, performer, seat.span)
+  @would_be_cleared(plan, played, seat, performer)
+    and not @is_in_call(plan, performer, seat.span)
+    and not seat.barred.has(performer)
 }
 
 // The cast is sound, and fills each covered showing.
@@ -320,7 +323,8 @@ spec fn is_playable(block: Block, found: Assessment) -> Bool {
     }
 }
 
-// The next block's cast and spares are all people who would be cleared by then, and are in no call.
+// The next block's cast and spares are all people who would be cleared by then, and are in no call
+// and on no other stage.
 spec fn Outlook.is_attainable(self, plan: Plan, played: [Assessment], found: Assessment) -> Bool {
   @blocks.get(played.size) is some(block)
     and is_playable(block, found)

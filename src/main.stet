@@ -86,8 +86,8 @@ fn update(place: Path, now: Now, options: Update) {
     renewed_shows: readiness.shows_renewed(books.company, books.clearances, now.date.day_number()),
   }
 
-  blocks = folder.read_schedule(place, books.company, period)
-  slots = folder.read_slots(place, books.company, period)
+  blocks = folder.read_schedule(place, books, period)
+  slots = folder.read_slots(place, books.company, period, blocks)
   review = coverage.review(books.company, books.clearances, blocks)
   outlook = Outlook {
     company: books.company,

@@ -92,6 +92,7 @@ fn could_call_a_cast(
       best.assessments[block].choices[place.seat].has(performer)
         or best.called_away.has((place, performer))
         or (not person.is_away(showing.day)
+          and not outlook.seat(place).barred.has(performer)
           and slots.any(
             it => not it.has_begun
               and not person.is_away(it.day)

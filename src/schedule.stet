@@ -1,18 +1,27 @@
 // The upcoming showings, and who is planned for them.
 import time
 import ./casting { Seats, Span }
-import ./clearance { Day }
+import ./clearance { Clearance, Day }
 import ./company { Company }
 import ./sheet { Row }
+import ./stage
 
 const minutes_per_day = 24 * 60
 
 // One role in one showing.
-pub data Seat { role: Size, day: Day, span: Span, planned: Size?, has_begun: Bool }
+pub data Seat {
+  role: Size,
+  day: Day,
+  span: Span,
+  planned: Size?,
+  has_begun: Bool,
+  is_on_stage: Bool,        // Whoever is planned is playing it.
+  barred: List<Size> = [],  // those who are on stage in another showing meanwhile
+}
 
 // Whether someone could be got ready for a seat, if they aren't cleared for it.
 pub fn Seat.allows_rehearsal(self, company: Company, performer: Size) -> Bool {
-  not @has_begun and not company.performers[performer].is_away(@day)
+  not @has_begun and not @barred.has(performer) and not company.performers[performer].is_away(@day)
 }
 
 // One performance of a show. Its seats are `first_seat..end_seat` of its block.
@@ -31,6 +40,20 @@ pub type Block {
     showing.end_seat <= @seats.size
       and every earlier in 0..at { @showings[earlier].end_seat <= showing.first_seat }
   }
+  claim bars_the_stage(@showings, @seats)
+
+// Whoever is on stage in a showing is barred from every seat of another that overlaps it.
+spec fn bars_the_stage(showings: [Showing], seats: [Seat]) -> Bool {
+  every showing in showings {
+    every own, held in seats {
+      if showing.has_seat(own) and held.is_on_stage and held.planned is some(performer) {
+        every at, seat in seats {
+          showing.has_seat(at) or not seat.span.overlaps(held.span) or seat.barred.has(performer)
+        }
+      }
+    }
+  }
+}
 
 // A showing or a slot, as its rows give it. `planned` goes from a role to its performer.
 pub data Draft {
@@ -38,6 +61,7 @@ pub data Draft {
   day: Day,
   span: Span,
   has_begun: Bool,
+  is_on_stage: Bool = false,
   planned: Map<Size, Size> = Map(),
 }
 
@@ -75,12 +99,14 @@ pub spec fn are_apart(blocks: [Block]) -> Bool {
 }
 
 // Reads the period's showings, and the night before's if they're still on with one of those.
-pub fn read(company: Company, text: Str, period: Period) -> List<Block> {
+pub fn read(company: Company, clearances: [Clearance], text: Str, period: Period) -> List<Block> {
   claim if succeeds { are_fully_seated(company, result) and are_apart(result) }
 
   drafts = read_drafts(company, "schedule.csv", text, period, (_, _, _) => {})
   wanted = drafts.filter(draft => draft.day >= period.first or meets_today(drafts, period))
-  into_blocks(company, wanted.sorted_by(draft => (draft.span.start, draft.show)))
+  var in_order = wanted.sorted_by(draft => (draft.span.start, draft.show))
+  stage.mark(company, clearances, edit in_order)
+  into_blocks(company, in_order)
 }
 
 // The night before's showings that are still on, but that `read` leaves out.
@@ -175,7 +201,14 @@ pub fn without(company: Company, blocks: [Block], dropped: Set<(Size, Size)>) ->
     for number, it in block.showings {
       if dropped.has((index, number)) { continue }
       seats = block.seats[it.first_seat..it.end_seat]
-      var draft = Draft { show: it.show, day: it.day, span: it.span, has_begun: seats[0].has_begun }
+      var draft = Draft {
+        show: it.show,
+        day: it.day,
+        span: it.span,
+        has_begun: seats[0].has_begun,
+        is_on_stage: seats[0].is_on_stage,
+      }
+
       for seat in seats {
         if seat.planned is some(performer) { draft.planned[seat.role] = performer }
       }
@@ -231,6 +264,7 @@ fn block_of(company: Company, drafts: [Draft]) -> Block {
         span: draft.span,
         planned: draft.planned.get(role),
         has_begun: draft.has_begun,
+        is_on_stage: draft.is_on_stage,
       })
     }
 
@@ -244,7 +278,20 @@ fn block_of(company: Company, drafts: [Draft]) -> Block {
   }
 
   layout = Seats.new(seats.map(seat => seat.span))
-  Block { showings, seats, layout }
+  with_bars =
+    List.filled_by(seats.size, at => Seat { ..seats[at], barred: barred_from(showings, seats, at) })
+  Block { showings, seats: with_bars, layout }
+}
+
+fn barred_from(showings: [Showing], seats: [Seat], at: Size) -> List<Size> {
+  showings
+    .filter(it => not it.has_seat(at) and it.span.overlaps(seats[at].span))
+    .flat_map(it => seats[it.first_seat..it.end_seat].filter_map(seat => seat.player()))
+}
+
+// Who is on stage in it.
+pub fn Seat.player(self) -> Size? {
+  if @is_on_stage { @planned } else { none }
 }
 
 // The planned cast, as (seat, performer).
@@ -269,6 +316,7 @@ pub fn Block.repeats(self, other: Block) -> Bool {
   for at, seat in @seats {
     was = other.seats[at]
     if seat.planned != was.planned
+        or seat.is_on_stage != was.is_on_stage
         or seat.span.start != was.span.start + delay
         or seat.span.end != was.span.end + delay {
       return false

@@ -5,7 +5,8 @@ fn blocks_of(rows: Str, minutes_gone: Int = 0) -> List<Block> {
   )
 
   first = time.Date { year: 2027, month: 1, day: 7 }.day_number()
-  read(troupe, "date,start,end,show,role,performer\n{rows}", Period {
+  clearances = troupe.parts.map(_ => clearance.replay(30, [], []))
+  read(troupe, clearances, "date,start,end,show,role,performer\n{rows}", Period {
     first,
     last: first + 1,
     minutes_gone,

@@ -2,7 +2,7 @@
 import ./casting { Span }
 import ./clearance { Day }
 import ./company { Company }
-import ./schedule { Draft, Period }
+import ./schedule { Block, Draft, Period }
 
 pub data Slot {
   show: Size,
@@ -15,7 +15,28 @@ pub data Slot {
 
 // Reads the period's slots that haven't ended, by their starts and then as in roles.csv.
 // `uncounted` has the showings that are on, but that no forecast will see.
-pub fn read(company: Company, text: Str, period: Period, uncounted: [Draft] = []) -> List<Slot> {
+pub fn read(
+  company: Company,
+  text: Str,
+  period: Period,
+  blocks: [Block] = [],
+  uncounted: [Draft] = [],
+) -> List<Slot> {
+  // No slot can have anyone who's on stage meanwhile.
+  claim if succeeds {
+    every slot in result {
+      every block in blocks {
+        every seat in block.seats {
+          if seat.is_on_stage
+              and seat.planned is some(performer)
+              and seat.span.overlaps(slot.span) {
+            slot.on_stage.has(performer)
+          }
+        }
+      }
+    }
+  }
+
   // Last night's slot is on until it ends, whoever has been renewed since.
   by_the_clock = Period { ..period, renewed_shows: [] }
   var booked_times = Map<Size, List<Span>>()
@@ -44,8 +65,17 @@ pub fn read(company: Company, text: Str, period: Period, uncounted: [Draft] = []
     booked: draft.planned.map((role, performer) => {
       company.find_part(performer, role) else panic("a row only names a role's own performers")
     }),
-    on_stage: uncounted
-      .filter(it => it.span.overlaps(draft.span))
-      .flat_map(it => it.planned.values()),
+    on_stage: on_stage(blocks, uncounted, draft.span),
   })
+}
+
+fn on_stage(blocks: [Block], uncounted: [Draft], span: Span) -> List<Size> {
+  var people = uncounted.filter(it => it.span.overlaps(span)).flat_map(it => it.planned.values())
+  for block in blocks {
+    for seat in block.seats {
+      if seat.player() is some(performer) and seat.span.overlaps(span) { people.push(performer) }
+    }
+  }
+
+  people
 }

@@ -34,7 +34,7 @@ pub fn world(parts: [Text], showings: [Text], away: Str = "", hour: Int = 0) -> 
     "performer,from,to\n{away}",
   )
 
-  blocks = schedule.read(troupe, timetable(showings), period(hour))
+  blocks = schedule.read(troupe, clearances, timetable(showings), period(hour))
   World { company: troupe, clearances, blocks }
 }
 
@@ -42,7 +42,7 @@ pub fn world(parts: [Text], showings: [Text], away: Str = "", hour: Int = 0) -> 
 pub fn World.with_slots(self, lines: [Text], hour: Int = 0) -> World {
   World {
     ..self,
-    slots: slots.read(@company, timetable(lines), period(hour)),
+    slots: slots.read(@company, timetable(lines), period(hour), @blocks),
     keeps_to_slots: true,
   }
 }
