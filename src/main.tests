@@ -1705,10 +1705,14 @@ test "a reported performance is news again if it was someone else's, or on anoth
   })
 }
 
+fn write_slots(rows: Str) {
+  write_file("park/rehearsals.csv", "date,start,end,show,role,performer\n{rows}")
+}
+
 // The example with rehearsals.csv.
 fn with_slots(rows: Str, scene: fn()) {
   with_park(() => {
-    write_file("park/rehearsals.csv", "date,start,end,show,role,performer\n{rows}")
+    write_slots(rows)
     scene()
   })
 }
@@ -2776,5 +2780,44 @@ test "someone who's on stage isn't due to rehearse before they come off" with sc
 
     expect section(printed("update park", "2027-01-09"), "Suggested rehearsals")
       == ["By 2027-01-09 00:50, Ana as Queen in Gala: helps 1 show"]
+  })
+}
+
+test "a sheet says so if the plan cancels its show" with scenarios {
+  scenarios.run(main, autostart: false, () => {
+    write_park(
+      ["Ana,Cove,Mate,2026-01-07", "Ana,Gala,Queen,2027-01-07"],
+      [
+        "2027-01-09,11:00,12:00,Gala,Queen,Ana",
+        "2027-01-10,11:00,12:00,Cove,Mate,Ana",
+        "2027-01-11,11:00,12:00,Cove,Mate,Ana",
+      ],
+    )
+    write_slots("2027-01-09,11:00,12:00,Cove,,")
+
+    expect printed("update park --show Gala", "2027-01-08") == """
+      Gala from 2027-01-08 to 2027-01-21, on today's clearances: 0 safe, 1 fragile, 0 not covered
+
+      New lapses
+        None
+
+      Missed changes
+        None
+
+      Fragile roles
+        Queen in Gala depends on Ana for 1 show from 2027-01-09 11:00
+
+      Rehearsal calls
+        None
+
+      Suggested swaps
+        None
+
+      If that's done, and the shows go on as cast
+        2027-01-09 11:00 Gala is still not covered, and has no slot in time
+
+      """
+
+    expect not printed("update park --show Cove", "2027-01-08").contains(outcome)
   })
 }
