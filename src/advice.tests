@@ -482,10 +482,11 @@ fn cut_down(text: Str, show: Str) -> Text {
     "Went on uncleared",
     "Planned, but not cleared for that day",
     "Shows that can't be cast",
+    outcome_heading,
   ]
   sections = text.split_text("\n\n").list()
   var sheet = ""
-  for whole in sections[1..sections.size - 1] {
+  for whole in sections[1..] {
     lines = whole.lines()
     var kept = "", is_own = false
     for line in lines[1..] {
@@ -494,6 +495,7 @@ fn cut_down(text: Str, show: Str) -> Text {
         is_own = (line.words().first_where(it => it.starts_with("S")) else "").starts_with(show)
       }
 
+      if lines[0] == outcome_heading and not line.contains("is still not covered") { continue }
       if is_own { kept.add("{line}\n") }
     }
 
@@ -527,6 +529,11 @@ test "each show's report is the whole park's, cut down, and their counts add up"
     (first_line, rest) = sheet.cut('\n')
     expect first_line.starts_with("S{show} from 2027-01-07 to 2027-01-13, on today's clearances: ")
     expect rest == cut_down(whole, "S{show}") and covers == foreseen
+    for number, slot in park.slots {
+      is_named = sheet.contains("{slot.when()} S{slot.show} is still not covered")
+      expect is_named == (slot.show == show and foreseen[number] == :uncovered)
+    }
+
     expect counts_in(first_line).sum() == park.slots.count(it => it.show == show)
     for at, count in counts_in(first_line) { totals[at] += count }
   }
