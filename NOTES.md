@@ -37,6 +37,7 @@
     which rehearsals, calls and swaps are chosen.
 18. No renaming clears someone who missed a change.
 19. Nobody who's on stage is counted on for anything else. That comes before rules 9 and 11.
+20. A show that the plan leaves not covered is named on its own sheet.
 
 ## Other rules
 - Someone is still cleared on the last day of their role's limit.

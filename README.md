@@ -57,7 +57,8 @@ option or a file that can't be read or written. A run that's refused saves nothi
 
 - The name is one in roles.csv, ignoring case and extra spaces. Any other is a wrong option.
 - The first line counts only that show. Each section keeps the lines for its roles, and its calls with
-  their people. "Corrections" stays whole, and the report ends after "Suggested swaps".
+  their people. "Corrections" stays whole.
+- The last section has only that show's "is still not covered" lines, and is left out if there are none.
 - The plan is still the whole park's, so `--rehearsals` and "helps" count across all shows. For sheets
   that agree, print them from the same files, with the same `--today`, `--days` and `--rehearsals`.
 - It's still an update, which checks every file and remembers every show's new rows.
@@ -260,8 +261,8 @@ Only tested:
 - That each run prints just the new lapses, uncleared performances and missed changes that a plain
   calendar gives, over drawn seasons of 20 runs, with late entries, corrections, cleared-out files,
   runs that fail and runs for one show.
-- That each show's report is the whole park's cut down, and that their counts add up, in small drawn
-  parks with slots and without.
+- That each show's report is the whole park's cut down, that their counts add up, and that each lost show
+  is named on its own sheet, in small drawn parks with slots and without.
 - That a show which can't be saved doesn't cost its neighbor a rehearsal or a swap, in parks of two
   shows.
 - Reading the files, choosing the swaps, and all of the report's wording and counts.

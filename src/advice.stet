@@ -101,11 +101,14 @@ fn is_only_barred(outlook: Outlook, seat: Seat, performer: Size) -> Bool {
 }
 
 // One line for each showing that would still be lost, by its start and then as in roles.csv.
-pub fn lost_showings(outlook: Outlook, best: Forecast) -> List<Text> {
+pub fn lost_showings(outlook: Outlook, best: Forecast, scope: Scope = :whole_park) -> List<Text> {
   var lines = List<Text>()
   for index, block in outlook.blocks {
     for number, showing in block.showings {
-      if best.assessments[index].covers[number] != :uncovered { continue }
+      if best.assessments[index].covers[number] != :uncovered or not scope.has_show(showing.show) {
+        continue
+      }
+
       name = outlook.company.shows[showing.show].name
       has_slot =
         outlook.slots.any(it => it.show == showing.show and it.span.end <= showing.span.start)

@@ -38,7 +38,7 @@ pub fn update(books: Books, outlook: Outlook, review: [Assessment], best: Foreca
     + section("Fragile roles", or_none(fragile_roles(books, blocks, review)))
     + rehearsals(outlook, best, books.scope)
     + section("Suggested swaps", or_none(advice.swaps(outlook, best, books.scope)))
-    + if books.scope == :whole_park { outcome(outlook, best) } else { "" }
+    + section("If that's done, and the shows go on as cast", outcome(outlook, best, books.scope))
 }
 
 fn subject(books: Books) -> Text {
@@ -48,13 +48,10 @@ fn subject(books: Books) -> Text {
   }
 }
 
-fn outcome(outlook: Outlook, best: Forecast) -> Text {
-  section(
-    "If that's done, and the shows go on as cast",
-    [tally(:whole_park, outlook.blocks, best.assessments)]
-      + advice.lost_showings(outlook, best)
-      + advice.remaining_risks(outlook, best),
-  )
+fn outcome(outlook: Outlook, best: Forecast, scope: Scope) -> List<Text> {
+  lost = advice.lost_showings(outlook, best, scope)
+  if scope != :whole_park { return lost }
+  [tally(scope, outlook.blocks, best.assessments)] + lost + advice.remaining_risks(outlook, best)
 }
 
 fn rehearsals(outlook: Outlook, best: Forecast, scope: Scope) -> Text {
