@@ -2821,3 +2821,102 @@ test "a sheet says so if the plan cancels its show" with scenarios {
     expect not printed("update park --show Cove", "2027-01-08").contains(outcome)
   })
 }
+
+// Cy is away for a Cove that runs past the end of 2027-01-08. Ana and Ben could both stand in, and
+// Ana is Gala's only Queen.
+fn with_late_cove(later_showings: [Text], scene: fn()) {
+  scenarios.run(main, autostart: false, () => {
+    parts: List<Text> = ["Ana,Cove,Mate", "Ben,Cove,Mate", "Cy,Cove,Mate", "Ana,Gala,Queen"]
+    write_park(
+      parts.map(part => "{part},2027-01-07"),
+      copy later_showings + ["2027-01-08,23:30,00:30,Cove,Mate,Cy"],
+      away: "Cy,2027-01-08,",
+    )
+
+    scene()
+  })
+}
+
+test "a show after the last day is tested if it overlaps one that is" with scenarios {
+  later: List<Text> = [
+    "2027-01-09,00:00,01:00,Gala,Queen,Ana", "2027-01-09,01:00,02:00,Cove,Mate,Cy",
+  ]
+  with_late_cove(later, () => {
+    expect printed("update park --days 1", "2027-01-08") == """
+      Shows from 2027-01-08 to 2027-01-08, on today's clearances: 0 safe, 2 fragile, 0 not covered
+
+      New lapses
+        None
+
+      Missed changes
+        None
+
+      Fragile roles
+        Mate in Cove depends on Ben for 1 show from 2027-01-08 23:30
+        Queen in Gala depends on Ana for 1 show from 2027-01-09 00:00
+
+      Suggested rehearsals
+        None
+
+      Suggested swaps
+        2027-01-08 23:30 Ben as Mate in Cove instead of Cy, who is away
+
+      If that's done, and the shows go on as cast
+        0 safe, 2 fragile, 0 not covered
+        Mate in Cove is still at risk in 1 show
+        Queen in Gala is still at risk in 1 show, and has no understudy
+
+      """
+  })
+}
+
+test "so is a slot after the last day" with scenarios {
+  with_late_cove([], () => {
+    write_slots("2027-01-09,00:00,01:00,Gala,Queen,Ana")
+    expect printed("update park --days 1", "2027-01-08") == """
+      Shows from 2027-01-08 to 2027-01-08, on today's clearances: 1 safe, 0 fragile, 0 not covered
+
+      New lapses
+        None
+
+      Missed changes
+        None
+
+      Fragile roles
+        None
+
+      Rehearsal calls
+        2027-01-09 00:00 to 01:00 Gala: helps 0 shows
+          Ana as Queen (booked)
+
+      Suggested swaps
+        2027-01-08 23:30 Ben as Mate in Cove instead of Cy, who is away
+
+      If that's done, and the shows go on as cast
+        0 safe, 1 fragile, 0 not covered
+        Mate in Cove is still at risk in 1 show
+
+      """
+  })
+}
+
+test "a show after the last day may be linked through a slot, and its mistakes are then refused"
+    with scenarios {
+  later: List<Text> = ["2027-01-09,00:50,02:00,Gala,Queen,Zed", "2027-01-09,soon,,Revue,,"]
+  with_late_cove(later, () => {
+    write_slots("2027-01-09,00:20,00:50,Gala,,")
+    _ = printed("update park --days 1", "2027-01-08")
+
+    write_slots("2027-01-09,00:20,00:51,Gala,,")
+    expect run_command("--today 2027-01-08 update park --days 1")
+      == refused(1, "schedule.csv, line 2: performers.csv has nobody called Zed")
+  })
+}
+
+test "a rehearsal teaches the changes for a show that's tested after the last day" with scenarios {
+  with_late_cove(["2027-01-09,00:00,01:00,Gala,Queen,Ana"], () => {
+    add_rows("changes.csv", "C1,2027-01-09,Gala,Queen,New crown")
+    expect section(printed("update park --days 1", "2027-01-08"), "Suggested rehearsals")
+      == ["By 2027-01-09 00:00, Ana as Queen in Gala, with C1: helps 1 show"]
+  })
+}
