@@ -32,6 +32,7 @@ data Park {
   away: List<(Int, Int)>,
   now: Int = 0,
   rehearsals: List<Slot>? = none,
+  last_day: Int = days - 1,
 }
 
 type Timetable = apart | at_once | chained | past_midnight
@@ -113,6 +114,22 @@ fn Park.with_rehearsals(self, seed: Int, within_days: Int = days) -> Park {
   Park { ..self, rehearsals: drawn }
 }
 
+// The park without the slots after its last day, apart from those that overlaps link to the rest.
+fn Park.tested(self) -> Park {
+  all = copy @slots + (@rehearsals else [])
+  var kept = all.filter(it => it.day() <= @last_day)
+  while all.first_where(it => not kept.has(it) and kept.any(other => other.overlaps(it)))
+      is some(next) {
+    kept.push(next)
+  }
+
+  Park {
+    ..self,
+    slots: @slots.filter(it => kept.has(it)),
+    rehearsals: @rehearsals.map(slots => slots.filter(it => kept.has(it))),
+  }
+}
+
 // The slots whose planned casts are on stage.
 fn Park.staged(self) -> List<Slot> {
   var staged = List<Slot>()
@@ -168,7 +185,7 @@ fn Park.advised(self, limit: Size, show: Str? = none) -> (Text, List<Cover>) {
   books = folder.read("park", date(0), show: show)
   period = Period {
     first: date(0).day_number(),
-    last: date(days - 1).day_number(),
+    last: date(@last_day).day_number(),
     minutes_gone: 60 * @now,
   }
 
@@ -342,8 +359,10 @@ fn cover_in_fact(own: [Opening], went_on: [List<Opening>]) -> Cover {
 }
 
 // Unless the forecast `is_exact`, a show may turn out better than it says.
-fn expect_to_come_true(park: Park, limit: Size, is_exact: Bool) {
-  (text, foreseen) = park.advised(limit)
+fn expect_to_come_true(whole: Park, limit: Size, is_exact: Bool) {
+  (text, foreseen) = whole.advised(limit)
+  park = whole.tested()
+  expect foreseen.size == park.slots.size
   played = park.carry_out(text, foreseen, park.calls_in(text, limit))
   var went_on = List<List<Opening>>()
   for number, openings in played {
@@ -399,6 +418,18 @@ test "if the printed calls and swaps are carried out, the last tally comes true"
     limit,
     is_exact,
   )
+}
+
+test "it comes true too where the schedule goes on past the last day that's tested" (
+  seed: Int,
+  has_calls: Bool,
+  limit: Limit,
+) {
+  set_time_limit(120s)
+  var park = drawn_park(seed, :past_midnight, has_blanks: false)
+  if has_calls { park = park.with_rehearsals(seed, within_days: 3) }
+  park.last_day = each(0, 1)
+  expect_to_come_true(park, limit, is_exact: false)
 }
 
 // The park on one busy morning, at eleven, with nearly everyone cleared.
