@@ -80,6 +80,8 @@
 - Last night's shows that are still on are cast and counted too, if one of them overlaps one of
   today's. One is taken to be over once someone has been renewed in that show today. So taking one of
   today's off the schedule, even a hopeless one, can leave last night's uncounted.
+- A row after the last day is checked like any other if its start falls within a show or a slot that's
+  tested. Rehearsals and calls teach the changes that are in effect by the last day on which one starts.
 - Only those whom performers.csv lists for a role are suggested for it. Without rehearsals.csv, a
   suggested rehearsal is for one person in one role, and is taken to be held on its deadline's day.
 - A suggested rehearsal is due before the first show that counts on it. A show that has begun counts

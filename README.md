@@ -47,6 +47,9 @@ correction or a backdated change reveals. The section is left out when there are
 | `--amend` | Let rows correct what's remembered under their ids. |
 | `--show NAME` | Cut `update`'s report down to that show. |
 
+Shows and slots after the last day are tested, counted and listed too if they overlap one that's tested,
+directly or through each other. The first line's dates don't change.
+
 It exits with 0 whatever the report says, with 1 for a mistake in a row, and with 2 for a wrong
 option or a file that can't be read or written. A run that's refused saves nothing.
 
@@ -111,7 +114,7 @@ slot:
   ends ", who is in rehearsal".
 - A booking is taken to be held, unless that person is away or it's marked `(drop this booking)`.
   Adding people to a booked slot doesn't count toward `--rehearsals`.
-- Slots that have ended or are past `--days` are ignored. One that has begun takes nobody new.
+- Slots that have ended, or are past what `--days` takes in, are ignored. One that has begun takes nobody new.
 - A show that's still not covered "has no slot in time" if none of its slots ends by its start.
 
 Plans rank by fewest shows not covered, then fewest dropped bookings, then most safe shows, and then
@@ -255,7 +258,8 @@ Only tested:
 - That the report's last tally comes true, by carrying out its rehearsals or calls and its swaps over
   a week in small drawn parks, with the lost shows called off. Shows may fare better than it says
   where they overlap in a chain or across midnight, or a role isn't cast in the schedule. Some of
-  those runs are in the middle of a show, and ask for no rehearsal in the past.
+  those runs are in the middle of a show, and ask for no rehearsal in the past. Some have more shows and
+  slots after the last day.
 - That a show which is still on from last night is cast along with those that it overlaps, and that
   nobody is added to a call during a covered show of theirs that has begun.
 - That each run prints just the new lapses, uncleared performances and missed changes that a plain

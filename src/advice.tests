@@ -183,11 +183,11 @@ fn Park.write_files(self) {
 fn Park.advised(self, limit: Size, show: Str? = none) -> (Text, List<Cover>) {
   @write_files()
   books = folder.read("park", date(0), show: show)
-  period = Period {
+  period = folder.stretch("park", Period {
     first: date(0).day_number(),
     last: date(@last_day).day_number(),
     minutes_gone: 60 * @now,
-  }
+  })
 
   blocks = folder.read_schedule("park", books, period)
   rehearsals = folder.read_slots("park", books.company, period, blocks)

@@ -60,6 +60,12 @@ pub fn read(folder: Path, today: time.Date, may_amend: Bool = false, show: Str? 
   }
 }
 
+// The period with whatever overlaps its end, in the schedule or among the slots.
+pub fn stretch(folder: Path, period: Period) -> Period {
+  showings = io.read_text("{folder}/schedule.csv")
+  period.stretched([showings, read_if_there("{folder}/rehearsals.csv") else ""])
+}
+
 pub fn read_schedule(folder: Path, books: Books, period: Period) -> List<Block> {
   schedule.read(books.company, books.clearances, io.read_text("{folder}/schedule.csv"), period)
 }

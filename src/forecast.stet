@@ -6,7 +6,7 @@ import ./coverage { Assessment }
 import ./schedule { Block, Seat, Showing }
 import ./slots { Slot }
 
-// Where things stand today, and the showings and slots up to the `last` day.
+// Where things stand today, and the showings and slots up to the `last` day or linked to it.
 pub data Outlook {
   company: read Company,
   clearances: [Clearance],
@@ -193,7 +193,10 @@ pub fn Outlook.cost(self) -> Int {
 
 // The ids of the changes that a suggested rehearsal has to go through.
 pub fn Outlook.syllabus(self, part: Size) -> List<Text> {
-  @clearances[part].missed_changes(@last).map(change => change.id)
+  last_showing = @blocks.last()?.showings.last()?.day else @last
+  last_slot = @slots.last()?.day else @last
+  @clearances[part].missed_changes(max(@last, max(last_showing, last_slot)))
+    .map(change => change.id)
 }
 
 // The plan rehearses a part on some day, for one of the blocks before `end`.

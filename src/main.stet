@@ -79,12 +79,12 @@ fn update(place: Path, now: Now, options: Update) {
   _lock = io.lock("{place}/")
   books = folder.read(place, now.date, options.amend, options.show)
   last = now.date.plus_days(options.days - 1) else fail PastTheCalendar {}
-  period = Period {
+  period = folder.stretch(place, Period {
     first: now.date.day_number(),
     last: last.day_number(),
     minutes_gone: now.minutes_gone,
     renewed_shows: readiness.shows_renewed(books.company, books.clearances, now.date.day_number()),
-  }
+  })
 
   blocks = folder.read_schedule(place, books, period)
   slots = folder.read_slots(place, books.company, period, blocks)

@@ -7,6 +7,7 @@ import ./sheet { Row }
 import ./stage
 
 const minutes_per_day = 24 * 60
+const columns: List<Str> = ["date", "start", "end", "show", "role", "performer"]
 
 // One role in one showing.
 pub data Seat {
@@ -66,8 +67,41 @@ pub data Draft {
 }
 
 // The days to look at. Showings that ended by `minutes_gone` into the first day are over. So are
-// the night before's of the `renewed_shows`, which have been played or rehearsed since.
-pub data Period { first: Day, last: Day, minutes_gone: Int = 0, renewed_shows: List<Size> = [] }
+// the night before's of the `renewed_shows`, which have been played or rehearsed since. Those that
+// start within `overrun` minutes of the last day's end belong to the period too.
+pub data Period {
+  first: Day,
+  last: Day,
+  minutes_gone: Int = 0,
+  renewed_shows: List<Size> = [],
+  overrun: Int = 0,
+}
+
+fn Period.midnight(self) -> Int { (@last + 1) * minutes_per_day }
+
+// Takes in the later showings and slots that overlap one of the period's, directly or through each
+// other. Takes the texts of the files that have them.
+pub fn Period.stretched(self, texts: [Text]) -> Period {
+  var end = @midnight()
+  for span in texts.flat_map(text => spans_from(text, @last)).sorted_by(it => it.start) {
+    if span.start < end { end = max(end, span.end) }
+  }
+
+  Period { ..self, overrun: end - @midnight() }
+}
+
+// The times of a file's rows from some day on. Its mistakes are left for `read_drafts` to refuse.
+fn spans_from(text: Str, first: Day) -> List<Span> {
+  var spans = List<Span>()
+  sheet.each_row("", text, columns, row => {
+    day = row.date("date").day_number()
+    if day >= first {
+      spans.push(span_in(row, day) catch _ { return })
+    }
+  }) catch _ {}
+
+  spans
+}
 
 // A showing has one seat for each of its show's roles, on its own day and at its own time.
 spec fn seats_every_role(company: Company, seats: [Seat], showing: Showing) -> Bool {
@@ -123,7 +157,7 @@ fn meets_today(drafts: [Draft], period: Period) -> Bool {
   })
 }
 
-// Reads what hasn't ended from a file with the schedule's columns, up to the period's last day. The
+// Reads what hasn't ended from a file with the schedule's columns, up to the period's end. The
 // other rows only need a valid date. `check` gets each row that names a performer.
 pub fn read_drafts(
   company: Company,
@@ -134,10 +168,12 @@ pub fn read_drafts(
 ) -> List<Draft> {
   now = period.first * minutes_per_day + period.minutes_gone
   var drafts = Map<(Int, Size), Draft>()
-  sheet.each_row(file, text, ["date", "start", "end", "show", "role", "performer"], row => {
+  sheet.each_row(file, text, columns, row => {
     day = row.date("date").day_number()
     is_from_last_night = day == period.first - 1 and ends_after(row, day, now)
-    if not is_from_last_night and not period.first <= day <= period.last { return }
+    is_in_overrun =
+      day > period.last and starts_before(row, day, period.midnight() + period.overrun)
+    if not (is_from_last_night or period.first <= day <= period.last or is_in_overrun) { return }
     show = company.show_in(row)
     if is_from_last_night and period.renewed_shows.has(show) { return }
     span = span_in(row, day)
@@ -166,6 +202,11 @@ pub fn read_drafts(
 fn ends_after(row: Row, day: Day, minute: Int) -> Bool {
   span = span_in(row, day) catch _ { return false }
   span.end > minute
+}
+
+// Later rows needn't have their times yet.
+fn starts_before(row: Row, day: Day, minute: Int) -> Bool {
+  parse_minute(row.optional("start")) is some(start) and day * minutes_per_day + start < minute
 }
 
 // An end that's earlier than the start is on the next day.
