@@ -152,10 +152,11 @@ test "an old copy of the log doesn't bring back a rehearsal that was canceled" w
 
 test "a damaged memory is left as it is" with scenarios {
   with_park(() => {
-    write_file("park/memory.json", "")
+    damaged = each("", `{}`)
+    write_file("park/memory.json", damaged)
     result = run_command("--today 2027-01-07 update park")
     expect result.exit_code == 2 and result.stderr.contains("memory.json is damaged")
-    expect read_file("park/memory.json") == ""
+    expect read_file("park/memory.json") == damaged
   })
 }
 

@@ -31,3 +31,15 @@ TZ=$zone "$PROGRAM" update park > out
 grep -q '0 safe, 0 fragile, 2 not covered' out
 grep -q "By $today 18:00, Ana as Drummer in Parade: helps 1 show" out
 test -s park/memory.json
+
+# A link whose file is gone isn't taken for a file that was never there.
+rm park/memory.json
+for name in away.csv rehearsals.csv memory.json; do
+  ln -s gone "park/$name"
+  code=0
+  "$PROGRAM" update park > out 2> err || code=$?
+  test "$code" = 2
+  grep -q "$name" err
+  rm "park/$name"
+  test ! -e park/gone -a ! -e park/memory.json -a ! -s out
+done
