@@ -1,3 +1,4 @@
+import file_details
 import system { FakeDisk }
 import ./diary { Diary, Logged, Who, date }
 
@@ -32,4 +33,41 @@ test "one show's report doesn't make news again of what was told about another" 
   expect news(0, "S0") == ([0], ["0"])
   expect news(1, "S0") == ([], [])
   expect news(2, none) == ([], [])
+}
+
+// Reads all that an update does.
+fn read_everything() {
+  books = read("park", date(0))
+  period = stretch("park", Period { first: date(0).day_number(), last: date(0).day_number() })
+  _ = read_slots("park", books.company, period, read_schedule("park", books, period))
+}
+
+test "no file that's there but can't be read is taken to be empty" {
+  write_park()
+  io.save("park/schedule.csv", "date,start,end,show,role,performer")
+  read_everything()
+
+  name = each(io.list_names("park") + ["away.csv", "rehearsals.csv", "memory.json"])
+  io.remove("park/{name}")
+  if each(false, true) {
+    io.make_folders("park/{name}")
+  } else {
+    file_details.make_symlink("gone", "park/{name}")
+  }
+
+  expect read_everything() fails io.Error { .. }
+}
+
+test "a memory opens just if it has both its entries and its notes, as every saved one does" {
+  write_park()
+  (entries, notes) = (each("", "null", `{}`), each("", "null", `{}`))
+  var fields: List<Text> = [`"reported":[]`]
+  if entries != "" { fields.push(`"entries":` + entries) }
+  if notes != "" { fields.push(`"notes":` + notes) }
+  io.save("park/memory.json", `{` + fields.join(",") + `}`)
+  if entries == `{}` and notes == `{}` {
+    _ = read("park", date(0))
+  } else {
+    expect read("park", date(0)) fails DamagedMemory { .. }
+  }
 }
