@@ -51,7 +51,8 @@ Shows and slots after the last day are tested, counted and listed too if they ov
 directly or through each other. The first line's dates don't change.
 
 It exits with 0 whatever the report says, with 1 for a mistake in a row, and with 2 for a wrong
-option or a file that can't be read or written. A run that's refused saves nothing.
+option or a file that can't be read or written. That includes a broken link, even for an optional file,
+and a memory.json that has lost its entries or its notes. A run that's refused saves nothing.
 
 ## A report for one show
 `update park --show "Ice Gala"` prints the usual report, cut down to pin up backstage:

@@ -1,6 +1,6 @@
 // Reads the stage manager's folder, and saves the memory there.
 import io
-import json
+import json { Json, RawJson }
 import time
 import ./clearance { Clearance }
 import ./company { Company }
@@ -84,9 +84,20 @@ pub fn save(folder: Path, books: Books) {
 
 fn read_memory(folder: Path) -> Memory {
   saved = read_if_there("{folder}/memory.json") else return Memory.empty()
-  json.decode_saved<Memory>(saved) catch e { fail DamagedMemory { reason: "{e}" } }
+  {
+    kept = json.decode_saved<Memory>(saved)
+    if kept.entries.is_empty() or kept.notes.is_empty() { _ = json.decode<Outline>(saved) }
+    kept
+  } catch e {
+    fail DamagedMemory { reason: "{e}" }
+  }
 }
 
+// What every memory.json has been saved with. A Memory would read either as empty if it were lost.
+data Outline { entries: Map<Text, RawJson>, notes: Map<Text, RawJson> }
+Outline is Json
+
+// A link whose file is gone is still there, and can't be read.
 fn read_if_there(path: Path) -> Text? {
-  some(io.read_text(path)) catch io.Error { reason: :missing, .. } { none }
+  if io.exists(path) { io.read_text(path) } else { none }
 }

@@ -2503,7 +2503,7 @@ test "a show's report has its people and roles that are gone, and a show that's 
       `"b":` + played + `"performer":"ana","show":"old revue","role":"host"}`,
     ]
 
-    write_file("park/memory.json", `{"entries":{` + entries.join(",") + `}}`)
+    write_file("park/memory.json", `{"entries":{` + entries.join(",") + `},"notes":{}}`)
     expect went_on_uncleared("2027-01-07", "--show 'Ice Gala'")
       == ["zed as yeti in Ice Gala, for 1 show from 2026-11-30"]
     expect went_on_uncleared("2027-01-08") == [
