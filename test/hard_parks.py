@@ -101,3 +101,13 @@ assert rank(outcome(chain(), 30)) <= (0, 168, 630)
 assert rank(outcome(three("378 785 631 743 704 2 219 598 396 70 205 54".split()), 60)) <= (0, 0, 0)
 assert rank(outcome(slots(random.Random(1)), 60, "--days", "1")) <= (0, 50, 376)
 assert rank(outcome(shared(random.Random(1)), 100)) <= (55, 95, 533)
+
+# Others of each kind.
+rng = random.Random(2)
+outcome(shared(rng), 100)
+outcome(slots(rng), 60, "--days", "1")
+for _ in range(2):
+    outcome(chain(lambda: rng.random() < 0.95), 30)
+for _ in range(8):
+    people = range(rng.randint(9, 11))
+    outcome(three([rng.sample(people, rng.randint(2, 3)) for _ in range(12)]), 60)
