@@ -179,6 +179,33 @@ keep anyone cleared.
 
 Beyond that limit, the search may miss a better choice.
 
+## How long it takes
+These times are for one update on four cores. Each `--show` sheet takes as long again.
+
+| Park | Seconds |
+|-|-|
+| 700 upcoming shows and 146,000 log rows | 4 |
+| 756 shows in tightly cast chains | 2 |
+| Either of those with 140 slots | 2 to 7 |
+| 700 shows that overlap all day and share 30 people | 5 to 25 |
+| 252 shows in chains of six, with nobody to spare | 1 to 2 |
+| The same, if the planned casts never repeat | up to 25 |
+| Three shows at once, with 30 people listed for each of twelve roles | up to 3 |
+| One day's 50 shows, with eight missing clearances and three slots before them | 4 to 8 |
+
+The first has taken 16 with all ten of its shows restaged at once. A park takes about twice as long if
+one show is beyond saving and another is lost too.
+
+**These still take long:**
+- Finding the best calls for one day can mean trying 65,536 plans. With 50 shows that overlap all day,
+  and the three slots among them and not before, that takes over three minutes. Six missing clearances
+  make a sixteenth as many plans. `--days 2` takes seconds if there are shows tomorrow, but isn't
+  promised the best plan.
+- 700 shows with twenty roles each take about a minute, with slots or without.
+- 50 shows a day take one to two minutes with `--days 42`, or with `--days 28` if clearances last 14 days.
+
+test/large.sh and test/hard_parks.py run most of the parks in the table.
+
 ## What's proved, and what's tested
 These rules are proved, for any run that finishes. The proofs start from rows that have been read, and
 stop before anything is put into words. That each step is handed the results of the one before is
@@ -270,15 +297,9 @@ Only tested:
   is named on its own sheet, in small drawn parks with slots and without.
 - That a show which can't be saved doesn't cost its neighbor a rehearsal or a swap, in parks of two
   shows.
+- That a forecast which reuses earlier plans' verdicts is the same as one that's made afresh.
 - Reading the files, choosing the swaps, and all of the report's wording and counts.
 - That a crash, a failing disk or two runs at once leave the memory whole.
 
 Indexes and arithmetic that aren't proved safe are checked as the program runs. If such a check
 fails, the run stops, and saves nothing.
-
-test/large.sh runs a park with 700 upcoming shows and 146,000 log rows, and one with 756 shows in
-tightly cast chains. An update takes about five seconds and two on four cores. Tight chains whose
-planned casts never repeat have taken up to 25. A park takes about twice as long if one show is
-beyond saving and another is lost too. With 140 slots, each of those parks takes two to seven seconds.
-The first has taken 16 with all ten of its shows restaged at once. A park of 700 shows with twenty roles
-each takes about a minute, with slots or without.

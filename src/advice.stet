@@ -1,7 +1,8 @@
 // Puts a plan into words for the stage manager.
 import parallel
 import ./calls
-import ./forecast { Attendance, Baseline, Forecast, Outlook, Place, Swap }
+import ./casebook { Baseline }
+import ./forecast { Attendance, Forecast, Outlook, Place, Swap }
 import ./schedule { Seat }
 import ./scope { Scope }
 

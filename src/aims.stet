@@ -84,10 +84,16 @@ pub fn Aim.prospect(self, room: Size, parts: [Size] = []) -> Prospect {
   for needs in @moments {
     choices = needs.map(need => need.choices_after(parts))
     cast = casting.cast_seats(Seats.at_once(needs.size), choices, [])
-    if cast.count(holder => holder is none) > room { return :out_of_reach }
+    open = cast.count(holder => holder is none)
+    if open > room { return :out_of_reach }
+    var seen = List<List<Size>>()
     for seat, need in needs {
       if (cast[seat] is none or need.must_be_safe)
           and chains.bottleneck(choices, seat, it => cast.find(some(it))) is some(seats) {
+        // A rehearsal fills one seat at most, and a spare takes one more.
+        if need.must_be_safe and open == room { return :out_of_reach }
+        if seen.any(it => it.size == seats.size and it.has(seat)) { continue }
+        seen.push(seats)
         mends.push(newcomers(needs, cast, seats))
       }
     }
@@ -95,8 +101,11 @@ pub fn Aim.prospect(self, room: Size, parts: [Size] = []) -> Prospect {
 
   mends.sort_by(it => it.size)
   fewest = mends.first() else return :no_bottleneck
-  if fewest.is_empty() or count_apart(mends) > room { return :out_of_reach }
-  :needs_one_of(fewest)
+
+  // The last rehearsal has to mend them all.
+  needed = fewest.filter(part => room > 1 or mends.all(it => it.has(part)))
+  if needed.is_empty() or count_apart(mends) > room { return :out_of_reach }
+  :needs_one_of(needed)
 }
 
 // Sets of up to `room` parts whose rehearsals leave no bottleneck, with the smallest first. It
@@ -124,10 +133,11 @@ pub fn Aim.remedies(self, room: Size, width: Size) -> List<List<Size>> {
 
 // The parts that would bring someone into `seats` who isn't in one of them already.
 fn newcomers(needs: [Need], cast: [Size?], seats: [Size]) -> List<Size> {
+  holders = seats.filter_map(seat => cast[seat])
   var parts = List<Size>()
   for seat in seats {
     for learner in needs[seat].learners {
-      if seats.all(it => cast[it] != learner.performer) { parts.push_unique(learner.part) }
+      if not holders.has(learner.performer) { parts.push(learner.part) }
     }
   }
 

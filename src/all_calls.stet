@@ -1,6 +1,6 @@
 // Tries every plan of calls, if there are few enough.
-import parallel
 import ./calls
+import ./casebook { Casebook }
 import ./forecast { Attendance, Forecast, Outlook, Plan, Swap }
 import ./ranking { Upheaval, is_better, is_preferred, upheaval }
 
@@ -132,9 +132,10 @@ fn is_repeat(outlook: Outlook, earlier: Attendance, later: Attendance) -> Bool {
 // Of the plans that rank best, the one with the least upheaval in which everyone is needed. With
 // each plan, `plans` has all those that add fewer of its people.
 fn best_among(outlook: Outlook, plans: [Plan]) -> Forecast {
-  var leader = outlook.follow(plans[0]), ties = Map<Plan, Upheaval>()
+  var casebook = Casebook(outlook)
+  var leader = casebook.follow(plans[0]), ties = Map<Plan, Upheaval>()
   for batch in plans.chunks(batch_size) {
-    for found in parallel.map(batch, plan => outlook.follow(plan)) {
+    for found in casebook.follow_all(batch) {
       if is_better(outlook, leader, found) { continue }
       if is_better(outlook, found, leader) {
         ties.clear()

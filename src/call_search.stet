@@ -2,9 +2,10 @@
 // This can miss a better plan.
 import parallel
 import ./calls
+import ./casebook { Baseline }
 import ./casting { Span }
 import ./crews { Candidate }
-import ./forecast { Attendance, Baseline, Forecast, Outlook, Plan, Swap }
+import ./forecast { Attendance, Forecast, Outlook, Plan, Swap }
 import ./ranking { is_better, is_preferred }
 
 // How many times every move is tried afresh. One move can make another worthwhile.

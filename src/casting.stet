@@ -30,7 +30,8 @@ pub fn Seats.new(spans: [Span]) -> Seats {
 }
 
 pub fn Seats.at_once(count: Size) -> Seats {
-  Seats.new(List.filled(count, Span { start: 0, end: 1 }))
+  all: List<Size> = List.filled_by(count, seat => seat)
+  Seats { spans: List.filled(count, Span { start: 0, end: 1 }), rivals: List.filled(count, all) }
 }
 
 fn overlapping(spans: [Span], span: Span) -> List<Size> {

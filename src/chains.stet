@@ -13,6 +13,11 @@ const most_seats = 24
 // For a chain with more seats than that, the search gives up after this many steps.
 const most_steps = 500
 
+// A round of weighing the seats costs about as much as a step, so it's only tried after a dead end
+// that took more steps than this.
+const patience = 100
+const most_rounds = 1000
+
 // A seat and the wanted ones that it's linked to, by overlapping and having a choice in common.
 // It's none if they're at more than `most_times` different times.
 pub fn linked(
@@ -94,6 +99,7 @@ pub fn recast(
   var search = Search {}, people = List<Size>()
   for seat in chain {
     var slot = Slot { time: number_of(edit search.times, seats.spans[seat]) }
+    if search.times.size > most_showings { return none }
     for performer in choices[seat] {
       if absent == performer { continue }
       person = number_of(edit people, performer)
@@ -104,7 +110,6 @@ pub fn recast(
     search.slots.push(slot)
   }
 
-  if search.times.size > most_showings { return none }
   search.people.grow_to(people.size, Person {})
 
   var holders = try search.find()
@@ -136,6 +141,7 @@ data Search {
   people: List<Person> = [],
   times: List<Span> = [],
   steps: Int = 0,
+  weights: List<Int> = [],  // by seat
 }
 
 // `times_stuck` lets the hardest seats be settled first.
@@ -172,8 +178,12 @@ fn Search.run(edit self, focus: Size) -> Outcome {
   // Either they're on at no other time that overlaps this one, or they aren't on at this one.
   Clash { person, time, moment } = @hardest_clash() else return :found
   could_play = @people[person].may_play
+  steps_before = @steps
   var stuck = List<Size>()
   for bars_this_time in [false, true] {
+    is_hard = @steps - steps_before > patience and @slots.size <= most_seats
+    if is_hard and @overstretched() is some(slots) { return :stuck(slots) }
+
     var may_play = could_play
     for other, span in @times {
       if span.overlaps(@times[time]) and (other == time) == bars_this_time {
@@ -267,6 +277,67 @@ fn Search.fill(edit self, at: Size, edit tried: List<Size>) -> Bool {
   }
 
   false
+}
+
+// Looks for weights for the seats that add up to more than the people could carry, even if each
+// took the heaviest that they could play. Then those seats can't all be filled. That shows a
+// shortage which no one moment has, and which barring people one at a time would take minutes to
+// rule out.
+fn Search.overstretched(edit self) -> List<Size>? {
+  var open_to = List.filled(@people.size, List<Size>())
+  for at, slot in @slots {
+    for person in slot.choices {
+      if @people[person].may_play[slot.time] { open_to[person].push(at) }
+    }
+  }
+
+  // A seat gets heavier in each round that nobody takes it, and lighter if several do. The weights
+  // are kept, since the same shortage often comes up again.
+  @weights.grow_to(@slots.size, 0)
+  var load = List<Size>()
+  for round in 0..most_rounds {
+    if round % 8 == 0 and open_to.sum(own => @heaviest_load(own, edit load)) < @weights.sum() {
+      return List.filled_by(@slots.size, at => Size(at)).filter(at => @weights[at] > 0)
+    }
+
+    for edit weight in @weights { weight += 1 }
+    for own in open_to {
+      _ = @heaviest_load(own, edit load)
+      for at in load { @weights[at] -= 1 }
+    }
+  }
+
+  none
+}
+
+// Picks the seats that weigh most together, of those that one person could have. Returns their
+// weight.
+fn Search.heaviest_load(self, own: [Size], edit load: List<Size>) -> Int {
+  var seat_at = [Size(0); most_showings], weight_at = [0; most_showings]
+  for at in own {
+    time = @slots[at].time
+    if @weights[at] > weight_at[time] { (seat_at[time], weight_at[time]) = (at, @weights[at]) }
+  }
+
+  // `most[time]` is what they could carry from that time on.
+  var most = [0; most_showings + 1], next = [Size(0); most_showings]
+  for time, span in reverse @times {
+    next[time] = @times.find_where(it => it.start >= span.end) else @times.size
+    most[time] = max(most[time + 1], weight_at[time] + most[next[time]])
+  }
+
+  load.clear()
+  var time = 0
+  while time < @times.size {
+    if most[time] == most[time + 1] {
+      time += 1
+    } else {
+      load.push(seat_at[time])
+      time = next[time]
+    }
+  }
+
+  most[0]
 }
 
 // Someone is on at a time and at another that overlaps it, from that moment on.

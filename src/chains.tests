@@ -74,3 +74,36 @@ test "a shortage at either end of a long run of easy showings is seen at once" {
   if each(false, true) { pools.reverse() }
   expect has_cast(pools) == (people == 8)
 }
+
+test "seats that are found to be overstretched can't all be filled" (seed: Int) {
+  var rng = random.new(seed), search = Search {}, spans = List<Span>()
+  for start in List.filled_by(6, _ => rng.below(6)).sorted() {
+    spans.grow_by(rng.between(1, 2), Span { start, end: start + rng.between(1, 3) })
+  }
+
+  choices = spans.map(_ => Set.of(List.filled_by(3, _ => Size(rng.below(5)))).keys())
+  for seat, span in spans {
+    search.slots.push(Slot { time: number_of(edit search.times, span), choices: choices[seat] })
+  }
+
+  search.people.grow_to(5, Person { may_play: [true; most_showings] })
+  if search.overstretched() is some(seats) {
+    expect not can_cast(seats.map(at => spans[at]), seats.map(at => choices[at]))
+  }
+}
+
+test "a shortage that no one moment has is seen, though many people are alike" {
+  // Nobody can be in more than two of the shorter showings, so the 24 roles take all 14 people.
+  times = [(0, 5), (2, 7), (4, 11), (6, 9), (8, 11), (10, 17)]
+  left_out: List<List<Size>> = [[0, 1, 2, 3], [], [], [4, 5, 6, 7, 8, 9, 10], [], [11, 12, 13]]
+  absent = each(0, 4, 11, 14)
+  var spans = List<Span>(), choices = List<List<Size>>()
+  for show, (start, end) in times {
+    people =
+      List.filled_by(14, it => Size(it)).filter(it => it != absent and not left_out[show].has(it))
+    spans.grow_by(4, Span { start, end })
+    choices.grow_by(4, people)
+  }
+
+  expect (recast_all(spans, choices) is not none) == (absent == 14)
+}

@@ -317,7 +317,7 @@ spec fn Outlook.is_available(
 }
 
 // The cast is sound, and fills each covered showing.
-spec fn is_playable(block: Block, found: Assessment) -> Bool {
+pub spec fn is_playable(block: Block, found: Assessment) -> Bool {
   casting.is_sound(block.layout, found.choices, found.cast)
     and found.covers.size == block.showings.size
     and every number, showing in block.showings {
@@ -345,28 +345,34 @@ pub fn Outlook.follow(self, take plan: Plan) -> Forecast {
     @is_attainable(plan, result.assessments[..index], found)
   }
 
-  @follow_after(plan, Plan {}, [])
+  @follow_after(plan, Map())
 }
 
-// A forecast that's kept with its outlook, so that plans like it are quick to follow.
-pub type Baseline { outlook: Outlook, pub readonly forecast: Forecast }
-  claim @forecast.assessments.size == @outlook.blocks.size
-  claim every index, found in @forecast.assessments { is_playable(@outlook.blocks[index], found) }
+// What a block's verdict depends on. `people` is only a digest of its choices, so a verdict that's
+// found by it has to be checked against them.
+pub data Case { block: Size, swaps: List<(Size, Size)>, people: u64 }
 
-pub fn Baseline.new(outlook: Outlook, take plan: Plan) -> Baseline {
-  Baseline { outlook, forecast: outlook.follow(plan) }
+pub fn Plan.case_of(self, block: Size, choices: [List<Size>]) -> Case {
+  var people: u64 = 0
+  for able in choices {
+    var seat: u64 = 1
+    for performer in able { seat = seat *% 1_000_003 +% u64(performer) }
+    people = (people +% seat) *% 0x9e37_79b9_7f4a_7c15
+  }
+
+  Case { block, swaps: @swaps_in(block), people }
 }
 
-pub fn Baseline.follow(self, take plan: Plan) -> Forecast {
-  @outlook.follow_after(plan, @forecast.plan, @forecast.assessments)
+pub spec fn are_playable(blocks: [Block], verdicts: Map<Case, Assessment>) -> Bool {
+  every case, found in verdicts {
+    case.block < blocks.size and is_playable(blocks[case.block], found)
+  }
 }
 
-pub fn Baseline.adopt(edit self, take plan: Plan) { @forecast = @follow(plan) }
-
-// Keeps each of the `verdicts` of an `earlier` plan whose block has the same people and swaps.
-fn Outlook.follow_after(self, take plan: Plan, earlier: Plan, verdicts: [Assessment]) -> Forecast {
-  proved require verdicts.size <= @blocks.size
-  proved require every index, found in verdicts { is_playable(@blocks[index], found) }
+// Follows a plan, and uses one of the earlier `verdicts` wherever a block has the same people and
+// swaps.
+pub fn Outlook.follow_after(self, take plan: Plan, verdicts: Map<Case, Assessment>) -> Forecast {
+  proved require are_playable(@blocks, verdicts)
   claim result.plan == plan and result.assessments.size == @blocks.size
   claim is_risk_of(result.assessments, result.risk)
   claim every index, found in result.assessments {
@@ -429,9 +435,7 @@ fn Outlook.follow_after(self, take plan: Plan, earlier: Plan, verdicts: [Assessm
     }
 
     swaps = plan.swaps.filter(swap => swap.place.block == index)
-    found = if verdicts.get(index) is some(was)
-        and was.choices == choices
-        and earlier.swaps_in(index) == plan.swaps_in(index) {
+    found = if verdicts.get(plan.case_of(index, choices)) is some(was) and was.choices == choices {
       copy was
     } else {
       @judge_next(plan, assessments, choices)

@@ -116,23 +116,3 @@ test "a call renews from its own date, and never from before the last renewal" {
   expect able(world(["A,Show,X,-1"], showings).with_slots(["0,23:00,01:00,Show,X,A"])) == [[0], []]
   expect able(world(["A,Show,X,10"], showings).with_slots(["-1,23:00,01:00,Show,X,A"])) == [[0], []]
 }
-
-test "a forecast that's revised from another is the same as one that's made afresh" (seed: Int) {
-  var rng = random.new(seed)
-  park = slotted_park(edit rng, most_roles: 2, slot_count: 6, days: 4, last_days: [-1, 1, 9])
-  outlook = park.outlook()
-  var current = Baseline(outlook, Plan {})
-  for _ in 0..6 {
-    var plan = current.forecast.plan
-    part = rng.below(park.company.parts.size)
-    if rng.chance(0.5) {
-      plan.added.push(Attendance { slot: rng.below(park.slots.size), part })
-    } else {
-      place = Place { block: rng.below(park.blocks.size), seat: 0 }
-      plan.swaps = [Swap { performer: park.company.parts[part].performer, place }]
-    }
-
-    current.adopt(plan)
-    expect current.forecast == outlook.follow(plan)
-  }
-}

@@ -165,11 +165,13 @@ fn cast_only(
   while missed.pop() is some(seat) {
     chain = chains.linked(seats, wanted, seat, wanted.size, it => is_wanted[it])
       else panic("there are no more times than seats")
+    var is_linked = List.filled(cast.size, false)
+    for at in chain { is_linked[at] = true }
     proposed.extend(
       chains.recast(seats, wanted, cast, chain, wishes)
-        else head_start(seats, wanted, so_far, wishes).filter(((at, _)) => chain.has(at))
+        else head_start(seats, wanted, so_far, wishes).filter(((at, _)) => is_linked[at])
     )
-    missed.retain(it => not chain.has(it))
+    missed.retain(it => not is_linked[it])
   }
 
   if not proposed.is_empty() { cast = casting.cast_seats(seats, wanted, proposed + wishes) }

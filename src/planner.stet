@@ -12,6 +12,7 @@ import ./call_rules
 import ./call_search { Search }
 import ./call_trials
 import ./calls
+import ./casebook { Casebook }
 import ./casting { Seats }
 import ./coverage { Cover }
 import ./exhaustive
@@ -40,7 +41,12 @@ pub fn best_plan(outlook: Outlook, max_rehearsals: Size) -> Forecast {
   if hopeless.is_empty() or hopeless.size == best.risk.uncovered { return best }
 
   // A lost showing's roles break ties between plans, but mustn't decide which others go on.
-  fair = without_needless(outlook, outlook.follow(plan_without(outlook, hopeless, max_rehearsals)))
+  var casebook = Casebook(outlook)
+  fair = without_needless(
+    outlook,
+    edit casebook,
+    outlook.follow(plan_without(outlook, hopeless, max_rehearsals)),
+  )
   if outlook.keeps_to_slots { call_rules.check(outlook, fair.plan, max_rehearsals) }
   if fair.losses() == best.losses() or fair.tally() > best.tally() { best } else { fair }
 }
@@ -149,9 +155,10 @@ fn search(outlook: Outlook, max_rehearsals: Size) -> Forecast {
 
   if outlook.keeps_to_slots { return search_slots(outlook, max_rehearsals) }
 
-  by_show = tidied(outlook, show_by_show(outlook, max_rehearsals))
+  var casebook = Casebook(outlook)
+  by_show = tidied(outlook, edit casebook, show_by_show(edit casebook, max_rehearsals))
   if by_show.risk.not_safe == 0 { return by_show }
-  joint = together(outlook, by_show, max_rehearsals) else return by_show
+  joint = together(edit casebook, by_show, max_rehearsals) else return by_show
 
   // Where no shows overlap, the first plan stands unless another saves a show or makes one safe.
   if outlook.blocks.all(block => block.showings.size == 1) and joint.tally() >= by_show.tally() {
@@ -159,14 +166,16 @@ fn search(outlook: Outlook, max_rehearsals: Size) -> Forecast {
   }
 
   // Rehearsals that are left over may still give some role a spare.
-  tidied(outlook, with_swaps(outlook, with_rehearsals(outlook, joint, max_rehearsals)))
+  topped_up = with_rehearsals(edit casebook, joint, max_rehearsals)
+  tidied(outlook, edit casebook, with_swaps(edit casebook, topped_up))
 }
 
 // `limit` is for the calls in slots that have no booking.
 fn search_slots(outlook: Outlook, limit: Size) -> Forecast {
   // Booked slots and swaps come first, since they use up no call.
   moves = Search(outlook)
-  swapped = with_swaps(outlook, moves.grown(Plan {}, 0))
+  var casebook = Casebook(outlook)
+  swapped = with_swaps(edit casebook, moves.grown(Plan {}, 0))
   var best = call_trials.improve(outlook, moves.grown(swapped.plan, limit), limit)
   swaps = copy best.plan.swaps
   best = all_calls.improve(outlook, best, swaps, limit)
@@ -174,49 +183,54 @@ fn search_slots(outlook: Outlook, limit: Size) -> Forecast {
 
   // A call may make another swap possible, and that may free a place in a call for someone else.
   if best.plan != swapped.plan {
-    again = with_swaps(outlook, best)
+    again = with_swaps(edit casebook, best)
     if again.plan != best.plan { best = moves.grown(again.plan, limit) }
   }
 
-  lean = without_needless(outlook, best)
+  lean = without_needless(outlook, edit casebook, best)
   call_rules.check(outlook, lean.plan, limit)
   lean
 }
 
 // Looks across all the shows at once for a plan that protects more than `known`.
-fn together(outlook: Outlook, known: Forecast, limit: Size) -> Forecast? {
+fn together(edit casebook: Casebook, known: Forecast, limit: Size) -> Forecast? {
   proved require known.plan.rehearsals.size <= limit
   claim if result is some(found) { found.plan.rehearsals.size <= limit }
 
+  outlook = casebook.outlook
   swaps = known.plan.swaps
-  var best = remedies.combine(outlook, outlook.follow(Plan { swaps }), limit)
+  start = casebook.follow(Plan { swaps })
+  var best = remedies.combine(edit casebook, start, limit)
   if not outlook.protects_more(best, known) { best = known }
   best = exhaustive.improve(outlook, best, swaps, limit)
   if not swaps.is_empty() { best = exhaustive.improve(outlook, best, [], limit) }
   if best.plan == known.plan { none } else { best }
 }
 
-fn show_by_show(outlook: Outlook, max_rehearsals: Size) -> Forecast {
+fn show_by_show(edit casebook: Casebook, max_rehearsals: Size) -> Forecast {
   claim result.plan.rehearsals.size <= max_rehearsals
 
   // Swaps come first, since they use up no rehearsal.
-  swapped = with_swaps(outlook, outlook.follow(Plan {}))
-  rehearsed = with_rehearsals(outlook, swapped, max_rehearsals)
+  idle = casebook.follow(Plan {})
+  swapped = with_swaps(edit casebook, idle)
+  rehearsed = with_rehearsals(edit casebook, swapped, max_rehearsals)
 
   // A rehearsal may make another swap possible, and that may free a rehearsal for someone else.
-  var best = with_swaps(outlook, rehearsed)
+  var best = with_swaps(edit casebook, rehearsed)
   if best.plan != rehearsed.plan {
-    again =
-      with_rehearsals(outlook, outlook.follow(Plan { swaps: best.plan.swaps }), max_rehearsals)
-    if is_better(outlook, again, best) { best = again }
+    afresh = casebook.follow(Plan { swaps: best.plan.swaps })
+    again = with_rehearsals(edit casebook, afresh, max_rehearsals)
+    if is_better(casebook.outlook, again, best) { best = again }
   }
 
   best
 }
 
-fn tidied(outlook: Outlook, take start: Forecast) -> Forecast {
+fn tidied(outlook: Outlook, edit casebook: Casebook, take start: Forecast) -> Forecast {
   // A rehearsal that's put off lasts longer, which can make a later one needless.
-  without_needless(outlook, with_late_deadlines(outlook, without_needless(outlook, start)))
+  lean = without_needless(outlook, edit casebook, start)
+  late = with_late_deadlines(edit casebook, lean)
+  without_needless(outlook, edit casebook, late)
 }
 
 // Whether a step is worth building on. It may be of no use until another is taken.
@@ -227,34 +241,45 @@ fn is_progress(outlook: Outlook, after: Forecast, before: Forecast) -> Bool {
 }
 
 // Wherever a rehearsal would help, this tries putting that person on beforehand instead.
-fn with_swaps(outlook: Outlook, take start: Forecast) -> Forecast {
+fn with_swaps(edit casebook: Casebook, take start: Forecast) -> Forecast {
   claim result.plan.rehearsals == start.plan.rehearsals
 
+  outlook = casebook.outlook
   var current = start
   loop {
     swaps_before = current.plan.swaps.size
     for show in 0..outlook.company.shows.size {
-      for rehearsal in worth_trying(outlook, current, show) {
-        if swap_instead(outlook, current, rehearsal) is some(better) { current = better }
-      }
+      var untried = worth_trying(outlook, current, show)
+      while swap_instead(edit casebook, current, edit untried) is some(better) { current = better }
     }
 
     if current.plan.swaps.size == swaps_before { return current }
   }
 }
 
-fn swap_instead(outlook: Outlook, current: Forecast, rehearsal: Rehearsal) -> Forecast? {
+// Goes through the `untried` rehearsals until a swap helps in the place of one.
+fn swap_instead(
+  edit casebook: Casebook,
+  current: Forecast,
+  edit untried: List<Rehearsal>,
+) -> Forecast? {
   claim if result is some(found) { found.plan.rehearsals == current.plan.rehearsals }
 
-  plan = current.plan
-  swaps = chances(outlook, current, rehearsal)
-  if swaps.is_empty() { return none }
-  rehearsed = outlook.follow(Plan { ..plan, rehearsals: plan.rehearsals + [rehearsal] })
-  if not is_progress(outlook, rehearsed, current) { return none }
+  (outlook, plan) = (casebook.outlook, current.plan)
+  possible = untried.filter(it => not chances(outlook, current, it).is_empty())
+  rehearsed = casebook.follow_all(possible.map(it => plan.plus([it])))
+  for at, rehearsal in possible {
+    if not is_progress(outlook, rehearsed[at], current) { continue }
+    swaps = chances(outlook, current, rehearsal)
+    tried = casebook.follow_all(swaps.map(swap => Plan { ..plan, swaps: plan.swaps + [swap] }))
+    helpful = tried.filter(it => it.risk < current.risk or outlook.protects_more(it, current))
+    if best_of(outlook, helpful) is some(best) {
+      untried = untried.split_off(1 + (untried.find(rehearsal) else panic("it's one of them")))
+      return best
+    }
+  }
 
-  tried = parallel.map(swaps, swap => outlook.follow(Plan { ..plan, swaps: plan.swaps + [swap] }))
-  helpful = tried.filter(it => it.risk < current.risk or outlook.protects_more(it, current))
-  best_of(outlook, helpful)
+  none
 }
 
 // The seats in which a performance would keep someone cleared until a rehearsal's day. There's one
@@ -286,15 +311,16 @@ fn chances(outlook: Outlook, current: Forecast, rehearsal: Rehearsal) -> List<Sw
 }
 
 // Adds to the rehearsals of `start`, up to `limit` in all.
-fn with_rehearsals(outlook: Outlook, start: Forecast, limit: Size) -> Forecast {
+fn with_rehearsals(edit casebook: Casebook, start: Forecast, limit: Size) -> Forecast {
   proved require start.plan.rehearsals.size <= limit
   claim result.plan.rehearsals.size <= limit
 
+  outlook = casebook.outlook
   var best: List<Forecast> = [start]  // the best plan of each size, for the shows so far
   for show in 0..outlook.company.shows.size {
     invariant every found in best { found.plan.rehearsals.size <= limit }
 
-    sets = best_sets(outlook, start, show, limit)
+    sets = best_sets(edit casebook, start, show, limit)
     var plans = List<Plan>()
     for earlier in best {
       invariant every plan in plans { plan.rehearsals.size <= limit }
@@ -305,7 +331,7 @@ fn with_rehearsals(outlook: Outlook, start: Forecast, limit: Size) -> Forecast {
       }
     }
 
-    for found in parallel.map(plans, plan => outlook.follow(plan)) {
+    for found in casebook.follow_all(plans) {
       match best.find_where(it => it.plan.rehearsals.size == found.plan.rehearsals.size) {
         some(at) => if is_preferred(outlook, found, best[at]) { best[at] = found }
         none => best.push(found)
@@ -317,7 +343,13 @@ fn with_rehearsals(outlook: Outlook, start: Forecast, limit: Size) -> Forecast {
 }
 
 // One show's best set of one more rehearsal, of two, and so on, for as long as more of them help.
-fn best_sets(outlook: Outlook, start: Forecast, show: Size, limit: Size) -> List<List<Rehearsal>> {
+fn best_sets(
+  edit casebook: Casebook,
+  start: Forecast,
+  show: Size,
+  limit: Size,
+) -> List<List<Rehearsal>> {
+  outlook = casebook.outlook
   var sets = List<List<Rehearsal>>(), beam: List<Forecast> = [start]
   while start.plan.rehearsals.size + sets.size < limit {
     var parents = Map<List<Rehearsal>, Size>()
@@ -327,8 +359,7 @@ fn best_sets(outlook: Outlook, start: Forecast, show: Size, limit: Size) -> List
       }
     }
 
-    tried =
-      parallel.map(parents.keys(), rehearsals => outlook.follow(Plan { ..start.plan, rehearsals }))
+    tried = casebook.follow_all(parents.keys().map(rehearsals => Plan { ..start.plan, rehearsals }))
     beam = tried.filter(it => {
       parents.get(it.plan.rehearsals) is some(at) and is_progress(outlook, it, beam[at])
     })
@@ -375,7 +406,7 @@ fn worth_trying(outlook: Outlook, current: Forecast, show: Size) -> List<Rehears
 
 // Drops each step that the others have made unnecessary, and each swap that's only for the sake of
 // a lost showing that overlaps others.
-fn without_needless(outlook: Outlook, take start: Forecast) -> Forecast {
+fn without_needless(outlook: Outlook, edit casebook: Casebook, take start: Forecast) -> Forecast {
   claim result.plan.rehearsals.size <= start.plan.rehearsals.size
   claim every rehearsal in result.plan.rehearsals {
     is_better(outlook, result, outlook.follow(result.plan.less_rehearsal(rehearsal)))
@@ -391,18 +422,28 @@ fn without_needless(outlook: Outlook, take start: Forecast) -> Forecast {
       + current.plan.added.map(it => calls.less(outlook, current.plan, [it]))
       + current.plan.dropped.map(it => calls.plus(outlook, current.plan, [it]))
       + current.plan.swaps.map(it => current.plan.less_swap(it))
+    if casebook.follow_all(plans).first_where(it => does_as_well(outlook, it, current))
+        is some(it) {
+      current = it
+      continue
+    }
+
+    // What's claimed doesn't rest on the casebook, so the last look is a fresh one.
     shorter = parallel.map(plans, plan => outlook.follow(plan))
-    current = shorter.first_where(it => {
-      if it.plan.swaps != current.plan.swaps { return not outlook.protects_more(current, it) }
-      not is_better(outlook, current, it)
-    }) else return current
+    current = shorter.first_where(it => does_as_well(outlook, it, current)) else return current
   }
 }
 
+fn does_as_well(outlook: Outlook, shorter: Forecast, current: Forecast) -> Bool {
+  if shorter.plan.swaps != current.plan.swaps { return not outlook.protects_more(current, shorter) }
+  not is_better(outlook, current, shorter)
+}
+
 // Puts off each rehearsal for as long as that costs nothing, so that its deadline is a real one.
-fn with_late_deadlines(outlook: Outlook, take start: Forecast) -> Forecast {
+fn with_late_deadlines(edit casebook: Casebook, take start: Forecast) -> Forecast {
   claim result.plan.rehearsals.size == start.plan.rehearsals.size
 
+  outlook = casebook.outlook
   var current = start
   for number, rehearsal in copy current.plan.rehearsals {
     part = outlook.company.parts[rehearsal.part]
@@ -415,7 +456,7 @@ fn with_late_deadlines(outlook: Outlook, take start: Forecast) -> Forecast {
       if current.plan.rehearsals.has(put_off) { break }
       var plan = current.plan
       plan.rehearsals[number] = put_off
-      later = outlook.follow(plan)
+      later = casebook.follow(plan)
       if is_preferred(outlook, current, later) { break }
       current = later
     }

@@ -176,11 +176,9 @@ test "a rehearsal isn't due until the first show that needs it" {
     ["0,10:00,11:00,Show,,", "3,10:00,11:00,Show,,"],
   )
 
-  found = with_late_deadlines(
-    park.outlook(),
-    park.outlook()
-      .follow(Plan { rehearsals: [Rehearsal { part: 0, before: Place { block: 0, seat: 0 } }] }),
-  )
+  var casebook = Casebook(park.outlook())
+  found = with_late_deadlines(edit casebook, park.outlook()
+    .follow(Plan { rehearsals: [Rehearsal { part: 0, before: Place { block: 0, seat: 0 } }] }))
 
   expect advice.rehearsals(park.outlook(), found)
     == ["By 1970-01-04 10:00, C as X in Show: helps 1 show"]
@@ -235,7 +233,8 @@ test "a rehearsal that's in a plan twice is only kept once" {
   park = world(["A,Show,X,-1"], daily("Show", 10, 1))
   rehearsal = Rehearsal { part: 0, before: Place { block: 0, seat: 0 } }
   twice = park.outlook().follow(Plan { rehearsals: [rehearsal, rehearsal] })
-  expect without_needless(park.outlook(), twice).plan.rehearsals == [rehearsal]
+  var casebook = Casebook(park.outlook())
+  expect without_needless(park.outlook(), edit casebook, twice).plan.rehearsals == [rehearsal]
 }
 
 // Lost needs E twice. B and D have its other roles, and understudy Gala until day `last`.
@@ -332,7 +331,9 @@ test "beside a show that can't be saved, another is as well protected, and each 
   park = gala_park(roles, schedules_lost: true)
   best = best_plan(park.outlook(), limit)
   outlook = alone.outlook()
-  rehearsed = with_rehearsals(outlook, with_swaps(outlook, outlook.follow(Plan {})), limit)
+  var casebook = Casebook(outlook)
+  swapped = with_swaps(edit casebook, outlook.follow(Plan {}))
+  rehearsed = with_rehearsals(edit casebook, swapped, limit)
   expect gala_risk(park, best) <= gala_risk(alone, rehearsed)
 
   // Where sets of rehearsals tie, it's luck whether the chosen one makes a further swap possible.
@@ -498,7 +499,8 @@ test "remedies alone do as well as every choice, if no clearance runs out" (
   limit: Limit,
 ) {
   park = sick_call(seed, most_roles: 4, days: each(1, 7))
-  found = remedies.combine(park.outlook(), park.outlook().follow(Plan {}), limit)
+  var casebook = Casebook(park.outlook())
+  found = remedies.combine(edit casebook, park.outlook().follow(Plan {}), limit)
   expect found.plan.rehearsals.size <= limit
 
   // Over several days, it may do better still by holding a rehearsal later.
@@ -541,7 +543,8 @@ test "a rehearsal waits a day if that lets the understudy go on and stay cleared
     daily("One", 10, 3) + List.filled_by(3, day => "{day},10:00,11:00,Two,Y,C"),
   )
 
-  found = remedies.combine(park.outlook(), park.outlook().follow(Plan {}), 1)
+  var casebook = Casebook(park.outlook())
+  found = remedies.combine(edit casebook, park.outlook().follow(Plan {}), 1)
   expect advice.rehearsals(park.outlook(), found)
     == ["By 1970-01-02 10:00, C as Y in Two: helps 2 shows"]
 }
@@ -651,7 +654,8 @@ test "a plan of calls loses the same shows with or without one that's beyond sav
 
   // That everyone who's called is needed comes first, and may change which shows those are.
   fair = with_it.outlook().follow(best_plan(without.outlook(), limit).plan)
-  if without_needless(with_it.outlook(), fair).plan == fair.plan {
+  var casebook = Casebook(with_it.outlook())
+  if without_needless(with_it.outlook(), edit casebook, fair).plan == fair.plan {
     expect others_lost == shows_left_lost(without, limit)
   }
 }

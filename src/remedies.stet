@@ -5,6 +5,7 @@
 // can miss a better plan.
 import parallel
 import ./aims { Aim, Tally }
+import ./casebook { Casebook }
 import ./company { Part }
 import ./coverage { Cover }
 import ./exhaustive { most_rehearsals, most_showings }
@@ -19,24 +20,23 @@ const effort = 1_000_000
 // How many plans of each size are tried, however large the park is.
 const least_width = 32
 
-pub fn combine(outlook: Outlook, start: Forecast, limit: Size) -> Forecast {
+pub fn combine(edit casebook: Casebook, start: Forecast, limit: Size) -> Forecast {
   proved require start.plan.rehearsals.is_empty()
   claim result.plan.rehearsals.size <= limit
 
+  outlook = casebook.outlook
   var best = copy start, parents: List<Forecast> = [start]
   var untried = Map<Plan, Tally>()  // with the tally that each promises
   for size in 1..=limit {
     width = max(effort / outlook.cost() / max(size + 1 - most_rehearsals, 1).pow(3), least_width)
     room = limit - size + 1
 
-    // Long remedies are many, so they're only sought for the leading plan.
+    // Long remedies are many, so they're only sought for the leading plan. Where there are many
+    // others, they share the width.
     proposed = parallel.filled_by(parents.size, at => {
-      proposals_for(
-        outlook,
-        parents[at],
-        if at == 0 { room } else { min(room, most_rehearsals) },
-        width,
-      )
+      if at == 0 { return proposals_for(outlook, parents[at], room, width) }
+      share = width / max(parents.size / 16, 1)
+      proposals_for(outlook, parents[at], min(room, most_rehearsals), share)
     })
 
     for proposals in proposed {
@@ -51,7 +51,7 @@ pub fn combine(outlook: Outlook, start: Forecast, limit: Size) -> Forecast {
       .filter(it => it.key.rehearsals.size == size)
       .sorted_by(it => it.value)
     untried.retain((plan, _) => plan.rehearsals.size > size)
-    parents = leaders(outlook, due.first_items(width).map(it => it.key), width / 32)
+    parents = leaders(edit casebook, due.first_items(width).map(it => it.key), width / 32)
     if best_of(outlook, parents) is some(leader) and is_preferred(outlook, leader, best) {
       best = leader
     }
@@ -61,12 +61,12 @@ pub fn combine(outlook: Outlook, start: Forecast, limit: Size) -> Forecast {
 }
 
 // The plans that turn out best. Forecasts are large, so only theirs are kept.
-fn leaders(outlook: Outlook, plans: [Plan], count: Size) -> List<Forecast> {
+fn leaders(edit casebook: Casebook, plans: [Plan], count: Size) -> List<Forecast> {
   claim every found in result { plans.has(found.plan) }
 
-  ranks = parallel.map(plans, plan => outlook.follow(plan).rank())
+  ranks = casebook.ranks(plans)
   in_order = List.filled_by(plans.size, at => at).sorted_by(at => ranks[at])
-  parallel.map(in_order.first_items(count), at => outlook.follow(plans[at]))
+  parallel.map(in_order.first_items(count), at => casebook.consult(plans[at]))
 }
 
 // What meeting an aim would take off the tally. Goals with the same `block` and `showing` are
