@@ -424,6 +424,7 @@ pub fn Outlook.follow_after(self, take plan: Plan, verdicts: Map<Case, Assessmen
 
       prove every part, it in clearances { @is_earned(plan, assessments, index + 1, now, part, it) }
       var able = coverage.choices_for(@company, clearances, seat)
+      prove every performer in able { @would_be_cleared(plan, assessments, seat, performer) }
       for performer in in_calls {
         if able.has(performer) {
           called_away.push((Place { block: index, seat: at }, performer))
@@ -431,6 +432,7 @@ pub fn Outlook.follow_after(self, take plan: Plan, verdicts: Map<Case, Assessmen
       }
 
       able.retain(it => not in_calls.has(it))
+      prove every performer in able { @is_available(plan, assessments, seat, performer) }
       choices.push(able)
     }
 

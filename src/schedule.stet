@@ -319,15 +319,36 @@ fn block_of(company: Company, drafts: [Draft]) -> Block {
   }
 
   layout = Seats.new(seats.map(seat => seat.span))
-  with_bars =
-    List.filled_by(seats.size, at => Seat { ..seats[at], barred: barred_from(showings, seats, at) })
-  Block { showings, seats: with_bars, layout }
+  Block { showings, seats: with_bars(showings, seats), layout }
+}
+
+fn with_bars(showings: [Showing], seats: [Seat]) -> List<Seat> {
+  claim bars_the_stage(showings, result) and result.size == seats.size
+  claim every at, seat in seats { result[at] == Seat { ..seat, barred: result[at].barred } }
+
+  List.filled_by(seats.size, at => Seat { ..seats[at], barred: barred_from(showings, seats, at) })
 }
 
 fn barred_from(showings: [Showing], seats: [Seat], at: Size) -> List<Size> {
-  showings
-    .filter(it => not it.has_seat(at) and it.span.overlaps(seats[at].span))
-    .flat_map(it => seats[it.first_seat..it.end_seat].filter_map(seat => seat.player()))
+  proved require at < seats.size
+  claim every showing in showings {
+    every own, held in seats {
+      if showing.has_seat(own) and held.is_on_stage and held.planned is some(performer) {
+        showing.has_seat(at) or not seats[at].span.overlaps(held.span) or result.has(performer)
+      }
+    }
+  }
+
+  var barred = List<Size>()
+  for own, held in seats {
+    if held.player() is some(performer)
+        and seats[at].span.overlaps(held.span)
+        and showings.any(it => it.has_seat(own) and not it.has_seat(at)) {
+      barred.push(performer)
+    }
+  }
+
+  barred
 }
 
 // Who is on stage in it.

@@ -13,6 +13,17 @@ pub data Slot {
   on_stage: List<Size>,  // performers who are in a showing meanwhile that no plan can recast
 }
 
+// `people` has everyone who's on stage at some time in `span`.
+spec fn has_the_stage(blocks: [Block], span: Span, people: [Size]) -> Bool {
+  every block in blocks {
+    every seat in block.seats {
+      if seat.is_on_stage and seat.planned is some(performer) and seat.span.overlaps(span) {
+        people.has(performer)
+      }
+    }
+  }
+}
+
 // Reads the period's slots that haven't ended, by their starts and then as in roles.csv.
 // `uncounted` has the showings that are on, but that no forecast will see.
 pub fn read(
@@ -24,17 +35,7 @@ pub fn read(
 ) -> List<Slot> {
   // No slot can have anyone who's on stage meanwhile.
   claim if succeeds {
-    every slot in result {
-      every block in blocks {
-        every seat in block.seats {
-          if seat.is_on_stage
-              and seat.planned is some(performer)
-              and seat.span.overlaps(slot.span) {
-            slot.on_stage.has(performer)
-          }
-        }
-      }
-    }
+    every slot in result { has_the_stage(blocks, slot.span, slot.on_stage) }
   }
 
   // Last night's slot is on until it ends, whoever has been renewed since.
@@ -70,6 +71,8 @@ pub fn read(
 }
 
 fn on_stage(blocks: [Block], uncounted: [Draft], span: Span) -> List<Size> {
+  claim has_the_stage(blocks, span, result)
+
   var people = uncounted.filter(it => it.span.overlaps(span)).flat_map(it => it.planned.values())
   for block in blocks {
     for seat in block.seats {
