@@ -78,7 +78,9 @@ fn is_contested(outlook: Outlook, attendance: Attendance) -> Bool {
 fn is_promised(outlook: Outlook, lessons: [Attendance]) -> Bool {
   days = Set.of(outlook.blocks.flat_map(block => block.showings.map(it => it.day)))
   bookings = outlook.slots.sum(slot => slot.booked.size)
-  days.size == 1
+
+  // A showing after the last day is only there for overlapping one of that day's.
+  days.count(day => day <= outlook.last) <= 1
     and outlook.slots.size <= most_slots
     and bookings + Set.of(lessons.map(it => it.part)).size <= most_bookings_and_gaps
 }

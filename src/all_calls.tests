@@ -106,3 +106,9 @@ test "nobody is called out of a show that has begun" {
   expect added(world(parts, showings, hour: 9).with_slots(slots, hour: 9)) == ["0: A as Y in Gala"]
   expect added(world(parts, showings, hour: 10).with_slots(slots, hour: 10)).is_empty()
 }
+
+test "the best plan is still promised for a day whose last show overlaps the next day's first" {
+  park = world(["A,Cove,X,9", "B,Gala,Y,9"], ["0,23:30,00:30,Cove,,", "1,00:00,01:00,Gala,,"])
+  last = each(0, 1)
+  expect is_promised(Outlook { ..park.outlook(), last }, []) == (last == 0)
+}
