@@ -125,7 +125,8 @@ new calls, then fewer swaps, then earlier slots.
 **For one day's shows, with up to three slots, and eight bookings and missing clearances in all, no
 plan ranks better on the first three counts.** There's one exception. Where shows compete for people,
 calling someone who has nothing to gain by it can keep them out of one show and so let others go on.
-That's only looked for in a very small park.
+That's only looked for in a very small park. Shows that are only tested for overlapping that day's don't
+make it two days.
 
 Beyond that limit, every plan is still tried if there are few enough. Otherwise the plan is built a
 call at a time and then reworked, which may miss a better one. It finds the two calls that make a
@@ -286,8 +287,8 @@ Only tested:
 - That the report's last tally comes true, by carrying out its rehearsals or calls and its swaps over
   a week in small drawn parks, with the lost shows called off. Shows may fare better than it says
   where they overlap in a chain or across midnight, or a role isn't cast in the schedule. Some of
-  those runs are in the middle of a show, and ask for no rehearsal in the past. Some have more shows and
-  slots after the last day.
+  those runs are in the middle of a show, and ask for no rehearsal in the past and nothing of anyone who's
+  on stage. Some have more shows and slots after the last day.
 - That a show which is still on from last night is cast along with those that it overlaps, and that
   nobody is added to a call during a covered show of theirs that has begun.
 - That each run prints just the new lapses, uncleared performances and missed changes that a plain
