@@ -207,6 +207,55 @@ one show is beyond saving and another is lost too.
 
 test/large.sh and test/hard_parks.py run most of the parks in the table.
 
+## Known limits
+Keeping the files:
+- **A lost memory.** If memory.json is missing, the next update starts afresh without a word and may
+  clear someone who missed a change, so back it up before you clear out any rows.
+- **File names.** Name the files in lower case, since Away.csv may be ignored and a sick person's show
+  then called covered.
+- **Stray quotes.** If you edit changes.csv by hand, don't begin a note with a `"` that isn't closed,
+  since it can swallow the rows up to the next one and clear people who never learned those changes.
+- **No-break spaces.** Retype a name that you've pasted, since a no-break space in it makes a second
+  person who looks the same and can be cast beside the first.
+- **Renaming.** Rename a role in changes.csv too, since a change that's left behind isn't noticed if the
+  old name is still in roles.csv, has gone to another role, or has its log rows entered again under new ids.
+- **Someone who has left.** To cancel or correct one of their rows, put them back in performers.csv for
+  that run.
+
+Clearances and news:
+- **Raising `lapse_days`.** Run `status` before and after, since a longer limit also counts for the past
+  and can clear someone who had lapsed, with no rehearsal.
+- **The order of a day.** On a day with new staging, log changes by their ids and check for yourself who
+  went on, since `all` teaches even a change that's noted later that day, and an evening's rehearsal
+  excuses that day's earlier shows.
+- **Stopped shows.** Check the cast of a `stopped` show yourself, since nobody in it is reported as going
+  on uncleared.
+- **Closing a show.** Run an update without `--show` before you take a role out of roles.csv, or a
+  performance in it after too long a gap may never be reported.
+- **Looking ahead.** Use a later `--today` only on a copy of the folder, since the lapses that it lists
+  count as reported and may be missing from the real report.
+
+Plans:
+- **Who is on stage.** Before you take anyone for a call or a swap, check that they aren't on, since a
+  cast is taken to be free if the call that cleared it isn't logged yet, or if its show began last night and
+  anyone has been renewed in that show today.
+- **Slots past midnight.** Check such a call against away.csv, since it may have someone who's away on
+  the second day.
+- **Rehearsing early.** Hold a rehearsal close to its "By" date if the role's limit is short, since an
+  early one can run out before the show.
+- **"Needed elsewhere".** Make such a swap even if that person is free, since its real purpose may be to
+  keep the other one cleared.
+- **A swap to keep someone cleared.** Check the regular in `status` first, since it may take the show that
+  would have renewed them, and its line doesn't say so.
+- **Roles that aren't cast.** Fill them in schedule.csv before you act on the swaps, since blank roles can
+  cause needless ones.
+- **One show can cost several.** If shows are lost because someone "is needed as" a role in a longer one,
+  try the schedule without that one, since the report doesn't say that canceling it would save them.
+- **Long chains.** Check by hand before you cancel a show in a chain of more than six shows or 24 roles,
+  since it may be called lost needlessly, and the report doesn't say that the chain is too long.
+- **More rehearsals.** If a plan for several days loses a show, try a lower `--rehearsals` too, since more
+  time to rehearse can now and then give a worse plan.
+
 ## What's proved, and what's tested
 These rules are proved, for any run that finishes. The proofs start from rows that have been read, and
 stop before anything is put into words. That each step is handed the results of the one before is
