@@ -165,12 +165,13 @@ A longer chain may err toward a warning: a show may be called fragile or not cov
 be, so check by hand before you cancel one there.
 
 ## How good the suggestions are
-This is without rehearsals.csv. Plans rank by fewest shows not covered, and then by most safe.
+This is without rehearsals.csv. Plans rank by fewest shows not covered, then by most safe, and then by
+fewest open roles and fragile ones.
 Rehearsals that only help together are suggested together, whichever shows they're in, up to
 `--rehearsals`.
 
 **With up to three shows on at once, twelve roles among them and three rehearsals, no other choice
-ranks better on those two counts.** That's for a schedule with one time of day, and with no swap to
+ranks better on the first two counts.** That's for a schedule with one time of day, and with no swap to
 keep anyone cleared.
 - On one day, it holds however many understudies there are.
 - Over several days, it's certain while there are few enough choices to try them all. For twelve
