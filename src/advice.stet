@@ -2,7 +2,9 @@
 import parallel
 import ./calls
 import ./casebook { Baseline }
-import ./forecast { Attendance, Forecast, Outlook, Place, Swap }
+import ./forecast { Forecast, Outlook }
+import ./plans { Attendance, Place, Swap }
+import ./ranking { showings_helped }
 import ./schedule { Seat }
 import ./scope { Scope }
 
@@ -12,7 +14,7 @@ pub fn rehearsals(outlook: Outlook, best: Forecast, scope: Scope = :whole_park) 
   shown.sorted_by(it => outlook.deadline(it).start).map(rehearsal => {
     deadline = schedule.start_text(outlook.deadline(rehearsal))
     changes = with_changes(outlook, rehearsal.part)
-    helped = outlook.showings_helped(best, outlook.follow(best.plan.less_rehearsal(rehearsal)))
+    helped = showings_helped(outlook, best, outlook.follow(best.plan.less_rehearsal(rehearsal)))
     title = outlook.company.part_title(rehearsal.part)
     "By {deadline}, {title}{changes}: helps {helped.with_noun("show", "shows")}"
   })
@@ -42,7 +44,7 @@ fn call_lines(outlook: Outlook, baseline: Baseline, number: Size) -> List<Text> 
 
   times = "{schedule.start_text(slot.span)} to {schedule.clock_text(slot.span.end)}"
   helped =
-    outlook.showings_helped(best, baseline.follow(calls.called_off(outlook, best.plan, number)))
+    showings_helped(outlook, best, baseline.follow(calls.called_off(outlook, best.plan, number)))
   var lines: List<Text> = [
     "{times} {company.shows[slot.show].name}: helps {helped.with_noun("show", "shows")}",
   ]

@@ -1,7 +1,8 @@
 // Tries every plan of calls, if there are few enough.
 import ./calls
 import ./casebook { Casebook }
-import ./forecast { Attendance, Forecast, Outlook, Plan, Swap }
+import ./forecast { Forecast, Outlook }
+import ./plans { Attendance, Plan, Swap }
 import ./ranking { Upheaval, is_better, is_preferred, upheaval }
 
 // The limits within which the stage manager is promised the best plan for one day's shows.

@@ -1,6 +1,7 @@
 // The rules that every plan of calls keeps, however it was found.
 import ./calls
-import ./forecast { Attendance, Outlook, Plan }
+import ./forecast { Outlook }
+import ./plans { Attendance, Plan }
 
 // They're listed for a role in the slot's show, and are neither away nor on stage.
 spec fn belongs(outlook: Outlook, it: Attendance) -> Bool {

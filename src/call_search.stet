@@ -5,7 +5,8 @@ import ./calls
 import ./casebook { Baseline }
 import ./casting { Span }
 import ./crews { Candidate }
-import ./forecast { Attendance, Forecast, Outlook, Plan, Swap }
+import ./forecast { Forecast, Outlook }
+import ./plans { Attendance, Plan, Swap }
 import ./ranking { is_better, is_preferred }
 
 // How many times every move is tried afresh. One move can make another worthwhile.

@@ -3,7 +3,8 @@
 import parallel
 import ./call_search { Search }
 import ./calls
-import ./forecast { Attendance, Forecast, Outlook, Plan }
+import ./forecast { Forecast, Outlook }
+import ./plans { Attendance, Plan }
 import ./ranking { best_of, is_preferred }
 
 // How many trials there are: this, over the seats to be cast in trying each slot and person once.

@@ -1,4 +1,4 @@
-import ./forecast { Place, Swap }
+import ./plans { Place, Swap }
 import ./worlds { World, world }
 
 // How the plan that's grown would fare, and then how it would after the trials.

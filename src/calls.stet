@@ -1,6 +1,7 @@
 // The ways in which a plan's calls can be changed.
 import ./casting { Span }
-import ./forecast { Attendance, Outlook, Plan }
+import ./forecast { Outlook }
+import ./plans { Attendance, Plan }
 
 pub fn bookings(outlook: Outlook, slot: Size) -> List<Attendance> {
   outlook.slots[slot].booked.map(part => Attendance { slot, part })

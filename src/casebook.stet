@@ -2,7 +2,8 @@
 // of them leave most blocks with the same people as some earlier one did.
 import parallel
 import ./coverage { Assessment }
-import ./forecast { Case, Forecast, Outlook, Plan, Risk, are_playable }
+import ./forecast { Case, Forecast, Outlook, Risk, are_playable }
+import ./plans { Plan }
 
 // It's emptied once it has verdicts on this many seats, which take about 100 MB.
 const most_seats = 1_000_000
@@ -66,7 +67,7 @@ fn Casebook.keep(edit self, found: Forecast) {
   }
 
   for index, verdict in found.assessments {
-    case = found.plan.case_of(index, verdict.choices)
+    case = forecast.case_of(found.plan, index, verdict.choices)
     if not @verdicts.has(case) {
       @verdicts[case] = verdict
       @seats += verdict.choices.size

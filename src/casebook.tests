@@ -1,5 +1,5 @@
 import random
-import ./forecast { Attendance, Place, Swap }
+import ./plans { Attendance, Place, Swap }
 import ./worlds { slotted_park }
 
 test "a forecast that's revised from another is the same as one that's made afresh" (seed: Int) {

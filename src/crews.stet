@@ -4,7 +4,8 @@
 // Someone who has a fragile seat is no use for another, unless their own gets a spare too. So the
 // people who are picked have to form lines, each of which ends with someone who can be spared.
 import ./casting { Seats }
-import ./forecast { Attendance, Forecast, Outlook, Place }
+import ./forecast { Forecast, Outlook }
+import ./plans { Attendance, Place }
 
 // The search for one showing's lines gives up after this many steps.
 const most_steps = 10_000

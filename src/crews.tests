@@ -1,7 +1,7 @@
 import random
 import ./calls
 import ./coverage
-import ./forecast { Plan }
+import ./plans { Plan }
 import ./worlds { World, world }
 
 // Picks the call in the park's first slot, and returns how the first showing would fare.

@@ -3,8 +3,9 @@
 // far.
 import parallel
 import ./aims { Aim }
-import ./forecast { Forecast, Outlook, Place, Plan, Rehearsal, Swap }
-import ./ranking { is_preferred }
+import ./forecast { Forecast, Outlook }
+import ./plans { Place, Plan, Rehearsal, Swap }
+import ./ranking { is_preferred, protects_more }
 
 // The limits within which the stage manager is promised the best choice.
 pub const most_rehearsals = 3
@@ -25,7 +26,7 @@ pub fn improve(outlook: Outlook, take known: Forecast, swaps: [Swap], limit: Siz
 
   var best = copy known
   extend(outlook, outlook.follow(Plan { swaps }), candidates, room, prunes, edit best)
-  if outlook.protects_more(best, known) { best } else { known }
+  if protects_more(outlook, best, known) { best } else { known }
 }
 
 // A rehearsal of each part before each block that it might not be cleared for.

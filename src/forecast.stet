@@ -3,7 +3,8 @@ import ./casting { Span }
 import ./clearance { Clearance, Day, Session }
 import ./company { Company, Part }
 import ./coverage { Assessment }
-import ./schedule { Block, Seat, Showing }
+import ./plans { Attendance, Place, Plan, Rehearsal, Swap }
+import ./schedule { Block, Seat }
 import ./slots { Slot }
 
 // Where things stand today, and the showings and slots up to the `last` day or linked to it.
@@ -16,61 +17,14 @@ pub data Outlook {
   keeps_to_slots: Bool = false,  // People rehearse only in the slots, even if there are none.
 }
 
-// A seat's position in the schedule.
-pub data Place { block: Size, seat: Size }
-
-// It's held in time for the seat at `before`, on the same day.
-pub data Rehearsal { part: Size, before: Place }
-
-// Puts someone on while they're still cleared, so that their clearance doesn't run out.
-pub data Swap { performer: Size, place: Place }
-
-// One person's place in a call, which is a slot with people.
-pub data Attendance { slot: Size, part: Size }
-pub Attendance is Ordered
-
-// A plan has `rehearsals` at no set time, or else it has calls. Those are the bookings that aren't
-// `dropped`, and the people who are `added`.
-pub data Plan {
-  rehearsals: List<Rehearsal> = [],
-  swaps: List<Swap> = [],
-  added: List<Attendance> = [],
-  dropped: List<Attendance> = [],
-}
-
-// The rehearsals are kept in order, so that a set of them is one plan however it was put together.
-pub fn Plan.plus(self, more: [Rehearsal]) -> Plan {
-  claim result.rehearsals.size == @rehearsals.size + more.size
-
-  rehearsals = (copy @rehearsals + more).sorted_by(it => (it.before.block, it.before.seat, it.part))
-  Plan { ..self, rehearsals }
-}
-
-// Takes out just one, so that a rehearsal that's in a plan twice is seen to be needless.
-pub fn Plan.less_rehearsal(self, rehearsal: Rehearsal) -> Plan {
-  claim result.swaps == @swaps and result.rehearsals.size <= @rehearsals.size
-  claim if @rehearsals.has(rehearsal) {
-    is_permutation(result.rehearsals + [rehearsal], @rehearsals)
-  }
-
-  var shorter = copy self
-  if @rehearsals.find(rehearsal) is some(at) { _ = shorter.rehearsals.remove(at) }
-  shorter
-}
-
-pub fn Plan.less_swap(self, swap: Swap) -> Plan {
-  Plan { ..self, swaps: @swaps.filter(it => it != swap) }
-}
-
-// A block's swaps, as (seat, performer).
-fn Plan.swaps_in(self, block: Size) -> List<(Size, Size)> {
-  @swaps.filter(it => it.place.block == block).map(it => (it.place.seat, it.performer))
-}
-
 // Less is better, and an earlier field counts for more than all the later ones. The last two give
 // credit for a step toward protecting a show that needs several.
 pub data Risk { uncovered: Int, not_safe: Int, open_seats: Int, fragile_seats: Int }
 pub Risk is Ordered
+
+pub spec fn Risk.counts(self) -> (Int, Int, Int, Int) {
+  (@uncovered, @not_safe, @open_seats, @fragile_seats)
+}
 
 // Only `follow` makes one, so no other module can pair a plan with another's outcome.
 pub type Forecast {
@@ -352,7 +306,7 @@ pub fn Outlook.follow(self, take plan: Plan) -> Forecast {
 // found by it has to be checked against them.
 pub data Case { block: Size, swaps: List<(Size, Size)>, people: u64 }
 
-pub fn Plan.case_of(self, block: Size, choices: [List<Size>]) -> Case {
+pub fn case_of(plan: Plan, block: Size, choices: [List<Size>]) -> Case {
   var people: u64 = 0
   for able in choices {
     var seat: u64 = 1
@@ -360,7 +314,7 @@ pub fn Plan.case_of(self, block: Size, choices: [List<Size>]) -> Case {
     people = (people +% seat) *% 0x9e37_79b9_7f4a_7c15
   }
 
-  Case { block, swaps: @swaps_in(block), people }
+  Case { block, swaps: plan.swaps_in(block), people }
 }
 
 pub spec fn are_playable(blocks: [Block], verdicts: Map<Case, Assessment>) -> Bool {
@@ -437,7 +391,7 @@ pub fn Outlook.follow_after(self, take plan: Plan, verdicts: Map<Case, Assessmen
     }
 
     swaps = plan.swaps.filter(swap => swap.place.block == index)
-    found = if verdicts.get(plan.case_of(index, choices)) is some(was) and was.choices == choices {
+    found = if verdicts.get(case_of(plan, index, choices)) is some(was) and was.choices == choices {
       copy was
     } else {
       @judge_next(plan, assessments, choices)
@@ -577,161 +531,6 @@ fn risk_of(assessments: [Assessment]) -> Risk {
   }
 }
 
-spec fn Forecast.loses(self, block: Int, showing: Int) -> Bool {
-  0 <= block < @assessments.size
-    and 0 <= showing < @assessments[block].covers.size
-    and @assessments[block].covers[showing] == :uncovered
-}
-
-// A showing's open and fragile seats, if it overlaps others and both forecasts lose it.
-spec fn Outlook.moot_gaps(
-  self,
-  one: Forecast,
-  other: Forecast,
-  index: Int,
-  number: Int,
-) -> (Int, Int) {
-  if not (0 <= index < @blocks.size and 0 <= number < @blocks[index].showings.size) {
-    return (0, 0)
-  }
-
-  if @blocks[index].showings.size == 1
-      or not one.loses(index, number)
-      or not other.loses(index, number) {
-    return (0, 0)
-  }
-
-  (showing, found) = (@blocks[index].showings[number], one.assessments[index])
-  if not showing.first_seat <= showing.end_seat <= min(found.cast.size, found.is_fragile.size) {
-    return (0, 0)
-  }
-
-  (
-    found.cast[showing.first_seat..showing.end_seat].count(it => it is none),
-    found.is_fragile[showing.first_seat..showing.end_seat].count(it => it),
-  )
-}
-
-// The total of those gaps in a block's first few showings.
-spec fn Outlook.moot_in_block(
-  self,
-  one: Forecast,
-  other: Forecast,
-  index: Int,
-  showings: Int,
-) -> (Int, Int) {
-  (
-    range_list(0, showings).sum(number => @moot_gaps(one, other, index, number).0),
-    range_list(0, showings).sum(number => @moot_gaps(one, other, index, number).1),
-  )
-}
-
-// Their total in the first few blocks.
-spec fn Outlook.moot_in_all(self, one: Forecast, other: Forecast, blocks: Int) -> (Int, Int) {
-  if not 0 < blocks <= @blocks.size { return (0, 0) }
-  earlier = @moot_in_all(one, other, blocks - 1)
-  last = @moot_in_block(one, other, blocks - 1, @blocks[blocks - 1].showings.size)
-  (earlier.0 + last.0, earlier.1 + last.1)
-}
-
-// What counts against one forecast beside another: its lost showings, those that aren't safe, and
-// then the open and the fragile seats that aren't moot.
-pub spec fn Outlook.score(self, one: Forecast, other: Forecast) -> (Int, Int, Int, Int) {
-  moot = @moot_in_all(one, other, @blocks.size)
-  (
-    one.risk.uncovered,
-    one.risk.not_safe,
-    one.risk.open_seats - moot.0,
-    one.risk.fragile_seats - moot.1,
-  )
-}
-
-pub spec fn Risk.counts(self) -> (Int, Int, Int, Int) {
-  (@uncovered, @not_safe, @open_seats, @fragile_seats)
-}
-
-// Compares two forecasts' risks, apart from the showings that overlap others and are lost in both.
-// Those only get who is left free, so their gaps would count against a neighbor's spare.
-pub fn Outlook.protects_more(self, one: Forecast, other: Forecast) -> Bool {
-  claim result == (@score(one, other) < @score(other, one))
-
-  @risk_at_stake(one, other) < @risk_at_stake(other, one)
-}
-
-fn Outlook.risk_at_stake(self, one: Forecast, other: Forecast) -> Risk {
-  claim result.counts() == @score(one, other)
-
-  var risk = one.risk
-  for index, block in @blocks {
-    invariant risk.open_seats == one.risk.open_seats - @moot_in_all(one, other, index).0
-    invariant risk.fragile_seats == one.risk.fragile_seats - @moot_in_all(one, other, index).1
-
-    if block.showings.size == 1 { continue }
-    spec earlier = risk
-    for number, showing in block.showings {
-      invariant risk.open_seats == earlier.open_seats - @moot_in_block(one, other, index, number).0
-      invariant risk.fragile_seats
-        == earlier.fragile_seats - @moot_in_block(one, other, index, number).1
-
-      if one.assessments[index].covers[number] == :uncovered
-          and other.assessments[index].covers[number] == :uncovered {
-        (open, fragile) = gaps(one.assessments[index], showing)
-        risk.open_seats -= open
-        risk.fragile_seats -= fragile
-      }
-    }
-  }
-
-  risk
-}
-
-// How many showings have fewer open roles, or else fewer fragile ones, with `better` than `worse`.
-pub fn Outlook.showings_helped(self, better: Forecast, worse: Forecast) -> Int {
-  var helped = 0
-  for index, block in @blocks {
-    helped += block.showings.count(showing => {
-      gaps(better.assessments[index], showing) < gaps(worse.assessments[index], showing)
-    })
-  }
-
-  helped
-}
-
-// Whether one plan's calls take a showing's cast or spare, and only those that stay lost gain by
-// it.
-pub fn Outlook.robs_for_lost(self, one: Forecast, other: Forecast) -> Bool {
-  claim if one.called_away.is_empty() or one.assessments == other.assessments { not result }
-
-  takes_someone = one.called_away.any(((place, performer)) => {
-    (own, others) = (one.assessments[place.block], other.assessments[place.block])
-    number = @blocks[place.block].showing_of(place.seat)
-    showing = @blocks[place.block].showings[number]
-    others.covers[number] != :uncovered
-      and gaps(own, showing) > gaps(others, showing)
-      and not other.called_away.has((place, performer))
-  })
-
-  takes_someone
-    and @total_gaps(one, other, stays_lost: true) < @total_gaps(other, one, stays_lost: true)
-    and @total_gaps(one, other, stays_lost: false) >= @total_gaps(other, one, stays_lost: false)
-}
-
-// One forecast's open and fragile seats in the showings that both lose, or else in the rest.
-fn Outlook.total_gaps(self, one: Forecast, other: Forecast, stays_lost: Bool) -> (Int, Int) {
-  var total = (0, 0)
-  for index, block in @blocks {
-    (own, others) = (one.assessments[index], other.assessments[index])
-    for number, showing in block.showings {
-      if (own.covers[number] == :uncovered and others.covers[number] == :uncovered) == stays_lost {
-        (open, fragile) = gaps(own, showing)
-        total = (total.0 + open, total.1 + fragile)
-      }
-    }
-  }
-
-  total
-}
-
 // The seats of covered showings that wouldn't go as planned. Filling an unplanned seat only counts
 // if it keeps someone cleared, or takes them out of a planned one.
 pub fn Outlook.swapped_seats(self, found: Forecast) -> List<Place> {
@@ -754,11 +553,4 @@ pub fn Outlook.swapped_seats(self, found: Forecast) -> List<Place> {
   }
 
   places
-}
-
-fn gaps(found: Assessment, showing: Showing) -> (Int, Int) {
-  (
-    found.cast[showing.first_seat..showing.end_seat].count(holder => holder is none),
-    found.is_fragile[showing.first_seat..showing.end_seat].count(it => it),
-  )
 }

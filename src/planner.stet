@@ -16,8 +16,9 @@ import ./casebook { Casebook }
 import ./casting { Seats }
 import ./coverage { Cover }
 import ./exhaustive
-import ./forecast { Forecast, Outlook, Place, Plan, Rehearsal, Swap }
-import ./ranking { best_of, is_better, is_preferred }
+import ./forecast { Forecast, Outlook }
+import ./plans { Place, Plan, Rehearsal, Swap }
+import ./ranking { best_of, is_better, is_preferred, protects_more }
 import ./remedies
 import ./schedule { Block, Showing }
 
@@ -201,7 +202,7 @@ fn together(edit casebook: Casebook, known: Forecast, limit: Size) -> Forecast? 
   swaps = known.plan.swaps
   start = casebook.follow(Plan { swaps })
   var best = remedies.combine(edit casebook, start, limit)
-  if not outlook.protects_more(best, known) { best = known }
+  if not protects_more(outlook, best, known) { best = known }
   best = exhaustive.improve(outlook, best, swaps, limit)
   if not swaps.is_empty() { best = exhaustive.improve(outlook, best, [], limit) }
   if best.plan == known.plan { none } else { best }
@@ -237,7 +238,7 @@ fn tidied(outlook: Outlook, edit casebook: Casebook, take start: Forecast) -> Fo
 fn is_progress(outlook: Outlook, after: Forecast, before: Forecast) -> Bool {
   after.risk < before.risk
     or after.shortfall < before.shortfall
-    or outlook.protects_more(after, before)
+    or protects_more(outlook, after, before)
 }
 
 // Wherever a rehearsal would help, this tries putting that person on beforehand instead.
@@ -272,7 +273,7 @@ fn swap_instead(
     if not is_progress(outlook, rehearsed[at], current) { continue }
     swaps = chances(outlook, current, rehearsal)
     tried = casebook.follow_all(swaps.map(swap => Plan { ..plan, swaps: plan.swaps + [swap] }))
-    helpful = tried.filter(it => it.risk < current.risk or outlook.protects_more(it, current))
+    helpful = tried.filter(it => it.risk < current.risk or protects_more(outlook, it, current))
     if best_of(outlook, helpful) is some(best) {
       untried = untried.split_off(1 + (untried.find(rehearsal) else panic("it's one of them")))
       return best
@@ -435,7 +436,10 @@ fn without_needless(outlook: Outlook, edit casebook: Casebook, take start: Forec
 }
 
 fn does_as_well(outlook: Outlook, shorter: Forecast, current: Forecast) -> Bool {
-  if shorter.plan.swaps != current.plan.swaps { return not outlook.protects_more(current, shorter) }
+  if shorter.plan.swaps != current.plan.swaps {
+    return not protects_more(outlook, current, shorter)
+  }
+
   not is_better(outlook, current, shorter)
 }
 

@@ -205,7 +205,7 @@ fn check_plan(last_days: [Day], drawn: [DrawnShowing], limit: Limit) {
   expect (best.risk.uncovered, best.risk.not_safe) <= (idle.risk.uncovered, idle.risk.not_safe)
 
   // A lost show may be left with more open roles, but only for the good of the others.
-  expect best.risk <= idle.risk or outlook.protects_more(best, idle)
+  expect best.risk <= idle.risk or protects_more(outlook, best, idle)
   expect not advice.rehearsals(outlook, best).any(line => line.ends_with("helps 0 shows"))
   expect advice.swaps(outlook, best).size >= best.plan.swaps.size
 }

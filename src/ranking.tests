@@ -1,4 +1,4 @@
-import ./forecast { Plan }
+import ./plans { Plan }
 import ./worlds { World, world }
 
 // A plan that adds people, as (slot, part).

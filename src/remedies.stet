@@ -9,7 +9,8 @@ import ./casebook { Casebook }
 import ./company { Part }
 import ./coverage { Cover }
 import ./exhaustive { most_rehearsals, most_showings }
-import ./forecast { Forecast, Outlook, Place, Plan, Rehearsal }
+import ./forecast { Forecast, Outlook }
+import ./plans { Place, Plan, Rehearsal }
 import ./ranking { best_of, is_preferred }
 import ./schedule { Block }
 
