@@ -1,9 +1,9 @@
 // Keeps the verdicts on blocks that have been judged. A search follows thousands of plans, and most
 // of them leave most blocks with the same people as some earlier one did.
 import parallel
-import ./coverage { Assessment }
-import ./forecast { Case, Forecast, Outlook, Risk, are_playable }
+import ./forecast { Forecast, Outlook, Risk }
 import ./plans { Plan }
+import ./verdicts { Case, Verdicts, are_playable, is_playable }
 
 // It's emptied once it has verdicts on this many seats, which take about 100 MB.
 const most_seats = 1_000_000
@@ -11,11 +11,7 @@ const most_seats = 1_000_000
 // How many plans are followed at once, before their verdicts are kept for the rest.
 const batch_size = 32
 
-pub type Casebook {
-  pub readonly outlook: Outlook,
-  verdicts: Map<Case, Assessment> = Map(),
-  seats: Int = 0,
-}
+pub type Casebook { pub readonly outlook: Outlook, verdicts: Verdicts = Map(), seats: Int = 0 }
   claim are_playable(@outlook.blocks, @verdicts)
 
 pub fn Casebook.new(outlook: Outlook) -> Casebook { Casebook { outlook } }
@@ -24,7 +20,7 @@ pub fn Casebook.new(outlook: Outlook) -> Casebook { Casebook { outlook } }
 pub fn Casebook.consult(self, take plan: Plan) -> Forecast {
   claim result.plan == plan
 
-  @outlook.follow_after(plan, @verdicts)
+  @outlook.follow_reusing(plan, @verdicts)
 }
 
 pub fn Casebook.follow(edit self, take plan: Plan) -> Forecast {
@@ -57,9 +53,7 @@ pub fn Casebook.ranks(edit self, plans: [Plan]) -> List<(Risk, Int)> {
 
 fn Casebook.keep(edit self, found: Forecast) {
   proved require found.assessments.size <= @outlook.blocks.size
-  proved require every index, it in found.assessments {
-    forecast.is_playable(@outlook.blocks[index], it)
-  }
+  proved require every index, it in found.assessments { is_playable(@outlook.blocks[index], it) }
 
   if @seats > most_seats {
     @verdicts.clear()
@@ -67,7 +61,7 @@ fn Casebook.keep(edit self, found: Forecast) {
   }
 
   for index, verdict in found.assessments {
-    case = forecast.case_of(found.plan, index, verdict.choices)
+    case = Case(found.plan, index, verdict.choices)
     if not @verdicts.has(case) {
       @verdicts[case] = verdict
       @seats += verdict.choices.size

@@ -6,6 +6,7 @@ import ./coverage { Assessment }
 import ./plans { Attendance, Place, Plan, Rehearsal, Swap }
 import ./schedule { Block, Seat }
 import ./slots { Slot }
+import ./verdicts { Verdicts, are_playable, is_playable }
 
 // Where things stand today, and the showings and slots up to the `last` day or linked to it.
 pub data Outlook {
@@ -270,16 +271,6 @@ spec fn Outlook.is_available(
     and not seat.barred.has(performer)
 }
 
-// The cast is sound, and fills each covered showing.
-pub spec fn is_playable(block: Block, found: Assessment) -> Bool {
-  casting.is_sound(block.layout, found.choices, found.cast)
-    and found.covers.size == block.showings.size
-    and every number, showing in block.showings {
-      found.covers[number] == :uncovered
-        or every at in showing.first_seat..showing.end_seat { found.cast[at] is not none }
-    }
-}
-
 // The next block's cast and spares are all people who would be cleared by then, and are in no call
 // and on no other stage.
 spec fn Outlook.is_attainable(self, plan: Plan, played: [Assessment], found: Assessment) -> Bool {
@@ -299,143 +290,133 @@ pub fn Outlook.follow(self, take plan: Plan) -> Forecast {
     @is_attainable(plan, result.assessments[..index], found)
   }
 
-  @follow_after(plan, Map())
+  @follow_reusing(plan, Map())
 }
 
-// What a block's verdict depends on. `people` is only a digest of its choices, so a verdict that's
-// found by it has to be checked against them.
-pub data Case { block: Size, swaps: List<(Size, Size)>, people: u64 }
-
-pub fn case_of(plan: Plan, block: Size, choices: [List<Size>]) -> Case {
-  var people: u64 = 0
-  for able in choices {
-    var seat: u64 = 1
-    for performer in able { seat = seat *% 1_000_003 +% u64(performer) }
-    people = (people +% seat) *% 0x9e37_79b9_7f4a_7c15
-  }
-
-  Case { block, swaps: plan.swaps_in(block), people }
-}
-
-pub spec fn are_playable(blocks: [Block], verdicts: Map<Case, Assessment>) -> Bool {
-  every case, found in verdicts {
-    case.block < blocks.size and is_playable(blocks[case.block], found)
-  }
-}
-
-// Follows a plan, and uses one of the earlier `verdicts` wherever a block has the same people and
-// swaps.
-pub fn Outlook.follow_after(self, take plan: Plan, verdicts: Map<Case, Assessment>) -> Forecast {
-  proved require are_playable(@blocks, verdicts)
+// The same forecast as `follow` makes, but quicker if some of its verdicts have been `kept`.
+pub fn Outlook.follow_reusing(self, take plan: Plan, kept: Verdicts) -> Forecast {
+  proved require are_playable(@blocks, kept)
   claim result.plan == plan and result.assessments.size == @blocks.size
   claim is_risk_of(result.assessments, result.risk)
   claim every index, found in result.assessments {
     @is_attainable(plan, result.assessments[..index], found)
   }
 
-  var clearances = copy @clearances, assessments = List<Assessment>(), recasts = 0
-  var called_away = List<(Place, Size)>(), now = Int.min_value()
+  var walk = Walk { clearances: copy @clearances }, assessments = List<Assessment>(), recasts = 0
   attendances = @attendances(plan)
   for index, block in @blocks {
     invariant assessments.size == index
-    invariant every part, it in clearances { @is_earned(plan, assessments, index, now, part, it) }
+    invariant every part, it in walk.clearances {
+      @is_earned(plan, assessments, index, walk.now, part, it)
+    }
+
     invariant every at, it in assessments { @is_attainable(plan, assessments[..at], it) }
 
-    // Each day's rehearsals wait for that day's first seat that hasn't begun, since a block may
-    // be under way or run past midnight.
-    var choices = List<List<Size>>(), rehearsed_on: Day? = none, in_calls = List<Size>()
-    for at, seat in block.seats {
-      invariant choices.size == at
-      invariant every part, it in clearances {
-        @is_earned(plan, assessments, index + 1, now, part, it)
-      }
-
-      invariant every done in 0..at {
-        every performer in choices[done] {
-          @is_available(plan, assessments, block.seats[done], performer)
-        }
-      }
-
-      invariant if at > 0 {
-        now == block.seats[at - 1].span.start and every performer: Size {
-          if @is_in_call(plan, performer, block.seats[at - 1].span) { in_calls.has(performer) }
-        }
-      }
-
-      if at == 0 or seat.span != block.seats[at - 1].span {
-        if seat.span.start < now { panic("seats are in order of their starts") }
-        @hold_calls(edit clearances, attendances, now, seat.span.start)
-        now = seat.span.start
-        in_calls = attendances
-          .filter(it => @slots[it.slot].span.overlaps(seat.span))
-          .map(it => @performer(it))
-      }
-
-      if rehearsed_on != seat.day and not seat.has_begun {
-        @rehearse(edit clearances, plan, index, seat.day)
-        rehearsed_on = seat.day
-      }
-
-      prove every part, it in clearances { @is_earned(plan, assessments, index + 1, now, part, it) }
-      var able = coverage.choices_for(@company, clearances, seat)
-      prove every performer in able { @would_be_cleared(plan, assessments, seat, performer) }
-      for performer in in_calls {
-        if able.has(performer) {
-          called_away.push((Place { block: index, seat: at }, performer))
-        }
-      }
-
-      able.retain(it => not in_calls.has(it))
-      prove every performer in able { @is_available(plan, assessments, seat, performer) }
-      choices.push(able)
-    }
-
-    swaps = plan.swaps.filter(swap => swap.place.block == index)
-    found = if verdicts.get(case_of(plan, index, choices)) is some(was) and was.choices == choices {
-      copy was
-    } else {
-      @judge_next(plan, assessments, choices)
-    }
-
+    choices = @next_choices(edit walk, plan, attendances, assessments)
+    found = verdicts.judge_next(@blocks, plan, assessments, kept, choices)
     prove every at, seat in block.seats {
       every performer in found.choices[at] { @is_available(plan, assessments, seat, performer) }
     }
 
     prove @is_attainable(plan, assessments, found)
-    @perform(edit clearances, block, swaps, found)
+    @perform(edit walk.clearances, block, plan.swaps.filter(it => it.place.block == index), found)
     recasts += block.wishes().count(((seat, performer)) => found.cast[seat] != performer)
     assessments.push(found)
   }
 
-  shortfall = assessments.sum(it => if it.covers.size > 1 { it.shortfall } else { 0 })
-  Forecast { plan, risk: risk_of(assessments), assessments, recasts, shortfall, called_away }
+  Forecast {
+    plan,
+    risk: risk_of(assessments),
+    shortfall: assessments.sum(it => if it.covers.size > 1 { it.shortfall } else { 0 }),
+    assessments,
+    recasts,
+    called_away: walk.called_away,
+  }
 }
 
-// Judges the block that comes after those `played`. A chain can be slow to cast, and most come
-// round again with the same people, so an earlier one's verdict is used where it can be.
-fn Outlook.judge_next(
-  self,
-  plan: Plan,
-  played: [Assessment],
-  take choices: List<List<Size>>,
-) -> Assessment {
-  proved require played.size < @blocks.size
-  proved require every index, found in played { is_playable(@blocks[index], found) }
-  claim result.choices == choices and is_playable(@blocks[played.size], result)
+// How far a forecast has got. The calls that end by the minute `now` have been held.
+data Walk {
+  clearances: List<Clearance>,
+  now: Int = Int.min_value(),
+  called_away: List<(Place, Size)> = [],
+}
 
-  block = @blocks[played.size]
-  swaps = plan.swaps_in(played.size)
-  if block.showings.size > 1 {
-    for index, found in reverse played {
-      if found.choices == choices
-          and block.repeats(@blocks[index])
-          and plan.swaps_in(index) == swaps {
-        return found
-      }
-    }
+// Who could take each seat of the block after those `played`. On the way, it holds the calls and
+// rehearsals that come before each.
+fn Outlook.next_choices(
+  self,
+  edit walk: Walk,
+  plan: Plan,
+  attendances: [Attendance],
+  played: [Assessment],
+) -> List<List<Size>> {
+  proved require played.size < @blocks.size
+  proved require every it: Attendance { attendances.has(it) == @attends(plan, it) }
+  proved require every part, it in walk.clearances {
+    @is_earned(plan, played, played.size, walk.now, part, it)
   }
 
-  coverage.explain(block, coverage.judge(block, choices, swaps))
+  claim every part, it in walk.clearances {
+    @is_earned(plan, played, played.size + 1, walk.now, part, it)
+  }
+
+  claim result.size == @blocks[played.size].seats.size
+  claim every at, seat in @blocks[played.size].seats {
+    every performer in result[at] { @is_available(plan, played, seat, performer) }
+  }
+
+  index = played.size
+  seats = @blocks[index].seats
+  var choices = List<List<Size>>(), rehearsed_on: Day? = none, in_calls = List<Size>()
+  for at, seat in seats {
+    invariant choices.size == at
+    invariant every part, it in walk.clearances {
+      @is_earned(plan, played, index + 1, walk.now, part, it)
+    }
+
+    invariant every done in 0..at {
+      every performer in choices[done] { @is_available(plan, played, seats[done], performer) }
+    }
+
+    invariant if at > 0 {
+      walk.now == seats[at - 1].span.start and every performer: Size {
+        if @is_in_call(plan, performer, seats[at - 1].span) { in_calls.has(performer) }
+      }
+    }
+
+    if at == 0 or seat.span != seats[at - 1].span {
+      if seat.span.start < walk.now { panic("seats are in order of their starts") }
+      @hold_calls(edit walk.clearances, attendances, walk.now, seat.span.start)
+      walk.now = seat.span.start
+      in_calls =
+        attendances.filter(it => @slots[it.slot].span.overlaps(seat.span)).map(it => @performer(it))
+    }
+
+    // Each day's rehearsals wait for that day's first seat that hasn't begun, since a block may
+    // be under way or run past midnight.
+    if rehearsed_on != seat.day and not seat.has_begun {
+      @rehearse(edit walk.clearances, plan, index, seat.day)
+      rehearsed_on = seat.day
+    }
+
+    prove every part, it in walk.clearances {
+      @is_earned(plan, played, index + 1, walk.now, part, it)
+    }
+
+    var able = coverage.choices_for(@company, walk.clearances, seat)
+    prove every performer in able { @would_be_cleared(plan, played, seat, performer) }
+    for performer in in_calls {
+      if able.has(performer) {
+        walk.called_away.push((Place { block: index, seat: at }, performer))
+      }
+    }
+
+    able.retain(it => not in_calls.has(it))
+    prove every performer in able { @is_available(plan, played, seat, performer) }
+    choices.push(able)
+  }
+
+  choices
 }
 
 // Holds the rehearsals that a plan has for one block on one day.
