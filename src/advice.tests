@@ -7,7 +7,7 @@ import ./diary { Diary, Logged, Noted, Who, date, section }
 import ./folder
 import ./planner
 import ./report
-import ./schedule { Period }
+import ./timetable { Period }
 
 with Fs, Disk, FileInfo, FileControl = FakeDisk.new()
 
@@ -183,25 +183,15 @@ fn Park.write_files(self) {
 fn Park.advised(self, limit: Size, show: Str? = none) -> (Text, List<Cover>) {
   @write_files()
   books = folder.read("park", date(0), show: show)
-  period = folder.stretch("park", Period {
+  tested = folder.read_timetable("park", books, Period {
     first: date(0).day_number(),
     last: date(@last_day).day_number(),
     minutes_gone: 60 * @now,
   })
 
-  blocks = folder.read_schedule("park", books, period)
-  rehearsals = folder.read_slots("park", books.company, period, blocks)
-  outlook = Outlook {
-    company: books.company,
-    clearances: books.clearances,
-    blocks,
-    last: period.last,
-    slots: rehearsals else [],
-    keeps_to_slots: rehearsals is not none,
-  }
-
+  outlook = tested.outlook(books.company, books.clearances)
   best = planner.best_plan(outlook, limit)
-  review = coverage.review(books.company, books.clearances, blocks)
+  review = coverage.review(books.company, books.clearances, tested.blocks)
   (report.update(books, outlook, review, best), best.assessments.flat_map(it => it.covers))
 }
 

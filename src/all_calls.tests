@@ -94,17 +94,19 @@ test "eight missing clearances are shared out among three slots in the best way"
 }
 
 test "a slot that has begun takes nobody new" {
-  park = world(["A,Show,X,-1"], ["0,15:00,16:00,Show,,"])
-  expect added(park.with_slots(["0,9:00,11:00,Show,,"], hour: 9)) == ["0: A as X in Show"]
-  expect added(park.with_slots(["0,9:00,11:00,Show,,"], hour: 10)).is_empty()
+  parts: List<Text> = ["A,Show,X,-1"]
+  showings: List<Text> = ["0,15:00,16:00,Show,,"]
+  slots: List<Text> = ["0,9:00,11:00,Show,,"]
+  expect added(world(parts, showings, hour: 9).with_slots(slots)) == ["0: A as X in Show"]
+  expect added(world(parts, showings, hour: 10).with_slots(slots)).is_empty()
 }
 
 test "nobody is called out of a show that has begun" {
   parts: List<Text> = ["A,Cove,X,9", "B,Cove,X,9", "A,Gala,Y,-1"]
   showings: List<Text> = ["0,9:00,12:00,Cove,X,A", "0,15:00,16:00,Gala,,"]
   slots: List<Text> = ["0,11:00,12:00,Gala,,"]
-  expect added(world(parts, showings, hour: 9).with_slots(slots, hour: 9)) == ["0: A as Y in Gala"]
-  expect added(world(parts, showings, hour: 10).with_slots(slots, hour: 10)).is_empty()
+  expect added(world(parts, showings, hour: 9).with_slots(slots)) == ["0: A as Y in Gala"]
+  expect added(world(parts, showings, hour: 10).with_slots(slots)).is_empty()
 }
 
 test "the best plan is still promised for a day whose last show overlaps the next day's first" {

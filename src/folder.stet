@@ -7,9 +7,8 @@ import ./company { Company }
 import ./intake
 import ./memory { Memory }
 import ./readiness
-import ./schedule { Block, Period }
 import ./scope { Scope }
-import ./slots { Slot }
+import ./timetable { Period, Timetable }
 import ./uncleared
 
 // The memory with the files' rows added to it, and what follows from that. The news is only that
@@ -60,21 +59,10 @@ pub fn read(folder: Path, today: time.Date, may_amend: Bool = false, show: Str? 
   }
 }
 
-// The period with whatever overlaps its end, in the schedule or among the slots.
-pub fn stretch(folder: Path, period: Period) -> Period {
+pub fn read_timetable(folder: Path, books: Books, period: Period) -> Timetable {
   showings = io.read_text("{folder}/schedule.csv")
-  period.stretched([showings, read_if_there("{folder}/rehearsals.csv") else ""])
-}
-
-pub fn read_schedule(folder: Path, books: Books, period: Period) -> List<Block> {
-  schedule.read(books.company, books.clearances, io.read_text("{folder}/schedule.csv"), period)
-}
-
-// It's none if there's no rehearsals.csv.
-pub fn read_slots(folder: Path, troupe: Company, period: Period, blocks: [Block]) -> List<Slot>? {
-  text = try read_if_there("{folder}/rehearsals.csv")
-  uncounted = schedule.read_uncounted(troupe, io.read_text("{folder}/schedule.csv"), period)
-  slots.read(troupe, text, period, blocks, uncounted)
+  slots = read_if_there("{folder}/rehearsals.csv")
+  timetable.read(books.company, books.clearances, showings, slots, period)
 }
 
 // The caller has to hold the folder's lock from before it read the books.

@@ -37,9 +37,8 @@ test "one show's report doesn't make news again of what was told about another" 
 
 // Reads all that an update does.
 fn read_everything() {
-  books = read("park", date(0))
-  period = stretch("park", Period { first: date(0).day_number(), last: date(0).day_number() })
-  _ = read_slots("park", books.company, period, read_schedule("park", books, period))
+  period = Period { first: date(0).day_number(), last: date(0).day_number() }
+  _ = read_timetable("park", read("park", date(0)), period)
 }
 
 test "no file that's there but can't be read is taken to be empty" {

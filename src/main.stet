@@ -5,14 +5,12 @@ import time
 import zone
 import ./coverage
 import ./folder
-import ./forecast { Outlook }
 import ./memory
 import ./planner
-import ./readiness
 import ./report
-import ./schedule { Period }
 import ./scope
 import ./sheet
+import ./timetable { Period }
 
 // Keeps track of who is cleared for which role, and picks the rehearsals that protect the most
 // shows. FOLDER has roles.csv, performers.csv, changes.csv, log.csv and schedule.csv, and may have
@@ -65,10 +63,10 @@ fn update(place: Path, now: Now, options: Update) {
 
   // Whichever show it's about, the report is of the whole schedule's review and plan.
   claim before report.update(_, shown, shown_review, shown_best) {
-    last folder.read_schedule returned all
-      and identical(shown.blocks, all)
+    last folder.read_timetable returned all
+      and identical(shown.blocks, all.blocks)
       and last coverage.review(_, _, reviewed) returned found
-      and identical(reviewed, all)
+      and identical(reviewed, all.blocks)
       and identical(shown_review, found)
       and last planner.best_plan(planned, limit) returned chosen
       and identical(planned, shown)
@@ -79,25 +77,14 @@ fn update(place: Path, now: Now, options: Update) {
   _lock = io.lock("{place}/")
   books = folder.read(place, now.date, options.amend, options.show)
   last = now.date.plus_days(options.days - 1) else fail PastTheCalendar {}
-  period = folder.stretch(place, Period {
+  tested = folder.read_timetable(place, books, Period {
     first: now.date.day_number(),
     last: last.day_number(),
     minutes_gone: now.minutes_gone,
-    renewed_shows: readiness.shows_renewed(books.company, books.clearances, now.date.day_number()),
   })
 
-  blocks = folder.read_schedule(place, books, period)
-  slots = folder.read_slots(place, books.company, period, blocks)
-  review = coverage.review(books.company, books.clearances, blocks)
-  outlook = Outlook {
-    company: books.company,
-    clearances: books.clearances,
-    blocks,
-    last: period.last,
-    slots: slots else [],
-    keeps_to_slots: slots is not none,
-  }
-
+  review = coverage.review(books.company, books.clearances, tested.blocks)
+  outlook = tested.outlook(books.company, books.clearances)
   best = planner.best_plan(outlook, options.rehearsals)
   io.write_stdout(report.update(books, outlook, review, best))
   folder.save(place, books)

@@ -3,11 +3,8 @@ import time
 import ./casting { Seats, Span }
 import ./clearance { Clearance, Day }
 import ./company { Company }
-import ./sheet { Row }
+import ./listings { Draft, minutes_per_day }
 import ./stage
-
-const minutes_per_day = 24 * 60
-const columns: List<Str> = ["date", "start", "end", "show", "role", "performer"]
 
 // One role in one showing.
 pub data Seat {
@@ -56,53 +53,6 @@ spec fn bars_the_stage(showings: [Showing], seats: [Seat]) -> Bool {
   }
 }
 
-// A showing or a slot, as its rows give it. `planned` goes from a role to its performer.
-pub data Draft {
-  show: Size,
-  day: Day,
-  span: Span,
-  has_begun: Bool,
-  is_on_stage: Bool = false,
-  planned: Map<Size, Size> = Map(),
-}
-
-// The days to look at. Showings that ended by `minutes_gone` into the first day are over. So are
-// the night before's of the `renewed_shows`, which have been played or rehearsed since. Those that
-// start within `overrun` minutes of the last day's end belong to the period too.
-pub data Period {
-  first: Day,
-  last: Day,
-  minutes_gone: Int = 0,
-  renewed_shows: List<Size> = [],
-  overrun: Int = 0,
-}
-
-fn Period.midnight(self) -> Int { (@last + 1) * minutes_per_day }
-
-// Takes in the later showings and slots that overlap one of the period's, directly or through each
-// other. Takes the texts of the files that have them.
-pub fn Period.stretched(self, texts: [Text]) -> Period {
-  var end = @midnight()
-  for span in texts.flat_map(text => spans_from(text, @last)).sorted_by(it => it.start) {
-    if span.start < end { end = max(end, span.end) }
-  }
-
-  Period { ..self, overrun: end - @midnight() }
-}
-
-// The times of a file's rows from some day on. Its mistakes are left for `read_drafts` to refuse.
-fn spans_from(text: Str, first: Day) -> List<Span> {
-  var spans = List<Span>()
-  sheet.each_row("", text, columns, row => {
-    day = row.date("date").day_number()
-    if day >= first {
-      spans.push(span_in(row, day) catch _ { return })
-    }
-  }) catch _ {}
-
-  spans
-}
-
 // A showing has one seat for each of its show's roles, on its own day and at its own time.
 spec fn seats_every_role(company: Company, seats: [Seat], showing: Showing) -> Bool {
   company.shows.get(showing.show) is some(show)
@@ -132,107 +82,13 @@ pub spec fn are_apart(blocks: [Block]) -> Bool {
   }
 }
 
-// Reads the period's showings, and the night before's if they're still on with one of those.
-pub fn read(company: Company, clearances: [Clearance], text: Str, period: Period) -> List<Block> {
-  claim if succeeds { are_fully_seated(company, result) and are_apart(result) }
+// Puts showings in order, marks those that are on stage, and groups those that overlap.
+pub fn arrange(company: Company, clearances: [Clearance], drafts: [Draft]) -> List<Block> {
+  claim are_fully_seated(company, result) and are_apart(result)
 
-  drafts = read_drafts(company, "schedule.csv", text, period, (_, _, _) => {})
-  wanted = drafts.filter(draft => draft.day >= period.first or meets_today(drafts, period))
-  var in_order = wanted.sorted_by(draft => (draft.span.start, draft.show))
+  var in_order = drafts.sorted_by(draft => (draft.span.start, draft.show))
   stage.mark(company, clearances, edit in_order)
   into_blocks(company, in_order)
-}
-
-// The night before's showings that are still on, but that `read` leaves out.
-pub fn read_uncounted(company: Company, text: Str, period: Period) -> List<Draft> {
-  drafts = read_drafts(company, "schedule.csv", text, period, (_, _, _) => {})
-  drafts.filter(draft => draft.day < period.first and not meets_today(drafts, period))
-}
-
-// Whether one of the night before's showings overlaps one of the period's.
-fn meets_today(drafts: [Draft], period: Period) -> Bool {
-  drafts.any(late => {
-    late.day < period.first
-      and drafts.any(it => it.day >= period.first and it.span.overlaps(late.span))
-  })
-}
-
-// Reads what hasn't ended from a file with the schedule's columns, up to the period's end. The
-// other rows only need a valid date. `check` gets each row that names a performer.
-pub fn read_drafts(
-  company: Company,
-  file: Str,
-  text: Str,
-  period: Period,
-  check: fn(Row, Span, Size) fails sheet.Problem,
-) -> List<Draft> {
-  now = period.first * minutes_per_day + period.minutes_gone
-  var drafts = Map<(Int, Size), Draft>()
-  sheet.each_row(file, text, columns, row => {
-    day = row.date("date").day_number()
-    is_from_last_night = day == period.first - 1 and ends_after(row, day, now)
-    is_in_overrun =
-      day > period.last and starts_before(row, day, period.midnight() + period.overrun)
-    if not (is_from_last_night or period.first <= day <= period.last or is_in_overrun) { return }
-    show = company.show_in(row)
-    if is_from_last_night and period.renewed_shows.has(show) { return }
-    span = span_in(row, day)
-    if span.end <= now { return }
-    has_begun = span.start < now
-    edit draft = drafts.get_or_insert((span.start, show), Draft { show, day, span, has_begun })
-    if draft.span != span {
-      fail row.problem("an earlier row gives this show another end")
-    }
-
-    if row.optional("performer").is_empty() {
-      if not row.optional("role").is_empty() { _ = company.role_in(row) }
-      return
-    }
-
-    part = company.parts[company.part_in(row)]
-    if draft.planned.has(part.role) { fail row.problem("an earlier row casts this role too") }
-    check(row, span, part.performer)
-    draft.planned[part.role] = part.performer
-  })
-
-  drafts.values()
-}
-
-// Past rows needn't have valid times. No run can have put on a show without them.
-fn ends_after(row: Row, day: Day, minute: Int) -> Bool {
-  span = span_in(row, day) catch _ { return false }
-  span.end > minute
-}
-
-// Later rows needn't have their times yet.
-fn starts_before(row: Row, day: Day, minute: Int) -> Bool {
-  parse_minute(row.optional("start")) is some(start) and day * minutes_per_day + start < minute
-}
-
-// An end that's earlier than the start is on the next day.
-fn span_in(row: Row, day: Day) -> Span {
-  start = minute_in(row, "start")
-  end = minute_in(row, "end")
-  if start == end { fail row.problem("the show ends as it starts") }
-  midnight = day * minutes_per_day
-  Span {
-    start: midnight + start,
-    end: midnight + end + if end < start { minutes_per_day } else { 0 },
-  }
-}
-
-fn minute_in(row: Row, column: Str) -> Int {
-  cell = row.text(column)
-  parse_minute(cell) else fail row.problem("{column} must be a time like 14:30, not {cell}")
-}
-
-// Spreadsheets may write 09:30 as 9:30 or 09:30:00.
-fn parse_minute(text: Str) -> Int? {
-  (hours, some(rest)) = text.cut(':') else return none
-  minutes = rest.strip_suffix(":00") else rest
-  hour = try hours.parse_digits(10)
-  minute = try minutes.parse_digits(10)
-  if hour < 24 and minute < 60 and minutes.size == 2 { Int(hour) * 60 + Int(minute) } else { none }
 }
 
 // The blocks that there would be if some showings, as (block, showing), weren't scheduled.

@@ -1,3 +1,5 @@
+import ./timetable { Period }
+
 fn blocks_of(rows: Str, minutes_gone: Int = 0) -> List<Block> {
   troupe = company.read(
     "show,role,lapse_days\nPirates,Captain,30\nPirates,Mate,30\nParade,Drummer,30",
@@ -6,11 +8,9 @@ fn blocks_of(rows: Str, minutes_gone: Int = 0) -> List<Block> {
 
   first = time.Date { year: 2027, month: 1, day: 7 }.day_number()
   clearances = troupe.parts.map(_ => clearance.replay(30, [], []))
-  read(troupe, clearances, "date,start,end,show,role,performer\n{rows}", Period {
-    first,
-    last: first + 1,
-    minutes_gone,
-  })
+  period = Period { first, last: first + 1, minutes_gone }
+  text = "date,start,end,show,role,performer\n{rows}"
+  timetable.read(troupe, clearances, text, none, period).blocks
 }
 
 fn starts(rows: Str) -> List<List<Text>> {
@@ -98,4 +98,11 @@ test "a mistake in the schedule is refused" {
 
   bad = each("24:00", "10:60", "10:5", "2:30 PM", "10", "-1:00", "10:00:30")
   expect complaint("{bad},11:00,Parade,,") == "start must be a time like 14:30, not {bad}"
+}
+
+test "the first mistake is the one that's refused, even if a later row can't be read at all" {
+  undated = "soon,10:00,11:00,Parade,,"
+  expect complaint("12:00,13:00,Parade,,\n{undated}")
+    == "date must be a date like 2027-01-31, not soon"
+  expect complaint("12:00,,Parade,,\n{each(undated, "2027-01-07,10:00")}") == "end is blank"
 }

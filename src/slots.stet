@@ -2,7 +2,8 @@
 import ./casting { Span }
 import ./clearance { Day }
 import ./company { Company }
-import ./schedule { Block, Draft, Period }
+import ./listings { Draft }
+import ./schedule { Block }
 
 pub data Slot {
   show: Size,
@@ -24,39 +25,16 @@ spec fn has_the_stage(blocks: [Block], span: Span, people: [Size]) -> Bool {
   }
 }
 
-// Reads the period's slots that haven't ended, by their starts and then as in roles.csv.
-// `uncounted` has the showings that are on, but that no forecast will see.
-pub fn read(
+// Puts slots in order of their starts, and then as in roles.csv. `uncounted` has the showings that
+// are on, but that no forecast will see.
+pub fn arrange(
   company: Company,
-  text: Str,
-  period: Period,
-  blocks: [Block] = [],
-  uncounted: [Draft] = [],
+  drafts: [Draft],
+  blocks: [Block],
+  uncounted: [Draft],
 ) -> List<Slot> {
   // No slot can have anyone who's on stage meanwhile.
-  claim if succeeds {
-    every slot in result { has_the_stage(blocks, slot.span, slot.on_stage) }
-  }
-
-  // Last night's slot is on until it ends, whoever has been renewed since.
-  by_the_clock = Period { ..period, renewed_shows: [] }
-  var booked_times = Map<Size, List<Span>>()
-  drafts = schedule.read_drafts(
-    company,
-    "rehearsals.csv",
-    text,
-    by_the_clock,
-    (row, span, performer) => {
-      edit times = booked_times.get_or_insert(performer, [])
-      if times.any(it => it.overlaps(span)) {
-        fail row.problem(
-          "an earlier row books {company.performers[performer].name} at this time too"
-        )
-      }
-
-      times.push(span)
-    },
-  )
+  claim every slot in result { has_the_stage(blocks, slot.span, slot.on_stage) }
 
   drafts.sorted_by(draft => (draft.span.start, draft.show)).map(draft => Slot {
     show: draft.show,

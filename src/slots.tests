@@ -1,6 +1,8 @@
 import time
+import ./clearance { Session }
+import ./timetable { Period }
 
-// Today is 2027-01-07, and the last day is tomorrow.
+// Today is 2027-01-07, and the last day is tomorrow. Everyone has been renewed today.
 fn slots_of(rows: Str, minutes_gone: Int = 0) -> List<Slot> {
   troupe = company.read(
     "show,role,lapse_days\nPirates,Captain,30\nPirates,Mate,30\nParade,Drummer,30",
@@ -8,8 +10,12 @@ fn slots_of(rows: Str, minutes_gone: Int = 0) -> List<Slot> {
   )
 
   first = time.Date { year: 2027, month: 1, day: 7 }.day_number()
-  period = Period { first, last: first + 1, minutes_gone, renewed_shows: [0] }
-  read(troupe, "date,start,end,show,role,performer\n{rows}", period)
+  period = Period { first, last: first + 1, minutes_gone }
+  rehearsal = Session { day: first, activity: :rehearsal(:all_in_effect), is_completed: true }
+  clearances = troupe.parts.map(_ => clearance.replay(30, [], [rehearsal]))
+  header = "date,start,end,show,role,performer\n"
+  timetable.read(troupe, clearances, header, "{header}{rows}", period).slots
+    else panic("it was given rehearsals.csv")
 }
 
 test "rows with one date, start and show are a slot, and those that name someone are bookings" {

@@ -1,7 +1,7 @@
 // Tells which showings are on stage. Those go on with their planned casts, whatever else is lost.
 import ./clearance { Clearance }
 import ./company { Company }
-import ./schedule { Draft }
+import ./listings { Draft }
 
 // Takes the showings by their starts and then as in roles.csv, which is who gets first pick of
 // someone who's named in two.

@@ -1,5 +1,4 @@
-// Judges a forecast's blocks, and saves the work of casting one wherever an earlier verdict will
-// do.
+// Judges a forecast's blocks, without casting one again if an earlier verdict will do.
 //
 // There are two places to look, and each has what the other lacks:
 // - The same block under an earlier plan, which a casebook keeps. Most of a search's plans leave

@@ -4,12 +4,15 @@ import time
 import ./clearance { Clearance, Session }
 import ./company { Company }
 import ./forecast { Outlook }
-import ./schedule { Block, Period }
+import ./schedule { Block }
 import ./slots { Slot }
+import ./timetable { Period }
 
 pub data World {
   company: Company,
   clearances: List<Clearance>,
+  schedule_text: Text,
+  period: Period,
   blocks: List<Block>,
   slots: List<Slot> = [],
   keeps_to_slots: Bool = false,
@@ -34,20 +37,19 @@ pub fn world(parts: [Text], showings: [Text], away: Str = "", hour: Int = 0) -> 
     "performer,from,to\n{away}",
   )
 
-  blocks = schedule.read(troupe, clearances, timetable(showings), period(hour))
-  World { company: troupe, clearances, blocks }
+  schedule_text = file_of(showings)
+  period = Period { first: 0, last: 30, minutes_gone: 60 * hour }
+  blocks = timetable.read(troupe, clearances, schedule_text, none, period).blocks
+  World { company: troupe, clearances, schedule_text, period, blocks }
 }
 
 // Adds rehearsals.csv, with lines like those for showings.
-pub fn World.with_slots(self, lines: [Text], hour: Int = 0) -> World {
-  World {
-    ..self,
-    slots: slots.read(@company, timetable(lines), period(hour), @blocks),
-    keeps_to_slots: true,
-  }
+pub fn World.with_slots(self, lines: [Text]) -> World {
+  tested = timetable.read(@company, @clearances, @schedule_text, file_of(lines), @period)
+  World { ..self, slots: tested.slots else [], keeps_to_slots: true }
 }
 
-fn timetable(lines: [Text]) -> Text {
+fn file_of(lines: [Text]) -> Text {
   rows = lines.map(line => {
     (day, some(rest)) = line.cut(',') else panic("a line has several cells")
     "{time.Date.from_day_number(day.to_int() else panic("that's a day"))},{rest}"
@@ -56,14 +58,12 @@ fn timetable(lines: [Text]) -> Text {
   "date,start,end,show,role,performer\n" + rows.join("\n")
 }
 
-fn period(hour: Int) -> Period { Period { first: 0, last: 30, minutes_gone: 60 * hour } }
-
 pub fn World.outlook(self) -> Outlook {
   Outlook {
     company: @company,
     clearances: @clearances,
     blocks: @blocks,
-    last: 30,
+    last: @period.last,
     slots: @slots,
     keeps_to_slots: @keeps_to_slots,
   }
