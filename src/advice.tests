@@ -4,10 +4,7 @@ import random
 import system { FakeDisk }
 import ./coverage { Cover }
 import ./diary { Diary, Logged, Noted, Who, date, section }
-import ./folder
-import ./planner
-import ./report
-import ./timetable { Period }
+import ./main { Now, Update }
 
 with Fs, Disk, FileInfo, FileControl = FakeDisk.new()
 
@@ -182,17 +179,10 @@ fn Park.write_files(self) {
 // The report, and what's foreseen for each slot, since the report doesn't name the safe shows.
 fn Park.advised(self, limit: Size, show: Str? = none) -> (Text, List<Cover>) {
   @write_files()
-  books = folder.read("park", date(0), show: show)
-  tested = folder.read_timetable("park", books, Period {
-    first: date(0).day_number(),
-    last: date(@last_day).day_number(),
-    minutes_gone: 60 * @now,
-  })
-
-  outlook = tested.outlook(books.company, books.clearances)
-  best = planner.best_plan(outlook, limit)
-  review = coverage.review(books.company, books.clearances, tested.blocks)
-  (report.update(books, outlook, review, best), best.assessments.flat_map(it => it.covers))
+  now = Now { date: date(0), minutes_gone: 60 * @now }
+  options = Update { days: @last_day + 1, rehearsals: limit, amend: false, show }
+  briefing = main.prepare("park", now, options)
+  (briefing.report, briefing.best.assessments.flat_map(it => it.covers))
 }
 
 // Someone whom the report has in a call.

@@ -4,7 +4,8 @@ import system
 import time
 import zone
 import ./coverage
-import ./folder
+import ./folder { Books }
+import ./forecast { Forecast }
 import ./memory
 import ./planner
 import ./report
@@ -24,9 +25,9 @@ type Command =
   | update(folder: cli.File, Update)  // remember what's new, and report on it
   | status(folder: cli.File)          // list who is ready for what
 
-type DayCount = Int where it >= 1
+pub type DayCount = Int where it >= 1
 
-data Update {
+pub data Update {
   days: DayCount = 14,   // how many days of shows to test, counting today
   rehearsals: Size = 3,  // how many rehearsals, or new calls, there's time for
   amend: Bool,           // let rows correct what's remembered under their ids
@@ -38,7 +39,7 @@ Options is cli.Cli { today as "--today DATE", command as "COMMAND" }
 
 data PastTheCalendar {}
 
-data Now { date: time.Date, minutes_gone: Int = 0 }
+pub data Now { date: time.Date, minutes_gone: Int = 0 }
 
 fn local_now() -> Now {
   local = zone.local(system.time_zone()).to_local(Clock.now())
@@ -75,6 +76,16 @@ fn update(place: Path, now: Now, options: Update) {
   }
 
   _lock = io.lock("{place}/")
+  briefing = prepare(place, now, options)
+  io.write_stdout(briefing.report)
+  folder.save(place, briefing.books)
+}
+
+// `best` is the plan that the report tells of.
+pub data Briefing { books: Books, best: Forecast, report: Text }
+
+// All of an update but printing and saving.
+pub fn prepare(place: Path, now: Now, options: Update) -> Briefing {
   books = folder.read(place, now.date, options.amend, options.show)
   last = now.date.plus_days(options.days - 1) else fail PastTheCalendar {}
   tested = folder.read_timetable(place, books, Period {
@@ -86,8 +97,8 @@ fn update(place: Path, now: Now, options: Update) {
   review = coverage.review(books.company, books.clearances, tested.blocks)
   outlook = tested.outlook(books.company, books.clearances)
   best = planner.best_plan(outlook, options.rehearsals)
-  io.write_stdout(report.update(books, outlook, review, best))
-  folder.save(place, books)
+  text = report.update(books, outlook, review, best)
+  Briefing { books, best, report: text }
 }
 
 fn run(options: Options) {
