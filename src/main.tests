@@ -1,35 +1,13 @@
-// These tests run the real main on a simulated machine, whose folder `park` is a copy of example/.
+// These tests run the real main on a simulated machine.
 import random
-import server/scenarios { CommandResult, read_file, remove_file, run_command, write_file }
+import server/scenarios { read_file, remove_file, run_command, write_file }
 import ./diary { Diary, Logged, Noted, Who, section }
-
-const example = embed "../example/"
-
-fn with_park(scene: fn()) {
-  scenarios.run(main, autostart: false, () => {
-    for (name, contents) in example { write_file("park/{name}", contents) }
-    scene()
-  })
-}
-
-fn add_rows(file: Str, rows: Str) {
-  before = read_file("park/{file}") else panic("the example has that file")
-  write_file("park/{file}", "{before}{rows}\n")
-}
-
-// Runs a command that has to succeed, and returns what it printed.
-fn printed(command: Str, today: Str = "2027-01-07") -> Text {
-  result = run_command("--today {today} {command}")
-  expect result.exit_code == 0 and result.stderr == ""
-  result.stdout
-}
-
-fn refused(exit_code: Int, message: Str) -> CommandResult {
-  CommandResult { exit_code, stderr: "understudy: {message}\n" }
+import ./scenes/parks {
+  Park, add_rows, expect_report, outcome, printed, refused, with_example, with_park, write_rows,
 }
 
 test "status says who is ready for what" with scenarios {
-  with_park(() => {
+  with_example(() => {
     expect printed("status park") == """
       Show         Role      Performer  Last played  On 2027-01-07
       Pirate Cove  Captain   Ana        2027-01-03   cleared through 2027-02-02
@@ -48,7 +26,7 @@ test "status says who is ready for what" with scenarios {
 }
 
 test "a change with no role is for the whole show, unless it's withdrawn" with scenarios {
-  with_park(() => {
+  with_example(() => {
     add_rows("changes.csv", "C3,2027-01-06,Ice Gala,,New music,\nC4,2027-01-06,Ice Gala,,Fog,yes")
     expect printed("status park").count("missed C3\n") == 4
 
@@ -58,7 +36,7 @@ test "a change with no role is for the whole show, unless it's withdrawn" with s
 }
 
 test "a mistake in a file exits with 1, and a missing file with 2" with scenarios {
-  with_park(() => {
+  with_example(() => {
     remove_file("park/away.csv")
     add_rows("log.csv", "18,2027-01-05,rehearsal,completed,Anna,Pirate Cove,Captain,")
     expect run_command("--today 2027-01-07 status park")
@@ -70,11 +48,9 @@ test "a mistake in a file exits with 1, and a missing file with 2" with scenario
   })
 }
 
-const empty_log = "id,date,kind,status,performer,show,role,changes\n"
-
 test "a lapse is new on the day that it's first reported, and a missed change stays"
     with scenarios {
-  with_park(() => {
+  with_example(() => {
     first = printed("update park")
     expect section(first, "New lapses") == [
       "Cy as Mate in Pirate Cove: missed C1",
@@ -82,8 +58,8 @@ test "a lapse is new on the day that it's first reported, and a missed change st
     ]
     expect printed("update park") == first
 
-    write_file("park/log.csv", empty_log)
-    write_file("park/changes.csv", "id,date,show,role,note\n")
+    write_rows("log.csv")
+    write_rows("changes.csv")
     second = printed("update park", "2027-01-08")
     expect section(second, "New lapses") == ["None"]
     expect section(second, "Missed changes")
@@ -95,7 +71,7 @@ test "a lapse is new on the day that it's first reported, and a missed change st
 }
 
 test "someone who's cleared and lapses again between two runs is reported again" with scenarios {
-  with_park(() => {
+  with_example(() => {
     _ = printed("update park")
     add_rows("log.csv", "18,2027-01-08,rehearsal,completed,Eli,Pirate Cove,Stowaway,")
     expect section(printed("update park", "2027-03-01"), "New lapses")
@@ -105,24 +81,18 @@ test "someone who's cleared and lapses again between two runs is reported again"
 }
 
 test "a rehearsal that's entered late makes the performances after it count" with scenarios {
-  with_park(() => {
+  with_example(() => {
     _ = printed("update park")
-    write_file(
-      "park/log.csv",
-      empty_log + "18,2026-12-20,rehearsal,completed,Eli,Pirate Cove,Stowaway,",
-    )
+    write_rows("log.csv", "18,2026-12-20,rehearsal,completed,Eli,Pirate Cove,Stowaway,")
     expect printed("status park").contains("Eli        2027-01-04   cleared through 2027-02-03")
   })
 }
 
 test "a correction needs --amend, and is listed" with scenarios {
-  with_park(() => {
+  with_example(() => {
     _ = printed("update park")
     saved = read_file("park/memory.json")
-    write_file(
-      "park/log.csv",
-      empty_log + "10,2027-01-02,rehearsal,stopped,Ben,Pirate Cove,Mate,C1",
-    )
+    write_rows("log.csv", "10,2027-01-02,rehearsal,stopped,Ben,Pirate Cove,Mate,C1")
     expect run_command("--today 2027-01-08 update park").exit_code == 1
     expect read_file("park/memory.json") == saved
 
@@ -134,14 +104,14 @@ test "a correction needs --amend, and is listed" with scenarios {
 }
 
 test "an old copy of the log doesn't bring back a rehearsal that was canceled" with scenarios {
-  with_park(() => {
+  with_example(() => {
     row = "10,2027-01-02,rehearsal,completed,Ben,Pirate Cove,Mate,C1"
     _ = printed("update park")
-    write_file("park/log.csv", empty_log + row.replace("completed", each("canceled", "stopped")))
+    write_rows("log.csv", row.replace("completed", each("canceled", "stopped")))
     _ = printed("update park --amend")
     saved = read_file("park/memory.json")
 
-    write_file("park/log.csv", empty_log + row)
+    write_rows("log.csv", row)
     result = run_command("--today 2027-01-07 update park")
     expect result.exit_code == 1 and result.stderr.contains("id 10 is remembered with other")
     expect read_file("park/memory.json") == saved
@@ -151,7 +121,7 @@ test "an old copy of the log doesn't bring back a rehearsal that was canceled" w
 }
 
 test "a damaged memory is left as it is" with scenarios {
-  with_park(() => {
+  with_example(() => {
     damaged = each("", `{}`)
     write_file("park/memory.json", damaged)
     result = run_command("--today 2027-01-07 update park")
@@ -161,7 +131,7 @@ test "a damaged memory is left as it is" with scenarios {
 }
 
 test "nothing is saved if the report can't be written" with scenarios {
-  with_park(() => {
+  with_example(() => {
     process = scenarios.start_command("--today 2027-01-07 update park")
     process.close_output()
     expect process.wait_for_exit(1m) == 2
@@ -170,7 +140,7 @@ test "nothing is saved if the report can't be written" with scenarios {
 }
 
 test "whatever fails, the memory is the old one or the new one" with scenarios {
-  with_park(() => {
+  with_example(() => {
     _ = printed("update park")
     add_rows("log.csv", "18,2027-01-08,rehearsal,completed,Cy,Pirate Cove,Mate,C1")
     scenarios.check_all_or_nothing("--today 2027-01-12 update park")
@@ -188,11 +158,11 @@ test "two commands at once act as if one ran after the other" (
   first: Concurrent,
   second: Concurrent,
 ) with scenarios {
-  with_park(() => scenarios.check_concurrent(first.arguments, second.arguments))
+  with_example(() => scenarios.check_concurrent(first.arguments, second.arguments))
 }
 
 test "the report lists shows that can't be cast, and fragile roles" with scenarios {
-  with_park(() => {
+  with_example(() => {
     text = printed("update park")
     expect text.lines()[0]
       == "Shows from 2027-01-07 to 2027-01-20, on today's clearances: 2 safe, 4 fragile, 2 not covered"
@@ -213,7 +183,7 @@ test "the report lists shows that can't be cast, and fragile roles" with scenari
 }
 
 test "--days sets how far ahead it looks" with scenarios {
-  with_park(() => {
+  with_example(() => {
     expect printed("update park --days 2").contains(": 0 safe, 0 fragile, 0 not covered\n")
     expect printed("update park --days 3").contains(": 1 safe, 1 fragile, 0 not covered\n")
     expect run_command("--today 2027-01-07 update park --days 9223372036854775807")
@@ -222,7 +192,7 @@ test "--days sets how far ahead it looks" with scenarios {
 }
 
 test "someone can't cover two shows that overlap" with scenarios {
-  with_park(() => {
+  with_example(() => {
     add_rows("log.csv", "18,2027-01-07,rehearsal,completed,Eli,Pirate Cove,Stowaway,")
     add_rows("schedule.csv", "2027-01-16,15:30,16:00,Pirate Cove,,")
     expect section(printed("update park"), "Shows that can't be cast") == [
@@ -234,10 +204,9 @@ test "someone can't cover two shows that overlap" with scenarios {
 // Eli is the only Stowaway and the only Jester who can go on around the midnight before 2027-01-17.
 fn add_midnight_shows(gala_starts: Str) {
   add_rows("log.csv", "18,2027-01-07,rehearsal,completed,Eli,Pirate Cove,Stowaway,")
-  write_file(
-    "park/schedule.csv",
+  write_rows(
+    "schedule.csv",
     """
-      date,start,end,show,role,performer
       2027-01-16,23:30,00:30,Pirate Cove,Stowaway,Eli
       2027-01-17,{gala_starts},01:00,Ice Gala,Queen,Fay
       """,
@@ -245,7 +214,7 @@ fn add_midnight_shows(gala_starts: Str) {
 }
 
 test "someone who's still on in last night's show can't cover one after midnight" with scenarios {
-  with_park(() => {
+  with_example(() => {
     add_midnight_shows(gala_starts: "00:15")
     text = printed("update park", each("2027-01-16", "2027-01-17"))
     expect section(text, "Shows that can't be cast") == [
@@ -255,7 +224,7 @@ test "someone who's still on in last night's show can't cover one after midnight
 }
 
 test "last night's show is left out if it overlaps none, or has been put on again" with scenarios {
-  with_park(() => {
+  with_example(() => {
     is_played_since = each(false, true)
     add_midnight_shows(gala_starts: if is_played_since { "00:15" } else { "00:30" })
     if is_played_since {
@@ -268,10 +237,8 @@ test "last night's show is left out if it overlaps none, or has been put on agai
   })
 }
 
-const outcome = "If that's done, and the shows go on as cast"
-
 test "--rehearsals limits the suggestions, and what's left over is listed" with scenarios {
-  with_park(() => {
+  with_example(() => {
     text = printed("update park --rehearsals 1")
     expect section(text, "Suggested rehearsals")
       == ["By 2027-01-09 11:00, Eli as Stowaway in Pirate Cove: helps 4 shows"]
@@ -280,7 +247,7 @@ test "--rehearsals limits the suggestions, and what's left over is listed" with 
 }
 
 test "suggestions clear nobody" with scenarios {
-  with_park(() => {
+  with_example(() => {
     before = printed("status park")
     expect printed("update park").contains("Cy as Mate in Pirate Cove, with C1: helps 4 shows")
     expect printed("status park") == before
@@ -288,7 +255,7 @@ test "suggestions clear nobody" with scenarios {
 }
 
 test "a role that no rehearsal can help is pointed out" with scenarios {
-  with_park(() => {
+  with_example(() => {
     add_rows("roles.csv", "Ice Gala,Yeti,30")
     text = printed("update park")
     expect section(text, "Shows that can't be cast")
@@ -299,7 +266,7 @@ test "a role that no rehearsal can help is pointed out" with scenarios {
 }
 
 test "the example's suggestions" with scenarios {
-  with_park(() => {
+  with_example(() => {
     text = printed("update park")
     expect section(text, "Suggested rehearsals") == [
       "By 2027-01-09 11:00, Cy as Mate in Pirate Cove, with C1: helps 4 shows",
@@ -319,7 +286,7 @@ test "the example's suggestions" with scenarios {
 }
 
 test "someone who's planned without clearance is named, though the show is covered" with scenarios {
-  with_park(() => {
+  with_example(() => {
     expect section(printed("update park"), "Planned, but not cleared for that day")
       == ["Hal as Jester in Ice Gala, for 2 shows from 2027-01-16 15:00"]
     expect section(printed("update park --rehearsals 0"), "Suggested swaps")
@@ -328,7 +295,7 @@ test "someone who's planned without clearance is named, though the show is cover
 }
 
 test "after a run with a date far ahead, lapses don't stay new for years" with scenarios {
-  with_park(() => {
+  with_example(() => {
     _ = printed("update park", "2072-01-07")
     expect section(printed("update park"), "New lapses").size == 2
     expect section(printed("update park", "2027-01-08"), "New lapses") == ["None"]
@@ -336,7 +303,7 @@ test "after a run with a date far ahead, lapses don't stay new for years" with s
 }
 
 test "a lapse is new if the one that was reported has turned out not to be one" with scenarios {
-  with_park(() => {
+  with_example(() => {
     add_rows("changes.csv", "C3,2027-01-06,Ice Gala,Queen,Fog,no")
     expect section(printed("update park"), "New lapses").has("Gus as Queen in Ice Gala: missed C3")
 
@@ -497,46 +464,23 @@ test "with --show too, each warning is news on the first day that a report takes
   expect_season(seed, has_sheets: true)
 }
 
-// Writes roles.csv, performers.csv and log.csv. `parts` has lines such as
-// "Ana,Pirate Cove,Captain,2027-01-04", which end with the day of the last rehearsal.
-fn write_company(parts: [Text], lapse_days: Int = 30) {
-  var roles = Set<Text>(), log = copy empty_log
-  for id, line in parts {
-    [name, show, role, date] = line.split(',').list() else panic("a part has four cells")
-    _ = roles.add("{show},{role},{lapse_days}")
-    log.add("{id},{date},rehearsal,completed,{name},{show},{role},\n")
-  }
-
-  write_file("park/roles.csv", "show,role,lapse_days\n" + roles.keys().join("\n"))
-  write_file("park/performers.csv", "performer,show,role,last\n" + parts.join("\n"))
-  write_file("park/log.csv", log)
-}
-
-// Checks the report for a park whose shows are all today, 2027-01-09.
-fn expect_report(parts: [Text], showings: [Text], away: [Text], expected: Str, options: Str = "") {
-  rows = showings.map(line => "2027-01-09,{line}")
-  absences = away.map(name => "{name},2027-01-09,")
-  scenarios.run(main, autostart: false, () => {
-    write_company(parts)
-    write_file("park/changes.csv", "id,date,show,role,note\n")
-    write_file("park/schedule.csv", "date,start,end,show,role,performer\n" + rows.join("\n"))
-    write_file("park/away.csv", "performer,from,to\n" + absences.join("\n"))
-    expect printed("update park {options}", "2027-01-09") == expected
-  })
-}
-
-test "a lost show's people can save a show that overlaps it" with scenarios {
-  parts: List<Text> = [
+// Ben is Pirate Cove's only Mate, and understudies in Ice Gala, which overlaps it.
+const ben_in_both = Park {
+  parts: [
     "Ana,Pirate Cove,Captain,2027-01-04",
     "Ben,Pirate Cove,Mate,2027-01-04",
     "Cy,Ice Gala,Jester,2027-01-04",
     "Ben,Ice Gala,Jester,2027-01-04",
-  ]
-  showings: List<Text> = [
-    "11:00,11:30,Pirate Cove,Captain,Ana",
-    "11:00,11:30,Pirate Cove,Mate,Ben",
-    "11:15,12:00,Ice Gala,Jester,Cy",
-  ]
+  ],
+  showings: [
+    "2027-01-09,11:00,11:30,Pirate Cove,Captain,Ana",
+    "2027-01-09,11:00,11:30,Pirate Cove,Mate,Ben",
+    "2027-01-09,11:15,12:00,Ice Gala,Jester,Cy",
+  ],
+}
+
+test "a lost show's people can save a show that overlaps it" with scenarios {
+  park = Park { ..ben_in_both, away: ["Ana,2027-01-09,", "Cy,2027-01-09,"] }
   expected = """
     Shows from 2027-01-09 to 2027-01-22, on today's clearances: 0 safe, 1 fragile, 1 not covered
 
@@ -568,21 +512,11 @@ test "a lost show's people can save a show that overlaps it" with scenarios {
 
     """
 
-  expect_report(parts, showings, ["Ana", "Cy"], expected)
+  expect_report(park, expected)
 }
 
 test "a lost show doesn't make its neighbor fragile" with scenarios {
-  parts: List<Text> = [
-    "Ana,Pirate Cove,Captain,2027-01-04",
-    "Ben,Pirate Cove,Mate,2027-01-04",
-    "Cy,Ice Gala,Jester,2027-01-04",
-    "Ben,Ice Gala,Jester,2027-01-04",
-  ]
-  showings: List<Text> = [
-    "11:00,11:30,Pirate Cove,Captain,Ana",
-    "11:00,11:30,Pirate Cove,Mate,Ben",
-    "11:15,12:00,Ice Gala,Jester,Cy",
-  ]
+  park = Park { ..ben_in_both, away: ["Ana,2027-01-09,"] }
   expected = """
     Shows from 2027-01-09 to 2027-01-22, on today's clearances: 1 safe, 0 fragile, 1 not covered
 
@@ -612,17 +546,19 @@ test "a lost show doesn't make its neighbor fragile" with scenarios {
 
     """
 
-  expect_report(parts, showings, ["Ana"], expected)
+  expect_report(park, expected)
 }
 
 test "nobody leaves a planned role for a lost show" with scenarios {
-  parts: List<Text> = [
-    "Ana,Pirate Cove,Captain,2027-01-04",
-    "Ben,Pirate Cove,Mate,2027-01-04",
-    "Cy,Ice Gala,Jester,2027-01-04",
-    "Ben,Ice Gala,Jester,2027-01-04",
-  ]
-  showings: List<Text> = ["11:00,11:30,Pirate Cove,Captain,Ana", "11:15,12:00,Ice Gala,Jester,Ben"]
+  park = Park {
+    ..ben_in_both,
+    showings: [
+      "2027-01-09,11:00,11:30,Pirate Cove,Captain,Ana",
+      "2027-01-09,11:15,12:00,Ice Gala,Jester,Ben",
+    ],
+    away: ["Ana,2027-01-09,"],
+  }
+
   expected = """
     Shows from 2027-01-09 to 2027-01-22, on today's clearances: 1 safe, 0 fragile, 1 not covered
 
@@ -653,17 +589,19 @@ test "nobody leaves a planned role for a lost show" with scenarios {
 
     """
 
-  expect_report(parts, showings, ["Ana"], expected)
+  expect_report(park, expected)
 }
 
 test "of two shows that compete, the one that's covered as planned goes on" with scenarios {
-  parts: List<Text> = [
-    "Ana,Pirate Cove,Captain,2027-01-04",
-    "Ben,Pirate Cove,Mate,2027-01-04",
-    "Cy,Ice Gala,Jester,2027-01-04",
-    "Ben,Ice Gala,Jester,2027-01-04",
-  ]
-  showings: List<Text> = ["11:00,11:30,Pirate Cove,Captain,Ana", "11:15,12:00,Ice Gala,Jester,Ben"]
+  park = Park {
+    ..ben_in_both,
+    showings: [
+      "2027-01-09,11:00,11:30,Pirate Cove,Captain,Ana",
+      "2027-01-09,11:15,12:00,Ice Gala,Jester,Ben",
+    ],
+    away: ["Cy,2027-01-09,"],
+  }
+
   expected = """
     Shows from 2027-01-09 to 2027-01-22, on today's clearances: 0 safe, 1 fragile, 1 not covered
 
@@ -695,24 +633,18 @@ test "of two shows that compete, the one that's covered as planned goes on" with
 
     """
 
-  expect_report(parts, showings, ["Cy"], expected)
+  expect_report(park, expected)
 }
 
 test "freed people save the show that starts first" with scenarios {
-  parts: List<Text> = [
-    "Ana,Pirate Cove,Captain,2027-01-04",
-    "Ben,Pirate Cove,Mate,2027-01-04",
-    "Cy,Ice Gala,Jester,2027-01-04",
-    "Ben,Ice Gala,Jester,2027-01-04",
-    "Dee,Parade,Drummer,2027-01-04",
-    "Ben,Parade,Drummer,2027-01-04",
-  ]
-  showings: List<Text> = [
-    "11:00,11:30,Pirate Cove,Captain,Ana",
-    "11:00,11:30,Pirate Cove,Mate,Ben",
-    "11:15,12:00,Ice Gala,Jester,Cy",
-    "11:10,11:40,Parade,Drummer,Dee",
-  ]
+  park = Park {
+    ..ben_in_both,
+    parts: copy ben_in_both.parts
+      + ["Dee,Parade,Drummer,2027-01-04", "Ben,Parade,Drummer,2027-01-04"],
+    showings: copy ben_in_both.showings + ["2027-01-09,11:10,11:40,Parade,Drummer,Dee"],
+    away: ["Ana,2027-01-09,", "Cy,2027-01-09,", "Dee,2027-01-09,"],
+  }
+
   expected = """
     Shows from 2027-01-09 to 2027-01-22, on today's clearances: 0 safe, 1 fragile, 2 not covered
 
@@ -747,24 +679,28 @@ test "freed people save the show that starts first" with scenarios {
 
     """
 
-  expect_report(parts, showings, ["Ana", "Cy", "Dee"], expected)
+  expect_report(park, expected)
 }
 
 test "of two shows that each hold what the other needs, the first goes on" with scenarios {
-  parts: List<Text> = [
-    "Ana,Pirate Cove,Captain,2027-01-04",
-    "Dee,Pirate Cove,Mate,2027-01-04",
-    "Ben,Pirate Cove,Mate,2027-01-04",
-    "Fay,Ice Gala,Queen,2027-01-04",
-    "Ana,Ice Gala,Queen,2027-01-04",
-    "Ben,Ice Gala,Jester,2027-01-04",
-  ]
-  showings: List<Text> = [
-    "11:00,11:30,Pirate Cove,Captain,Ana",
-    "11:00,11:30,Pirate Cove,Mate,Dee",
-    "11:15,12:00,Ice Gala,Queen,Fay",
-    "11:15,12:00,Ice Gala,Jester,Ben",
-  ]
+  park = Park {
+    parts: [
+      "Ana,Pirate Cove,Captain,2027-01-04",
+      "Dee,Pirate Cove,Mate,2027-01-04",
+      "Ben,Pirate Cove,Mate,2027-01-04",
+      "Fay,Ice Gala,Queen,2027-01-04",
+      "Ana,Ice Gala,Queen,2027-01-04",
+      "Ben,Ice Gala,Jester,2027-01-04",
+    ],
+    showings: [
+      "2027-01-09,11:00,11:30,Pirate Cove,Captain,Ana",
+      "2027-01-09,11:00,11:30,Pirate Cove,Mate,Dee",
+      "2027-01-09,11:15,12:00,Ice Gala,Queen,Fay",
+      "2027-01-09,11:15,12:00,Ice Gala,Jester,Ben",
+    ],
+    away: ["Dee,2027-01-09,", "Fay,2027-01-09,"],
+  }
+
   expected = """
     Shows from 2027-01-09 to 2027-01-22, on today's clearances: 0 safe, 1 fragile, 1 not covered
 
@@ -798,22 +734,16 @@ test "of two shows that each hold what the other needs, the first goes on" with 
 
     """
 
-  expect_report(parts, showings, ["Dee", "Fay"], expected)
+  expect_report(park, expected)
 }
 
 test "a show that a rehearsal saves needs its people again" with scenarios {
-  parts: List<Text> = [
-    "Ana,Pirate Cove,Captain,2026-12-01",
-    "Ben,Pirate Cove,Mate,2027-01-04",
-    "Cy,Ice Gala,Jester,2027-01-04",
-    "Ben,Ice Gala,Jester,2027-01-04",
-    "Dee,Ice Gala,Jester,2026-12-01",
-  ]
-  showings: List<Text> = [
-    "11:00,11:30,Pirate Cove,Captain,Ana",
-    "11:00,11:30,Pirate Cove,Mate,Ben",
-    "11:15,12:00,Ice Gala,Jester,Cy",
-  ]
+  park = Park {
+    ..ben_in_both,
+    parts: copy ben_in_both.parts + ["Dee,Ice Gala,Jester,2026-12-01"],
+    away: ["Cy,2027-01-09,"],
+  }.rehearsed("Ana,Pirate Cove,Captain", "2026-12-01")
+
   expected = """
     Shows from 2027-01-09 to 2027-01-22, on today's clearances: 0 safe, 1 fragile, 1 not covered
 
@@ -849,17 +779,25 @@ test "a show that a rehearsal saves needs its people again" with scenarios {
 
     """
 
-  expect_report(parts, showings, ["Cy"], expected)
+  expect_report(park, expected)
 }
 
-test "rehearsals in two shows that only help together are suggested together" with scenarios {
-  parts: List<Text> = [
+// Ana has lapsed as Pirate Cove's understudy, and Ben as hers in Ice Gala, which overlaps it.
+const relay_of_two = Park {
+  parts: [
     "Cy,Pirate Cove,Captain,2027-01-04",
     "Ana,Pirate Cove,Captain,2026-12-01",
     "Ana,Ice Gala,Queen,2027-01-04",
     "Ben,Ice Gala,Queen,2026-12-01",
-  ]
-  showings: List<Text> = ["11:00,11:30,Pirate Cove,Captain,Cy", "11:15,12:00,Ice Gala,Queen,Ana"]
+  ],
+  showings: [
+    "2027-01-09,11:00,11:30,Pirate Cove,Captain,Cy",
+    "2027-01-09,11:15,12:00,Ice Gala,Queen,Ana",
+  ],
+}
+
+test "rehearsals in two shows that only help together are suggested together" with scenarios {
+  park = Park { ..relay_of_two, away: ["Cy,2027-01-09,"] }
   expected = """
     Shows from 2027-01-09 to 2027-01-22, on today's clearances: 0 safe, 1 fragile, 1 not covered
 
@@ -891,17 +829,11 @@ test "rehearsals in two shows that only help together are suggested together" wi
 
     """
 
-  expect_report(parts, showings, ["Cy"], expected)
+  expect_report(park, expected)
 }
 
 test "with time for just one of two rehearsals, the show that can be is made safe" with scenarios {
-  parts: List<Text> = [
-    "Cy,Pirate Cove,Captain,2027-01-04",
-    "Ana,Pirate Cove,Captain,2026-12-01",
-    "Ana,Ice Gala,Queen,2027-01-04",
-    "Ben,Ice Gala,Queen,2026-12-01",
-  ]
-  showings: List<Text> = ["11:00,11:30,Pirate Cove,Captain,Cy", "11:15,12:00,Ice Gala,Queen,Ana"]
+  park = Park { ..relay_of_two, away: ["Cy,2027-01-09,"] }
   expected = """
     Shows from 2027-01-09 to 2027-01-22, on today's clearances: 0 safe, 1 fragile, 1 not covered
 
@@ -931,23 +863,18 @@ test "with time for just one of two rehearsals, the show that can be is made saf
 
     """
 
-  expect_report(parts, showings, ["Cy"], expected, "--rehearsals 1")
+  expect_report(park, expected, "--rehearsals 1")
 }
 
 test "saving a show comes before making its neighbor safe" with scenarios {
-  parts: List<Text> = [
-    "Cy,Pirate Cove,Captain,2027-01-04",
-    "Ana,Pirate Cove,Captain,2026-12-01",
-    "Ana,Ice Gala,Queen,2027-01-04",
-    "Ben,Ice Gala,Queen,2026-12-01",
-    "Dee,Ice Gala,Jester,2027-01-04",
-    "Eli,Ice Gala,Jester,2026-12-01",
-  ]
-  showings: List<Text> = [
-    "11:00,11:30,Pirate Cove,Captain,Cy",
-    "11:15,12:00,Ice Gala,Queen,Ana",
-    "11:15,12:00,Ice Gala,Jester,Dee",
-  ]
+  park = Park {
+    ..relay_of_two,
+    parts: copy relay_of_two.parts
+      + ["Dee,Ice Gala,Jester,2027-01-04", "Eli,Ice Gala,Jester,2026-12-01"],
+    showings: copy relay_of_two.showings + ["2027-01-09,11:15,12:00,Ice Gala,Jester,Dee"],
+    away: ["Cy,2027-01-09,"],
+  }
+
   expected = """
     Shows from 2027-01-09 to 2027-01-22, on today's clearances: 0 safe, 1 fragile, 1 not covered
 
@@ -982,23 +909,18 @@ test "saving a show comes before making its neighbor safe" with scenarios {
 
     """
 
-  expect_report(parts, showings, ["Cy"], expected, "--rehearsals 2")
+  expect_report(park, expected, "--rehearsals 2")
+}
+
+// Ben is needed in Parade too, where Dee has lapsed. Cy is away.
+const relay_of_three = Park {
+  parts: copy relay_of_two.parts
+    + ["Ben,Parade,Drummer,2027-01-04", "Dee,Parade,Drummer,2026-12-01"],
+  showings: copy relay_of_two.showings + ["2027-01-09,11:20,11:50,Parade,Drummer,Ben"],
+  away: ["Cy,2027-01-09,"],
 }
 
 test "three rehearsals in three shows can save one" with scenarios {
-  parts: List<Text> = [
-    "Cy,Pirate Cove,Captain,2027-01-04",
-    "Ana,Pirate Cove,Captain,2026-12-01",
-    "Ana,Ice Gala,Queen,2027-01-04",
-    "Ben,Ice Gala,Queen,2026-12-01",
-    "Ben,Parade,Drummer,2027-01-04",
-    "Dee,Parade,Drummer,2026-12-01",
-  ]
-  showings: List<Text> = [
-    "11:00,11:30,Pirate Cove,Captain,Cy",
-    "11:15,12:00,Ice Gala,Queen,Ana",
-    "11:20,11:50,Parade,Drummer,Ben",
-  ]
   expected = """
     Shows from 2027-01-09 to 2027-01-22, on today's clearances: 0 safe, 2 fragile, 1 not covered
 
@@ -1035,23 +957,10 @@ test "three rehearsals in three shows can save one" with scenarios {
 
     """
 
-  expect_report(parts, showings, ["Cy"], expected)
+  expect_report(relay_of_three, expected)
 }
 
 test "with time for two of three rehearsals, the other shows are made safe" with scenarios {
-  parts: List<Text> = [
-    "Cy,Pirate Cove,Captain,2027-01-04",
-    "Ana,Pirate Cove,Captain,2026-12-01",
-    "Ana,Ice Gala,Queen,2027-01-04",
-    "Ben,Ice Gala,Queen,2026-12-01",
-    "Ben,Parade,Drummer,2027-01-04",
-    "Dee,Parade,Drummer,2026-12-01",
-  ]
-  showings: List<Text> = [
-    "11:00,11:30,Pirate Cove,Captain,Cy",
-    "11:15,12:00,Ice Gala,Queen,Ana",
-    "11:20,11:50,Parade,Drummer,Ben",
-  ]
   expected = """
     Shows from 2027-01-09 to 2027-01-22, on today's clearances: 0 safe, 2 fragile, 1 not covered
 
@@ -1084,10 +993,33 @@ test "with time for two of three rehearsals, the other shows are made safe" with
 
     """
 
-  expect_report(parts, showings, ["Cy"], expected, "--rehearsals 2")
+  expect_report(relay_of_three, expected, "--rehearsals 2")
 }
 
 test "rehearsals that save a show tomorrow are due today if they help today too" with scenarios {
+  park = Park {
+    parts: [
+      "Cy,Pirate Cove,Captain,",
+      "Ana,Pirate Cove,Captain,",
+      "Ana,Ice Gala,Queen,",
+      "Ben,Ice Gala,Queen,",
+    ],
+    showings: [
+      "2027-01-09,11:00,11:30,Pirate Cove,Captain,Cy",
+      "2027-01-09,11:15,12:00,Ice Gala,Queen,Ana",
+      "2027-01-10,11:00,11:30,Pirate Cove,Captain,Cy",
+      "2027-01-10,11:15,12:00,Ice Gala,Queen,Ana",
+    ],
+    away: ["Cy,2027-01-10,2027-01-10"],
+    changes: ["C1,2027-01-03,Pirate Cove,Captain,Enter by the rope ladder"],
+    log: [
+      "1,2027-01-04,rehearsal,completed,Cy,Pirate Cove,Captain,all",
+      "2,2027-01-01,rehearsal,completed,Ana,Pirate Cove,Captain,",
+      "3,2027-01-04,rehearsal,completed,Ana,Ice Gala,Queen,all",
+      "4,2026-12-01,rehearsal,completed,Ben,Ice Gala,Queen,",
+    ],
+  }
+
   expected = """
     Shows from 2027-01-09 to 2027-01-22, on today's clearances: 0 safe, 3 fragile, 1 not covered
 
@@ -1120,77 +1052,10 @@ test "rehearsals that save a show tomorrow are due today if they help today too"
 
     """
 
-  scenarios.run(main, autostart: false, () => {
-    write_file(
-      "park/roles.csv",
-      """
-        show,role,lapse_days
-        Pirate Cove,Captain,30
-        Ice Gala,Queen,30
-        """,
-    )
-
-    write_file(
-      "park/performers.csv",
-      """
-        performer,show,role
-        Cy,Pirate Cove,Captain
-        Ana,Pirate Cove,Captain
-        Ana,Ice Gala,Queen
-        Ben,Ice Gala,Queen
-        """,
-    )
-
-    write_file(
-      "park/changes.csv",
-      """
-        id,date,show,role,note,withdrawn
-        C1,2027-01-03,Pirate Cove,Captain,Enter by the rope ladder,
-        """,
-    )
-
-    write_file(
-      "park/log.csv",
-      """
-        id,date,kind,status,performer,show,role,changes
-        1,2027-01-04,rehearsal,completed,Cy,Pirate Cove,Captain,all
-        2,2027-01-01,rehearsal,completed,Ana,Pirate Cove,Captain,
-        3,2027-01-04,rehearsal,completed,Ana,Ice Gala,Queen,all
-        4,2026-12-01,rehearsal,completed,Ben,Ice Gala,Queen,
-        """,
-    )
-
-    write_file(
-      "park/schedule.csv",
-      """
-        date,start,end,show,role,performer
-        2027-01-09,11:00,11:30,Pirate Cove,Captain,Cy
-        2027-01-09,11:15,12:00,Ice Gala,Queen,Ana
-        2027-01-10,11:00,11:30,Pirate Cove,Captain,Cy
-        2027-01-10,11:15,12:00,Ice Gala,Queen,Ana
-        """,
-    )
-
-    write_file(
-      "park/away.csv",
-      """
-        performer,from,to
-        Cy,2027-01-10,2027-01-10
-        """,
-    )
-
-    expect printed("update park", "2027-01-09") == expected
-  })
+  expect_report(park, expected)
 }
 
 test "two rehearsals can make two fragile shows safe" with scenarios {
-  parts: List<Text> = [
-    "Cy,Pirate Cove,Captain,2027-01-04",
-    "Ana,Pirate Cove,Captain,2026-12-01",
-    "Ana,Ice Gala,Queen,2027-01-04",
-    "Ben,Ice Gala,Queen,2026-12-01",
-  ]
-  showings: List<Text> = ["11:00,11:30,Pirate Cove,Captain,Cy", "11:15,12:00,Ice Gala,Queen,Ana"]
   expected = """
     Shows from 2027-01-09 to 2027-01-22, on today's clearances: 0 safe, 2 fragile, 0 not covered
 
@@ -1217,24 +1082,28 @@ test "two rehearsals can make two fragile shows safe" with scenarios {
 
     """
 
-  expect_report(parts, showings, [], expected)
+  expect_report(relay_of_two, expected)
 }
 
 test "two rehearsals in one show can save it with a person whom its neighbor can spare"
     with scenarios {
-  parts: List<Text> = [
-    "Cy,Pirate Cove,Captain,2027-01-04",
-    "Ana,Pirate Cove,Captain,2026-12-01",
-    "Ana,Pirate Cove,Mate,2027-01-04",
-    "Ben,Pirate Cove,Mate,2026-12-01",
-    "Ben,Ice Gala,Queen,2027-01-04",
-    "Dee,Ice Gala,Queen,2027-01-04",
-  ]
-  showings: List<Text> = [
-    "11:00,11:30,Pirate Cove,Captain,Cy",
-    "11:00,11:30,Pirate Cove,Mate,Ana",
-    "11:15,12:00,Ice Gala,Queen,Ben",
-  ]
+  park = Park {
+    parts: [
+      "Cy,Pirate Cove,Captain,2027-01-04",
+      "Ana,Pirate Cove,Captain,2026-12-01",
+      "Ana,Pirate Cove,Mate,2027-01-04",
+      "Ben,Pirate Cove,Mate,2026-12-01",
+      "Ben,Ice Gala,Queen,2027-01-04",
+      "Dee,Ice Gala,Queen,2027-01-04",
+    ],
+    showings: [
+      "2027-01-09,11:00,11:30,Pirate Cove,Captain,Cy",
+      "2027-01-09,11:00,11:30,Pirate Cove,Mate,Ana",
+      "2027-01-09,11:15,12:00,Ice Gala,Queen,Ben",
+    ],
+    away: ["Cy,2027-01-09,"],
+  }
+
   expected = """
     Shows from 2027-01-09 to 2027-01-22, on today's clearances: 1 safe, 0 fragile, 1 not covered
 
@@ -1268,11 +1137,12 @@ test "two rehearsals in one show can save it with a person whom its neighbor can
 
     """
 
-  expect_report(parts, showings, ["Cy"], expected)
+  expect_report(park, expected)
 }
 
-test "staggered shows all go on if there's a cast for them" with scenarios {
-  parts: List<Text> = [
+// Three shows, each of which overlaps the next, and whose Queen is away.
+const staggered = Park {
+  parts: [
     "Ana,Pirate Cove,Captain,2027-01-02",
     "Ben,Pirate Cove,Captain,2027-01-02",
     "Dee,Ice Gala,Queen,2027-01-02",
@@ -1282,13 +1152,17 @@ test "staggered shows all go on if there's a cast for them" with scenarios {
     "Cy,Ice Gala,Jester,2027-01-02",
     "Cy,Parade,Drummer,2027-01-02",
     "Ana,Parade,Drummer,2027-01-02",
-  ]
-  showings: List<Text> = [
-    "10:00,10:30,Pirate Cove,Captain,Ana",
-    "10:20,10:50,Ice Gala,Queen,Dee",
-    "10:20,10:50,Ice Gala,Jester,Ben",
-    "10:40,11:10,Parade,Drummer,Cy",
-  ]
+  ],
+  showings: [
+    "2027-01-09,10:00,10:30,Pirate Cove,Captain,Ana",
+    "2027-01-09,10:20,10:50,Ice Gala,Queen,Dee",
+    "2027-01-09,10:20,10:50,Ice Gala,Jester,Ben",
+    "2027-01-09,10:40,11:10,Parade,Drummer,Cy",
+  ],
+  away: ["Dee,2027-01-09,"],
+}
+
+test "staggered shows all go on if there's a cast for them" with scenarios {
   expected = """
     Shows from 2027-01-09 to 2027-01-22, on today's clearances: 0 safe, 3 fragile, 0 not covered
 
@@ -1321,36 +1195,39 @@ test "staggered shows all go on if there's a cast for them" with scenarios {
 
     """
 
-  expect_report(parts, showings, ["Dee"], expected)
+  expect_report(staggered, expected)
 }
 
 test "staggered shows are safe if they can be cast without anyone, whatever else is on"
     with scenarios {
-  parts: List<Text> = [
-    "Ana,Pirate Cove,Captain,2027-01-02",
-    "Ben,Pirate Cove,Captain,2027-01-02",
-    "Ben,Ice Gala,Queen,2027-01-02",
-    "Ana,Ice Gala,Queen,2027-01-02",
-    "Cy,Ice Gala,Queen,2027-01-02",
-    "Cy,Parade,Drummer,2027-01-02",
-    "Ben,Parade,Drummer,2027-01-02",
-    "Ana,Parade,Drummer,2027-01-02",
-    "Ben,Magic Hour,Wizard,2027-01-02",
-    "Cy,Magic Hour,Wizard,2027-01-02",
-    "Hal,Puppet Tales,Narrator,2027-01-02",
-    "Ivy,Puppet Tales,Narrator,2027-01-02",
-    "Fay,Stunt Show,Rider,2027-01-02",
-    "Gus,Stunt Show,Rider,2027-01-02",
-  ]
-  showings: List<Text> = [
-    "10:00,10:30,Pirate Cove,Captain,Ana",
-    "10:20,10:50,Ice Gala,Queen,Ben",
-    "10:40,11:10,Parade,Drummer,Cy",
-    "10:50,11:20,Magic Hour,Wizard,Ben",
-    "11:15,11:45,Puppet Tales,Narrator,Hal",
-    "11:40,12:10,Stunt Show,Rider,Fay",
-    "12:00,12:30,Puppet Tales,Narrator,Hal",
-  ]
+  park = Park {
+    parts: [
+      "Ana,Pirate Cove,Captain,2027-01-02",
+      "Ben,Pirate Cove,Captain,2027-01-02",
+      "Ben,Ice Gala,Queen,2027-01-02",
+      "Ana,Ice Gala,Queen,2027-01-02",
+      "Cy,Ice Gala,Queen,2027-01-02",
+      "Cy,Parade,Drummer,2027-01-02",
+      "Ben,Parade,Drummer,2027-01-02",
+      "Ana,Parade,Drummer,2027-01-02",
+      "Ben,Magic Hour,Wizard,2027-01-02",
+      "Cy,Magic Hour,Wizard,2027-01-02",
+      "Hal,Puppet Tales,Narrator,2027-01-02",
+      "Ivy,Puppet Tales,Narrator,2027-01-02",
+      "Fay,Stunt Show,Rider,2027-01-02",
+      "Gus,Stunt Show,Rider,2027-01-02",
+    ],
+    showings: [
+      "2027-01-09,10:00,10:30,Pirate Cove,Captain,Ana",
+      "2027-01-09,10:20,10:50,Ice Gala,Queen,Ben",
+      "2027-01-09,10:40,11:10,Parade,Drummer,Cy",
+      "2027-01-09,10:50,11:20,Magic Hour,Wizard,Ben",
+      "2027-01-09,11:15,11:45,Puppet Tales,Narrator,Hal",
+      "2027-01-09,11:40,12:10,Stunt Show,Rider,Fay",
+      "2027-01-09,12:00,12:30,Puppet Tales,Narrator,Hal",
+    ],
+  }
+
   expected = """
     Shows from 2027-01-09 to 2027-01-22, on today's clearances: 7 safe, 0 fragile, 0 not covered
 
@@ -1374,27 +1251,11 @@ test "staggered shows are safe if they can be cast without anyone, whatever else
 
     """
 
-  expect_report(parts, showings, [], expected)
+  expect_report(park, expected)
 }
 
 test "a rehearsal is suggested if it lets staggered shows all be cast" with scenarios {
-  parts: List<Text> = [
-    "Ana,Pirate Cove,Captain,2027-01-02",
-    "Ben,Pirate Cove,Captain,2027-01-02",
-    "Dee,Ice Gala,Queen,2027-01-02",
-    "Ana,Ice Gala,Queen,2027-01-02",
-    "Ben,Ice Gala,Queen,2026-12-01",
-    "Ben,Ice Gala,Jester,2027-01-02",
-    "Cy,Ice Gala,Jester,2027-01-02",
-    "Cy,Parade,Drummer,2027-01-02",
-    "Ana,Parade,Drummer,2027-01-02",
-  ]
-  showings: List<Text> = [
-    "10:00,10:30,Pirate Cove,Captain,Ana",
-    "10:20,10:50,Ice Gala,Queen,Dee",
-    "10:20,10:50,Ice Gala,Jester,Ben",
-    "10:40,11:10,Parade,Drummer,Cy",
-  ]
+  park = staggered.rehearsed("Ben,Ice Gala,Queen", "2026-12-01")
   expected = """
     Shows from 2027-01-09 to 2027-01-22, on today's clearances: 2 safe, 0 fragile, 1 not covered
 
@@ -1427,24 +1288,29 @@ test "a rehearsal is suggested if it lets staggered shows all be cast" with scen
 
     """
 
-  expect_report(parts, showings, ["Dee"], expected)
+  expect_report(park, expected)
 }
 
-test "a show that can't be cast even alone has no say in which others go on" with scenarios {
-  parts: List<Text> = [
+// Pirate Cove has no Captain, and Parade and two Ice Galas all need Ben.
+const ben_in_three = Park {
+  parts: [
     "Ana,Pirate Cove,Captain,2027-01-02",
     "Ben,Pirate Cove,Mate,2027-01-02",
     "Ben,Ice Gala,Jester,2027-01-02",
     "Dee,Parade,Drummer,2027-01-02",
     "Ben,Parade,Drummer,2027-01-02",
-  ]
-  showings: List<Text> = [
-    "10:50,11:50,Pirate Cove,Captain,Ana",
-    "10:50,11:50,Pirate Cove,Mate,Ben",
-    "11:00,12:00,Parade,Drummer,Dee",
-    "11:15,11:35,Ice Gala,Jester,Ben",
-    "11:45,12:05,Ice Gala,Jester,Ben",
-  ]
+  ],
+  showings: [
+    "2027-01-09,10:50,11:50,Pirate Cove,Captain,Ana",
+    "2027-01-09,10:50,11:50,Pirate Cove,Mate,Ben",
+    "2027-01-09,11:00,12:00,Parade,Drummer,Dee",
+    "2027-01-09,11:15,11:35,Ice Gala,Jester,Ben",
+    "2027-01-09,11:45,12:05,Ice Gala,Jester,Ben",
+  ],
+  away: ["Ana,2027-01-09,", "Dee,2027-01-09,"],
+}
+
+test "a show that can't be cast even alone has no say in which others go on" with scenarios {
   expected = """
     Shows from 2027-01-09 to 2027-01-22, on today's clearances: 0 safe, 2 fragile, 2 not covered
 
@@ -1479,24 +1345,21 @@ test "a show that can't be cast even alone has no say in which others go on" wit
 
     """
 
-  expect_report(parts, showings, ["Ana", "Dee"], expected)
+  expect_report(ben_in_three, expected)
 }
 
 test "someone is said to be needed in a covered show, sooner than in a lost one" with scenarios {
-  parts: List<Text> = [
-    "Ana,Pirate Cove,Captain,2027-01-02",
-    "Ben,Pirate Cove,Mate,2027-01-02",
-    "Ben,Ice Gala,Jester,2027-01-02",
-    "Dee,Parade,Drummer,2027-01-02",
-    "Ben,Parade,Drummer,2027-01-02",
-  ]
-  showings: List<Text> = [
-    "10:50,11:10,Pirate Cove,Captain,Ana",
-    "10:50,11:10,Pirate Cove,Mate,Ben",
-    "11:00,12:00,Parade,Drummer,Dee",
-    "11:15,11:35,Ice Gala,Jester,Ben",
-    "11:45,12:05,Ice Gala,Jester,Ben",
-  ]
+  park = Park {
+    ..ben_in_three,
+    showings: [
+      "2027-01-09,10:50,11:10,Pirate Cove,Captain,Ana",
+      "2027-01-09,10:50,11:10,Pirate Cove,Mate,Ben",
+      "2027-01-09,11:00,12:00,Parade,Drummer,Dee",
+      "2027-01-09,11:15,11:35,Ice Gala,Jester,Ben",
+      "2027-01-09,11:45,12:05,Ice Gala,Jester,Ben",
+    ],
+  }
+
   expected = """
     Shows from 2027-01-09 to 2027-01-22, on today's clearances: 0 safe, 2 fragile, 2 not covered
 
@@ -1531,11 +1394,30 @@ test "someone is said to be needed in a covered show, sooner than in a lost one"
 
     """
 
-  expect_report(parts, showings, ["Ana", "Dee"], expected)
+  expect_report(park, expected)
 }
 
 test "a performance without clearance is reported on one day, though it's been mended since"
     with scenarios {
+  park = Park {
+    parts: ["Ben,Pirate Cove,Mate,", "Cy,Pirate Cove,Mate,", "Eli,Ice Gala,Jester,"],
+    showings: ["2027-01-12,11:00,11:30,Pirate Cove,Mate,Ben"],
+    changes: ["C1,2027-01-06,Pirate Cove,Mate,Enter by the rope ladder"],
+    log: [
+      "1,2027-01-02,rehearsal,completed,Ben,Pirate Cove,Mate,",
+      "2,2027-01-02,rehearsal,completed,Cy,Pirate Cove,Mate,",
+      "3,2026-12-01,rehearsal,completed,Eli,Ice Gala,Jester,",
+      "4,2027-01-05,performance,completed,Cy,Pirate Cove,Mate,",
+      "5,2027-01-06,performance,canceled,Cy,Pirate Cove,Mate,",
+      "6,2027-01-07,performance,completed,Cy,Pirate Cove,Mate,",
+      "7,2027-01-07,performance,completed,Cy,Pirate Cove,Mate,",
+      "8,2027-01-08,performance,completed,Cy,Pirate Cove,Mate,",
+      "9,2027-01-09,performance,completed,Cy,Pirate Cove,Mate,",
+      "10,2027-01-09,rehearsal,completed,Cy,Pirate Cove,Mate,C1",
+      "11,2027-01-06,rehearsal,completed,Ben,Pirate Cove,Mate,C1",
+    ],
+  }
+
   first = """
     Shows from 2027-01-09 to 2027-01-22, on today's clearances: 1 safe, 0 fragile, 0 not covered
 
@@ -1589,63 +1471,10 @@ test "a performance without clearance is reported on one day, though it's been m
 
     """
 
-  scenarios.run(main, autostart: false, () => {
-    write_file(
-      "park/roles.csv",
-      """
-        show,role,lapse_days
-        Pirate Cove,Mate,30
-        Ice Gala,Jester,30
-        """,
-    )
-
-    write_file(
-      "park/performers.csv",
-      """
-        performer,show,role
-        Ben,Pirate Cove,Mate
-        Cy,Pirate Cove,Mate
-        Eli,Ice Gala,Jester
-        """,
-    )
-
-    write_file(
-      "park/changes.csv",
-      """
-        id,date,show,role,note
-        C1,2027-01-06,Pirate Cove,Mate,Enter by the rope ladder
-        """,
-    )
-
-    write_file(
-      "park/log.csv",
-      """
-        id,date,kind,status,performer,show,role,changes
-        1,2027-01-02,rehearsal,completed,Ben,Pirate Cove,Mate,
-        2,2027-01-02,rehearsal,completed,Cy,Pirate Cove,Mate,
-        3,2026-12-01,rehearsal,completed,Eli,Ice Gala,Jester,
-        4,2027-01-05,performance,completed,Cy,Pirate Cove,Mate,
-        5,2027-01-06,performance,canceled,Cy,Pirate Cove,Mate,
-        6,2027-01-07,performance,completed,Cy,Pirate Cove,Mate,
-        7,2027-01-07,performance,completed,Cy,Pirate Cove,Mate,
-        8,2027-01-08,performance,completed,Cy,Pirate Cove,Mate,
-        9,2027-01-09,performance,completed,Cy,Pirate Cove,Mate,
-        10,2027-01-09,rehearsal,completed,Cy,Pirate Cove,Mate,C1
-        11,2027-01-06,rehearsal,completed,Ben,Pirate Cove,Mate,C1
-        """,
-    )
-
-    write_file(
-      "park/schedule.csv",
-      """
-        date,start,end,show,role,performer
-        2027-01-12,11:00,11:30,Pirate Cove,Mate,Ben
-        """,
-    )
-
+  with_park(park, () => {
     expect printed("update park", "2027-01-09") == first
 
-    write_file("park/log.csv", empty_log)
+    write_rows("log.csv")
     expect printed("update park", "2027-01-09") == first
 
     add_rows("log.csv", "12,2027-01-09,performance,completed,Eli,Ice Gala,Jester,")
@@ -1660,7 +1489,7 @@ fn went_on_uncleared(today: Str, options: Str = "") -> List<Text> {
 
 test "an older memory's uncleared performances are reported, even of people and shows that are gone"
     with scenarios {
-  with_park(() => {
+  with_example(() => {
     played = `{"date":"2026-11-30","kind":"performance","status":"completed",`
     entries: List<Text> = [
       `"a":` + played + `"performer":"zed","show":"ice gala","role":"queen"}`,
@@ -1684,43 +1513,26 @@ test "an older memory's uncleared performances are reported, even of people and 
 
 test "a reported performance is news again if it was someone else's, or on another day"
     with scenarios {
-  with_park(() => {
+  with_example(() => {
     row = "18,2027-01-05,performance,completed,Eli,Pirate Cove,Stowaway,"
     add_rows("log.csv", row)
     _ = printed("update park")
 
-    write_file(
-      "park/log.csv",
-      empty_log + row.replace("Eli,Pirate Cove,Stowaway", "Cy,Pirate Cove,Mate"),
-    )
+    write_rows("log.csv", row.replace("Eli,Pirate Cove,Stowaway", "Cy,Pirate Cove,Mate"))
     expect went_on_uncleared("2027-01-08")
       == ["Cy as Mate in Pirate Cove, for 1 show from 2027-01-05"]
 
-    write_file(
-      "park/log.csv",
-      empty_log + "18,2027-01-06,performance,completed,Cy,Pirate Cove,Mate,",
-    )
+    write_rows("log.csv", "18,2027-01-06,performance,completed,Cy,Pirate Cove,Mate,")
     expect went_on_uncleared("2027-01-09")
       == ["Cy as Mate in Pirate Cove, for 1 show from 2027-01-06"]
     expect went_on_uncleared("2027-01-10").is_empty()
   })
 }
 
-fn write_slots(rows: Str) {
-  write_file("park/rehearsals.csv", "date,start,end,show,role,performer\n{rows}")
-}
-
-// The example with rehearsals.csv.
-fn with_slots(rows: Str, scene: fn()) {
-  with_park(() => {
-    write_slots(rows)
-    scene()
-  })
-}
-
 test "with no slots, nobody is rehearsed, and people are still put on to stay cleared"
     with scenarios {
-  with_slots("", () => {
+  with_example(() => {
+    write_rows("rehearsals.csv")
     text = printed("update park")
     expect section(text, "Rehearsal calls") == ["None"]
       and not text.contains("Suggested rehearsals")
@@ -1734,7 +1546,8 @@ test "with no slots, nobody is rehearsed, and people are still put on to stay cl
 test "a swap is put down to a rehearsal only if there's no other reason" with scenarios {
   rows =
     "2027-01-09,10:30,11:10,Pirate Cove,Captain,Ana\n2027-01-09,14:30,15:10,Ice Gala,Jester,Hal"
-  with_slots(rows, () => {
+  with_example(() => {
+    write_rows("rehearsals.csv", rows)
     add_rows("changes.csv", "C3,2027-01-08,Ice Gala,Jester,New hat,")
     add_rows("log.csv", "18,2027-01-07,rehearsal,completed,Eli,Ice Gala,Jester,C3")
     add_rows("log.csv", "19,2027-01-07,rehearsal,completed,Cy,Pirate Cove,Mate,C1")
@@ -1756,13 +1569,12 @@ fn above_the_calls(heading: Str) -> List<Text> {
 }
 
 test "a call clears nobody, even once its time has passed" with scenarios {
-  with_park(() => {
+  with_example(() => {
     without = above_the_calls("Suggested rehearsals")
     remove_file("park/memory.json")
-    write_file(
-      "park/rehearsals.csv",
+    write_rows(
+      "rehearsals.csv",
       """
-        date,start,end,show,role,performer
         2027-01-07,08:00,09:00,Pirate Cove,Mate,Cy
         2027-01-08,08:00,09:00,Ice Gala,,
         2027-01-09,10:30,11:30,Pirate Cove,Captain,Ana
@@ -1775,7 +1587,8 @@ test "a call clears nobody, even once its time has passed" with scenarios {
 test "someone who's booked twice at one time is refused, and nothing is saved" with scenarios {
   rows =
     "2027-01-09,09:00,10:00,Pirate Cove,Stowaway,Eli\n2027-01-09,08:30,09:30,Ice Gala,Jester,Eli"
-  with_slots(rows, () => {
+  with_example(() => {
+    write_rows("rehearsals.csv", rows)
     expect run_command("--today 2027-01-09 update park")
       == refused(1, "rehearsals.csv, line 3: an earlier row books Eli at this time too")
     expect read_file("park/memory.json") is none
@@ -1792,7 +1605,8 @@ test "each booked slot is listed, with its people as in roles.csv" with scenario
     2027-01-08,12:00,13:00,Ice Gala,,
     """
 
-  with_slots(rows, () => {
+  with_example(() => {
+    write_rows("rehearsals.csv", rows)
     add_rows("away.csv", "Ana,2027-01-08,")
     expect section(printed("update park --days 4 --rehearsals 0"), "Rehearsal calls") == [
       "2027-01-08 08:00 to 09:00 Pirate Cove: helps 2 shows",
@@ -1805,31 +1619,9 @@ test "each booked slot is listed, with its people as in roles.csv" with scenario
   })
 }
 
-// Checks the report on 2027-01-09. `parts` are as `write_company` takes them, and the other lists
-// are the rows of their files.
-fn expect_calls(
-  parts: [Text],
-  showings: [Text],
-  slots: [Text],
-  expected: Str,
-  away: Str = "",
-  changes: Str = "",
-  lapse_days: Int = 30,
-  options: Str = "",
-) {
-  columns = "date,start,end,show,role,performer\n"
-  scenarios.run(main, autostart: false, () => {
-    write_company(parts, lapse_days)
-    write_file("park/changes.csv", "id,date,show,role,note\n{changes}")
-    write_file("park/schedule.csv", columns + showings.join("\n"))
-    write_file("park/rehearsals.csv", columns + slots.join("\n"))
-    write_file("park/away.csv", "performer,from,to\n{away}")
-    expect printed("update park {options}", "2027-01-09") == expected
-  })
-}
-
-test "one call covers a restaged show, and a second makes it safe" with scenarios {
-  parts: List<Text> = [
+// Each of Pirate Cove's roles has two people, and all have to learn C1 for tomorrow's two shows.
+const restaged_cove = Park {
+  parts: [
     "Ana,Pirate Cove,Captain,2027-01-02",
     "Ben,Pirate Cove,Captain,2027-01-02",
     "Cy,Pirate Cove,Mate,2027-01-02",
@@ -1838,8 +1630,8 @@ test "one call covers a restaged show, and a second makes it safe" with scenario
     "Fay,Pirate Cove,Cook,2027-01-02",
     "Gus,Pirate Cove,Stowaway,2027-01-02",
     "Hal,Pirate Cove,Stowaway,2027-01-02",
-  ]
-  showings: List<Text> = [
+  ],
+  showings: [
     "2027-01-10,11:00,11:30,Pirate Cove,Captain,Ana",
     "2027-01-10,11:00,11:30,Pirate Cove,Mate,Cy",
     "2027-01-10,11:00,11:30,Pirate Cove,Cook,Fay",
@@ -1848,11 +1640,16 @@ test "one call covers a restaged show, and a second makes it safe" with scenario
     "2027-01-10,15:00,15:30,Pirate Cove,Mate,Cy",
     "2027-01-10,15:00,15:30,Pirate Cove,Cook,Fay",
     "2027-01-10,15:00,15:30,Pirate Cove,Stowaway,Gus",
-  ]
-  slots: List<Text> = [
-    "2027-01-10,08:00,09:00,Pirate Cove,,",
-    "2027-01-10,13:00,14:00,Pirate Cove,,",
-  ]
+  ],
+  changes: ["C1,2027-01-10,Pirate Cove,,New sword fight"],
+}
+
+test "one call covers a restaged show, and a second makes it safe" with scenarios {
+  park = Park {
+    ..restaged_cove,
+    slots: ["2027-01-10,08:00,09:00,Pirate Cove,,", "2027-01-10,13:00,14:00,Pirate Cove,,"],
+  }
+
   expected = """
     Shows from 2027-01-09 to 2027-01-22, on today's clearances: 0 safe, 0 fragile, 2 not covered
 
@@ -1905,42 +1702,21 @@ test "one call covers a restaged show, and a second makes it safe" with scenario
 
     """
 
-  expect_calls(
-    parts,
-    showings,
-    slots,
-    expected,
-    changes: "C1,2027-01-10,Pirate Cove,,New sword fight",
-  )
+  expect_report(park, expected)
 }
 
 test "adding people to a booked slot is free, and someone who's away frees their role"
     with scenarios {
-  parts: List<Text> = [
-    "Ana,Pirate Cove,Captain,2027-01-02",
-    "Ben,Pirate Cove,Captain,2027-01-02",
-    "Cy,Pirate Cove,Mate,2027-01-02",
-    "Dee,Pirate Cove,Mate,2027-01-02",
-    "Eli,Pirate Cove,Cook,2027-01-02",
-    "Fay,Pirate Cove,Cook,2027-01-02",
-    "Gus,Pirate Cove,Stowaway,2027-01-02",
-    "Hal,Pirate Cove,Stowaway,2027-01-02",
-  ]
-  showings: List<Text> = [
-    "2027-01-10,11:00,11:30,Pirate Cove,Captain,Ana",
-    "2027-01-10,11:00,11:30,Pirate Cove,Mate,Cy",
-    "2027-01-10,11:00,11:30,Pirate Cove,Cook,Fay",
-    "2027-01-10,11:00,11:30,Pirate Cove,Stowaway,Gus",
-    "2027-01-10,15:00,15:30,Pirate Cove,Captain,Ana",
-    "2027-01-10,15:00,15:30,Pirate Cove,Mate,Cy",
-    "2027-01-10,15:00,15:30,Pirate Cove,Cook,Fay",
-    "2027-01-10,15:00,15:30,Pirate Cove,Stowaway,Gus",
-  ]
-  slots: List<Text> = [
-    "2027-01-09,18:00,19:00,Pirate Cove,Captain,Ana",
-    "2027-01-09,18:00,19:00,Pirate Cove,Mate,Cy",
-    "2027-01-10,13:00,14:00,Pirate Cove,,",
-  ]
+  park = Park {
+    ..restaged_cove,
+    slots: [
+      "2027-01-09,18:00,19:00,Pirate Cove,Captain,Ana",
+      "2027-01-09,18:00,19:00,Pirate Cove,Mate,Cy",
+      "2027-01-10,13:00,14:00,Pirate Cove,,",
+    ],
+    away: ["Cy,2027-01-09,2027-01-09"],
+  }
+
   expected = """
     Shows from 2027-01-09 to 2027-01-22, on today's clearances: 0 safe, 0 fragile, 2 not covered
 
@@ -1990,24 +1766,19 @@ test "adding people to a booked slot is free, and someone who's away frees their
 
     """
 
-  expect_calls(
-    parts,
-    showings,
-    slots,
-    expected,
-    away: "Cy,2027-01-09,2027-01-09",
-    changes: "C1,2027-01-10,Pirate Cove,,New sword fight",
-    options: "--rehearsals 0",
-  )
+  expect_report(park, expected, "--rehearsals 0")
 }
 
 test "a call only counts for shows that start at or after its end" with scenarios {
-  parts: List<Text> = ["Ana,Pirate Cove,Captain,2026-11-22", "Fay,Ice Gala,Queen,2026-11-22"]
-  showings: List<Text> = [
-    "2027-01-09,11:00,11:30,Pirate Cove,Captain,Ana",
-    "2027-01-09,15:00,15:45,Ice Gala,Queen,Fay",
-  ]
-  slots: List<Text> = ["2027-01-09,10:00,11:00,Pirate Cove,,", "2027-01-09,14:00,15:01,Ice Gala,,"]
+  park = Park {
+    parts: ["Ana,Pirate Cove,Captain,2026-11-22", "Fay,Ice Gala,Queen,2026-11-22"],
+    showings: [
+      "2027-01-09,11:00,11:30,Pirate Cove,Captain,Ana",
+      "2027-01-09,15:00,15:45,Ice Gala,Queen,Fay",
+    ],
+    slots: ["2027-01-09,10:00,11:00,Pirate Cove,,", "2027-01-09,14:00,15:01,Ice Gala,,"],
+  }
+
   expected = """
     Shows from 2027-01-09 to 2027-01-22, on today's clearances: 0 safe, 0 fragile, 2 not covered
 
@@ -2044,21 +1815,30 @@ test "a call only counts for shows that start at or after its end" with scenario
 
     """
 
-  expect_calls(parts, showings, slots, expected)
+  expect_report(park, expected)
 }
 
-test "someone is swapped out of a show to rehearse for another" with scenarios {
-  parts: List<Text> = [
+// Ben is in the morning's Pirate Cove, and has lapsed as the understudy for Ice Gala.
+const ben_between = Park {
+  parts: [
     "Ana,Pirate Cove,Captain,2027-01-02",
     "Ben,Pirate Cove,Captain,2027-01-02",
     "Fay,Ice Gala,Queen,2027-01-02",
     "Ben,Ice Gala,Queen,2026-11-22",
-  ]
-  showings: List<Text> = [
+  ],
+  showings: [
     "2027-01-09,11:00,11:30,Pirate Cove,Captain,Ben",
     "2027-01-09,15:00,15:45,Ice Gala,Queen,Fay",
-  ]
-  slots: List<Text> = ["2027-01-09,11:15,12:15,Ice Gala,,"]
+  ],
+}
+
+test "someone is swapped out of a show to rehearse for another" with scenarios {
+  park = Park {
+    ..ben_between,
+    slots: ["2027-01-09,11:15,12:15,Ice Gala,,"],
+    away: ["Fay,2027-01-09,2027-01-09"],
+  }
+
   expected = """
     Shows from 2027-01-09 to 2027-01-22, on today's clearances: 1 safe, 0 fragile, 1 not covered
 
@@ -2089,24 +1869,16 @@ test "someone is swapped out of a show to rehearse for another" with scenarios {
 
     """
 
-  expect_calls(parts, showings, slots, expected, away: "Fay,2027-01-09,2027-01-09")
+  expect_report(park, expected)
 }
 
 test "a booking is dropped to save a show" with scenarios {
-  parts: List<Text> = [
-    "Ana,Pirate Cove,Captain,2027-01-02",
-    "Ben,Pirate Cove,Captain,2027-01-02",
-    "Fay,Ice Gala,Queen,2027-01-02",
-    "Ben,Ice Gala,Queen,2026-11-22",
-  ]
-  showings: List<Text> = [
-    "2027-01-09,11:00,11:30,Pirate Cove,Captain,Ben",
-    "2027-01-09,15:00,15:45,Ice Gala,Queen,Fay",
-  ]
-  slots: List<Text> = [
-    "2027-01-09,11:15,12:15,Ice Gala,Queen,Ben",
-    "2027-01-09,13:00,14:00,Ice Gala,,",
-  ]
+  park = Park {
+    ..ben_between,
+    slots: ["2027-01-09,11:15,12:15,Ice Gala,Queen,Ben", "2027-01-09,13:00,14:00,Ice Gala,,"],
+    away: ["Ana,2027-01-09,2027-01-09"],
+  }
+
   expected = """
     Shows from 2027-01-09 to 2027-01-22, on today's clearances: 0 safe, 2 fragile, 0 not covered
 
@@ -2135,19 +1907,24 @@ test "a booking is dropped to save a show" with scenarios {
 
     """
 
-  expect_calls(parts, showings, slots, expected, away: "Ana,2027-01-09,2027-01-09")
+  expect_report(park, expected)
 }
 
 test "a call is late enough to last, and not on a day away" with scenarios {
-  parts: List<Text> = ["Fay,Ice Gala,Queen,2026-11-22"]
-  showings: List<Text> = ["2027-01-16,15:00,15:45,Ice Gala,Queen,Fay"]
-  slots: List<Text> = [
-    "2027-01-08,08:00,09:00,Ice Gala,Queen,Fay",
-    "2027-01-10,08:00,09:00,Ice Gala,,",
-    "2027-01-11,08:00,09:00,Ice Gala,,",
-    "2027-01-12,08:00,09:00,Ice Gala,,",
-    "2027-01-13,08:00,09:00,Ice Gala,,",
-  ]
+  park = Park {
+    parts: ["Fay,Ice Gala,Queen,2026-11-22"],
+    showings: ["2027-01-16,15:00,15:45,Ice Gala,Queen,Fay"],
+    slots: [
+      "2027-01-08,08:00,09:00,Ice Gala,Queen,Fay",
+      "2027-01-10,08:00,09:00,Ice Gala,,",
+      "2027-01-11,08:00,09:00,Ice Gala,,",
+      "2027-01-12,08:00,09:00,Ice Gala,,",
+      "2027-01-13,08:00,09:00,Ice Gala,,",
+    ],
+    away: ["Fay,2027-01-11,2027-01-11"],
+    lapse_days: 5,
+  }
+
   expected = """
     Shows from 2027-01-09 to 2027-01-22, on today's clearances: 0 safe, 0 fragile, 1 not covered
 
@@ -2179,25 +1956,23 @@ test "a call is late enough to last, and not on a day away" with scenarios {
 
     """
 
-  expect_calls(parts, showings, slots, expected, away: "Fay,2027-01-11,2027-01-11", lapse_days: 5)
+  expect_report(park, expected)
 }
 
 test "nobody is in two calls at once" with scenarios {
-  parts: List<Text> = [
-    "Ana,Pirate Cove,Captain,2027-01-02",
-    "Ben,Pirate Cove,Captain,2026-11-22",
-    "Fay,Ice Gala,Queen,2027-01-02",
-    "Ben,Ice Gala,Queen,2026-11-22",
-  ]
-  showings: List<Text> = [
-    "2027-01-09,11:00,11:30,Pirate Cove,Captain,Ana",
-    "2027-01-09,15:00,15:45,Ice Gala,Queen,Fay",
-  ]
-  slots: List<Text> = [
-    "2027-01-09,09:00,10:00,Pirate Cove,,",
-    "2027-01-09,08:30,09:30,Ice Gala,,",
-    "2027-01-09,10:00,11:00,Ice Gala,,",
-  ]
+  park = Park {
+    ..ben_between,
+    showings: [
+      "2027-01-09,11:00,11:30,Pirate Cove,Captain,Ana",
+      "2027-01-09,15:00,15:45,Ice Gala,Queen,Fay",
+    ],
+    slots: [
+      "2027-01-09,09:00,10:00,Pirate Cove,,",
+      "2027-01-09,08:30,09:30,Ice Gala,,",
+      "2027-01-09,10:00,11:00,Ice Gala,,",
+    ],
+  }.rehearsed("Ben,Pirate Cove,Captain", "2026-11-22")
+
   expected = """
     Shows from 2027-01-09 to 2027-01-22, on today's clearances: 0 safe, 2 fragile, 0 not covered
 
@@ -2226,25 +2001,21 @@ test "nobody is in two calls at once" with scenarios {
 
     """
 
-  expect_calls(parts, showings, slots, expected)
+  expect_report(park, expected)
 }
 
 test "nobody is in a call while they're in last night's show, even if it isn't counted"
     with scenarios {
-  rows = "2027-01-09,00:15,01:00,Ice Gala,Queen,Gus\n2027-01-09,00:30,01:30,Ice Gala,,"
-  with_slots(rows, () => {
-    write_company(["Gus,Pirate Cove,Mate,2027-01-04", "Gus,Ice Gala,Queen,2026-11-22"])
-    write_file("park/changes.csv", "id,date,show,role,note\n")
-    remove_file("park/away.csv")
-    write_file(
-      "park/schedule.csv",
-      """
-        date,start,end,show,role,performer
-        2027-01-08,23:30,00:30,Pirate Cove,Mate,Gus
-        2027-01-09,15:00,15:45,Ice Gala,Queen,Gus
-        """,
-    )
+  park = Park {
+    parts: ["Gus,Pirate Cove,Mate,2027-01-04", "Gus,Ice Gala,Queen,2026-11-22"],
+    showings: [
+      "2027-01-08,23:30,00:30,Pirate Cove,Mate,Gus",
+      "2027-01-09,15:00,15:45,Ice Gala,Queen,Gus",
+    ],
+    slots: ["2027-01-09,00:15,01:00,Ice Gala,Queen,Gus", "2027-01-09,00:30,01:30,Ice Gala,,"],
+  }
 
+  with_park(park, () => {
     expect section(printed("update park", "2027-01-09"), "Rehearsal calls") == [
       "2027-01-09 00:15 to 01:00 Ice Gala: helps 0 shows",
       "Gus as Queen (drop this booking)",
@@ -2256,7 +2027,7 @@ test "nobody is in a call while they're in last night's show, even if it isn't c
 
 test "--show cuts the report down to one show, whose name ignores case and extra spaces"
     with scenarios {
-  with_park(() => {
+  with_example(() => {
     expect printed("update park --show 'Pirate Cove'", "2027-01-07") == """
       Pirate Cove from 2027-01-07 to 2027-01-20, on today's clearances: 0 safe, 2 fragile, 2 not covered
 
@@ -2318,7 +2089,7 @@ test "--show cuts the report down to one show, whose name ignores case and extra
 }
 
 test "--show refuses a name that isn't a show's, and saves nothing" with scenarios {
-  with_park(() => {
+  with_example(() => {
     expect run_command("--today 2027-01-08 update park --show Pirate")
       == refused(2, "--show: roles.csv has no show called Pirate")
     expect run_command("--today 2027-01-08 update park --show ''").exit_code == 2
@@ -2327,7 +2098,7 @@ test "--show refuses a name that isn't a show's, and saves nothing" with scenari
 }
 
 test "--show is in the help, and status doesn't take it" with scenarios {
-  with_park(() => {
+  with_example(() => {
     expect printed(each("--help", "update --help")).contains("--show NAME")
     expect run_command("status park --show 'Ice Gala'")
       == refused(2, "unknown option --show (see --help)")
@@ -2335,24 +2106,21 @@ test "--show is in the help, and status doesn't take it" with scenarios {
 }
 
 test "one show's report keeps its own lines, even those that name another show" with scenarios {
-  scenarios.run(main, autostart: false, () => {
-    write_company([
+  park = Park {
+    parts: [
       "Cy,Cove,Captain,2027-01-02",
       "Ana,Cove,Captain,2027-01-02",
       "Ana,Cove Parade,Drummer,2027-01-02",
-    ])
-    add_rows("performers.csv", "\nBen,Cove,Captain,")
-    write_file("park/changes.csv", "id,date,show,role,note\n")
-    write_file("park/away.csv", "performer,from,to\nCy,2027-01-10,")
-    write_file(
-      "park/schedule.csv",
-      """
-        date,start,end,show,role,performer
-        2027-01-10,11:00,11:30,Cove,Captain,Cy
-        2027-01-10,11:15,12:00,Cove Parade,Drummer,Ana
-        """,
-    )
+      "Ben,Cove,Captain,",
+    ],
+    showings: [
+      "2027-01-10,11:00,11:30,Cove,Captain,Cy",
+      "2027-01-10,11:15,12:00,Cove Parade,Drummer,Ana",
+    ],
+    away: ["Cy,2027-01-10,"],
+  }
 
+  with_park(park, () => {
     expect printed("update park --show Cove", "2027-01-09") == """
       Cove from 2027-01-09 to 2027-01-22, on today's clearances: 0 safe, 0 fragile, 1 not covered
 
@@ -2379,32 +2147,25 @@ test "one show's report keeps its own lines, even those that name another show" 
 }
 
 // Three shows, of which two could each use a call on 2027-01-10.
-fn with_three_shows(scene: fn()) {
-  with_slots("2027-01-10,08:00,09:00,Pirate Cove,,\n2027-01-10,09:00,10:00,Ice Gala,,", () => {
-    write_company([
-      "Ana,Pirate Cove,Captain,2027-01-02",
-      "Fay,Ice Gala,Queen,2027-01-02",
-      "Hal,Night Parade,Drummer,2027-01-03",
-    ])
-    add_rows("performers.csv", "\nBen,Pirate Cove,Captain,\nGus,Ice Gala,Queen,")
-    write_file("park/changes.csv", "id,date,show,role,note\nC1,2027-01-11,Ice Gala,,New finale")
-    remove_file("park/away.csv")
-    write_file(
-      "park/schedule.csv",
-      """
-        date,start,end,show,role,performer
-        2027-01-11,11:00,11:30,Pirate Cove,Captain,Ana
-        2027-01-11,15:00,15:30,Ice Gala,Queen,Fay
-        """,
-    )
-
-    scene()
-  })
+const three_shows = Park {
+  parts: [
+    "Ana,Pirate Cove,Captain,2027-01-02",
+    "Fay,Ice Gala,Queen,2027-01-02",
+    "Hal,Night Parade,Drummer,2027-01-03",
+    "Ben,Pirate Cove,Captain,",
+    "Gus,Ice Gala,Queen,",
+  ],
+  showings: [
+    "2027-01-11,11:00,11:30,Pirate Cove,Captain,Ana",
+    "2027-01-11,15:00,15:30,Ice Gala,Queen,Fay",
+  ],
+  slots: ["2027-01-10,08:00,09:00,Pirate Cove,,", "2027-01-10,09:00,10:00,Ice Gala,,"],
+  changes: ["C1,2027-01-11,Ice Gala,,New finale"],
 }
 
 test "with --show, the calls are still the whole park's, and every show's rows are remembered"
     with scenarios {
-  with_three_shows(() => {
+  with_park(three_shows, () => {
     expect printed("update park --rehearsals 1 --show 'Pirate Cove'", "2027-01-09") == """
       Pirate Cove from 2027-01-09 to 2027-01-22, on today's clearances: 0 safe, 1 fragile, 0 not covered
 
@@ -2425,8 +2186,8 @@ test "with --show, the calls are still the whole park's, and every show's rows a
 
       """
 
-    write_file("park/log.csv", empty_log)
-    write_file("park/changes.csv", "id,date,show,role,note\n")
+    write_rows("log.csv")
+    write_rows("changes.csv")
     expect printed("update park --rehearsals 2 --days 3 --show 'Ice Gala'", "2027-01-09") == """
       Ice Gala from 2027-01-09 to 2027-01-11, on today's clearances: 0 safe, 0 fragile, 1 not covered
 
@@ -2457,12 +2218,9 @@ test "with --show, the calls are still the whole park's, and every show's rows a
 }
 
 test "with --show, every show's corrections are listed, and its mistakes refused" with scenarios {
-  with_three_shows(() => {
+  with_park(three_shows, () => {
     _ = printed("update park --show 'Pirate Cove'", "2027-01-09")
-    write_file(
-      "park/log.csv",
-      empty_log + "1,2027-01-04,rehearsal,completed,Ana,Pirate Cove,Captain,",
-    )
+    write_rows("log.csv", "1,2027-01-04,rehearsal,completed,Ana,Pirate Cove,Captain,")
     expect printed("update park --amend --show 'Night Parade'", "2027-01-09") == """
       Night Parade from 2027-01-09 to 2027-01-22, on today's clearances: 0 safe, 0 fragile, 0 not covered
 
@@ -2487,7 +2245,7 @@ test "with --show, every show's corrections are listed, and its mistakes refused
       """
 
     saved = read_file("park/memory.json")
-    write_file("park/log.csv", empty_log + "4,2027-01-05,rehearsal,completed,Zed,Ice Gala,Queen,")
+    write_rows("log.csv", "4,2027-01-05,rehearsal,completed,Zed,Ice Gala,Queen,")
     expect run_command("--today 2027-01-09 update park --show 'Pirate Cove'")
       == refused(1, "log.csv, line 2: performers.csv has nobody called Zed")
     expect read_file("park/memory.json") == saved
@@ -2496,7 +2254,7 @@ test "with --show, every show's corrections are listed, and its mistakes refused
 
 test "a show's report has its people and roles that are gone, and a show that's gone has to wait"
     with scenarios {
-  with_park(() => {
+  with_example(() => {
     played = `{"date":"2026-11-30","kind":"performance","status":"completed",`
     entries: List<Text> = [
       `"a":` + played + `"performer":"zed","show":"ice gala","role":"yeti"}`,
@@ -2515,7 +2273,7 @@ test "a show's report has its people and roles that are gone, and a show that's 
 
 test "a correction makes a lapse new again, even if only another show's report saw it"
     with scenarios {
-  with_park(() => {
+  with_example(() => {
     fog = "id,date,show,role,note,withdrawn\nC3,2027-01-06,Ice Gala,Queen,Fog"
     add_rows("changes.csv", "C3,2027-01-06,Ice Gala,Queen,Fog,no")
     _ = printed("update park")
@@ -2529,21 +2287,14 @@ test "a correction makes a lapse new again, even if only another show's report s
   })
 }
 
-// Writes a park in which Cy has one role, which he rehearsed on 2027-01-02. `title` is its show and
-// its name, as in "Cove,Mate".
-fn write_cy_as(title: Str) {
-  write_company(["Cy,{title},2027-01-02"])
-  write_file(
-    "park/schedule.csv",
-    "date,start,end,show,role,performer\n2027-01-10,11:00,12:00,{title},Cy",
-  )
-}
-
-fn write_ladder_change(title: Str, withdrawn: Str = "") {
-  write_file(
-    "park/changes.csv",
-    "id,date,show,role,note,withdrawn\nC1,2027-01-05,{title},Enter by the ladder,{withdrawn}",
-  )
+// Cy has one role, which he rehearsed before C1. `title` is its show and its name, as in
+// "Cove,Mate", and `changed` is the show and the role that C1 is for.
+fn cy_as(title: Str, changed: Str = "Cove,Mate") -> Park {
+  Park {
+    parts: ["Cy,{title},2027-01-02"],
+    showings: ["2027-01-10,11:00,12:00,{title},Cy"],
+    changes: ["C1,2027-01-05,{changed},Enter by the ladder"],
+  }
 }
 
 // The report on a park in which Cy has missed C1.
@@ -2579,11 +2330,9 @@ fn ladder_report(role: Str, corrections: Str = "") -> Text {
     """
 }
 
-// `changed` is the show and the role that C1 is for.
+// The scene starts once an update has remembered that Cy missed C1 as Mate.
 fn with_missed_change(changed: Str, scene: fn()) {
-  scenarios.run(main, autostart: false, () => {
-    write_cy_as("Cove,Mate")
-    write_ladder_change(changed)
+  with_park(cy_as("Cove,Mate", changed), () => {
     expect printed("update park", "2027-01-08") == ladder_report("Mate")
     scene()
   })
@@ -2600,11 +2349,11 @@ fn expect_renaming_refused(options: Str = "--amend") {
 
 test "a role can't be renamed until its changes are corrected too" with scenarios {
   with_missed_change("Cove,Mate", () => {
-    write_cy_as("Cove,Bosun")
-    if each(false, true) { write_file("park/changes.csv", "id,date,show,role,note\n") }
+    cy_as("Cove,Bosun").write()
+    if each(false, true) { write_rows("changes.csv") }
     expect_renaming_refused()
 
-    write_ladder_change("Cove,Bosun")
+    cy_as("Cove,Bosun", changed: "Cove,Bosun").write()
     corrections = "\nCorrections\n  Change C1 is now as changes.csv has it\n  Entry 0 is now as log.csv has it\n"
     expect printed("update park --amend", "2027-01-08") == ladder_report("Bosun", corrections)
   })
@@ -2612,10 +2361,10 @@ test "a role can't be renamed until its changes are corrected too" with scenario
 
 test "nor can a show, though a change for the whole show follows a renamed role" with scenarios {
   with_missed_change("Cove,", () => {
-    write_cy_as("Lagoon,Mate")
+    cy_as("Lagoon,Mate", changed: "Cove,").write()
     expect_renaming_refused()
 
-    write_cy_as("Cove,Bosun")
+    cy_as("Cove,Bosun", changed: "Cove,").write()
     expect printed("update park --amend", "2027-01-08")
       == ladder_report("Bosun", "\nCorrections\n  Entry 0 is now as log.csv has it\n")
   })
@@ -2625,14 +2374,17 @@ test "a change can be withdrawn under a role's old name, even if a moved row tau
     with scenarios {
   with_missed_change("Cove,Mate", () => {
     row = "1,2027-01-06,rehearsal,completed,Cy,Cove,Mate,{each("", "C1")}"
-    write_file("park/log.csv", empty_log + row)
+    write_rows("log.csv", row)
     _ = printed("update park", "2027-01-08")
 
-    write_cy_as("Cove,Bosun")
-    write_file("park/log.csv", empty_log + row.replace("Mate", "Bosun"))
+    cy_as("Cove,Bosun").write()
+    write_rows("log.csv", row.replace("Mate", "Bosun"))
     expect_renaming_refused()
 
-    write_ladder_change("Cove,Mate", withdrawn: "yes")
+    write_file(
+      "park/changes.csv",
+      "id,date,show,role,note,withdrawn\nC1,2027-01-05,Cove,Mate,Enter by the ladder,yes",
+    )
     expect section(printed("update park --amend", "2027-01-08"), "Corrections")
       == ["Change C1 is now as changes.csv has it", "Entry 1 is now as log.csv has it"]
   })
@@ -2642,15 +2394,15 @@ test "a planned rehearsal can be moved out of a role that's gone, but not comple
     with scenarios {
   with_missed_change("Cove,Mate", () => {
     row = "1,2027-01-08,rehearsal,planned,Cy,Cove,Mate,"
-    write_file("park/log.csv", empty_log + row)
+    write_rows("log.csv", row)
     _ = printed("update park", "2027-01-08")
 
-    write_cy_as("Cove,Bosun")
+    cy_as("Cove,Bosun").write()
     moved = row.replace("Mate", "Bosun")
-    write_file("park/log.csv", empty_log + moved.replace("planned", "completed"))
+    write_rows("log.csv", moved.replace("planned", "completed"))
     expect_renaming_refused(each("", "--amend"))
 
-    write_file("park/log.csv", empty_log + moved)
+    write_rows("log.csv", moved)
     expect printed("update park", "2027-01-08").contains("Bosun in Cove: Cy isn't cleared")
   })
 }
@@ -2658,39 +2410,38 @@ test "a planned rehearsal can be moved out of a role that's gone, but not comple
 test "a role with a missed change can be cut, and a row can leave a role that's still there"
     with scenarios {
   with_missed_change("Cove,Mate", () => {
-    write_cy_as(each("Cove,Cook", "Gala,Queen"))
+    cy_as(each("Cove,Cook", "Gala,Queen")).write()
     if each(false, true) {
-      write_file("park/log.csv", empty_log + "0,2027-01-02,rehearsal,completed,Cy,Cove,Mate,")
+      write_rows("log.csv", "0,2027-01-02,rehearsal,completed,Cy,Cove,Mate,")
     } else {
-      add_rows("roles.csv", "\nCove,Mate,30")
+      add_rows("roles.csv", "Cove,Mate,30")
     }
 
     expect section(printed("update park --amend", "2027-01-08"), "Missed changes") == ["None"]
   })
 }
 
-// Ana is on in last night's Cove until 00:30, and could also play Queen.
-const on_in_cove: List<Text> = [
-  "Ana,Cove,Mate,2027-01-07", "Ben,Cove,Mate,2027-01-07", "Fay,Gala,Queen,2027-01-07",
-  "Ana,Gala,Queen,2027-01-07",
-]
-
-// Writes a park with no changes. The lists are as for `expect_calls`.
-fn write_park(parts: [Text], showings: [Text], away: Str = "") {
-  write_company(parts)
-  write_file("park/changes.csv", "id,date,show,role,note\n")
-  write_file("park/schedule.csv", "date,start,end,show,role,performer\n" + showings.join("\n"))
-  write_file("park/away.csv", "performer,from,to\n{away}")
+// Ana is on in last night's Cove until 00:30, and could also play Queen. `meanwhile` is the row of
+// another showing.
+fn ana_on_in_cove(meanwhile: Str) -> Park {
+  Park {
+    parts: [
+      "Ana,Cove,Mate,2027-01-07",
+      "Ben,Cove,Mate,2027-01-07",
+      "Fay,Gala,Queen,2027-01-07",
+      "Ana,Gala,Queen,2027-01-07",
+    ],
+    showings: ["2027-01-08,23:30,00:30,Cove,Mate,Ana", meanwhile],
+  }
 }
 
 test "someone who's on stage isn't taken off it to save another show" with scenarios {
-  scenarios.run(main, autostart: false, () => {
-    write_park(
-      on_in_cove,
-      ["2027-01-08,23:30,00:30,Cove,Mate,Ana", "2027-01-09,00:10,01:00,Gala,Queen,Fay"],
-      away: "Fay,2027-01-09,",
-    )
+  park = Park {
+    ..ana_on_in_cove("2027-01-09,00:10,01:00,Gala,Queen,Fay"),
+    away: ["Fay,2027-01-09,"],
+  }
 
+  with_park(park, () => {
     expect printed("update park", "2027-01-09") == """
       Shows from 2027-01-09 to 2027-01-22, on today's clearances: 1 safe, 0 fragile, 1 not covered
 
@@ -2722,44 +2473,39 @@ test "someone who's on stage isn't taken off it to save another show" with scena
 }
 
 test "a booking is dropped for someone who's on stage" with scenarios {
-  expect_calls(
-    copy on_in_cove + ["Hal,Parade,Drummer,2027-01-07"],
-    ["2027-01-08,23:30,00:30,Cove,Mate,Ana", "2027-01-09,00:05,00:20,Parade,Drummer,Hal"],
-    ["2027-01-09,00:10,01:00,Gala,Queen,Ana"],
+  var park = ana_on_in_cove("2027-01-09,00:05,00:20,Parade,Drummer,Hal")
+  park.parts.push("Hal,Parade,Drummer,2027-01-07")
+  park.slots = ["2027-01-09,00:10,01:00,Gala,Queen,Ana"]
+  expected = """
+    Shows from 2027-01-09 to 2027-01-22, on today's clearances: 1 safe, 1 fragile, 0 not covered
+
+    New lapses
+      None
+
+    Missed changes
+      None
+
+    Fragile roles
+      Drummer in Parade depends on Hal for 1 show from 2027-01-09 00:05
+
+    Rehearsal calls
+      2027-01-09 00:10 to 01:00 Gala: helps 0 shows
+        Ana as Queen (drop this booking)
+
+    Suggested swaps
+      None
+
+    If that's done, and the shows go on as cast
+      1 safe, 1 fragile, 0 not covered
+      Drummer in Parade is still at risk in 1 show, and has no understudy
+
     """
-      Shows from 2027-01-09 to 2027-01-22, on today's clearances: 1 safe, 1 fragile, 0 not covered
 
-      New lapses
-        None
-
-      Missed changes
-        None
-
-      Fragile roles
-        Drummer in Parade depends on Hal for 1 show from 2027-01-09 00:05
-
-      Rehearsal calls
-        2027-01-09 00:10 to 01:00 Gala: helps 0 shows
-          Ana as Queen (drop this booking)
-
-      Suggested swaps
-        None
-
-      If that's done, and the shows go on as cast
-        1 safe, 1 fragile, 0 not covered
-        Drummer in Parade is still at risk in 1 show, and has no understudy
-
-      """,
-  )
+  expect_report(park, expected)
 }
 
 test "someone who's on stage is swapped out of another show, as needed elsewhere" with scenarios {
-  scenarios.run(main, autostart: false, () => {
-    write_park(on_in_cove, [
-      "2027-01-08,23:30,00:30,Cove,Mate,Ana",
-      "2027-01-09,00:10,01:00,Gala,Queen,Ana",
-    ])
-
+  with_park(ana_on_in_cove("2027-01-09,00:10,01:00,Gala,Queen,Ana"), () => {
     text = printed("update park", "2027-01-09")
     expect section(text, "Fragile roles")
       == ["Queen in Gala depends on Fay for 1 show from 2027-01-09 00:10"]
@@ -2769,33 +2515,40 @@ test "someone who's on stage is swapped out of another show, as needed elsewhere
 }
 
 test "someone who's on stage isn't due to rehearse before they come off" with scenarios {
-  scenarios.run(main, autostart: false, () => {
-    write_park(
-      ["Ana,Cove,Mate,2027-01-07", "Fay,Gala,Queen,2027-01-07", "Ana,Gala,Queen,2026-01-07"],
-      [
-        "2027-01-08,23:30,00:30,Cove,Mate,Ana",
-        "2027-01-09,00:10,01:00,Gala,Queen,Fay",
-        "2027-01-09,00:50,01:40,Gala,Queen,Fay",
-      ],
-    )
+  park = Park {
+    parts: [
+      "Ana,Cove,Mate,2027-01-07",
+      "Fay,Gala,Queen,2027-01-07",
+      "Ana,Gala,Queen,2026-01-07",
+    ],
+    showings: [
+      "2027-01-08,23:30,00:30,Cove,Mate,Ana",
+      "2027-01-09,00:10,01:00,Gala,Queen,Fay",
+      "2027-01-09,00:50,01:40,Gala,Queen,Fay",
+    ],
+  }
 
+  with_park(park, () => {
     expect section(printed("update park", "2027-01-09"), "Suggested rehearsals")
       == ["By 2027-01-09 00:50, Ana as Queen in Gala: helps 1 show"]
   })
 }
 
 test "a sheet says so if the plan cancels its show" with scenarios {
-  scenarios.run(main, autostart: false, () => {
-    write_park(
-      ["Ana,Cove,Mate,2026-01-07", "Ana,Gala,Queen,2027-01-07"],
-      [
-        "2027-01-09,11:00,12:00,Gala,Queen,Ana",
-        "2027-01-10,11:00,12:00,Cove,Mate,Ana",
-        "2027-01-11,11:00,12:00,Cove,Mate,Ana",
-      ],
-    )
-    write_slots("2027-01-09,11:00,12:00,Cove,,")
+  park = Park {
+    parts: [
+      "Ana,Cove,Mate,2026-01-07",
+      "Ana,Gala,Queen,2027-01-07",
+    ],
+    showings: [
+      "2027-01-09,11:00,12:00,Gala,Queen,Ana",
+      "2027-01-10,11:00,12:00,Cove,Mate,Ana",
+      "2027-01-11,11:00,12:00,Cove,Mate,Ana",
+    ],
+    slots: ["2027-01-09,11:00,12:00,Cove,,"],
+  }
 
+  with_park(park, () => {
     expect printed("update park --show Gala", "2027-01-08") == """
       Gala from 2027-01-08 to 2027-01-21, on today's clearances: 0 safe, 1 fragile, 0 not covered
 
@@ -2825,24 +2578,20 @@ test "a sheet says so if the plan cancels its show" with scenarios {
 
 // Cy is away for a Cove that runs past the end of 2027-01-08. Ana and Ben could both stand in, and
 // Ana is Gala's only Queen.
-fn with_late_cove(later_showings: [Text], scene: fn()) {
-  scenarios.run(main, autostart: false, () => {
-    parts: List<Text> = ["Ana,Cove,Mate", "Ben,Cove,Mate", "Cy,Cove,Mate", "Ana,Gala,Queen"]
-    write_park(
-      parts.map(part => "{part},2027-01-07"),
-      copy later_showings + ["2027-01-08,23:30,00:30,Cove,Mate,Cy"],
-      away: "Cy,2027-01-08,",
-    )
-
-    scene()
-  })
+fn late_cove(later_showings: [Text]) -> Park {
+  parts: List<Text> = ["Ana,Cove,Mate", "Ben,Cove,Mate", "Cy,Cove,Mate", "Ana,Gala,Queen"]
+  Park {
+    parts: parts.map(part => "{part},2027-01-07"),
+    showings: copy later_showings + ["2027-01-08,23:30,00:30,Cove,Mate,Cy"],
+    away: ["Cy,2027-01-08,"],
+  }
 }
 
 test "a show after the last day is tested if it overlaps one that is" with scenarios {
   later: List<Text> = [
     "2027-01-09,00:00,01:00,Gala,Queen,Ana", "2027-01-09,01:00,02:00,Cove,Mate,Cy",
   ]
-  with_late_cove(later, () => {
+  with_park(late_cove(later), () => {
     expect printed("update park --days 1", "2027-01-08") == """
       Shows from 2027-01-08 to 2027-01-08, on today's clearances: 0 safe, 2 fragile, 0 not covered
 
@@ -2872,8 +2621,8 @@ test "a show after the last day is tested if it overlaps one that is" with scena
 }
 
 test "so is a slot after the last day" with scenarios {
-  with_late_cove([], () => {
-    write_slots("2027-01-09,00:00,01:00,Gala,Queen,Ana")
+  with_park(late_cove([]), () => {
+    write_rows("rehearsals.csv", "2027-01-09,00:00,01:00,Gala,Queen,Ana")
     expect printed("update park --days 1", "2027-01-08") == """
       Shows from 2027-01-08 to 2027-01-08, on today's clearances: 1 safe, 0 fragile, 0 not covered
 
@@ -2904,18 +2653,18 @@ test "so is a slot after the last day" with scenarios {
 test "a show after the last day may be linked through a slot, and its mistakes are then refused"
     with scenarios {
   later: List<Text> = ["2027-01-09,00:50,02:00,Gala,Queen,Zed", "2027-01-09,soon,,Revue,,"]
-  with_late_cove(later, () => {
-    write_slots("2027-01-09,00:20,00:50,Gala,,")
+  with_park(late_cove(later), () => {
+    write_rows("rehearsals.csv", "2027-01-09,00:20,00:50,Gala,,")
     _ = printed("update park --days 1", "2027-01-08")
 
-    write_slots("2027-01-09,00:20,00:51,Gala,,")
+    write_rows("rehearsals.csv", "2027-01-09,00:20,00:51,Gala,,")
     expect run_command("--today 2027-01-08 update park --days 1")
       == refused(1, "schedule.csv, line 2: performers.csv has nobody called Zed")
   })
 }
 
 test "a rehearsal teaches the changes for a show that's tested after the last day" with scenarios {
-  with_late_cove(["2027-01-09,00:00,01:00,Gala,Queen,Ana"], () => {
+  with_park(late_cove(["2027-01-09,00:00,01:00,Gala,Queen,Ana"]), () => {
     add_rows("changes.csv", "C1,2027-01-09,Gala,Queen,New crown")
     expect section(printed("update park --days 1", "2027-01-08"), "Suggested rehearsals")
       == ["By 2027-01-09 00:00, Ana as Queen in Gala, with C1: helps 1 show"]
