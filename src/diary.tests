@@ -98,3 +98,8 @@ pub fn section(text: Str, heading: Str) -> List<Text> {
   (_, some(rest)) = text.cut_text("\n{heading}\n") else return []
   rest.cut_text("\n\n").0.lines().map(line => copy line.trim())
 }
+
+// The lines of a section, each as far as `end`.
+pub fn listed(text: Str, heading: Str, end: Str) -> List<Text> {
+  section(text, heading).filter(line => line != "None").map(line => copy line.cut_text(end).0)
+}
