@@ -1,7 +1,9 @@
 // The commands and their options, tried on the example. The scenes in scenes/ go by subject.
 import server/scenarios { remove_file, run_command }
 import ./diary { listed, section }
-import ./scenes/parks { add_rows, outcome, printed, refused, with_example }
+import ./scenes/parks {
+  Park, add_rows, outcome, printed, refused, with_example, with_park, write_rows,
+}
 
 test "status says who is ready for what" with scenarios {
   with_example(() => {
@@ -17,6 +19,42 @@ test "status says who is ready for what" with scenarios {
       Ice Gala     Queen     Gus        never        cleared through 2027-01-11
       Ice Gala     Jester    Hal        2027-01-04   cleared through 2027-01-14; has to learn C2
       Ice Gala     Jester    Eli        never        cleared through 2027-01-20
+
+      """
+  })
+}
+
+test "status gives each reason for not being cleared, and lists a role that has nobody"
+    with scenarios {
+  park = Park {
+    parts: [
+      "Ana,Cove,Mate,",
+      "Ben,Cove,Mate,",
+      "Cy,Cove,Mate,",
+      "Dee,Cove,Cook,",
+      "Eli,Cove,Cook,",
+    ],
+    changes: ["C1,2027-01-05,Cove,Mate,Enter by the ladder", "C2,2027-01-12,Cove,Mate,New hat"],
+    log: [
+      "1,2027-01-05,rehearsal,completed,Ana,Cove,Mate,C1",
+      "2,2027-01-06,performance,completed,Ana,Cove,Mate,",
+      "3,2027-01-02,rehearsal,completed,Ben,Cove,Mate,",
+      "4,2027-01-01,rehearsal,completed,Dee,Cove,Cook,",
+      "5,2026-12-29,rehearsal,completed,Eli,Cove,Cook,",
+      "6,2027-01-06,performance,completed,Eli,Cove,Cook,",
+    ],
+  }
+
+  with_park(park, () => {
+    write_rows("roles.csv", "Cove,Mate,30\nCove,Cook,7\nGala,Queen,30")
+    expect printed("status park", "2027-01-08") == """
+      Show  Role   Performer  Last played  On 2027-01-08
+      Cove  Mate   Ana        2027-01-06   cleared through 2027-01-11; has to learn C2
+      Cove  Mate   Ben        never        not cleared: missed C1
+      Cove  Mate   Cy         never        not cleared: never rehearsed
+      Cove  Cook   Dee        never        cleared through 2027-01-08
+      Cove  Cook   Eli        2027-01-06   not cleared: last renewed 2026-12-29, over 7 days ago; went on uncleared 2027-01-06
+      Gala  Queen  (nobody)
 
       """
   })

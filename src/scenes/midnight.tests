@@ -1,7 +1,9 @@
 // Shows and slots that are tested for overlapping the first day's start, or the last day's end.
 import server/scenarios { run_command }
 import ../diary { section }
-import ./parks { Park, add_rows, printed, refused, with_example, with_park, write_rows }
+import ./parks {
+  Park, add_rows, expect_report, printed, refused, with_example, with_park, write_rows,
+}
 
 // Eli is the only Stowaway and the only Jester who can go on around the midnight before 2027-01-17.
 fn add_midnight_shows(gala_starts: Str) {
@@ -153,4 +155,49 @@ test "a rehearsal teaches the changes for a show that's tested after the last da
     expect section(printed("update park --days 1", "2027-01-08"), "Suggested rehearsals")
       == ["By 2027-01-09 00:00, Ana as Queen in Gala, with C1: helps 1 show"]
   })
+}
+
+test "a show that's linked through a slot is counted, and the one that starts as it ends isn't"
+    with scenarios {
+  park = Park {
+    parts: [
+      "Ana,Cove,Mate,2027-01-07",
+      "Ben,Cove,Mate,2027-01-07",
+      "Fay,Gala,Queen,2027-01-07",
+      "Gus,Gala,Queen,2027-01-07",
+    ],
+    showings: [
+      "2027-01-08,23:00,00:10,Cove,Mate,Ana",
+      "2027-01-09,00:40,01:30,Gala,Queen,Fay",
+      "2027-01-09,01:30,02:20,Gala,Queen,Fay",
+    ],
+    slots: ["2027-01-09,00:00,00:45,Gala,Queen,Gus"],
+  }
+
+  expected = """
+    Shows from 2027-01-08 to 2027-01-08, on today's clearances: 2 safe, 0 fragile, 0 not covered
+
+    New lapses
+      None
+
+    Missed changes
+      None
+
+    Fragile roles
+      None
+
+    Rehearsal calls
+      2027-01-09 00:00 to 00:45 Gala: helps 0 shows
+        Gus as Queen (booked)
+
+    Suggested swaps
+      None
+
+    If that's done, and the shows go on as cast
+      1 safe, 1 fragile, 0 not covered
+      Queen in Gala is still at risk in 1 show
+
+    """
+
+  expect_report(park, expected, "--days 1", today: "2027-01-08")
 }

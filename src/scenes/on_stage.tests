@@ -115,3 +115,51 @@ test "someone who's on stage isn't due to rehearse before they come off" with sc
       == ["By 2027-01-09 00:50, Ana as Queen in Gala: helps 1 show"]
   })
 }
+
+test "someone who's planned in two shows that have begun is on stage in the earlier"
+    with scenarios {
+  park = Park {
+    parts: [
+      "Ana,Gala,Queen,2027-01-07",
+      "Fay,Gala,Queen,2027-01-07",
+      "Ana,Cove,Mate,2027-01-07",
+      "Hal,Parade,Drummer,2027-01-07",
+      "Ana,Parade,Drummer,2027-01-07",
+    ],
+    showings: [
+      "2027-01-08,23:30,00:45,Gala,Queen,Ana",
+      "2027-01-08,23:00,00:30,Cove,Mate,Ana",
+      "2027-01-09,00:15,01:00,Parade,Drummer,Hal",
+    ],
+  }
+
+  expected = """
+    Shows from 2027-01-09 to 2027-01-22, on today's clearances: 0 safe, 3 fragile, 0 not covered
+
+    New lapses
+      None
+
+    Missed changes
+      None
+
+    Fragile roles
+      Mate in Cove depends on Ana for 1 show from 2027-01-08 23:00
+      Queen in Gala depends on Fay for 1 show from 2027-01-08 23:30
+      Drummer in Parade depends on Hal for 1 show from 2027-01-09 00:15
+
+    Suggested rehearsals
+      None
+
+    Suggested swaps
+      2027-01-08 23:30 Fay as Queen in Gala instead of Ana, who is needed elsewhere
+
+    If that's done, and the shows go on as cast
+      0 safe, 3 fragile, 0 not covered
+      Mate in Cove is still at risk in 1 show, and has no understudy
+      Queen in Gala is still at risk in 1 show
+      Drummer in Parade is still at risk in 1 show
+
+    """
+
+  expect_report(park, expected)
+}

@@ -1,7 +1,7 @@
 // What an update remembers, and that nothing spoils it.
 import server/scenarios { read_file, run_command, write_file }
 import ../diary { section }
-import ./parks { add_rows, printed, with_example, write_rows }
+import ./parks { Park, add_rows, printed, refused, with_example, with_park, write_rows }
 
 test "a rehearsal that's entered late makes the performances after it count" with scenarios {
   with_example(() => {
@@ -82,4 +82,108 @@ test "two commands at once act as if one ran after the other" (
   second: Concurrent,
 ) with scenarios {
   with_example(() => scenarios.check_concurrent(first.arguments, second.arguments))
+}
+
+test "a planned rehearsal can be completed, but after that it takes --amend to change it"
+    with scenarios {
+  park = Park {
+    parts: ["Ana,Cove,Mate,", "Ben,Cove,Mate,"],
+    showings: ["2027-01-10,11:00,12:00,Cove,Mate,Ana"],
+    changes: ["C1,2027-01-05,Cove,Mate,Enter by the ladder"],
+    log: [
+      "1,2027-01-06,rehearsal,completed,Ana,Cove,Mate,C1",
+      "2,2027-01-02,rehearsal,completed,Ben,Cove,Mate,",
+      "3,2027-01-09,rehearsal,planned,Ben,Cove,Mate,C1",
+    ],
+  }
+
+  with_park(park, () => {
+    expect printed("update park", "2027-01-08") == """
+      Shows from 2027-01-08 to 2027-01-21, on today's clearances: 0 safe, 1 fragile, 0 not covered
+
+      New lapses
+        Ben as Mate in Cove: missed C1
+
+      Missed changes
+        Ben as Mate in Cove: C1 of 2027-01-05, Enter by the ladder
+
+      Fragile roles
+        Mate in Cove depends on Ana for 1 show from 2027-01-10 11:00
+
+      Suggested rehearsals
+        By 2027-01-10 11:00, Ben as Mate in Cove, with C1: helps 1 show
+
+      Suggested swaps
+        None
+
+      If that's done, and the shows go on as cast
+        1 safe, 0 fragile, 0 not covered
+
+      """
+
+    write_rows("log.csv", "3,2027-01-09,rehearsal,completed,Ben,Cove,Mate,C1")
+    expect printed("update park", "2027-01-09") == """
+      Shows from 2027-01-09 to 2027-01-22, on today's clearances: 1 safe, 0 fragile, 0 not covered
+
+      New lapses
+        None
+
+      Missed changes
+        None
+
+      Fragile roles
+        None
+
+      Suggested rehearsals
+        None
+
+      Suggested swaps
+        None
+
+      If that's done, and the shows go on as cast
+        1 safe, 0 fragile, 0 not covered
+
+      """
+
+    write_rows("log.csv", "3,2027-01-09,rehearsal,canceled,Ben,Cove,Mate,C1")
+    expect run_command("--today 2027-01-09 update park") == refused(
+      1,
+      "log.csv, line 2: id 3 is remembered with other details. Give this row a new id, or to correct the old one, run update with --amend",
+    )
+
+    write_file(
+      "park/changes.csv",
+      "id,date,show,role,note,withdrawn\nC1,2027-01-05,Cove,Mate,Enter by the ladder,yes\n",
+    )
+    expect printed("update park --amend", "2027-01-09") == """
+      Shows from 2027-01-09 to 2027-01-22, on today's clearances: 1 safe, 0 fragile, 0 not covered
+
+      Corrections
+        Change C1 is now as changes.csv has it
+        Entry 3 is now as log.csv has it
+
+      New lapses
+        None
+
+      Missed changes
+        None
+
+      Fragile roles
+        None
+
+      Suggested rehearsals
+        None
+
+      Suggested swaps
+        None
+
+      If that's done, and the shows go on as cast
+        1 safe, 0 fragile, 0 not covered
+
+      """
+
+    write_file("park/memory.json", `{}`)
+    result = run_command("--today 2027-01-09 update park")
+    expect result.exit_code == 2 and result.stdout == "" and result.stderr.contains("memory.json")
+  })
 }
