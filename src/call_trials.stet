@@ -16,7 +16,7 @@ const fewest_trials = 2
 type Trial =
   | overbook(show: Size?)  // more calls than the limit, for any show or for one
   | no_swaps
-  | bar(attendances: List<Attendance>)  // These are left out, whether they were booked or added.
+  | leave_out(attendances: List<Attendance>)  // whether they were booked or added
   | insist(Attendance)
 
 pub fn improve(outlook: Outlook, take start: Forecast, limit: Size) -> Forecast {
@@ -44,16 +44,18 @@ fn trials(outlook: Outlook, search: Search, current: Forecast, limit: Size) -> L
   var found = List<Trial>()
 
   // A call may only save showings once the bookings that are in their way have been dropped too.
-  if not releases.is_empty() { found.push(:bar(Set.of(releases.flatten()).keys())) }
+  if not releases.is_empty() { found.push(:leave_out(Set.of(releases.flatten()).keys())) }
   if is_short_of_calls { found.push(:overbook(none)) }
   if not plan.swaps.is_empty() { found.push(:no_swaps) }
-  found.extend(releases.map(it => Trial.bar(it)))
+  found.extend(releases.map(it => Trial.leave_out(it)))
   if is_short_of_calls {
     found.extend(Set.of(outlook.slots.map(it => it.show)).keys().map(it => Trial.overbook(it)))
   }
 
-  found.extend(new_calls.map(slot => Trial.bar(search.joinable[slot])))
-  found.extend(plan.added.map(it => Trial.bar([it])) + plan.dropped.map(it => Trial.insist(it)))
+  found.extend(new_calls.map(slot => Trial.leave_out(search.joinable[slot])))
+  found.extend(
+    plan.added.map(it => Trial.leave_out([it])) + plan.dropped.map(it => Trial.insist(it))
+  )
   if current.risk.not_safe > 0 or current.recasts > 0 {
     found.extend(
       search.joinable.flatten().filter(it => not plan.added.has(it)).map(it => Trial.insist(it))
@@ -73,7 +75,7 @@ fn outcome(outlook: Outlook, search: Search, plan: Plan, trial: Trial, limit: Si
       search.only(it => (show else outlook.slots[it.slot].show) == outlook.slots[it.slot].show),
     )
     :no_swaps => (Plan { ..plan, swaps: [] }, copy search)
-    :bar(barred) => (calls.less(outlook, plan, barred), search.only(it => not barred.has(it)))
+    :leave_out(people) => (calls.less(outlook, plan, people), search.only(it => not people.has(it)))
     :insist(it) => (calls.plus(outlook, plan, [it]), copy search)
   }
 

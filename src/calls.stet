@@ -60,7 +60,7 @@ pub fn clashes(outlook: Outlook, one: Attendance, other: Attendance) -> Bool {
 // For each slot, who may be added to it.
 pub fn joinable(outlook: Outlook) -> List<List<Attendance>> {
   company = outlook.company
-  playing = now_playing(outlook)
+  busy = cast_in_begun_showings(outlook)
   List.filled_by(outlook.slots.size, number => {
     slot = outlook.slots[number]
     if slot.has_begun { return [] }
@@ -69,26 +69,27 @@ pub fn joinable(outlook: Outlook) -> List<List<Attendance>> {
       .map(part => Attendance { slot: number, part })
       .filter(it => not slot.booked.has(it.part) and outlook.can_attend(it))
       .filter(it => {
-        not playing.any(
+        not busy.any(
           ((span, performer)) => performer == outlook.performer(it) and span.overlaps(slot.span)
         )
       })
   })
 }
 
-// Who is in the covered showings that have begun, and for how long.
-fn now_playing(outlook: Outlook) -> List<(Span, Size)> {
-  var playing = List<(Span, Size)>()
+// Who is cast in the covered showings that have begun, and for how long. Unlike a slot's `barred`,
+// this takes in the showings that aren't on stage, such as one that a stand-in is covering.
+fn cast_in_begun_showings(outlook: Outlook) -> List<(Span, Size)> {
+  var busy = List<(Span, Size)>()
   for index, found in outlook.follow(Plan {}).assessments {
     block = outlook.blocks[index]
     for at, seat in block.seats {
       if seat.has_begun
           and found.covers[block.showing_of(at)] != :uncovered
           and found.cast[at] is some(performer) {
-        playing.push((seat.span, performer))
+        busy.push((seat.span, performer))
       }
     }
   }
 
-  playing
+  busy
 }

@@ -2,8 +2,8 @@
 //
 // Seats that are all in use at one moment are easy to cast. So the search ties each person's seats
 // to a few moments, and only keeps them from having two at the same one. If even that fails,
-// there's no cast. If it puts someone in two showings at once, it bars them from one and then the
-// other.
+// there's no cast. If it puts someone in two showings at once, it keeps them out of one and then
+// the other.
 import ./casting { Seats, Span }
 
 // The limits within which the stage manager is promised that no cast is missed.
@@ -180,13 +180,13 @@ fn Search.run(edit self, focus: Size) -> Outcome {
   could_play = @people[person].may_play
   steps_before = @steps
   var stuck = List<Size>()
-  for bars_this_time in [false, true] {
+  for skips_this_time in [false, true] {
     is_hard = @steps - steps_before > patience and @slots.size <= most_seats
     if is_hard and @overstretched() is some(slots) { return :stuck(slots) }
 
     var may_play = could_play
     for other, span in @times {
-      if span.overlaps(@times[time]) and (other == time) == bars_this_time {
+      if span.overlaps(@times[time]) and (other == time) == skips_this_time {
         may_play[other] = false
       }
     }
@@ -196,7 +196,7 @@ fn Search.run(edit self, focus: Size) -> Outcome {
     @people[person].may_play = could_play
     :stuck(slots) = outcome else return outcome
 
-    // If the bar wasn't to blame, the other way would get stuck on the same seats.
+    // If keeping them out wasn't to blame, the other way would get stuck on the same seats.
     is_to_blame = slots.any(at => {
       slot = @slots[at]
       may_play[slot.time] != could_play[slot.time] and slot.choices.has(person)
@@ -281,8 +281,8 @@ fn Search.fill(edit self, at: Size, edit tried: List<Size>) -> Bool {
 
 // Looks for weights for the seats that add up to more than the people could carry, even if each
 // took the heaviest that they could play. Then those seats can't all be filled. That shows a
-// shortage which no one moment has, and which barring people one at a time would take minutes to
-// rule out.
+// shortage which no one moment has, and which keeping people out one at a time would take
+// minutes to find.
 fn Search.overstretched(edit self) -> List<Size>? {
   var open_to = List.filled(@people.size, List<Size>())
   for at, slot in @slots {

@@ -181,7 +181,7 @@ pub fn review(company: Company, clearances: [Clearance], blocks: [Block]) -> Lis
 }
 
 // Whether a performer is in a covered showing at some time in `span`.
-pub fn Assessment.is_on_stage(self, block: Block, span: Span, performer: Size) -> Bool {
+pub fn Assessment.is_cast_during(self, block: Block, span: Span, performer: Size) -> Bool {
   for number, showing in block.showings {
     if @covers[number] != :uncovered
         and showing.span.overlaps(span)

@@ -68,7 +68,7 @@ pub fn Outlook.is_away(self, attendance: Attendance) -> Bool {
 pub fn Outlook.can_attend(self, attendance: Attendance) -> Bool {
   claim result == @is_able(attendance)
 
-  not @is_away(attendance) and not @slots[attendance.slot].on_stage.has(@performer(attendance))
+  not @is_away(attendance) and not @slots[attendance.slot].barred.has(@performer(attendance))
 }
 
 // Everyone who's in one of a plan's calls.

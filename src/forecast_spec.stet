@@ -14,7 +14,7 @@ pub spec fn Outlook.is_able(self, it: Attendance) -> Bool {
     and @company.parts.get(it.part) is some(part)
     and @company.performers.get(part.performer) is some(person)
     and (every absence in person.away { slot.day < absence.first or absence.last < slot.day })
-    and not slot.on_stage.has(part.performer)
+    and not slot.barred.has(part.performer)
 }
 
 pub spec fn Outlook.attends(self, plan: Plan, it: Attendance) -> Bool {

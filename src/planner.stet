@@ -302,7 +302,7 @@ fn chances(outlook: Outlook, current: Forecast, rehearsal: Rehearsal) -> List<Sw
         continue
       }
 
-      is_busy = found.is_on_stage(block, seat.span, part.performer)
+      is_busy = found.is_cast_during(block, seat.span, part.performer)
       if by_day.get(seat.day) is some((was_busy, _)) and (is_busy or not was_busy) { continue }
       by_day[seat.day] = (is_busy, Swap { performer: part.performer, place })
     }

@@ -13,8 +13,8 @@ pub data Seat {
   span: Span,
   planned: Size?,
   has_begun: Bool,
-  is_on_stage: Bool,        // Whoever is planned is playing it.
-  barred: List<Size> = [],  // those who are on stage in another showing meanwhile
+  is_on_stage: Bool,        // Its showing is, so whoever is planned is playing it.
+  barred: List<Size> = [],  // performers who are on stage in another showing meanwhile
 }
 
 // Whether someone could be got ready for a seat, if they aren't cleared for it.
@@ -197,7 +197,7 @@ fn barred_from(showings: [Showing], seats: [Seat], at: Size) -> List<Size> {
 
   var barred = List<Size>()
   for own, held in seats {
-    if held.player() is some(performer)
+    if held.performer_on_stage() is some(performer)
         and seats[at].span.overlaps(held.span)
         and showings.any(it => it.has_seat(own) and not it.has_seat(at)) {
       barred.push(performer)
@@ -207,8 +207,7 @@ fn barred_from(showings: [Showing], seats: [Seat], at: Size) -> List<Size> {
   barred
 }
 
-// Who is on stage in it.
-pub fn Seat.player(self) -> Size? {
+pub fn Seat.performer_on_stage(self) -> Size? {
   if @is_on_stage { @planned } else { none }
 }
 

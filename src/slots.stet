@@ -10,8 +10,8 @@ pub data Slot {
   day: Day,
   span: Span,
   has_begun: Bool,
-  booked: List<Size>,    // parts, with at most one for each role
-  on_stage: List<Size>,  // performers who are in a showing meanwhile that no plan can recast
+  booked: List<Size>,  // parts, with at most one for each role
+  barred: List<Size>,  // performers who are on stage meanwhile, or planned in an uncounted showing
 }
 
 // `people` has everyone who's on stage at some time in `span`.
@@ -34,7 +34,7 @@ pub fn arrange(
   uncounted: [Draft],
 ) -> List<Slot> {
   // No slot can have anyone who's on stage meanwhile.
-  claim every slot in result { has_the_stage(blocks, slot.span, slot.on_stage) }
+  claim every slot in result { has_the_stage(blocks, slot.span, slot.barred) }
 
   drafts.sorted_by(draft => (draft.span.start, draft.show)).map(draft => Slot {
     show: draft.show,
@@ -44,17 +44,19 @@ pub fn arrange(
     booked: draft.planned.map((role, performer) => {
       company.find_part(performer, role) else panic("a row only names a role's own performers")
     }),
-    on_stage: on_stage(blocks, uncounted, draft.span),
+    barred: barred_during(blocks, uncounted, draft.span),
   })
 }
 
-fn on_stage(blocks: [Block], uncounted: [Draft], span: Span) -> List<Size> {
+fn barred_during(blocks: [Block], uncounted: [Draft], span: Span) -> List<Size> {
   claim has_the_stage(blocks, span, result)
 
   var people = uncounted.filter(it => it.span.overlaps(span)).flat_map(it => it.planned.values())
   for block in blocks {
     for seat in block.seats {
-      if seat.player() is some(performer) and seat.span.overlaps(span) { people.push(performer) }
+      if seat.performer_on_stage() is some(performer) and seat.span.overlaps(span) {
+        people.push(performer)
+      }
     }
   }
 

@@ -1,4 +1,11 @@
 // Tells which showings are on stage. Those go on with their planned casts, whatever else is lost.
+//
+// The code keeps these words apart:
+// - A showing or a slot has *begun* once its start has passed, whoever is in it.
+// - A showing that has begun is *on stage* if its planned cast is whole, cleared and not away. So
+//   are its seats, and the performers in them.
+// - Those performers are *barred* from every other seat and slot that overlaps it, under any plan.
+// - Someone is *cast* in a seat by one assessment, and another plan may cast someone else.
 import ./clearance { Clearance }
 import ./company { Company }
 import ./listings { Draft }
