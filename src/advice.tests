@@ -11,32 +11,32 @@ with Fs, Disk, FileInfo, FileControl = FakeDisk.new()
 const days = 7
 const outcome_heading = "If that's done, and the shows go on as cast"
 
-// A showing. Its times are hours since the start of day 0, and `cast` goes by role.
-data Slot { show: Int, start: Int, end: Int, cast: List<Int?> }
+// A showing or a slot. Its times are hours since the start of day 0, and `cast` goes by role.
+data Event { show: Int, start: Int, end: Int, cast: List<Int?> }
 
-fn Slot.day(self) -> Int { @start / 24 }
+fn Event.day(self) -> Int { @start / 24 }
 
-fn Slot.when(self) -> Text { "{date(@day())} {(@start % 24).zero_pad(2)}:00" }
+fn Event.when(self) -> Text { "{date(@day())} {(@start % 24).zero_pad(2)}:00" }
 
-fn Slot.overlaps(self, other: Slot) -> Bool { @start < other.end and other.start < @end }
+fn Event.overlaps(self, other: Event) -> Bool { @start < other.end and other.start < @end }
 
-// The slots are in order of their starts, and none has ended by the hour `now`. `away` has people
-// and days. `rehearsals` has the slots of rehearsals.csv, whose casts are the bookings.
+// The showings are in order of their starts, and none has ended by the hour `now`. `away` has
+// people and days. `slots` has the slots of rehearsals.csv, whose casts are the bookings.
 data Park {
   book: Diary,
   parts: List<Who>,
-  slots: List<Slot>,
+  showings: List<Event>,
   away: List<(Int, Int)>,
   now: Int = 0,
-  rehearsals: List<Slot>? = none,
+  slots: List<Event>? = none,
   last_day: Int = days - 1,
 }
 
-type Timetable = apart | at_once | chained | past_midnight
+type Pattern = apart | at_once | chained | past_midnight
 
 // A day's showings of one show, as their hours.
-fn hours(timetable: Timetable, show: Int, edit rng: random.Rng) -> List<(Int, Int)> {
-  match timetable {
+fn hours(pattern: Pattern, show: Int, edit rng: random.Rng) -> List<(Int, Int)> {
+  match pattern {
     :apart => [(9 + show, 10 + show), (14 + show, 15 + show)]
     :at_once => [(rng.between(9, 11), 12), (rng.between(14, 16), 17)]
     :chained => [rng.between(9, 11), rng.between(12, 14)].map(start => (start, start + 2))
@@ -44,8 +44,8 @@ fn hours(timetable: Timetable, show: Int, edit rng: random.Rng) -> List<(Int, In
   }
 }
 
-fn drawn_park(seed: Int, timetable: Timetable, has_blanks: Bool) -> Park {
-  var rng = random.new(seed), parts = List<Who>(), slots = List<Slot>(), regular = 0
+fn drawn_park(seed: Int, pattern: Pattern, has_blanks: Bool) -> Park {
+  var rng = random.new(seed), parts = List<Who>(), showings = List<Event>(), regular = 0
   var book = Diary { lapse_days: rng.between(1, 6) }
   sizes = List.filled_by(rng.between(2, 3), _ => rng.between(1, 2))
   people = sizes.sum() + rng.below(3)
@@ -63,7 +63,7 @@ fn drawn_park(seed: Int, timetable: Timetable, has_blanks: Bool) -> Park {
         book.notes.push(Noted { day: day - 1, show, role: rng.below(size) })
       }
 
-      for (start, end) in hours(timetable, show, edit rng) {
+      for (start, end) in hours(pattern, show, edit rng) {
         if rng.chance(0.5) { continue }
         var cast = List<Int?>()
         for role in 0..size {
@@ -72,7 +72,7 @@ fn drawn_park(seed: Int, timetable: Timetable, has_blanks: Bool) -> Park {
           cast.push(if has_blanks and rng.chance(0.3) { none } else { planned })
         }
 
-        slots.push(Slot { show, start: 24 * day + start, end: 24 * day + end, cast })
+        showings.push(Event { show, start: 24 * day + start, end: 24 * day + end, cast })
       }
     }
   }
@@ -84,19 +84,19 @@ fn drawn_park(seed: Int, timetable: Timetable, has_blanks: Bool) -> Park {
   away = List.filled_by(rng.below(4), _ => (parts[rng.below(parts.size)].person, rng.below(days)))
 
   // Half of the runs are in the last hour of one of today's shows, by when most have begun.
-  today = slots.filter(it => it.end <= 24)
-  now = if rng.chance(0.5) and rng.choice(today) is some(slot) { slot.end - 1 } else { 0 }
-  slots.retain(it => it.end > now)
-  Park { book, parts, slots: slots.sorted_by(it => it.start), away, now }
+  today = showings.filter(it => it.end <= 24)
+  now = if rng.chance(0.5) and rng.choice(today) is some(showing) { showing.end - 1 } else { 0 }
+  showings.retain(it => it.end > now)
+  Park { book, parts, showings: showings.sorted_by(it => it.start), away, now }
 }
 
 // Adds rehearsal slots at any of the hours that shows are on, some of them with bookings.
-fn Park.with_rehearsals(self, seed: Int, within_days: Int = days) -> Park {
-  var rng = random.new(seed), drawn = List<Slot>()
+fn Park.with_slots(self, seed: Int, within_days: Int = days) -> Park {
+  var rng = random.new(seed), drawn = List<Event>()
   for _ in 0..rng.below(8) {
     show = @parts[rng.below(@parts.size)].show
     start = 24 * rng.below(within_days) + [0, 8, 9, 10, 11, 13, 15, 22, 23][rng.below(9)]
-    var slot = Slot { show, start, end: start + rng.between(1, 2), cast: [] }
+    var slot = Event { show, start, end: start + rng.between(1, 2), cast: [] }
     if slot.end <= @now or drawn.any(it => it.show == show and it.start == start) { continue }
     for role in 0..Set.of(@parts.filter(it => it.show == show).map(it => it.role)).size {
       listed = @parts.filter(it => it.show == show and it.role == role)
@@ -108,12 +108,13 @@ fn Park.with_rehearsals(self, seed: Int, within_days: Int = days) -> Park {
     drawn.push(slot)
   }
 
-  Park { ..self, rehearsals: drawn }
+  Park { ..self, slots: drawn }
 }
 
-// The park without the slots after its last day, apart from those that overlaps link to the rest.
+// The park without the showings and slots after its last day, apart from those that overlaps link
+// to the rest.
 fn Park.tested(self) -> Park {
-  all = copy @slots + (@rehearsals else [])
+  all = copy @showings + (@slots else [])
   var kept = all.filter(it => it.day() <= @last_day)
   while all.first_where(it => not kept.has(it) and kept.any(other => other.overlaps(it)))
       is some(next) {
@@ -122,45 +123,45 @@ fn Park.tested(self) -> Park {
 
   Park {
     ..self,
-    slots: @slots.filter(it => kept.has(it)),
-    rehearsals: @rehearsals.map(slots => slots.filter(it => kept.has(it))),
+    showings: @showings.filter(it => kept.has(it)),
+    slots: @slots.map(slots => slots.filter(it => kept.has(it))),
   }
 }
 
-// The slots whose planned casts are on stage.
-fn Park.staged(self) -> List<Slot> {
-  var staged = List<Slot>()
-  for slot in @slots.filter(it => it.start < @now) {
+// The showings whose planned casts are on stage.
+fn Park.staged(self) -> List<Event> {
+  var staged = List<Event>()
+  for showing in @showings.filter(it => it.start < @now) {
     var people = Set<Int>()
-    for role, planned in slot.cast {
+    for role, planned in showing.cast {
       if planned is some(person)
-          and @book.is_cleared(Who { person, show: slot.show, role }, slot.day())
-          and not @away.has((person, slot.day()))
-          and not staged.any(it => it.overlaps(slot) and it.cast.has(planned)) {
+          and @book.is_cleared(Who { person, show: showing.show, role }, showing.day())
+          and not @away.has((person, showing.day()))
+          and not staged.any(it => it.overlaps(showing) and it.cast.has(planned)) {
         _ = people.add(person)
       }
     }
 
-    if people.size == slot.cast.size { staged.push(slot) }
+    if people.size == showing.cast.size { staged.push(showing) }
   }
 
   staged
 }
 
-// Whether someone is on stage during a slot, other than in its own showing.
-fn Park.is_on_stage(self, person: Int, during: Slot, is_showing: Bool) -> Bool {
+// Whether someone is on stage during an event, other than in its own showing.
+fn Park.is_on_stage(self, person: Int, during: Event, is_showing: Bool) -> Bool {
   @staged().any(it => {
     it.overlaps(during) and it.cast.has(some(person)) and not (is_showing and it == during)
   })
 }
 
-fn rows_of(slots: [Slot]) -> Text {
+fn rows_of(events: [Event]) -> Text {
   var rows = "date,start,end,show,role,performer\n"
-  for slot in slots {
-    for role, planned in slot.cast {
+  for event in events {
+    for role, planned in event.cast {
       name = if planned is some(person) { "P{person}" } else { "" }
-      times = "{date(slot.day())},{slot.start % 24}:00,{slot.end % 24}:00"
-      rows.add("{times},S{slot.show},R{role},{name}\n")
+      times = "{date(event.day())},{event.start % 24}:00,{event.end % 24}:00"
+      rows.add("{times},S{event.show},R{role},{name}\n")
     }
   }
 
@@ -170,13 +171,13 @@ fn rows_of(slots: [Slot]) -> Text {
 fn Park.write_files(self) {
   absences = @away.map(((person, day)) => "P{person},{date(day)},")
   io.make_folders("park")
-  io.save("park/schedule.csv", rows_of(@slots))
-  if @rehearsals is some(slots) { io.save("park/rehearsals.csv", rows_of(slots)) }
+  io.save("park/schedule.csv", rows_of(@showings))
+  if @slots is some(slots) { io.save("park/rehearsals.csv", rows_of(slots)) }
   io.save("park/away.csv", "performer,from,to\n" + absences.join("\n"))
   for (name, text) in @book.files(@parts) { io.save("park/{name}", text) }
 }
 
-// The report, and what's foreseen for each slot, since the report doesn't name the safe shows.
+// The report, and what's foreseen for each showing, since the report doesn't name the safe shows.
 fn Park.advised(self, limit: Size, show: Str? = none) -> (Text, List<Cover>) {
   @write_files()
   now = Now { date: date(0), minutes_gone: 60 * @now }
@@ -186,13 +187,13 @@ fn Park.advised(self, limit: Size, show: Str? = none) -> (Text, List<Cover>) {
 }
 
 // Someone whom the report has in a call.
-data Called { slot: Slot, who: Who, changes: List<Text> }
+data Called { slot: Event, who: Who, changes: List<Text> }
 
-// Reads the calls that are to be held, and checks them against the ticket's rules.
+// Reads the calls that are to be held, and checks them against README.md's rules for calls.
 fn Park.calls_in(self, text: Str, limit: Size) -> List<Called> {
   var lines = section(text, "Rehearsal calls").filter(it => it != "None"), held = List<Called>()
   var new_calls = 0
-  for slot in (@rehearsals else []).sorted_by(it => (it.start, it.show)) {
+  for slot in (@slots else []).sorted_by(it => (it.start, it.show)) {
     is_booked = slot.cast.any(it => it is not none)
     heading = "{slot.when()} to {(slot.end % 24).zero_pad(2)}:00 S{slot.show}: helps "
     if not (lines.first() else "").starts_with(heading) {
@@ -233,17 +234,17 @@ fn ids_in(line: Str) -> List<Text> {
   (line.cut_text(", with ").1 else "").replace(",", "").words().map(id => copy id)
 }
 
-// One role of a slot, with everyone who could play it when the curtain rose.
-data Opening { slot: Slot, named: Int?, able: List<Int> }
+// One role of a showing, with everyone who could play it when the curtain rose.
+data Opening { showing: Event, named: Int?, able: List<Int> }
 
 // Holds each call, and each rehearsal at its deadline, makes the swaps, and puts on the shows that
-// aren't lost. Returns each slot's openings.
+// aren't lost. Returns each showing's openings.
 fn Park.carry_out(self, text: Str, foreseen: [Cover], called: [Called]) -> List<List<Opening>> {
   var book = copy @book, played = List<List<Opening>>()
   var to_do = section(text, "Suggested rehearsals") + section(text, "Suggested swaps")
   var to_hold = copy called
-  for number, slot in @slots {
-    for it in to_hold.filter(it => it.slot.end <= slot.start) {
+  for number, showing in @showings {
+    for it in to_hold.filter(it => it.slot.end <= showing.start) {
       book.log.push(Logged {
         day: it.slot.day(),
         who: it.who,
@@ -252,39 +253,39 @@ fn Park.carry_out(self, text: Str, foreseen: [Cover], called: [Called]) -> List<
       })
     }
 
-    to_hold.retain(it => it.slot.end > slot.start)
-    in_calls = called.filter(it => it.slot.overlaps(slot)).map(it => it.who.person)
+    to_hold.retain(it => it.slot.end > showing.start)
+    in_calls = called.filter(it => it.slot.overlaps(showing)).map(it => it.who.person)
     for who in @parts {
-      line = tick_off(edit to_do, "By {slot.when()}, {who.title()}") else continue
-      expect slot.start >= @now and not @is_on_stage(who.person, slot, is_showing: true)
+      line = tick_off(edit to_do, "By {showing.when()}, {who.title()}") else continue
+      expect showing.start >= @now and not @is_on_stage(who.person, showing, is_showing: true)
       changes = ids_in(line.cut_last(':').0)
-      book.log.push(Logged { day: slot.day(), who, is_rehearsal: true, changes })
+      book.log.push(Logged { day: showing.day(), who, is_rehearsal: true, changes })
     }
 
-    is_staged = @staged().has(slot)
+    is_staged = @staged().has(showing)
     expect not is_staged or foreseen[number] != :uncovered
 
     var openings = List<Opening>()
-    for role, planned in slot.cast {
-      var opening = Opening { slot, named: planned, able: [] }
-      for who in @parts.filter(it => it.show == slot.show and it.role == role) {
-        if tick_off(edit to_do, "{slot.when()} {who.title()}") is some(line) {
-          expect not is_staged and (slot.start >= @now or not line.contains("to keep"))
+    for role, planned in showing.cast {
+      var opening = Opening { showing, named: planned, able: [] }
+      for who in @parts.filter(it => it.show == showing.show and it.role == role) {
+        if tick_off(edit to_do, "{showing.when()} {who.title()}") is some(line) {
+          expect not is_staged and (showing.start >= @now or not line.contains("to keep"))
           if line.ends_with("who is in rehearsal") { expect in_calls.any(it => planned == it) }
           opening.named = who.person
         }
 
-        if book.is_cleared(who, slot.day())
-            and not @away.has((who.person, slot.day()))
+        if book.is_cleared(who, showing.day())
+            and not @away.has((who.person, showing.day()))
             and not in_calls.has(who.person)
-            and not @is_on_stage(who.person, slot, is_showing: true) {
+            and not @is_on_stage(who.person, showing, is_showing: true) {
           opening.able.push(who.person)
         }
       }
 
       if foreseen[number] != :uncovered and opening.named is some(person) {
-        who = Who { person, show: slot.show, role }
-        book.log.push(Logged { day: slot.day(), who, is_rehearsal: false })
+        who = Who { person, show: showing.show, role }
+        book.log.push(Logged { day: showing.day(), who, is_rehearsal: false })
       }
 
       openings.push(opening)
@@ -301,28 +302,31 @@ fn tick_off(edit lines: List<Text>, start: Str) -> Text? {
   lines.remove(try lines.find_where(line => line.starts_with(start)))
 }
 
-// Tries every way to fill some openings, around the people who are `busy` in other slots.
-fn find_cast(openings: [Opening], busy: [(Int, Slot)] = []) -> List<(Int, Slot)>? {
+// Tries every way to fill some openings, around the people who are `busy` in other showings.
+fn find_cast(openings: [Opening], busy: [(Int, Event)] = []) -> List<(Int, Event)>? {
   first = openings.first() else return copy busy
   for person in first.able {
-    if busy.any(((other, slot)) => other == person and slot.overlaps(first.slot)) { continue }
-    if find_cast(openings[1..], copy busy + [(person, first.slot)]) is some(cast) { return cast }
+    if busy.any(((other, showing)) => other == person and showing.overlaps(first.showing)) {
+      continue
+    }
+
+    if find_cast(openings[1..], copy busy + [(person, first.showing)]) is some(cast) { return cast }
   }
 
   none
 }
 
-// A slot's own openings, and then those of the `others` that are linked to it by overlaps.
+// A showing's own openings, and then those of the `others` that are linked to it by overlaps.
 fn linked(own: [Opening], others: [List<Opening>]) -> List<Opening> {
   next = others.first_where(
-    it => own.any(mine => mine.slot.overlaps(it[0].slot)) and not own.has(it[0])
+    it => own.any(mine => mine.showing.overlaps(it[0].showing)) and not own.has(it[0])
   ) else return copy own
   linked(copy own + next, others)
 }
 
-// How a slot turned out, beside those that went on.
+// How a showing turned out, beside those that went on.
 fn cover_in_fact(own: [Opening], went_on: [List<Opening>]) -> Cover {
-  slot = own[0].slot
+  showing = own[0].showing
   openings = linked(own, went_on)
   if not went_on.any(it => it == own) {
     return if find_cast(openings) is none { :uncovered } else { :fragile }
@@ -334,7 +338,7 @@ fn cover_in_fact(own: [Opening], went_on: [List<Opening>]) -> Cover {
   })
 
   cast = find_cast(as_named) else return :uncovered
-  has_spares = cast.all(absent => absent.1 != slot or find_cast(openings, [absent]) is not none)
+  has_spares = cast.all(absent => absent.1 != showing or find_cast(openings, [absent]) is not none)
   if has_spares { :safe } else { :fragile }
 }
 
@@ -342,7 +346,7 @@ fn cover_in_fact(own: [Opening], went_on: [List<Opening>]) -> Cover {
 fn expect_to_come_true(whole: Park, limit: Size, is_exact: Bool) {
   (text, foreseen) = whole.advised(limit)
   park = whole.tested()
-  expect foreseen.size == park.slots.size
+  expect foreseen.size == park.showings.size
   played = park.carry_out(text, foreseen, park.calls_in(text, limit))
   var went_on = List<List<Opening>>()
   for number, openings in played {
@@ -357,14 +361,14 @@ fn expect_to_come_true(whole: Park, limit: Size, is_exact: Bool) {
 
   [lost, fragile, safe] =
     Cover.all.map(cover => foreseen.count(it => it == cover)) else panic("there are three covers")
-  expect lost + fragile + safe == park.slots.size
+  expect lost + fragile + safe == park.showings.size
   var expected: List<Text> = ["{safe} safe, {fragile} fragile, {lost} not covered"]
-  for number, slot in park.slots {
+  for number, showing in park.showings {
     if foreseen[number] == :uncovered {
       is_too_late =
-        park.rehearsals is some(all) and all.all(it => it.show != slot.show or it.end > slot.start)
+        park.slots is some(all) and all.all(it => it.show != showing.show or it.end > showing.start)
       hint = if is_too_late { ", and has no slot in time" } else { "" }
-      expected.push("{slot.when()} S{slot.show} is still not covered{hint}")
+      expected.push("{showing.when()} S{showing.show} is still not covered{hint}")
     }
   }
 
@@ -376,28 +380,24 @@ type Limit = Int where 0 <= it <= 4
 
 test "if the printed rehearsals and swaps are carried out, the last tally comes true" (
   seed: Int,
-  timetable: Timetable,
+  pattern: Pattern,
   has_blanks: Bool,
   limit: Limit,
 ) {
   // The forecast errs toward a warning in a chain, across midnight, and where a role is left blank.
-  is_exact = timetable is :apart | :at_once and not has_blanks
-  expect_to_come_true(drawn_park(seed, timetable, has_blanks), limit, is_exact)
+  is_exact = pattern is :apart | :at_once and not has_blanks
+  expect_to_come_true(drawn_park(seed, pattern, has_blanks), limit, is_exact)
 }
 
 test "if the printed calls and swaps are carried out, the last tally comes true" (
   seed: Int,
-  timetable: Timetable,
+  pattern: Pattern,
   has_blanks: Bool,
   limit: Limit,
 ) {
   set_time_limit(120s)
-  is_exact = timetable is :apart | :at_once and not has_blanks
-  expect_to_come_true(
-    drawn_park(seed, timetable, has_blanks).with_rehearsals(seed),
-    limit,
-    is_exact,
-  )
+  is_exact = pattern is :apart | :at_once and not has_blanks
+  expect_to_come_true(drawn_park(seed, pattern, has_blanks).with_slots(seed), limit, is_exact)
 }
 
 test "it comes true too where the schedule goes on past the last day that's tested" (
@@ -407,24 +407,24 @@ test "it comes true too where the schedule goes on past the last day that's test
 ) {
   set_time_limit(120s)
   var park = drawn_park(seed, :past_midnight, has_blanks: false)
-  if has_calls { park = park.with_rehearsals(seed, within_days: 3) }
+  if has_calls { park = park.with_slots(seed, within_days: 3) }
   park.last_day = each(0, 1)
   expect_to_come_true(park, limit, is_exact: false)
 }
 
 // The park on one busy morning, at eleven, with nearly everyone cleared.
 fn Park.at_eleven(self, seed: Int) -> Park {
-  var rng = random.new(seed), park = Park { ..self, now: 11, slots: [] }
+  var rng = random.new(seed), park = Park { ..self, now: 11, showings: [] }
   for show in Set.of(@parts.map(it => it.show)) {
-    like = @slots.filter(it => it.show == show)
+    like = @showings.filter(it => it.show == show)
     for start in [rng.between(9, 11), rng.between(12, 13)] {
-      if rng.choice(like) is some(slot) {
-        park.slots.push(Slot { ..slot, start, end: max(start + 1, rng.between(12, 14)) })
+      if rng.choice(like) is some(showing) {
+        park.showings.push(Event { ..showing, start, end: max(start + 1, rng.between(12, 14)) })
       }
     }
   }
 
-  park.slots.sort_by(it => it.start)
+  park.showings.sort_by(it => it.start)
   for who in @parts {
     if rng.chance(0.7) {
       park.book.log.push(Logged { day: 0, who, is_rehearsal: true })
@@ -442,7 +442,7 @@ test "in the middle of a show, nobody who's on stage is counted on for anything 
 ) {
   set_time_limit(120s)
   var park = drawn_park(seed, :at_once, has_blanks).at_eleven(seed)
-  if has_calls { park = park.with_rehearsals(seed, within_days: 1) }
+  if has_calls { park = park.with_slots(seed, within_days: 1) }
   expect_to_come_true(park, limit, is_exact: false)
 
   // With nothing to suggest, today's clearances give the tally that has just come true.
@@ -470,18 +470,18 @@ test "a rehearsal for the day's second show is due before the first, if that cou
   })
 
   parts.push(Who { person: 3, show: 0, role: 0 })
-  slots: List<Slot> = [
-    Slot { show: 2, start: 9, end: 15, cast: [none, none] },
-    Slot { show: 0, start: 10, end: 11, cast: [3, 1] },
-    Slot { show: 2, start: 48 + 9, end: 48 + 15, cast: [none, none] },
-    Slot { show: 0, start: 48 + 10, end: 48 + 11, cast: [3, 1] },
-    Slot { show: 1, start: 48 + 12, end: 48 + 14, cast: [0, 1] },
-    Slot { show: 0, start: 48 + 13, end: 48 + 14, cast: [3, 1] },
-    Slot { show: 0, start: 72 + 10, end: 72 + 11, cast: [5, 0] },
+  showings: List<Event> = [
+    Event { show: 2, start: 9, end: 15, cast: [none, none] },
+    Event { show: 0, start: 10, end: 11, cast: [3, 1] },
+    Event { show: 2, start: 48 + 9, end: 48 + 15, cast: [none, none] },
+    Event { show: 0, start: 48 + 10, end: 48 + 11, cast: [3, 1] },
+    Event { show: 1, start: 48 + 12, end: 48 + 14, cast: [0, 1] },
+    Event { show: 0, start: 48 + 13, end: 48 + 14, cast: [3, 1] },
+    Event { show: 0, start: 72 + 10, end: 72 + 11, cast: [5, 0] },
   ]
 
   away: List<(Int, Int)> = [(5, 2), (1, 3), (2, 3), (3, 3)]
-  park = Park { book: Diary { lapse_days: 3, log }, parts, slots, away }
+  park = Park { book: Diary { lapse_days: 3, log }, parts, showings, away }
   expect section(park.advised(1).0, "Suggested rehearsals")
     == ["By 2027-01-09 10:00, P3 as R0 in S0: helps 1 show"]
   expect_to_come_true(park, 1, is_exact: true)
@@ -522,13 +522,13 @@ fn counts_in(first_line: Str) -> List<Int> { first_line.words().filter_map(it =>
 
 test "each show's report is the whole park's, cut down, and their counts add up" (
   seed: Int,
-  timetable: Timetable,
+  pattern: Pattern,
   has_calls: Bool,
   limit: Limit,
 ) {
   set_time_limit(120s)
-  var park = drawn_park(seed, timetable, has_blanks: true)
-  if has_calls { park = park.with_rehearsals(seed) }
+  var park = drawn_park(seed, pattern, has_blanks: true)
+  if has_calls { park = park.with_slots(seed) }
   for who in park.parts {
     park.book.log.push(Logged { day: -4, who, is_rehearsal: false })
   }
@@ -540,12 +540,12 @@ test "each show's report is the whole park's, cut down, and their counts add up"
     (first_line, rest) = sheet.cut('\n')
     expect first_line.starts_with("S{show} from 2027-01-07 to 2027-01-13, on today's clearances: ")
     expect rest == cut_down(whole, "S{show}") and covers == foreseen
-    for number, slot in park.slots {
-      is_named = sheet.contains("{slot.when()} S{slot.show} is still not covered")
-      expect is_named == (slot.show == show and foreseen[number] == :uncovered)
+    for number, showing in park.showings {
+      is_named = sheet.contains("{showing.when()} S{showing.show} is still not covered")
+      expect is_named == (showing.show == show and foreseen[number] == :uncovered)
     }
 
-    expect counts_in(first_line).sum() == park.slots.count(it => it.show == show)
+    expect counts_in(first_line).sum() == park.showings.count(it => it.show == show)
     for at, count in counts_in(first_line) { totals[at] += count }
   }
 

@@ -11,9 +11,9 @@ import ./coverage { Cover }
 import ./schedule { Block, Seat }
 
 // How many showings are not covered, and how many aren't safe. Less is better.
-pub type Tally = (Int, Int)
+pub type Exposure = (Int, Int)
 
-pub fn tally(covers: [Cover]) -> Tally {
+pub fn exposure(covers: [Cover]) -> Exposure {
   (covers.count(it => it == :uncovered), covers.count(it => it != :safe))
 }
 

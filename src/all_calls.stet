@@ -24,7 +24,7 @@ pub fn improve(outlook: Outlook, take known: Forecast, swaps: [Swap], limit: Siz
 
   // A booking is only ever dropped to lose fewer showings.
   as_booked: List<Plan> = [Plan { swaps }]
-  starts = if known.tally() < (0, 1, 0) {
+  starts = if known.main_counts() < (0, 1, 0) {
     as_booked
   } else {
     with_drops(outlook, as_booked[0], most) else return known
@@ -41,7 +41,7 @@ pub fn improve(outlook: Outlook, take known: Forecast, swaps: [Swap], limit: Siz
       and with_people(outlook, starts, anyone, limit, affordable, skips_repeats: false)
         is some(more) {
     found = best_among(outlook, more)
-    if found.tally() < best.tally() { best = found }
+    if found.main_counts() < best.main_counts() { best = found }
   }
 
   best

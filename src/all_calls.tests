@@ -2,8 +2,8 @@ import random
 import ./planner
 import ./worlds { World, slotted_park, world }
 
-// Every way to fill the slots' roles, by the ticket's rules, as who is in which
-// call. Unless `calls_anyone`, only those who are booked or aren't cleared are called.
+// Every way to fill the slots' roles, by README.md's rules for calls, as who is in which call.
+// Unless `calls_anyone`, only those who are booked or aren't cleared are called.
 fn ways_to_call(park: World, calls_anyone: Bool) -> List<List<Attendance>> {
   company = park.company
   var ways: List<List<Attendance>> = [[]]
@@ -57,7 +57,8 @@ test "for one day's shows, no plan loses fewer, drops fewer bookings or makes mo
   park = slotted_park(edit rng, most_roles: if calls_anyone { 1 } else { 2 })
   forecasts = every_forecast(park, limit, calls_anyone)
   best = planner.best_plan(park.outlook(), limit)
-  expect best.tally() <= (forecasts.map(it => it.tally()).min() else panic("there's always a way"))
+  expect best.main_counts()
+    <= (forecasts.map(it => it.main_counts()).min() else panic("there's always a way"))
   expect every_forecast(park, limit, calls_anyone: true).any(it => it.plan == best.plan)
 }
 
@@ -90,7 +91,7 @@ test "eight missing clearances are shared out among three slots in the best way"
 
   park = world(parts, ["0,7:00,8:00,Gala,,", "0,12:00,13:00,Show,,", "0,14:00,15:00,Show,,"])
     .with_slots(["0,7:00,8:00,Show,,", "0,9:00,10:00,Show,,", "0,13:00,14:00,Show,,"])
-  expect planner.best_plan(park.outlook(), 3).tally() == (0, 0, 1)
+  expect planner.best_plan(park.outlook(), 3).main_counts() == (0, 0, 1)
 }
 
 test "a slot that has begun takes nobody new" {

@@ -28,7 +28,7 @@ type Move =
 type Gain = ((Int, Int, Int), Int, Int)
 
 fn gain(after: Forecast, before: Forecast) -> Gain {
-  (now, was) = (after.tally(), before.tally())
+  (now, was) = (after.main_counts(), before.main_counts())
   (
     (now.0 - was.0, now.1 - was.1, now.2 - was.2),
     after.risk.open_seats - before.risk.open_seats,

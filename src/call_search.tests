@@ -24,11 +24,11 @@ test "two calls make a restaged show safe, and one covers it with the people who
   roles = each(6, 20)
   park = restaged(roles)
   best = planner.best_plan(park.outlook(), each(2, 3))
-  expect best.tally() == (0, 0, 0) and best.recasts == 0
+  expect best.main_counts() == (0, 0, 0) and best.recasts == 0
   expect best.plan.added.map(it => it.slot) == List.filled(roles, 0) + List.filled(roles, 1)
 
   one_call = planner.best_plan(park.outlook(), 1)
-  expect one_call.tally() == (0, 0, 30) and one_call.recasts == 0
+  expect one_call.main_counts() == (0, 0, 30) and one_call.recasts == 0
 }
 
 fn grown(park: World, limit: Size = 3) -> Forecast { Search(park.outlook()).grown(Plan {}, limit) }
@@ -57,8 +57,8 @@ test "a booking gives up its role to save a show, but not to make one safe" {
   parts: List<Text> = ["A,Show,X,9", "B,Show,X,-1"]
   slots: List<Text> = ["0,8:00,9:00,Show,X,A"]
   showings: List<Text> = ["1,10:00,11:00,Show,,"]
-  expect grown(world(parts, showings).with_slots(slots)).tally() == (0, 0, 1)
-  expect grown(world(parts, showings, "A,1970-01-02,").with_slots(slots)).tally() == (0, 1, 1)
+  expect grown(world(parts, showings).with_slots(slots)).main_counts() == (0, 0, 1)
+  expect grown(world(parts, showings, "A,1970-01-02,").with_slots(slots)).main_counts() == (0, 1, 1)
 }
 
 // The calls that are grown for a show of twenty roles, in two slots on the days before it.
@@ -71,7 +71,7 @@ test "understudies who can only come to the first call change places with their 
   parts = List.filled_by(40, person => "P{person},Show,R{person % 20},-1")
   away = List.filled_by(10, at => "P{20 + at},1970-01-02,").join("\n")
   best = two_calls(parts, List.filled_by(20, role => "P{role}"), away)
-  expect best.tally() == (0, 0, 0) and best.recasts == 0
+  expect best.main_counts() == (0, 0, 0) and best.recasts == 0
 }
 
 test "two calls make twenty roles safe with 21 people, whichever of them isn't planned" {
@@ -79,5 +79,5 @@ test "two calls make twenty roles safe with 21 people, whichever of them isn't p
   spare = each(0..=20)
   best =
     two_calls(parts, List.filled_by(20, role => "P{if role < spare { role } else { role + 1 }}"))
-  expect best.tally() == (0, 0, 0) and best.recasts == 0
+  expect best.main_counts() == (0, 0, 0) and best.recasts == 0
 }

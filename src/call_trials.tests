@@ -2,10 +2,10 @@ import ./plans { Place, Swap }
 import ./worlds { World, world }
 
 // How the plan that's grown would fare, and then how it would after the trials.
-fn tallies(park: World, limit: Size) -> List<(Int, Int, Int)> {
+fn counts_before_and_after(park: World, limit: Size) -> List<(Int, Int, Int)> {
   outlook = park.outlook()
   grown = Search(outlook).grown(Plan {}, limit)
-  [grown.tally(), improve(outlook, grown, limit).tally()]
+  [grown.main_counts(), improve(outlook, grown, limit).main_counts()]
 }
 
 // Two more shows, each of which one call would make safe.
@@ -23,7 +23,7 @@ test "two calls that only help together beat two that each protect a little" {
     ["0,7:00,8:00,Big,,", "0,8:00,9:00,Big,,"],
   )
 
-  expect tallies(park, 2) == [(0, 0, 3), (0, 0, 2)]
+  expect counts_before_and_after(park, 2) == [(0, 0, 3), (0, 0, 2)]
 }
 
 test "a call in one show frees someone whom a call in another clears to save it" {
@@ -33,13 +33,13 @@ test "a call in one show frees someone whom a call in another clears to save it"
     ["0,8:00,9:00,Cove,,", "0,8:00,9:00,Gala,,"],
   )
 
-  expect tallies(park, 2) == [(1, 0, 2), (0, 0, 4)]
+  expect counts_before_and_after(park, 2) == [(1, 0, 2), (0, 0, 4)]
 }
 
 test "a booking that saves one show at the cost of another is moved to a later slot" {
   park = world(["A,Cove,X,9", "A,Gala,Y,-1"], ["0,10:00,11:00,Cove,,", "0,15:00,16:00,Gala,,"])
     .with_slots(["0,10:00,11:00,Gala,Y,A", "0,12:00,13:00,Gala,,"])
-  expect tallies(park, 1) == [(1, 0, 2), (0, 1, 2)]
+  expect counts_before_and_after(park, 1) == [(1, 0, 2), (0, 1, 2)]
 }
 
 test "a place in a call that's held anyway is better than a swap" {
@@ -52,5 +52,7 @@ test "a place in a call that's held anyway is better than a swap" {
   swapped = Plan { swaps: [Swap { performer: 1, place: Place { block: 0, seat: 0 } }] }
   grown = Search(outlook).grown(swapped, 1)
   best = improve(outlook, grown, 1)
-  expect grown.plan.swaps.size == 1 and best.plan.swaps.is_empty() and best.tally() == (0, 0, 0)
+  expect grown.plan.swaps.size == 1
+    and best.plan.swaps.is_empty()
+    and best.main_counts() == (0, 0, 0)
 }

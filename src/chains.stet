@@ -98,16 +98,16 @@ pub fn recast(
 ) -> List<(Size, Size)>? {
   var search = Search {}, people = List<Size>()
   for seat in chain {
-    var slot = Slot { time: number_of(edit search.times, seats.spans[seat]) }
+    var numbered = ChainSeat { time: number_of(edit search.times, seats.spans[seat]) }
     if search.times.size > most_showings { return none }
     for performer in choices[seat] {
       if absent == performer { continue }
       person = number_of(edit people, performer)
-      slot.choices.push(person)
-      if cast[seat] == performer { slot.holder = person }
+      numbered.choices.push(person)
+      if cast[seat] == performer { numbered.holder = person }
     }
 
-    search.slots.push(slot)
+    search.seats.push(numbered)
   }
 
   search.people.grow_to(people.size, Person {})
@@ -115,13 +115,13 @@ pub fn recast(
   var holders = try search.find()
   for (seat, performer) in wishes {
     at = chain.find(seat) else continue
-    person = search.slots[at].choices.first_where(it => people[it] == performer) else continue
-    others = replace(edit search.slots[at].choices, [person])
-    search.slots[at].holder = person
+    person = search.seats[at].choices.first_where(it => people[it] == performer) else continue
+    others = replace(edit search.seats[at].choices, [person])
+    search.seats[at].holder = person
     if holders[at] == person { continue }
     match search.find() {
       some(granted) => holders = granted
-      none => search.slots[at].choices = others
+      none => search.seats[at].choices = others
     }
   }
 
@@ -137,7 +137,7 @@ fn number_of<T: Equal + Copy>(edit known: List<T>, take item: T) -> Size {
 
 // A search numbers its own seats, people and times. Moment n is the start of time n.
 data Search {
-  slots: List<Slot> = [],
+  seats: List<ChainSeat> = [],
   people: List<Person> = [],
   times: List<Span> = [],
   steps: Int = 0,
@@ -145,33 +145,33 @@ data Search {
 }
 
 // `times_stuck` lets the hardest seats be settled first.
-data Slot { time: Size, choices: List<Size> = [], holder: Size? = none, times_stuck: Int = 0 }
+data ChainSeat { time: Size, choices: List<Size> = [], holder: Size? = none, times_stuck: Int = 0 }
 
 data Person {
   may_play: [Bool; most_showings] = [false; most_showings],  // by time
   moments: [Size; most_showings] = [0; most_showings],       // the one that each time is tied to
-  slots: [Size?; most_showings] = [none; most_showings],     // by moment
+  seats: [Size?; most_showings] = [none; most_showings],     // by moment
 }
 
 // `stuck` has some seats that can't all be filled, whatever is done with the rest.
-type Outcome = found | stuck(slots: List<Size>) | gave_up
+type Outcome = found | stuck(seats: List<Size>) | gave_up
 
 fn Search.find(edit self) -> List<Size>? {
   for edit person in @people { person.may_play = [false; most_showings] }
-  for slot in @slots {
-    for person in slot.choices { @people[person].may_play[slot.time] = true }
+  for seat in @seats {
+    for person in seat.choices { @people[person].may_play[seat.time] = true }
   }
 
   if @run(0) is not :found { return none }
-  @slots.map(slot => slot.holder else panic("a cast that's found has no open seat"))
+  @seats.map(seat => seat.holder else panic("a cast that's found has no open seat"))
 }
 
 fn Search.run(edit self, focus: Size) -> Outcome {
-  if @slots.size > most_seats and @steps >= most_steps { return :gave_up }
+  if @seats.size > most_seats and @steps >= most_steps { return :gave_up }
   @steps += 1
 
   if @cast_loosely(focus) is some(stuck) {
-    for at in stuck { @slots[at].times_stuck += 1 }
+    for at in stuck { @seats[at].times_stuck += 1 }
     return :stuck(stuck)
   }
 
@@ -181,8 +181,8 @@ fn Search.run(edit self, focus: Size) -> Outcome {
   steps_before = @steps
   var stuck = List<Size>()
   for skips_this_time in [false, true] {
-    is_hard = @steps - steps_before > patience and @slots.size <= most_seats
-    if is_hard and @overstretched() is some(slots) { return :stuck(slots) }
+    is_hard = @steps - steps_before > patience and @seats.size <= most_seats
+    if is_hard and @overstretched() is some(seats) { return :stuck(seats) }
 
     var may_play = could_play
     for other, span in @times {
@@ -194,16 +194,16 @@ fn Search.run(edit self, focus: Size) -> Outcome {
     @people[person].may_play = may_play
     outcome = @run(moment)
     @people[person].may_play = could_play
-    :stuck(slots) = outcome else return outcome
+    :stuck(seats) = outcome else return outcome
 
     // If keeping them out wasn't to blame, the other way would get stuck on the same seats.
-    is_to_blame = slots.any(at => {
-      slot = @slots[at]
-      may_play[slot.time] != could_play[slot.time] and slot.choices.has(person)
+    is_to_blame = seats.any(at => {
+      seat = @seats[at]
+      may_play[seat.time] != could_play[seat.time] and seat.choices.has(person)
     })
 
     if not is_to_blame { return outcome }
-    for at in slots { stuck.push_unique(at) }
+    for at in seats { stuck.push_unique(at) }
   }
 
   :stuck(stuck)
@@ -213,14 +213,14 @@ fn Search.run(edit self, focus: Size) -> Outcome {
 // seats that have too few people among them.
 fn Search.cast_loosely(edit self, focus: Size) -> List<Size>? {
   for edit person in @people { person.tie(@times, focus) }
-  for at in 0..@slots.size {
-    if @slots[at].holder.take() is some(person) and @is_free(person, at) { @seat(person, at) }
+  for at in 0..@seats.size {
+    if @seats[at].holder.take() is some(person) and @is_free(person, at) { @seat(person, at) }
   }
 
   var tried = List<Size>()
-  for at in 0..@slots.size {
+  for at in 0..@seats.size {
     tried.clear()
-    if @slots[at].holder is none and not @fill(at, edit tried) { return tried }
+    if @seats[at].holder is none and not @fill(at, edit tried) { return tried }
   }
 
   none
@@ -229,7 +229,7 @@ fn Search.cast_loosely(edit self, focus: Size) -> List<Size>? {
 // Frees a person, and ties each of their times to a moment in it, which is `focus` if it can be.
 // Going from the last start to the first takes the fewest moments.
 fn Person.tie(edit self, times: [Span], focus: Size) {
-  @slots = [none; most_showings]
+  @seats = [none; most_showings]
   var latest = focus
   for time, span in reverse times {
     if not @may_play[time] { continue }
@@ -243,32 +243,32 @@ fn Person.tie(edit self, times: [Span], focus: Size) {
 }
 
 // The seat that they have at the moment that a time is tied to.
-fn Person.slot_at(self, time: Size) -> Size? { @slots[@moments[time]] }
+fn Person.seat_during(self, time: Size) -> Size? { @seats[@moments[time]] }
 
 fn Search.is_free(self, person: Size, at: Size) -> Bool {
-  time = @slots[at].time
-  @people[person].may_play[time] and @people[person].slot_at(time) is none
+  time = @seats[at].time
+  @people[person].may_play[time] and @people[person].seat_during(time) is none
 }
 
 fn Search.seat(edit self, person: Size, at: Size) {
-  moment = @people[person].moments[@slots[at].time]
-  @people[person].slots[moment] = at
-  @slots[at].holder = person
+  moment = @people[person].moments[@seats[at].time]
+  @people[person].seats[moment] = at
+  @seats[at].holder = person
 }
 
 // The usual search for an augmenting path, which finds a way to fill a seat if there is one.
 fn Search.fill(edit self, at: Size, edit tried: List<Size>) -> Bool {
-  if @slots[at].choices.first_where(it => @is_free(it, at)) is some(free) {
+  if @seats[at].choices.first_where(it => @is_free(it, at)) is some(free) {
     @seat(free, at)
     return true
   }
 
   tried.push(at)
-  time = @slots[at].time
-  for choice in 0..@slots[at].choices.size {
-    person = @slots[at].choices[choice]
+  time = @seats[at].time
+  for choice in 0..@seats[at].choices.size {
+    person = @seats[at].choices[choice]
     if @people[person].may_play[time]
-        and @people[person].slot_at(time) is some(left)
+        and @people[person].seat_during(time) is some(left)
         and not tried.has(left)
         and @fill(left, edit tried) {
       @seat(person, at)
@@ -285,19 +285,19 @@ fn Search.fill(edit self, at: Size, edit tried: List<Size>) -> Bool {
 // minutes to find.
 fn Search.overstretched(edit self) -> List<Size>? {
   var open_to = List.filled(@people.size, List<Size>())
-  for at, slot in @slots {
-    for person in slot.choices {
-      if @people[person].may_play[slot.time] { open_to[person].push(at) }
+  for at, seat in @seats {
+    for person in seat.choices {
+      if @people[person].may_play[seat.time] { open_to[person].push(at) }
     }
   }
 
   // A seat gets heavier in each round that nobody takes it, and lighter if several do. The weights
   // are kept, since the same shortage often comes up again.
-  @weights.grow_to(@slots.size, 0)
+  @weights.grow_to(@seats.size, 0)
   var load = List<Size>()
   for round in 0..most_rounds {
     if round % 8 == 0 and open_to.sum(own => @heaviest_load(own, edit load)) < @weights.sum() {
-      return List.filled_by(@slots.size, at => Size(at)).filter(at => @weights[at] > 0)
+      return List.filled_by(@seats.size, at => Size(at)).filter(at => @weights[at] > 0)
     }
 
     for edit weight in @weights { weight += 1 }
@@ -315,7 +315,7 @@ fn Search.overstretched(edit self) -> List<Size>? {
 fn Search.heaviest_load(self, own: [Size], edit load: List<Size>) -> Int {
   var seat_at = [Size(0); most_showings], weight_at = [0; most_showings]
   for at in own {
-    time = @slots[at].time
+    time = @seats[at].time
     if @weights[at] > weight_at[time] { (seat_at[time], weight_at[time]) = (at, @weights[at]) }
   }
 
@@ -345,15 +345,15 @@ data Clash { person: Size, time: Size, moment: Size }
 
 fn Search.hardest_clash(self) -> Clash? {
   var hardest: Clash? = none, most_stuck = -1
-  for at, slot in @slots {
-    if slot.times_stuck <= most_stuck { continue }
-    person = slot.holder else panic("a loose cast has no open seat")
-    for held in @people[person].slots {
+  for at, seat in @seats {
+    if seat.times_stuck <= most_stuck { continue }
+    person = seat.holder else panic("a loose cast has no open seat")
+    for held in @people[person].seats {
       other = held else continue
-      time = @slots[other].time
-      if other != at and @times[time].overlaps(@times[slot.time]) {
-        hardest = Clash { person, time: slot.time, moment: max(time, slot.time) }
-        most_stuck = slot.times_stuck
+      time = @seats[other].time
+      if other != at and @times[time].overlaps(@times[seat.time]) {
+        hardest = Clash { person, time: seat.time, moment: max(time, seat.time) }
+        most_stuck = seat.times_stuck
       }
     }
   }

@@ -83,7 +83,10 @@ test "seats that are found to be overstretched can't all be filled" (seed: Int) 
 
   choices = spans.map(_ => Set.of(List.filled_by(3, _ => Size(rng.below(5)))).keys())
   for seat, span in spans {
-    search.slots.push(Slot { time: number_of(edit search.times, span), choices: choices[seat] })
+    search.seats.push(ChainSeat {
+      time: number_of(edit search.times, span),
+      choices: choices[seat],
+    })
   }
 
   search.people.grow_to(5, Person { may_play: [true; most_showings] })

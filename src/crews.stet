@@ -126,7 +126,7 @@ data Lines {
 
 // Takes someone who can be spared, and tries them in each role that's left, and then in none.
 fn Lines.grow(edit self, needs: [Need]) {
-  met = tally(needs, at => @picks[at] is not none)
+  met = count_met(needs, at => @picks[at] is not none)
   if met > @most_met {
     @most_met = met
     @best = @picks.filter_map(it => it)
@@ -149,7 +149,7 @@ fn Lines.grow(edit self, needs: [Need]) {
   }
 
   hoped = casting.cast_seats(Seats.at_once(needs.size), left, [])
-  most = tally(needs, at => @picks[at] is not none or hoped[at] is not none)
+  most = count_met(needs, at => @picks[at] is not none or hoped[at] is not none)
   person =
     spare.min_by(it => (not hoped.has(some(it)), spare.count(other => other == it))) else return
   @steps += 1
@@ -179,7 +179,7 @@ fn Lines.spare_people(self, needs: [Need], roles: [Size]) -> List<List<Size>> {
 }
 
 // How many of the open seats are met, and how many needs in all.
-fn tally(needs: [Need], is_met: fn(Size) -> Bool) -> (Int, Int) {
+fn count_met(needs: [Need], is_met: fn(Size) -> Bool) -> (Int, Int) {
   met = List.filled_by(needs.size, at => at).filter(at => is_met(at))
   (met.count(at => needs[at].is_open), met.size)
 }

@@ -91,13 +91,13 @@ fn extend(
   }
 }
 
-// For a schedule of one block: no rehearsals can give `current` a better tally than `best` has,
+// For a schedule of one block: no rehearsals can give `current` less exposure than `best` has,
 // unless one is of these parts. It's none if any part might.
 fn needed_to_beat(outlook: Outlook, current: Forecast, best: Forecast, room: Size) -> Set<Size>? {
   block = outlook.blocks[0]
   var needed = Set<Size>()
   for covers in aims.outcomes(block.showings.size) {
-    if aims.tally(covers) >= aims.tally(best.assessments[0].covers) { continue }
+    if aims.exposure(covers) >= aims.exposure(best.assessments[0].covers) { continue }
     match Aim(outlook.company, block, current.assessments[0].choices, covers).prospect(room) {
       :no_bottleneck => return none
       :needs_one_of(parts) => needed.extend(parts)

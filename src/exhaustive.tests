@@ -1,7 +1,7 @@
 import ./planner
 import ./worlds { World, sick_call, world }
 
-fn tally_found(park: World, room: Size, prunes: Bool) -> (Int, Int) {
+fn exposure_found(park: World, room: Size, prunes: Bool) -> (Int, Int) {
   outlook = park.outlook()
   start = outlook.follow(Plan {})
   var best = copy start
@@ -12,7 +12,7 @@ fn tally_found(park: World, room: Size, prunes: Bool) -> (Int, Int) {
 test "passing over hopeless choices loses no better one" (seed: Int) {
   park = sick_call(seed, most_roles: each(1, 2, 4))
   room = each(1, 2, 3)
-  expect tally_found(park, room, prunes: true) == tally_found(park, room, prunes: false)
+  expect exposure_found(park, room, prunes: true) == exposure_found(park, room, prunes: false)
 }
 
 test "three rehearsals that save a show are found among hundreds that don't" {

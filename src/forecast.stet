@@ -45,7 +45,7 @@ pub type Forecast {
 pub fn Forecast.rank(self) -> (Risk, Int) { (@risk, @recasts) }
 
 // The counts that matter most: lost showings, dropped bookings, and showings that aren't safe.
-pub fn Forecast.tally(self) -> (Int, Int, Int) {
+pub fn Forecast.main_counts(self) -> (Int, Int, Int) {
   (@risk.uncovered, @plan.dropped.size, @risk.not_safe)
 }
 

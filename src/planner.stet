@@ -49,7 +49,11 @@ pub fn best_plan(outlook: Outlook, max_rehearsals: Size) -> Forecast {
     outlook.follow(plan_without(outlook, hopeless, max_rehearsals)),
   )
   if outlook.keeps_to_slots { call_rules.check(outlook, fair.plan, max_rehearsals) }
-  if fair.losses() == best.losses() or fair.tally() > best.tally() { best } else { fair }
+  if fair.losses() == best.losses() or fair.main_counts() > best.main_counts() {
+    best
+  } else {
+    fair
+  }
 }
 
 // The lost showings that overlap others, and that `limit` more rehearsals wouldn't cast even alone.
@@ -162,7 +166,8 @@ fn search(outlook: Outlook, max_rehearsals: Size) -> Forecast {
   joint = together(edit casebook, by_show, max_rehearsals) else return by_show
 
   // Where no shows overlap, the first plan stands unless another saves a show or makes one safe.
-  if outlook.blocks.all(block => block.showings.size == 1) and joint.tally() >= by_show.tally() {
+  if outlook.blocks.all(block => block.showings.size == 1)
+      and joint.main_counts() >= by_show.main_counts() {
     return by_show
   }
 

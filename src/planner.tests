@@ -406,7 +406,7 @@ test "a lost show doesn't make a rehearsal come too early to help" {
 
 // How many shows the next update would call not covered, and not safe, once some parts have been
 // rehearsed today.
-fn tally_after(park: World, parts: [Size]) -> (Int, Int) {
+fn exposure_after(park: World, parts: [Size]) -> (Int, Int) {
   var clearances = copy park.clearances
   for part in parts {
     clearances[part].record(Session {
@@ -422,11 +422,11 @@ fn tally_after(park: World, parts: [Size]) -> (Int, Int) {
 }
 
 // The least that any `limit` more rehearsals can leave, of the parts from `first` on.
-fn least_tally(park: World, limit: Int, parts: [Size] = [], first: Size = 0) -> (Int, Int) {
-  var least = tally_after(park, parts)
+fn least_exposure(park: World, limit: Int, parts: [Size] = [], first: Size = 0) -> (Int, Int) {
+  var least = exposure_after(park, parts)
   for part in first..park.clearances.size {
     if limit == 0 or park.clearances[part].is_cleared(0) { continue }
-    least = min(least, least_tally(park, limit - 1, copy parts + [part], part + 1))
+    least = min(least, least_exposure(park, limit - 1, copy parts + [part], part + 1))
   }
 
   least
@@ -450,8 +450,8 @@ test "with three shows on at once, no other rehearsals leave fewer lost, or else
   park = sick_call(seed, most_roles: each(2, 4))
   best = best_plan(park.outlook(), limit)
   promised = (best.risk.uncovered, best.risk.not_safe)
-  expect promised == least_tally(park, limit)
-  expect promised == tally_after(park, best.plan.rehearsals.map(it => it.part))
+  expect promised == least_exposure(park, limit)
+  expect promised == exposure_after(park, best.plan.rehearsals.map(it => it.part))
   expect_all_needed(park, best, limit)
 }
 
@@ -459,7 +459,7 @@ test "nor do they with one, two or three shows, amid a crowd of lapsed understud
   park = crowded_call(seed, shows: each(1, 2, 3))
   limit = each(2, 3)
   best = best_plan(park.outlook(), limit)
-  expect (best.risk.uncovered, best.risk.not_safe) == least_tally(park, limit)
+  expect (best.risk.uncovered, best.risk.not_safe) == least_exposure(park, limit)
   expect_all_needed(park, best, limit)
 }
 
@@ -505,7 +505,7 @@ test "remedies alone do as well as every choice, if no clearance runs out" (
 
   // Over several days, it may do better still by holding a rehearsal later.
   promised = (found.risk.uncovered, found.risk.not_safe)
-  least = least_tally(park, limit)
+  least = least_exposure(park, limit)
   expect if park.blocks.size == 1 { promised == least } else { promised <= least }
 }
 

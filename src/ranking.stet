@@ -8,7 +8,7 @@ import ./schedule { Showing }
 // What a plan does for a showing that stays lost only counts if the others fare no worse.
 pub fn is_better(outlook: Outlook, one: Forecast, other: Forecast) -> Bool {
   claim result
-    == if one.tally() != other.tally() {
+    == if one.main_counts() != other.main_counts() {
       (one.risk.uncovered, one.plan.dropped.size, one.risk.not_safe)
         < (other.risk.uncovered, other.plan.dropped.size, other.risk.not_safe)
     } else if robs_for_lost(outlook, one, other) or robs_for_lost(outlook, other, one) {
@@ -30,7 +30,7 @@ pub fn is_better(outlook: Outlook, one: Forecast, other: Forecast) -> Bool {
     not result
   }
 
-  if one.tally() != other.tally() { return one.tally() < other.tally() }
+  if one.main_counts() != other.main_counts() { return one.main_counts() < other.main_counts() }
   if robs_for_lost(outlook, one, other) { return false }
   robs_for_lost(outlook, other, one)
     or protects_more(outlook, one, other)

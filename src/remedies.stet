@@ -4,7 +4,7 @@
 // The remedies that promise most are tried first. In a large park the rest are left out, so this
 // can miss a better plan.
 import parallel
-import ./aims { Aim, Tally }
+import ./aims { Aim, Exposure }
 import ./casebook { Casebook }
 import ./company { Part }
 import ./coverage { Cover }
@@ -27,7 +27,7 @@ pub fn combine(edit casebook: Casebook, start: Forecast, limit: Size) -> Forecas
 
   outlook = casebook.outlook
   var best = copy start, parents: List<Forecast> = [start]
-  var untried = Map<Plan, Tally>()  // with the tally that each promises
+  var untried = Map<Plan, Exposure>()  // with the exposure that each promises
   for size in 1..=limit {
     width = max(effort / outlook.cost() / max(size + 1 - most_rehearsals, 1).pow(3), least_width)
     room = limit - size + 1
@@ -70,17 +70,17 @@ fn leaders(edit casebook: Casebook, plans: [Plan], count: Size) -> List<Forecast
   parallel.map(in_order.first_items(count), at => casebook.consult(plans[at]))
 }
 
-// What meeting an aim would take off the tally. Goals with the same `block` and `showing` are
+// What meeting an aim would take off the exposure. Goals with the same `block` and `showing` are
 // alternatives, so only the best of them counts.
-data Goal { block: Size, showing: Size, gain: Tally }
+data Goal { block: Size, showing: Size, gain: Exposure }
 
-// Adds each remedy of up to `room` rehearsals to a plan, and says what tally that promises.
+// Adds each remedy of up to `room` rehearsals to a plan, and says what exposure that promises.
 fn proposals_for(
   outlook: Outlook,
   current: Forecast,
   room: Size,
   width: Size,
-) -> List<(Plan, Tally)> {
+) -> List<(Plan, Exposure)> {
   // The same aim comes up each time that the same shows are on, and is only worked out once.
   wanted = goals_by_aim(outlook, current).entry_list()
   found = parallel.map(wanted, it => it.key.remedies(room, max(width / wanted.size, 16)))
@@ -111,12 +111,12 @@ fn timings(
   current: Forecast,
   parts: [Size],
   goals: [Goal],
-) -> List<(Plan, Tally)> {
+) -> List<(Plan, Exposure)> {
   var in_order = goals.sorted_by(it => (it.block, it.showing, -it.gain.0, -it.gain.1))
   in_order.dedup_by(it => (it.block, it.showing))
   days = in_order.map(goal => outlook.blocks[goal.block].showings[0].day)
 
-  var proposals = List<(Plan, Tally)>()
+  var proposals = List<(Plan, Exposure)>()
   for at, goal in in_order {
     if at > 0 and days[at - 1] == days[at] { continue }
     promised = (
@@ -165,12 +165,12 @@ fn goals_by_aim(outlook: Outlook, current: Forecast) -> Map<Aim, List<Goal>> {
 // The ways in which a block could fare better, each with its goal's showing and gain. A long block
 // has too many to list, so there each showing goes one better while those that overlap it still go
 // on.
-fn improvements(block: Block, now: [Cover]) -> List<(Size, List<Cover>, Tally)> {
-  var found = List<(Size, List<Cover>, Tally)>()
+fn improvements(block: Block, now: [Cover]) -> List<(Size, List<Cover>, Exposure)> {
+  var found = List<(Size, List<Cover>, Exposure)>()
   if now.size <= most_showings {
-    before = aims.tally(now)
+    before = aims.exposure(now)
     for covers in aims.outcomes(now.size) {
-      after = aims.tally(covers)
+      after = aims.exposure(covers)
       if after < before {
         found.push((0, covers, (before.0 - after.0, before.1 - after.1)))
       }

@@ -66,6 +66,7 @@ fn shows_from(times: [Span]) -> Text {
   "for {times.size.with_noun("show", "shows")} from {schedule.start_text(times[0])}"
 }
 
+// Such as "2 safe, 4 fragile, 2 not covered".
 fn tally(scope: Scope, blocks: [Block], assessments: [Assessment]) -> Text {
   var covers = List<Cover>()
   for index, block in blocks {
