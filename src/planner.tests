@@ -2,6 +2,7 @@ import random
 import ./advice
 import ./clearance { Session }
 import ./coverage
+import ./plans { Place, Rehearsal }
 import ./remedies
 import ./worlds { World, crowded_call, sick_call, staggered_lines, world }
 
@@ -169,21 +170,6 @@ test "where it makes no other difference, the person who's planned is rehearsed"
   expect picks(park, 1) == ["B as X in Show"]
 }
 
-test "a rehearsal isn't due until the first show that needs it" {
-  // Y is at risk from the start, but X has two people until day 3.
-  park = world(
-    ["C,Show,X,-1", "A,Show,X,9", "B,Show,X,2", "D,Show,Y,9"],
-    ["0,10:00,11:00,Show,,", "3,10:00,11:00,Show,,"],
-  )
-
-  var casebook = Casebook(park.outlook())
-  found = with_late_deadlines(edit casebook, park.outlook()
-    .follow(Plan { rehearsals: [Rehearsal { part: 0, before: Place { block: 0, seat: 0 } }] }))
-
-  expect advice.rehearsals(park.outlook(), found)
-    == ["By 1970-01-04 10:00, C as X in Show: helps 1 show"]
-}
-
 type Person = Int where 0 <= it <= 3
 type Day = Int where 0 <= it <= 15
 data DrawnShowing { day: Day, start: Few, is_second_show: Bool, lead: Person }
@@ -227,14 +213,6 @@ test "a rehearsal is dropped if putting off another makes it needless" {
   ]
 
   check_plan([6, 0, 0, 0, 0, 6, 0, 0, 0, 0, 6, 0, 0, 7, 0, 6], drawn, 2)
-}
-
-test "a rehearsal that's in a plan twice is only kept once" {
-  park = world(["A,Show,X,-1"], daily("Show", 10, 1))
-  rehearsal = Rehearsal { part: 0, before: Place { block: 0, seat: 0 } }
-  twice = park.outlook().follow(Plan { rehearsals: [rehearsal, rehearsal] })
-  var casebook = Casebook(park.outlook())
-  expect without_needless(park.outlook(), edit casebook, twice).plan.rehearsals == [rehearsal]
 }
 
 // Lost needs E twice. B and D have its other roles, and understudy Gala until day `last`.

@@ -46,6 +46,13 @@ pub fn is_preferred(outlook: Outlook, one: Forecast, other: Forecast) -> Bool {
   (one.plan.rehearsals.size, one.rank()) < (other.plan.rehearsals.size, other.rank())
 }
 
+// Whether a step is worth building on. It may be of no use until another is taken.
+pub fn is_progress(outlook: Outlook, after: Forecast, before: Forecast) -> Bool {
+  after.risk < before.risk
+    or after.shortfall < before.shortfall
+    or protects_more(outlook, after, before)
+}
+
 // What breaks a tie between plans with calls. Less is better, and an earlier field counts for more
 // than all the later ones.
 pub data Upheaval {
