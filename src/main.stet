@@ -81,7 +81,7 @@ fn update(place: Path, now: Now, options: Update) {
   folder.save(place, briefing.books)
 }
 
-// `best` is the plan that the report tells of.
+// `best` is the plan that the report tells of. Tests need it, since the report names no safe show.
 pub data Briefing { books: Books, best: Forecast, report: Text }
 
 // All of an update but printing and saving.

@@ -57,7 +57,6 @@ pub fn best_plan(outlook: Outlook, max_rehearsals: Size) -> Forecast {
   // A lost showing's roles break ties between plans, but mustn't decide which others go on.
   var casebook = Casebook(outlook)
   fair = without_needless(
-    outlook,
     edit casebook,
     outlook.follow(plan_without(outlook, beyond_saving, max_rehearsals)),
   )
@@ -93,7 +92,7 @@ fn search(outlook: Outlook, max_rehearsals: Size) -> Forecast {
   if outlook.keeps_to_slots { return search_slots(outlook, max_rehearsals) }
 
   var casebook = Casebook(outlook)
-  by_show = tidied(outlook, edit casebook, show_by_show(edit casebook, max_rehearsals))
+  by_show = tidied(edit casebook, show_by_show(edit casebook, max_rehearsals))
   if by_show.risk.not_safe == 0 { return by_show }
   joint = together(edit casebook, by_show, max_rehearsals) else return by_show
 
@@ -105,7 +104,7 @@ fn search(outlook: Outlook, max_rehearsals: Size) -> Forecast {
 
   // Rehearsals that are left over may still give some role a spare.
   topped_up = with_rehearsals(edit casebook, joint, max_rehearsals)
-  tidied(outlook, edit casebook, with_swaps(edit casebook, topped_up))
+  tidied(edit casebook, with_swaps(edit casebook, topped_up))
 }
 
 // `limit` is for the calls in slots that have no booking.
@@ -125,7 +124,7 @@ fn search_slots(outlook: Outlook, limit: Size) -> Forecast {
     if again.plan != best.plan { best = moves.grown(again.plan, limit) }
   }
 
-  lean = without_needless(outlook, edit casebook, best)
+  lean = without_needless(edit casebook, best)
   call_rules.check(outlook, lean.plan, limit)
   lean
 }

@@ -633,7 +633,7 @@ test "a plan of calls loses the same shows with or without one that's beyond sav
   // That everyone who's called is needed comes first, and may change which shows those are.
   fair = with_it.outlook().follow(best_plan(without.outlook(), limit).plan)
   var casebook = Casebook(with_it.outlook())
-  if without_needless(with_it.outlook(), edit casebook, fair).plan == fair.plan {
+  if without_needless(edit casebook, fair).plan == fair.plan {
     expect others_lost == shows_left_lost(without, limit)
   }
 }

@@ -6,29 +6,34 @@ import ./forecast { Forecast, Outlook }
 import ./plans { Place, Rehearsal }
 import ./ranking { is_better, is_preferred, protects_more }
 
-pub fn tidied(outlook: Outlook, edit casebook: Casebook, take start: Forecast) -> Forecast {
+pub fn tidied(edit casebook: Casebook, take start: Forecast) -> Forecast {
   // A rehearsal that's put off lasts longer, which can make a later one needless.
-  lean = without_needless(outlook, edit casebook, start)
+  lean = without_needless(edit casebook, start)
   late = with_late_deadlines(edit casebook, lean)
-  without_needless(outlook, edit casebook, late)
+  without_needless(edit casebook, late)
 }
 
 // Drops each step that the others have made unnecessary, and each swap that's only for the sake of
 // a lost showing that overlaps others.
-pub fn without_needless(
-  outlook: Outlook,
-  edit casebook: Casebook,
-  take start: Forecast,
-) -> Forecast {
+pub fn without_needless(edit casebook: Casebook, take start: Forecast) -> Forecast {
   claim result.plan.rehearsals.size <= start.plan.rehearsals.size
   claim every rehearsal in result.plan.rehearsals {
-    is_better(outlook, result, outlook.follow(result.plan.less_rehearsal(rehearsal)))
+    is_better(
+      casebook.outlook,
+      result,
+      casebook.outlook.follow(result.plan.less_rehearsal(rehearsal)),
+    )
   }
 
   claim every it in result.plan.added {
-    is_better(outlook, result, outlook.follow(calls.less(outlook, result.plan, [it])))
+    is_better(
+      casebook.outlook,
+      result,
+      casebook.outlook.follow(calls.less(casebook.outlook, result.plan, [it])),
+    )
   }
 
+  outlook = casebook.outlook
   var current = start
   loop {
     plans = current.plan.rehearsals.map(it => current.plan.less_rehearsal(it))

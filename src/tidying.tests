@@ -22,5 +22,5 @@ test "a rehearsal that's in a plan twice is only kept once" {
   rehearsal = Rehearsal { part: 0, before: Place { block: 0, seat: 0 } }
   twice = park.outlook().follow(Plan { rehearsals: [rehearsal, rehearsal] })
   var casebook = Casebook(park.outlook())
-  expect without_needless(park.outlook(), edit casebook, twice).plan.rehearsals == [rehearsal]
+  expect without_needless(edit casebook, twice).plan.rehearsals == [rehearsal]
 }
