@@ -1,29 +1,23 @@
 #!/usr/bin/env python3
 # Runs $PROGRAM on parks that have kept an update busy for minutes. It runs in an empty folder.
-import datetime, os, random, resource, subprocess, tempfile
-
-day = lambda offset: datetime.date(2027, 1, 8) + datetime.timedelta(offset)
-clock = lambda minute: f"{minute // 60}:{minute % 60:02}"
+import os, random, resource, subprocess, tempfile
+from parks import Park
 
 
 # A seat is (show, role, who's listed, days since each rehearsed, who's planned, its times each day).
-def files(seats, days):
-    rows = {
-        "roles": ["show,role,lapse_days"],
-        "performers": ["performer,show,role"],
-        "changes": ["id,date,show,role,note"],
-        "log": ["id,date,kind,status,performer,show,role,changes"],
-        "schedule": ["date,start,end,show,role,performer"],
-    }
+def park_of(seats, days):
+    park = Park("2027-01-08")
     for show, role, listed, rehearsed, planned, times in seats:
         title = f"S{show},R{role}"
-        rows["roles"].append(f"{title},30")
-        rows["performers"] += [f"P{person},{title}" for person in listed]
+        park.role(title)
+        for person in listed:
+            park.performer(f"P{person}", title)
         for person, ago in rehearsed.items():
-            rows["log"].append(f"{len(rows['log'])},{day(-ago)},rehearsal,completed,P{person},{title},")
-        for offset in range(days):
-            rows["schedule"] += [f"{day(offset)},{clock(a)},{clock(b)},{title},P{planned}" for a, b in times]
-    return rows
+            park.completed("rehearsal", -ago, f"P{person}", title)
+        for day in range(days):
+            for start, end in times:
+                park.schedule(day, start, end, title, f"P{planned}")
+    return park
 
 
 cleared = lambda people: dict.fromkeys(people, 1)
@@ -38,7 +32,7 @@ def shared(rng):
         rehearsed = {lead: 1} | {it: 99 if rng.random() < 0.1 else rng.randrange(30) for it in covers}
         times = [(t, t + 30) for t in range(start, start + 750, 150)]
         seats.append((n // 8, n % 8, list(rehearsed), rehearsed, lead, times))
-    return files(seats, 14)
+    return park_of(seats, 14)
 
 
 # 50 shows a day, with eight missing clearances and three slots before the first.
@@ -48,9 +42,10 @@ def slots(rng):
         show, who = n // 8, [n % 40] + rng.sample([it for it in range(40) if it != n % 40], 2)
         times = [(t + 12 * show, t + 12 * show + 40) for t in range(600, 1200, 120)]
         seats.append((show, n % 8, who, cleared(who if show else who[::2]), who[0], times))
-    rows = files(seats, 14)
-    rows["rehearsals"] = rows["schedule"][:1] + [f"{day(0)},{h}:00,{h + 1}:00,S0,," for h in [7, 8, 9]]
-    return rows
+    park = park_of(seats, 14)
+    for hour in [7, 8, 9]:
+        park.schedule(0, 60 * hour, 60 * hour + 60, "S0,", "", file="rehearsals")
+    return park
 
 
 # 252 shows in chains of six, which need all 14 people though no moment has more than twelve roles.
@@ -60,7 +55,7 @@ def chain(is_cleared=lambda: True):
         (600, 650, "BCDFGHJKLN", "BCDH"), (620, 670, everyone, "FGJK"), (640, 710, everyone, "ILMN"),
         (660, 690, "ADEHILM", "ADEH"), (680, 710, everyone, "FGJK"), (700, 770, "ABCEFGIJKMN", "ABCE"),
     ]
-    return files([
+    return park_of([
         (show, role, who + "A" * (show == 0), cleared(it for it in who if it == planned or is_cleared()),
          planned, [(start + t, end + t) for t in [0, 240, 480]])
         for show, (start, end, who, cast) in enumerate(shows) for role, planned in enumerate(cast)
@@ -69,20 +64,18 @@ def chain(is_cleared=lambda: True):
 
 # Three shows at once, with 30 people listed for each role. `casts` has those who are cleared.
 def three(casts):
-    return files([
+    return park_of([
         (n // 4, n % 4, range(30), cleared(who), who[0], [(660 + n // 4 * 10, 690 + n // 4 * 10)])
         for n, who in enumerate(casts)
     ], 1)
 
 
 # Returns the report's last section. The limit is on all the cores' time, so a busy machine meets it too.
-def outcome(rows, seconds, *options):
-    with tempfile.TemporaryDirectory(dir=".") as park:
-        for name, lines in rows.items():
-            with open(f"{park}/{name}.csv", "w") as file:
-                file.write("\n".join(lines) + "\n")
+def outcome(park, seconds, *options):
+    with tempfile.TemporaryDirectory(dir=".") as folder:
+        park.write(folder)
         report = subprocess.check_output(
-            [os.environ["PROGRAM"], "update", park, "--today", str(day(0)), *options],
+            [os.environ["PROGRAM"], "update", folder, "--today", str(park.today), *options],
             preexec_fn=lambda: resource.setrlimit(resource.RLIMIT_CPU, (seconds, seconds)),
             text=True,
         )
@@ -96,7 +89,7 @@ def rank(lines):
     return lost, lost + fragile, at_risk
 
 
-# The reviews' parks, with the ranks that they had when they were slow.
+# Each of these once took minutes. A quicker search mustn't rank worse than that slow one did.
 assert rank(outcome(chain(), 30)) <= (0, 168, 630)
 assert rank(outcome(three("378 785 631 743 704 2 219 598 396 70 205 54".split()), 60)) <= (0, 0, 0)
 assert rank(outcome(slots(random.Random(1)), 60, "--days", "1")) <= (0, 50, 376)

@@ -3,46 +3,36 @@
 # 50 showings a day that overlap from morning to night. It runs in an empty folder.
 set -eu
 
-mkdir park
+# The Python below imports parks.py, which is beside this script.
+export PYTHONPATH="$(dirname "$0")"
+
 python3 - <<'PY'
-import datetime, random
+import parks, random
 
 random.seed(1)
-today = datetime.date(2027, 1, 7)
-day = lambda offset: today + datetime.timedelta(offset)
-roles, performers = ["show,role,lapse_days"], ["performer,show,role"]
-changes, schedule = ["id,date,show,role,note"], ["date,start,end,show,role,performer"]
-log = ["id,date,kind,status,performer,show,role,changes"]
-
-def completed(offset, kind, part):
-    taught = "all" if kind == "rehearsal" else ""
-    log.append(f"{len(log)},{day(offset)},{kind},completed,{part},{taught}")
-
+park = parks.Park("2027-01-07")
 for show in range(10):
     for role in range(8):
         title = f"Show {show},Role {role}"
         lead = f"Lead {show}-{role}"
-        roles.append(f"{title},30")
-        performers.append(f"{lead},{title}")
-        completed(-365, "rehearsal", f"{lead},{title}")
-        for offset in range(-365, 0):
+        park.role(title)
+        park.performer(lead, title)
+        park.completed("rehearsal", -365, lead, title, "all")
+        for day in range(-365, 0):
             for _ in range(5):
-                completed(offset, "performance", f"{lead},{title}")
+                park.completed("performance", day, lead, title)
         if role == 0:
-            changes.append(f"C{show},{day(show - 5)},{title},New entrance")
-            completed(min(show - 5, 0), "rehearsal", f"{lead},{title}")
+            park.change(f"C{show}", show - 5, title, "New entrance")
+            park.completed("rehearsal", min(show - 5, 0), lead, title, "all")
         covers = [f"Swing {n}" for n in random.sample(range(60), 2)] + [f"Lead {show}-{(role + 1) % 8}"]
         for cover in covers:
-            performers.append(f"{cover},{title}")
-            completed(-random.randrange(50), "rehearsal", f"{cover},{title}")
-        for offset in range(14):
+            park.performer(cover, title)
+            park.completed("rehearsal", -random.randrange(50), cover, title, "all")
+        for day in range(14):
             for start in range(600 + 12 * show, 1200, 120):
-                times = ",".join(f"{m // 60}:{m % 60:02}" for m in (start, start + 40))
-                schedule.append(f"{day(offset)},{times},{title},{lead}")
+                park.schedule(day, start, start + 40, title, lead)
 
-for name in ["roles", "performers", "changes", "log", "schedule"]:
-    with open(f"park/{name}.csv", "w") as file:
-        file.write("\n".join(globals()[name]) + "\n")
+park.write("park")
 PY
 
 "$PROGRAM" update park --today 2027-01-07 > first
@@ -67,13 +57,17 @@ grep -q 'Ana as Captain in Cove: helps 1 show' third
 grep -q '^  [0-9]* safe, [0-9]* fragile, 0 not covered' third
 
 # The same park with 140 slots among its shows, a quarter of them booked, and one show restaged.
-python3 - <<'PY' > park/rehearsals.csv
-print("date,start,end,show,role,performer")
+python3 - <<'PY'
+import parks
+
+rows = []
 for day in range(7, 21):
     for show in range(10):
         hour = 8 + (day + show) % 10
         booking = f"Role 1,Lead {show}-1" if (day + show) % 4 == 0 else ","
-        print(f"2027-01-{day:02},{hour}:00,{hour + 1}:00,Show {show},{booking}")
+        rows.append(f"2027-01-{day:02},{hour}:00,{hour + 1}:00,Show {show},{booking}")
+
+parks.write_rows("park", "rehearsals", rows)
 PY
 printf '%s\n' '2027-01-09,8:00,9:00,Cove,,' '2027-01-09,8:00,9:00,Gala,,' >> park/rehearsals.csv
 echo 'New,2027-01-10,Show 3,,Restaged' >> park/changes.csv
@@ -91,31 +85,24 @@ sed "/^If that's done/,\$d" calls |
 grep '^  ' sheet | grep -v '^  None$' | diff by_hand -
 
 # Another park, with 756 shows in chains of six. Each chain has 24 roles and only nine people.
-mkdir tight
 python3 - <<'PY'
-import random
+import parks, random
 
 random.seed(3)
-roles, performers = ["show,role,lapse_days"], ["performer,show,role"]
-changes, schedule = ["id,date,show,role,note"], ["date,start,end,show,role,performer"]
-log = ["id,date,kind,status,performer,show,role,changes"]
+park = parks.Park("2027-01-07")
 for show in range(6):
     for role in range(4):
         title = f"Show {show},Role {role}"
-        roles.append(f"{title},30")
-        people = random.sample(range(9), 3)
-        for person in people:
-            date = "2026-12-01" if random.random() < 0.1 else "2027-01-05"
-            performers.append(f"P{person},{title}")
-            log.append(f"{len(log)},{date},rehearsal,completed,P{person},{title},")
-        for day in range(7, 21):
+        park.role(title)
+        people = [f"P{person}" for person in random.sample(range(9), 3)]
+        for name in people:
+            park.performer(name, title)
+            park.completed("rehearsal", -37 if random.random() < 0.1 else -2, name, title)
+        for day in range(14):
             for start in range(20 * show, 9 * 150, 150):
-                times = ",".join(f"{m // 60}:{m % 60:02}" for m in (start, start + 30))
-                schedule.append(f"2027-01-{day:02},{times},{title},P{random.choice(people)}")
+                park.schedule(day, start, start + 30, title, random.choice(people))
 
-for name in ["roles", "performers", "changes", "log", "schedule"]:
-    with open(f"tight/{name}.csv", "w") as file:
-        file.write("\n".join(globals()[name]) + "\n")
+park.write("tight")
 PY
 
 "$PROGRAM" update tight --today 2027-01-07 > fourth
@@ -123,13 +110,17 @@ grep -q '^  [0-9]* safe, [0-9]* fragile, 0 not covered' fourth
 
 # With 140 slots, each of which has booked one of the nine. Some of the first day's shows come too
 # soon for a call.
-python3 - <<'PY' > tight/rehearsals.csv
+python3 - <<'PY'
+import parks
+
 parts = [line.strip().split(",") for line in open("tight/performers.csv")][1:]
-print("date,start,end,show,role,performer")
+rows = []
 for number in range(140):
     person, show, role = parts[13 * number % len(parts)]
     hour = 2 * (number % 10)
-    print(f"2027-01-{7 + number // 10:02},{hour}:00,{hour + 1}:00,{show},{role},{person}")
+    rows.append(f"2027-01-{7 + number // 10:02},{hour}:00,{hour + 1}:00,{show},{role},{person}")
+
+parks.write_rows("tight", "rehearsals", rows)
 PY
 "$PROGRAM" update tight --today 2027-01-07 > fifth
 test "$(grep 'is still not covered' fifth | grep -c -v 2027-01-07)" = 0
