@@ -217,11 +217,11 @@ fn Outlook.next_choices(
   seats = @blocks[index].seats
   var choices = List<List<Size>>(), rehearsed_on: Day? = none, in_calls = List<Size>()
   for at, seat in seats {
-    invariant choices.size == at
     invariant every part, it in walk.clearances {
       @is_earned(plan, played, index + 1, walk.now, part, it)
     }
 
+    // Everyone who's been listed so far is cleared in time, and is in no call meanwhile.
     invariant every done in 0..at {
       every performer in choices[done] { @is_available(plan, played, seats[done], performer) }
     }

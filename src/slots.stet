@@ -15,7 +15,7 @@ pub data Slot {
 }
 
 // `people` has everyone who's on stage at some time in `span`.
-spec fn has_the_stage(blocks: [Block], span: Span, people: [Size]) -> Bool {
+pub spec fn has_the_stage(blocks: [Block], span: Span, people: [Size]) -> Bool {
   every block in blocks {
     every seat in block.seats {
       if seat.is_on_stage and seat.planned is some(performer) and seat.span.overlaps(span) {

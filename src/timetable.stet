@@ -11,7 +11,7 @@ import ./forecast { Outlook }
 import ./listings { Draft, Times, minutes_per_day }
 import ./readiness
 import ./schedule { Block, are_apart, are_fully_seated }
-import ./slots { Slot }
+import ./slots { Slot, has_the_stage }
 
 // The days that were asked for. The time is `minutes_gone` into the first.
 pub data Period { first: Day, last: Day, minutes_gone: Int = 0 }
@@ -29,6 +29,11 @@ pub fn read(
 ) -> Timetable {
   claim if succeeds {
     are_fully_seated(company, result.blocks) and are_apart(result.blocks)
+  }
+
+  // No slot can have anyone who's on stage meanwhile.
+  claim if succeeds and result.slots is some(all) {
+    every slot in all { has_the_stage(result.blocks, slot.span, slot.barred) }
   }
 
   show_rows = listings.read(:schedule, schedule_text, period.first - 1)
