@@ -84,8 +84,9 @@ write `all` for every change that was in effect that day.
 
 ## How far you can trust it
 It's proved that clearances follow from the log and the changes, and that a show which is called covered
-or safe on today's clearances really has such a cast. It's also proved that every suggested rehearsal is
-needed, and that an update forgets no row that was remembered.
+or safe on today's clearances really has such a cast. For some overlapping shows, that rests on a check that
+every run makes. It's also proved that every suggested rehearsal is needed, and that an update forgets no
+row that was remembered.
 
 It's only tested that the program reads the files correctly, finds every cast and the best plan, and puts
 what it found into the right words. The [full list](#whats-proved-and-whats-only-tested) is near the end
@@ -344,7 +345,8 @@ A plan's *forecast* is how the shows would fare if it were followed.
   before any plan was made, so a suggestion clears nobody.
 
 ### Only tested
-- Reading the files, choosing the swaps, and all of the report's wording and counts are only tested.
+Reading the files, choosing the swaps, and all of the report's wording and counts are only tested. So are
+the following, within the limits given above.
 - No cast is missed, and no role is called fragile needlessly. Tests try every cast of one show, of four at
   once, and of chains of up to six shows and 24 roles, with and without the suggested rehearsals. They also
   check which of four shows at once go on, and that a short chain fares as it would with its lost shows off
